@@ -1,0 +1,66 @@
+# Notes
+
+## Open questions
+The brief doesn't settle these. Each line says what the app does today.
+
+- **Is a draw a wrong pick?** Yes, since the team didn't win.
+- **What if someone makes no pick?** It counts as a loss, and spends no team. So if all the others
+  lose that week too, they stay in with them.
+- **Is a penciled team a pick?** Yes. It holds that team, and stands as the pick unless it's changed
+  before that week's deadline.
+- **May others know that I've picked?** Only for the week whose deadline is next, so that friends can
+  remind each other. They can't tell which team, or whether anything is penciled in after that.
+- **What if a game is called off before the deadline?** Nobody new can back it. Those who already
+  have may switch, or stay and survive. A game that's taken off the schedule counts as called off.
+- **How late can a result be corrected?** Until a later week's deadline passes with that result
+  standing. After that, anyone it had put out would have missed a pick.
+- **What if the weeks run out with several still in?** They share the lead, and the commissioner may
+  add more weeks.
+
+## Rules that must always hold
+
+### Who may see and do what
+| Who | May see | May do |
+|-|-|-|
+| A visitor | Nothing | Create an account, and sign in |
+| Anyone signed in | The name, commissioner and size of a pool whose invitation they hold | Start a pool, or join one by its invitation |
+| A player | Their pool's players, games and results, their own picks, and others' picks after each deadline | Pick and pencil in for themselves, and leave before the first deadline |
+| The commissioner, who plays too | What a player sees, and the invitation | Enter teams, games, deadlines and results, remove a player before the first deadline, and rename or delete the pool |
+| The site's staff and admins | Everyone's name and email address, and nothing of a pool that they aren't in | Invite and disable accounts. Admins give roles |
+
+### Picks
+- Nobody else can learn my pick before its deadline, not even the commissioner.
+- Nobody holds the same team in two weeks.
+- Only I can make or change my picks.
+- Once a deadline has passed, nobody can make, change or take back a pick for that week.
+- I can only pick a team whose game is on that week.
+- I can't pick once I'm out, or once the pool has a winner.
+
+### Staying in
+- A wrong pick puts me out, and a right one never does.
+- If my game is called off, I survive, and that team stays spent.
+- If everyone who is left loses in the same week, they all stay in. So someone is always left.
+
+### Running a pool
+- Only the commissioner changes a pool, its teams, its games, its deadlines and its results.
+- A deadline that has passed never moves, and none is set in the past. So nobody can look at the
+  picks and then reopen the week.
+- Each week's deadline is later than the one before.
+- A week's games are fixed at its deadline, and no game is won or drawn before then.
+- No team plays twice in a week.
+- Nobody is put in a pool by someone else, and nobody joins or leaves after the first deadline.
+
+## Other rules
+- A loser goes out as soon as one rival is through. Until then everyone might lose, so they're
+  still in.
+- Weeks are settled in order. While a remaining player waits for a result, later weeks put nobody
+  out.
+- The last one left, of two or more, wins. Later weeks don't count.
+- What someone had penciled in for deadlines that pass after they went out is never shown.
+- Picking a team that I hold in another open week moves it, once I've agreed to that.
+- Only the last week can be removed, and only before its deadline. Its penciled picks go with it.
+- A team can be added or renamed at any time, and never removed. No two in a pool share a name.
+- Removing a player replaces the invitation, so that they can't come back by the old one.
+- Deleting a pool deletes all of its picks and results, for everyone.
+- A pool has up to 200 players, 200 teams and 60 weeks.
+- Times are shown and entered in each person's own time zone.
