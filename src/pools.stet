@@ -24,7 +24,7 @@ export mutation start(
     fail calls.invalid("Enter at least two teams.", field: "teams")
   }
 
-  var pool = Pool { name, commissioner_id: user.id, teams: [] }
+  var pool = Pool { name, commissioner_id: user.id, invitation: tx.new_id(), teams: [] }
   for team in teams { add_team(edit pool.teams, team) }
   pool_id = tx.new_id()
   db.pools.insert(pool_id, pool)

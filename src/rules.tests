@@ -1,0 +1,121 @@
+// These tests break each rule on purpose. The mutations never do, so nothing else would notice if a
+// rule were weakened or removed.
+import server/private_rows { Private }
+import ../share/games { Game }
+import ./state { Pick, Player, Pool }
+
+fn day(number: Int) -> Moment { Moment.epoch() + 24h * number }
+
+fn game(away: Int, home: Int) -> Game { Game { away, home, changed_at: day(0) } }
+
+// Ann runs a pool whose three deadlines are on days 7, 14 and 21. Bo has team 0 in its first week.
+fn sample_state() -> State {
+  var db = State {}
+  db.pools.put("club", Pool { name: "Club", commissioner_id: "ann", invitation: "1", teams: [] })
+  for user_id in ["ann", "bo"] { add_player(edit db, user_id) }
+  for number in 1..=3 {
+    db.weeks.put(("club", number), Week { number, deadline: day(7 * number), games: [game(0, 1)] })
+  }
+
+  put_pick(edit db, "bo", 1, 0)
+  db
+}
+
+fn add_player(edit db: State, user_id: Str) {
+  db.players.put(("club", user_id), Player { joined_at: day(0) })
+}
+
+fn put_pick(edit db: State, user_id: Str, number: Int, team: Int) {
+  db.picks.put(("club", user_id, number), Private(user_id, Pick { team }))
+}
+
+fn edit_week(edit db: State, number: Int, change: fn(edit Week)) {
+  expect db.weeks.update(("club", number), change)
+}
+
+fn move_deadline(edit db: State, number: Int, to_day: Int) {
+  edit_week(edit db, number, week => { week.deadline = day(to_day) })
+}
+
+fn is_allowed(user_id: Str, today: Int = 1, role: Int = 0, make_edit: fn(edit State)) -> Bool {
+  before = sample_state()
+  var after = copy before, tx = saved_state.fake_tx(user_id, day(today), role)
+  make_edit(edit after)
+  saved_state.run_rules(before, after, edit tx)
+  tx.broken_rule is none
+}
+
+test "only staff can set someone else's name" {
+  expect is_allowed("ann", db => db.names.put("ann", "Ann"))
+  expect not is_allowed("bo", db => db.names.put("ann", "Ann"))
+  expect is_allowed("bo", role: Role.staff.rank(), db => db.names.put("ann", "Ann"))
+}
+
+test "only its commissioner changes a pool or its weeks" {
+  expect is_allowed("ann", db => db.pools.remove("club"))
+  expect not is_allowed("bo", db => db.pools.remove("club"))
+  expect not is_allowed(each("ann", "bo"), db => {
+    _ = db.pools.update("club", pool => { pool.commissioner_id = "bo" })
+  })
+
+  expect is_allowed("ann", db => move_deadline(edit db, 1, 8))
+  expect not is_allowed("bo", db => move_deadline(edit db, 1, 8))
+}
+
+test "players join by themselves, and come and go only before the first deadline" {
+  expect is_allowed("cy", db => add_player(edit db, "cy"))
+  expect not is_allowed("ann", db => add_player(edit db, "cy"))
+  expect not is_allowed("cy", today: 7, db => add_player(edit db, "cy"))
+  expect is_allowed(each("ann", "bo"), db => db.players.remove(("club", "bo")))
+  expect not is_allowed("bo", db => db.players.remove(("club", "ann")))
+  expect not is_allowed("ann", today: 7, db => db.players.remove(("club", "bo")))
+}
+
+test "no deadline moves into the past, or out of it" {
+  expect not is_allowed("ann", today: 7, db => move_deadline(edit db, 1, 8))
+  expect not is_allowed("ann", today: 5, db => move_deadline(edit db, 1, 5))
+  expect is_allowed("ann", today: 20, db => db.weeks.remove(("club", 3)))
+  expect not is_allowed("ann", today: 21, db => db.weeks.remove(("club", 3)))
+}
+
+test "weeks count up from 1, each with a later deadline" {
+  expect not is_allowed("ann", db => move_deadline(edit db, 2, each(7, 21)))
+  expect not is_allowed("ann", db => db.weeks.remove(("club", 2)))
+}
+
+test "games are entered before the deadline, and played after it" {
+  today = each(6, 7)
+  may_add = is_allowed(
+    "ann",
+    today: today,
+    db => edit_week(edit db, 1, week => week.games.push(game(2, 3))),
+  )
+  may_play = is_allowed("ann", today: today, db => edit_week(edit db, 1, week => {
+    week.games[0].result = :draw
+  }))
+
+  expect may_add == (today == 6) and may_play == (today == 7)
+}
+
+test "no team plays twice in a week" {
+  expect not is_allowed("ann", db => edit_week(edit db, 1, week => week.games.push(game(1, 2))))
+}
+
+test "only a player changes their picks" {
+  expect is_allowed("bo", db => put_pick(edit db, "bo", 1, 1))
+  expect not is_allowed("ann", db => put_pick(edit db, "bo", 1, 1))
+  expect not is_allowed("ann", db => db.picks.remove(("club", "bo", 1)))
+  expect not is_allowed("cy", db => put_pick(edit db, "cy", 1, 1))
+}
+
+test "no pick changes after its deadline" {
+  expect not is_allowed("bo", today: 7, db => put_pick(edit db, "bo", 1, 1))
+  expect not is_allowed("bo", today: 7, db => db.picks.remove(("club", "bo", 1)))
+  expect not is_allowed("ann", today: 7, db => put_pick(edit db, "ann", 1, 1))
+  expect is_allowed("bo", today: 7, db => put_pick(edit db, "bo", 2, 1))
+}
+
+test "nobody holds the same team in two weeks" {
+  expect not is_allowed("bo", db => put_pick(edit db, "bo", 3, 0))
+  expect is_allowed("ann", db => put_pick(edit db, "ann", 3, 0))
+}
