@@ -1,9 +1,11 @@
 import server/access_test { Customer }
-import server/scenarios { anonymous }
+import server/scenarios { TestClient, anonymous }
 import server/two_worlds
 import ./account { joined, signed_in }
 import ./main { play }
 import ./people { invited }
+import ./players
+import ./pools
 
 // This fails if a user can see or change what's another's, or use what's only for staff. It finds
 // each export by itself. What the app is meant to share is listed here.
@@ -12,6 +14,8 @@ test "each route keeps users apart" with scenarios {
   access_test.run(play, set_up_users, [
     :shared("/_calls/account/join"),
     :shared("/_calls/reset/*"),
+    // An invitation works for whoever has it.
+    :shared_input("/_calls/players/invitation /_calls/players/join", "code"),
   ])
 }
 
@@ -44,11 +48,48 @@ fn set_up_users(name: Str) -> Customer {
   expect signed_out.post("/_calls/sign_out", "").status() == 204
   ((clerk, _), (leaver, leaver_id)) =
     (invited("clerk-{name}", :staff), invited("left-{name}", :staff))
+  _ = set_up_pool(name, user, leaver)
   Customer {
     people: [user],
-    staff: [copy admin, copy clerk],  // They may see every user's data.
+    staff: [copy admin, copy clerk],
     staff_only: ["/_calls/people/*"],
     refused: [(signed_out, "/_calls/account/my_name"), (clerk, only_for_admins)],
     leavers: [(leaver, admin.new_call(Server.people.set_disabled(leaver_id, true)))],
   }
+}
+
+// Returns the pool's id.
+fn set_up_pool(name: Str, commissioner: TestClient, player: TestClient) -> Text {
+  pool_id = commissioner.send(Server.pools.start("{name}'s pool", [
+    "{name} A",
+    "{name} B",
+    "{name} C",
+    "{name} D",
+    "{name} E",
+    "{name} F",
+  ]))
+  code = commissioner.send(Server.pools.about(pool_id)).invitation else panic("they have it")
+  _ = commissioner.send(Server.players.invitation(code))
+  _ = commissioner.send(Server.players.join(code))
+  commissioner.send(Server.pools.rename_team(pool_id, "{name} F", "{name} f"))
+  _ = player.send(Server.players.join(code))
+  pool_id
+}
+
+// This has no staff, who would disable the commissioner as they try their own routes.
+test "a player who is removed keeps nothing of the pool" with scenarios {
+  set_time_limit(5m)
+  access_test.run(play, set_up_removal, [
+    :untested("/_calls/account/* /_calls/people/* /_calls/reset/*"),  // The first test has these.
+    // Another pool's invitation still works. players.tests shows that this pool's doesn't.
+    :outlives_removal("/_calls/players/invitation /_calls/players/join"),
+    :shared_input("/_calls/players/invitation /_calls/players/join", "code"),
+  ])
+}
+
+fn set_up_removal(name: Str) -> Customer {
+  (user, (guest, guest_id)) = (joined(name), invited("guest-{name}"))
+  pool_id = set_up_pool(name, user, guest)
+  removal = user.new_call(Server.players.remove(pool_id, guest_id))
+  Customer { people: [user], leavers: [(guest, removal)] }
 }

@@ -1,5 +1,6 @@
 import server/scenarios
 import ./account { joined }
+import ./sunday_club { Club, new_club }
 import ./main { play }
 
 with scenarios
@@ -23,5 +24,32 @@ test "a pool needs from 2 to 200 teams, all with different names" {
     expect ann.send(Server.pools.start("Club", List.filled_by(201, i => "Team {i}"))) fails e
       and e.message == "A pool can have up to 200 teams."
     _ = ann.send(Server.pools.start("Club", List.filled_by(200, i => "Team {i}")))
+  })
+}
+
+test "the commissioner renames the pool, and adds and renames teams" {
+  play(() => {
+    Club { id, ann, bo, .. } = new_club()
+    _ = ann.send(Server.pools.rename(id, Edit.of("Sunday Club", "Monday Club")))
+    ann.send(Server.pools.add_team(id, " Giants "))
+    ann.send(Server.pools.rename_team(id, "Jets", "JETS"))
+    expect ann.send(Server.pools.rename_team(id, "Rams", "colts")) fails e
+      and e.message == "There's already a team called Colts."
+    pool = bo.send(Server.pools.about(id))
+    expect pool.name == "Monday Club"
+    expect pool.teams == ["Bears", "Lions", "JETS", "Bills", "Rams", "Colts", "Giants"]
+  })
+}
+
+test "only the commissioner changes a pool or deletes it" {
+  play(() => {
+    Club { id, ann, bo, .. } = new_club()
+    expect bo.send(Server.pools.rename(id, Edit.of("Sunday Club", "Bo's"))) fails e
+      and e.kind is :forbidden
+    expect bo.send(Server.pools.add_team(id, "Giants")) fails e and e.kind is :forbidden
+    expect bo.send(Server.pools.rename_team(id, "Jets", "Giants")) fails e and e.kind is :forbidden
+    expect bo.send(Server.pools.delete(id)) fails e and e.kind is :forbidden
+    ann.send(Server.pools.delete(id))
+    expect bo.send(Server.pools.mine()).is_empty()
   })
 }

@@ -71,19 +71,71 @@ pub State is saved_state.Stored {
   keeps_jobs = true
   staff_role = Role.staff.rank()  // The lowest rank for an export that takes `Staff`.
 
+  // If a change breaks a rule, nothing is saved. The exports refuse first, in words of their own,
+  // and a `proved require` has `stet prove` show that none of them can get as far as breaking that
+  // rule.
   fn rules(before: State, after: State, edit tx: saved_state.Tx) {
     // A new table won't compile until it's listed here. Give it rules too.
     State { names: _, pools: _, players: _, weeks: _, picks: _ } = after
 
-    rules.for_names(before, after, edit tx)
-    rules.for_pools(before, after, edit tx)
-    rules.for_players(before, after, edit tx)
-    rules.for_weeks(before, after, edit tx)
-    rules.for_picks(before, after, edit tx)
+    own_pools =
+      tx.keeps_rule("only its commissioner changes a pool", rules.pools_are_own(before, after, tx))
+    proved require own_pools
+
+    willing_players = tx.keeps_rule(
+      "players join by themselves, and only the commissioner removes one",
+      rules.players_are_willing(before, after, tx),
+    )
+    proved require willing_players
+
+    players_in_time = tx.keeps_rule(
+      "nobody joins or leaves after the first deadline",
+      rules.players_are_in_time(before, after, tx),
+    )
+    proved require players_in_time
+
+    own_weeks = tx.keeps_rule(
+      "only the commissioner changes a week",
+      rules.weeks_are_commissioners(before, after, tx),
+    )
+    proved require own_weeks
+
+    fixed_deadlines = tx.keeps_rule(
+      "no deadline moves into the past, or out of it",
+      rules.past_deadlines_stay(before, after, tx),
+    )
+    proved require fixed_deadlines
+
+    own_picks =
+      tx.keeps_rule("only a player changes their picks", rules.picks_are_own(before, after, tx))
+    proved require own_picks
+
+    picks_in_time = tx.keeps_rule(
+      "no pick changes after its deadline",
+      rules.picks_are_in_time(before, after, tx),
+    )
+    proved require picks_in_time
+
+    tx.guard_rule("only staff can set someone else's name", rules.names_are_own(before, after, tx))
+    tx.guard_rule(
+      "games are entered before the deadline, and played after it",
+      rules.games_are_in_time(before, after, tx),
+    )
   }
 
+  // These are also tested on the rows that a release starts with.
   fn invariants(before: State, after: State, edit checks: saved_state.Checks) {
-    rules.for_all_rows(before, after, edit checks)
+    held_once = checks.keeps_rule(
+      "nobody holds the same team in two weeks",
+      rules.teams_are_held_once(before, after),
+    )
+    proved require held_once
+
+    checks.guard_rule(
+      "weeks count up from 1, each with a later deadline",
+      rules.weeks_are_in_order(before, after),
+    )
+    checks.guard_rule("no team plays twice in a week", rules.teams_play_once(before, after))
   }
 }
 

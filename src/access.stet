@@ -1,0 +1,57 @@
+// Who may see and do what. Queries and mutations reach a pool through these functions, and don't
+// test the caller themselves.
+import calls
+import server/backend { User }
+import ./state { Pool, State }
+
+// A caller who plays in a pool. Only this module can make one, so an export can't skip the check,
+// or ask as someone else.
+pub check Member { pub readonly id: Text, pub readonly pool_id: Text, pub readonly pool: Pool }
+
+pub fn Member.is_commissioner(self) -> Bool { @pool.commissioner_id == @id }
+
+// A stranger gets the same answer whether or not the pool exists.
+pub fn member(db: State, user: User, pool_id: Str) -> Member {
+  claim succeeds
+    == (db.pools.row(pool_id) is not none and db.players.row((pool_id, user.id)) is not none)
+  claim if succeeds { result.id == user.id and result.pool_id == pool_id }
+
+  if db.players.has((pool_id, user.id)) and db.pools.get(pool_id) is some(pool) {
+    return Member { id: user.id, pool_id, pool }
+  }
+
+  fail calls.not_found("You aren't in that pool, or it has been deleted.")
+}
+
+pub fn commissioner(db: State, user: User, pool_id: Str) -> Member {
+  caller = member(db, user, pool_id)
+  if not caller.is_commissioner() { fail calls.forbidden("Only the commissioner can do that.") }
+  caller
+}
+
+// One for each of the user's pools, with the newest first.
+pub fn memberships(db: State, user: User) -> List<Member> {
+  keys = db.players.all_with_key(it => it.user, user.id).reversed().keys()
+  keys.map(((pool_id, _)) => member(db, user, pool_id))
+}
+
+// The pool that an invitation is to, and its id.
+pub fn invited_pool(db: State, invitation: Str) -> (Text, Pool) {
+  db.pools.find(it => it.invitation, invitation)
+    else fail calls.not_found("That invitation doesn't work. Ask the commissioner for a new one.")
+}
+
+pub fn Member.invitation(self) -> Text? {
+  if @is_commissioner() { @pool.invitation } else { none }
+}
+
+// Returns why this member may not take that player out of the pool, or none if they may.
+pub fn Member.removal_refusal(self, player_id: Str, has_started: Bool) -> Str? {
+  if player_id != @id and not @is_commissioner() { return "Only the commissioner can do that." }
+  if player_id == @pool.commissioner_id { return "The commissioner can't leave their own pool." }
+  if has_started {
+    return "The first deadline has passed, so the players are fixed."
+  }
+
+  none
+}

@@ -1,0 +1,63 @@
+import server/scenarios { anonymous }
+import ./account { joined }
+import ./sunday_club { Club, new_club }
+import ./main { play }
+import ./pools
+
+with scenarios
+
+fn names(club: Club) -> List<Text> {
+  club.ann.send(Server.players.list(club.id)).map(player => player.name)
+}
+
+test "an invitation lets someone in once, until it's renewed" {
+  play(() => {
+    (club, di) = (new_club(), joined("Di"))
+    code = club.invitation()
+    expect di.send(Server.players.list(club.id)) fails e and e.kind is :not_found
+    expect anonymous().send(Server.players.invitation(code)) fails e and e.kind is :signed_out
+    for _ in 0..2 { expect di.send(Server.players.join(code)) == club.id }
+    expect names(club) == ["Ann", "Bo", "Cy", "Di"]
+
+    club.ann.send(Server.players.renew_invitation(club.id))
+    expect joined("Ed").send(Server.players.join(code)) fails e and e.kind is :not_found
+  })
+}
+
+test "only the commissioner sees the invitation, renews it or removes someone else" {
+  play(() => {
+    club = new_club()
+    expect club.bo.send(Server.pools.about(club.id)).invitation is none
+    expect club.bo.send(Server.players.renew_invitation(club.id)) fails e and e.kind is :forbidden
+    expect club.bo.send(Server.players.remove(club.id, club.id_of("Cy"))) fails e
+      and e.kind is :forbidden
+    expect club.bo.send(Server.players.list(club.id)).map(it => it.may_remove)
+      == [false, true, false]
+  })
+}
+
+test "someone who left can come back, but someone who was removed can't" {
+  play(() => {
+    club = new_club()
+    code = club.invitation()
+    club.bo.send(Server.players.remove(club.id, club.id_of("Bo")))
+    expect club.bo.send(Server.pools.about(club.id)) fails e and e.kind is :not_found
+    _ = club.bo.send(Server.players.join(code))
+
+    club.ann.send(Server.players.remove(club.id, club.id_of("Cy")))
+    expect club.cy.send(Server.players.join(code)) fails e and e.kind is :not_found
+    expect club.ann.send(Server.players.remove(club.id, club.id_of("Ann"))) fails e
+      and e.message == "The commissioner can't leave their own pool."
+    expect names(club) == ["Ann", "Bo"]
+  })
+}
+
+test "a pool is full at 200 players" {
+  var db = State {}
+  for i in 0..200 {
+    expect joining_refusal(db, "club", Moment.epoch()) is none
+    db.players.put(("club", "{i}"), Player { joined_at: Moment.epoch() })
+  }
+
+  expect joining_refusal(db, "club", Moment.epoch()) == "This pool is full."
+}
