@@ -62,5 +62,5 @@ The brief doesn't settle these. Each line says what the app does today.
 - A team can be added or renamed at any time, and never removed. No two in a pool share a name.
 - Removing a player replaces the invitation, so that they can't come back by the old one.
 - Deleting a pool deletes all of its picks and results, for everyone.
-- A pool has up to 200 players, 200 teams and 60 weeks.
+- A pool has up to 200 players, 200 teams and 60 weeks. A deadline is at most five years away.
 - Times are shown and entered in each person's own time zone.

@@ -2,6 +2,8 @@
 // test the caller themselves.
 import calls
 import server/backend { User }
+import ../share/games { Week }
+import ../share/naming { TeamId }
 import ./state { Pool, State }
 
 // A caller who plays in a pool. Only this module can make one, so an export can't skip the check,
@@ -54,4 +56,20 @@ pub fn Member.removal_refusal(self, player_id: Str, has_started: Bool) -> Str? {
   }
 
   none
+}
+
+pub fn Member.team_name(self, team: TeamId) -> Text {
+  @pool.teams.get(team) else fail calls.invalid("That team isn't in this pool.")
+}
+
+pub fn week(db: State, caller: Member, number: Int) -> Week {
+  db.weeks.get((caller.pool_id, number))
+    else fail calls.not_found("Week {number} isn't on the schedule.")
+}
+
+// A week whose deadline is still to come.
+pub fn open_week(db: State, caller: Member, number: Int, now: Moment) -> Week {
+  found = week(db, caller, number)
+  if found.is_locked(now) { fail calls.invalid("Week {number}'s deadline has passed.") }
+  found
 }

@@ -1,11 +1,14 @@
 import server/access_test { Customer }
 import server/scenarios { TestClient, anonymous }
 import server/two_worlds
+import ../share/games { Matchup }
 import ./account { joined, signed_in }
 import ./main { play }
 import ./people { invited }
 import ./players
 import ./pools
+import ./schedule
+import ./sunday_club { deadline_of }
 
 // This fails if a user can see or change what's another's, or use what's only for staff. It finds
 // each export by itself. What the app is meant to share is listed here.
@@ -73,6 +76,8 @@ fn set_up_pool(name: Str, commissioner: TestClient, player: TestClient) -> Text 
   _ = commissioner.send(Server.players.join(code))
   commissioner.send(Server.pools.rename_team(pool_id, "{name} F", "{name} f"))
   _ = player.send(Server.players.join(code))
+  commissioner.send(Server.schedule.add_week(pool_id, 1, deadline_of(1)))
+  commissioner.send(Server.schedule.add_games(pool_id, 1, [Matchup { away: 0, home: 1 }]))
   pool_id
 }
 

@@ -1,6 +1,6 @@
 import server/scenarios { anonymous }
 import ./account { joined }
-import ./sunday_club { Club, new_club }
+import ./sunday_club { Club, new_club, pass_deadline, scheduled_club }
 import ./main { play }
 import ./pools
 
@@ -49,6 +49,17 @@ test "someone who left can come back, but someone who was removed can't" {
     expect club.ann.send(Server.players.remove(club.id, club.id_of("Ann"))) fails e
       and e.message == "The commissioner can't leave their own pool."
     expect names(club) == ["Ann", "Bo"]
+  })
+}
+
+test "nobody joins or leaves after the first deadline" {
+  play(() => {
+    club = scheduled_club()
+    pass_deadline(1)
+    expect joined("Di").send(Server.players.join(club.invitation())) fails e
+      and e.message == "The first deadline has passed, so it's too late to join."
+    expect each(club.ann, club.bo).send(Server.players.remove(club.id, club.id_of("Bo"))) fails e
+      and e.message == "The first deadline has passed, so the players are fixed."
   })
 }
 

@@ -1,8 +1,12 @@
 // The pool that most scenes are played in. Ann is its commissioner, and Bo and Cy have joined.
-import server/scenarios { TestClient }
+import calls { Seen }
+import time
+import server/scenarios { TestClient, wait }
+import ../share/games { Game, Matchup, Result, Week }
 import ./account { joined }
 import ./players
 import ./pools
+import ./schedule
 
 pub const bears = 0
 pub const lions = 1
@@ -32,4 +36,46 @@ pub fn Club.invitation(self) -> Text {
 pub fn Club.id_of(self, name: Str) -> Text {
   everyone = @ann.send(Server.players.list(@id))
   everyone.first_where(player => player.name == name)?.id else panic("they aren't in the pool")
+}
+
+// ## The schedule
+
+// Sundays at 18:00 UTC, from March 7. A scene starts on the Monday before.
+pub fn deadline_of(number: Int) -> Moment {
+  (time.parse("2027-03-07T18:00:00Z") else never) + 168h * (number - 1)
+}
+
+pub fn pass_deadline(number: Int) { wait(deadline_of(number) - Clock.now()) }
+
+// It has three weeks, each with Bears at Lions, Jets at Bills and Rams at Colts.
+pub fn scheduled_club() -> Club {
+  club = new_club()
+  for number in 1..=3 {
+    club.ann.send(Server.schedule.add_week(club.id, number, deadline_of(number)))
+    club.ann.send(Server.schedule.add_games(club.id, number, [
+      Matchup { away: bears, home: lions },
+      Matchup { away: jets, home: bills },
+      Matchup { away: rams, home: colts },
+    ]))
+  }
+
+  club
+}
+
+pub fn Club.week(self, number: Int) -> Week {
+  @ann.send(Server.schedule.list(@id))[number - 1].week
+}
+
+pub fn Club.game(self, number: Int, team: Int) -> Seen<Game> {
+  Seen.of(@week(number).game_of(team) else panic("that team has no game"))
+}
+
+pub fn Club.enter(self, number: Int, team: Int, result: Result) {
+  @ann.send(Server.schedule.set_result(@id, number, @game(number, team), result))
+}
+
+pub fn Club.enter_winners(self, number: Int, winners: [Int]) {
+  for team in winners {
+    @enter(number, team, if @game(number, team).value.home == team { :home_won } else { :away_won })
+  }
 }

@@ -1,0 +1,167 @@
+// The commissioner's weeks, deadlines, games and results. Nothing here reads a pick, so no answer
+// or refusal can give one away.
+import calls { Edit, Seen }
+import server/backend { Now, User }
+import ../share/games { Game, Matchup, Result, Week, WeekNumber, max_weeks }
+import ./access
+import ./state { State }
+
+pub data ListedWeek { week: Week, is_locked: Bool, final_games: List<Game> }
+
+export query list(user: User, db: State, now: Now, pool_id: Text) -> List<ListedWeek> {
+  _ = access.commissioner(db, user, pool_id)
+  weeks = db.weeks_of(pool_id)
+  weeks.map(week => ListedWeek {
+    week,
+    is_locked: week.is_locked(now),
+    final_games: week.games.filter(game => is_final(weeks, week, game, now)),
+  })
+}
+
+// ## Weeks
+
+// The page says which `number` it means, so that one which is out of date can't add a week twice.
+export mutation add_week(
+  user: User,
+  edit db: State,
+  now: Now,
+  pool_id: Text,
+  number: Int,
+  deadline: Moment,
+) {
+  _ = access.commissioner(db, user, pool_id)
+  if number != db.weeks.count_under(pool_id) + 1 {
+    fail calls.invalid("The weeks have changed since you saw them.")
+  }
+
+  week = Week {
+    number: WeekNumber.of(number)
+      else fail calls.invalid("A pool can have up to {max_weeks} weeks."),
+    deadline,
+  }
+
+  check_deadline(db, pool_id, week, now)
+  db.weeks.insert((pool_id, number), week)
+}
+
+export mutation move_deadline(
+  user: User,
+  edit db: State,
+  now: Now,
+  pool_id: Text,
+  number: WeekNumber,
+  deadline: Edit<Moment>,
+) -> Moment {
+  var week = access.open_week(db, access.commissioner(db, user, pool_id), number, now)
+  week.deadline = deadline.over(week.deadline)
+  check_deadline(db, pool_id, week, now)
+  db.weeks.put((pool_id, number), week)
+  week.deadline
+}
+
+const five_years = 24h * (5 * 365)
+
+fn check_deadline(db: State, pool_id: Str, week: Week, now: Moment) {
+  Week { number, deadline, .. } = week
+  if deadline <= now { fail calls.invalid("Choose a time that hasn't passed yet.") }
+  if deadline > now + five_years { fail calls.invalid("Choose a time in the next five years.") }
+  if db.weeks.get((pool_id, number - 1)) is some(earlier) and deadline <= earlier.deadline {
+    fail calls.invalid("Choose a time after week {earlier.number}'s deadline.")
+  }
+
+  if db.weeks.get((pool_id, number + 1)) is some(later) and deadline >= later.deadline {
+    fail calls.invalid("Choose a time before week {later.number}'s deadline.")
+  }
+}
+
+// allow(mass-assignment): the week that was seen is only compared with the saved one.
+export mutation remove_week(user: User, edit db: State, now: Now, pool_id: Text, seen: Seen<Week>) {
+  number = seen.value.number
+  seen.check_unchanged(access.open_week(db, access.commissioner(db, user, pool_id), number, now))
+  if db.weeks.has((pool_id, number + 1)) {
+    fail calls.invalid("Only the last week can be removed.")
+  }
+
+  db.weeks.remove((pool_id, number))
+  for (_, player_id) in db.players.keys_in(:under(pool_id)) {
+    db.picks.remove((pool_id, player_id, number))
+  }
+}
+
+// ## Games
+
+export mutation add_games(
+  user: User,
+  edit db: State,
+  now: Now,
+  pool_id: Text,
+  number: WeekNumber,
+  matchups: List<Matchup>,
+) {
+  member = access.commissioner(db, user, pool_id)
+  var week = access.open_week(db, member, number, now)
+  for Matchup { away, home } in matchups {
+    if away == home { fail calls.invalid("A team can't play itself.") }
+    for team in [away, home] {
+      name = member.team_name(team)
+      if week.game_of(team) is not none {
+        fail calls.invalid("Week {number} already has a game for {name}.")
+      }
+    }
+
+    week.games.push(Game { away, home, changed_at: now })
+  }
+
+  db.weeks.put((pool_id, number), week)
+}
+
+export mutation remove_game(
+  user: User,
+  edit db: State,
+  now: Now,
+  pool_id: Text,
+  number: WeekNumber,
+  seen: Seen<Game>,
+) {
+  var week = access.open_week(db, access.commissioner(db, user, pool_id), number, now)
+  _ = week.games.remove(position_of(week, seen))
+  db.weeks.put((pool_id, number), week)
+}
+
+export mutation set_result(
+  user: User,
+  edit db: State,
+  now: Now,
+  pool_id: Text,
+  number: WeekNumber,
+  seen: Seen<Game>,
+  result: Result,
+) {
+  var week = access.week(db, access.commissioner(db, user, pool_id), number)
+  position = position_of(week, seen)
+  game = copy week.games[position]
+  if result.was_played() and not week.is_locked(now) {
+    fail calls.invalid("Results can't be entered until week {number}'s deadline has passed.")
+  }
+
+  if is_final(db.weeks_of(pool_id), week, game, now) {
+    fail calls.invalid("That result is final, since a later week's deadline has passed.")
+  }
+
+  week.games[position] = Game { ..game, result, changed_at: now }
+  db.weeks.put((pool_id, number), week)
+}
+
+fn position_of(week: Week, seen: Seen<Game>) -> Int {
+  position = week.games.find_where(game => game.home == seen.value.home)
+    else fail calls.not_found("That game has been removed.")
+  seen.check_unchanged(week.games[position])
+  position
+}
+
+// Whether a later deadline has passed while this result stood. Anyone whom it put out couldn't pick
+// for that week, so it's too late to bring them back.
+fn is_final(weeks: [Week], week: Week, game: Game, now: Moment) -> Bool {
+  game.result is not :undecided
+    and weeks.any(later => later.number > week.number and game.changed_at < later.deadline <= now)
+}

@@ -1,0 +1,131 @@
+import server/scenarios { wait }
+import ./main { play }
+import ./sunday_club {
+  Club, bears, bills, colts, deadline_of, jets, lions, new_club, pass_deadline, scheduled_club,
+}
+
+with scenarios
+
+test "a deadline is in the future, and between its neighbors'" {
+  play(() => {
+    Club { id, ann, .. } = scheduled_club()
+    expect ann.send(Server.schedule.add_week(id, 4, deadline_of(0))) fails e
+      and e.message == "Choose a time that hasn't passed yet."
+    expect ann.send(Server.schedule.add_week(id, 4, deadline_of(3))) fails e
+      and e.message == "Choose a time after week 3's deadline."
+    expect ann.send(Server.schedule.add_week(id, 4, deadline_of(9_000))) fails e
+      and e.message == "Choose a time in the next five years."
+    expect ann.send(Server.schedule.add_week(id, each(3, 5), deadline_of(4))) fails e
+      and e.message == "The weeks have changed since you saw them."
+    expect ann.send(
+      Server.schedule.move_deadline(id, 1, Edit.of(deadline_of(1), deadline_of(2)))
+    ) fails e and e.message == "Choose a time before week 2's deadline."
+  })
+}
+
+test "a pool has up to 60 weeks" {
+  play(() => {
+    Club { id, ann, .. } = new_club()
+    for number in 1..=60 {
+      ann.send(Server.schedule.add_week(id, number, deadline_of(number)))
+    }
+
+    expect ann.send(Server.schedule.add_week(id, 61, deadline_of(61))) fails e
+      and e.message == "A pool can have up to 60 weeks."
+  })
+}
+
+test "once its deadline has passed, a week can't be reopened or have its games changed" {
+  play(() => {
+    club = scheduled_club()
+    Club { id, ann, .. } = club
+    pass_deadline(1)
+    too_late = "Week 1's deadline has passed."
+    later = Edit.of(deadline_of(1), deadline_of(1) + 24h)
+    expect ann.send(Server.schedule.move_deadline(id, 1, later)) fails e and e.message == too_late
+    expect ann.send(Server.schedule.add_games(id, 1, [])) fails e and e.message == too_late
+    expect ann.send(Server.schedule.remove_game(id, 1, club.game(1, bears))) fails e
+      and e.message == too_late
+    expect ann.send(Server.schedule.remove_week(id, Seen.of(club.week(1)))) fails e
+      and e.message == too_late
+  })
+}
+
+test "only the last week can be removed" {
+  play(() => {
+    club = scheduled_club()
+    expect club.ann.send(Server.schedule.remove_week(club.id, Seen.of(club.week(2)))) fails e
+      and e.message == "Only the last week can be removed."
+    club.ann.send(Server.schedule.remove_week(club.id, Seen.of(club.week(3))))
+    expect club.ann.send(Server.schedule.list(club.id)).size == 2
+  })
+}
+
+test "a list of games with a mistake in it adds none of them" {
+  play(() => {
+    club = new_club()
+    club.ann.send(Server.schedule.add_week(club.id, 1, deadline_of(1)))
+    (mistake, message) = each(
+      (Matchup { away: jets, home: jets }, "A team can't play itself."),
+      (Matchup { away: jets, home: bears }, "Week 1 already has a game for Bears."),
+      (Matchup { away: jets, home: 6 }, "That team isn't in this pool."),
+    )
+    adding = Server.schedule.add_games(club.id, 1, [Matchup { away: bears, home: lions }, mistake])
+    expect club.ann.send(adding) fails e and e.message == message
+    expect club.week(1).games.is_empty()
+  })
+}
+
+test "a game can be called off before the deadline, but not won" {
+  play(() => {
+    club = scheduled_club()
+    expect club.enter(1, bears, each(:away_won, :home_won, :draw)) fails e
+      and e.message == "Results can't be entered until week 1's deadline has passed."
+    club.enter(1, bears, :called_off)
+  })
+}
+
+test "a result can be corrected until it has stood through a later deadline" {
+  play(() => {
+    club = scheduled_club()
+    club.enter(1, colts, :called_off)
+    pass_deadline(1)
+    club.enter(1, colts, :undecided)
+    club.enter_winners(1, [bears])
+    club.enter_winners(1, [lions])
+
+    pass_deadline(2)
+    expect club.enter_winners(1, [bears]) fails e and e.message.starts_with("That result is final")
+    club.enter_winners(1, [jets])
+    wait(1h)
+    club.enter_winners(1, [bills])
+  })
+}
+
+test "a result that was entered on another device isn't overwritten unseen" {
+  play(() => {
+    club = scheduled_club()
+    pass_deadline(1)
+    as_it_was = club.game(1, bears)
+    club.enter_winners(1, [bears])
+    expect club.ann.send(Server.schedule.set_result(club.id, 1, as_it_was, :draw)) fails e
+      and e.code == "changed_elsewhere"
+  })
+}
+
+test "a player can't touch the schedule" {
+  play(() => {
+    club = scheduled_club()
+    Club { id, bo, .. } = club
+    call = each(
+      Server.schedule.add_week(id, 4, deadline_of(4)),
+      Server.schedule.remove_week(id, Seen.of(club.week(3))),
+      Server.schedule.add_games(id, 1, []),
+      Server.schedule.remove_game(id, 1, club.game(1, bears)),
+      Server.schedule.set_result(id, 1, club.game(1, bears), :called_off),
+    )
+    expect bo.send(call) fails e and e.message == "Only the commissioner can do that."
+    later = Edit.of(deadline_of(1), deadline_of(1) + 1h)
+    expect bo.send(Server.schedule.move_deadline(id, 1, later)) fails e and e.kind is :forbidden
+  })
+}
