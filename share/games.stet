@@ -26,3 +26,43 @@ pub Week is Json
 pub fn Week.is_locked(self, now: Moment) -> Bool { now >= @deadline }
 
 pub fn Week.game_of(self, team: TeamId) -> Game? { @games.first_where(game => game.has(team)) }
+
+// How a player's week went.
+pub type Outcome = pending | won | called_off | lost | drew | missed
+
+pub fn Outcome.is_safe(self) -> Bool { self is :won | :called_off }
+pub fn Outcome.is_loss(self) -> Bool { self is :lost | :drew | :missed }
+
+pub fn Game.outcome_for(self, team: TeamId) -> Outcome {
+  require team == @away or team == @home
+  claim (result is :won) == (@result is :home_won and team == @home or @result is :away_won and team == @away)
+  claim (result is :lost) == (@result is :home_won and team == @away or @result is :away_won and team == @home)
+  claim (result is :drew) == (@result is :draw)
+  claim (result is :called_off) == (@result is :called_off)
+  claim (result is :pending) == (@result is :undecided)
+
+  match @result {
+    :undecided => :pending
+    :called_off => :called_off
+    :draw => :drew
+    :home_won => if team == @home { :won } else { :lost }
+    :away_won => if team == @away { :won } else { :lost }
+  }
+}
+
+pub fn Week.outcome_for(self, pick: TeamId?) -> Outcome {
+  claim (result is :missed) == (pick is none)
+  claim if pick is some(team) {
+    if @games.any(game => team == game.away or team == game.home) {
+      any game in @games { (team == game.away or team == game.home) and result == game.outcome_for(team) }
+    } else {
+      result is :called_off
+    }
+  }
+
+  picked = pick else return :missed
+
+  // A team can only be picked while it has a game, so this one's was taken off the schedule.
+  found = @game_of(picked) else return :called_off
+  found.outcome_for(picked)
+}
