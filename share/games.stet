@@ -35,8 +35,10 @@ pub fn Outcome.is_loss(self) -> Bool { self is :lost | :drew | :missed }
 
 pub fn Game.outcome_for(self, team: TeamId) -> Outcome {
   require team == @away or team == @home
-  claim (result is :won) == (@result is :home_won and team == @home or @result is :away_won and team == @away)
-  claim (result is :lost) == (@result is :home_won and team == @away or @result is :away_won and team == @home)
+  claim (result is :won)
+    == (@result is :home_won and team == @home or @result is :away_won and team == @away)
+  claim (result is :lost)
+    == (@result is :home_won and team == @away or @result is :away_won and team == @home)
   claim (result is :drew) == (@result is :draw)
   claim (result is :called_off) == (@result is :called_off)
   claim (result is :pending) == (@result is :undecided)
@@ -54,7 +56,9 @@ pub fn Week.outcome_for(self, pick: TeamId?) -> Outcome {
   claim (result is :missed) == (pick is none)
   claim if pick is some(team) {
     if @games.any(game => team == game.away or team == game.home) {
-      any game in @games { (team == game.away or team == game.home) and result == game.outcome_for(team) }
+      any game in @games {
+        (team == game.away or team == game.home) and result == game.outcome_for(team)
+      }
     } else {
       result is :called_off
     }

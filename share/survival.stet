@@ -18,34 +18,48 @@ pub data Round { entries: List<Entry>, survivors: List<Int>, verdict: Verdict }
 
 // Returns a round for each week, until there's a winner.
 pub fn play(player_count: Size, weeks: [LockedWeek]) -> List<Round> {
-  require every locked in weeks { locked.picks.size == player_count }
   claim result.size <= weeks.size
-  claim result.size == weeks.size or has_winner(player_count, still_in(player_count, result))
-  claim every i in 0..result.size { follows_on(player_count, result[..i], weeks[i], result[i]) }
+  claim result.size == weeks.size or has_winner(player_count, still_in(player_count, result.last()))
+  claim every i in 0..result.size {
+    follows_on(player_count, result.get(i - 1), weeks[i], result[i])
+  }
+
   claim every round in result { is_fair(round) }
+
+  // Whatever the rules above say, a pool is never left with nobody in it.
   claim if player_count > 0 {
     every round in result { round.survivors.size > 0 }
   }
 
   var rounds = List<Round>()
-  for locked in weeks {
-    alive = still_in(player_count, rounds)
-    if has_winner(player_count, alive) { break }
-    entries = alive.map(player => entry_of(locked, player))
-    rounds.push(
-      if rounds.last()?.verdict is some(:waiting | :held_up) {
-        Round { entries, survivors: alive, verdict: :held_up }
-      } else {
-        judge(entries)
-      }
-    )
+  for done, locked in weeks {
+    invariant rounds.size == done
+    invariant every i in 0..done {
+      follows_on(player_count, rounds.get(i - 1), weeks[i], rounds[i])
+    }
+
+    if has_winner(player_count, still_in(player_count, rounds.last())) { break }
+    rounds.push(next_round(player_count, rounds.last(), locked))
   }
 
   rounds
 }
 
-pub fn still_in(player_count: Size, rounds: [Round]) -> List<Int> {
-  rounds.last()?.survivors else List.filled_by(player_count, player => player)
+fn next_round(player_count: Size, previous: Round?, locked: LockedWeek) -> Round {
+  claim follows_on(player_count, previous, locked, result) and is_fair(result)
+  claim if still_in(player_count, previous).size > 0 { result.survivors.size > 0 }
+
+  alive = still_in(player_count, previous)
+  entries = alive.map(player => entry_of(locked, player))
+  if previous?.verdict is some(:waiting | :held_up) {
+    return Round { entries, survivors: alive, verdict: :held_up }
+  }
+
+  judge(entries)
+}
+
+pub fn still_in(player_count: Size, latest: Round?) -> List<Int> {
+  latest?.survivors else List.filled_by(player_count, player => player)
 }
 
 pub fn has_winner(player_count: Int, alive: [Int]) -> Bool { player_count > 1 and alive.size == 1 }
@@ -75,12 +89,12 @@ fn judge(take entries: List<Entry>) -> Round {
 
 // ## What's claimed
 
-// A round is played by those who survived the earlier ones, each with their own pick for that week.
-spec fn follows_on(player_count: Size, earlier: [Round], locked: LockedWeek, round: Round) -> Bool {
-  round.entries.map(entry => entry.player) == still_in(player_count, earlier)
-    and (round.verdict is :held_up) == (earlier.last()?.verdict is some(:waiting | :held_up))
+// A round is played by those who survived the one before, each with their own pick for that week.
+spec fn follows_on(player_count: Size, previous: Round?, locked: LockedWeek, round: Round) -> Bool {
+  round.entries.map(entry => entry.player) == still_in(player_count, previous)
+    and (round.verdict is :held_up) == (previous?.verdict is some(:waiting | :held_up))
     and every entry in round.entries {
-      entry.team == locked.picks[entry.player]
+      locked.picks.get(entry.player) == some(entry.team)
         and entry.outcome == locked.week.outcome_for(entry.team)
     }
 }

@@ -61,4 +61,4 @@ test "a pick whose game was removed counts as called off" {
   expect week_of("").week.outcome_for(9) is :called_off
 }
 
-expect play(3, []).is_empty() and still_in(3, []) == [0, 1, 2]
+expect play(3, []).is_empty() and still_in(3, none) == [0, 1, 2]

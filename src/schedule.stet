@@ -84,6 +84,10 @@ export mutation remove_week(user: User, edit db: State, now: Now, pool_id: Text,
 
   db.weeks.remove((pool_id, number))
   for (_, player_id) in db.players.keys_in(:under(pool_id)) {
+    invariant every key: (Text, Text, Int) {
+      db.picks.row(key) is none or identical(db.picks.row(key), old db.picks.row(key))
+    }
+
     db.picks.remove((pool_id, player_id, number))
   }
 }
