@@ -45,7 +45,7 @@ pub fn play(player_count: Size, weeks: [LockedWeek]) -> List<Round> {
   rounds
 }
 
-fn next_round(player_count: Size, previous: Round?, locked: LockedWeek) -> Round {
+fn next_round(player_count: Size, previous: read Round?, locked: LockedWeek) -> Round {
   claim follows_on(player_count, previous, locked, result) and is_fair(result)
   claim if still_in(player_count, previous).size > 0 { result.survivors.size > 0 }
 
@@ -58,7 +58,7 @@ fn next_round(player_count: Size, previous: Round?, locked: LockedWeek) -> Round
   judge(entries)
 }
 
-pub fn still_in(player_count: Size, latest: Round?) -> List<Int> {
+pub fn still_in(player_count: Size, latest: read Round?) -> List<Int> {
   latest?.survivors else List.filled_by(player_count, player => player)
 }
 

@@ -2,6 +2,7 @@
 // test the caller themselves.
 import calls
 import server/backend { User }
+import server/private_rows
 import ../share/games { Week }
 import ../share/naming { TeamId }
 import ./state { Pool, State }
@@ -72,4 +73,15 @@ pub fn open_week(db: State, caller: Member, number: Int, now: Moment) -> Week {
   found = week(db, caller, number)
   if found.is_locked(now) { fail calls.invalid("Week {number}'s deadline has passed.") }
   found
+}
+
+// A player's pick, if they have one and the caller may see it. Being the commissioner doesn't help.
+pub fn pick(db: State, caller: Member, player_id: Str, number: Int, now: Moment) -> TeamId? {
+  claim if result is not none and player_id != caller.id {
+    db.weeks.row((caller.pool_id, number)) is some(saved) and saved.deadline <= now
+  }
+
+  if player_id != caller.id and not db.is_locked(caller.pool_id, number, now) { return none }
+  stored = try db.picks.get((caller.pool_id, player_id, number))
+  stored.read(private_rows.read_as(player_id))?.team
 }

@@ -5,6 +5,7 @@ import ../share/games { Matchup }
 import ./account { joined, signed_in }
 import ./main { play }
 import ./people { invited }
+import ./picks
 import ./players
 import ./pools
 import ./schedule
@@ -78,6 +79,7 @@ fn set_up_pool(name: Str, commissioner: TestClient, player: TestClient) -> Text 
   _ = player.send(Server.players.join(code))
   commissioner.send(Server.schedule.add_week(pool_id, 1, deadline_of(1)))
   commissioner.send(Server.schedule.add_games(pool_id, 1, [Matchup { away: 0, home: 1 }]))
+  commissioner.send(Server.picks.choose(pool_id, 1, 1))
   pool_id
 }
 

@@ -3,7 +3,9 @@ import server/backend
 import server/http
 import ./account
 import ./account_mail
+import ./board
 import ./people
+import ./picks
 import ./players
 import ./pools
 import ./reset
@@ -20,7 +22,9 @@ pub fn config() -> http.Config {
 // A file's add_routes serves its queries and mutations.
 pub fn add(edit router: backend.Router) {
   account.add_routes(edit router)
+  board.add_routes(edit router)
   people.add_routes(edit router)
+  picks.add_routes(edit router)
   players.add_routes(edit router)
   pools.add_routes(edit router)
   reset.add_routes(edit router)

@@ -1,9 +1,10 @@
 // The rules that every change to the saved data has to follow, whichever export made it. Each
 // function says whether one was followed, and state.stet enforces them.
+import server/private_rows { Private }
 import server/saved_state { Tx }
 import ../share/games { Week, max_weeks }
 import ./roles { Role }
-import ./state { State }
+import ./state { Pick, State }
 
 // ## People and pools
 
@@ -97,6 +98,17 @@ pub fn picks_are_own(before: State, after: State, tx: Tx) -> Bool {
 pub fn picks_are_in_time(before: State, after: State, tx: Tx) -> Bool {
   after.picks.all_changes(before.picks, ((pool_id, user_id, number), _, _) => {
     not before.is_locked(pool_id, number, tx.now) or not after.players.has((pool_id, user_id))
+  })
+}
+
+pub fn picks_have_games(before: State, after: State) -> Bool {
+  after.picks.all_changes(before.picks, ((pool_id, user_id, number), _, new_pick) => {
+    pick = new_pick else return true
+    week = after.weeks.get((pool_id, number)) else return false
+    week.games.any(
+      game => game.result is :undecided
+        and [game.away, game.home].any(team => pick == Private(user_id, Pick { team }))
+    )
   })
 }
 

@@ -119,3 +119,11 @@ test "nobody holds the same team in two weeks" {
   expect not is_allowed("bo", db => put_pick(edit db, "bo", 3, 0))
   expect is_allowed("ann", db => put_pick(edit db, "ann", 3, 0))
 }
+
+test "only a team whose game is on can be picked" {
+  expect not is_allowed("bo", db => put_pick(edit db, "bo", 2, 2))
+  expect not is_allowed("ann", db => {
+    edit_week(edit db, 1, week => { week.games[0].result = :called_off })
+    put_pick(edit db, "ann", 1, 0)
+  })
+}

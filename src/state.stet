@@ -116,6 +116,10 @@ pub State is saved_state.Stored {
     )
     proved require picks_in_time
 
+    tx.guard_rule(
+      "only a team whose game is on can be picked",
+      rules.picks_have_games(before, after),
+    )
     tx.guard_rule("only staff can set someone else's name", rules.names_are_own(before, after, tx))
     tx.guard_rule(
       "games are entered before the deadline, and played after it",

@@ -3,7 +3,10 @@ import calls { Seen }
 import time
 import server/scenarios { TestClient, wait }
 import ../share/games { Game, Matchup, Result, Week }
+import ../share/seasons { Season }
 import ./account { joined }
+import ./board
+import ./picks
 import ./players
 import ./pools
 import ./schedule
@@ -78,4 +81,28 @@ pub fn Club.enter_winners(self, number: Int, winners: [Int]) {
   for team in winners {
     @enter(number, team, if @game(number, team).value.home == team { :home_won } else { :away_won })
   }
+}
+
+// ## Picks
+
+pub fn Club.pick(self, player: TestClient, number: Int, team: Int) {
+  player.send(Server.picks.choose(@id, number, team))
+}
+
+// For Ann, Bo and Cy, in that order. A shorter list leaves the rest with no pick.
+pub fn Club.pick_all(self, number: Int, teams: [Int]) {
+  for i, team in teams { @pick([@ann, @bo, @cy][i], number, team) }
+}
+
+pub fn Club.play_week(self, number: Int, teams: [Int], winners: [Int]) {
+  @pick_all(number, teams)
+  pass_deadline(number)
+  @enter_winners(number, winners)
+}
+
+pub fn Club.season(self, player: TestClient) -> Season { player.send(Server.board.season(@id)) }
+
+pub fn Club.still_in(self) -> List<Text> {
+  season = @season(@ann)
+  season.still_in().map(player => season.players[player].name)
 }

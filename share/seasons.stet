@@ -1,0 +1,44 @@
+// A pool's season, as one of its players may see it.
+import ./games { Week, WeekNumber }
+import ./naming { TeamId }
+import ./survival { Round }
+
+// `has_picked` is about the week whose deadline is next.
+pub data Fan { name: Text, has_picked: Bool }
+
+pub data Season {
+  key pool_id: Text,
+  pool_name: Text,
+  teams: List<Text>,
+  weeks: List<Week>,
+  next_week: WeekNumber?,  // The first whose deadline hasn't passed.
+  players: List<Fan>,
+  rounds: List<Round>,
+  me: Int,
+  my_picks: List<TeamId?>,  // One for each week, including those that are only penciled in.
+}
+
+pub fn Season.still_in(self) -> List<Int> { survival.still_in(@players.size, @rounds.last()) }
+
+pub fn Season.winner(self) -> Int? {
+  alive = @still_in()
+  if survival.has_winner(@players.size, alive) { alive[0] } else { none }
+}
+
+// The number of the week in which a player went out.
+pub fn Season.out_in(self, player: Int) -> Int? {
+  (try @rounds.find_where(round => not round.survivors.has(player))) + 1
+}
+
+// Returns why I may not pick any more, or none if I may.
+pub fn Season.picking_refusal(self) -> Text? {
+  if @out_in(@me) is some(number) {
+    return "You went out in week {number}, so you can't pick any more."
+  }
+
+  if @winner() is not none {
+    return "You've won the pool, so there's nothing left to pick."
+  }
+
+  none
+}

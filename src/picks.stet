@@ -1,0 +1,80 @@
+// Making a pick and taking it back. A pick for a later week is what the page calls penciled in.
+import calls
+import server/backend { Now, User }
+import server/private_rows { Private }
+import ../share/games { WeekNumber, max_weeks }
+import ../share/naming { TeamId }
+import ./access { Member }
+import ./board
+import ./state { Pick, State }
+
+// `moving_from` is the other week that the player has agreed to take this team out of. Without it,
+// a screen that's out of date could leave them with no pick for that week, and not tell them.
+export mutation choose(
+  user: User,
+  edit db: State,
+  now: Now,
+  pool_id: Text,
+  number: WeekNumber,
+  team: TeamId,
+  moving_from: WeekNumber? = none,
+) {
+  member = access.member(db, user, pool_id)
+  check_can_back(db, member, number, team, now)
+  pick = Private(member.id, Pick { team })
+  if moving_from is some(from)
+      and not db.is_locked(pool_id, from, now)
+      and db.picks.get((pool_id, member.id, from)) == pick {
+    db.picks.remove((pool_id, member.id, from))
+  }
+
+  db.picks.remove((pool_id, member.id, number))
+  if week_holding(db, pool_id, member.id, pick) is some(held) {
+    name = member.team_name(team)
+    if db.is_locked(pool_id, held, now) { fail calls.invalid("You used {name} in week {held}.") }
+    fail calls.invalid("You already have {name} down for week {held}.")
+  }
+
+  db.picks.put((pool_id, member.id, number), pick)
+}
+
+fn check_can_back(db: State, member: Member, number: WeekNumber, team: TeamId, now: Moment) {
+  (week, name) = (access.open_week(db, member, number, now), member.team_name(team))
+  if board.season_for(db, member, now).picking_refusal() is some(reason) {
+    fail calls.forbidden(reason)
+  }
+
+  game = week.game_of(team) else fail calls.invalid("Week {number} has no game for {name}.")
+  if game.result is not :undecided { fail calls.invalid("That game has been called off.") }
+}
+
+fn week_holding(db: State, pool_id: Str, user_id: Str, pick: Private<Pick>) -> WeekNumber? {
+  claim match result {
+    some(held) => db.picks.row((pool_id, user_id, held)) == pick
+    none => every other in 1..=max_weeks { db.picks.row((pool_id, user_id, other)) != pick }
+  }
+
+  for number in 1..=max_weeks {
+    if db.picks.get((pool_id, user_id, number)) == pick { return number }
+  }
+
+  none
+}
+
+// `team` is the pick that the player saw, so that this can't take back a newer one.
+export mutation take_back(
+  user: User,
+  edit db: State,
+  now: Now,
+  pool_id: Text,
+  number: WeekNumber,
+  team: TeamId,
+) {
+  member = access.member(db, user, pool_id)
+  _ = access.open_week(db, member, number, now)
+  if access.pick(db, member, member.id, number, now) != team {
+    fail calls.invalid("Your pick for week {number} has changed since you saw it.")
+  }
+
+  db.picks.remove((pool_id, member.id, number))
+}

@@ -1,0 +1,123 @@
+import calls { Seen }
+import tasks
+import server/scenarios { kill, start, wait }
+import ./account { joined }
+import ./main { play }
+import ./players
+import ./pools
+import ./schedule
+import ./sunday_club { bears, bills, deadline_of, jets, lions, pass_deadline, scheduled_club }
+
+with scenarios
+
+test "a pick can be changed or taken back until the deadline, and not after" {
+  play(() => {
+    club = scheduled_club()
+    club.pick(club.bo, 1, bears)
+    wait(deadline_of(1) - Clock.now() - 1s)
+    club.pick(club.bo, 1, jets)
+    expect club.bo.send(Server.picks.take_back(club.id, 1, bears)) fails e
+      and e.message == "Your pick for week 1 has changed since you saw it."
+    club.bo.send(Server.picks.take_back(club.id, 1, jets))
+    expect club.season(club.bo).my_picks == [none, none, none]
+    club.pick(club.bo, 1, lions)
+
+    pass_deadline(1)
+    expect club.pick(club.bo, 1, bears) fails e and e.message == "Week 1's deadline has passed."
+    expect club.bo.send(Server.picks.take_back(club.id, 1, lions)) fails e
+      and e.message == "Week 1's deadline has passed."
+    expect club.season(club.bo).my_picks == [lions, none, none]
+  })
+}
+
+test "a penciled team moves to another week only if the player says so" {
+  play(() => {
+    club = scheduled_club()
+    club.pick(club.bo, 3, bears)
+    expect club.bo.send(Server.picks.choose(club.id, 1, bears, each(none, 2))) fails e
+      and e.message == "You already have Bears down for week 3."
+    club.bo.send(Server.picks.choose(club.id, 1, bears, 3))
+    expect club.season(club.bo).my_picks == [bears, none, none]
+  })
+}
+
+test "a team stays spent, even if its game was called off or it's renamed" {
+  play(() => {
+    club = scheduled_club()
+    club.pick_all(1, [jets, bears, bills])
+    pass_deadline(1)
+    club.enter(1, bears, each(:away_won, :called_off))
+    club.enter_winners(1, [jets])
+    expect club.still_in() == ["Ann", "Bo"]
+    club.ann.send(Server.pools.rename_team(club.id, "Bears", "Cubs"))
+    expect club.bo.send(Server.picks.choose(club.id, 2, bears, 1)) fails e
+      and e.message == "You used Cubs in week 1."
+  })
+}
+
+test "only a team whose game is on can be picked, and only by a player" {
+  play(() => {
+    club = scheduled_club()
+    club.enter(1, bears, :called_off)
+    club.ann.send(Server.schedule.remove_game(club.id, 1, club.game(1, jets)))
+    expect club.pick(club.bo, 1, bears) fails e and e.message == "That game has been called off."
+    expect club.pick(club.bo, 1, jets) fails e and e.message == "Week 1 has no game for Jets."
+    expect club.pick(club.bo, 1, 6) fails e and e.message == "That team isn't in this pool."
+    expect club.pick(club.bo, 4, jets) fails e and e.message == "Week 4 isn't on the schedule."
+    expect club.pick(joined("Di"), 2, jets) fails e and e.kind is :not_found
+  })
+}
+
+test "someone who is out can't pick until the result is corrected, and nor can a winner" {
+  play(() => {
+    club = scheduled_club()
+    club.play_week(1, [jets, bears, bills], winners: [jets, lions])
+    expect club.pick(club.bo, 2, jets) fails e
+      and e.message == "You went out in week 1, so you can't pick any more."
+    expect club.pick(club.ann, 2, bears) fails e and e.message.starts_with("You've won the pool")
+    club.enter_winners(1, [bears])
+    club.pick(club.bo, 2, jets)
+  })
+}
+
+test "picks go with their week, and with their player" {
+  play(() => {
+    club = scheduled_club()
+    club.pick(club.bo, 3, bears)
+    club.ann.send(Server.schedule.remove_week(club.id, Seen.of(club.week(3))))
+    club.ann.send(Server.schedule.add_week(club.id, 3, deadline_of(3)))
+    expect club.season(club.bo).my_picks == [none, none, none]
+
+    club.pick(club.cy, 1, bears)
+    club.cy.send(Server.players.remove(club.id, club.id_of("Cy")))
+    _ = club.cy.send(Server.players.join(club.invitation()))
+    expect club.season(club.cy).my_picks == [none, none, none]
+  })
+}
+
+test "if three devices race to use one team in three weeks, one succeeds" {
+  play(() => {
+    club = scheduled_club()
+    simulate(only: [], () => {
+      replies =
+        tasks.map_index(3, i => club.bo.post_call(Server.picks.choose(club.id, i + 1, bears)))
+      expect replies.count(reply => reply.status() == 200) == 1
+      expect club.season(club.bo).my_picks.count(pick => pick == bears) == 1
+    })
+  })
+}
+
+test "a move that's cut short by a crash leaves the team in exactly one week" {
+  play(() => {
+    club = scheduled_club()
+    club.pick(club.bo, 3, bears)
+    (same_call, moving) =
+      (club.bo.with_header("idempotency-key", "move"), Server.picks.choose(club.id, 1, bears, 3))
+    _ = simulate(() => same_call.post_call(moving))
+    expect club.season(club.bo).my_picks.count(pick => pick == bears) == 1
+    same_call.send(moving)
+    kill()
+    start([])
+    expect club.season(club.bo).my_picks == [bears, none, none]
+  })
+}
