@@ -1,5 +1,7 @@
 // Puts together what a player sees of their pools. Every pick in it comes through access.stet.
 import server/backend { Now, User }
+import ../share/games { Week, WeekNumber }
+import ../share/naming { TeamId }
 import ../share/seasons { Fan, Season }
 import ../share/survival { LockedWeek }
 import ./access { Member }
@@ -10,32 +12,59 @@ export query season(user: User, db: State, now: Now, pool_id: Text) -> Season {
   season_for(db, access.member(db, user, pool_id), now)
 }
 
+// One player's part of the saved data. `picks` has an item for each week, which is none if the
+// viewer may not see it.
+pub data Sheet { id: Text, name: Text, picks: List<TeamId?>, has_next_pick: Bool }
+
 pub fn season_for(db: State, member: Member, now: Moment) -> Season {
-  ids = db.players.keys_in(:under(member.pool_id)).map(((_, id)) => id)
-  weeks = db.weeks_of(member.pool_id)
-  next_week = weeks.first_where(week => not week.is_locked(now))?.number
-  locked_weeks = weeks.filter(week => week.is_locked(now)).map(week => LockedWeek {
-    week,
-    picks: ids.map(id => access.pick(db, member, id, week.number, now)),
+  season_from(member, db.weeks_of(member.pool_id), sheets_for(db, member, now), now)
+}
+
+pub fn sheets_for(db: State, viewer: Member, now: Moment) -> List<Sheet> {
+  db.players.keys_in(:under(viewer.pool_id)).map(key => sheet_of(db, viewer, key.1, now))
+}
+
+fn sheet_of(db: State, viewer: Member, id: Str, now: Moment) -> Sheet {
+  weeks = db.weeks_of(viewer.pool_id)
+  Sheet {
+    id,
+    name: account.name_of(db, id),
+    picks: weeks.map(week => access.pick(db, viewer, id, week.number, now)),
+    has_next_pick: first_open(weeks, now) is some(number)
+      and db.picks.has((viewer.pool_id, id, number)),
+  }
+}
+
+fn first_open(weeks: [Week], now: Moment) -> WeekNumber? {
+  weeks.first_where(week => not week.is_locked(now))?.number
+}
+
+fn season_from(member: Member, weeks: [Week], sheets: [Sheet], now: Moment) -> Season {
+  next_week = first_open(weeks, now)
+  locked_count = if next_week is some(number) { number - 1 } else { weeks.size }
+  locked_weeks = List.filled_by(locked_count, i => LockedWeek {
+    week: weeks[i],
+    picks: sheets.map(sheet => sheet.picks[i]),
   })
 
-  rounds = survival.play(ids.size, locked_weeks)
-  alive_ids = survival.still_in(ids.size, rounds.last()).map(player => ids[player])
+  rounds = survival.play(sheets.size, locked_weeks)
 
+  // What someone had penciled in before they went out stays private.
+  var players = sheets.map(sheet => Fan { name: sheet.name, has_picked: false })
+  for player in survival.still_in(sheets.size, rounds.last()) {
+    players[player].has_picked = sheets[player].has_next_pick
+  }
+
+  me = sheets.find_where(sheet => sheet.id == member.id) else panic("a member is a player")
   Season {
     pool_id: member.pool_id,
     pool_name: member.pool.name,
     teams: member.pool.teams,
     weeks,
     next_week,
-    players: ids.map(id => Fan {
-      name: account.name_of(db, id),
-      has_picked: alive_ids.has(id)
-        and next_week is some(number)
-        and db.picks.has((member.pool_id, id, number)),
-    }),
+    players,
     rounds,
-    me: ids.find(member.id) else panic("a member is one of the players"),
-    my_picks: weeks.map(week => access.pick(db, member, member.id, week.number, now)),
+    me,
+    my_picks: sheets[me].picks,
   }
 }
