@@ -18,6 +18,10 @@ pub data Season {
   my_picks: List<TeamId?>,  // One for each week, including those that are only penciled in.
 }
 
+pub fn Season.week(self, number: Int) -> read Week { @weeks[number - 1] }
+
+pub fn Season.my_pick(self, number: Int) -> TeamId? { @my_picks[number - 1] }
+
 pub fn Season.still_in(self) -> List<Int> { survival.still_in(@players.size, @rounds.last()) }
 
 pub fn Season.winner(self) -> Int? {

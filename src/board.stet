@@ -12,6 +12,46 @@ export query season(user: User, db: State, now: Now, pool_id: Text) -> Season {
   season_for(db, access.member(db, user, pool_id), now)
 }
 
+// Each number is a week's.
+pub type Status = won | out(Int) | picked(Int) | to_pick(Int) | no_open_week
+
+// `deadline` is the next one that this player has to meet.
+pub data Summary {
+  key id: Text,
+  name: Text,
+  player_count: Int,
+  alive_count: Int,
+  status: Status,
+  deadline: Moment?,
+}
+
+export query my_pools(user: User, db: State, now: Now) -> List<Summary> {
+  access.memberships(db, user).map(member => summarize(season_for(db, member, now)))
+}
+
+fn summarize(shown: Season) -> Summary {
+  status = status_in(shown)
+  Summary {
+    id: shown.pool_id,
+    name: shown.pool_name,
+    player_count: shown.players.size,
+    alive_count: shown.still_in().size,
+    status,
+    deadline: if status is :picked(number) | :to_pick(number) {
+      shown.week(number).deadline
+    } else {
+      none
+    },
+  }
+}
+
+fn status_in(shown: Season) -> Status {
+  if shown.out_in(shown.me) is some(last_week) { return :out(last_week) }
+  if shown.winner() is not none { return :won }
+  number = shown.next_week else return :no_open_week
+  if shown.my_pick(number) is none { :to_pick(number) } else { :picked(number) }
+}
+
 // One player's part of the saved data. `picks` has an item for each week, which is none if the
 // viewer may not see it.
 pub data Sheet { id: Text, name: Text, picks: List<TeamId?>, has_next_pick: Bool }

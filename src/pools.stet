@@ -15,10 +15,6 @@ pub data About {
   invitation: Text?,
 }
 
-export query mine(user: User, db: State) -> List<Text> {
-  access.memberships(db, user).map(member => Text(member.pool.name))
-}
-
 export query about(user: User, db: State, now: Now, pool_id: Text) -> About {
   member = access.member(db, user, pool_id)
   About {

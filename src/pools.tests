@@ -1,5 +1,7 @@
+import test_tabs { css, open_tab }
 import server/scenarios
-import ./account { joined }
+import ./account { join_by_form, joined }
+import ./board
 import ./sunday_club { Club, new_club }
 import ./main { play }
 
@@ -9,8 +11,8 @@ test "a new pool is listed for whoever started it, and for nobody else" {
   play(() => {
     (ann, bo) = (joined("ann"), joined("bo"))
     _ = ann.send(Server.pools.start("Sunday Club", ["Bears", "Lions"]))
-    expect ann.send(Server.pools.mine()) == ["Sunday Club"]
-    expect bo.send(Server.pools.mine()).is_empty()
+    expect ann.send(Server.board.my_pools()).map(pool => pool.name) == ["Sunday Club"]
+    expect bo.send(Server.board.my_pools()).is_empty()
   })
 }
 
@@ -50,6 +52,27 @@ test "only the commissioner changes a pool or deletes it" {
     expect bo.send(Server.pools.rename_team(id, "Jets", "Giants")) fails e and e.kind is :forbidden
     expect bo.send(Server.pools.delete(id)) fails e and e.kind is :forbidden
     ann.send(Server.pools.delete(id))
-    expect bo.send(Server.pools.mine()).is_empty()
+    expect bo.send(Server.board.my_pools()).is_empty()
+  })
+}
+
+// ## Through the page
+
+test "a newcomer starts a pool with pro football's teams, or with their own" with test_tabs {
+  play(() => {
+    tab = open_tab("/")
+    join_by_form(tab, "Ann")
+    expect tab.has_text(css("main"), "You aren't in a pool yet.")
+    tab.click("Start a pool")
+    expect tab.has_text(css("form"), "32 teams.")
+    tab.type("Pool name", "Quiz League")
+    tab.click("Clear")
+    tab.click("Start the pool")
+    expect tab.is_visible("Enter at least two teams.")
+    tab.paste("Teams", "Owls, Foxes, Hares,")
+    expect tab.has_text(css("form"), "3 teams.")
+    tab.click("Start the pool")
+    tab.visit("/")
+    expect tab.texts(css(".pool-card > *")) == ["Quiz League", "1 of 1 still standing", "You're in"]
   })
 }

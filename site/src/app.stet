@@ -1,10 +1,13 @@
 // The page. Each screen is a view with an address. To add one, write it in a file of its own and
 // import that file here.
 import calls { CallError }
+import icons { Icon }
 import site
 import ./layout { Layout }
 import ./account_screen
 import ./home_screen
+import ./house_rules { HouseRules }
+import ./new_pool_screen
 import ./people_screen
 import ./reset_screens
 import ./sign_in { SignInForm }
@@ -17,9 +20,13 @@ const config = site.Config {}
 view ErrorPage(error: CallError) at else in Layout {
   // If a session has just ended, the layout is already offering a sign-in.
   if error.kind is :signed_out and not Server.session_ended {
-    <SignInForm/>
+    <main class="welcome">
+      <div class="turf stack">
+        <Icon name={icons.trophy}/><h1>"Last Fan Standing"</h1><HouseRules/>
+      </div>
+      <SignInForm/>
+    </main>
   } else {
-    <h1>{error.message}</h1>
-    <a href="/">"Go to your pools"</a>
+    <main class="flow narrow"><h1>{error.message}</h1><a href="/">"Go to your pools"</a></main>
   }
 }

@@ -1,15 +1,41 @@
 // The first screen, which lists a person's pools.
-import ../../src/pools
-import ./layout { Layout }
+import icons { Icon }
+import ../../src/board { Summary }
+import ./deadlines { Deadline, RefreshAt }
+import ./layout { HomeLayout }
 
-view HomeScreen() at "/" in Layout {
-  live my_pools = await Server.pools.mine()
+view HomeScreen() at "/" in HomeLayout {
+  live summaries = await Server.board.my_pools()
 
+  <title>"Your pools"</title>
   <header>
     <h1>"Your pools"</h1>
-    <button on.click={Server.sign_out("/")}>"Sign out"</button>
+    <a class="button primary" href="/new"><Icon name={icons.plus}/>"Start a pool"</a>
   </header>
-  <ul class="list">
-    for i, name in @my_pools key i { <li>{name}</li> }
+  if @summaries.is_empty() {
+    <p class="empty">
+      "You aren't in a pool yet. Start one, or open the invitation that a friend has sent you."
+    </p>
+  }
+  <ul class="tiles">
+    for pool in @summaries { <li><PoolCard pool={pool}/></li> }
   </ul>
+}
+
+view PoolCard(pool: Summary) {
+  <a class="card stack pool-card" href="/pools/{pool.id}" aria-label={pool.name}>
+    <h2>{pool.name}</h2>
+    <p class="muted">"{pool.alive_count} of {pool.player_count} still standing"</p>
+    match pool.status {
+      :won => <span class="badge success">"You won"</span>
+      :out(number) => <span class="badge">"Out in week {number}"</span>
+      :picked(number) => <span class="badge success">"Week {number} pick is in"</span>
+      :to_pick(number) => <span class="badge warning">"Week {number} needs your pick"</span>
+      :no_open_week => <span class="badge primary">"You're in"</span>
+    }
+    if pool.deadline is some(deadline) {
+      <small class="muted">"Locks " <Deadline at={deadline}/></small>
+    }
+  </a>
+  <RefreshAt deadline={pool.deadline}/>
 }

@@ -1,0 +1,25 @@
+// Showing a deadline, and noticing when it passes.
+import locale
+import widgets/relative_time { RelativeTime }
+
+// As in "Sun, Mar 7, 6:00 PM".
+pub fn describe(deadline: Moment) -> Text {
+  weekday = locale.moment_date(deadline, :short_weekday)
+  "{weekday}, {locale.moment_date(deadline, :month_and_day)}, {locale.moment_time(deadline)}"
+}
+
+pub view Deadline(at: Moment) { "{describe(at)} (" <RelativeTime at={at}/> ")" }
+
+// Nothing is saved when a deadline passes, so the server has no change to announce. This asks again
+// at least once a minute, in case the device's clock is behind the server's.
+pub view RefreshAt(deadline: Moment?) {
+  task refresh {
+    restart on deadline
+
+    at = deadline else return
+    loop {
+      await sleep((at - Clock.now()).clamp(2s, 1m))
+      Server.refresh()
+    }
+  }
+}

@@ -1,0 +1,27 @@
+// How the game is played, for anyone who is new to it.
+import icons { Icon }
+
+pub view HouseRules() {
+  <ul class="house-rules">
+    <li>
+      <Icon name={icons.target}/>
+      <p><b>"Pick one winner a week."</b>" A loss, a draw or no pick puts you out."</p>
+    </li>
+    <li>
+      <Icon name={icons.ban}/>
+      <p><b>"Use each team once."</b>" Pencil in later weeks to save the good ones."</p>
+    </li>
+    <li>
+      <Icon name={icons.eye_off}/>
+      <p><b>"Picks are secret until the deadline,"</b>" even from the commissioner."</p>
+    </li>
+    <li>
+      <Icon name={icons.cloud_rain}/>
+      <p><b>"Game called off?"</b>" You survive, but that team is spent."</p>
+    </li>
+    <li>
+      <Icon name={icons.life_buoy}/>
+      <p><b>"Everyone loses?"</b>" Then everyone who was left stays in."</p>
+    </li>
+  </ul>
+}
