@@ -25,6 +25,10 @@ pub Week is Json
 
 pub fn Week.is_locked(self, now: Moment) -> Bool { now >= @deadline }
 
+pub fn first_open(weeks: [Week], now: Moment) -> read Week? {
+  weeks.first_where(week => not week.is_locked(now))
+}
+
 pub fn Week.game_of(self, team: TeamId) -> Game? { @games.first_where(game => game.has(team)) }
 
 // How a player's week went.

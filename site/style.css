@@ -13,6 +13,7 @@
 }
 
 h1 { font-weight: 800; letter-spacing: -0.02em }
+.row > .grow { flex: 1 1 14rem; width: auto }
 .brand { font-weight: 800; white-space: nowrap }
 .shell > header a:has(.avatar) { text-decoration: none }
 

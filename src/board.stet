@@ -1,6 +1,6 @@
 // Puts together what a player sees of their pools. Every pick in it comes through access.stet.
 import server/backend { Now, User }
-import ../share/games { Week, WeekNumber }
+import ../share/games { Week, first_open }
 import ../share/naming { TeamId }
 import ../share/seasons { Fan, Season }
 import ../share/survival { LockedWeek }
@@ -70,17 +70,13 @@ fn sheet_of(db: State, viewer: Member, id: Str, now: Moment) -> Sheet {
     id,
     name: account.name_of(db, id),
     picks: weeks.map(week => access.pick(db, viewer, id, week.number, now)),
-    has_next_pick: first_open(weeks, now) is some(number)
+    has_next_pick: first_open(weeks, now)?.number is some(number)
       and db.picks.has((viewer.pool_id, id, number)),
   }
 }
 
-fn first_open(weeks: [Week], now: Moment) -> WeekNumber? {
-  weeks.first_where(week => not week.is_locked(now))?.number
-}
-
 fn season_from(member: Member, weeks: [Week], sheets: [Sheet], now: Moment) -> Season {
-  next_week = first_open(weeks, now)
+  next_week = first_open(weeks, now)?.number
   locked_count = if next_week is some(number) { number - 1 } else { weeks.size }
   locked_weeks = List.filled_by(locked_count, i => LockedWeek {
     week: weeks[i],

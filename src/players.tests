@@ -1,5 +1,6 @@
-import server/scenarios { anonymous }
-import ./account { joined }
+import test_tabs { css, open_tab }
+import server/scenarios { anonymous, becomes_true }
+import ./account { join_by_form, joined }
 import ./sunday_club { Club, new_club, pass_deadline, scheduled_club }
 import ./main { play }
 import ./pools
@@ -71,4 +72,39 @@ test "a pool is full at 200 players" {
   }
 
   expect joining_refusal(db, "club", Moment.epoch()) == "This pool is full."
+}
+
+// ## Through the page
+
+test "a friend with no account follows the commissioner's link and joins" with test_tabs {
+  play(() => {
+    club = new_club()
+    ann = club.ann.open_tab("/pools/{club.id}/about")
+    ann.click("Copy link")
+    path = "/join/{club.invitation()}"
+    expect ann.copied() is some(link) and link.starts_with("http") and link.ends_with(path)
+
+    di = open_tab(path, browser: "Di's phone")
+    join_by_form(di, "Di")
+    expect di.is_visible("Run by Ann, with 3 players so far.")
+    di.click("Join this pool")
+    expect di.address() == "/pools/{club.id}"
+    expect becomes_true(15s, () => ann.texts(css(".player-name")) == ["Ann", "Bo", "Cy", "Di"])
+  })
+}
+
+test "one player leaves, and the commissioner removes another" with test_tabs {
+  play(() => {
+    club = new_club()
+    bo = club.bo.open_tab("/pools/{club.id}/about")
+    expect not bo.is_visible("Copy link") and not bo.is_visible("Remove Cy")
+    bo.click("Leave")
+    bo.click("Leave the pool")
+    expect bo.address() == "/" and bo.count(css(".pool-card")) == 0
+
+    ann = club.ann.open_tab("/pools/{club.id}/about")
+    ann.click("Remove Cy")
+    ann.click("Remove them")
+    expect ann.is_visible("1 player")
+  })
 }

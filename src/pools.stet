@@ -2,6 +2,7 @@
 import calls { Edit }
 import unicode
 import server/backend { Now, Tx, User }
+import ../share/games { first_open }
 import ../share/naming { PoolName, TeamId, TeamName, find_team, max_teams }
 import ./access
 import ./state { Player, Pool, State }
@@ -12,6 +13,7 @@ pub data About {
   teams: List<Text>,
   is_commissioner: Bool,
   has_started: Bool,
+  next_deadline: Moment?,
   invitation: Text?,
 }
 
@@ -22,6 +24,7 @@ export query about(user: User, db: State, now: Now, pool_id: Text) -> About {
     teams: member.pool.teams,
     is_commissioner: member.is_commissioner(),
     has_started: db.has_started(pool_id, now),
+    next_deadline: first_open(db.weeks_of(pool_id), now)?.deadline,
     invitation: member.invitation(),
   }
 }

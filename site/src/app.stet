@@ -4,9 +4,11 @@ import calls { CallError }
 import icons { Icon }
 import site
 import ./layout { Layout }
+import ./about_screen
 import ./account_screen
 import ./home_screen
 import ./house_rules { HouseRules }
+import ./join_screen
 import ./new_pool_screen
 import ./people_screen
 import ./reset_screens
