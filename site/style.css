@@ -39,6 +39,22 @@ h1 { font-weight: 800; letter-spacing: -0.02em }
 .house-rules svg { flex: none; margin-top: 0.2em; color: var(--primary-text) }
 .turf .house-rules svg { color: var(--gold) }
 
+/* A row of weeks, which scrolls sideways. */
+.week-tabs { display: flex; gap: 0.4rem; padding: 3px 3px 0.5rem; border: 0; box-shadow: none; overflow-x: auto }
+.week-tabs [role=tab] { display: grid; flex: none; gap: 0.1rem; justify-content: start; justify-items: start; height: auto; min-width: 6.5rem; margin: 0; padding: 0.5rem 0.75rem; border: 1px solid var(--border); border-radius: var(--radius); color: var(--foreground); background: var(--card) }
+.week-tabs [aria-selected=true] { border-color: var(--primary); box-shadow: 0 0 0 1px var(--primary) }
+.week-tabs small { color: var(--muted-foreground) }
+
+/* Entering results */
+.game-row { flex-wrap: wrap }
+.game-row .grow { flex: 1 1 10rem }
+.game-row .results { display: grid; flex: none; grid-auto-flow: column; grid-auto-columns: minmax(5.5rem, auto); gap: 0.35rem }
+.game-row .results:has(> :nth-child(2)) { grid-template-columns: repeat(2, minmax(9rem, auto)) }
+.results [aria-pressed=true] { border-color: var(--primary); color: var(--primary-foreground); background: var(--primary) }
+@media (width < 40rem) {
+  .game-row .results:has(> :nth-child(2)) { grid-auto-flow: row; grid-template-columns: 1fr 1fr; width: 100% }
+}
+
 /* Signing in and joining */
 .welcome { display: grid; grid-template-columns: repeat(auto-fit, minmax(min(20rem, 100%), 1fr)); gap: 1.5rem; align-items: center; align-content: center; max-width: 58rem; margin-inline: auto }
 main.welcome { min-height: 100dvh; padding: 1rem }

@@ -1,4 +1,6 @@
+import test_tabs { css, in_row, open_blank_tab }
 import server/scenarios { wait }
+import ./account { sign_in_by_form }
 import ./main { play }
 import ./sunday_club {
   Club, bears, bills, colts, deadline_of, jets, lions, new_club, pass_deadline, scheduled_club,
@@ -127,5 +129,66 @@ test "a player can't touch the schedule" {
     expect bo.send(call) fails e and e.message == "Only the commissioner can do that."
     later = Edit.of(deadline_of(1), deadline_of(1) + 1h)
     expect bo.send(Server.schedule.move_deadline(id, 1, later)) fails e and e.kind is :forbidden
+  })
+}
+
+// ## Through the page
+
+test "the commissioner sets up weeks in their own time zone, and fills one with games"
+    with test_tabs {
+  play(() => {
+    club = new_club()
+    tab = open_blank_tab()
+    tab.set_time_zone("America/New_York")
+    tab.visit("/pools/{club.id}/games")
+    sign_in_by_form(tab, "Ann", "a-password")
+    tab.click("Add a week")
+    tab.type("Picks lock at", "2027-03-07T13:00")
+    tab.click("Add the week")
+    expect club.week(1).deadline == deadline_of(1)
+
+    tab.type("Away team", "Bears")
+    tab.type("Home team", "Lions")
+    tab.click("Add the game")
+    tab.type("One game to a line", "Jets at Bills\nColts v Rums")
+    tab.click("Add these games")
+    expect tab.is_visible("This pool has no team called “Rums”.")
+    tab.type("One game to a line", "Jets at Bills\nColts v Rams")
+    tab.click("Add these games")
+    tab.click("Remove Jets at Bills")
+    tab.click("Remove it")
+    expect tab.texts(css(".game-row p")) == ["Bears at Lions", "Rams at Colts"]
+
+    // New York's clocks go forward on March 14.
+    tab.click("Add a week")
+    tab.click("Add the week")
+    expect club.week(2).deadline == deadline_of(2) - 1h
+    tab.click("Move deadline")
+    tab.type("Picks lock at", "2027-03-15T20:15")
+    tab.click("Save")
+    expect tab.has_text(css("main"), "Picks lock Mon, Mar 15, 8:15")
+    tab.click("Remove week")
+    tab.click("Remove it")
+    expect tab.texts(css("[role=tab] > *")) == ["Week 1", "2 games"]
+  })
+}
+
+test "the commissioner enters results and undoes one, and later they're final" with test_tabs {
+  play(() => {
+    club = scheduled_club()
+    pass_deadline(1)
+    tab = club.ann.open_tab("/pools/{club.id}/games")
+    tab.click("Lions won")
+    tab.click("Jets won")
+    tab.click(in_row("Rams won", "Called off"))
+    expect club.week(1).games.map(game => game.result) == [:home_won, :away_won, :called_off]
+    expect tab.texts(css("[role=tab] span")) == ["Done", "3 games", "3 games"]
+    tab.click("Jets won")
+    expect tab.is_visible("1 result due")
+    tab.close()
+
+    pass_deadline(2)
+    later = club.ann.open_tab("/pools/{club.id}/games")
+    expect later.texts(css(".game-row .badge")) == ["Final: Lions won", "Final: Called off"]
   })
 }

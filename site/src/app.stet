@@ -12,6 +12,7 @@ import ./join_screen
 import ./new_pool_screen
 import ./people_screen
 import ./reset_screens
+import ./schedule_screen
 import ./sign_in { SignInForm }
 
 // The page's settings, which an ordinary app leaves as they are.

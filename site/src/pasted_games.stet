@@ -1,0 +1,55 @@
+// Reads a list of games that the commissioner has typed or pasted, one to a line.
+import calls
+import unicode
+import ../../share/games { Matchup }
+import ../../share/naming { TeamId, find_team }
+
+pub fn parse(teams: [Text], text: Str) -> List<Matchup> {
+  text.lines().filter(line => not line.is_blank()).map(line => parse_line(teams, line))
+}
+
+// "Bears at Lions" names the visitors first, and "Lions v Bears" names them last.
+fn parse_line(teams: [Text], line: Str) -> Matchup {
+  words = line.words().list()
+  for i, word in words {
+    (before, after) = (words[..i], words[i + 1..])
+    match word.lower_ascii() {
+      "at" | "@" => return Matchup {
+        away: team_named(teams, before),
+        home: team_named(teams, after),
+      }
+      "v" | "vs" | "vs." => return Matchup {
+        home: team_named(teams, before),
+        away: team_named(teams, after),
+      }
+      else => {}
+    }
+  }
+
+  fail calls.invalid("“{line.trim()}” needs “at” or “v” between its two teams.")
+}
+
+// Published schedules put a city before each name, so leading words are dropped until it's known.
+fn team_named(teams: [Text], words: [Str]) -> TeamId {
+  parts = words.map(word => unicode.trim(word))
+  for start in 0..parts.size {
+    if find_team(teams, parts[start..].join(" ")) is some(team) { return team }
+  }
+
+  fail calls.invalid("This pool has no team called “{parts.join(" ")}”.")
+}
+
+test "a game can be written either way round, in any case, and with cities" {
+  teams: List<Text> = ["Bears", "Lions", "Sea Lions"]
+  line = each(
+    "Bears at Lions",
+    " bears  @ LIONS\r\n",
+    "Lions vs. Bears",
+    "Chicago Bears at Detroit Lions",
+  )
+  expect parse(teams, line) == [Matchup { away: 0, home: 1 }]
+  expect parse(teams, "\nSea Lions v Lions\n\n") == [Matchup { away: 1, home: 2 }]
+  expect parse(teams, "Bears at Loins") fails e
+    and e.message == "This pool has no team called “Loins”."
+  expect parse(teams, "Bears Lions") fails e and e.message.starts_with("“Bears Lions” needs")
+}
