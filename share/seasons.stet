@@ -1,7 +1,7 @@
 // A pool's season, as one of its players may see it.
 import ./games { Week, WeekNumber }
 import ./naming { TeamId }
-import ./survival { Round }
+import ./survival { Entry, Round }
 
 // `has_picked` is about the week whose deadline is next.
 pub data Fan { name: Text, has_picked: Bool }
@@ -21,6 +21,12 @@ pub data Season {
 pub fn Season.week(self, number: Int) -> read Week { @weeks[number - 1] }
 
 pub fn Season.my_pick(self, number: Int) -> TeamId? { @my_picks[number - 1] }
+
+pub fn Season.my_week_for(self, team: TeamId) -> WeekNumber? {
+  @weeks.first_where(week => @my_pick(week.number) == team)?.number
+}
+
+pub fn Season.is_open(self, number: Int) -> Bool { @next_week is some(next) and number >= next }
 
 pub fn Season.still_in(self) -> List<Int> { survival.still_in(@players.size, @rounds.last()) }
 
@@ -45,4 +51,26 @@ pub fn Season.picking_refusal(self) -> Text? {
   }
 
   none
+}
+
+// It's none until that week's deadline, and if the player was already out.
+pub fn Season.entry(self, player: Int, number: Int) -> Entry? {
+  (try @rounds.get(number - 1)).entries.first_where(entry => entry.player == player)
+}
+
+// The number of the week in which a player spent a team.
+pub fn Season.used_in(self, player: Int, team: TeamId) -> Int? {
+  @weeks.first_where(week => @entry(player, week.number)?.team == team)?.number
+}
+
+// The others who are still in.
+pub fn Season.rivals(self) -> List<Int> { @still_in().filter(player => player != @me) }
+
+// How many of them haven't spent this team.
+pub fn Season.rivals_with(self, team: TeamId) -> Int {
+  var rivals = Set.of(@rivals())
+  for round in @rounds {
+    for entry in round.entries { if entry.team == team { _ = rivals.swap_remove(entry.player) } }
+  }
+  rivals.size
 }

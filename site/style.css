@@ -43,7 +43,20 @@ h1 { font-weight: 800; letter-spacing: -0.02em }
 .week-tabs { display: flex; gap: 0.4rem; padding: 3px 3px 0.5rem; border: 0; box-shadow: none; overflow-x: auto }
 .week-tabs [role=tab] { display: grid; flex: none; gap: 0.1rem; justify-content: start; justify-items: start; height: auto; min-width: 6.5rem; margin: 0; padding: 0.5rem 0.75rem; border: 1px solid var(--border); border-radius: var(--radius); color: var(--foreground); background: var(--card) }
 .week-tabs [aria-selected=true] { border-color: var(--primary); box-shadow: 0 0 0 1px var(--primary) }
-.week-tabs small { color: var(--muted-foreground) }
+.week-tabs small { display: flex; align-items: center; gap: 0.35em; color: var(--muted-foreground) }
+
+.outcome-icon { display: inline-flex }
+
+/* Picking */
+.matchup { display: grid; grid-template-columns: 1fr auto 1fr; gap: 0.3rem; align-items: center; padding: 0.3rem; border: 1px solid var(--border); border-radius: calc(var(--radius) + 0.3rem); background: var(--card) }
+.pick-button { display: grid; justify-content: start; justify-items: start; width: 100%; min-width: 0; padding: 0.5rem; border: 2px solid transparent; border-radius: var(--radius); text-align: start; overflow-wrap: anywhere; cursor: pointer }
+.pick-button small { font-size: 0.75rem; color: var(--muted-foreground) }
+.pick-button:enabled:hover { border-color: var(--primary) }
+.pick-button:disabled { opacity: 0.55; cursor: default }
+.pick-button[aria-pressed=true] { opacity: 1; border-color: var(--primary); color: #fff; background: var(--turf) }
+.pick-button[aria-pressed=true] small { color: var(--gold) }
+.pick-button.penciled[aria-pressed=true] { border-style: dashed; color: inherit; background: var(--safe-tint) }
+.pick-button.penciled[aria-pressed=true] small { color: inherit }
 
 /* Entering results */
 .game-row { flex-wrap: wrap }

@@ -1,12 +1,13 @@
 import calls { Seen }
 import tasks
+import test_tabs { BrowserTab, css }
 import server/scenarios { kill, start, wait }
 import ./account { joined }
 import ./main { play }
 import ./players
 import ./pools
 import ./schedule
-import ./sunday_club { bears, bills, deadline_of, jets, lions, pass_deadline, scheduled_club }
+import ./sunday_club { bears, bills, deadline_of, jets, lions, pass_deadline, rams, scheduled_club }
 
 with scenarios
 
@@ -119,5 +120,84 @@ test "a move that's cut short by a crash leaves the team in exactly one week" {
     kill()
     start([])
     expect club.season(club.bo).my_picks == [bears, none, none]
+  })
+}
+
+// ## Through the page
+
+fn picks_shown(tab: BrowserTab) -> List<Text> { tab.texts(css("[role=tab] > span")) }
+
+test "a player picks, pencils in a later week, and moves that team forward" with test_tabs {
+  play(() => {
+    club = scheduled_club()
+    tab = club.bo.open_tab("/pools/{club.id}/picks?week=3")
+    tab.click("Bears in week 3")
+    tab.visit("/pools/{club.id}/picks")
+    tab.click("Jets in week 1")
+    expect picks_shown(tab) == ["Jets", "No pick", "Bears"]
+    expect tab.texts(css(".matchup button small"))[..3]
+      == ["penciled for week 3", "open to 2 of 2 rivals", "your week 1 pick"]
+
+    tab.click("Bears in week 1")
+    expect tab.is_visible("That leaves you with no team for week 3.")
+    tab.click("Move them")
+    expect picks_shown(tab) == ["Bears", "No pick", "No pick"]
+    wait(1s)
+    tab.click("Bears in week 1")
+    tab.click("Take it back")
+    expect club.season(club.bo).my_picks == [none, none, none]
+  })
+}
+
+test "each team says whether it's spent, or how many remaining rivals have it" with test_tabs {
+  play(() => {
+    club = scheduled_club()
+    club.play_week(1, [jets, bears, lions], winners: [jets, bears])
+    club.pick(club.bo, 2, rams)
+    club.enter(2, rams, :called_off)
+    tab = club.bo.open_tab("/pools/{club.id}/picks")
+    expect tab.texts(css(".matchup button small")) == [
+      "used in week 1",
+      "open to 1 of 1 rival",
+      "open to 0 of 1 rival",
+      "open to 1 of 1 rival",
+      "called off",
+      "called off",
+    ]
+    expect tab.is_disabled("Bears in week 2") and tab.is_disabled("Colts in week 2")
+    expect not tab.is_disabled("Jets in week 2")
+      and tab.has_text(css(".alert"), "Your team's game is off.")
+
+    loser = club.cy.open_tab("/pools/{club.id}/picks")
+    expect loser.is_visible("You went out in week 1, so you can't pick any more.")
+    expect loser.is_disabled("Jets in week 2")
+  })
+}
+
+test "a pick is saved once, whatever the network does" with test_tabs {
+  play(() => {
+    club = scheduled_club()
+    tab = club.bo.open_tab("/pools/{club.id}/picks")
+    tab.set_network(each(:lost_request(1), :lost_reply(1), :repeat(20s)))
+    tab.click("Jets in week 1")
+    wait(10s)
+    expect picks_shown(tab)[0] == "Jets"
+    tab.click("Rams in week 1")
+    wait(45s)
+    expect club.season(club.bo).my_picks == [rams, none, none]
+  })
+}
+
+test "a pick that arrives just after the deadline is refused, and the player is told"
+    with test_tabs {
+  play(() => {
+    club = scheduled_club()
+    wait(deadline_of(1) - Clock.now() - 1s)
+    tab = club.bo.open_tab("/pools/{club.id}/picks")
+    tab.set_network(:late_request(1500ms))
+    tab.click("Jets in week 1")
+    wait(5s)
+    expect tab.has_text(css("body"), "Week 1's deadline has passed.")
+    expect club.season(club.bo).my_picks == [none, none, none]
   })
 }

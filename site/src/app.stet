@@ -11,6 +11,7 @@ import ./house_rules { HouseRules }
 import ./join_screen
 import ./new_pool_screen
 import ./people_screen
+import ./picks_screen
 import ./reset_screens
 import ./schedule_screen
 import ./sign_in { SignInForm }

@@ -1,0 +1,91 @@
+// Where a player picks for this week, and pencils in later ones.
+import icons { Icon }
+import widgets/tabs
+import ../../share/games { Game, Week, WeekNumber }
+import ../../share/naming { TeamId }
+import ../../share/seasons { Season }
+import ../../src/board
+import ./deadlines { Deadline }
+import ./outcomes { OutcomeIcon }
+import ./pick_button { PickButton }
+import ./pool_layout { Heading, PoolLayout }
+import ./team_styles { TeamName }
+
+view PicksScreen(pool_id: Text, edit week: Int? = none) at "/pools/{pool_id}/picks" in PoolLayout {
+  live season = await Server.board.season(pool_id)
+  live week_count = @season.weeks.size
+  live number = max(1, min(@week else (@season.next_week else @week_count), @week_count))
+
+  <Heading title="My picks" pool_name={@season.pool_name}/>
+  if @season.picking_refusal() is some(reason) { <p class="alert">{reason}</p> }
+  if @week_count == 0 {
+    <p class="empty">"The commissioner hasn't added any games yet."</p>
+  } else {
+    <tabs.Tabs id="weeks" class="week-tabs" aria-label="Weeks" items={@season.weeks.map(it => Int(it.number))} selected={@number} on.select={@week = value}>
+      view label(n) { if @season.weeks.get(n - 1) is some(shown) { <WeekLabel season={@season} week={shown}/> } }
+    </tabs.Tabs>
+    <tabs.Panel id="weeks" class="stack"><WeekPicker key={@number} season={@season} week={@season.week(@number)}/></tabs.Panel>
+  }
+}
+
+view WeekLabel(season: Season, week: Week) {
+  <small>
+    "Week {week.number}"
+    if season.entry(season.me, week.number) is some(entry) {
+      <OutcomeIcon outcome={entry.outcome}/>
+    } else if week.number != season.next_week and season.my_pick(week.number) is not none {
+      <Icon name={icons.pencil}/>
+    }
+  </small>
+  match season.my_pick(week.number) {
+    some(team) => <TeamName teams={season.teams} team={team}/>
+    none => <span class="muted">"No pick"</span>
+  }
+}
+
+view WeekPicker(season: Season, week: Week) {
+  <hgroup>
+    if not season.is_open(week.number) or season.picking_refusal() is not none {
+      <h2>"Week {week.number}'s games"</h2>
+      <p>"Deadline: " <Deadline at={week.deadline}/></p>
+    } else if week.number == season.next_week {
+      <h2>"Who wins in week {week.number}?"</h2>
+      <p>"Your pick is secret, and yours to change, until " <Deadline at={week.deadline}/> "."</p>
+    } else {
+      <h2>"Pencil in week {week.number}"</h2>
+      <p>"Only you can see it. It stands as your pick unless you change it by " <Deadline at={week.deadline}/> "."</p>
+    }
+  </hgroup>
+  if season.is_open(week.number) and week.outcome_for(season.my_pick(week.number)) is :called_off {
+    <p class="alert warning">"Your team's game is off. Keep them and you survive, but they're spent. Or pick another team."</p>
+  }
+  if week.games.is_empty() { <p class="empty">"Week {week.number} has no games."</p> }
+  <ul class="tiles">
+    for game in week.games key game.home {
+      <li class="matchup">
+        <Side season={season} number={week.number} game={game} team={game.away}/>
+        <small class="muted">"at"</small>
+        <Side season={season} number={week.number} game={game} team={game.home}/>
+      </li>
+    }
+  </ul>
+}
+
+view Side(season: Season, number: WeekNumber, game: Game, team: TeamId) {
+  <PickButton season={season} number={number} game={game} team={team}>
+    <TeamName teams={season.teams} team={team}/>
+    <small>{note_on(season, number, game, team)}</small>
+  </PickButton>
+}
+
+fn note_on(season: Season, number: WeekNumber, game: Game, team: TeamId) -> Text {
+  if not season.is_open(number) or game.result is :called_off { return outcomes.describe(game.outcome_for(team)) }
+  if season.used_in(season.me, team) is some(used) { return "used in week {used}" }
+  if season.my_week_for(team) is some(held) {
+    return if held == season.next_week { "your week {held} pick" } else { "penciled for week {held}" }
+  }
+
+  rival_count = season.rivals().size
+  if rival_count == 0 { return "unused" }
+  "open to {season.rivals_with(team)} of {rival_count.with_noun("rival", "rivals")}"
+}
