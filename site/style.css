@@ -27,6 +27,9 @@ h1 { font-weight: 800; letter-spacing: -0.02em }
 .turf h1 { font-size: clamp(1.75rem, 5vw, 2.6rem); line-height: 1.1 }
 .turf > svg { width: 3rem; height: 3rem; color: var(--gold) }
 
+.turf :is(button, .button) { width: fit-content; border-color: #ffffff55; color: #fff; background: transparent }
+.turf :is(button, .button).gold { border-color: var(--gold); color: #1c1500; background: var(--gold); font-weight: 700 }
+
 .tiles { display: grid; grid-template-columns: repeat(auto-fill, minmax(min(19rem, 100%), 1fr)); gap: 0.75rem; margin: 0; padding: 0; list-style: none }
 .pool-card { --gap: 0.5rem; height: 100%; align-items: start; justify-items: start; align-content: start; color: inherit; text-decoration: none; overflow-wrap: anywhere }
 .pool-card:hover { border-color: var(--primary) }
@@ -46,6 +49,33 @@ h1 { font-weight: 800; letter-spacing: -0.02em }
 .week-tabs small { display: flex; align-items: center; gap: 0.35em; color: var(--muted-foreground) }
 
 .outcome-icon { display: inline-flex }
+
+/* The standings */
+.scoreboard { display: flex; flex-wrap: wrap; gap: 1.25rem 2rem; align-items: center; overflow-wrap: anywhere }
+.scoreboard > * { --gap: 0.6rem; flex: 3 1 20rem; min-width: 0 }
+.scoreboard .my-status { flex: 1 1 19rem; padding: 1.1rem; border-radius: var(--radius); background: #00000040 }
+.eyebrow { font-size: 0.8rem; font-weight: 700; letter-spacing: 0.1em; text-transform: uppercase; color: var(--gold) }
+.crowd { display: flex; flex-wrap: wrap; color: #ffffff38 }
+.crowd svg { width: 1.9rem; height: 1.9rem; margin-inline: -0.15rem }
+.crowd .standing { color: var(--gold) }
+
+.outcome-won { --tint: var(--safe-tint) }
+.outcome-called_off { --tint: var(--spared-tint) }
+.outcome-pending { --tint: var(--muted) }
+.outcome-lost, .outcome-drew, .outcome-missed { --tint: var(--loss-tint) }
+
+.board { max-height: 85dvh }
+.fan { display: grid; line-height: 1.25 }
+.fan b { max-width: min(12rem, 28vw); overflow: hidden; text-overflow: ellipsis }
+.fan small { color: var(--primary-text) }
+.fan.out > * { font-weight: 400; color: var(--muted-foreground) }
+.pick { display: flex; gap: 0.6em; align-items: center; justify-content: space-between; max-width: 11rem; padding: 0.3rem 0.55rem; border-radius: 0.4rem; background: var(--tint) }
+.pick.sealed { outline: 1px dashed var(--muted-foreground); outline-offset: -1px }
+
+.backers { display: grid; gap: 0.75rem; padding: 0; list-style: none }
+.backers li { display: grid; grid-template-columns: 8.5rem 1fr; gap: 0.1rem 0.5rem; align-items: center; overflow-wrap: anywhere }
+.backers small { grid-column: 2 }
+.bar { display: flex; align-items: center; justify-content: space-between; min-width: 3rem; padding: 0.2rem 0.55rem; border-radius: 0.4rem; background: var(--tint) }
 
 /* Picking */
 .matchup { display: grid; grid-template-columns: 1fr auto 1fr; gap: 0.3rem; align-items: center; padding: 0.3rem; border: 1px solid var(--border); border-radius: calc(var(--radius) + 0.3rem); background: var(--card) }

@@ -13,6 +13,7 @@ pub view PoolLayout(pool_id: Text, children: view()) at "/pools/{pool_id}" in La
   <Frame user_name={@name}>
     view links() {
       <nav>
+        <SectionLink section="" href="/pools/{pool_id}"><Icon name={icons.list_ordered}/>"Standings"</SectionLink>
         <SectionLink section="picks" href="/pools/{pool_id}/picks"><Icon name={icons.target}/>"My picks"</SectionLink>
         if @pool.is_commissioner { <SectionLink section="games" href="/pools/{pool_id}/games"><Icon name={icons.calendar_days}/>"Games"</SectionLink> }
         <SectionLink section="about" href="/pools/{pool_id}/about"><Icon name={icons.users}/>"Pool"</SectionLink>
