@@ -70,7 +70,10 @@ pub fn Season.rivals(self) -> List<Int> { @still_in().filter(player => player !=
 pub fn Season.rivals_with(self, team: TeamId) -> Int {
   var rivals = Set.of(@rivals())
   for round in @rounds {
-    for entry in round.entries { if entry.team == team { _ = rivals.swap_remove(entry.player) } }
+    for entry in round.entries {
+      if entry.team == team { _ = rivals.swap_remove(entry.player) }
+    }
   }
+
   rivals.size
 }

@@ -59,7 +59,7 @@ h1 { font-weight: 800; letter-spacing: -0.02em }
 .crowd svg { width: 1.9rem; height: 1.9rem; margin-inline: -0.15rem }
 .crowd .standing { color: var(--gold) }
 
-.outcome-won { --tint: var(--safe-tint) }
+.outcome-won, .unspent { --tint: var(--safe-tint) }
 .outcome-called_off { --tint: var(--spared-tint) }
 .outcome-pending { --tint: var(--muted) }
 .outcome-lost, .outcome-drew, .outcome-missed { --tint: var(--loss-tint) }
@@ -87,6 +87,7 @@ h1 { font-weight: 800; letter-spacing: -0.02em }
 .pick-button[aria-pressed=true] small { color: var(--gold) }
 .pick-button.penciled[aria-pressed=true] { border-style: dashed; color: inherit; background: var(--safe-tint) }
 .pick-button.penciled[aria-pressed=true] small { color: inherit }
+.board .pick-button { display: block; padding: 0.2rem 0.45rem; overflow: hidden; text-overflow: ellipsis; white-space: nowrap }
 
 /* Entering results */
 .game-row { flex-wrap: wrap }

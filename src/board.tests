@@ -121,3 +121,41 @@ test "the list of pools tells each player where they stand" {
       .is_visible("You aren't in that pool, or it has been deleted.")
   })
 }
+
+test "teams left counts rivals who are still in, and no pick that's still secret" {
+  play(() => {
+    club = scheduled_club()
+    club.play_week(1, [bears, rams, lions], winners: [bears])
+    club.enter(1, rams, :called_off)
+    club.pick(club.bo, 2, jets)
+    tab = club.ann.open_tab("/pools/{club.id}/teams")
+    expect tab.texts(css("thead th"))[2..] == ["You", "Bo"]
+    expect grid(tab) == [
+      "Rams | 0 of 1 | Has it | Week 1",
+      "Bears | 1 of 1 | Week 1 | Has it",
+      "Bills | 1 of 1 | Has it | Has it",
+      "Colts | 1 of 1 | Has it | Has it",
+      "Jets | 1 of 1 | Has it | Has it",
+      "Lions | 1 of 1 | Has it | Has it",
+    ]
+  })
+}
+
+test "the planner lists my unspent teams' open games, and pencils one in" {
+  play(() => {
+    club = scheduled_club()
+    club.play_week(1, [bears, bears, jets], winners: [bears, jets])
+    club.enter(3, rams, :called_off)
+    tab = club.ann.open_tab("/pools/{club.id}/picks/planner")
+    expect grid(tab) == [
+      "Bills | 2 of 2 | v Jets | v Jets",
+      "Colts | 2 of 2 | v Rams | Called off",
+      "Jets | 1 of 2 | at Bills | at Bills",
+      "Lions | 2 of 2 | v Bears | v Bears",
+      "Rams | 2 of 2 | at Colts | Called off",
+    ]
+    tab.click("Jets in week 3")
+    expect club.season(club.ann).my_picks == [bears, none, jets]
+    expect tab.texts(css(".penciled[aria-pressed=true]")) == ["at Bills"]
+  })
+}

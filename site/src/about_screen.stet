@@ -15,11 +15,15 @@ view AboutScreen(pool_id: Text) at "/pools/{pool_id}/about" in PoolLayout {
   live everyone = await Server.players.list(pool_id)
 
   <Heading title="The pool" pool_name={@pool.name}/>
-  if not @pool.has_started and @pool.invitation is some(code) { <InvitationCard pool_id={pool_id} code={code}/> }
+  if not @pool.has_started and @pool.invitation is some(code) {
+    <InvitationCard pool_id={pool_id} code={code}/>
+  }
   <div class="columns">
     <section>
       <h2>{@everyone.size.with_noun("player", "players")}</h2>
-      <ul class="list">for player in @everyone { <PlayerRow pool_id={pool_id} player={player}/> }</ul>
+      <ul class="list">
+        for player in @everyone { <PlayerRow pool_id={pool_id} player={player}/> }
+      </ul>
     </section>
     <section><h2>"How it works"</h2><HouseRules/></section>
   </div>
@@ -41,16 +45,25 @@ view InvitationCard(pool_id: Str, code: Str) {
   }
 
   fn renew() {
-    if await dialog.confirm("Replace the link?", "The old one will stop working.", accept: "Replace it") {
+    if await dialog.confirm(
+      "Replace the link?",
+      "The old one will stop working.",
+      accept: "Replace it",
+    ) {
       await Server.players.renew_invitation(pool_id)
     }
   }
 
   <div class="card stack">
-    <hgroup><h2>"Invite your friends"</h2><p>"Anyone with this link can join, until the first deadline."</p></hgroup>
+    <hgroup>
+      <h2>"Invite your friends"</h2>
+      <p>"Anyone with this link can join, until the first deadline."</p>
+    </hgroup>
     <div class="row">
       <input class="grow" aria-label="Invitation link" readonly value={@link}/>
-      <button class="primary" on.click={await copy_link()}><Icon name={icons.link}/>"Copy link"</button>
+      <button class="primary" on.click={await copy_link()}>
+        <Icon name={icons.link}/>"Copy link"
+      </button>
       <button class="ghost" on.click={await renew()}>"Replace link"</button>
     </div>
   </div>
@@ -58,7 +71,12 @@ view InvitationCard(pool_id: Str, code: Str) {
 
 view PlayerRow(pool_id: Str, player: ListedPlayer) {
   fn leave() {
-    if await dialog.confirm("Leave this pool?", "Your picks will be deleted.", accept: "Leave the pool", is_destructive: true) {
+    if await dialog.confirm(
+      "Leave this pool?",
+      "Your picks will be deleted.",
+      accept: "Leave the pool",
+      is_destructive: true,
+    ) {
       await Server.players.remove(pool_id, player.id)
       router.push("/")
     }
@@ -66,7 +84,12 @@ view PlayerRow(pool_id: Str, player: ListedPlayer) {
 
   fn remove() {
     detail = "Their picks will be deleted, and the invitation link will be replaced."
-    if await dialog.confirm("Remove {player.name}?", detail, accept: "Remove them", is_destructive: true) {
+    if await dialog.confirm(
+      "Remove {player.name}?",
+      detail,
+      accept: "Remove them",
+      is_destructive: true,
+    ) {
       await Server.players.remove(pool_id, player.id)
     }
   }
@@ -78,7 +101,9 @@ view PlayerRow(pool_id: Str, player: ListedPlayer) {
     if player.may_remove and player.is_me {
       <button class="ghost small" on.click={await leave()}>"Leave"</button>
     } else if player.may_remove {
-      <button class="ghost small" aria-label="Remove {player.name}" on.click={await remove()}>"Remove"</button>
+      <button class="ghost small" aria-label="Remove {player.name}" on.click={await remove()}>
+        "Remove"
+      </button>
     }
   </li>
 }

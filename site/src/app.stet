@@ -12,10 +12,12 @@ import ./join_screen
 import ./new_pool_screen
 import ./people_screen
 import ./picks_screen
+import ./planner_screen
 import ./reset_screens
 import ./schedule_screen
 import ./sign_in { SignInForm }
 import ./standings_screen
+import ./teams_screen
 
 // The page's settings, which an ordinary app leaves as they are.
 const config = site.Config {}

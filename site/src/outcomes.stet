@@ -3,12 +3,12 @@ import icons { Icon }
 import ../../share/games { Outcome }
 
 pub table describe(outcome: Outcome) -> Str {
-  :pending => "awaiting the result"
-  :won => "won"
+  :pending    => "awaiting the result"
+  :won        => "won"
   :called_off => "called off"
-  :lost => "lost"
-  :drew => "drew"
-  :missed => "no pick"
+  :lost       => "lost"
+  :drew       => "drew"
+  :missed     => "no pick"
 }
 
 pub view OutcomeIcon(outcome: Outcome) {

@@ -6,7 +6,13 @@ import ../../share/naming { TeamId }
 import ../../share/seasons { Season }
 import ../../src/picks
 
-pub view PickButton(season: Season, number: WeekNumber, game: Game, team: TeamId, children: view()) {
+pub view PickButton(
+  season: Season,
+  number: WeekNumber,
+  game: Game,
+  team: TeamId,
+  children: view(),
+) {
   live name = season.teams[team]
   live is_picked = season.my_pick(number) == team
   live is_available = game.result is :undecided and season.used_in(season.me, team) is none
@@ -16,11 +22,15 @@ pub view PickButton(season: Season, number: WeekNumber, game: Game, team: TeamId
     held = season.my_week_for(team)
     if held is some(other) {
       detail = "That leaves you with no team for week {other}."
-      if not await dialog.confirm("Move {@name} to week {number}?", detail, accept: "Move them") { return }
+      if not await dialog.confirm("Move {@name} to week {number}?", detail, accept: "Move them") {
+        return
+      }
     }
 
     await Server.picks.choose(season.pool_id, number, team, held)
-    if number == season.next_week { toasts.show("Your week {number} pick is {@name}.", kind: :success) }
+    if number == season.next_week {
+      toasts.show("Your week {number} pick is {@name}.", kind: :success)
+    }
   }
 
   fn take_back() {

@@ -16,15 +16,30 @@ view PicksScreen(pool_id: Text, edit week: Int? = none) at "/pools/{pool_id}/pic
   live week_count = @season.weeks.size
   live number = max(1, min(@week else (@season.next_week else @week_count), @week_count))
 
-  <Heading title="My picks" pool_name={@season.pool_name}/>
+  <Heading title="My picks" pool_name={@season.pool_name}>
+    <a class="button" href="/pools/{pool_id}/picks/planner">
+      <Icon name={icons.pencil}/>"Plan the season"
+    </a>
+  </Heading>
   if @season.picking_refusal() is some(reason) { <p class="alert">{reason}</p> }
   if @week_count == 0 {
     <p class="empty">"The commissioner hasn't added any games yet."</p>
   } else {
-    <tabs.Tabs id="weeks" class="week-tabs" aria-label="Weeks" items={@season.weeks.map(it => Int(it.number))} selected={@number} on.select={@week = value}>
-      view label(n) { if @season.weeks.get(n - 1) is some(shown) { <WeekLabel season={@season} week={shown}/> } }
+    <tabs.Tabs
+      id="weeks"
+      class="week-tabs"
+      aria-label="Weeks"
+      items={@season.weeks.map(it => Int(it.number))}
+      selected={@number}
+      on.select={@week = value}
+    >
+      view label(n) {
+        if @season.weeks.get(n - 1) is some(shown) { <WeekLabel season={@season} week={shown}/> }
+      }
     </tabs.Tabs>
-    <tabs.Panel id="weeks" class="stack"><WeekPicker key={@number} season={@season} week={@season.week(@number)}/></tabs.Panel>
+    <tabs.Panel id="weeks" class="stack">
+      <WeekPicker key={@number} season={@season} week={@season.week(@number)}/>
+    </tabs.Panel>
   }
 }
 
@@ -53,11 +68,16 @@ view WeekPicker(season: Season, week: Week) {
       <p>"Your pick is secret, and yours to change, until " <Deadline at={week.deadline}/> "."</p>
     } else {
       <h2>"Pencil in week {week.number}"</h2>
-      <p>"Only you can see it. It stands as your pick unless you change it by " <Deadline at={week.deadline}/> "."</p>
+      <p>
+        "Only you can see it. It stands as your pick unless you change it by "
+        <Deadline at={week.deadline}/> "."
+      </p>
     }
   </hgroup>
   if season.is_open(week.number) and week.outcome_for(season.my_pick(week.number)) is :called_off {
-    <p class="alert warning">"Your team's game is off. Keep them and you survive, but they're spent. Or pick another team."</p>
+    <p class="alert warning">
+      "Your team's game is off. Keep them and you survive, but they're spent. Or pick another team."
+    </p>
   }
   if week.games.is_empty() { <p class="empty">"Week {week.number} has no games."</p> }
   <ul class="tiles">
@@ -79,10 +99,17 @@ view Side(season: Season, number: WeekNumber, game: Game, team: TeamId) {
 }
 
 fn note_on(season: Season, number: WeekNumber, game: Game, team: TeamId) -> Text {
-  if not season.is_open(number) or game.result is :called_off { return outcomes.describe(game.outcome_for(team)) }
+  if not season.is_open(number) or game.result is :called_off {
+    return outcomes.describe(game.outcome_for(team))
+  }
+
   if season.used_in(season.me, team) is some(used) { return "used in week {used}" }
   if season.my_week_for(team) is some(held) {
-    return if held == season.next_week { "your week {held} pick" } else { "penciled for week {held}" }
+    return if held == season.next_week {
+      "your week {held} pick"
+    } else {
+      "penciled for week {held}"
+    }
   }
 
   rival_count = season.rivals().size

@@ -13,10 +13,23 @@ pub view PoolLayout(pool_id: Text, children: view()) at "/pools/{pool_id}" in La
   <Frame user_name={@name}>
     view links() {
       <nav>
-        <SectionLink section="" href="/pools/{pool_id}"><Icon name={icons.list_ordered}/>"Standings"</SectionLink>
-        <SectionLink section="picks" href="/pools/{pool_id}/picks"><Icon name={icons.target}/>"My picks"</SectionLink>
-        if @pool.is_commissioner { <SectionLink section="games" href="/pools/{pool_id}/games"><Icon name={icons.calendar_days}/>"Games"</SectionLink> }
-        <SectionLink section="about" href="/pools/{pool_id}/about"><Icon name={icons.users}/>"Pool"</SectionLink>
+        <SectionLink section="" href="/pools/{pool_id}">
+          <Icon name={icons.list_ordered}/>"Standings"
+        </SectionLink>
+        <SectionLink section="picks" href="/pools/{pool_id}/picks">
+          <Icon name={icons.target}/>"My picks"
+        </SectionLink>
+        <SectionLink section="teams" href="/pools/{pool_id}/teams">
+          <Icon name={icons.flag_triangle_right}/>"Teams left"
+        </SectionLink>
+        if @pool.is_commissioner {
+          <SectionLink section="games" href="/pools/{pool_id}/games">
+            <Icon name={icons.calendar_days}/>"Games"
+          </SectionLink>
+        }
+        <SectionLink section="about" href="/pools/{pool_id}/about">
+          <Icon name={icons.users}/>"Pool"
+        </SectionLink>
       </nav>
     }
     children()
@@ -25,7 +38,9 @@ pub view PoolLayout(pool_id: Text, children: view()) at "/pools/{pool_id}" in La
 }
 
 view SectionLink(section: Str, children: view(), ...a) {
-  <a aria-current={if (router.segments().get(2) else "") == section { "page" }} ...>children()</a>
+  <a aria-current={if (router.segments().get(2) else "") == section { "page" }} ...>
+    children()
+  </a>
 }
 
 // A screen's title, and any buttons that go beside it.

@@ -11,32 +11,66 @@ import ./pool_layout { Heading, PoolLayout }
 import ./schedule_forms { DeadlineDialog, NewGameForms, NewWeekDialog }
 import ./team_styles { TeamName }
 
-view ScheduleScreen(pool_id: Text, edit week: Int? = none) at "/pools/{pool_id}/games" in PoolLayout {
+view ScheduleScreen(
+  pool_id: Text,
+  edit week: Int? = none,
+) at "/pools/{pool_id}/games" in PoolLayout {
   live pool = await Server.pools.about(pool_id)
   live weeks = await Server.schedule.list(pool_id)
   var is_adding = false
 
   // This is a var so that entering a week's last result doesn't turn to the next week.
-  var first_shown = @weeks.first_where(listed => not listed.is_locked or results_due(listed) > 0)?.week.number else @weeks.size
+  var first_shown = @weeks.first_where(
+    listed => not listed.is_locked or results_due(listed) > 0
+  )?.week.number else @weeks.size
   live number = max(1, min(@week else @first_shown, @weeks.size))
 
   <Heading title="Games and results" pool_name={@pool.name}>
-    <button class="primary" on.click={@is_adding = true}><Icon name={icons.plus}/>"Add a week"</button>
+    <button class="primary" on.click={@is_adding = true}>
+      <Icon name={icons.plus}/>"Add a week"
+    </button>
   </Heading>
   if @weeks.get(@number - 1) is some(listed) {
-    <tabs.Tabs id="weeks" class="week-tabs" aria-label="Weeks" items={@weeks.map(it => Int(it.week.number))} selected={@number} on.select={@week = value}>
-      view label(n) { <small>"Week {n}"</small><span>{@weeks.get(n - 1).map(progress) else ""}</span> }
+    <tabs.Tabs
+      id="weeks"
+      class="week-tabs"
+      aria-label="Weeks"
+      items={@weeks.map(it => Int(it.week.number))}
+      selected={@number}
+      on.select={@week = value}
+    >
+      view label(n) {
+        <small>"Week {n}"</small><span>{@weeks.get(n - 1).map(progress) else ""}</span>
+      }
     </tabs.Tabs>
-    <tabs.Panel id="weeks" class="stack"><WeekEditor key={@number} pool_id={pool_id} teams={@pool.teams} listed={listed} is_last={@number == @weeks.size}/></tabs.Panel>
+    <tabs.Panel id="weeks" class="stack">
+      <WeekEditor
+        key={@number}
+        pool_id={pool_id}
+        teams={@pool.teams}
+        listed={listed}
+        is_last={@number == @weeks.size}
+      />
+    </tabs.Panel>
   } else {
     <p class="empty">"Add the first week and its games, and everyone can start picking."</p>
   }
   if @is_adding {
-    <NewWeekDialog pool_id={pool_id} previous={@weeks.last()?.week} on.add={@week = value; @is_adding = false} on.close={@is_adding = false}/>
+    <NewWeekDialog
+      pool_id={pool_id}
+      previous={@weeks.last()?.week}
+      on.add={
+        @week = value
+        @is_adding = false
+      }
+      on.close={@is_adding = false}
+    />
   }
 }
 
-fn results_due(listed: ListedWeek) -> Int { listed.week.games.count(game => game.result is :undecided) }
+fn results_due(listed: ListedWeek) -> Int {
+  listed.week.games.count(game => game.result is :undecided)
+}
 
 fn progress(listed: ListedWeek) -> Text {
   if not listed.is_locked { return listed.week.games.size.with_noun("game", "games") }
@@ -51,39 +85,77 @@ view WeekEditor(pool_id: Str, teams: [Text], listed: ListedWeek, is_last: Bool) 
 
   fn remove() {
     detail = "Its games will go, and so will any picks for it."
-    if await dialog.confirm("Remove week {@week.number}?", detail, accept: "Remove it", is_destructive: true) {
+    if await dialog.confirm(
+      "Remove week {@week.number}?",
+      detail,
+      accept: "Remove it",
+      is_destructive: true,
+    ) {
       await Server.schedule.remove_week(pool_id, @decision.seen)
     }
   }
 
   <div class="row">
-    <p class="grow">if listed.is_locked { "Picks locked " } else { "Picks lock " } <Deadline at={@week.deadline}/></p>
+    <p class="grow">
+      if listed.is_locked { "Picks locked " } else { "Picks lock " } <Deadline at={@week.deadline}/>
+    </p>
     if not listed.is_locked {
       <button class="small" on.click={@is_moving = true}>"Move deadline"</button>
-      if is_last { <button class="ghost small" on.click={await remove()}>"Remove week"</button> }
+      if is_last {
+        <button class="ghost small" on.click={await remove()}>"Remove week"</button>
+      }
     }
   </div>
   if @week.games.is_empty() {
     <p class="empty">"Week {@week.number} has no games."</p>
   } else if listed.is_locked {
-    <p class="muted">"Press each winner, or press again to undo. Results are final once the next deadline passes."</p>
+    <p class="muted">
+      "Press each winner, or press again to undo. Results are final once the next deadline passes."
+    </p>
   }
   <ul class="list">
     for game in @week.games key game.home {
-      <GameRow pool_id={pool_id} teams={teams} number={@week.number} game={game} is_locked={listed.is_locked} is_final={listed.final_games.has(game)}/>
+      <GameRow
+        pool_id={pool_id}
+        teams={teams}
+        number={@week.number}
+        game={game}
+        is_locked={listed.is_locked}
+        is_final={listed.final_games.has(game)}
+      />
     }
   </ul>
-  if not listed.is_locked { <NewGameForms pool_id={pool_id} teams={teams} week={@week}/> }
-  if @is_moving { <DeadlineDialog pool_id={pool_id} week={@week} on.close={@is_moving = false}/> }
+  if not listed.is_locked {
+    <NewGameForms pool_id={pool_id} teams={teams} week={@week}/>
+  }
+  if @is_moving {
+    <DeadlineDialog pool_id={pool_id} week={@week} on.close={@is_moving = false}/>
+  }
 }
 
-view GameRow(pool_id: Str, teams: [Text], number: WeekNumber, game: Game, is_locked: Bool, is_final: Bool) {
+view GameRow(
+  pool_id: Str,
+  teams: [Text],
+  number: WeekNumber,
+  game: Game,
+  is_locked: Bool,
+  is_final: Bool,
+) {
   live decision = calls.deciding_on(game)
   live title = "{teams[game.away]} at {teams[game.home]}"
-  live choices: List<Result> = if is_locked { [:away_won, :home_won, :draw, :called_off] } else { [:called_off] }
+  live choices: List<Result> = if is_locked {
+    [:away_won, :home_won, :draw, :called_off]
+  } else {
+    [:called_off]
+  }
 
   fn toggle(result: Result) {
-    await Server.schedule.set_result(pool_id, number, @decision.seen, if game.result == result { :undecided } else { result })
+    await Server.schedule.set_result(
+      pool_id,
+      number,
+      @decision.seen,
+      if game.result == result { :undecided } else { result },
+    )
   }
 
   fn remove() {
@@ -94,18 +166,30 @@ view GameRow(pool_id: Str, teams: [Text], number: WeekNumber, game: Game, is_loc
   }
 
   <li class="game-row">
-    <p class="grow"><TeamName teams={teams} team={game.away}/><span class="muted">" at "</span><TeamName teams={teams} team={game.home}/></p>
+    <p class="grow">
+      <TeamName teams={teams} team={game.away}/>
+      <span class="muted">" at "</span>
+      <TeamName teams={teams} team={game.home}/>
+    </p>
     if is_final {
       <span class="badge">"Final: {result_label(teams, game, game.result)}"</span>
     } else {
       <div class="results" role="group" aria-label="Result of {@title}">
         for result in @choices {
-          <button class="small" aria-pressed={game.result == result} on.click={await toggle(result)}>{result_label(teams, game, result)}</button>
+          <button
+            class="small"
+            aria-pressed={game.result == result}
+            on.click={await toggle(result)}
+          >
+            {result_label(teams, game, result)}
+          </button>
         }
       </div>
     }
     if not is_locked {
-      <button class="ghost icon small" aria-label="Remove {@title}" on.click={await remove()}><Icon name={icons.x}/></button>
+      <button class="ghost icon small" aria-label="Remove {@title}" on.click={await remove()}>
+        <Icon name={icons.x}/>
+      </button>
     }
   </li>
 }

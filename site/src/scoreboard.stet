@@ -15,7 +15,9 @@ pub view Scoreboard(season: Season) {
         none => <h1>"{@alive_count} of {season.players.size} still standing"</h1>
       }
       <div class="crowd" aria-hidden="true">
-        for i in 0..season.players.size { <span class.standing={i < @alive_count}><Icon name={icons.person_standing}/></span> }
+        for i in 0..season.players.size {
+          <span class.standing={i < @alive_count}><Icon name={icons.person_standing}/></span>
+        }
       </div>
     </div>
     <div class="stack my-status"><MyStatus season={season}/></div>
@@ -36,7 +38,9 @@ view MyStatus(season: Season) {
     match season.rounds.last()?.verdict {
       none => <p>"Picking starts once there are games."</p>
       some(:waiting | :held_up) => <p>"There are results still to come."</p>
-      some(:settled | :all_lost) => <p>"Those who are left share the lead, unless more weeks are added."</p>
+      some(:settled | :all_lost) => <p>
+        "Those who are left share the lead, unless more weeks are added."
+      </p>
     }
   }
 }

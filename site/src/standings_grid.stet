@@ -13,14 +13,20 @@ pub GridRow is fields.Fields
 
 // Those who have lasted longest come first.
 fn rows_of(season: Season) -> List<GridRow> {
-  rows = List.filled_by(season.players.size, player => GridRow { player, name: season.players[player].name, out_in: season.out_in(player) })
+  rows = List.filled_by(season.players.size, player => GridRow {
+    player,
+    name: season.players[player].name,
+    out_in: season.out_in(player),
+  })
+
   rows.sorted_by(row => (row.out_in is not none, -(row.out_in else 0), unicode.name_key(row.name)))
 }
 
 fn columns_of(season: Season) -> List<data_table.Column> {
   has_next = season.next_week is not none and season.winner() is none
   week_count = if has_next { season.rounds.size + 1 } else { season.rounds.size }
-  [data_table.column("name", "Player")] + List.filled_by(week_count, i => data_table.column("{i + 1}", "Week {i + 1}", has_data: false))
+  [data_table.column("name", "Player")]
+    + List.filled_by(week_count, i => data_table.column("{i + 1}", "Week {i + 1}", has_data: false))
 }
 
 pub view StandingsGrid(season: Season) {
@@ -40,22 +46,34 @@ pub view StandingsGrid(season: Season) {
 
 view NameCell(row: GridRow, is_me: Bool) {
   <div class="fan" class.out={row.out_in is not none}>
-    <b>if is_me { "{row.name} (you)" } else { {row.name} }</b>
-    <small>if row.out_in is some(number) { "Out in week {number}" } else { "Alive" }</small>
+    <b>
+      if is_me { "{row.name} (you)" } else { {row.name} }
+    </b>
+    <small>
+      if row.out_in is some(number) { "Out in week {number}" } else { "Alive" }
+    </small>
   </div>
 }
 
 view PickCell(season: Season, row: GridRow, number: Int) {
   if season.entry(row.player, number) is some(entry) {
     <span class="pick outcome-{entry.outcome.name}">
-      if entry.team is some(team) { <TeamName teams={season.teams} team={team}/> } else { "No pick" }
+      if entry.team is some(team) {
+        <TeamName teams={season.teams} team={team}/>
+      } else {
+        "No pick"
+      }
       <OutcomeIcon outcome={entry.outcome}/>
     </span>
   } else if number == season.next_week and row.out_in is none {
     if row.player == season.me and season.my_pick(number) is some(team) {
-      <span class="pick sealed" data-tip="Only you can see this"><TeamName teams={season.teams} team={team}/><Icon name={icons.eye_off}/></span>
+      <span class="pick sealed" data-tip="Only you can see this">
+        <TeamName teams={season.teams} team={team}/><Icon name={icons.eye_off}/>
+      </span>
     } else if season.players.get(row.player)?.has_picked == true {
-      <span class="pick sealed" data-tip="Hidden until the deadline">"Picked"<Icon name={icons.lock}/></span>
+      <span class="pick sealed" data-tip="Hidden until the deadline">
+        "Picked"<Icon name={icons.lock}/>
+      </span>
     } else {
       <span class="pick muted">"Not yet"</span>
     }

@@ -18,18 +18,27 @@ view StandingsScreen(pool_id: Text) at "/pools/{pool_id}" in PoolLayout {
   <Scoreboard season={@season}/>
   if @pool.is_commissioner and not @pool.has_started {
     <div class="card row">
-      <p class="grow"><b>"You're the commissioner."</b>" Everyone has to join before the first deadline."</p>
+      <p class="grow">
+        <b>"You're the commissioner."</b>" Everyone has to join before the first deadline."
+      </p>
       <a class="button" href="/pools/{pool_id}/games">"Enter the games"</a>
       <a class="button" href="/pools/{pool_id}/about">"Invite friends"</a>
     </div>
   }
   for i, round in @season.rounds key i {
-    if round.verdict is :all_lost { <p class="alert warning">"Everyone lost in week {i + 1}, so they all stayed in."</p> }
-    if round.verdict is :waiting { <p class="alert">{describe_wait(@season.rounds, i + 1)}</p> }
+    if round.verdict is :all_lost {
+      <p class="alert warning">"Everyone lost in week {i + 1}, so they all stayed in."</p>
+    }
+    if round.verdict is :waiting {
+      <p class="alert">{describe_wait(@season.rounds, i + 1)}</p>
+    }
   }
   <StandingsGrid season={@season}/>
   if @season.rounds.last() is some(round) {
-    <section><h2>"Who backed whom in week {@season.rounds.size}"</h2><Backers season={@season} round={round}/></section>
+    <section>
+      <h2>"Who backed whom in week {@season.rounds.size}"</h2>
+      <Backers season={@season} round={round}/>
+    </section>
   }
 }
 
@@ -39,6 +48,7 @@ fn describe_wait(rounds: [Round], number: Int) -> Text {
   if entries.any(it => it.outcome.is_loss()) and not entries.any(it => it.outcome.is_safe()) {
     text += " Nobody goes out until someone is through."
   }
+
   if number < rounds.size { text += " Later weeks won't count until it's settled." }
   text
 }
@@ -54,9 +64,17 @@ view Backers(season: Season, round: Round) {
     for camp in camps_in(round) key camp[0].player {
       Entry { team, outcome, .. } = camp[0]
       <li class="outcome-{outcome.name}">
-        if team is some(picked) { <TeamName teams={season.teams} team={picked}/> } else { <span class="muted">"No pick"</span> }
-        <div class="bar" style.width="{100 * camp.size / round.entries.size}%"><b>{camp.size}</b><OutcomeIcon outcome={outcome}/></div>
-        <small class="muted">{locale.list(camp.map(entry => season.players[entry.player].name))}</small>
+        if team is some(picked) {
+          <TeamName teams={season.teams} team={picked}/>
+        } else {
+          <span class="muted">"No pick"</span>
+        }
+        <div class="bar" style.width="{100 * camp.size / round.entries.size}%">
+          <b>{camp.size}</b><OutcomeIcon outcome={outcome}/>
+        </div>
+        <small class="muted">
+          {locale.list(camp.map(entry => season.players[entry.player].name))}
+        </small>
       </li>
     }
   </ul>
