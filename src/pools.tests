@@ -2,7 +2,7 @@ import test_tabs { css, open_tab }
 import server/scenarios
 import ./account { join_by_form, joined }
 import ./board
-import ./sunday_club { Club, new_club }
+import ./sunday_club { Club, bears, new_club, scheduled_club }
 import ./main { play }
 
 with scenarios
@@ -74,5 +74,27 @@ test "a newcomer starts a pool with pro football's teams, or with their own" wit
     tab.click("Start the pool")
     tab.visit("/")
     expect tab.texts(css(".pool-card > *")) == ["Quiz League", "1 of 1 still standing", "You're in"]
+  })
+}
+
+test "the commissioner changes the settings, and deletes a pool that's under way" with test_tabs {
+  play(() => {
+    club = scheduled_club()
+    club.play_week(1, [bears], winners: [bears])
+    tab = club.ann.open_tab("/pools/{club.id}/about")
+    tab.click("Settings")
+    tab.type("Pool name", "Monday Club")
+    tab.click("Rename the pool")
+    tab.type("Another team", "Gaints")
+    tab.click("Add the team")
+    tab.type("Team to rename", "Gaints")
+    tab.type("Its new name", "Giants")
+    tab.click("Rename the team")
+    season = club.season(club.bo)
+    expect season.pool_name == "Monday Club" and season.teams[5..] == ["Colts", "Giants"]
+
+    tab.click("Delete the pool")
+    tab.click("Delete it")
+    expect tab.address() == "/" and tab.has_text(css("main"), "You aren't in a pool yet.")
   })
 }

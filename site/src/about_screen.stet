@@ -14,7 +14,13 @@ view AboutScreen(pool_id: Text) at "/pools/{pool_id}/about" in PoolLayout {
   live pool = await Server.pools.about(pool_id)
   live everyone = await Server.players.list(pool_id)
 
-  <Heading title="The pool" pool_name={@pool.name}/>
+  <Heading title="The pool" pool_name={@pool.name}>
+    if @pool.is_commissioner {
+      <a class="button" href="/pools/{pool_id}/about/settings">
+        <Icon name={icons.settings}/>"Settings"
+      </a>
+    }
+  </Heading>
   if not @pool.has_started and @pool.invitation is some(code) {
     <InvitationCard pool_id={pool_id} code={code}/>
   }

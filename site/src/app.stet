@@ -15,6 +15,7 @@ import ./picks_screen
 import ./planner_screen
 import ./reset_screens
 import ./schedule_screen
+import ./settings_screen
 import ./sign_in { SignInForm }
 import ./standings_screen
 import ./teams_screen
