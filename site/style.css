@@ -13,9 +13,11 @@
 }
 
 h1 { font-weight: 800; letter-spacing: -0.02em }
-.row > .grow { flex: 1 1 14rem; width: auto }
+.row > .grow { flex: 1 1 14rem; width: auto; max-width: none }
+.player-row { align-items: center; gap: 0.75rem }
 .brand { font-weight: 800; white-space: nowrap }
 .shell > header a:has(.avatar) { text-decoration: none }
+@media (48rem < width < 58rem) { .shell > header nav svg { display: none } }
 
 /* A dark panel that's striped like a mown field. */
 .turf {
@@ -27,14 +29,18 @@ h1 { font-weight: 800; letter-spacing: -0.02em }
 .turf h1 { font-size: clamp(1.75rem, 5vw, 2.6rem); line-height: 1.1 }
 .turf > svg { width: 3rem; height: 3rem; color: var(--gold) }
 
-.turf :is(button, .button) { width: fit-content; border-color: #ffffff55; color: #fff; background: transparent }
-.turf :is(button, .button).gold { border-color: var(--gold); color: #1c1500; background: var(--gold); font-weight: 700 }
+.turf :is(button, .button) { width: fit-content; color: #fff; background: #ffffff26 }
+.turf :is(button, .button).gold { color: #1c1500; background: var(--gold); font-weight: 700 }
 
 .tiles { display: grid; grid-template-columns: repeat(auto-fill, minmax(min(19rem, 100%), 1fr)); gap: 0.75rem; margin: 0; padding: 0; list-style: none }
-.pool-card { --gap: 0.5rem; height: 100%; align-items: start; justify-items: start; align-content: start; color: inherit; text-decoration: none; overflow-wrap: anywhere }
-.pool-card:hover { border-color: var(--primary) }
+.pool-card { --gap: 0.5rem; height: 100%; align-items: start; justify-items: start; align-content: start; text-decoration: none; overflow-wrap: anywhere }
+.pool-card h2 { font-size: 1.35rem }
+.pool-card:hover h2 { color: var(--gold) }
+.pool-card .badge { color: #fff; background: #ffffff26 }
+.pool-card .badge.gold { color: #1c1500; background: var(--gold) }
 
-.team { display: inline-flex; align-items: center; gap: 0.4em; font-weight: 600 }
+.team { display: inline-flex; align-items: center; gap: 0.4em; min-width: 0; max-width: 100%; font-weight: 600 }
+.team-name { overflow: hidden; text-overflow: ellipsis }
 .pennant { flex: none; width: 0.85em; height: 0.75em; clip-path: polygon(0 0, 100% 50%, 0 100%) }
 
 .house-rules { display: grid; gap: 0.85rem; margin: 0; padding: 0; list-style: none }
@@ -44,9 +50,10 @@ h1 { font-weight: 800; letter-spacing: -0.02em }
 
 /* A row of weeks, which scrolls sideways. */
 .week-tabs { display: flex; gap: 0.4rem; padding: 3px 3px 0.5rem; border: 0; box-shadow: none; overflow-x: auto }
-.week-tabs [role=tab] { display: grid; flex: none; gap: 0.1rem; justify-content: start; justify-items: start; height: auto; min-width: 6.5rem; margin: 0; padding: 0.5rem 0.75rem; border: 1px solid var(--border); border-radius: var(--radius); color: var(--foreground); background: var(--card) }
+.week-tabs [role=tab] { flex: none; justify-content: start; height: auto; min-width: 6.5rem; margin: 0; padding: 0.5rem 0.75rem; border: 1px solid var(--border); border-radius: var(--radius); color: var(--foreground); background: var(--card) }
 .week-tabs [aria-selected=true] { border-color: var(--primary); box-shadow: 0 0 0 1px var(--primary) }
-.week-tabs small { display: flex; align-items: center; gap: 0.35em; color: var(--muted-foreground) }
+.week-summary { display: grid; gap: 0.1rem; justify-items: start; scroll-margin-inline: 5rem }
+.week-summary small { display: flex; align-items: center; gap: 0.35em; color: var(--muted-foreground) }
 
 .outcome-icon { display: inline-flex }
 
@@ -64,12 +71,15 @@ h1 { font-weight: 800; letter-spacing: -0.02em }
 .outcome-pending { --tint: var(--muted) }
 .outcome-lost, .outcome-drew, .outcome-missed { --tint: var(--loss-tint) }
 
-.board { max-height: 85dvh }
+.board { max-height: 80dvh }
+.board td:has(.pick, .pick-button) { padding-inline: 0.25rem }
+.board thead th:not(:first-child) { padding-inline-start: 0.75rem }
 .fan { display: grid; line-height: 1.25 }
-.fan b { max-width: min(12rem, 28vw); overflow: hidden; text-overflow: ellipsis }
+.fan b { overflow: hidden; text-overflow: ellipsis }
 .fan small { color: var(--primary-text) }
 .fan.out > * { font-weight: 400; color: var(--muted-foreground) }
-.pick { display: flex; gap: 0.6em; align-items: center; justify-content: space-between; max-width: 11rem; padding: 0.3rem 0.55rem; border-radius: 0.4rem; background: var(--tint) }
+.pick { display: flex; gap: 0.6em; align-items: center; justify-content: space-between; max-width: 9.5rem; padding: 0.3rem 0.55rem; border-radius: 0.4rem; background: var(--tint) }
+.pick.unspent { max-width: 7rem }
 .pick.sealed { outline: 1px dashed var(--muted-foreground); outline-offset: -1px }
 
 .backers { display: grid; gap: 0.75rem; padding: 0; list-style: none }
@@ -79,10 +89,10 @@ h1 { font-weight: 800; letter-spacing: -0.02em }
 
 /* Picking */
 .matchup { display: grid; grid-template-columns: 1fr auto 1fr; gap: 0.3rem; align-items: center; padding: 0.3rem; border: 1px solid var(--border); border-radius: calc(var(--radius) + 0.3rem); background: var(--card) }
-.pick-button { display: grid; justify-content: start; justify-items: start; width: 100%; min-width: 0; padding: 0.5rem; border: 2px solid transparent; border-radius: var(--radius); text-align: start; overflow-wrap: anywhere; cursor: pointer }
+.pick-button { display: grid; gap: 0.1rem; background: var(--muted); justify-content: start; justify-items: start; width: 100%; min-width: 0; padding: 0.5rem; border: 2px solid transparent; border-radius: var(--radius); text-align: start; overflow-wrap: anywhere; cursor: pointer }
 .pick-button small { font-size: 0.75rem; color: var(--muted-foreground) }
 .pick-button:enabled:hover { border-color: var(--primary) }
-.pick-button:disabled { opacity: 0.55; cursor: default }
+.pick-button:disabled { opacity: 0.6; background: none; cursor: default }
 .pick-button[aria-pressed=true] { opacity: 1; border-color: var(--primary); color: #fff; background: var(--turf) }
 .pick-button[aria-pressed=true] small { color: var(--gold) }
 .pick-button.penciled[aria-pressed=true] { border-style: dashed; color: inherit; background: var(--safe-tint) }
@@ -90,6 +100,7 @@ h1 { font-weight: 800; letter-spacing: -0.02em }
 .board .pick-button { display: block; padding: 0.2rem 0.45rem; overflow: hidden; text-overflow: ellipsis; white-space: nowrap }
 
 /* Entering results */
+.game-list { min-height: 6.5rem }
 .game-row { flex-wrap: wrap }
 .game-row .grow { flex: 1 1 10rem }
 .game-row .results { display: grid; flex: none; grid-auto-flow: column; grid-auto-columns: minmax(5.5rem, auto); gap: 0.35rem }

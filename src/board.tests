@@ -27,9 +27,9 @@ test "the grid shows only my own pick, until the deadline passes with the page o
 
     wait(13s)
     expect grid(tab) == [
-      "Ann (you) Alive | Jets | Not yet",
-      "Bo Alive | Bears | Picked",
-      "Cy Alive | No pick | Not yet",
+      "Ann (you) Alive | Not yet | Jets",
+      "Bo Alive | Picked | Bears",
+      "Cy Alive | Not yet | No pick",
     ]
     expect tab.is_visible("Week 2 needs your pick") and tab.is_visible("3 of 3 still standing")
     expect tab.is_visible(
@@ -55,9 +55,9 @@ test "a season with weeks that everyone loses, and a game that's called off" {
       "Everyone lost in week 3, so they all stayed in.",
     ]
     expect grid(tab) == [
-      "Bo Alive | Bears | Rams | No pick",
-      "Cy (you) Alive | Jets | Lions | No pick",
-      "Ann Out in week 2 | Bears | Jets | ",
+      "Bo Alive | No pick | Rams | Bears",
+      "Cy (you) Alive | No pick | Lions | Jets",
+      "Ann Out in week 2 |  | Jets | Bears",
     ]
     expect tab.texts(css(".pick.outcome-won")) == ["Lions"]
       and tab.texts(css(".pick.outcome-called_off")) == ["Rams"]
@@ -81,9 +81,9 @@ test "the last one left wins, and the rest are listed by how long they lasted" {
     expect cy.is_visible("Cy is the last fan standing")
       and cy.is_visible("You outlasted them all in 2 weeks.")
     expect grid(cy) == [
-      "Cy (you) Alive | Lions | Colts",
-      "Bo Out in week 2 | Lions | Rams",
-      "Ann Out in week 1 | Bears | ",
+      "Cy (you) Alive | Colts | Lions",
+      "Bo Out in week 2 | Rams | Lions",
+      "Ann Out in week 1 |  | Bears",
     ]
     expect club.cy.open_tab("/").is_visible("You won")
   })
@@ -131,8 +131,8 @@ test "teams left counts rivals who are still in, and no pick that's still secret
     tab = club.ann.open_tab("/pools/{club.id}/teams")
     expect tab.texts(css("thead th"))[2..] == ["You", "Bo"]
     expect grid(tab) == [
-      "Rams | 0 of 1 | Has it | Week 1",
-      "Bears | 1 of 1 | Week 1 | Has it",
+      "Rams | 0 of 1 | Has it | Used week 1",
+      "Bears | 1 of 1 | Used week 1 | Has it",
       "Bills | 1 of 1 | Has it | Has it",
       "Colts | 1 of 1 | Has it | Has it",
       "Jets | 1 of 1 | Has it | Has it",
@@ -148,11 +148,11 @@ test "the planner lists my unspent teams' open games, and pencils one in" {
     club.enter(3, rams, :called_off)
     tab = club.ann.open_tab("/pools/{club.id}/picks/planner")
     expect grid(tab) == [
-      "Bills | 2 of 2 | v Jets | v Jets",
-      "Colts | 2 of 2 | v Rams | Called off",
-      "Jets | 1 of 2 | at Bills | at Bills",
-      "Lions | 2 of 2 | v Bears | v Bears",
-      "Rams | 2 of 2 | at Colts | Called off",
+      "Bills | v Jets | v Jets",
+      "Colts | v Rams | Called off",
+      "Jets | at Bills | at Bills",
+      "Lions | v Bears | v Bears",
+      "Rams | at Colts | Called off",
     ]
     tab.click("Jets in week 3")
     expect club.season(club.ann).my_picks == [bears, none, jets]

@@ -125,7 +125,7 @@ test "a move that's cut short by a crash leaves the team in exactly one week" {
 
 // ## Through the page
 
-fn picks_shown(tab: BrowserTab) -> List<Text> { tab.texts(css("[role=tab] > span")) }
+fn picks_shown(tab: BrowserTab) -> List<Text> { tab.texts(css(".week-summary > span")) }
 
 test "a player picks, pencils in a later week, and moves that team forward" with test_tabs {
   play(() => {

@@ -169,7 +169,7 @@ test "the commissioner sets up weeks in their own time zone, and fills one with 
     expect tab.has_text(css("main"), "Picks lock Mon, Mar 15, 8:15")
     tab.click("Remove week")
     tab.click("Remove it")
-    expect tab.texts(css("[role=tab] > *")) == ["Week 1", "2 games"]
+    expect tab.texts(css(".week-summary > *")) == ["Week 1", "2 games"]
   })
 }
 
@@ -188,7 +188,7 @@ test "the commissioner enters results and undoes one, and later they're final" w
     tab.close()
 
     pass_deadline(2)
-    later = club.ann.open_tab("/pools/{club.id}/games")
+    later = club.ann.open_tab("/pools/{club.id}/games?week=1")
     expect later.texts(css(".game-row .badge")) == ["Final: Lions won", "Final: Called off"]
   })
 }

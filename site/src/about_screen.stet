@@ -100,7 +100,7 @@ view PlayerRow(pool_id: Str, player: ListedPlayer) {
     }
   }
 
-  <li>
+  <li class="player-row">
     <Avatar name={player.name}/>
     <div class="player-name">{player.name}</div>
     if player.is_commissioner { <span class="badge primary">"Commissioner"</span> }

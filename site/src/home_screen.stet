@@ -23,18 +23,18 @@ view HomeScreen() at "/" in HomeLayout {
 }
 
 view PoolCard(pool: Summary) {
-  <a class="card stack pool-card" href="/pools/{pool.id}" aria-label={pool.name}>
+  <a class="turf stack pool-card" href="/pools/{pool.id}" aria-label={pool.name}>
     <h2>{pool.name}</h2>
-    <p class="muted">"{pool.alive_count} of {pool.player_count} still standing"</p>
+    <p>"{pool.alive_count} of {pool.player_count} still standing"</p>
     match pool.status {
-      :won => <span class="badge success">"You won"</span>
+      :won => <span class="badge gold">"You won"</span>
       :out(number) => <span class="badge">"Out in week {number}"</span>
-      :picked(number) => <span class="badge success">"Week {number} pick is in"</span>
-      :to_pick(number) => <span class="badge warning">"Week {number} needs your pick"</span>
-      :no_open_week => <span class="badge primary">"You're in"</span>
+      :picked(number) => <span class="badge">"Week {number} pick is in"</span>
+      :to_pick(number) => <span class="badge gold">"Week {number} needs your pick"</span>
+      :no_open_week => <span class="badge">"You're in"</span>
     }
     if pool.deadline is some(deadline) {
-      <small class="muted">"Locks " <Deadline at={deadline}/></small>
+      <small>"Locks " <Deadline at={deadline}/></small>
     }
   </a>
   <RefreshAt deadline={pool.deadline}/>

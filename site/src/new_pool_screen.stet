@@ -28,6 +28,8 @@ view NewPoolScreen() at "/new" in HomeLayout {
     <h1>"Start a pool"</h1>
     <p>"You'll be its commissioner, who enters the games and results. You play too."</p>
   </hgroup>
+
+  // allow(unchecked-edit): this adds a pool, so it replaces nothing.
   <form class="card" on.submit={await start(form)}>
     <Field label="Pool name" name="name" placeholder="Sunday Club" required autofocus/>
     <div class="stack">

@@ -1,6 +1,5 @@
 // Where a player picks for this week, and pencils in later ones.
 import icons { Icon }
-import widgets/tabs
 import ../../share/games { Game, Week, WeekNumber }
 import ../../share/naming { TeamId }
 import ../../share/seasons { Season }
@@ -10,6 +9,7 @@ import ./outcomes { OutcomeIcon }
 import ./pick_button { PickButton }
 import ./pool_layout { Heading, PoolLayout }
 import ./team_styles { TeamName }
+import ./week_tabs { WeekTabs }
 
 view PicksScreen(pool_id: Text, edit week: Int? = none) at "/pools/{pool_id}/picks" in PoolLayout {
   live season = await Server.board.season(pool_id)
@@ -25,21 +25,12 @@ view PicksScreen(pool_id: Text, edit week: Int? = none) at "/pools/{pool_id}/pic
   if @week_count == 0 {
     <p class="empty">"The commissioner hasn't added any games yet."</p>
   } else {
-    <tabs.Tabs
-      id="weeks"
-      class="week-tabs"
-      aria-label="Weeks"
-      items={@season.weeks.map(it => Int(it.number))}
-      selected={@number}
-      on.select={@week = value}
-    >
-      view label(n) {
+    <WeekTabs count={@week_count} selected={@number} on.select={@week = value}>
+      view summary(n) {
         if @season.weeks.get(n - 1) is some(shown) { <WeekLabel season={@season} week={shown}/> }
       }
-    </tabs.Tabs>
-    <tabs.Panel id="weeks" class="stack">
       <WeekPicker key={@number} season={@season} week={@season.week(@number)}/>
-    </tabs.Panel>
+    </WeekTabs>
   }
 }
 

@@ -1,4 +1,5 @@
 // All of a player's unspent teams against all of the open weeks, for planning ahead.
+import fields
 import extra/data_table
 import ../../share/games { Week }
 import ../../share/naming { TeamId }
@@ -6,7 +7,16 @@ import ../../share/seasons { Season }
 import ../../src/board
 import ./pick_button { PickButton }
 import ./pool_layout { Heading, PoolLayout }
-import ./teams_screen { TeamCell, team_columns, team_rows }
+import ./team_styles { TeamName }
+
+pub data PlannerRow { team: TeamId, name: Text }
+
+pub PlannerRow is fields.Fields
+
+fn rows_of(season: Season) -> List<PlannerRow> {
+  rows = List.filled_by(season.teams.size, team => PlannerRow { team, name: season.teams[team] })
+  rows.filter(row => season.used_in(season.me, row.team) is none)
+}
 
 fn week_columns(season: Season) -> List<data_table.Column> {
   open_weeks = season.weeks.filter(week => season.is_open(week.number))
@@ -17,8 +27,8 @@ fn week_columns(season: Season) -> List<data_table.Column> {
 
 view PlannerScreen(pool_id: Text) at "/pools/{pool_id}/picks/planner" in PoolLayout {
   live season = await Server.board.season(pool_id)
-  live rows = team_rows(@season).filter(row => @season.used_in(@season.me, row.team) is none)
-  live columns = team_columns() + week_columns(@season)
+  live rows = rows_of(@season)
+  live columns = [data_table.column("name", "Team", width: 136)] + week_columns(@season)
   live table =
     data_table.table(@rows, row => "{row.team}", @columns, default_sort: "name", is_paged: false)
 
@@ -37,7 +47,7 @@ view PlannerScreen(pool_id: Text) at "/pools/{pool_id}/picks/planner" in PoolLay
         some(number) => if @season.weeks.get(number - 1) is some(week) {
           <Fixture season={@season} week={week} team={row.team}/>
         }
-        none => <TeamCell season={@season} row={row} field={field}/>
+        none => <TeamName teams={@season.teams} team={row.team}/>
       }
     }
   </data_table.Table>

@@ -12,6 +12,7 @@ pub view NewWeekDialog(pool_id: Str, previous: Week?, on.add: Int, on.close) {
   live number = (previous?.number else 0) + 1
 
   <Dialog aria-label="Add a week" on.close={on.close()}>
+    // allow(unchecked-edit): this adds a week, and only suggests its deadline.
     <form
       on.submit={
         added = @number

@@ -2,7 +2,6 @@
 import calls
 import icons { Icon }
 import widgets/dialog
-import widgets/tabs
 import ../../share/games { Game, Result, WeekNumber }
 import ../../src/pools
 import ../../src/schedule { ListedWeek }
@@ -10,6 +9,7 @@ import ./deadlines { Deadline }
 import ./pool_layout { Heading, PoolLayout }
 import ./schedule_forms { DeadlineDialog, NewGameForms, NewWeekDialog }
 import ./team_styles { TeamName }
+import ./week_tabs { WeekTabs }
 
 view ScheduleScreen(
   pool_id: Text,
@@ -20,9 +20,7 @@ view ScheduleScreen(
   var is_adding = false
 
   // This is a var so that entering a week's last result doesn't turn to the next week.
-  var first_shown = @weeks.first_where(
-    listed => not listed.is_locked or results_due(listed) > 0
-  )?.week.number else @weeks.size
+  var first_shown = week_to_work_on(@weeks)
   live number = max(1, min(@week else @first_shown, @weeks.size))
 
   <Heading title="Games and results" pool_name={@pool.name}>
@@ -31,19 +29,10 @@ view ScheduleScreen(
     </button>
   </Heading>
   if @weeks.get(@number - 1) is some(listed) {
-    <tabs.Tabs
-      id="weeks"
-      class="week-tabs"
-      aria-label="Weeks"
-      items={@weeks.map(it => Int(it.week.number))}
-      selected={@number}
-      on.select={@week = value}
-    >
-      view label(n) {
+    <WeekTabs count={@weeks.size} selected={@number} on.select={@week = value}>
+      view summary(n) {
         <small>"Week {n}"</small><span>{@weeks.get(n - 1).map(progress) else ""}</span>
       }
-    </tabs.Tabs>
-    <tabs.Panel id="weeks" class="stack">
       <WeekEditor
         key={@number}
         pool_id={pool_id}
@@ -51,7 +40,7 @@ view ScheduleScreen(
         listed={listed}
         is_last={@number == @weeks.size}
       />
-    </tabs.Panel>
+    </WeekTabs>
   } else {
     <p class="empty">"Add the first week and its games, and everyone can start picking."</p>
   }
@@ -66,6 +55,12 @@ view ScheduleScreen(
       on.close={@is_adding = false}
     />
   }
+}
+
+// The latest week to lock if it needs results, and otherwise the one after it.
+fn week_to_work_on(weeks: [ListedWeek]) -> Int {
+  latest = weeks.last_where(listed => listed.is_locked) else return 1
+  if results_due(latest) > 0 { latest.week.number } else { latest.week.number + 1 }
 }
 
 fn results_due(listed: ListedWeek) -> Int {
@@ -181,7 +176,11 @@ view GameRow(
             aria-pressed={game.result == result}
             on.click={await toggle(result)}
           >
-            {result_label(teams, game, result)}
+            if is_locked or game.result == result {
+              {result_label(teams, game, result)}
+            } else {
+              "Call it off"
+            }
           </button>
         }
       </div>

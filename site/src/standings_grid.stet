@@ -22,11 +22,15 @@ fn rows_of(season: Season) -> List<GridRow> {
   rows.sorted_by(row => (row.out_in is not none, -(row.out_in else 0), unicode.name_key(row.name)))
 }
 
+// The latest week comes first, so that it shows on a phone without scrolling.
 fn columns_of(season: Season) -> List<data_table.Column> {
   has_next = season.next_week is not none and season.winner() is none
   week_count = if has_next { season.rounds.size + 1 } else { season.rounds.size }
-  [data_table.column("name", "Player")]
-    + List.filled_by(week_count, i => data_table.column("{i + 1}", "Week {i + 1}", has_data: false))
+  weeks = List.filled_by(
+    week_count,
+    i => data_table.column("{i + 1}", "Week {i + 1}", width: 160, has_data: false),
+  )
+  [data_table.column("name", "Player", width: 120)] + weeks.reversed()
 }
 
 pub view StandingsGrid(season: Season) {

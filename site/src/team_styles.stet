@@ -24,6 +24,7 @@ fn color_of(name: Str, team: TeamId) -> Literal {
 
 pub view TeamName(teams: [Text], team: TeamId) {
   <span class="team">
-    <span class="pennant" style.background-color={color_of(teams[team], team)}></span>{teams[team]}
+    <span class="pennant" style.background-color={color_of(teams[team], team)}></span>
+    <span class="team-name">{teams[team]}</span>
   </span>
 }
