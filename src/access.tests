@@ -1,4 +1,5 @@
 import server/access_test { Customer }
+import server/request_search
 import server/scenarios { TestClient, anonymous }
 import server/two_worlds
 import ../share/games { Matchup }
@@ -99,4 +100,9 @@ fn set_up_removal(name: Str) -> Customer {
   pool_id = set_up_pool(name, user, guest)
   removal = user.new_call(Server.players.remove(pool_id, guest_id))
   Customer { people: [user], leavers: [(guest, removal)] }
+}
+
+test "no generated request breaks a rule or panics" (seed: request_search.Seed) with scenarios {
+  set_time_limit(5m)
+  request_search.run(play, seed, set_up_removal)
 }

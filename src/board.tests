@@ -159,3 +159,12 @@ test "the planner lists my unspent teams' open games, and pencils one in" {
     expect tab.texts(css(".penciled[aria-pressed=true]")) == ["at Bills"]
   })
 }
+
+test "pressing things at random never breaks the page" {
+  set_time_limit(3m)
+  play(() => {
+    club = scheduled_club()
+    club.play_week(1, [bears, bears, lions], winners: [bears])
+    club.ann.open_tab("/pools/{club.id}/{each("picks", "games")}").run_random_steps(60)
+  })
+}

@@ -1,0 +1,77 @@
+#!/usr/bin/env python3
+"""Starts the built server with no data, and fills a pool with the most teams, weeks and games."""
+import json
+import os
+import re
+import subprocess
+import tempfile
+import time
+import urllib.request
+import uuid
+from datetime import datetime, timedelta, timezone
+from pathlib import Path
+
+URL = os.environ["URL"]
+TEAMS, WEEKS = 200, 60
+browser = urllib.request.build_opener(
+    urllib.request.ProxyHandler({}), urllib.request.HTTPCookieProcessor()
+)
+
+
+def call(export, **arguments):
+    headers = {"Content-Type": "application/json", "Idempotency-Key": str(uuid.uuid4())}
+    request = urllib.request.Request(
+        f"{URL}/_calls/{export}", json.dumps(arguments).encode(), {"Origin": URL, **headers}
+    )
+    return json.load(browser.open(request, timeout=30))
+
+
+def wait_for(attempt):
+    for _ in range(300):
+        try:
+            if found := attempt():
+                return found
+        except OSError:
+            pass
+        time.sleep(0.1)
+    raise TimeoutError("the server didn't respond")
+
+
+def sign_up(log):
+    account = {"name": "Ann", "email": "ann@example.com", "password": "a-long-password"}
+    call("account/join", **account)
+    mail = wait_for(lambda: re.search(r"mail: +(\w{4}-\w{4}-\w{4})", log.read_text()))
+    call("account/join", code=mail[1], **account)
+
+
+def fill_pool():
+    pool_id = call("pools/start", name="Largest", teams=[f"{i:030}" for i in range(TEAMS)])
+    matchups = [{"away": team, "home": team + 1} for team in range(0, TEAMS, 2)]
+    for number in range(1, WEEKS + 1):
+        deadline = datetime.now(timezone.utc) + timedelta(weeks=number)
+        call("schedule/add_week", pool_id=pool_id, number=number, deadline=deadline.isoformat())
+        call("schedule/add_games", pool_id=pool_id, number=number, matchups=matchups)
+        call("picks/choose", pool_id=pool_id, number=number, team=number)
+
+    season = call("board/season", pool_id=pool_id)
+    assert season["my_picks"] == list(range(1, WEEKS + 1))
+    assert [len(week["games"]) for week in season["weeks"]] == [TEAMS // 2] * WEEKS
+
+
+with tempfile.TemporaryDirectory() as folder:
+    log = Path(folder, "log")
+    with log.open("w") as output:
+        settings = {**os.environ, "SMTP": "log"}
+        server = subprocess.Popen(
+            settings["PROGRAM"], cwd=folder, env=settings, stdout=output, stderr=output
+        )
+    try:
+        wait_for(lambda: browser.open(f"{URL}/healthz", timeout=5))
+        sign_up(log)
+        fill_pool()
+    except Exception:
+        print(log.read_text()[-4000:])
+        raise
+    finally:
+        server.terminate()
+        server.wait()
