@@ -80,6 +80,8 @@ test "the last one left wins, and the rest are listed by how long they lasted" {
     cy = club.cy.open_tab("/pools/{club.id}")
     expect cy.is_visible("Cy is the last fan standing")
       and cy.is_visible("You outlasted them all in 2 weeks.")
+    expect cy.texts(css("thead th")) == ["Player", "Week 2", "Week 1"]
+    expect cy.is_visible("Who backed whom in week 2")
     expect grid(cy) == [
       "Cy (you) Alive | Colts | Lions",
       "Bo Out in week 2 | Rams | Lions",

@@ -201,3 +201,19 @@ test "a pick that arrives just after the deadline is refused, and the player is 
     expect club.season(club.bo).my_picks == [none, none, none]
   })
 }
+
+test "a past week shows how each team did, and the commissioner is taken to the next"
+    with test_tabs {
+  play(() => {
+    club = scheduled_club()
+    club.play_week(1, [bears, bears], winners: [bears])
+    club.enter(1, jets, :draw)
+    club.enter(1, rams, :called_off)
+    tab = club.ann.open_tab("/pools/{club.id}/picks?week=1")
+    expect tab.texts(css(".matchup button small"))
+      == ["won", "lost", "drew", "drew", "called off", "called off"]
+    expect tab.is_disabled("Bears in week 1")
+    tab.click("Games")
+    expect tab.texts(css("[aria-selected=true] small")) == ["Week 2"]
+  })
+}

@@ -1,4 +1,5 @@
 import test_tabs { css, open_tab }
+import server/private_rows { Private }
 import server/scenarios
 import ./account { join_by_form, joined }
 import ./board
@@ -54,6 +55,20 @@ test "only the commissioner changes a pool or deletes it" {
     ann.send(Server.pools.delete(id))
     expect bo.send(Server.board.my_pools()).is_empty()
   })
+}
+
+test "deleting a pool deletes all of its rows, and none of another's" {
+  var db = State {}
+  for id in ["1", "10"] {
+    db.pools.put(id, Pool { name: "Club", commissioner_id: "ann", invitation: id, teams: [] })
+    db.players.put((id, "ann"), Player { joined_at: Moment.epoch() })
+    db.weeks.put((id, 1), games.Week { number: 1, deadline: Moment.epoch() })
+    db.picks.put((id, "ann", 1), Private("ann", state.Pick { team: 0 }))
+  }
+
+  delete(backend.fake_user("ann"), edit db, "1")
+  expect db.pools.all().keys() == ["10"]
+  expect (db.players.size(), db.weeks.size(), db.picks.size()) == (1, 1, 1)
 }
 
 // ## Through the page
