@@ -17,7 +17,11 @@ pub fn Member.is_commissioner(self) -> Bool { @pool.commissioner_id == @id }
 pub fn member(db: State, user: User, pool_id: Str) -> Member {
   claim succeeds
     == (db.pools.row(pool_id) is not none and db.players.row((pool_id, user.id)) is not none)
-  claim if succeeds { result.id == user.id and result.pool_id == pool_id }
+  claim if succeeds {
+    result.id == user.id
+      and result.pool_id == pool_id
+      and identical(db.pools.row(pool_id), some(result.pool))
+  }
 
   if db.players.has((pool_id, user.id)) and db.pools.get(pool_id) is some(pool) {
     return Member { id: user.id, pool_id, pool }
@@ -77,8 +81,10 @@ pub fn open_week(db: State, caller: Member, number: Int, now: Moment) -> Week {
 
 // A player's pick, if they have one and the caller may see it. Being the commissioner doesn't help.
 pub fn pick(db: State, caller: Member, player_id: Str, number: Int, now: Moment) -> TeamId? {
-  claim if result is not none and player_id != caller.id {
-    db.weeks.row((caller.pool_id, number)) is some(saved) and saved.deadline <= now
+  spec may_see = player_id == caller.id
+    or (db.weeks.row((caller.pool_id, number)) is some(saved) and saved.deadline <= now)
+  claim every team: TeamId {
+    (result == team) == (may_see and db.holds((caller.pool_id, player_id, number), team))
   }
 
   if player_id != caller.id and not db.is_locked(caller.pool_id, number, now) { return none }

@@ -71,14 +71,17 @@ pub fn teams_play_once(before: State, after: State) -> Bool {
 }
 
 pub fn weeks_are_in_order(before: State, after: State) -> Bool {
-  after.weeks.all_changes(before.weeks, ((pool_id, _), _, _) => {
-    weeks = after.weeks_of(pool_id)
-    for i, week in weeks {
-      if week.number != i + 1 or (i > 0 and week.deadline <= weeks[i - 1].deadline) { return false }
-    }
-
-    true
+  after.weeks.all_changes(before.weeks, ((pool_id, number), _, _) => {
+    is_in_order(after, pool_id, number)
+      and (number >= max_weeks or is_in_order(after, pool_id, number + 1))
   })
+}
+
+fn is_in_order(db: State, pool_id: Str, number: Int) -> Bool {
+  week = db.weeks.get((pool_id, number)) else return true
+  if week.number != number { return false }
+  number == 1
+    or (db.weeks.get((pool_id, number - 1)) is some(earlier) and earlier.deadline < week.deadline)
 }
 
 // ## Picks

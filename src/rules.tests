@@ -81,6 +81,9 @@ test "no deadline moves into the past, or out of it" {
 test "weeks count up from 1, each with a later deadline" {
   expect not is_allowed("ann", db => move_deadline(edit db, 2, each(7, 21)))
   expect not is_allowed("ann", db => db.weeks.remove(("club", 2)))
+  (key, number) = (each(4, 5), each(4, 5))
+  may_add = is_allowed("ann", db => db.weeks.put(("club", key), Week { number, deadline: day(28) }))
+  expect may_add == (key == 4 and number == 4)
 }
 
 test "games are entered before the deadline, and played after it" {

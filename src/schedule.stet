@@ -30,7 +30,8 @@ export mutation add_week(
   deadline: Moment,
 ) {
   _ = access.commissioner(db, user, pool_id)
-  if number != db.weeks.count_under(pool_id) + 1 {
+  follows_on = number == 1 or (number > 1 and db.weeks.has((pool_id, number - 1)))
+  if db.weeks.has((pool_id, number)) or not follows_on {
     fail calls.invalid("The weeks have changed since you saw them.")
   }
 

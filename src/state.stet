@@ -125,6 +125,10 @@ pub State is saved_state.Stored {
       "games are entered before the deadline, and played after it",
       rules.games_are_in_time(before, after, tx),
     )
+
+    if not tx.skips_proof {
+      proved require if before.is_valid() { after.is_valid() }
+    }
   }
 
   // These are also tested on the rows that a release starts with.
@@ -140,6 +144,8 @@ pub State is saved_state.Stored {
       rules.weeks_are_in_order(before, after),
     )
     checks.guard_rule("no team plays twice in a week", rules.teams_play_once(before, after))
+
+    proved require if before.is_valid() and checks.have_passed() { after.is_valid() }
   }
 }
 
@@ -158,4 +164,58 @@ pub fn State.is_locked(self, pool_id: Str, number: Int, now: Moment) -> Bool {
 pub fn State.has_started(self, pool_id: Str, now: Moment) -> Bool { @is_locked(pool_id, 1, now) }
 
 // A pool's weeks, in order.
-pub fn State.weeks_of(self, pool_id: Str) -> List<Week> { @weeks.all().under(pool_id).values() }
+pub fn State.weeks_of(self, pool_id: Str) -> List<Week> {
+  claim if @is_valid() { @has_just_weeks(pool_id, result) }
+
+  rows = @weeks.all().under(pool_id).to_list()
+  spec numbers = rows.map(row => row.0.1)
+  prove every i in 1..rows.size { numbers[i - 1] < numbers[i] }
+  prove every number: Int {
+    (@weeks.row((pool_id, number)) is not none) == numbers.has(number)
+  }
+
+  prove if @is_valid() {
+    every i in 0..rows.size { rows[i].0.1 == i + 1 }
+  } by {
+    counts_from_one(numbers, rows.size)
+  }
+
+  rows.map(row => row.1)
+}
+
+// ## For claims
+
+// Whether that player has that team down for that week.
+pub spec fn State.holds(self, key: (Text, Text, Int), team: TeamId) -> Bool {
+  @picks.row(key) == Private(key.1, Pick { team })
+}
+
+// Each week is saved under its own number, and follows one whose deadline is earlier.
+pub spec fn State.is_valid(self) -> Bool {
+  every key: (Text, Int) {
+    if @weeks.row(key) is some(week) {
+      week.number == key.1
+        and (key.1 == 1
+          or (@weeks.row((key.0, key.1 - 1)) is some(earlier) and earlier.deadline < week.deadline))
+    }
+  }
+}
+
+pub proof fn new_state_is_valid() { claim State {}.is_valid() }
+
+// Whether these are all of a pool's weeks, with week 1 first.
+pub spec fn State.has_just_weeks(self, pool_id: Str, weeks: [Week]) -> Bool {
+  every i, week in weeks { identical(@weeks.row((pool_id, i + 1)), some(week)) }
+    and every number: Int {
+      @weeks.row((pool_id, number)) is none or 1 <= number <= weeks.size
+    }
+}
+
+proof fn counts_from_one(numbers: [Int], count: Int) {
+  require 0 <= count <= numbers.size
+  require every i in 1..numbers.size { numbers[i - 1] < numbers[i] }
+  require every number in numbers { number == 1 or (number > 1 and numbers.has(number - 1)) }
+  claim every i in 0..count { numbers[i] == i + 1 }
+
+  if count > 0 { counts_from_one(numbers, count - 1) }
+}
