@@ -31,12 +31,22 @@ pub fn Season.is_open(self, number: Int) -> Bool { @next_week is some(next) and 
 pub fn Season.still_in(self) -> List<Int> { survival.still_in(@players.size, @rounds.last()) }
 
 pub fn Season.winner(self) -> Int? {
+  claim every player: Int {
+    (result == player) == (@players.size >= 2 and @still_in() == [player])
+  }
+
   alive = @still_in()
   if survival.has_winner(@players.size, alive) { alive[0] } else { none }
 }
 
 // The number of the week in which a player went out.
 pub fn Season.out_in(self, player: Int) -> Int? {
+  claim (result is none) == every round in @rounds { round.survivors.has(player) }
+  claim if result is some(number) {
+    1 <= number <= @rounds.size
+      and every i in 0..number { @rounds[i].survivors.has(player) == (i + 1 < number) }
+  }
+
   (try @rounds.find_where(round => not round.survivors.has(player))) + 1
 }
 

@@ -18,13 +18,7 @@ pub data Round { entries: List<Entry>, survivors: List<Int>, verdict: Verdict }
 
 // Returns a round for each week, until there's a winner.
 pub fn play(player_count: Size, weeks: [LockedWeek]) -> List<Round> {
-  claim result.size <= weeks.size
-  claim result.size == weeks.size or has_winner(player_count, still_in(player_count, result.last()))
-  claim every i in 0..result.size {
-    follows_on(player_count, result.get(i - 1), weeks[i], result[i])
-  }
-
-  claim every round in result { is_fair(round) }
+  claim are_rounds_of(player_count, weeks, result)
 
   // Whatever the rules above say, a pool is never left with nobody in it.
   claim if player_count > 0 {
@@ -35,7 +29,8 @@ pub fn play(player_count: Size, weeks: [LockedWeek]) -> List<Round> {
   for done, locked in weeks {
     invariant rounds.size == done
     invariant every i in 0..done {
-      follows_on(player_count, rounds.get(i - 1), weeks[i], rounds[i])
+      not is_over(player_count, rounds.get(i - 1))
+        and follows_on(player_count, rounds.get(i - 1), weeks[i], rounds[i])
     }
 
     if has_winner(player_count, still_in(player_count, rounds.last())) { break }
@@ -59,6 +54,8 @@ fn next_round(player_count: Size, previous: read Round?, locked: LockedWeek) -> 
 }
 
 pub fn still_in(player_count: Size, latest: read Round?) -> List<Int> {
+  claim result == left_after(player_count, latest)
+
   latest?.survivors else List.filled_by(player_count, player => player)
 }
 
@@ -70,8 +67,9 @@ fn entry_of(locked: LockedWeek, player: Int) -> Entry {
 }
 
 fn judge(take entries: List<Entry>) -> Round {
-  claim result.entries == entries and is_fair(result) and result.verdict is not :held_up
-  claim (result.verdict is :waiting) == entries.any(entry => entry.outcome is :pending)
+  claim result.entries == entries
+    and is_fair(result)
+    and result.verdict == due_verdict(none, entries)
   claim if entries.size > 0 { result.survivors.size > 0 }
 
   is_anyone_safe = entries.any(entry => entry.outcome.is_safe())
@@ -89,14 +87,43 @@ fn judge(take entries: List<Entry>) -> Round {
 
 // ## What's claimed
 
+// There's a fair round for each week, up to the one that leaves a winner, and none after that.
+pub spec fn are_rounds_of(player_count: Size, weeks: [LockedWeek], rounds: [Round]) -> Bool {
+  rounds.size <= weeks.size
+    and (rounds.size == weeks.size or is_over(player_count, rounds.last()))
+    and every i in 0..rounds.size {
+      not is_over(player_count, rounds.get(i - 1))
+        and follows_on(player_count, rounds.get(i - 1), weeks[i], rounds[i])
+        and is_fair(rounds[i])
+    }
+}
+
+pub spec fn left_after(player_count: Size, latest: Round?) -> [Int] {
+  if latest is some(round) { round.survivors } else { range_list(0, player_count) }
+}
+
+spec fn is_over(player_count: Size, latest: Round?) -> Bool {
+  player_count >= 2 and latest is some(round) and round.survivors.size == 1
+}
+
 // A round is played by those who survived the one before, each with their own pick for that week.
 spec fn follows_on(player_count: Size, previous: Round?, locked: LockedWeek, round: Round) -> Bool {
-  round.entries.map(entry => entry.player) == still_in(player_count, previous)
-    and (round.verdict is :held_up) == (previous?.verdict is some(:waiting | :held_up))
+  round.entries.map(entry => entry.player) == left_after(player_count, previous)
+    and round.verdict == due_verdict(previous, round.entries)
     and every entry in round.entries {
       locked.picks.get(entry.player) == some(entry.team)
         and entry.outcome == locked.week.outcome_for(entry.team)
     }
+}
+
+spec fn due_verdict(previous: Round?, entries: [Entry]) -> Verdict {
+  if previous?.verdict is some(:waiting | :held_up) { return :held_up }
+  if any entry in entries { entry.outcome is :pending } { return :waiting }
+  if every entry in entries { entry.outcome is :lost | :drew | :missed } {
+    :all_lost
+  } else {
+    :settled
+  }
 }
 
 // A round's survivors are just those who deserve to be.
@@ -111,4 +138,23 @@ spec fn deserves_to_stay(round: Round, entry: Entry) -> Bool {
   entry.outcome is :won | :called_off | :pending
     or round.verdict is :held_up
     or every rival in round.entries { rival.outcome is :lost | :drew | :missed | :pending }
+}
+
+// Whoever was in before a round, and isn't after it, had no pick or one that didn't win.
+pub proof fn leavers_have_lost(
+  player_count: Size,
+  weeks: [LockedWeek],
+  rounds: [Round],
+  i: Int,
+  player: Size,
+) {
+  require are_rounds_of(player_count, weeks, rounds)
+    and 0 <= i < rounds.size
+    and player < player_count
+  require (i == 0 or rounds[i - 1].survivors.has(player)) and not rounds[i].survivors.has(player)
+  claim weeks[i].picks.get(player) is some(pick)
+    and weeks[i].week.outcome_for(pick) is :lost | :drew | :missed
+
+  prove left_after(player_count, rounds.get(i - 1)).has(player)
+  prove any entry in rounds[i].entries { entry.player == player }
 }

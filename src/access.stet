@@ -15,8 +15,7 @@ pub fn Member.is_commissioner(self) -> Bool { @pool.commissioner_id == @id }
 
 // A stranger gets the same answer whether or not the pool exists.
 pub fn member(db: State, user: User, pool_id: Str) -> Member {
-  claim succeeds
-    == (db.pools.row(pool_id) is not none and db.players.row((pool_id, user.id)) is not none)
+  claim succeeds == db.has_player(pool_id, user.id)
   claim if succeeds {
     result.id == user.id
       and result.pool_id == pool_id
@@ -83,9 +82,7 @@ pub fn open_week(db: State, caller: Member, number: Int, now: Moment) -> Week {
 pub fn pick(db: State, caller: Member, player_id: Str, number: Int, now: Moment) -> TeamId? {
   spec may_see = player_id == caller.id
     or (db.weeks.row((caller.pool_id, number)) is some(saved) and saved.deadline <= now)
-  claim every team: TeamId {
-    (result == team) == (may_see and db.holds((caller.pool_id, player_id, number), team))
-  }
+  claim result == if may_see { db.saved_pick(caller.pool_id, player_id, number) } else { none }
 
   if player_id != caller.id and not db.is_locked(caller.pool_id, number, now) { return none }
   stored = try db.picks.get((caller.pool_id, player_id, number))

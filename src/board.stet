@@ -1,14 +1,18 @@
 // Puts together what a player sees of their pools. Every pick in it comes through access.stet.
 import server/backend { Now, User }
-import ../share/games { Week, first_open }
+import ../share/games { Week, WeekNumber, first_open }
 import ../share/naming { TeamId }
 import ../share/seasons { Fan, Season }
 import ../share/survival { LockedWeek }
 import ./access { Member }
 import ./account
 import ./state { State }
+import ./true_season { is_next_week, is_true_season, saved_weeks }
 
 export query season(user: User, db: State, now: Now, pool_id: Text) -> Season {
+  claim succeeds == db.has_player(pool_id, user.id)
+  claim if succeeds and db.is_valid() { is_true_season(db, pool_id, user.id, now, result) }
+
   season_for(db, access.member(db, user, pool_id), now)
 }
 
@@ -57,15 +61,31 @@ fn status_in(shown: Season) -> Status {
 pub data Sheet { id: Text, name: Text, picks: List<TeamId?>, has_next_pick: Bool }
 
 pub fn season_for(db: State, member: Member, now: Moment) -> Season {
-  season_from(member, db.weeks_of(member.pool_id), sheets_for(db, member, now), now)
+  claim if db.is_valid() { is_true_season(db, member.pool_id, member.id, now, result) }
+
+  weeks = db.weeks_of(member.pool_id)
+  sheets = sheets_for(db, member, weeks, now)
+  shown = season_from(member, weeks, sheets, now)
+  spec ids = db.player_ids(member.pool_id)
+  prove if db.is_valid() { is_next_week(weeks, now, shown.next_week) }
+  prove if db.is_valid() {
+    identical(
+      locked_weeks(weeks, sheets, shown.next_week),
+      saved_weeks(db, member.pool_id, weeks, shown.next_week),
+    )
+  }
+
+  prove shown.players.map(fan => fan.name) == ids.map(id => account.name_of(db, id))
+  prove ids.get(shown.me) == member.id
+  prove shown.my_picks == weeks.map(week => db.saved_pick(member.pool_id, member.id, week.number))
+  shown
 }
 
-pub fn sheets_for(db: State, viewer: Member, now: Moment) -> List<Sheet> {
-  db.players.keys_in(:under(viewer.pool_id)).map(key => sheet_of(db, viewer, key.1, now))
+pub fn sheets_for(db: State, viewer: Member, weeks: [Week], now: Moment) -> List<Sheet> {
+  db.player_ids(viewer.pool_id).map(id => sheet_of(db, viewer, weeks, id, now))
 }
 
-fn sheet_of(db: State, viewer: Member, id: Str, now: Moment) -> Sheet {
-  weeks = db.weeks_of(viewer.pool_id)
+fn sheet_of(db: State, viewer: Member, weeks: [Week], id: Str, now: Moment) -> Sheet {
   Sheet {
     id,
     name: account.name_of(db, id),
@@ -76,20 +96,29 @@ fn sheet_of(db: State, viewer: Member, id: Str, now: Moment) -> Sheet {
 }
 
 fn season_from(member: Member, weeks: [Week], sheets: [Sheet], now: Moment) -> Season {
-  next_week = first_open(weeks, now)?.number
-  locked_count = if next_week is some(number) { number - 1 } else { weeks.size }
-  locked_weeks = List.filled_by(locked_count, i => LockedWeek {
-    week: weeks[i],
-    picks: sheets.map(sheet => sheet.picks[i]),
-  })
+  claim identical(result.weeks[..], weeks) and result.next_week == first_open(weeks, now)?.number
+  claim identical(
+    result.rounds,
+    survival.play(sheets.size, locked_weeks(weeks, sheets, result.next_week)),
+  )
+  claim result.players.size == sheets.size and every player, sheet in sheets {
+    result.players[player]
+      == Fan { name: sheet.name, has_picked: sheet.has_next_pick and result.still_in().has(player) }
+  }
 
-  rounds = survival.play(sheets.size, locked_weeks)
+  claim sheets.get(result.me) is some(mine)
+    and mine.id == member.id
+    and result.my_picks == mine.picks
+
+  next_week = first_open(weeks, now)?.number
+  rounds = survival.play(sheets.size, locked_weeks(weeks, sheets, next_week))
 
   // What someone had penciled in before they went out stays private.
-  var players = sheets.map(sheet => Fan { name: sheet.name, has_picked: false })
-  for player in survival.still_in(sheets.size, rounds.last()) {
-    players[player].has_picked = sheets[player].has_next_pick
-  }
+  alive = survival.still_in(sheets.size, rounds.last())
+  players = List.filled_by(sheets.size, player => Fan {
+    name: sheets[player].name,
+    has_picked: sheets[player].has_next_pick and alive.has(player),
+  })
 
   me = sheets.find_where(sheet => sheet.id == member.id) else panic("a member is a player")
   Season {
@@ -103,4 +132,12 @@ fn season_from(member: Member, weeks: [Week], sheets: [Sheet], now: Moment) -> S
     me,
     my_picks: sheets[me].picks,
   }
+}
+
+fn locked_weeks(weeks: [Week], sheets: [Sheet], next_week: WeekNumber?) -> List<LockedWeek> {
+  count = if next_week is some(number) { number - 1 } else { weeks.size }
+  List.filled_by(count, i => LockedWeek {
+    week: weeks[i],
+    picks: sheets.map(sheet => sheet.picks[i]),
+  })
 }

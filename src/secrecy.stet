@@ -39,6 +39,10 @@ pub fn season_hides_picks(
   }
 
   prove identical(db.weeks_of(viewer.pool_id), (old db).weeks_of(viewer.pool_id))
-  prove identical(board.sheets_for(db, viewer, now), board.sheets_for(old db, viewer, now))
+  weeks = db.weeks_of(viewer.pool_id)
+  prove identical(
+    board.sheets_for(db, viewer, weeks, now),
+    board.sheets_for(old db, viewer, weeks, now),
+  )
   proof_only(identical(before, after))
 }

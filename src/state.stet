@@ -183,11 +183,31 @@ pub fn State.weeks_of(self, pool_id: Str) -> List<Week> {
   rows.map(row => row.1)
 }
 
+// A pool's players, in the order that a Season has them.
+pub fn State.player_ids(self, pool_id: Str) -> List<Text> {
+  claim every id: Text { result.has(id) == (@players.row((pool_id, id)) is not none) }
+  claim every j in 0..result.size {
+    every i in 0..j { result[i] != result[j] }
+  }
+
+  @players.keys_in(:under(pool_id)).map(key => key.1)
+}
+
 // ## For claims
 
-// Whether that player has that team down for that week.
-pub spec fn State.holds(self, key: (Text, Text, Int), team: TeamId) -> Bool {
-  @picks.row(key) == Private(key.1, Pick { team })
+pub spec fn State.has_player(self, pool_id: Str, user_id: Str) -> Bool {
+  @pools.row(pool_id) is not none and @players.row((pool_id, user_id)) is not none
+}
+
+// The team that a player has down for a week, whoever may see it.
+pub spec fn State.saved_pick(self, pool_id: Str, player_id: Str, number: Int) -> TeamId? {
+  claim every team: TeamId {
+    (result == team)
+      == (@picks.row((pool_id, player_id, number)) == Private(player_id, Pick { team }))
+  }
+
+  stored = try @picks.row((pool_id, player_id, number))
+  stored.read(private_rows.read_as(player_id))?.team
 }
 
 // Each week is saved under its own number, and follows one whose deadline is earlier.

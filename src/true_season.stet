@@ -1,0 +1,77 @@
+// What's claimed of the season that a player is sent, in terms of the saved data.
+import ../share/games { Week, WeekNumber }
+import ../share/seasons { Season }
+import ../share/survival { LockedWeek }
+import ./account
+import ./state { State }
+
+// A season lists the pool's players, and has the viewer's own picks. Its rounds are played from the
+// saved picks and results of just those weeks whose deadlines have passed.
+pub spec fn is_true_season(
+  db: State,
+  pool_id: Str,
+  viewer_id: Str,
+  now: Moment,
+  shown: Season,
+) -> Bool {
+  ids = db.player_ids(pool_id)
+  past_weeks = saved_weeks(db, pool_id, shown.weeks, shown.next_week)
+  db.has_just_weeks(pool_id, shown.weeks)
+    and is_next_week(shown.weeks, now, shown.next_week)
+    and shown.players.map(fan => fan.name) == ids.map(id => account.name_of(db, id))
+    and ids.get(shown.me) == viewer_id
+    and shown.my_picks == shown.weeks.map(week => db.saved_pick(pool_id, viewer_id, week.number))
+    and survival.are_rounds_of(ids.size, past_weeks, shown.rounds)
+}
+
+// The deadlines that have passed are just those before the next week's.
+pub spec fn is_next_week(weeks: [Week], now: Moment, next_week: WeekNumber?) -> Bool {
+  next = next_week else (weeks.size + 1)
+  (next_week is none or next <= weeks.size)
+    and every i, week in weeks { (week.deadline <= now) == (i + 1 < next) }
+}
+
+// Each week before the next one, with what every player has saved for it.
+pub spec fn saved_weeks(
+  db: State,
+  pool_id: Str,
+  weeks: [Week],
+  next_week: WeekNumber?,
+) -> List<LockedWeek> {
+  next = next_week else (weeks.size + 1)
+  weeks.first_items(next - 1).map(week => LockedWeek {
+    week,
+    picks: db.player_ids(pool_id).map(id => db.saved_pick(pool_id, id, week.number)),
+  })
+}
+
+// Nobody goes out before a deadline, or with a team that won, was called off or has yet to play.
+pub proof fn only_a_slip_puts_anyone_out(
+  db: State,
+  pool_id: Str,
+  viewer_id: Str,
+  now: Moment,
+  shown: Season,
+  player: Size,
+  number: Int,
+) {
+  require is_true_season(db, pool_id, viewer_id, now, shown) and db.is_valid()
+  require player < db.player_ids(pool_id).size and shown.out_in(player) == number
+
+  spec pick = db.saved_pick(pool_id, db.player_ids(pool_id)[player], number)
+  claim db.weeks.row((pool_id, number)) is some(week)
+    and week.deadline <= now
+    and week.outcome_for(pick) is :lost | :drew | :missed
+
+  past_weeks = saved_weeks(db, pool_id, shown.weeks, shown.next_week)
+  survival.leavers_have_lost(
+    db.player_ids(pool_id).size,
+    past_weeks,
+    shown.rounds,
+    number - 1,
+    player,
+  )
+  prove identical(past_weeks[number - 1].week, shown.weeks[number - 1])
+  prove shown.weeks[number - 1].number == number
+  prove past_weeks[number - 1].picks[player] == pick
+}
