@@ -52,6 +52,10 @@ pub fn Season.out_in(self, player: Int) -> Int? {
 
 // Returns why I may not pick any more, or none if I may.
 pub fn Season.picking_refusal(self) -> Text? {
+  spec is_out = any round in @rounds { not round.survivors.has(@me) }
+  spec is_over = @players.size >= 2 and @rounds.last()?.survivors.size == 1
+  claim (result is not none) == (is_out or is_over)
+
   if @out_in(@me) is some(number) {
     return "You went out in week {number}, so you can't pick any more."
   }

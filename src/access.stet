@@ -3,6 +3,7 @@
 import calls
 import server/backend { User }
 import server/private_rows
+import server/saved_state { Tx }
 import ../share/games { Week }
 import ../share/naming { TeamId }
 import ./state { Pool, State }
@@ -22,11 +23,16 @@ pub fn member(db: State, user: User, pool_id: Str) -> Member {
       and identical(db.pools.row(pool_id), some(result.pool))
   }
 
-  if db.players.has((pool_id, user.id)) and db.pools.get(pool_id) is some(pool) {
-    return Member { id: user.id, pool_id, pool }
-  }
+  find_member(db, user.id, pool_id)
+    else fail calls.not_found("You aren't in that pool, or it has been deleted.")
+}
 
-  fail calls.not_found("You aren't in that pool, or it has been deleted.")
+// The player who is making a change, for a rule that needs what they can see.
+pub fn author(db: State, tx: Tx, pool_id: Str) -> Member? { find_member(db, tx.user_id, pool_id) }
+
+fn find_member(db: State, id: Str, pool_id: Str) -> Member? {
+  if not db.players.has((pool_id, id)) { return none }
+  Member { id, pool_id, pool: try db.pools.get(pool_id) }
 }
 
 pub fn commissioner(db: State, user: User, pool_id: Str) -> Member {

@@ -3,6 +3,8 @@
 import server/private_rows { Private }
 import server/saved_state { Tx }
 import ../share/games { Week, max_weeks }
+import ./access
+import ./board
 import ./roles { Role }
 import ./state { Pick, State }
 
@@ -101,6 +103,14 @@ pub fn picks_are_own(before: State, after: State, tx: Tx) -> Bool {
 pub fn picks_are_in_time(before: State, after: State, tx: Tx) -> Bool {
   after.picks.all_changes(before.picks, ((pool_id, user_id, number), _, _) => {
     not before.is_locked(pool_id, number, tx.now) or not after.players.has((pool_id, user_id))
+  })
+}
+
+pub fn pickers_are_still_in(before: State, after: State, tx: Tx) -> Bool {
+  after.picks.all_changes(before.picks, ((pool_id, _, _), _, new_pick) => {
+    if new_pick is none { return true }
+    picker = access.author(before, tx, pool_id) else return false
+    board.season_for(before, picker, tx.now).picking_refusal() is none
   })
 }
 

@@ -1,7 +1,7 @@
 // These tests break each rule on purpose. The mutations never do, so nothing else would notice if a
 // rule were weakened or removed.
 import server/private_rows { Private }
-import ../share/games { Game }
+import ../share/games { Game, Result }
 import ./state { Pick, Player, Pool }
 
 fn day(number: Int) -> Moment { Moment.epoch() + 24h * number }
@@ -37,8 +37,31 @@ fn move_deadline(edit db: State, number: Int, to_day: Int) {
   edit_week(edit db, number, week => { week.deadline = day(to_day) })
 }
 
+// In week 1, Ann has the home team and Bo has the away team.
+fn state_with_result(result: Result, entered_on: Int = 8) -> State {
+  var db = sample_state()
+  put_pick(edit db, "ann", 1, 1)
+  enter(edit db, result, entered_on)
+  db
+}
+
+fn enter(edit db: State, result: Result, dated: Int) {
+  edit_week(edit db, 1, week => {
+    week.games[0] = Game { ..game(0, 1), result, changed_at: day(dated) }
+  })
+}
+
 fn is_allowed(user_id: Str, today: Int = 1, role: Int = 0, make_edit: fn(edit State)) -> Bool {
-  before = sample_state()
+  is_allowed_from(sample_state(), user_id, today: today, role: role, make_edit)
+}
+
+fn is_allowed_from(
+  before: State,
+  user_id: Str,
+  today: Int,
+  role: Int = 0,
+  make_edit: fn(edit State),
+) -> Bool {
   var after = copy before, tx = saved_state.fake_tx(user_id, day(today), role)
   make_edit(edit after)
   saved_state.run_rules(before, after, edit tx)
@@ -116,6 +139,19 @@ test "no pick changes after its deadline" {
   expect not is_allowed("bo", today: 7, db => db.picks.remove(("club", "bo", 1)))
   expect not is_allowed("ann", today: 7, db => put_pick(edit db, "ann", 1, 1))
   expect is_allowed("bo", today: 7, db => put_pick(edit db, "bo", 2, 1))
+}
+
+test "nobody picks once they're out, or once the pool has a winner" {
+  (result, has_rival) = (each(Result.home_won, :undecided, :draw, :called_off), each(true, false))
+  var before = state_with_result(result)
+  if has_rival {
+    add_player(edit before, "cy")
+    put_pick(edit before, "cy", 1, 1)
+  }
+
+  bo_may = is_allowed_from(before, "bo", today: 9, db => put_pick(edit db, "bo", 2, 1))
+  ann_may = is_allowed_from(before, "ann", today: 9, db => put_pick(edit db, "ann", 2, 0))
+  expect bo_may == (result is not :home_won) and ann_may == (bo_may or has_rival)
 }
 
 test "nobody holds the same team in two weeks" {

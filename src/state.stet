@@ -116,6 +116,12 @@ pub State is saved_state.Stored {
     )
     proved require picks_in_time
 
+    pickers_still_in = tx.keeps_rule(
+      "nobody picks once they're out, or once the pool has a winner",
+      rules.pickers_are_still_in(before, after, tx),
+    )
+    proved require pickers_still_in
+
     tx.guard_rule(
       "only a team whose game is on can be picked",
       rules.picks_have_games(before, after),
