@@ -2,7 +2,7 @@
 // function says whether one was followed, and state.stet enforces them.
 import server/private_rows { Private }
 import server/saved_state { Tx }
-import ../share/games { Week, max_weeks }
+import ../share/games { Game, Week, max_weeks }
 import ./access
 import ./board
 import ./roles { Role }
@@ -18,6 +18,14 @@ pub fn names_are_own(before: State, after: State, tx: Tx) -> Bool {
 pub fn pools_are_own(before: State, after: State, tx: Tx) -> Bool {
   after.pools.all_old_rows(before.pools, pool => pool.commissioner_id == tx.user_id)
     and after.pools.all_new_values(before.pools, it => it.commissioner_id, id => id == tx.user_id)
+}
+
+// A pick is a place in the list of teams, so taking one out would change what people had picked.
+pub fn teams_stay(before: State, after: State) -> Bool {
+  after.pools.all_changes(before.pools, (_, old_pool, new_pool) => {
+    (some(was), some(pool)) = (old_pool, new_pool) else return true
+    pool.teams.size >= was.teams.size
+  })
 }
 
 pub fn players_are_willing(before: State, after: State, tx: Tx) -> Bool {
@@ -58,9 +66,7 @@ fn is_ahead(week: Week?, now: Moment) -> Bool {
 
 pub fn games_are_in_time(before: State, after: State, tx: Tx) -> Bool {
   after.weeks.all_changes(before.weeks, (_, old_week, new_week) => {
-    week = new_week else return true
-    if week.is_locked(tx.now) { return old_week.map(matchups) == matchups(week) }
-    not week.games.any(game => game.result.was_played())
+    is_ahead(new_week, tx.now) or old_week.map(matchups) == new_week.map(matchups)
   })
 }
 
@@ -84,6 +90,46 @@ fn is_in_order(db: State, pool_id: Str, number: Int) -> Bool {
   if week.number != number { return false }
   number == 1
     or (db.weeks.get((pool_id, number - 1)) is some(earlier) and earlier.deadline < week.deadline)
+}
+
+// ## Results
+
+// `past_deadlines_stay` says when a whole week may go.
+pub fn final_results_stay(before: State, after: State, tx: Tx) -> Bool {
+  after.weeks.all_changes(before.weeks, ((pool_id, _), old_week, new_week) => {
+    (some(was), some(week)) = (old_week, new_week) else return true
+    tx.now < was.deadline
+      or was.games.all(
+        game => week.games.has(game) or not has_stood(before.weeks_of(pool_id), was, game, tx.now)
+      )
+  })
+}
+
+// This doesn't call `schedule.is_final`, or a mistake there would change the rule too.
+fn has_stood(weeks: [Week], week: Week, game: Game, now: Moment) -> Bool {
+  passed_since = weeks.filter(other => game.changed_at < other.deadline and other.is_locked(now))
+  game.result is not :undecided and passed_since.any(other => other.number > week.number)
+}
+
+// With a false date, a result could be final at once, or never.
+pub fn results_are_dated(before: State, after: State, tx: Tx) -> Bool {
+  all_new_games(before, after, (_, game) => game.changed_at == tx.now)
+}
+
+pub fn results_are_in_time(before: State, after: State, tx: Tx) -> Bool {
+  all_new_games(
+    before,
+    after,
+    (week, game) => week.deadline <= tx.now or game.result is :undecided | :called_off,
+  )
+}
+
+// Tests each game that was added or edited.
+fn all_new_games(before: State, after: State, rule: fn(Week, Game) -> Bool) -> Bool {
+  after.weeks.all_changes(before.weeks, (_, old_week, new_week) => {
+    week = new_week else return true
+    week.games.all(game => rule(week, game) or old_week?.games.has(game) == true)
+  })
 }
 
 // ## Picks

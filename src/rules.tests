@@ -6,12 +6,20 @@ import ./state { Pick, Player, Pool }
 
 fn day(number: Int) -> Moment { Moment.epoch() + 24h * number }
 
-fn game(away: Int, home: Int) -> Game { Game { away, home, changed_at: day(0) } }
+fn game(away: Int, home: Int, dated: Int = 1) -> Game {
+  Game { away, home, changed_at: day(dated) }
+}
 
 // Ann runs a pool whose three deadlines are on days 7, 14 and 21. Bo has team 0 in its first week.
 fn sample_state() -> State {
   var db = State {}
-  db.pools.put("club", Pool { name: "Club", commissioner_id: "ann", invitation: "1", teams: [] })
+  db.pools.put("club", Pool {
+    name: "Club",
+    commissioner_id: "ann",
+    invitation: "1",
+    teams: ["Bears", "Lions"],
+  })
+
   for user_id in ["ann", "bo"] { add_player(edit db, user_id) }
   for number in 1..=3 {
     db.weeks.put(("club", number), Week { number, deadline: day(7 * number), games: [game(0, 1)] })
@@ -46,9 +54,7 @@ fn state_with_result(result: Result, entered_on: Int = 8) -> State {
 }
 
 fn enter(edit db: State, result: Result, dated: Int) {
-  edit_week(edit db, 1, week => {
-    week.games[0] = Game { ..game(0, 1), result, changed_at: day(dated) }
-  })
+  edit_week(edit db, 1, week => { week.games[0] = Game { ..game(0, 1, dated), result } })
 }
 
 fn is_allowed(user_id: Str, today: Int = 1, role: Int = 0, make_edit: fn(edit State)) -> Bool {
@@ -85,6 +91,15 @@ test "only its commissioner changes a pool or its weeks" {
   expect not is_allowed("bo", db => move_deadline(edit db, 1, 8))
 }
 
+test "a team can be added or renamed, and never removed" {
+  count = each(1, 2, 3)
+  may_change = is_allowed("ann", db => {
+    _ = db.pools.update("club", pool => { pool.teams = List.filled_by(count, i => "Team {i}") })
+  })
+
+  expect may_change == (count >= 2)
+}
+
 test "players join by themselves, and come and go only before the first deadline" {
   expect is_allowed("cy", db => add_player(edit db, "cy"))
   expect not is_allowed("ann", db => add_player(edit db, "cy"))
@@ -114,17 +129,40 @@ test "games are entered before the deadline, and played after it" {
   may_add = is_allowed(
     "ann",
     today: today,
-    db => edit_week(edit db, 1, week => week.games.push(game(2, 3))),
+    db => edit_week(edit db, 1, week => week.games.push(game(2, 3, today))),
   )
-  may_play = is_allowed("ann", today: today, db => edit_week(edit db, 1, week => {
-    week.games[0].result = :draw
-  }))
+  may_play = is_allowed("ann", today: today, db => enter(edit db, :draw, today))
 
   expect may_add == (today == 6) and may_play == (today == 7)
 }
 
+test "a result is dated when it's entered" {
+  dated = each(1, 8, 99)
+  expect is_allowed("ann", today: 8, db => enter(edit db, :draw, dated)) == (dated == 8)
+}
+
+test "a result is final once it has stood through a later deadline" {
+  (result, entered_on, today, may_change) = each(
+    (Result.home_won, 8, 13, true),
+    (Result.home_won, 8, 14, false),
+    (Result.draw, 13, 14, false),
+    (Result.called_off, 6, 7, true),  // Its own week's deadline doesn't count.
+    (Result.called_off, 6, 14, false),
+    (Result.home_won, 14, 20, true),  // It came late, so it has until the deadline after.
+    (Result.home_won, 14, 21, false),
+    (Result.undecided, 8, 99, true),
+  )
+  (before, correction) = (state_with_result(result, entered_on), each(Result.away_won, :undecided))
+  expect is_allowed_from(before, "ann", today, db => enter(edit db, correction, today))
+    == may_change
+
+  // Entering it again would give it a new date, and so reopen it.
+  expect is_allowed_from(before, "ann", today, db => enter(edit db, result, today)) == may_change
+}
+
 test "no team plays twice in a week" {
   expect not is_allowed("ann", db => edit_week(edit db, 1, week => week.games.push(game(1, 2))))
+  expect is_allowed("ann", db => edit_week(edit db, 1, week => week.games.push(game(3, 2))))
 }
 
 test "only a player changes their picks" {

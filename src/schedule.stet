@@ -105,7 +105,12 @@ export mutation add_games(
 ) {
   member = access.commissioner(db, user, pool_id)
   var week = access.open_week(db, member, number, now)
+  spec saved_games = week.games
   for Matchup { away, home } in matchups {
+    invariant every game in week.games {
+      (game.result is :undecided and game.changed_at == now) or saved_games.has(game)
+    }
+
     if away == home { fail calls.invalid("A team can't play itself.") }
     for team in [away, home] {
       name = member.team_name(team)

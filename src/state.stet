@@ -82,6 +82,9 @@ pub State is saved_state.Stored {
       tx.keeps_rule("only its commissioner changes a pool", rules.pools_are_own(before, after, tx))
     proved require own_pools
 
+    teams_stay = tx.keeps_rule("no team is removed", rules.teams_stay(before, after))
+    proved require teams_stay
+
     willing_players = tx.keeps_rule(
       "players join by themselves, and only the commissioner removes one",
       rules.players_are_willing(before, after, tx),
@@ -106,6 +109,30 @@ pub State is saved_state.Stored {
     )
     proved require fixed_deadlines
 
+    fixed_games = tx.keeps_rule(
+      "a week's games are fixed at its deadline",
+      rules.games_are_in_time(before, after, tx),
+    )
+    proved require fixed_games
+
+    results_in_time = tx.keeps_rule(
+      "no game is won or drawn before its deadline",
+      rules.results_are_in_time(before, after, tx),
+    )
+    proved require results_in_time
+
+    dated_results = tx.keeps_rule(
+      "a result is dated when it's entered",
+      rules.results_are_dated(before, after, tx),
+    )
+    proved require dated_results
+
+    final_results = tx.keeps_rule(
+      "a result is final once it has stood through a later deadline",
+      rules.final_results_stay(before, after, tx),
+    )
+    proved require final_results
+
     own_picks =
       tx.keeps_rule("only a player changes their picks", rules.picks_are_own(before, after, tx))
     proved require own_picks
@@ -122,15 +149,13 @@ pub State is saved_state.Stored {
     )
     proved require pickers_still_in
 
-    tx.guard_rule(
+    picks_have_games = tx.keeps_rule(
       "only a team whose game is on can be picked",
       rules.picks_have_games(before, after),
     )
+    proved require picks_have_games
+
     tx.guard_rule("only staff can set someone else's name", rules.names_are_own(before, after, tx))
-    tx.guard_rule(
-      "games are entered before the deadline, and played after it",
-      rules.games_are_in_time(before, after, tx),
-    )
 
     if not tx.skips_proof {
       proved require if before.is_valid() { after.is_valid() }
