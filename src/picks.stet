@@ -19,6 +19,22 @@ export mutation choose(
   team: TeamId,
   moving_from: WeekNumber? = none,
 ) {
+  claim succeeds == is_valid_pick(old db, user, now, pool_id, number, team, moving_from)
+  claim if succeeds { db.saved_pick(pool_id, user.id, number) == team }
+
+  // No other pick changes, unless it's this team and the player has agreed to move it.
+  spec is_moved = moving_from is some(from) and (old db).saved_pick(pool_id, user.id, from) == team
+  claim if succeeds {
+    every key: (Text, Text, Int) {
+      key == (pool_id, user.id, number)
+        or if is_moved and key.0 == pool_id and key.1 == user.id and key.2 == moving_from {
+          db.picks.row(key) is none
+        } else {
+          identical(db.picks.row(key), old db.picks.row(key))
+        }
+    }
+  }
+
   member = access.member(db, user, pool_id)
   check_can_back(db, member, number, team, now)
   pick = Private(member.id, Pick { team })
@@ -70,6 +86,14 @@ export mutation take_back(
   number: WeekNumber,
   team: TeamId,
 ) {
+  spec is_open = (old db).weeks.row((pool_id, number)) is some(week) and now < week.deadline
+  spec is_held = (old db).saved_pick(pool_id, user.id, number) == team
+  claim succeeds == ((old db).has_player(pool_id, user.id) and is_open and is_held)
+  claim if succeeds { db.picks.row((pool_id, user.id, number)) is none }
+  claim if succeeds {
+    db.picks.differs_only_at(old db.picks, (pool_id, user.id, number))
+  }
+
   member = access.member(db, user, pool_id)
   _ = access.open_week(db, member, number, now)
   if access.pick(db, member, member.id, number, now) != team {
@@ -77,4 +101,29 @@ export mutation take_back(
   }
 
   db.picks.remove((pool_id, member.id, number))
+}
+
+// ## What's claimed
+
+// The week is open, the team's game is on, the player is still in, and the team is free to use.
+spec fn is_valid_pick(
+  db: State,
+  user: User,
+  now: Moment,
+  pool_id: Str,
+  number: Int,
+  team: TeamId,
+  moving_from: WeekNumber?,
+) -> Bool {
+  member = access.member(db, user, pool_id) catch _ { return false }
+  week = db.weeks.row((pool_id, number)) else return false
+  now < week.deadline
+    and team < member.pool.teams.size
+    and week.games.first_where(game => team == game.away or team == game.home)?.result == :undecided
+    and board.season_for(db, member, now).picking_refusal() is none
+    and every held in 1..=max_weeks {
+      if held != number and db.saved_pick(pool_id, user.id, held) == team {
+        held == moving_from and not db.is_locked(pool_id, held, now)
+      }
+    }
 }
