@@ -1,4 +1,6 @@
 // Who stays in. A player is known by their place in their pool's list.
+part survival_lemmas
+
 import ./games { Outcome, Week }
 import ./naming { TeamId }
 
@@ -126,35 +128,14 @@ spec fn due_verdict(previous: Round?, entries: [Entry]) -> Verdict {
   }
 }
 
-// A round's survivors are just those who deserve to be.
+// A round's survivors are just those who deserve to be, each once and in the same order.
 spec fn is_fair(round: Round) -> Bool {
-  every player: Int {
-    round.survivors.has(player)
-      == any entry in round.entries { entry.player == player and deserves_to_stay(round, entry) }
-  }
+  staying = round.entries.filter(entry => deserves_to_stay(round.entries, round.verdict, entry))
+  round.survivors == staying.map(entry => entry.player)
 }
 
-spec fn deserves_to_stay(round: Round, entry: Entry) -> Bool {
+spec fn deserves_to_stay(entries: [Entry], verdict: Verdict, entry: Entry) -> Bool {
   entry.outcome is :won | :called_off | :pending
-    or round.verdict is :held_up
-    or every rival in round.entries { rival.outcome is :lost | :drew | :missed | :pending }
-}
-
-// Whoever was in before a round, and isn't after it, had no pick or one that didn't win.
-pub proof fn leavers_have_lost(
-  player_count: Size,
-  weeks: [LockedWeek],
-  rounds: [Round],
-  i: Int,
-  player: Size,
-) {
-  require are_rounds_of(player_count, weeks, rounds)
-    and 0 <= i < rounds.size
-    and player < player_count
-  require (i == 0 or rounds[i - 1].survivors.has(player)) and not rounds[i].survivors.has(player)
-  claim weeks[i].picks.get(player) is some(pick)
-    and weeks[i].week.outcome_for(pick) is :lost | :drew | :missed
-
-  prove left_after(player_count, rounds.get(i - 1)).has(player)
-  prove any entry in rounds[i].entries { entry.player == player }
+    or verdict is :held_up
+    or every rival in entries { rival.outcome is :lost | :drew | :missed | :pending }
 }

@@ -62,6 +62,9 @@ pub data Sheet { id: Text, name: Text, picks: List<TeamId?>, has_next_pick: Bool
 
 pub fn season_for(db: State, member: Member, now: Moment) -> Season {
   claim if db.is_valid() { is_true_season(db, member.pool_id, member.id, now, result) }
+  claim result.pool_id == member.pool_id
+    and result.pool_name == member.pool.name
+    and result.teams == member.pool.teams
 
   weeks = db.weeks_of(member.pool_id)
   sheets = sheets_for(db, member, weeks, now)
@@ -75,7 +78,6 @@ pub fn season_for(db: State, member: Member, now: Moment) -> Season {
     )
   }
 
-  prove shown.players.map(fan => fan.name) == ids.map(id => account.name_of(db, id))
   prove ids.get(shown.me) == member.id
   prove shown.my_picks == weeks.map(week => db.saved_pick(member.pool_id, member.id, week.number))
   shown
@@ -96,6 +98,9 @@ fn sheet_of(db: State, viewer: Member, weeks: [Week], id: Str, now: Moment) -> S
 }
 
 fn season_from(member: Member, weeks: [Week], sheets: [Sheet], now: Moment) -> Season {
+  claim result.pool_id == member.pool_id
+    and result.pool_name == member.pool.name
+    and result.teams == member.pool.teams
   claim identical(result.weeks[..], weeks) and result.next_week == first_open(weeks, now)?.number
   claim identical(
     result.rounds,

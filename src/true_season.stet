@@ -1,8 +1,7 @@
 // What's claimed of the season that a player is sent, in terms of the saved data.
 import ../share/games { Week, WeekNumber }
-import ../share/seasons { Season }
+import ../share/seasons { Fan, Season }
 import ../share/survival { LockedWeek }
-import ./account
 import ./state { State }
 
 // A season lists the pool's players, and has the viewer's own picks. Its rounds are played from the
@@ -18,10 +17,23 @@ pub spec fn is_true_season(
   past_weeks = saved_weeks(db, pool_id, shown.weeks, shown.next_week)
   db.has_just_weeks(pool_id, shown.weeks)
     and is_next_week(shown.weeks, now, shown.next_week)
-    and shown.players.map(fan => fan.name) == ids.map(id => account.name_of(db, id))
+    and shown.players.size == ids.size
+    and every player, id in ids {
+      shown.players[player] == true_fan(db, pool_id, shown, player, id)
+    }
     and ids.get(shown.me) == viewer_id
     and shown.my_picks == shown.weeks.map(week => db.saved_pick(pool_id, viewer_id, week.number))
     and survival.are_rounds_of(ids.size, past_weeks, shown.rounds)
+}
+
+spec fn true_fan(db: State, pool_id: Str, shown: Season, player: Int, id: Str) -> Fan {
+  is_in = survival.left_after(shown.players.size, shown.rounds.last()).has(player)
+  Fan {
+    name: db.names.row(id) else "",
+    has_picked: is_in
+      and shown.next_week is some(number)
+      and db.picks.row((pool_id, id, number)) is not none,
+  }
 }
 
 // The deadlines that have passed are just those before the next week's.
