@@ -4,6 +4,10 @@ import server/backend { Now, User }
 import server/private_rows { Private }
 import ./access
 import ./board
+import ./hidden_picks { look_alike }
+import ./players
+import ./pools
+import ./schedule
 import ./state { Pick, State }
 
 type Answer<T, E> = replied(T) | refused(E)
@@ -45,4 +49,57 @@ pub fn season_hides_picks(
     board.sheets_for(old db, viewer, weeks, now),
   )
   proof_only(identical(before, after))
+}
+
+// ## Every query
+
+// Add a case for each new query that reads a pool.
+pub type Query = season | my_pools | players | invitation | about | schedule
+
+// `text` is the pool's id, or the invitation.
+pub fn queries_hide_picks(
+  db: State,
+  other: State,
+  user: User,
+  now: Now,
+  query: Query,
+  text: Text,
+) -> ProofOnly<Bool> fails nothing {
+  proved require look_alike(db, other, user, now)
+  claim result
+
+  match query {
+    :season => {
+      proof hidden_picks.seasons_are_alike(db, other, user, now, text)
+      reads_alike(db, other, it => board.season(user, it, now, text))
+    }
+    :my_pools => my_pools_hides_picks(db, other, user, now)
+    :players => reads_alike(db, other, it => players.list(user, it, now, text))
+    :invitation => reads_alike(db, other, it => players.invitation(user, it, now, text))
+    :about => reads_alike(db, other, it => pools.about(user, it, now, text))
+    :schedule => reads_alike(db, other, it => schedule.list(user, it, now, text))
+  }
+}
+
+fn reads_alike<T, E>(db: State, other: State, ask: fn(State) -> T fails E) -> ProofOnly<Bool> {
+  (first, second) = (answer(() => ask(db)), answer(() => ask(other)))
+  proof_only(identical(first, second))
+}
+
+fn my_pools_hides_picks(db: State, other: State, user: User, now: Now) -> ProofOnly<Bool>
+    fails nothing {
+  proved require look_alike(db, other, user, now)
+  claim result
+
+  answers_agree = reads_alike(db, other, it => board.my_pools(user, it, now))
+  members = access.memberships(db, user) catch _ { return answers_agree }
+  prove every member in members {
+    if board.season_for(db, member, now) returns shown {
+      if board.season_for(other, member, now) returns also_shown { identical(shown, also_shown) }
+    }
+  } by {
+    hidden_picks.seasons_are_alike(db, other, user, now, member.pool_id)
+  }
+
+  answers_agree
 }

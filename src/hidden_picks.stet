@@ -1,0 +1,141 @@
+// Says what a user may know of each pick, and proves that their season depends on nothing else.
+import server/backend { User }
+import ../share/seasons { Season }
+import ../share/survival
+import ./access
+import ./board
+import ./state { State }
+import ./true_season { is_true_season, saved_weeks }
+
+type Knowledge = which_team | whether_picked | nothing
+
+spec fn may_know(shown: Season, player: Int, number: Int, now: Moment) -> Knowledge {
+  if player == shown.me { return :which_team }
+  if shown.out_in(player) is some(last_week) and last_week < number { return :nothing }
+  if shown.weeks.get(number - 1) is some(week) and week.deadline <= now { return :which_team }
+  if number == shown.next_week { :whether_picked } else { :nothing }
+}
+
+// Whether two states differ only in what this user may not know of the picks. That includes all of
+// the picks in a pool that they aren't in.
+pub spec fn look_alike(db: State, other: State, user: User, now: Moment) -> Bool {
+  db.is_valid() and differ_only_in_picks(db, other) and every pool_id: Text {
+    if access.member(db, user, pool_id) returns viewer {
+      if board.season_for(db, viewer, now) returns shown {
+        agree_on_known_picks(db, other, pool_id, shown, now)
+      }
+    }
+  }
+}
+
+pub spec fn differ_only_in_picks(db: State, other: State) -> Bool {
+  identical(other, State { ..db, picks: other.picks })
+}
+
+spec fn agree_on_known_picks(
+  db: State,
+  other: State,
+  pool_id: Str,
+  shown: Season,
+  now: Moment,
+) -> Bool {
+  every player, id in db.player_ids(pool_id) {
+    every number: Int {
+      match may_know(shown, player, number, now) {
+        :which_team =>
+          identical(db.picks.row((pool_id, id, number)), other.picks.row((pool_id, id, number)))
+        :whether_picked => (db.picks.row((pool_id, id, number)) is none)
+          == (other.picks.row((pool_id, id, number)) is none)
+        :nothing => true
+      }
+    }
+  }
+}
+
+pub proof fn seasons_are_alike(db: State, other: State, user: User, now: Moment, pool_id: Text) {
+  require look_alike(db, other, user, now)
+  claim if access.member(db, user, pool_id) returns viewer {
+    if board.season_for(db, viewer, now) returns shown {
+      every number: Int {
+        identical(
+          db.picks.row((pool_id, user.id, number)),
+          other.picks.row((pool_id, user.id, number)),
+        )
+      }
+        and if board.season_for(other, viewer, now) returns also_shown {
+          identical(shown, also_shown)
+        }
+    }
+  }
+
+  prove other.is_valid()
+
+  if access.member(db, user, pool_id) returns viewer {
+    if board.season_for(db, viewer, now) returns shown {
+      prove agree_on_known_picks(db, other, pool_id, shown, now)
+      prove db.player_ids(pool_id)[shown.me] == user.id
+      if board.season_for(other, viewer, now) returns also_shown {
+        true_seasons_agree(db, other, pool_id, user.id, now, shown, also_shown)
+      }
+    }
+  }
+}
+
+proof fn true_seasons_agree(
+  db: State,
+  other: State,
+  pool_id: Str,
+  viewer_id: Str,
+  now: Moment,
+  shown: Season,
+  also_shown: Season,
+) {
+  require db.is_valid() and differ_only_in_picks(db, other)
+  require is_true_season(db, pool_id, viewer_id, now, shown)
+  require is_true_season(other, pool_id, viewer_id, now, also_shown)
+  require agree_on_known_picks(db, other, pool_id, shown, now)
+  claim identical(also_shown, Season {
+    ..shown,
+    pool_id: also_shown.pool_id,
+    pool_name: also_shown.pool_name,
+    teams: also_shown.teams,
+  })
+
+  ids = db.player_ids(pool_id)
+  prove identical(ids, other.player_ids(pool_id))
+  prove shown.weeks.size == also_shown.weeks.size
+  prove identical(shown.weeks, also_shown.weeks)
+  prove shown.next_week == also_shown.next_week
+  prove shown.me == also_shown.me
+  prove identical(shown.my_picks, also_shown.my_picks)
+
+  weeks = saved_weeks(db, pool_id, shown.weeks, shown.next_week)
+  other_weeks = saved_weeks(other, pool_id, shown.weeks, shown.next_week)
+  prove every i in 0..shown.rounds.size {
+    survival.agree_for(
+      survival.left_after(ids.size, shown.rounds.get(i - 1)),
+      weeks[i],
+      other_weeks[i],
+    )
+  } by {
+    survival.nobody_comes_back(ids.size, weeks, shown.rounds, i)
+    prove shown.weeks[i].number == i + 1
+    prove every player in survival.left_after(ids.size, shown.rounds.get(i - 1)) {
+      may_know(shown, player, i + 1, now) is :which_team
+    }
+  }
+
+  survival.later_picks_are_ignored(
+    ids.size, weeks, shown.rounds, other_weeks, also_shown.rounds, weeks.size,
+  )
+  prove identical(shown.rounds, also_shown.rounds)
+
+  survival.nobody_comes_back(ids.size, weeks, shown.rounds, shown.rounds.size)
+  prove every player in survival.left_after(ids.size, shown.rounds.last()) {
+    shown.out_in(player) is none
+      and if shown.next_week is some(next) { may_know(shown, player, next, now) is not :nothing }
+  }
+
+  prove every player in 0..ids.size { identical(shown.players[player], also_shown.players[player]) }
+  prove identical(shown.players, also_shown.players)
+}
