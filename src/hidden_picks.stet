@@ -19,7 +19,11 @@ spec fn may_know(shown: Season, player: Int, number: Int, now: Moment) -> Knowle
 // Whether two states differ only in what this user may not know of the picks. That includes all of
 // the picks in a pool that they aren't in.
 pub spec fn look_alike(db: State, other: State, user: User, now: Moment) -> Bool {
-  db.is_valid() and differ_only_in_picks(db, other) and every pool_id: Text {
+  own_picks_agree = every key: (Text, Text, Int) {
+    key.1 != user.id or identical(db.picks.row(key), other.picks.row(key))
+  }
+
+  db.is_valid() and differ_only_in_picks(db, other) and own_picks_agree and every pool_id: Text {
     if access.member(db, user, pool_id) returns viewer {
       if board.season_for(db, viewer, now) returns shown {
         agree_on_known_picks(db, other, pool_id, shown, now)
@@ -56,15 +60,7 @@ pub proof fn seasons_are_alike(db: State, other: State, user: User, now: Moment,
   require look_alike(db, other, user, now)
   claim if access.member(db, user, pool_id) returns viewer {
     if board.season_for(db, viewer, now) returns shown {
-      every number: Int {
-        identical(
-          db.picks.row((pool_id, user.id, number)),
-          other.picks.row((pool_id, user.id, number)),
-        )
-      }
-        and if board.season_for(other, viewer, now) returns also_shown {
-          identical(shown, also_shown)
-        }
+      if board.season_for(other, viewer, now) returns also_shown { identical(shown, also_shown) }
     }
   }
 

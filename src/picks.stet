@@ -67,6 +67,7 @@ fn check_can_back(db: State, member: Member, number: WeekNumber, team: TeamId, n
 fn week_holding(db: State, pool_id: Str, user_id: Str, pick: Private<Pick>) -> WeekNumber? {
   claim match result {
     some(held) => db.picks.row((pool_id, user_id, held)) == pick
+      and every earlier in 1..held { db.picks.row((pool_id, user_id, earlier)) != pick }
     none => every other in 1..=max_weeks { db.picks.row((pool_id, user_id, other)) != pick }
   }
 

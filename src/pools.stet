@@ -38,8 +38,7 @@ export mutation start(
   teams: List<TeamName>,
 ) -> Text {
   if teams.size < 2 { fail calls.invalid("Enter at least two teams.") }
-  var pool = Pool { name, commissioner_id: user.id, invitation: tx.new_id(), teams: [] }
-  for team in teams { push_team(edit pool.teams, team) }
+  pool = Pool { name, commissioner_id: user.id, invitation: tx.new_id(), teams: team_list(teams) }
   pool_id = tx.new_id()
   db.pools.insert(pool_id, pool)
   db.players.insert((pool_id, user.id), Player { joined_at: tx.now })
@@ -86,6 +85,12 @@ export mutation delete(user: User, edit db: State, pool_id: Text) {
   _ = db.players.remove_range(:under(pool_id))
   _ = db.weeks.remove_range(:under(pool_id))
   _ = db.picks.remove_range(:under(pool_id))
+}
+
+fn team_list(names: [TeamName]) -> List<Text> {
+  var teams = List<Text>()
+  for name in names { push_team(edit teams, name) }
+  teams
 }
 
 fn push_team(edit teams: List<Text>, name: Str) {

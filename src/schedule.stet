@@ -3,7 +3,7 @@
 import calls { Edit, Seen }
 import server/backend { Now, User }
 import ../share/games { Game, Matchup, Result, Week, WeekNumber, max_weeks }
-import ./access
+import ./access { Member }
 import ./state { State }
 
 pub data ListedWeek { week: Week, is_locked: Bool, final_games: List<Game> }
@@ -84,13 +84,19 @@ export mutation remove_week(user: User, edit db: State, now: Now, pool_id: Text,
   }
 
   db.weeks.remove((pool_id, number))
-  for (_, player_id) in db.players.keys_in(:under(pool_id)) {
-    invariant every key: (Text, Text, Int) {
-      db.picks.row(key) is none or identical(db.picks.row(key), old db.picks.row(key))
-    }
+  remove_picks(edit db, pool_id, db.player_ids(pool_id), number)
+}
 
-    db.picks.remove((pool_id, player_id, number))
+fn remove_picks(edit db: State, pool_id: Str, player_ids: [Text], number: Int) {
+  claim every key: (Text, Text, Int) {
+    if key.0 == pool_id and player_ids.has(key.1) and key.2 == number {
+      db.picks.row(key) is none
+    } else {
+      identical(db.picks.row(key), old db.picks.row(key))
+    }
   }
+
+  for player_id in player_ids { db.picks.remove((pool_id, player_id, number)) }
 }
 
 // ## Games
@@ -104,7 +110,11 @@ export mutation add_games(
   matchups: List<Matchup>,
 ) {
   member = access.commissioner(db, user, pool_id)
-  var week = access.open_week(db, member, number, now)
+  week = access.open_week(db, member, number, now)
+  db.weeks.put((pool_id, number), with_games(week, member, matchups, now))
+}
+
+fn with_games(take week: Week, member: Member, matchups: [Matchup], now: Moment) -> Week {
   spec saved_games = week.games
   for Matchup { away, home } in matchups {
     invariant every game in week.games {
@@ -115,14 +125,14 @@ export mutation add_games(
     for team in [away, home] {
       name = member.team_name(team)
       if week.game_of(team) is not none {
-        fail calls.invalid("Week {number} already has a game for {name}.")
+        fail calls.invalid("Week {week.number} already has a game for {name}.")
       }
     }
 
     week.games.push(Game { away, home, changed_at: now })
   }
 
-  db.weeks.put((pool_id, number), week)
+  week
 }
 
 export mutation remove_game(
