@@ -50,19 +50,21 @@ pub fn deadline_of(number: Int) -> Moment {
 
 pub fn pass_deadline(number: Int) { wait(deadline_of(number) - Clock.now()) }
 
-// It has three weeks, each with Bears at Lions, Jets at Bills and Rams at Colts.
+// It has three weeks.
 pub fn scheduled_club() -> Club {
   club = new_club()
-  for number in 1..=3 {
-    club.ann.send(Server.schedule.add_week(club.id, number, deadline_of(number)))
-    club.ann.send(Server.schedule.add_games(club.id, number, [
-      Matchup { away: bears, home: lions },
-      Matchup { away: jets, home: bills },
-      Matchup { away: rams, home: colts },
-    ]))
-  }
-
+  for number in 1..=3 { club.add_week(number, deadline_of(number)) }
   club
+}
+
+// The week has Bears at Lions, Jets at Bills and Rams at Colts.
+pub fn Club.add_week(self, number: Int, deadline: Moment) {
+  @ann.send(Server.schedule.add_week(@id, number, deadline))
+  @ann.send(Server.schedule.add_games(@id, number, [
+    Matchup { away: bears, home: lions },
+    Matchup { away: jets, home: bills },
+    Matchup { away: rams, home: colts },
+  ]))
 }
 
 pub fn Club.week(self, number: Int) -> Week {

@@ -1,0 +1,226 @@
+// Plays generated seasons through the server's routes, with late and corrected results, removed
+// games, moved deadlines and moved picks. After each step, the server has to agree with a pool on
+// paper about whether that was allowed, and about what a player is shown.
+import calls { Edit, Seen }
+import random
+import server/scenarios { TestClient, kill, start, wait }
+import ../share/games { Matchup, Result }
+import ./account { joined, signed_in }
+import ./board
+import ./main { play }
+import ./paper_pool { PaperGame, PaperPool, PaperWeek, Step, everyone, player_count }
+import ./picks
+import ./players
+import ./schedule
+import ./sunday_club { Club, deadline_of, scheduled_club }
+
+const step_count = 120
+const names: List<Text> = ["Ann", "Bo", "Cy", "Di"]
+
+test "the server agrees with a pool on paper, whatever happens" (seed: u32) with scenarios {
+  set_time_limit(5m)
+  play(() => {
+    var club = scheduled_club()
+    _ = joined("Di").send(Server.players.join(club.invitation()))
+    var clients = names.map(name => signed_in(name))
+    var paper = new_paper(), rng = random.new(seed), may_be_in = copy names
+    for _ in 0..step_count {
+      step = draw_step(paper, edit rng)
+      if step is :pass_deadline { may_be_in = club.still_in() }
+      is_allowed = paper.allows(step)
+      expect (step, is_accepted(club, clients, paper, step)) == (step, is_allowed)
+      if is_allowed { paper.apply(step) }
+      if step is :pass_deadline {
+        clients = names.map(name => signed_in(name))  // A session only lasts 30 days.
+        club.ann = clients[0]
+      }
+
+      viewer = if step is :pick(player, _, _, _) | :take_back(player, _, _) {
+        player
+      } else {
+        rng.below(player_count)
+      }
+
+      alive = check_season(club, clients[viewer], viewer, paper)
+      if step is not :pick(_, _, _, _) { check_schedule(club, paper) }
+
+      // Whoever was out before a deadline couldn't pick for it, so nothing may bring them back.
+      expect alive.size > 0 and alive.all(name => may_be_in.has(name))
+    }
+  })
+}
+
+fn new_paper() -> PaperPool {
+  PaperPool {
+    now: Clock.now(),
+    weeks: List.filled_by(3, i => PaperWeek { deadline: deadline_of(i + 1) }),
+  }
+}
+
+// ## Drawing steps
+
+// Most are about the weeks on either side of now, and are allowed, so that a season gets somewhere.
+fn draw_step(paper: PaperPool, edit rng: random.Rng) -> Step {
+  next_deadline = (paper.weeks.last()?.deadline else deadline_of(1)) + 24h * rng.below(8)
+  if paper.past == paper.weeks.size { return :add_week(next_deadline) }
+  (player, team, any_week) = (rng.below(player_count), rng.below(6), rng.below(paper.weeks.size))
+  is_odd = rng.below(3) == 0
+  coming = if is_odd { any_week } else { paper.past }
+  played = if is_odd or paper.past == 0 { any_week } else { paper.past - 1 }
+  match rng.below(100) {
+    0..=9 if awaited_game(paper) is some((week, game)) =>
+      :enter(week, game, Result.all[1 + rng.below(4)])
+    10..=24 if paper.weeks[played].games.size > 0 and (paper.past > 0 or is_odd) =>
+      :enter(played, rng.below(paper.weeks[played].games.size), Result.all[rng.below(5)])
+    25..=28 if paper.weeks[coming].games.size > 0 =>
+      :remove_game(coming, rng.below(paper.weeks[coming].games.size))
+    29..=33 => :add_game(coming, team, if is_odd { rng.below(6) } else { team ^ 1 })
+    34..=37 => :move_deadline(coming, paper.weeks[coming].deadline + 24h * (rng.below(17) - 8))
+    38..=41 => :take_back(player, coming, paper.weeks[any_week].picks[player] else team)
+    42..=44 => :add_week(next_deadline)
+    45..=46 => :remove_week(any_week)
+    47 => :restart
+    48..=69
+      if paper.weeks[paper.past].picks.count(pick => pick is not none) + 1 >= paper.alive().size
+        and rng.below(2) == 0 => :pass_deadline
+    else => :pick(
+      player,
+      coming,
+      team,
+      [paper.week_holding(player, team), some(any_week), none][rng.below(3)],
+    )
+  }
+}
+
+// The first game whose result is due, and that someone has backed.
+fn awaited_game(paper: PaperPool) -> (Int, Int)? {
+  for i, week in paper.weeks[..paper.past] {
+    for j, game in week.games {
+      is_backed = week.picks.has(game.away) or week.picks.has(game.home)
+      if is_backed and game.result is :undecided { return (i, j) }
+    }
+  }
+
+  none
+}
+
+// ## Taking them
+
+fn is_accepted(club: Club, clients: [TestClient], paper: PaperPool, step: Step) -> Bool {
+  send(club, clients, paper, step) catch refusal {
+    // A rule that's broken, or a panic, would be of another kind.
+    expect refusal.kind is :invalid | :forbidden
+    return false
+  }
+
+  true
+}
+
+fn send(club: Club, clients: [TestClient], paper: PaperPool, step: Step) {
+  Club { id, ann, .. } = club
+  match step {
+    :pick(player, week, team, from) =>
+      clients[player].send(Server.picks.choose(id, week + 1, team, from.map(it => it + 1)))
+    :take_back(player, week, team) =>
+      clients[player].send(Server.picks.take_back(id, week + 1, team))
+    :enter(week, game, result) => club.enter(week + 1, paper.weeks[week].games[game].home, result)
+    :add_game(week, away, home) =>
+      ann.send(Server.schedule.add_games(id, week + 1, [Matchup { away, home }]))
+    :remove_game(week, game) =>
+      ann.send(Server.schedule.remove_game(id, week + 1, Seen.of(club.week(week + 1).games[game])))
+    :move_deadline(week, to) => _ =
+      ann.send(Server.schedule.move_deadline(id, week + 1, Edit.of(paper.weeks[week].deadline, to)))
+    :add_week(deadline) => club.add_week(paper.weeks.size + 1, deadline)
+    :remove_week(week) => ann.send(Server.schedule.remove_week(id, Seen.of(club.week(week + 1))))
+    :pass_deadline => wait(paper.weeks[paper.past].deadline - Clock.now())
+    :restart => {
+      kill()
+      start([])
+    }
+  }
+}
+
+// ## Comparing
+
+// Returns the names of those who are still in.
+fn check_season(club: Club, client: TestClient, viewer: Int, paper: PaperPool) -> List<Text> {
+  (season, exits) = (club.season(client), paper.exits())
+  expect season.my_picks == paper.weeks.map(week => week.picks[viewer])
+  expect season.players.map(fan => fan.name).sorted() == names
+  for place, fan in season.players {
+    player = names.find(fan.name) else never
+    expect season.out_in(place) == exits[player].map(week => week + 1)
+    expect (season.winner() == place) == (paper.alive() == [player])
+    expect season.weeks.map(week => season.entry(place, week.number)?.team)
+      == paper.public_picks(player)
+    has_next_pick = paper.weeks.get(paper.past) is some(next) and next.picks[player] is not none
+    expect fan.has_picked == (has_next_pick and exits[player] is none)
+  }
+
+  season.still_in().map(place => season.players[place].name)
+}
+
+fn check_schedule(club: Club, paper: PaperPool) {
+  listed = club.ann.send(Server.schedule.list(club.id))
+  expect listed.map(it => it.week.deadline) == paper.weeks.map(week => week.deadline)
+  for i, it in listed {
+    expect it.is_locked == (i < paper.past)
+    expect paper.weeks[i].games == it.week.games.map(game => PaperGame {
+      away: game.away,
+      home: game.home,
+      result: game.result,
+      is_final: it.final_games.has(game),
+    })
+  }
+}
+
+// ## What the seasons reach
+
+type Event =
+  | moved_pick
+  | late_result
+  | corrected_result
+  | comeback
+  | final_result
+  | backed_game_removed
+  | replaced_game
+  | moved_deadline
+  | penciled_week_removed
+  | pick_when_out
+  | exit_in_third_week
+
+test "each awkward case comes up in at least one drawn season in ten" {
+  var seasons_with = Event.all.map(_ => Set<Int>())
+  for seed in 0..100 {
+    var paper = new_paper(), rng = random.new(seed)
+    for _ in 0..step_count {
+      (before, step) = (copy paper, draw_step(paper, edit rng))
+      if paper.allows(step) { paper.apply(step) }
+      if event_in(before, step, paper) is some(event) { _ = seasons_with[Int(event)].add(seed) }
+    }
+  }
+
+  expect Event.all.filter(event => seasons_with[Int(event)].size < 10) == []
+}
+
+fn event_in(before: PaperPool, step: Step, after: PaperPool) -> Event? {
+  if after.alive().size > before.alive().size { return :comeback }
+  match step {
+    :pick(player, _, _, _) if not before.alive().has(player) => :pick_when_out
+    :enter(week, game, _) if before.weeks[week].games[game].is_final => :final_result
+    _ if after == before => none
+    _ if after.exits().has(2) and not before.exits().has(2) => :exit_in_third_week
+    :pick(player, week, team, _) if (before.week_holding(player, team) else week) != week =>
+      :moved_pick
+    :enter(week, _, _) if week + 1 < before.past => :late_result
+    :enter(week, game, _) if before.weeks[week].games[game].result is not :undecided =>
+      :corrected_result
+    :remove_game(week, game) if before.weeks[week].picks.has(before.weeks[week].games[game].home) =>
+      :backed_game_removed
+    :add_game(_, _, _) => :replaced_game
+    :move_deadline(_, _) => :moved_deadline
+    :remove_week(week) if before.weeks[week].picks.any(pick => pick is not none) =>
+      :penciled_week_removed
+    else => none
+  }
+}

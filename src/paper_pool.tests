@@ -1,0 +1,135 @@
+// A pool as someone would run it on paper, from NOTES.md alone. It calls none of the server's code.
+import ../share/games { Result }
+import ../share/naming { TeamId }
+
+pub const player_count = 4
+
+pub data PaperGame { away: Int, home: Int, result: Result = :undecided, is_final: Bool = false }
+
+pub data PaperWeek {
+  deadline: Moment,
+  games: List<PaperGame> = List.filled_by(3, i => PaperGame { away: 2 * i, home: 2 * i + 1 }),
+  picks: List<TeamId?> = List.filled(player_count, none),
+}
+
+// Weeks count from 0 here, and the first `past` of them have had their deadline.
+pub data PaperPool { now: Moment, weeks: List<PaperWeek>, past: Int = 0 }
+
+pub type Step =
+  | pick(player: Int, week: Int, team: Int, moving_from: Int?)
+  | take_back(player: Int, week: Int, team: Int)
+  | enter(week: Int, game: Int, result: Result)
+  | add_game(week: Int, away: Int, home: Int)
+  | remove_game(week: Int, game: Int)
+  | move_deadline(week: Int, to: Moment)
+  | add_week(deadline: Moment)
+  | remove_week(week: Int)
+  | pass_deadline
+  | restart
+
+pub fn PaperPool.allows(self, step: Step) -> Bool {
+  match step {
+    :pick(player, week, team, moving_from) => {
+      held = @week_holding(player, team) else week
+      is_free = held == week or (held == moving_from and held >= @past)
+      is_playing = @alive().has(player) and @alive().size > 1
+      week >= @past and @weeks[week].game_of(team)?.result == :undecided and is_free and is_playing
+    }
+    :take_back(player, week, team) => week >= @past and @weeks[week].picks[player] == team
+    :enter(week, game, result) =>
+      not @weeks[week].games[game].is_final and (week < @past or result is :undecided | :called_off)
+    :add_game(week, away, home) =>
+      week >= @past and away != home and [away, home].all(team => @weeks[week].game_of(team) is none)
+    :remove_game(week, _) => week >= @past
+    :move_deadline(week, to) => week >= @past and @suits(week, to)
+    :add_week(deadline) => @suits(@weeks.size, deadline)
+    :remove_week(week) => week >= @past and week == @weeks.size - 1
+    :pass_deadline | :restart => true
+  }
+}
+
+pub fn PaperPool.apply(edit self, step: Step) {
+  match step {
+    :pick(player, week, team, _) => {
+      if @week_holding(player, team) is some(held) { @weeks[held].picks[player] = none }
+      @weeks[week].picks[player] = team
+    }
+    :take_back(player, week, _) => @weeks[week].picks[player] = none
+    :enter(week, game, result) => @weeks[week].games[game].result = result
+    :add_game(week, away, home) => @weeks[week].games.push(PaperGame { away, home })
+    :remove_game(week, game) => _ = @weeks[week].games.remove(game)
+    :move_deadline(week, to) => @weeks[week].deadline = to
+    :add_week(deadline) => @weeks.push(PaperWeek { deadline })
+    :remove_week(week) => @weeks.truncate(week)
+    :pass_deadline => {
+      for edit week in @weeks[..@past] {
+        for edit game in week.games { game.is_final = game.result is not :undecided }
+      }
+
+      @now = @weeks[@past].deadline
+      @past += 1
+    }
+    :restart => {}
+  }
+}
+
+fn PaperPool.suits(self, week: Int, deadline: Moment) -> Bool {
+  deadline > @now
+    and @weeks[..week].all(earlier => earlier.deadline < deadline)
+    and not (@weeks.get(week + 1) is some(later) and later.deadline <= deadline)
+}
+
+pub fn PaperPool.week_holding(self, player: Int, team: Int) -> Int? {
+  @weeks.find_where(week => week.picks[player] == team)
+}
+
+pub fn PaperWeek.game_of(self, team: Int) -> PaperGame? {
+  @games.first_where(game => team == game.away or team == game.home)
+}
+
+// ## Who is in
+
+type Fate = through | beaten | unknown
+
+fn PaperWeek.fate(self, player: Int) -> Fate {
+  team = @picks[player] else return :beaten
+  game = @game_of(team) else return :through
+  match game.result {
+    :undecided => :unknown
+    :called_off => :through
+    :home_won if team == game.home => :through
+    :away_won if team == game.away => :through
+    else => :beaten
+  }
+}
+
+pub const everyone: List<Int> = List.filled_by(player_count, player => player)
+
+// The week in which each player went out.
+pub fn PaperPool.exits(self) -> List<Int?> {
+  var exits: List<Int?> = List.filled(player_count, none)
+  for i, week in @weeks[..@past] {
+    alive = everyone.filter(player => exits[player] is none)
+    fates = alive.map(player => week.fate(player))
+    for player in alive {
+      if week.fate(player) is :beaten and fates.has(:through) { exits[player] = i }
+    }
+
+    if fates.has(:unknown) { break }
+  }
+
+  exits
+}
+
+pub fn PaperPool.alive(self) -> List<Int> {
+  exits = @exits()
+  everyone.filter(player => exits[player] is none)
+}
+
+// A player's pick for each week, as far as the others may see it.
+pub fn PaperPool.public_picks(self, player: Int) -> List<TeamId?> {
+  exits = @exits()
+  won_in = if @alive().size == 1 { exits.filter_map(exit => exit).max() } else { none }
+  last_shown = exits[player] else won_in else (@past - 1)
+  List.filled_by(@weeks.size, i => if i <= last_shown { @weeks[i].picks[player] } else { none })
+}
