@@ -1,8 +1,9 @@
 import server/access_test { Customer }
 import server/request_search
-import server/scenarios { TestClient, anonymous }
+import server/scenarios { TestClient, anonymous, wait }
 import server/two_worlds
-import ../share/games { Matchup }
+import ../share/games { Matchup, Result }
+import ../share/naming { TeamName }
 import ./account { joined, signed_in }
 import ./main { play }
 import ./people { invited }
@@ -10,7 +11,7 @@ import ./picks
 import ./players
 import ./pools
 import ./schedule
-import ./sunday_club { deadline_of }
+import ./sunday_club { Club, bears, colts, deadline_of, jets, rams }
 
 // This fails if a user can see or change what's another's, or use what's only for staff. It finds
 // each export by itself. What the app is meant to share is listed here.
@@ -54,6 +55,7 @@ fn set_up_users(name: Str) -> Customer {
   ((clerk, _), (leaver, leaver_id)) =
     (invited("clerk-{name}", :staff), invited("left-{name}", :staff))
   _ = set_up_pool(name, user, leaver)
+  set_up_pool_under_way(name, user, leaver)
   Customer {
     people: [user],
     staff: [copy admin, copy clerk],
@@ -82,6 +84,26 @@ fn set_up_pool(name: Str, commissioner: TestClient, player: TestClient) -> Text 
   commissioner.send(Server.schedule.add_games(pool_id, 1, [Matchup { away: 0, home: 1 }]))
   commissioner.send(Server.picks.choose(pool_id, 1, 1))
   pool_id
+}
+
+// Two of this pool's three deadlines have passed. Week 1's result is final, week 2's can still be
+// corrected, and both players are still in.
+fn set_up_pool_under_way(name: Str, commissioner: TestClient, rival: TestClient) {
+  teams = List.filled_by(6, i => TeamName("{name} {i}"))
+  id = commissioner.send(Server.pools.start("{name}'s old pool", teams))
+  club = Club { id, ann: commissioner, bo: rival, cy: rival }
+  _ = rival.send(Server.players.join(club.invitation()))
+  for i, deadline in [Clock.now() + 10s, Clock.now() + 20s, deadline_of(1)] {
+    club.add_week(i + 1, deadline)
+  }
+
+  club.pick_all(1, [bears, bears])
+  club.pick_all(2, [jets, jets])
+  wait(10s)
+  club.enter(1, bears, :away_won)
+  wait(10s)
+  for result in [Result.draw, :home_won, :away_won] { club.enter(2, jets, result) }
+  club.pick_all(3, [rams, colts])
 }
 
 // This has no staff, who would disable the commissioner as they try their own routes.

@@ -108,6 +108,24 @@ test "if three devices race to use one team in three weeks, one succeeds" {
   })
 }
 
+test "a pick that races with the removal of its week isn't left holding its team" {
+  play(() => {
+    club = scheduled_club()
+    last_week = Seen.of(club.week(3))
+    simulate(only: [], () => {
+      statuses = tasks.map_index(3, i => match i {
+        0 => club.ann.post_call(Server.schedule.remove_week(club.id, last_week)).status()
+        1 => club.bo.post_call(Server.picks.choose(club.id, 3, bears)).status()
+        else => club.cy.post_call(Server.picks.choose(club.id, 2, bears)).status()
+      })
+
+      expect statuses[0] == 200 and statuses[1] is 200 | 404 and statuses[2] == 200
+      club.pick(club.bo, 1, bears)
+      expect club.season(club.cy).my_picks == [none, bears]
+    })
+  })
+}
+
 test "a move that's cut short by a crash leaves the team in exactly one week" {
   play(() => {
     club = scheduled_club()
