@@ -6,7 +6,6 @@ import random
 import server/scenarios { TestClient, kill, start, wait }
 import ../share/games { Matchup, Result }
 import ./account { joined, signed_in }
-import ./board
 import ./main { play }
 import ./paper_pool { PaperGame, PaperPool, PaperWeek, Step, everyone, player_count }
 import ./picks

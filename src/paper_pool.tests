@@ -38,8 +38,9 @@ pub fn PaperPool.allows(self, step: Step) -> Bool {
     :take_back(player, week, team) => week >= @past and @weeks[week].picks[player] == team
     :enter(week, game, result) =>
       not @weeks[week].games[game].is_final and (week < @past or result is :undecided | :called_off)
-    :add_game(week, away, home) =>
-      week >= @past and away != home and [away, home].all(team => @weeks[week].game_of(team) is none)
+    :add_game(week, away, home) => week >= @past
+      and away != home
+      and [away, home].all(team => @weeks[week].game_of(team) is none)
     :remove_game(week, _) => week >= @past
     :move_deadline(week, to) => week >= @past and @suits(week, to)
     :add_week(deadline) => @suits(@weeks.size, deadline)

@@ -189,7 +189,7 @@ pub fn State.is_locked(self, pool_id: Str, number: Int, now: Moment) -> Bool {
   // The rules and the exports both call this, so only this claim would notice a mistake in it.
   claim result == (@weeks.row((pool_id, number)) is some(saved) and saved.deadline <= now)
 
-  @weeks.get((pool_id, number)) is some(week) and week.is_locked(now)
+  @weeks.read((pool_id, number), week => week.is_locked(now)) == true
 }
 
 pub fn State.has_started(self, pool_id: Str, now: Moment) -> Bool { @is_locked(pool_id, 1, now) }
