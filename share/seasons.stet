@@ -28,7 +28,11 @@ pub fn Season.my_week_for(self, team: TeamId) -> WeekNumber? {
 
 pub fn Season.is_open(self, number: Int) -> Bool { @next_week is some(next) and number >= next }
 
-pub fn Season.still_in(self) -> List<Int> { survival.still_in(@players.size, @rounds.last()) }
+pub fn Season.still_in(self) -> List<Int> {
+  claim result == survival.left_after(@players.size, @rounds.last())
+
+  survival.still_in(@players.size, @rounds.last())
+}
 
 pub fn Season.winner(self) -> Int? {
   claim every player: Int {

@@ -36,6 +36,9 @@ fn find_member(db: State, id: Str, pool_id: Str) -> Member? {
 }
 
 pub fn commissioner(db: State, user: User, pool_id: Str) -> Member {
+  claim succeeds
+    == (db.has_player(pool_id, user.id) and db.pools.row(pool_id)?.commissioner_id == user.id)
+
   caller = member(db, user, pool_id)
   if not caller.is_commissioner() { fail calls.forbidden("Only the commissioner can do that.") }
   caller

@@ -22,6 +22,9 @@ export mutation choose(
   claim succeeds == is_valid_pick(old db, user, now, pool_id, number, team, moving_from)
   claim if succeeds { db.saved_pick(pool_id, user.id, number) == team }
 
+  // Nothing about it is saved in a table that others can read.
+  claim identical(db, State { ..old db, picks: db.picks })
+
   // No other pick changes, unless it's this team and the player has agreed to move it.
   spec is_moved = moving_from is some(from) and (old db).saved_pick(pool_id, user.id, from) == team
   claim if succeeds {
@@ -90,6 +93,7 @@ export mutation take_back(
   spec is_open = (old db).weeks.row((pool_id, number)) is some(week) and now < week.deadline
   spec is_held = (old db).saved_pick(pool_id, user.id, number) == team
   claim succeeds == ((old db).has_player(pool_id, user.id) and is_open and is_held)
+  claim identical(db, State { ..old db, picks: db.picks })
   claim if succeeds { db.picks.row((pool_id, user.id, number)) is none }
   claim if succeeds {
     db.picks.differs_only_at(old db.picks, (pool_id, user.id, number))

@@ -69,6 +69,17 @@ export mutation join(user: User, edit db: State, now: Now, code: Text) -> Text {
 
 // A player leaves by removing themselves.
 export mutation remove(user: User, edit db: State, edit tx: Tx, pool_id: Text, player_id: Text) {
+  // All of their picks in this pool go with them, and no others.
+  claim if succeeds {
+    every key: (Text, Text, Int) {
+      if key.0 == pool_id and key.1 == player_id {
+        db.picks.row(key) is none
+      } else {
+        identical(db.picks.row(key), old db.picks.row(key))
+      }
+    }
+  }
+
   member = access.member(db, user, pool_id)
   if member.removal_refusal(player_id, db.has_started(pool_id, tx.now)) is some(reason) {
     fail calls.forbidden(reason)

@@ -1,5 +1,5 @@
-// Proves that what a player is shown doesn't depend on a pick that they may not see. Nothing calls
-// this. It answers a query, changes the secret, and answers the query again.
+// Proves that no query of a pool depends on a pick that its caller may not know of. Nothing calls
+// this. It answers each query twice, with different secrets, and compares the answers.
 import server/backend { Now, User }
 import server/private_rows { Private }
 import ./access
@@ -17,6 +17,7 @@ fn answer<T, E>(ask: fn() -> T fails E) -> Answer<T, E> {
   :replied(ask() catch refusal { return :refused(refusal) })
 }
 
+// The case that matters most, stated without `look_alike`, in case that lets too much through.
 pub fn season_hides_picks(
   edit db: State,
   user: User,

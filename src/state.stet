@@ -192,7 +192,11 @@ pub fn State.is_locked(self, pool_id: Str, number: Int, now: Moment) -> Bool {
   @weeks.read((pool_id, number), week => week.is_locked(now)) == true
 }
 
-pub fn State.has_started(self, pool_id: Str, now: Moment) -> Bool { @is_locked(pool_id, 1, now) }
+pub fn State.has_started(self, pool_id: Str, now: Moment) -> Bool {
+  claim result == (@weeks.row((pool_id, 1)) is some(first) and first.deadline <= now)
+
+  @is_locked(pool_id, 1, now)
+}
 
 // A pool's weeks, in order.
 pub fn State.weeks_of(self, pool_id: Str) -> List<Week> {
