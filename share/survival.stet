@@ -28,13 +28,7 @@ pub fn play(player_count: Size, weeks: [LockedWeek]) -> List<Round> {
   }
 
   var rounds = List<Round>()
-  for done, locked in weeks {
-    invariant rounds.size == done
-    invariant every i in 0..done {
-      not is_over(player_count, rounds.get(i - 1))
-        and follows_on(player_count, rounds.get(i - 1), weeks[i], rounds[i])
-    }
-
+  for locked in weeks {
     if has_winner(player_count, still_in(player_count, rounds.last())) { break }
     rounds.push(next_round(player_count, rounds.last(), locked))
   }

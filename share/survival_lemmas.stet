@@ -17,7 +17,6 @@ pub proof fn leavers_have_lost(
     and weeks[i].week.outcome_for(pick) is :lost | :drew | :missed
 
   prove left_after(player_count, rounds.get(i - 1)).has(player)
-  prove any entry in rounds[i].entries { entry.player == player }
 }
 
 pub proof fn nobody_comes_back(
@@ -54,8 +53,6 @@ pub proof fn later_picks_are_ignored(
   if count > 0 {
     i = count - 1
     later_picks_are_ignored(player_count, weeks, rounds, other_weeks, other_rounds, i)
-    prove identical(rounds.get(i - 1), other_rounds.get(i - 1))
-    prove (i < rounds.size) == (i < other_rounds.size)
     if i < rounds.size {
       only_one_round_is_fair(
         player_count,
@@ -86,8 +83,4 @@ proof fn only_one_round_is_fair(
   require follows_on(player_count, previous, other_locked, other) and is_fair(other)
   require agree_for(left_after(player_count, previous), locked, other_locked)
   claim identical(round, other)
-
-  prove round.entries.size == other.entries.size
-  prove every i in 0..round.entries.size { identical(round.entries[i], other.entries[i]) }
-  prove identical(round.entries, other.entries)
 }

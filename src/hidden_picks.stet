@@ -64,12 +64,8 @@ pub proof fn seasons_are_alike(db: State, other: State, user: User, now: Moment,
     }
   }
 
-  prove other.is_valid()
-
   if access.member(db, user, pool_id) returns viewer {
     if board.season_for(db, viewer, now) returns shown {
-      prove agree_on_known_picks(db, other, pool_id, shown, now)
-      prove db.player_ids(pool_id)[shown.me] == user.id
       if board.season_for(other, viewer, now) returns also_shown {
         true_seasons_agree(db, other, pool_id, user.id, now, shown, also_shown)
       }
@@ -98,13 +94,11 @@ proof fn true_seasons_agree(
   })
 
   ids = db.player_ids(pool_id)
-  prove identical(ids, other.player_ids(pool_id))
   prove shown.weeks.size == also_shown.weeks.size
   prove identical(shown.weeks, also_shown.weeks)
   prove shown.next_week == also_shown.next_week
-  prove shown.me == also_shown.me
-  prove identical(shown.my_picks, also_shown.my_picks)
 
+  // Whoever plays in a round hadn't gone out before it, so their pick for it is known.
   weeks = saved_weeks(db, pool_id, shown.weeks, shown.next_week)
   other_weeks = saved_weeks(other, pool_id, shown.weeks, shown.next_week)
   prove every i in 0..shown.rounds.size {
@@ -126,6 +120,7 @@ proof fn true_seasons_agree(
   )
   prove identical(shown.rounds, also_shown.rounds)
 
+  // Only those who are still in are shown as having picked.
   survival.nobody_comes_back(ids.size, weeks, shown.rounds, shown.rounds.size)
   prove every player in survival.left_after(ids.size, shown.rounds.last()) {
     shown.out_in(player) is none

@@ -266,6 +266,7 @@ pub spec fn State.has_just_weeks(self, pool_id: Str, weeks: [Week]) -> Bool {
     }
 }
 
+// Numbers that go up, and leave no gap, are 1, 2, 3 and so on.
 proof fn counts_from_one(numbers: [Int], count: Int) {
   require 0 <= count <= numbers.size
   require every i in 1..numbers.size { numbers[i - 1] < numbers[i] }

@@ -83,7 +83,4 @@ pub proof fn only_a_slip_puts_anyone_out(
     number - 1,
     player,
   )
-  prove identical(past_weeks[number - 1].week, shown.weeks[number - 1])
-  prove shown.weeks[number - 1].number == number
-  prove past_weeks[number - 1].picks[player] == pick
 }
