@@ -14,6 +14,8 @@ The brief doesn't settle these. Each line says what the app does today.
   have may switch, or stay and survive. A game that's taken off the schedule counts as called off.
 - **How late can a result be corrected?** Until a later week's deadline passes with that result
   standing. After that, anyone it had put out would have missed a pick.
+- **What if a result comes in after a later deadline?** Those who were waiting for it were still in
+  at that deadline, so their picks for that week are shown, until the result puts them out.
 - **What if the weeks run out with several still in?** They share the lead, and the commissioner may
   add more weeks.
 
@@ -30,6 +32,8 @@ The brief doesn't settle these. Each line says what the app does today.
 
 ### Picks
 - Nobody else can learn my pick before its deadline, not even the commissioner.
+- Nobody else can tell whether I've penciled in a week after the next.
+- What someone had penciled in for deadlines that pass after they went out is never shown.
 - Nobody holds the same team in two weeks.
 - Only I can make or change my picks.
 - Once a deadline has passed, nobody can make, change or take back a pick for that week.
@@ -47,6 +51,7 @@ The brief doesn't settle these. Each line says what the app does today.
   picks and then reopen the week.
 - Each week's deadline is later than the one before.
 - A week's games are fixed at its deadline, and no game is won or drawn before then.
+- A result is final once it has stood through a later week's deadline.
 - No team plays twice in a week.
 - Nobody is put in a pool by someone else, and nobody joins or leaves after the first deadline.
 
@@ -56,7 +61,6 @@ The brief doesn't settle these. Each line says what the app does today.
 - Weeks are settled in order. While a remaining player waits for a result, later weeks put nobody
   out.
 - The last one left, of two or more, wins. Later weeks don't count.
-- What someone had penciled in for deadlines that pass after they went out is never shown.
 - Picking a team that I hold in another open week moves it, once I've agreed to that.
 - Only the last week can be removed, and only before its deadline. Its penciled picks go with it.
 - A team can be added or renamed at any time, and never removed. No two in a pool share a name.
@@ -64,3 +68,4 @@ The brief doesn't settle these. Each line says what the app does today.
 - Deleting a pool deletes all of its picks and results, for everyone.
 - A pool has up to 200 players, 200 teams and 60 weeks. A deadline is at most five years away.
 - Times are shown and entered in each person's own time zone.
+- A sign-in lasts 30 days.

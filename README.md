@@ -13,25 +13,40 @@ Whoever starts a pool is its commissioner. They send out its link, and enter the
 The built server starts with no settings, but nobody can create an account until it can send mail. To try it without a mail relay, run `stet build` and then `SMTP=log tmp/main`.
 
 ## What's proved
-These hold for every mutation, including any that's added later:
+The proofs are about the server, and about calls that don't panic. They take the word of Stet's store, and of its sign-in for who is calling.
+
+**No mutation can break these,** including any that's added later:
 - Nobody holds the same team in two weeks.
 - Only a player makes or changes their picks, and none changes after its deadline. The exception is that picks are deleted along with their player, or with a week that's still open.
-- A deadline that has passed never moves, and none is set in the past.
-- Only the commissioner changes a pool, its teams, its weeks, its games and its results.
-- Players join by themselves, and nobody joins or leaves after the first deadline, unless the whole pool is deleted.
+- Only a team whose game is on can be picked, and nobody picks once they're out or the pool has a winner.
+- Weeks count up from 1, each with a later deadline. A deadline that has passed never moves, and none is set in the past.
+- A week's games are fixed at its deadline, and none is won or drawn before then.
+- A result can't change once it has stood through a later week's deadline.
+- Only the commissioner changes a pool, its teams, its weeks, its games and its results. Its list of teams never gets shorter.
+- Players join by themselves, and nobody joins or leaves after the first deadline.
 
-On secrecy, the season that a player is sent is the same whichever team someone else has picked for an open week. That goes for the commissioner too. Only one function can open a saved pick, and it never gives out another player's before the deadline. That the other routes give nothing away is only tested, and so is that nobody can tell whether you've penciled in a later week.
+None of that stops the commissioner from deleting the whole pool.
 
-Given each week's picks and results, a player goes out just when they lose, draw or make no pick, a remaining rival wins or has their game called off, and no earlier week is waiting for a result. So a game that's called off puts none of its backers out, everyone stays in if they all lose, and someone is always left. Fetching those picks and results, and showing the answer, are only tested.
+**Picking.** A pick is accepted just when it's a player's, the week is open, the team is the pool's and has a game on, the player is still in with no winner yet, and they don't hold that team in another week, unless that's an open one that they've agreed to move it from. It's then saved, and nothing else changes but the week that it moved from. Taking a pick back works just when the week is open and the player has that team down for it, and it removes that pick alone.
+
+**Who stays in.** The season that a player is sent has their own picks as saved. Its standings come from every player's saved picks, and the saved results, of just the weeks whose deadlines have passed, up to the one that leaves a winner. A player goes out just when they lose, draw or make no pick, a remaining rival wins or has their game called off, and no earlier week is waiting for a result. So a game that's called off puts none of its backers out, everyone stays in if they all lose, and someone is always left.
+
+**Secrecy.** You may know a rival's pick once its deadline has passed, unless they went out in an earlier week, and whether a rival who is still in has picked for the next deadline. Nothing else about anyone else's picks makes a difference to the reply or the refusal of any query or mutation of a pool, even for the commissioner. That includes the list of pools, whether a later week is penciled in at all, and what someone had penciled in before they went out. No mutation copies a pick into another table, or a hidden pick into its caller's own.
+
+That proof names today's 6 queries and 16 mutations one by one, so a new one isn't covered until it's added there. It leaves out the routes for accounts, and how long a reply takes. Only one function can open a saved pick, and it never gives out another player's before the deadline, but any code on the server can see that a pick exists, or test a guess at it.
 
 ## What's only checked or tested
-- **Checked on every change:** a pick's game is on, no team plays twice in a week, deadlines are in order, and games are entered before the deadline and played after it.
-- **Tested:** strangers and removed players see nothing of a pool, someone who is out can't pick, results become final, and the page shows the right figures. There are also scenes for races, lost replies, screens that are out of date and crashes.
-- **Trusted:** the commissioner could enter a false result, or set a deadline at short notice. Whoever runs the server can read the picks on its disk, and deadlines go by its clock.
+- **Checked on every change:** no team plays twice in a week, and only staff set someone else's name.
+- **Tested on generated seasons,** which go through the routes and are compared with a plain model: the commissioner's weeks, games, deadlines and results are accepted when they should be and saved as they were entered, a removed week's picks go with it, and no late or corrected result brings back someone who was out before a deadline that has since passed.
+- **Tested on every route,** including new ones: strangers and removed players see nothing of a pool, and a few sample picks stay hidden.
+- **Tested by scenes:** starting, joining and deleting a pool, all that the page shows, including the teams that rivals have left, and races, lost replies, screens that are out of date and crashes.
+- **Trusted:** the commissioner could enter a false result, hold one back, swap two teams' names, or set a deadline at short notice. Whoever runs the server can read the picks on its disk, and deadlines go by its clock, so setting that back would reopen a week.
 
 ## Finding your way
-- src/state.stet has the saved data, src/rules.stet says how it may change, and src/access.stet says who may see and do what. src/secrecy.stet is the proof that picks are hidden.
-- share/survival.stet works out who stays in.
+- src/state.stet has the saved data, src/rules.stet says how it may change, and src/access.stet says who may see and do what.
+- share/survival.stet works out who stays in, and src/true_season.stet ties that to the saved data.
+- src/hidden_picks.stet says what a user may know of each pick. src/secrecy.stet proves that the queries keep to that, and src/blind_mutations.stet that the mutations do.
+- src/messy_seasons.tests plays generated seasons against the model in src/paper_pool.tests.
 - site/src/ is the page, with a file for each screen.
 - Accounts are the Stet starter's. Anyone can create one, with a code that's mailed to them. Staff can invite and disable members. Admins give roles, and can demote or disable each other. Neither has any say in a pool.
 
