@@ -1,5 +1,6 @@
+import tasks
 import test_tabs { css, in_row, open_blank_tab }
-import server/scenarios { wait }
+import server/scenarios { set_disk_fault, wait }
 import ./account { sign_in_by_form }
 import ./main { play }
 import ./sunday_club {
@@ -50,6 +51,31 @@ test "once its deadline has passed, a week can't be reopened or have its games c
       and e.message == too_late
     expect ann.send(Server.schedule.remove_week(id, Seen.of(club.week(1)))) fails e
       and e.message == too_late
+  })
+}
+
+// Until a change is on the disk, a query still finds the old deadline.
+test "a change that's being saved as the deadline passes can't reopen the week" {
+  play(() => {
+    club = new_club()
+    club.add_week(1, deadline_of(1))
+    club.pick(club.bo, 1, bears)
+    later = Edit.of(deadline_of(1), deadline_of(1) + 1h)
+    reopening = each(
+      club.ann.new_call(Server.schedule.move_deadline(club.id, 1, later)),
+      club.ann.new_call(Server.schedule.remove_week(club.id, Seen.of(club.week(1)))),
+    )
+    wait(deadline_of(1) - Clock.now() - 1s)
+    set_disk_fault(:slow(3s), optional: true)
+    _ = tasks.map_index(2, i => if i == 0 {
+      _ = reopening.send()
+    } else {
+      wait(2s)
+      expect club.season(club.ann).rounds[0].entries.any(entry => entry.team == bears)
+    })
+
+    // Ann has seen Bo's pick.
+    expect club.ann.send(Server.schedule.list(club.id)).map(it => it.is_locked) == [true]
   })
 }
 
