@@ -60,6 +60,19 @@ pub fn past_deadlines_stay(before: State, after: State, tx: Tx) -> Bool {
   })
 }
 
+const slowest_save = 5m
+
+// Queries don't see a change until it's on the disk. If the old deadline passes meanwhile, they
+// show that week's picks, so it mustn't then turn out to be open.
+pub fn shown_weeks_stay_locked(before: State, after: State, tx: Tx) -> Bool {
+  after.weeks.all_changes(before.weeks, ((pool_id, number), old_week, _) => {
+    was = old_week else return true
+    tx.now + slowest_save < was.deadline
+      or after.is_locked(pool_id, number, was.deadline)
+      or not after.pools.has(pool_id)
+  })
+}
+
 fn is_ahead(week: Week?, now: Moment) -> Bool {
   if week is some(found) { now < found.deadline } else { true }
 }

@@ -116,6 +116,15 @@ test "no deadline moves into the past, or out of it" {
   expect not is_allowed("ann", today: 21, db => db.weeks.remove(("club", 3)))
 }
 
+test "no week reopens once a query could have shown its picks" {
+  time_left = each(1ms, 5m, 5m + 1ms)
+  var before = sample_state()
+  edit_week(edit before, 3, week => { week.deadline = day(20) + time_left })
+  may_put_back = is_allowed_from(before, "ann", today: 20, db => move_deadline(edit db, 3, 22))
+  may_remove = is_allowed_from(before, "ann", today: 20, db => db.weeks.remove(("club", 3)))
+  expect may_put_back == (time_left > 5m) and may_remove == (time_left > 5m)
+}
+
 test "weeks count up from 1, each with a later deadline" {
   expect not is_allowed("ann", db => move_deadline(edit db, 2, each(7, 21)))
   expect not is_allowed("ann", db => db.weeks.remove(("club", 2)))

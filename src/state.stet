@@ -109,6 +109,12 @@ pub State is saved_state.Stored {
     )
     proved require fixed_deadlines
 
+    stays_locked = tx.keeps_rule(
+      "no week reopens once a query could have shown its picks",
+      rules.shown_weeks_stay_locked(before, after, tx),
+    )
+    proved require stays_locked
+
     fixed_games = tx.keeps_rule(
       "a week's games are fixed at its deadline",
       rules.games_are_in_time(before, after, tx),
