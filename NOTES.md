@@ -47,8 +47,8 @@ The brief doesn't settle these. Each line says what the app does today.
 
 ### Running a pool
 - Only the commissioner changes a pool, its teams, its games, its deadlines and its results.
-- A deadline that has passed never moves, and none is set in the past. So nobody can look at the
-  picks and then reopen the week.
+- A deadline is fixed from five minutes before it, and none is set in the past. So nobody can look
+  at the picks and then reopen the week, even by a change that's still being saved at the deadline.
 - Each week's deadline is later than the one before.
 - A week's games are fixed at its deadline, and no game is won or drawn before then.
 - A result is final once it has stood through a later week's deadline.
@@ -62,7 +62,7 @@ The brief doesn't settle these. Each line says what the app does today.
   out.
 - The last one left, of two or more, wins. Later weeks don't count.
 - Picking a team that I hold in another open week moves it, once I've agreed to that.
-- Only the last week can be removed, and only before its deadline. Its penciled picks go with it.
+- Only the last week can be removed, until its deadline is fixed. Its penciled picks go with it.
 - A team can be added or renamed at any time, and never removed. No two in a pool share a name.
 - Removing a player replaces the invitation, so that they can't come back by the old one.
 - Deleting a pool deletes all of its picks and results, for everyone.

@@ -20,6 +20,7 @@ The proofs are about the server, and about calls that don't panic. They take the
 - Only a player makes or changes their picks, and none changes after its deadline. The exception is that picks are deleted along with their player, or with a week that's still open.
 - Only a team whose game is on can be picked, and nobody picks once they're out or the pool has a winner.
 - Weeks count up from 1, each with a later deadline. A deadline that has passed never moves, and none is set in the past.
+- A week isn't put back or removed in the last five minutes before its deadline. So once its picks have been shown it stays locked, as long as no change takes over five minutes to reach the disk.
 - A week's games are fixed at its deadline, and none is won or drawn before then.
 - A result can't change once it has stood through a later week's deadline.
 - Only the commissioner changes a pool, its teams, its weeks, its games and its results. Its list of teams never gets shorter.

@@ -87,6 +87,17 @@ pub fn open_week(db: State, caller: Member, number: Int, now: Moment) -> Week {
   found
 }
 
+// A week whose deadline may still be moved or removed. A change takes time to save, and if the old
+// deadline passed meanwhile, the commissioner could read the picks of a week that then reopened.
+pub fn movable_week(db: State, caller: Member, number: Int, now: Moment) -> Week {
+  found = open_week(db, caller, number, now)
+  if found.is_locked(now + 5m) {
+    fail calls.invalid("Week {number} locks within five minutes, so its deadline is fixed.")
+  }
+
+  found
+}
+
 // A player's pick, if they have one and the caller may see it. Being the commissioner doesn't help.
 pub fn pick(db: State, caller: Member, player_id: Str, number: Int, now: Moment) -> TeamId? {
   spec may_see = player_id == caller.id

@@ -42,9 +42,9 @@ pub fn PaperPool.allows(self, step: Step) -> Bool {
       and away != home
       and [away, home].all(team => @weeks[week].game_of(team) is none)
     :remove_game(week, _) => week >= @past
-    :move_deadline(week, to) => week >= @past and @suits(week, to)
+    :move_deadline(week, to) => @is_movable(week) and @suits(week, to)
     :add_week(deadline) => @suits(@weeks.size, deadline)
-    :remove_week(week) => week >= @past and week == @weeks.size - 1
+    :remove_week(week) => @is_movable(week) and week == @weeks.size - 1
     :pass_deadline | :restart => true
   }
 }
@@ -73,6 +73,8 @@ pub fn PaperPool.apply(edit self, step: Step) {
     :restart => {}
   }
 }
+
+fn PaperPool.is_movable(self, week: Int) -> Bool { @weeks[week].deadline - @now > 5m }
 
 fn PaperPool.suits(self, week: Int, deadline: Moment) -> Bool {
   deadline > @now

@@ -53,7 +53,7 @@ export mutation move_deadline(
   number: WeekNumber,
   deadline: Edit<Moment>,
 ) -> Moment {
-  var week = access.open_week(db, access.commissioner(db, user, pool_id), number, now)
+  var week = access.movable_week(db, access.commissioner(db, user, pool_id), number, now)
   week.deadline = deadline.over(week.deadline)
   check_deadline(db, pool_id, week, now)
   db.weeks.put((pool_id, number), week)
@@ -78,7 +78,7 @@ fn check_deadline(db: State, pool_id: Str, week: Week, now: Moment) {
 // allow(mass-assignment): the week that was seen is only compared with the saved one.
 export mutation remove_week(user: User, edit db: State, now: Now, pool_id: Text, seen: Seen<Week>) {
   number = seen.value.number
-  seen.check_unchanged(access.open_week(db, access.commissioner(db, user, pool_id), number, now))
+  seen.check_unchanged(access.movable_week(db, access.commissioner(db, user, pool_id), number, now))
   if db.weeks.has((pool_id, number + 1)) {
     fail calls.invalid("Only the last week can be removed.")
   }

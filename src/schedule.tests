@@ -54,6 +54,21 @@ test "once its deadline has passed, a week can't be reopened or have its games c
   })
 }
 
+test "a deadline is fixed for its last five minutes, while games and picks can still change" {
+  play(() => {
+    club = scheduled_club()
+    (first, second) = (deadline_of(1), deadline_of(1) + 1m)
+    wait(first - Clock.now() - 5m - 1s)
+    _ = club.ann.send(Server.schedule.move_deadline(club.id, 1, Edit.of(first, second)))
+    wait(second - Clock.now() - 5m)
+    moving = Server.schedule.move_deadline(club.id, 1, Edit.of(second, second + 1m))
+    expect club.ann.send(moving) fails e
+      and e.message == "Week 1 locks within five minutes, so its deadline is fixed."
+    club.ann.send(Server.schedule.remove_game(club.id, 1, club.game(1, jets)))
+    club.pick(club.bo, 1, bears)
+  })
+}
+
 // Until a change is on the disk, a query still finds the old deadline.
 test "a change that's being saved as the deadline passes can't reopen the week" {
   play(() => {

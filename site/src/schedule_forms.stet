@@ -58,7 +58,7 @@ pub view DeadlineDialog(pool_id: Str, week: Week, on.close) {
     >
       <h2>"Move week {week.number}'s deadline"</h2>
       <Field label="Picks lock at" type="datetime-local" value={edit @draft} required/>
-      <p class="muted">"Once a deadline has passed, it can't be moved."</p>
+      <p class="muted">"A deadline can be moved until five minutes before it."</p>
       <footer>
         <button type="button" on.click={on.close()}>"Cancel"</button>
         <button class="primary">"Save"</button>
