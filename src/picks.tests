@@ -56,6 +56,19 @@ test "a team stays spent, even if its game was called off or it's renamed" {
   })
 }
 
+test "the commissioner can't trade her losing pick for a rival's by swapping the teams' names" {
+  play(() => {
+    club = scheduled_club()
+    club.pick_all(1, [bears, lions])
+    pass_deadline(1)
+    _ = club.ann.post_call(Server.pools.rename_team(club.id, "Bears", "Cubs"))
+    _ = club.ann.post_call(Server.pools.rename_team(club.id, "Lions", "Bears"))
+    _ = club.ann.post_call(Server.pools.rename_team(club.id, "Cubs", "Lions"))
+    season = club.season(club.bo)
+    expect season.my_pick(1).map(team => season.teams[team]) == "Lions"
+  })
+}
+
 test "only a team whose game is on can be picked, and only by a player" {
   play(() => {
     club = scheduled_club()
