@@ -28,6 +28,14 @@ pub fn teams_stay(before: State, after: State) -> Bool {
   })
 }
 
+// Players know a team by its name, so another name in its place would change their locked picks.
+pub fn team_names_are_in_time(before: State, after: State, tx: Tx) -> Bool {
+  after.pools.all_changes(before.pools, (pool_id, old_pool, new_pool) => {
+    (some(was), some(pool)) = (old_pool, new_pool) else return true
+    not before.has_started(pool_id, tx.now) or pool.teams.first_items(was.teams.size) == was.teams
+  })
+}
+
 pub fn players_are_willing(before: State, after: State, tx: Tx) -> Bool {
   after.players.all_changes(before.players, ((pool_id, user_id), _, player) => {
     user_id == tx.user_id or (player is none and before.is_commissioner(pool_id, tx.user_id))

@@ -100,6 +100,16 @@ test "a team can be added or renamed, and never removed" {
   expect may_change == (count >= 2)
 }
 
+test "no team's name changes after the first deadline, though teams can be added" {
+  (today, names) =
+    (each(6, 7), each("Cubs Lions", "Lions Bears", "Jets Bears Lions", "Bears Lions Jets"))
+  may_change = is_allowed("ann", today: today, db => {
+    _ = db.pools.update("club", pool => { pool.teams = names.words().list().map(name => "{name}") })
+  })
+
+  expect may_change == (today == 6 or names == "Bears Lions Jets")
+}
+
 test "players join by themselves, and come and go only before the first deadline" {
   expect is_allowed("cy", db => add_player(edit db, "cy"))
   expect not is_allowed("ann", db => add_player(edit db, "cy"))

@@ -85,6 +85,12 @@ pub State is saved_state.Stored {
     teams_stay = tx.keeps_rule("no team is removed", rules.teams_stay(before, after))
     proved require teams_stay
 
+    fixed_names = tx.keeps_rule(
+      "no team's name changes after the first deadline",
+      rules.team_names_are_in_time(before, after, tx),
+    )
+    proved require fixed_names
+
     willing_players = tx.keeps_rule(
       "players join by themselves, and only the commissioner removes one",
       rules.players_are_willing(before, after, tx),
