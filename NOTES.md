@@ -52,6 +52,7 @@ The brief doesn't settle these. Each line says what the app does today.
 - Each week's deadline is later than the one before.
 - A week's games are fixed at its deadline, and no game is won or drawn before then.
 - A result is final once it has stood through a later week's deadline.
+- No team is renamed after the first deadline, since that could change what people had picked.
 - No team plays twice in a week.
 - Nobody is put in a pool by someone else, and nobody joins or leaves after the first deadline.
 
@@ -63,7 +64,7 @@ The brief doesn't settle these. Each line says what the app does today.
 - The last one left, of two or more, wins. Later weeks don't count.
 - Picking a team that I hold in another open week moves it, once I've agreed to that.
 - Only the last week can be removed, until its deadline is fixed. Its penciled picks go with it.
-- A team can be added or renamed at any time, and never removed. No two in a pool share a name.
+- A team can be added at any time, and never removed. No two in a pool share a name.
 - Removing a player replaces the invitation, so that they can't come back by the old one.
 - Deleting a pool deletes all of its picks and results, for everyone.
 - A pool has up to 200 players, 200 teams and 60 weeks. A deadline is at most five years away.

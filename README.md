@@ -23,7 +23,7 @@ The proofs are about the server, and about calls that don't panic. They take the
 - A week isn't put back or removed in the last five minutes before its deadline. So once its picks have been shown it stays locked, as long as no change takes over five minutes to reach the disk.
 - A week's games are fixed at its deadline, and none is won or drawn before then.
 - A result can't change once it has stood through a later week's deadline.
-- Only the commissioner changes a pool, its teams, its weeks, its games and its results. Its list of teams never gets shorter.
+- Only the commissioner changes a pool, its teams, its weeks, its games and its results. Its list of teams never gets shorter, and after the first deadline each team keeps its name.
 - Players join by themselves, and nobody joins or leaves after the first deadline.
 
 None of that stops the commissioner from deleting the whole pool.

@@ -133,7 +133,7 @@ pub fn add_team(both: Worlds, name: TeamName) -> ProofOnly<Bool> fails nothing {
 pub fn rename_team(both: Worlds, was: Text, name: TeamName) -> ProofOnly<Bool> fails nothing {
   claim result
 
-  both.write_alike(db => pools.rename_team(both.user, edit db, both.pool_id, was, name))
+  both.write_alike(db => pools.rename_team(both.user, edit db, both.now, both.pool_id, was, name))
 }
 
 pub fn delete_pool(both: Worlds) -> ProofOnly<Bool> fails nothing {

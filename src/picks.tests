@@ -46,11 +46,11 @@ test "a team stays spent, even if its game was called off or it's renamed" {
   play(() => {
     club = scheduled_club()
     club.pick_all(1, [jets, bears, bills])
+    club.ann.send(Server.pools.rename_team(club.id, "Bears", "Cubs"))
     pass_deadline(1)
     club.enter(1, bears, each(:away_won, :called_off))
     club.enter_winners(1, [jets])
     expect club.still_in() == ["Ann", "Bo"]
-    club.ann.send(Server.pools.rename_team(club.id, "Bears", "Cubs"))
     expect club.bo.send(Server.picks.choose(club.id, 2, bears, 1)) fails e
       and e.message == "You used Cubs in week 1."
   })

@@ -67,11 +67,16 @@ export mutation add_team(user: User, edit db: State, pool_id: Text, name: TeamNa
 export mutation rename_team(
   user: User,
   edit db: State,
+  now: Now,
   pool_id: Text,
   old_name: Text,
   new_name: TeamName,
 ) {
   var pool = access.commissioner(db, user, pool_id).pool
+  if db.has_started(pool_id, now) {
+    fail calls.invalid("The first deadline has passed, so the teams' names are fixed.")
+  }
+
   team =
     find_team(pool.teams, old_name) else fail calls.invalid("That team has already been renamed.")
   check_name_is_free(pool.teams, new_name, except: team)

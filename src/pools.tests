@@ -95,7 +95,6 @@ test "a newcomer starts a pool with pro football's teams, or with their own" wit
 test "the commissioner changes the settings, and deletes a pool that's under way" with test_tabs {
   play(() => {
     club = scheduled_club()
-    club.play_week(1, [bears], winners: [bears])
     tab = club.ann.open_tab("/pools/{club.id}/about")
     tab.click("Settings")
     tab.type("Pool name", "Monday Club")
@@ -107,9 +106,20 @@ test "the commissioner changes the settings, and deletes a pool that's under way
     tab.click("Rename the team")
     season = club.season(club.bo)
     expect season.pool_name == "Monday Club" and season.teams[5..] == ["Colts", "Giants"]
+    tab.close()
 
-    tab.click("Delete the pool")
-    tab.click("Delete it")
-    expect tab.address() == "/" and tab.has_text(css("main"), "You aren't in a pool yet.")
+    club.play_week(1, [bears], winners: [bears])
+    later = club.ann.open_tab("/pools/{club.id}/about/settings")
+    expect later.is_visible("The first deadline has passed, so the teams' names are fixed.")
+    later.type("Pool name", "Friday Club")
+    later.click("Rename the pool")
+    later.type("Another team", "Saints")
+    later.click("Add the team")
+    pool = club.bo.send(Server.pools.about(club.id))
+    expect pool.name == "Friday Club" and pool.teams[6..] == ["Giants", "Saints"]
+
+    later.click("Delete the pool")
+    later.click("Delete it")
+    expect later.address() == "/" and later.has_text(css("main"), "You aren't in a pool yet.")
   })
 }

@@ -17,7 +17,11 @@ view SettingsScreen(pool_id: Text) at "/pools/{pool_id}/about/settings" in PoolL
       <NameForm pool_id={pool_id} name={@pool.name}/><NewTeamForm pool_id={pool_id}/>
     </div>
     <div class="columns">
-      <TeamNameForm pool_id={pool_id} teams={@pool.teams}/>
+      if @pool.has_started {
+        <p class="card">"The first deadline has passed, so the teams' names are fixed."</p>
+      } else {
+        <TeamNameForm pool_id={pool_id} teams={@pool.teams}/>
+      }
       <DeleteCard pool_id={pool_id} name={@pool.name}/>
     </div>
   } else {
