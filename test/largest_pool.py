@@ -8,11 +8,16 @@ import tempfile
 import time
 import urllib.request
 import uuid
+from collections import defaultdict
 from datetime import datetime, timedelta, timezone
 from pathlib import Path
 
 URL = os.environ["URL"]
 TEAMS, WEEKS = 200, 60
+
+# This letter has three accents, which makes it slow to compare.
+NAMES = [f"{i:ᾯ>30}" for i in range(TEAMS)]
+
 browser = urllib.request.build_opener(
     urllib.request.ProxyHandler({}), urllib.request.HTTPCookieProcessor()
 )
@@ -56,6 +61,27 @@ def fill_pool():
     season = call("board/season", pool_id=pool_id)
     assert season["my_picks"] == list(range(1, WEEKS + 1))
     assert [len(week["games"]) for week in season["weeks"]] == [TEAMS // 2] * WEEKS
+    return pool_id
+
+
+def check_that_no_change_stalls_the_rest(pool_id):
+    """Every pool's picks wait for a change, so none may take much longer than reading a season."""
+    times = defaultdict(list)
+
+    def timed(export, **arguments):
+        began = time.monotonic()
+        reply = call(export, **arguments)
+        times[export].append(time.monotonic() - began)
+        return reply
+
+    for _ in range(5):
+        timed("board/season", pool_id=pool_id)
+        timed("players/renew_invitation", pool_id=pool_id)
+        timed("pools/start", name="Another", teams=NAMES)
+
+    # Comparing best times allows for a slow or busy machine, and adding a small save for its disk.
+    best = {export: min(tries) for export, tries in times.items()}
+    assert max(best.values()) < 5 * (best["board/season"] + best["players/renew_invitation"]), best
 
 
 with tempfile.TemporaryDirectory() as folder:
@@ -68,7 +94,7 @@ with tempfile.TemporaryDirectory() as folder:
     try:
         wait_for(lambda: browser.open(f"{URL}/healthz", timeout=5))
         sign_up(log)
-        fill_pool()
+        check_that_no_change_stalls_the_rest(fill_pool())
     except Exception:
         print(log.read_text()[-4000:])
         raise
