@@ -14,6 +14,7 @@ from pathlib import Path
 
 URL = os.environ["URL"]
 TEAMS, WEEKS = 200, 60
+MATCHUPS = [{"away": team, "home": team + 1} for team in range(0, TEAMS, 2)]
 
 # This letter has three accents, which makes it slow to compare.
 NAMES = [f"{i:ᾯ>30}" for i in range(TEAMS)]
@@ -50,12 +51,11 @@ def sign_up(log):
 
 
 def fill_pool():
-    pool_id = call("pools/start", name="Largest", teams=[f"{i:030}" for i in range(TEAMS)])
-    matchups = [{"away": team, "home": team + 1} for team in range(0, TEAMS, 2)]
+    pool_id = call("pools/start", name="Largest", teams=NAMES)
     for number in range(1, WEEKS + 1):
         deadline = datetime.now(timezone.utc) + timedelta(weeks=number)
         call("schedule/add_week", pool_id=pool_id, number=number, deadline=deadline.isoformat())
-        call("schedule/add_games", pool_id=pool_id, number=number, matchups=matchups)
+        call("schedule/add_games", pool_id=pool_id, number=number, matchups=MATCHUPS)
         call("picks/choose", pool_id=pool_id, number=number, team=number)
 
     season = call("board/season", pool_id=pool_id)
@@ -75,9 +75,23 @@ def check_that_no_change_stalls_the_rest(pool_id):
         return reply
 
     for _ in range(5):
-        timed("board/season", pool_id=pool_id)
-        timed("players/renew_invitation", pool_id=pool_id)
-        timed("pools/start", name="Another", teams=NAMES)
+        other_id = timed("pools/start", name="Another", teams=NAMES[:-1])
+        timed("pools/add_team", pool_id=other_id, name=NAMES[-1])
+        timed("pools/rename_team", pool_id=other_id, old_name=NAMES[-1], new_name="Bears")
+        timed("players/renew_invitation", pool_id=other_id)
+
+        week = timed("board/season", pool_id=pool_id)["weeks"][-1]
+        last, deadline = {"pool_id": pool_id, "number": WEEKS}, week["deadline"]
+        timed("schedule/remove_week", pool_id=pool_id, seen=week)
+        timed("schedule/add_week", **last, deadline=deadline)
+        timed("schedule/add_games", **last, matchups=MATCHUPS)
+        timed("schedule/move_deadline", **last, deadline={"was": deadline, "now": deadline})
+        timed("picks/choose", **last, team=TEAMS - 1)
+        timed("picks/take_back", **last, team=TEAMS - 1)
+
+        games = call("board/season", pool_id=pool_id)["weeks"][-1]["games"]
+        timed("schedule/set_result", **last, seen=games[-1], result="called_off")
+        timed("schedule/remove_game", **last, seen=games[0])
 
     # Comparing best times allows for a slow or busy machine, and adding a small save for its disk.
     best = {export: min(tries) for export, tries in times.items()}
