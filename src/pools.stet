@@ -3,7 +3,7 @@ import calls { Edit }
 import unicode
 import server/backend { Now, Tx, User }
 import ../share/games { first_open }
-import ../share/naming { PoolName, TeamId, TeamName, find_team, max_teams }
+import ../share/naming { PoolName, TeamName, find_team, max_teams }
 import ./access
 import ./state { Player, Pool, State }
 
@@ -38,7 +38,13 @@ export mutation start(
   teams: List<TeamName>,
 ) -> Text {
   if teams.size < 2 { fail calls.invalid("Enter at least two teams.") }
-  pool = Pool { name, commissioner_id: user.id, invitation: tx.new_id(), teams: team_list(teams) }
+  pool = Pool {
+    name,
+    commissioner_id: user.id,
+    invitation: tx.new_id(),
+    teams: with_teams([], teams),
+  }
+
   pool_id = tx.new_id()
   db.pools.insert(pool_id, pool)
   db.players.insert((pool_id, user.id), Player { joined_at: tx.now })
@@ -59,7 +65,7 @@ export mutation rename(
 
 export mutation add_team(user: User, edit db: State, pool_id: Text, name: TeamName) {
   var pool = access.commissioner(db, user, pool_id).pool
-  push_team(edit pool.teams, name)
+  pool.teams = with_teams(pool.teams, [name])
   db.pools.put(pool_id, pool)
 }
 
@@ -79,7 +85,10 @@ export mutation rename_team(
 
   team =
     find_team(pool.teams, old_name) else fail calls.invalid("That team has already been renamed.")
-  check_name_is_free(pool.teams, new_name, except: team)
+  if find_team(pool.teams, new_name) is some(other) and other != team {
+    fail name_is_taken(pool.teams[other])
+  }
+
   pool.teams[team] = unicode.trim(new_name)
   db.pools.put(pool_id, pool)
 }
@@ -92,23 +101,24 @@ export mutation delete(user: User, edit db: State, pool_id: Text) {
   _ = db.picks.remove_range(:under(pool_id))
 }
 
-fn team_list(names: [TeamName]) -> List<Text> {
-  var teams = List<Text>()
-  for name in names { push_team(edit teams, name) }
-  teams
-}
-
-fn push_team(edit teams: List<Text>, name: Str) {
-  if teams.size >= max_teams {
+// Every other change waits for this, so it works out each name's key just once.
+fn with_teams(take teams: List<Text>, names: [TeamName]) -> List<Text> {
+  if teams.size + names.size > max_teams {
     fail calls.invalid("A pool can have up to {max_teams} teams.")
   }
 
-  check_name_is_free(teams, name)
-  teams.push(unicode.trim(name))
+  var places = Map<Text, Int>()
+  for place, team in teams { places[unicode.name_key(team)] = place }
+  for name in names {
+    key = unicode.name_key(name)
+    if places.get(key) is some(other) { fail name_is_taken(teams[other]) }
+    places[key] = teams.size
+    teams.push(unicode.trim(name))
+  }
+
+  teams
 }
 
-fn check_name_is_free(teams: [Text], name: Str, except: TeamId? = none) {
-  if find_team(teams, name) is some(other) and other != except {
-    fail calls.invalid("There's already a team called {teams[other]}.")
-  }
+fn name_is_taken(name: Str) -> calls.CallError {
+  calls.invalid("There's already a team called {name}.")
 }

@@ -27,6 +27,13 @@ test "a pool needs from 2 to 200 teams, all with different names" {
     expect ann.send(Server.pools.start("Club", List.filled_by(201, i => "Team {i}"))) fails e
       and e.message == "A pool can have up to 200 teams."
     _ = ann.send(Server.pools.start("Club", List.filled_by(200, i => "Team {i}")))
+
+    id = ann.send(Server.pools.start("Club", List.filled_by(199, i => "Team {i}")))
+    expect ann.send(Server.pools.add_team(id, "TEAM 7")) fails e
+      and e.message == "There's already a team called Team 7."
+    ann.send(Server.pools.add_team(id, "Bears"))
+    expect ann.send(Server.pools.add_team(id, "Lions")) fails e
+      and e.message == "A pool can have up to 200 teams."
   })
 }
 
