@@ -53,3 +53,8 @@ test "a game can be written either way round, in any case, and with cities" {
     and e.message == "This pool has no team called “Loins”."
   expect parse(teams, "Bears Lions") fails e and e.message.starts_with("“Bears Lions” needs")
 }
+
+test "two games on one line aren't read as a third" {
+  expect parse(["Bears", "Lions", "Jets", "Bills"], "Bears at Lions, Jets at Bills") fails e
+    and e.message == "This pool has no team called “Lions, Jets at Bills”."
+}
