@@ -58,3 +58,34 @@ test "two games on one line aren't read as a third" {
   expect parse(["Bears", "Lions", "Jets", "Bills"], "Bears at Lions, Jets at Bills") fails e
     and e.message == "This pool has no team called “Lions, Jets at Bills”."
 }
+
+// These can be mistaken for each other, or for the word between two teams.
+const awkward_teams: List<Text> = ["Lions", "Sea Lions", "Henry", "Henry V", "Men at Work"]
+
+type AwkwardTeam = Int where 0 <= it < 5
+
+data WrittenGame {
+  away: AwkwardTeam,
+  home: AwkwardTeam,
+  is_home_first: Bool,
+  has_cities: Bool,
+  ends_line: Bool,
+}
+
+test "pasted games are read as they were meant, or refused if they share a line" (
+  games: List<WrittenGame>,
+) {
+  var text = ""
+  for game in games {
+    city = if game.has_cities { "New York " } else { "" }
+    (away, home) = ("{city}{awkward_teams[game.away]}", "{city}{awkward_teams[game.home]}")
+    text += if game.is_home_first { "{home} vs {away}" } else { "{away} at {home}" }
+    text += if game.ends_line { "\n" } else { " " }
+  }
+
+  if text.lines().size == games.size {
+    expect parse(awkward_teams, text) == games.map(it => Matchup { away: it.away, home: it.home })
+  } else {
+    expect parse(awkward_teams, text) fails e and e.kind is :invalid
+  }
+}
