@@ -65,6 +65,7 @@ The brief doesn't settle these. Each line says what the app does today.
 - Picking a team that I hold in another open week moves it, once I've agreed to that.
 - Only the last week can be removed, until its deadline is fixed. Its penciled picks go with it.
 - A team can be added at any time, and never removed. No two in a pool share a name.
+- Pasted games go one to a line. Any words before a team's name are taken for its city, and ignored.
 - Removing a player replaces the invitation, so that they can't come back by the old one.
 - Deleting a pool deletes all of its picks and results, for everyone.
 - A pool has up to 200 players, 200 teams and 60 weeks. A deadline is at most five years away.

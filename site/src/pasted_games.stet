@@ -8,32 +8,44 @@ pub fn parse(teams: [Text], text: Str) -> List<Matchup> {
   text.lines().filter(line => not line.is_blank()).map(line => parse_line(teams, line))
 }
 
-// "Bears at Lions" names the visitors first, and "Lions v Bears" names them last.
+// A team's name may have an "at" or a "v" in it too, so this tries each of them.
 fn parse_line(teams: [Text], line: Str) -> Matchup {
   words = line.words().list()
+  var refusal: calls.CallError? = none
   for i, word in words {
-    (before, after) = (words[..i], words[i + 1..])
-    match word.lower_ascii() {
-      "at" | "@" => return Matchup {
-        away: team_named(teams, before),
-        home: team_named(teams, after),
-      }
-      "v" | "vs" | "vs." => return Matchup {
-        home: team_named(teams, before),
-        away: team_named(teams, after),
-      }
-      else => {}
+    side = side_before(word) else continue
+    (first, second) = (team_named(teams, words[..i]), team_named(teams, words[i + 1..])) catch e {
+      refusal = refusal else e
+      continue
+    }
+
+    return match side {
+      :away => Matchup { away: first, home: second }
+      :home => Matchup { home: first, away: second }
     }
   }
 
-  fail calls.invalid("“{line.trim()}” needs “at” or “v” between its two teams.")
+  fail refusal else calls.invalid("“{line.trim()}” needs “at” or “v” between its two teams.")
+}
+
+type Side = away | home
+
+// "Bears at Lions" names the visitors first, and "Lions v Bears" names them last.
+fn side_before(word: Str) -> Side? {
+  match word.lower_ascii() {
+    "at" | "@" => :away
+    "v" | "vs" | "vs." => :home
+    else => none
+  }
 }
 
 // Published schedules put a city before each name, so leading words are dropped until it's known.
+// Dropping an "at" or a "v" would lose part of another game.
 fn team_named(teams: [Text], words: [Str]) -> TeamId {
   parts = words.map(word => unicode.trim(word))
   for start in 0..parts.size {
     if find_team(teams, parts[start..].join(" ")) is some(team) { return team }
+    if side_before(parts[start]) is not none { break }
   }
 
   fail calls.invalid("This pool has no team called “{parts.join(" ")}”.")
