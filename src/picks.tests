@@ -205,6 +205,17 @@ test "each team says whether it's spent, or how many remaining rivals have it" w
   })
 }
 
+test "someone who is out isn't told that a game that's off lets them survive" with test_tabs {
+  play(() => {
+    club = scheduled_club()
+    club.pick(club.bo, 2, rams)
+    club.play_week(1, [jets, bears], winners: [jets, lions])
+    club.enter(2, rams, :called_off)
+    expect club.bo.open_tab("/pools/{club.id}/picks").texts(css(".alert"))
+      == ["You went out in week 1, so you can't pick any more."]
+  })
+}
+
 test "a pick is saved once, whatever the network does" with test_tabs {
   play(() => {
     club = scheduled_club()
