@@ -216,6 +216,27 @@ test "someone who is out isn't told that a game that's off lets them survive" wi
   })
 }
 
+test "no screen asks a loser or a winner to pick, whatever became of their penciled games"
+    with test_tabs {
+  set_time_limit(2m)
+  play(() => {
+    club = scheduled_club()
+    club.pick_all(2, [rams, rams])
+    club.pick_all(3, [bills, bills])
+    club.play_week(1, [jets, bears], winners: [jets, lions])
+    club.enter(2, rams, :called_off)
+    club.ann.send(Server.schedule.remove_game(club.id, 3, club.game(3, bills)))
+    tab = each(club.ann, club.bo, club.cy).open_tab("/")
+    expect not tab.is_visible("Week 2 needs your pick")
+    tab.visit("/pools/{club.id}")
+    expect tab.count(css(".my-status")) == 1 and tab.count(css(".my-status a")) == 0
+    for screen in ["picks?week=1", "picks?week=2", "picks?week=3", "picks/planner"] {
+      tab.visit("/pools/{club.id}/{screen}")
+      expect tab.count(css(".alert")) == 1 and tab.count(css(".pick-button:not([disabled])")) == 0
+    }
+  })
+}
+
 test "a pick is saved once, whatever the network does" with test_tabs {
   play(() => {
     club = scheduled_club()
