@@ -71,6 +71,10 @@ pub fn Season.picking_refusal(self) -> Text? {
   none
 }
 
+pub fn Season.may_pick(self, number: Int) -> Bool {
+  @is_open(number) and @picking_refusal() is none
+}
+
 // It's none until that week's deadline, and if the player was already out.
 pub fn Season.entry(self, player: Int, number: Int) -> Entry? {
   (try @rounds.get(number - 1)).entries.first_where(entry => entry.player == player)

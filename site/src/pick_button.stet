@@ -16,7 +16,7 @@ pub view PickButton(
   live name = season.teams[team]
   live is_picked = season.my_pick(number) == team
   live is_available = game.result is :undecided and season.used_in(season.me, team) is none
-  live can_change = season.is_open(number) and season.picking_refusal() is none
+  live can_change = season.may_pick(number)
 
   fn choose() {
     held = season.my_week_for(team)

@@ -51,7 +51,7 @@ view WeekLabel(season: Season, week: Week) {
 
 view WeekPicker(season: Season, week: Week) {
   <hgroup>
-    if not season.is_open(week.number) or season.picking_refusal() is not none {
+    if not season.may_pick(week.number) {
       <h2>"Week {week.number}'s games"</h2>
       <p>"Deadline: " <Deadline at={week.deadline}/></p>
     } else if week.number == season.next_week {
@@ -65,7 +65,7 @@ view WeekPicker(season: Season, week: Week) {
       </p>
     }
   </hgroup>
-  if season.is_open(week.number) and week.outcome_for(season.my_pick(week.number)) is :called_off {
+  if season.may_pick(week.number) and week.outcome_for(season.my_pick(week.number)) is :called_off {
     <p class="alert warning">
       "Your team's game is off. Keep them and you survive, but they're spent. Or pick another team."
     </p>
