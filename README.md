@@ -21,7 +21,7 @@ The proofs are about the server, and about calls that don't panic. They take the
 - Only a team whose game is on can be picked, and nobody picks once they're out or the pool has a winner.
 - Weeks count up from 1, each with a later deadline. A deadline that has passed never moves, and none is set in the past.
 - A week isn't put back or removed in the last five minutes before its deadline. So once its picks have been shown it stays locked, as long as no change takes over five minutes to reach the disk.
-- A week's games are fixed at its deadline, and none is won or drawn before then.
+- No team plays twice in a week. A week's games are fixed at its deadline, and none is won or drawn before then.
 - A result can't change once it has stood through a later week's deadline.
 - Only the commissioner changes a pool, its teams, its weeks, its games and its results. Its list of teams never gets shorter, and after the first deadline each team keeps its name.
 - Players join by themselves, and nobody joins or leaves after the first deadline.
@@ -37,7 +37,7 @@ None of that stops the commissioner from deleting the whole pool.
 That proof names today's 6 queries and 16 mutations one by one, so a new one isn't covered until it's added there. It leaves out the routes for accounts, and how long a reply takes. Only one function can open a saved pick, and it never gives out another player's before the deadline, but any code on the server can see that a pick exists, or test a guess at it.
 
 ## What's only checked or tested
-- **Checked on every change:** no team plays twice in a week, and only staff set someone else's name.
+- **Checked on every change:** only staff set someone else's name.
 - **Tested on generated seasons,** which go through the routes and are compared with a plain model: the commissioner's weeks, games, deadlines and results are accepted when they should be and saved as they were entered, a removed week's picks go with it, and no late or corrected result brings back someone who was out before a deadline that has since passed.
 - **Tested on every route,** including new ones: strangers and removed players see nothing of a pool, and a few sample picks stay hidden.
 - **Tested by scenes:** starting, joining and deleting a pool, all that the page shows, including the teams that rivals have left, and races, lost replies, screens that are out of date and crashes.

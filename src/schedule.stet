@@ -4,7 +4,7 @@ import calls { Edit, Seen }
 import server/backend { Now, User }
 import ../share/games { Game, Matchup, Result, Week, WeekNumber, max_weeks }
 import ./access { Member }
-import ./state { State }
+import ./state { State, has_no_team_twice }
 
 pub data ListedWeek { week: Week, is_locked: Bool, final_games: List<Game> }
 
@@ -120,6 +120,8 @@ fn with_games(take week: Week, member: Member, matchups: [Matchup], now: Moment)
     invariant every game in week.games {
       (game.result is :undecided and game.changed_at == now) or saved_games.has(game)
     }
+
+    invariant if has_no_team_twice(saved_games) { has_no_team_twice(week.games) }
 
     if away == home { fail calls.invalid("A team can't play itself.") }
     for team in [away, home] {

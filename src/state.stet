@@ -4,7 +4,7 @@ import server/members
 import server/private_rows { Private }
 import server/saved_state
 import server/store
-import ../share/games { Week, WeekNumber }
+import ../share/games { Game, Week, WeekNumber }
 import ../share/naming { PoolName, TeamId }
 import ./roles { Role }
 import ./rules
@@ -171,6 +171,7 @@ pub State is saved_state.Stored {
 
     if not tx.skips_proof {
       proved require if before.is_valid() { after.is_valid() }
+      proved require if before.teams_play_once() { after.teams_play_once() }
     }
   }
 
@@ -269,6 +270,23 @@ pub spec fn State.is_valid(self) -> Bool {
 }
 
 pub proof fn new_state_is_valid() { claim State {}.is_valid() }
+
+spec fn State.teams_play_once(self) -> Bool {
+  every key: (Text, Int) {
+    if @weeks.row(key) is some(week) { has_no_team_twice(week.games) }
+  }
+}
+
+pub spec fn has_no_team_twice(games: [Game]) -> Bool {
+  every j, game in games {
+    every i in 0..j {
+      games[i].away != game.away
+        and games[i].away != game.home
+        and games[i].home != game.away
+        and games[i].home != game.home
+    }
+  }
+}
 
 // Whether these are all of a pool's weeks, with week 1 first.
 pub spec fn State.has_just_weeks(self, pool_id: Str, weeks: [Week]) -> Bool {
