@@ -3,6 +3,12 @@
 ## Open questions
 The brief doesn't settle these. Each line says what the app does today.
 
+- **How much notice does a deadline need?** None. So the commissioner can pick, bring the deadline
+  forward to a second from now, and put out everyone who hasn't picked. It could need a day's notice,
+  but then a deadline that was set after kickoff by mistake couldn't be mended on the day.
+- **What if a player has no team that they can pick?** That's no pick, and so a loss. If a week's
+  games are all called off before its deadline, those who had picked survive and the rest go out.
+  Instead, they could survive too, or be allowed to spend a team whose game is off.
 - **Is a draw a wrong pick?** Yes, since the team didn't win.
 - **What if someone makes no pick?** It counts as a loss, and spends no team. So if all the others
   lose that week too, they stay in with them.
@@ -15,7 +21,16 @@ The brief doesn't settle these. Each line says what the app does today.
 - **How late can a result be corrected?** Until a later week's deadline passes with that result
   standing. After that, anyone it had put out would have missed a pick.
 - **What if a result comes in after a later deadline?** Those who were waiting for it were still in
-  at that deadline, so their picks for that week are shown, until the result puts them out.
+  at that deadline, so their picks for that week are shown, until the result puts them out. Instead,
+  that week's picks could stay hidden until the earlier one is settled.
+- **May teams change once a pool has started?** They can be added, but not renamed, even to mend a
+  typo. A commissioner could add a spent team again under a second name, in everyone's sight.
+- **May two players have the same name?** Yes, and anyone can change theirs at any time. The grid
+  then can't tell them apart.
+- **What if the commissioner goes away?** Nobody can take over, so the pool stops.
+- **Should a sign-in last the season?** It lasts 30 days, however often it's used.
+- **How many pools may one account start?** Any number, and anyone can create an account. A public
+  site would need a quota, or one account could fill the server's memory.
 - **What if the weeks run out with several still in?** They share the lead, and the commissioner may
   add more weeks.
 
@@ -70,4 +85,3 @@ The brief doesn't settle these. Each line says what the app does today.
 - Deleting a pool deletes all of its picks and results, for everyone.
 - A pool has up to 200 players, 200 teams and 60 weeks. A deadline is at most five years away.
 - Times are shown and entered in each person's own time zone.
-- A sign-in lasts 30 days.
