@@ -28,6 +28,8 @@ The brief doesn't settle these. Each line says what the app does today.
 - **May two players have the same name?** Yes, and anyone can change theirs at any time. The grid
   then can't tell them apart.
 - **What if the commissioner goes away?** Nobody can take over, so the pool stops.
+- **What if the server's clock is set back across a deadline?** That week reopens, though its picks
+  have been shown. To prevent that, the server would have to save that each week has locked.
 - **Should a sign-in last the season?** It lasts 30 days, however often it's used.
 - **How many pools may one account start?** Any number, and anyone can create an account. A public
   site would need a quota, or one account could fill the server's memory.

@@ -42,7 +42,7 @@ That proof names today's 6 queries and 16 mutations one by one, so a new one isn
 - **Tested on every route,** including new ones: strangers and removed players see nothing of a pool, and a few sample picks stay hidden.
 - **Tested by scenes:** starting, joining and deleting a pool, all that the page shows, including the teams that rivals have left, and races, lost replies, screens that are out of date and crashes.
 - **Tested on generated text:** pasted games are read as they were meant, and two on one line are refused.
-- **Timed on the built server:** with the most teams, weeks and games, and one player, no change to those or to a pick takes much longer than reading the season.
+- **Timed on the built server:** with the most teams, weeks and games, and one player, no change to those or to a pick takes five times as long as reading the season and making a small save.
 - **Trusted:** the commissioner could enter a false result, hold one back, swap two teams' names before the first deadline, add a team again under another name, or set a deadline at short notice. Staff could make a player miss a deadline by disabling their account. Whoever runs the server can read the picks on its disk, and deadlines go by its clock, so setting that back would reopen a week.
 
 ## Finding your way
