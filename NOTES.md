@@ -9,32 +9,6 @@ The brief doesn't settle these. Each line says what the app does today.
 - **What if a player has no team that they can pick?** That's no pick, and so a loss. If a week's
   games are all called off before its deadline, those who had picked survive and the rest go out.
   Instead, they could survive too, or be allowed to spend a team whose game is off.
-- **Is a draw a wrong pick?** Yes, since the team didn't win.
-- **What if someone makes no pick?** It counts as a loss, and spends no team. So if all the others
-  lose that week too, they stay in with them.
-- **Is a penciled team a pick?** Yes. It holds that team, and stands as the pick unless it's changed
-  before that week's deadline.
-- **May others know that I've picked?** Only for the week whose deadline is next, so that friends can
-  remind each other. They can't tell which team, or whether anything is penciled in after that.
-- **What if a game is called off before the deadline?** Nobody new can back it. Those who already
-  have may switch, or stay and survive. A game that's taken off the schedule counts as called off.
-- **How late can a result be corrected?** Until a later week's deadline passes with that result
-  standing. After that, anyone it had put out would have missed a pick.
-- **What if a result comes in after a later deadline?** Those who were waiting for it were still in
-  at that deadline, so their picks for that week are shown, until the result puts them out. Instead,
-  that week's picks could stay hidden until the earlier one is settled.
-- **May teams change once a pool has started?** They can be added, but not renamed, even to mend a
-  typo. A commissioner could add a spent team again under a second name, in everyone's sight.
-- **May two players have the same name?** Yes, and anyone can change theirs at any time. The grid
-  then can't tell them apart.
-- **What if the commissioner goes away?** Nobody can take over, so the pool stops.
-- **What if the server's clock is set back across a deadline?** That week reopens, though its picks
-  have been shown. To prevent that, the server would have to save that each week has locked.
-- **Should a sign-in last the season?** It lasts 30 days, however often it's used.
-- **How many pools may one account start?** Any number, and anyone can create an account. A public
-  site would need a quota, or one account could fill the server's memory.
-- **What if the weeks run out with several still in?** They share the lead, and the commissioner may
-  add more weeks.
 
 ## Rules that must always hold
 
@@ -72,6 +46,7 @@ The brief doesn't settle these. Each line says what the app does today.
 - No team is renamed after the first deadline, since that could change what people had picked.
 - No team plays twice in a week.
 - Nobody is put in a pool by someone else, and nobody joins or leaves after the first deadline.
+- No two players in a pool are shown under the same name.
 
 ## Other rules
 - A loser goes out as soon as one rival is through. Until then everyone might lose, so they're
@@ -87,3 +62,32 @@ The brief doesn't settle these. Each line says what the app does today.
 - Deleting a pool deletes all of its picks and results, for everyone.
 - A pool has up to 200 players, 200 teams and 60 weeks. A deadline is at most five years away.
 - Times are shown and entered in each person's own time zone.
+- Players may share a name, and change theirs at any time. Names are compared as teams' are, without
+  regard to case or the spaces around them. Whoever joined the pool first is shown plainly, and later
+  ones, in order of joining, as "Mike (2)", "Mike (3)" and so on, skipping a number that would match
+  another player's own name. Everyone sees the same labels, and accounts keep their names.
+- A sign-in lasts 365 days, or ends sooner after 30 days without use.
+- At 390 pixels wide, with no sideways scrolling, the standings show the latest played week's picks
+  and results whole, and Teams left shows the first rival's column.
+
+### Settled by the owner
+- A draw is a wrong pick, since the team didn't win.
+- No pick counts as a loss, and spends no team. So if all the others lose that week too, that player
+  stays in with them.
+- A penciled team is a pick. It holds that team, and stands unless it's changed before that week's
+  deadline.
+- Others may know that I've picked only for the week whose deadline is next, so that friends can
+  remind each other.
+- If a game is called off before the deadline, nobody new can back it. Those who already have may
+  switch, or stay and survive. A game that's taken off the schedule counts as called off.
+- A result can be corrected until a later week's deadline passes with that result standing. After
+  that, anyone it had put out would have missed a pick.
+- If a result comes in after a later deadline, those who were waiting for it were still in at that
+  deadline. So their picks for that week are shown, until the result puts them out.
+- Once a pool has started, teams can be added but not renamed, even to mend a typo. A commissioner
+  could add a spent team again under a second name, in everyone's sight.
+- If the commissioner goes away, nobody can take over, so the pool stops.
+- If the server's clock is set back across a deadline, that week reopens, though its picks have been
+  shown.
+- Anyone can create an account, and an account may start any number of pools.
+- If the weeks run out with several still in, they share the lead, and the commissioner may add more.
