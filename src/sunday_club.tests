@@ -85,6 +85,10 @@ pub fn Club.enter_winners(self, number: Int, winners: [Int]) {
   }
 }
 
+pub fn Club.call_off_all(self, number: Int) {
+  for game in @week(number).games { @enter(number, game.home, :called_off) }
+}
+
 // ## Picks
 
 pub fn Club.pick(self, player: TestClient, number: Int, team: Int) {
