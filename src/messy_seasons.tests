@@ -1,6 +1,6 @@
 // Plays generated seasons through the server's routes, with late and corrected results, removed
-// games, moved deadlines and moved picks. After each step, the server has to agree with a pool on
-// paper about whether that was allowed, and about what a player is shown.
+// games, washed-out weeks, moved deadlines and moved picks. After each step, the server has to
+// agree with a pool on paper about whether that was allowed, and about what a player is shown.
 import calls { Edit, Seen }
 import random
 import server/scenarios { TestClient, kill, start, wait }
@@ -79,9 +79,8 @@ fn draw_step(paper: PaperPool, edit rng: random.Rng) -> Step {
     42..=44 => :add_week(next_deadline)
     45..=46 => :remove_week(any_week)
     47 => :restart
-    48..=69
-      if paper.weeks[paper.past].picks.count(pick => pick is not none) + 1 >= paper.alive().size
-        and rng.below(2) == 0 => :pass_deadline
+    48..=69 if is_picking_over(paper) and rng.below(2) == 0 => :pass_deadline
+    70..=72 => :call_off_all(if is_odd and paper.past > 0 { paper.past - 1 } else { paper.past })
     else => :pick(
       player,
       coming,
@@ -89,6 +88,13 @@ fn draw_step(paper: PaperPool, edit rng: random.Rng) -> Step {
       [paper.week_holding(player, team), some(any_week), none][rng.below(3)],
     )
   }
+}
+
+// All but one have picked for the next deadline, or there's nothing to pick.
+fn is_picking_over(paper: PaperPool) -> Bool {
+  next = paper.weeks[paper.past]
+  next.picks.count(pick => pick is not none) + 1 >= paper.alive().size
+    or next.games.all(game => game.result is :called_off)
 }
 
 // The first game whose result is due, and that someone has backed.
@@ -123,6 +129,7 @@ fn send(club: Club, clients: [TestClient], paper: PaperPool, step: Step) {
     :take_back(player, week, team) =>
       clients[player].send(Server.picks.take_back(id, week + 1, team))
     :enter(week, game, result) => club.enter(week + 1, paper.weeks[week].games[game].home, result)
+    :call_off_all(week) => club.call_off_all(week + 1)
     :add_game(week, away, home) =>
       ann.send(Server.schedule.add_games(id, week + 1, [Matchup { away, home }]))
     :remove_game(week, game) =>
@@ -187,6 +194,9 @@ type Event =
   | penciled_week_removed
   | pick_when_out
   | exit_in_third_week
+  | washout
+  | result_after_washout
+  | all_off_after_deadline
 
 test "each awkward case comes up in at least one drawn season in ten" {
   var seasons_with = Event.all.map(_ => Set<Int>())
@@ -211,6 +221,10 @@ fn event_in(before: PaperPool, step: Step, after: PaperPool) -> Event? {
     _ if after.exits().has(2) and not before.exits().has(2) => :exit_in_third_week
     :pick(player, week, team, _) if (before.week_holding(player, team) else week) != week =>
       :moved_pick
+    :pass_deadline if after.weeks[before.past].had_no_game_on => :washout
+    :enter(week, _, _) if before.weeks[week].had_no_game_on => :result_after_washout
+    :call_off_all(week) if week < before.past and not before.weeks[week].had_no_game_on =>
+      :all_off_after_deadline
     :enter(week, _, _) if week + 1 < before.past => :late_result
     :enter(week, game, _) if before.weeks[week].games[game].result is not :undecided =>
       :corrected_result

@@ -10,6 +10,7 @@ pub data PaperWeek {
   deadline: Moment,
   games: List<PaperGame> = List.filled_by(3, i => PaperGame { away: 2 * i, home: 2 * i + 1 }),
   picks: List<TeamId?> = List.filled(player_count, none),
+  had_no_game_on: Bool = false,  // This is noted as its deadline passes.
 }
 
 // Weeks count from 0 here, and the first `past` of them have had their deadline.
@@ -19,6 +20,7 @@ pub type Step =
   | pick(player: Int, week: Int, team: Int, moving_from: Int?)
   | take_back(player: Int, week: Int, team: Int)
   | enter(week: Int, game: Int, result: Result)
+  | call_off_all(week: Int)
   | add_game(week: Int, away: Int, home: Int)
   | remove_game(week: Int, game: Int)
   | move_deadline(week: Int, to: Moment)
@@ -38,6 +40,7 @@ pub fn PaperPool.allows(self, step: Step) -> Bool {
     :take_back(player, week, team) => week >= @past and @weeks[week].picks[player] == team
     :enter(week, game, result) =>
       not @weeks[week].games[game].is_final and (week < @past or result is :undecided | :called_off)
+    :call_off_all(week) => @weeks[week].games.all(game => not game.is_final)
     :add_game(week, away, home) => week >= @past
       and away != home
       and [away, home].all(team => @weeks[week].game_of(team) is none)
@@ -57,6 +60,9 @@ pub fn PaperPool.apply(edit self, step: Step) {
     }
     :take_back(player, week, _) => @weeks[week].picks[player] = none
     :enter(week, game, result) => @weeks[week].games[game].result = result
+    :call_off_all(week) => {
+      for edit game in @weeks[week].games { game.result = :called_off }
+    }
     :add_game(week, away, home) => @weeks[week].games.push(PaperGame { away, home })
     :remove_game(week, game) => _ = @weeks[week].games.remove(game)
     :move_deadline(week, to) => @weeks[week].deadline = to
@@ -67,6 +73,7 @@ pub fn PaperPool.apply(edit self, step: Step) {
         for edit game in week.games { game.is_final = game.result is not :undecided }
       }
 
+      @weeks[@past].had_no_game_on = not @weeks[@past].games.any(game => game.result is :undecided)
       @now = @weeks[@past].deadline
       @past += 1
     }
@@ -95,7 +102,7 @@ pub fn PaperWeek.game_of(self, team: Int) -> PaperGame? {
 type Fate = through | beaten | unknown
 
 fn PaperWeek.fate(self, player: Int) -> Fate {
-  team = @picks[player] else return :beaten
+  team = @picks[player] else return if @had_no_game_on { :through } else { :beaten }
   game = @game_of(team) else return :through
   match game.result {
     :undecided => :unknown

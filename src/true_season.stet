@@ -58,6 +58,7 @@ pub spec fn saved_weeks(
 }
 
 // Nobody goes out before a deadline, or with a team that won, was called off or has yet to play.
+// Nor does anyone for making no pick, if every game has been off since before the deadline.
 pub proof fn only_a_slip_puts_anyone_out(
   db: State,
   pool_id: Str,
@@ -74,6 +75,9 @@ pub proof fn only_a_slip_puts_anyone_out(
   claim db.weeks.row((pool_id, number)) is some(week)
     and week.deadline <= now
     and week.outcome_for(pick) is :lost | :drew | :missed
+  claim if pick is none and db.weeks.row((pool_id, number)) is some(week) {
+    any game in week.games { game.result is not :called_off or game.changed_at >= week.deadline }
+  }
 
   past_weeks = saved_weeks(db, pool_id, shown.weeks, shown.next_week)
   survival.leavers_have_lost(
