@@ -6,9 +6,6 @@ The brief doesn't settle these. Each line says what the app does today.
 - **How much notice does a deadline need?** None. So the commissioner can pick, bring the deadline
   forward to a second from now, and put out everyone who hasn't picked. It could need a day's notice,
   but then a deadline that was set after kickoff by mistake couldn't be mended on the day.
-- **What if a player has no team that they can pick?** That's no pick, and so a loss. If a week's
-  games are all called off before its deadline, those who had picked survive and the rest go out.
-  Instead, they could survive too, or be allowed to spend a team whose game is off.
 
 ## Rules that must always hold
 
@@ -34,6 +31,8 @@ The brief doesn't settle these. Each line says what the app does today.
 ### Staying in
 - A wrong pick puts me out, and a right one never does.
 - If my game is called off, I survive, and that team stays spent.
+- Nobody goes out for making no pick in a week that had no game on at its deadline, whatever is
+  entered later.
 - If everyone who is left loses in the same week, they all stay in. So someone is always left.
 
 ### Running a pool
@@ -51,6 +50,11 @@ The brief doesn't settle these. Each line says what the app does today.
 ## Other rules
 - A loser goes out as soon as one rival is through. Until then everyone might lose, so they're
   still in.
+- A week is washed out if no game was on at its deadline: each had been called off or removed, or
+  none was entered. A result that's entered or corrected later neither causes nor undoes that.
+- In a washed-out week, a player with no pick is through, as if their game had been called off, and
+  spends no team. The standings say "No games". Picks that were made are judged as ever, and their
+  teams stay spent.
 - Weeks are settled in order. While a remaining player waits for a result, later weeks put nobody
   out.
 - The last one left, of two or more, wins. Later weeks don't count.
@@ -72,8 +76,8 @@ The brief doesn't settle these. Each line says what the app does today.
 
 ### Settled by the owner
 - A draw is a wrong pick, since the team didn't win.
-- No pick counts as a loss, and spends no team. So if all the others lose that week too, that player
-  stays in with them.
+- If even one game was on at the deadline, no pick is a loss, also for someone who had spent both of
+  its teams. It spends no team, and if all the others lose too, that player stays in with them.
 - A penciled team is a pick. It holds that team, and stands unless it's changed before that week's
   deadline.
 - Others may know that I've picked only for the week whose deadline is next, so that friends can

@@ -18,7 +18,15 @@ pub fn Game.has(self, team: TeamId) -> Bool { team == @away or team == @home }
 
 pub fn Result.was_played(self) -> Bool { self is :away_won | :home_won | :draw }
 
-pub data Week { key number: WeekNumber, deadline: Moment, games: List<Game> = [] }
+pub data Week {
+  key number: WeekNumber,
+  deadline: Moment,
+  games: List<Game> = [],
+
+  // A result that's entered after the deadline overwrites how its game stood, so a washout is noted
+  // here first. Until then this is false, so ask `is_washed_out`.
+  is_noted_as_washout: Bool = false,
+}
 
 // Weeks are saved as they are, and every player in the pool may see all of one.
 pub Week is Json
@@ -31,10 +39,16 @@ pub fn first_open(weeks: [Week], now: Moment) -> read Week? {
 
 pub fn Week.game_of(self, team: TeamId) -> Game? { @games.first_where(game => game.has(team)) }
 
-// How a player's week went.
-pub type Outcome = pending | won | called_off | lost | drew | missed
+// Whether no game was on at the deadline. For an open week, that's as things stand.
+pub fn Week.is_washed_out(self) -> Bool {
+  @is_noted_as_washout
+    or @games.all(game => game.result is :called_off and game.changed_at < @deadline)
+}
 
-pub fn Outcome.is_safe(self) -> Bool { self is :won | :called_off }
+// How a player's week went. With no pick, it's `no_games` or `missed`.
+pub type Outcome = pending | won | called_off | no_games | lost | drew | missed
+
+pub fn Outcome.is_safe(self) -> Bool { self is :won | :called_off | :no_games }
 pub fn Outcome.is_loss(self) -> Bool { self is :lost | :drew | :missed }
 
 pub fn Game.outcome_for(self, team: TeamId) -> Outcome {
@@ -57,7 +71,10 @@ pub fn Game.outcome_for(self, team: TeamId) -> Outcome {
 }
 
 pub fn Week.outcome_for(self, pick: TeamId?) -> Outcome {
-  claim (result is :missed) == (pick is none)
+  spec had_game_on = not @is_noted_as_washout
+    and any game in @games { game.result is not :called_off or game.changed_at >= @deadline }
+  claim (result is :missed) == (pick is none and had_game_on)
+  claim (result is :no_games) == (pick is none and not had_game_on)
   claim if pick is some(team) {
     if @games.any(game => team == game.away or team == game.home) {
       any game in @games {
@@ -68,7 +85,7 @@ pub fn Week.outcome_for(self, pick: TeamId?) -> Outcome {
     }
   }
 
-  picked = pick else return :missed
+  picked = pick else return if @is_washed_out() { :no_games } else { :missed }
 
   // A team can only be picked while it has a game, so this one's was taken off the schedule.
   found = @game_of(picked) else return :called_off

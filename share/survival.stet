@@ -129,7 +129,7 @@ spec fn is_fair(round: Round) -> Bool {
 }
 
 spec fn deserves_to_stay(entries: [Entry], verdict: Verdict, entry: Entry) -> Bool {
-  entry.outcome is :won | :called_off | :pending
+  entry.outcome is :won | :called_off | :no_games | :pending
     or verdict is :held_up
     or every rival in entries { rival.outcome is :lost | :drew | :missed | :pending }
 }

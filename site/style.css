@@ -67,7 +67,7 @@ h1 { font-weight: 800; letter-spacing: -0.02em }
 .crowd .standing { color: var(--gold) }
 
 .outcome-won, .unspent { --tint: var(--safe-tint) }
-.outcome-called_off { --tint: var(--spared-tint) }
+.outcome-called_off, .outcome-no_games { --tint: var(--spared-tint) }
 .outcome-pending { --tint: var(--muted) }
 .outcome-lost, .outcome-drew, .outcome-missed { --tint: var(--loss-tint) }
 

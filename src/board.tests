@@ -10,7 +10,7 @@ import ./sunday_club {
 with scenarios, test_tabs
 
 // Each row of the screen's table, with a bar between its cells.
-fn grid(tab: BrowserTab) -> List<Text> {
+pub fn grid(tab: BrowserTab) -> List<Text> {
   cells = tab.texts(css("tbody tr:not([aria-hidden]) > *"))
   cells.chunks(tab.count(css("thead th"))).list().map(row => row.join(" | "))
 }

@@ -145,6 +145,18 @@ pub fn results_are_in_time(before: State, after: State, tx: Tx) -> Bool {
   )
 }
 
+// Before the deadline it's the games alone that say, and after it nothing changes the answer.
+pub fn washouts_are_decided_at_deadline(before: State, after: State, tx: Tx) -> Bool {
+  after.weeks.all_changes(before.weeks, (_, old_week, new_week) => {
+    week = new_week else return true
+    if old_week is some(was) and was.deadline <= tx.now {
+      week.outcome_for(none) == was.outcome_for(none)
+    } else {
+      week.is_noted_as_washout == (old_week?.is_noted_as_washout else false)
+    }
+  })
+}
+
 // Tests each game that was added or edited.
 fn all_new_games(before: State, after: State, rule: fn(Week, Game) -> Bool) -> Bool {
   after.weeks.all_changes(before.weeks, (_, old_week, new_week) => {

@@ -171,12 +171,31 @@ test "a result is final once it has stood through a later deadline" {
     (Result.home_won, 14, 21, false),
     (Result.undecided, 8, 99, true),
   )
-  (before, correction) = (state_with_result(result, entered_on), each(Result.away_won, :undecided))
+  var before = state_with_result(result, entered_on)
+  note_washout(edit before, result is :called_off)  // That's the week's only game.
+  correction = each(Result.away_won, :undecided)
   expect is_allowed_from(before, "ann", today, db => enter(edit db, correction, today))
     == may_change
 
   // Entering it again would give it a new date, and so reopen it.
   expect is_allowed_from(before, "ann", today, db => enter(edit db, result, today)) == may_change
+}
+
+test "only how its games stood at the deadline makes a week washed out" {
+  (was_off, is_noted) = (each(true, false), each(true, false))
+  before = state_with_result(if was_off { :called_off } else { :undecided }, entered_on: 6)
+  result = each(Result.called_off, :home_won, :undecided)
+  may_enter = is_allowed_from(before, "ann", today: 7, db => {
+    enter(edit db, result, 7)
+    note_washout(edit db, is_noted)
+  })
+
+  expect may_enter == (is_noted == was_off)
+  expect not is_allowed_from(before, "ann", today: 6, db => note_washout(edit db, true))
+}
+
+fn note_washout(edit db: State, is_noted: Bool) {
+  edit_week(edit db, 1, week => { week.is_noted_as_washout = is_noted })
 }
 
 test "no team plays twice in a week" {

@@ -170,6 +170,7 @@ export mutation set_result(
     fail calls.invalid("That result is final, since a later week's deadline has passed.")
   }
 
+  if week.is_locked(now) { week.is_noted_as_washout = week.is_washed_out() }
   week.games[position] = Game { ..game, result, changed_at: now }
   db.weeks.put((pool_id, number), week)
 }

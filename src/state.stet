@@ -145,6 +145,12 @@ pub State is saved_state.Stored {
     )
     proved require final_results
 
+    fixed_washouts = tx.keeps_rule(
+      "only how its games stood at the deadline makes a week washed out",
+      rules.washouts_are_decided_at_deadline(before, after, tx),
+    )
+    proved require fixed_washouts
+
     own_picks =
       tx.keeps_rule("only a player changes their picks", rules.picks_are_own(before, after, tx))
     proved require own_picks

@@ -1,9 +1,17 @@
 // Weeks that have no game on at their deadline.
-import server/scenarios
+import test_tabs { css }
+import server/scenarios { kill, start, wait }
+import ../share/games { Result }
+import ./board { grid }
 import ./main { play }
-import ./sunday_club { bears, pass_deadline, scheduled_club }
+import ./schedule
+import ./sunday_club {
+  bears, deadline_of, jets, lions, new_club, pass_deadline, rams, scheduled_club,
+}
 
-with scenarios
+with scenarios, test_tabs
+
+fn wait_for_saturday() { wait(deadline_of(1) - 24h - Clock.now()) }
 
 test "nobody goes out for making no pick when every game was called off" {
   play(() => {
@@ -12,5 +20,95 @@ test "nobody goes out for making no pick when every game was called off" {
     club.call_off_all(1)
     pass_deadline(1)
     expect club.still_in() == ["Ann", "Bo", "Cy"]
+  })
+}
+
+test "in a washed-out week, only those who had picked spend a team" {
+  play(() => {
+    club = scheduled_club()
+    club.pick(club.bo, 1, bears)
+    wait_for_saturday()
+    for team in [bears, jets] { club.enter(1, team, :called_off) }
+    club.ann.send(Server.schedule.remove_game(club.id, 1, club.game(1, rams)))
+    pass_deadline(1)
+
+    tab = club.cy.open_tab("/pools/{club.id}")
+    expect grid(tab) == [
+      "Ann Alive | Not yet | No games",
+      "Bo Alive | Not yet | Bears",
+      "Cy (you) Alive | Not yet | No games",
+    ]
+    expect tab.count(css(".pick.outcome-no_games")) == 2 and tab.count(css(".alert")) == 0
+    expect tab.texts(css(".backers li > *")) == ["Bears", "1", "Bo", "No games", "2", "Ann and Cy"]
+    tab.click("Teams left")
+    expect grid(tab).filter(row => row.contains("Used"))
+      == ["Bears | 1 of 2 | Has it | Has it | Used week 1"]
+    expect club.pick(club.bo, 2, bears) fails e and e.message == "You used Bears in week 1."
+    club.pick(club.cy, 2, bears)
+  })
+}
+
+test "a week that never had a game isn't one that everyone lost" {
+  play(() => {
+    club = new_club()
+    club.ann.send(Server.schedule.add_week(club.id, 1, deadline_of(1)))
+    pass_deadline(1)
+    tab = club.cy.open_tab("/pools/{club.id}")
+    expect tab.texts(css(".pick.outcome-no_games")) == ["No games", "No games", "No games"]
+    expect tab.count(css(".alert")) == 0
+  })
+}
+
+test "a later result judges the picks that were made, and the week stays washed out" {
+  play(() => {
+    club = scheduled_club()
+    club.pick_all(1, [lions, bears])
+    wait_for_saturday()
+    club.call_off_all(1)
+    wait(48h)
+    club.enter(1, lions, each(Result.undecided, :called_off, :away_won))
+    club.enter_winners(1, [lions])
+    kill()
+    start([])
+    expect grid(club.cy.open_tab("/pools/{club.id}")) == [
+      "Ann Alive | Not yet | Lions",
+      "Cy (you) Alive | Not yet | No games",
+      "Bo Out in week 1 |  | Bears",
+    ]
+  })
+}
+
+test "calling every game off after the deadline doesn't save someone with no pick" {
+  play(() => {
+    club = scheduled_club()
+    club.pick_all(1, [lions, bears])
+    pass_deadline(1)
+    wait(each(0s, 1m))
+    club.call_off_all(1)
+    expect club.still_in() == ["Ann", "Bo"]
+    expect grid(club.ann.open_tab("/pools/{club.id}"))[2] == "Cy Out in week 1 |  | No pick"
+  })
+}
+
+test "if one game is put back on, no pick is a loss again" {
+  play(() => {
+    club = scheduled_club()
+    club.pick_all(1, [lions, bears])
+    wait_for_saturday()
+    club.call_off_all(1)
+    club.enter(1, rams, :undecided)
+    pass_deadline(1)
+    expect club.still_in() == ["Ann", "Bo"]
+  })
+}
+
+test "no pick is a loss even for someone who has spent both teams of the only game" {
+  play(() => {
+    club = scheduled_club()
+    club.play_week(1, [jets, jets, bears], winners: [jets, bears])
+    club.play_week(2, [rams, rams, lions], winners: [rams, lions])
+    for team in [jets, rams] { club.enter(3, team, :called_off) }
+    club.play_week(3, [bears, bears], winners: [bears])
+    expect club.still_in() == ["Ann", "Bo"]
   })
 }

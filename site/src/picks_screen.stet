@@ -45,7 +45,7 @@ view WeekLabel(season: Season, week: Week) {
   </small>
   match season.my_pick(week.number) {
     some(team) => <TeamName teams={season.teams} team={team}/>
-    none => <span class="muted">"No pick"</span>
+    none => <span class="muted">{outcomes.describe_no_pick(week)}</span>
   }
 }
 

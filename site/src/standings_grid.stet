@@ -65,7 +65,7 @@ view PickCell(season: Season, row: GridRow, number: Int) {
       if entry.team is some(team) {
         <TeamName teams={season.teams} team={team}/>
       } else {
-        "No pick"
+        {outcomes.describe_no_pick(season.week(number))}
       }
       <OutcomeIcon outcome={entry.outcome}/>
     </span>
