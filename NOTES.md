@@ -55,6 +55,7 @@ The brief doesn't settle these. Each line says what the app does today.
 - In a washed-out week, a player with no pick is through, as if their game had been called off, and
   spends no team. The standings say "No games". Picks that were made are judged as ever, and their
   teams stay spent.
+- While an open week has no game on, the screens say so, and don't ask for a pick.
 - Weeks are settled in order. While a remaining player waits for a result, later weeks put nobody
   out.
 - The last one left, of two or more, wins. Later weeks don't count.

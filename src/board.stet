@@ -17,7 +17,7 @@ export query season(user: User, db: State, now: Now, pool_id: Text) -> Season {
 }
 
 // Each number is a week's.
-pub type Status = won | out(Int) | picked(Int) | to_pick(Int) | no_open_week
+pub type Status = won | out(Int) | picked(Int) | to_pick(Int) | no_games(Int) | no_open_week
 
 // `deadline` is the next one that this player has to meet.
 pub data Summary {
@@ -41,7 +41,7 @@ fn summarize(shown: Season) -> Summary {
     player_count: shown.players.size,
     alive_count: shown.still_in().size,
     status,
-    deadline: if status is :picked(number) | :to_pick(number) {
+    deadline: if status is :picked(number) | :to_pick(number) | :no_games(number) {
       shown.week(number).deadline
     } else {
       none
@@ -53,6 +53,7 @@ fn status_in(shown: Season) -> Status {
   if shown.out_in(shown.me) is some(last_week) { return :out(last_week) }
   if shown.winner() is not none { return :won }
   number = shown.next_week else return :no_open_week
+  if shown.week(number).is_washed_out() { return :no_games(number) }
   if shown.my_pick(number) is none { :to_pick(number) } else { :picked(number) }
 }
 

@@ -1,6 +1,6 @@
 // Weeks that have no game on at their deadline.
 import test_tabs { css }
-import server/scenarios { kill, start, wait }
+import server/scenarios { becomes_true, kill, start, wait }
 import ../share/games { Result }
 import ./board { grid }
 import ./main { play }
@@ -90,13 +90,20 @@ test "calling every game off after the deadline doesn't save someone with no pic
   })
 }
 
-test "if one game is put back on, no pick is a loss again" {
+test "if one game is put back on, a pick is asked for, and no pick is a loss again" {
   play(() => {
     club = scheduled_club()
     club.pick_all(1, [lions, bears])
     wait_for_saturday()
     club.call_off_all(1)
+    (home, standings) = (club.cy.open_tab("/"), club.cy.open_tab("/pools/{club.id}"))
+    expect [home, standings].all(tab => tab.is_visible("Week 1 has no games on"))
     club.enter(1, rams, :undecided)
+    for tab in [home, standings] {
+      expect becomes_true(15s, () => tab.is_visible("Week 1 needs your pick"))
+      tab.close()
+    }
+
     pass_deadline(1)
     expect club.still_in() == ["Ann", "Bo"]
   })
@@ -110,5 +117,64 @@ test "no pick is a loss even for someone who has spent both teams of the only ga
     for team in [jets, rams] { club.enter(3, team, :called_off) }
     club.play_week(3, [bears, bears], winners: [bears])
     expect club.still_in() == ["Ann", "Bo"]
+  })
+}
+
+// ## Before the deadline
+
+test "while a week has no game on, each screen says so, and none asks for a pick" {
+  set_time_limit(2m)
+  play(() => {
+    club = scheduled_club()
+    club.pick(club.bo, 1, bears)
+    wait_for_saturday()
+    for team in [bears, jets] { club.enter(1, team, :called_off) }
+    club.ann.send(Server.schedule.remove_game(club.id, 1, club.game(1, rams)))
+    club.ann.send(Server.schedule.add_week(club.id, 4, deadline_of(4)))
+
+    tab = club.cy.open_tab("/")
+    expect tab.texts(css(".badge")) == ["Week 1 has no games on"] and tab.count(css(".gold")) == 0
+    tab.click("Sunday Club")
+    expect tab.texts(css(".my-status h2")) == ["Week 1 has no games on"]
+    expect tab.count(css(".my-status a")) == 0
+    expect grid(tab) == ["Ann Alive | No games", "Bo Alive | Picked", "Cy (you) Alive | No games"]
+    for number in [1, 4] {
+      tab.visit("/pools/{club.id}/picks?week={number}")
+      expect tab.texts(css("main h2")) == ["Week {number} has no games on"]
+      expect tab.count(css(".pick-button:not([disabled])")) == 0
+    }
+
+    expect tab.texts(css(".week-summary > span")) == ["No games", "No pick", "No pick", "No games"]
+    expect club.ann.open_tab("/pools/{club.id}/games").texts(css("[role=tab] span"))
+      == ["No games on", "3 games", "3 games", "No games on"]
+  })
+}
+
+test "someone who had picked isn't told to pick again, or that taking it back is a loss" {
+  play(() => {
+    club = scheduled_club()
+    club.pick(club.bo, 1, bears)
+    club.call_off_all(1)
+    tab = club.bo.open_tab("/pools/{club.id}")
+    expect tab.is_visible("You have Bears in week 1") and tab.is_visible("Week 1 has no games on.")
+    expect tab.count(css(".my-status a")) == 0
+    tab.click("My picks")
+    expect tab.texts(css(".alert"))
+      == ["Your team's game is off. Keep them and you survive, but they're spent."]
+    tab.click("Bears in week 1")
+    expect tab.is_visible(
+      "If there's still no game on at the deadline, you're through without a pick."
+    )
+  })
+}
+
+test "the list of pools asks for the next pick as soon as a washed-out week has passed" {
+  play(() => {
+    club = scheduled_club()
+    club.call_off_all(1)
+    wait(deadline_of(1) - Clock.now() - 10s)
+    tab = club.cy.open_tab("/")
+    wait(13s)
+    expect tab.is_visible("Week 2 needs your pick")
   })
 }

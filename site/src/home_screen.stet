@@ -31,6 +31,7 @@ view PoolCard(pool: Summary) {
       :out(number) => <span class="badge">"Out in week {number}"</span>
       :picked(number) => <span class="badge">"Week {number} pick is in"</span>
       :to_pick(number) => <span class="badge gold">"Week {number} needs your pick"</span>
+      :no_games(number) => <span class="badge">"Week {number} has no games on"</span>
       :no_open_week => <span class="badge">"You're in"</span>
     }
     if pool.deadline is some(deadline) {

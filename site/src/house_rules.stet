@@ -17,7 +17,10 @@ pub view HouseRules() {
     </li>
     <li>
       <Icon name={icons.cloud_rain}/>
-      <p><b>"Game called off?"</b>" You survive, but that team is spent."</p>
+      <p>
+        <b>"Game called off?"</b>
+        " You survive, but that team is spent. If no game is on at the deadline, you need no pick."
+      </p>
     </li>
     <li>
       <Icon name={icons.life_buoy}/>

@@ -35,7 +35,12 @@ pub view PickButton(
 
   fn take_back() {
     if number == season.next_week {
-      detail = "If you have no pick at the deadline, that counts as a loss."
+      detail = if season.week(number).is_washed_out() {
+        "If there's still no game on at the deadline, you're through without a pick."
+      } else {
+        "If you have no pick at the deadline, that counts as a loss."
+      }
+
       if not await dialog.confirm("Take back {@name}?", detail, accept: "Take it back") { return }
     }
 

@@ -54,6 +54,12 @@ view WeekPicker(season: Season, week: Week) {
     if not season.may_pick(week.number) {
       <h2>"Week {week.number}'s games"</h2>
       <p>"Deadline: " <Deadline at={week.deadline}/></p>
+    } else if week.is_washed_out() {
+      <h2>"Week {week.number} has no games on"</h2>
+      <p>
+        "If that's still so on " <Deadline at={week.deadline}/>
+        ", anyone with no pick is through, and spends no team."
+      </p>
     } else if week.number == season.next_week {
       <h2>"Who wins in week {week.number}?"</h2>
       <p>"Your pick is secret, and yours to change, until " <Deadline at={week.deadline}/> "."</p>
@@ -67,10 +73,13 @@ view WeekPicker(season: Season, week: Week) {
   </hgroup>
   if season.may_pick(week.number) and week.outcome_for(season.my_pick(week.number)) is :called_off {
     <p class="alert warning">
-      "Your team's game is off. Keep them and you survive, but they're spent. Or pick another team."
+      "Your team's game is off. Keep them and you survive, but they're spent."
+      if not week.is_washed_out() { " Or pick another team." }
     </p>
   }
-  if week.games.is_empty() { <p class="empty">"Week {week.number} has no games."</p> }
+  if week.games.is_empty() and not season.may_pick(week.number) {
+    <p class="empty">"Week {week.number} has no games."</p>
+  }
   <ul class="tiles">
     for game in week.games key game.home {
       <li class="matchup">

@@ -68,6 +68,7 @@ fn results_due(listed: ListedWeek) -> Int {
 }
 
 fn progress(listed: ListedWeek) -> Text {
+  if not listed.is_locked and listed.week.is_washed_out() { return "No games on" }
   if not listed.is_locked { return listed.week.games.size.with_noun("game", "games") }
   due = results_due(listed)
   if due == 0 { "Done" } else { "{due.with_noun("result", "results")} due" }

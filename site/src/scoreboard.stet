@@ -50,11 +50,23 @@ view NextPick(season: Season, week: Week) {
 
   match @pick {
     some(team) => <h2>"You have {season.teams[team]} in week {week.number}"</h2>
+    none if week.is_washed_out() => <h2>"Week {week.number} has no games on"</h2>
     none => <h2>"Week {week.number} needs your pick"</h2>
   }
   if week.outcome_for(@pick) is :called_off { <p><b>"Their game is off."</b></p> }
+  if week.is_washed_out() {
+    <p>
+      if @pick is none {
+        "If that's still so at the deadline, you're through."
+      } else {
+        "Week {week.number} has no games on."
+      }
+    </p>
+  }
   <p>"Locks " <Deadline at={week.deadline}/></p>
-  <a class="button" class.gold={@pick is none} href="/pools/{season.pool_id}/picks">
-    if @pick is none { "Make your pick" } else { "Change your pick" }
-  </a>
+  if not week.is_washed_out() {
+    <a class="button" class.gold={@pick is none} href="/pools/{season.pool_id}/picks">
+      if @pick is none { "Make your pick" } else { "Change your pick" }
+    </a>
+  }
 }

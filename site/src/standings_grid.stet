@@ -78,6 +78,8 @@ view PickCell(season: Season, row: GridRow, number: Int) {
       <span class="pick sealed" data-tip="Hidden until the deadline">
         "Picked"<Icon name={icons.lock}/>
       </span>
+    } else if season.week(number).is_washed_out() {
+      <span class="pick muted">"No games"</span>
     } else {
       <span class="pick muted">"Not yet"</span>
     }
