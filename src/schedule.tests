@@ -26,6 +26,17 @@ test "a deadline is in the future, and between its neighbors'" {
   })
 }
 
+test "the commissioner can't pick and then spring the deadline on the others" {
+  play(() => {
+    club = scheduled_club()
+    club.pick(club.ann, 1, bears)
+    sprung = Edit.of(deadline_of(1), Clock.now() + 1m)
+    _ = club.ann.post_call(Server.schedule.move_deadline(club.id, 1, sprung))
+    wait(2m)
+    expect club.season(club.bo).may_pick(1)
+  })
+}
+
 test "a pool has up to 60 weeks" {
   play(() => {
     Club { id, ann, .. } = new_club()
