@@ -61,7 +61,10 @@ fn new_paper() -> PaperPool {
 // Most are about the weeks on either side of now, and are allowed, so that a season gets somewhere.
 fn draw_step(paper: PaperPool, edit rng: random.Rng) -> Step {
   next_deadline = (paper.weeks.last()?.deadline else deadline_of(1)) + 24h * rng.below(8)
-  if paper.past == paper.weeks.size { return :add_week(next_deadline) }
+
+  // This is never exactly an hour away, since the server's clock is a little ahead of the paper's.
+  soon = paper.now + 7m * rng.below(16)
+  if paper.past == paper.weeks.size { return :add_week([next_deadline, soon][rng.below(2)]) }
   (player, team, any_week) = (rng.below(player_count), rng.below(6), rng.below(paper.weeks.size))
   is_odd = rng.below(3) == 0
   coming = if is_odd { any_week } else { paper.past }
@@ -81,6 +84,7 @@ fn draw_step(paper: PaperPool, edit rng: random.Rng) -> Step {
     47 => :restart
     48..=69 if is_picking_over(paper) and rng.below(2) == 0 => :pass_deadline
     70..=72 => :call_off_all(if is_odd and paper.past > 0 { paper.past - 1 } else { paper.past })
+    73..=74 => :move_deadline(coming, soon)
     else => :pick(
       player,
       coming,
@@ -191,6 +195,7 @@ type Event =
   | backed_game_removed
   | replaced_game
   | moved_deadline
+  | short_notice
   | penciled_week_removed
   | pick_when_out
   | exit_in_third_week
@@ -217,6 +222,7 @@ fn event_in(before: PaperPool, step: Step, after: PaperPool) -> Event? {
   match step {
     :pick(player, _, _, _) if not before.alive().has(player) => :pick_when_out
     :enter(week, game, _) if before.weeks[week].games[game].is_final => :final_result
+    :add_week(to) | :move_deadline(_, to) if before.now < to < before.now + 1h => :short_notice
     _ if after == before => none
     _ if after.exits().has(2) and not before.exits().has(2) => :exit_in_third_week
     :pick(player, week, team, _) if (before.week_holding(player, team) else week) != week =>

@@ -84,7 +84,8 @@ pub fn PaperPool.apply(edit self, step: Step) {
 fn PaperPool.is_movable(self, week: Int) -> Bool { @weeks[week].deadline - @now > 5m }
 
 fn PaperPool.suits(self, week: Int, deadline: Moment) -> Bool {
-  deadline > @now
+  is_no_sooner = @weeks.get(week) is some(saved) and deadline >= saved.deadline
+  (is_no_sooner or deadline - @now >= 1h)
     and @weeks[..week].all(earlier => earlier.deadline < deadline)
     and not (@weeks.get(week + 1) is some(later) and later.deadline <= deadline)
 }

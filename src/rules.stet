@@ -68,6 +68,14 @@ pub fn past_deadlines_stay(before: State, after: State, tx: Tx) -> Bool {
   })
 }
 
+// After any change, players have an hour to pick, or else as long as they had before it.
+pub fn deadlines_give_notice(before: State, after: State, tx: Tx) -> Bool {
+  after.weeks.all_changes(before.weeks, (_, old_week, new_week) => {
+    week = new_week else return true
+    week.deadline >= tx.now + 1h or (old_week is some(was) and week.deadline >= was.deadline)
+  })
+}
+
 const slowest_save = 5m
 
 // Queries don't see a change until it's on the disk. If the old deadline passes meanwhile, they

@@ -126,6 +126,22 @@ test "no deadline moves into the past, or out of it" {
   expect not is_allowed("ann", today: 21, db => db.weeks.remove(("club", 3)))
 }
 
+test "no week is added, and no deadline is brought forward, with less than an hour's notice" {
+  notice = each(30m - 1ms, 30m, 1h - 1ms, 1h)
+  was_away: Duration? = each(none, 30m, 24h)
+  var before = sample_state()
+  before.weeks.remove(("club", 3))
+  if was_away is some(away) {
+    before.weeks.put(("club", 3), Week { number: 3, deadline: day(20) + away })
+  }
+
+  may_save = is_allowed_from(before, "ann", today: 20, db => {
+    db.weeks.put(("club", 3), Week { number: 3, deadline: day(20) + notice })
+  })
+
+  expect may_save == (notice == 1h or (was_away == 30m and notice >= 30m))
+}
+
 test "no week reopens once a query could have shown its picks" {
   time_left = each(1ms, 5m, 5m + 1ms)
   var before = sample_state()

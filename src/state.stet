@@ -115,6 +115,12 @@ pub State is saved_state.Stored {
     )
     proved require fixed_deadlines
 
+    enough_notice = tx.keeps_rule(
+      "no week is added, and no deadline is brought forward, with less than an hour's notice",
+      rules.deadlines_give_notice(before, after, tx),
+    )
+    proved require enough_notice
+
     stays_locked = tx.keeps_rule(
       "no week reopens once a query could have shown its picks",
       rules.shown_weeks_stay_locked(before, after, tx),
