@@ -1,11 +1,11 @@
 # Notes
 
 ## Open questions
-The brief doesn't settle these. Each line says what the app does today.
+Each line says what the app does today.
 
-- **How much notice does a deadline need?** None. So the commissioner can pick, bring the deadline
-  forward to a second from now, and put out everyone who hasn't picked. It could need a day's notice,
-  but then a deadline that was set after kickoff by mistake couldn't be mended on the day.
+- **Should a game need notice too?** It needs none. So a commissioner can leave a week with no game
+  on, add one or put one back a minute before the deadline, and pick it. Those who'd been told that
+  no game was on then go out for making no pick.
 
 ## Rules that must always hold
 
@@ -39,6 +39,7 @@ The brief doesn't settle these. Each line says what the app does today.
 - Only the commissioner changes a pool, its teams, its games, its deadlines and its results.
 - A deadline is fixed from five minutes before it, and none is set in the past. So nobody can look
   at the picks and then reopen the week, even by a change that's still being saved at the deadline.
+- No week is added, and no deadline is brought forward, with less than an hour's notice.
 - Each week's deadline is later than the one before.
 - A week's games are fixed at its deadline, and no game is won or drawn before then.
 - A result is final once it has stood through a later week's deadline.
@@ -60,6 +61,8 @@ The brief doesn't settle these. Each line says what the app does today.
   out.
 - The last one left, of two or more, wins. Later weeks don't count.
 - Picking a team that I hold in another open week moves it, once I've agreed to that.
+- Exactly an hour's notice is enough, and both deadline forms mention it. Putting a deadline back, or
+  saving it unchanged, needs no notice. A deadline that's already saved stands, however near it is.
 - Only the last week can be removed, until its deadline is fixed. Its penciled picks go with it.
 - A team can be added at any time, and never removed. No two in a pool share a name.
 - Pasted games go one to a line. Any words before a team's name are taken for its city, and ignored.

@@ -93,15 +93,15 @@ fn set_up_pool_under_way(name: Str, commissioner: TestClient, rival: TestClient)
   id = commissioner.send(Server.pools.start("{name}'s old pool", teams))
   club = Club { id, ann: commissioner, bo: rival, cy: rival }
   _ = rival.send(Server.players.join(club.invitation()))
-  for i, deadline in [Clock.now() + 10s, Clock.now() + 20s, deadline_of(1)] {
+  for i, deadline in [Clock.now() + 61m, Clock.now() + 62m, deadline_of(1)] {
     club.add_week(i + 1, deadline)
   }
 
   club.pick_all(1, [bears, bears])
   club.pick_all(2, [jets, jets])
-  wait(10s)
+  wait(61m)
   club.enter(1, bears, :away_won)
-  wait(10s)
+  wait(1m)
   for result in [Result.draw, :home_won, :away_won] { club.enter(2, jets, result) }
   club.pick_all(3, [rams, colts])
 }

@@ -64,7 +64,11 @@ const five_years = 24h * (5 * 365)
 
 fn check_deadline(db: State, pool_id: Str, week: Week, now: Moment) {
   Week { number, deadline, .. } = week
-  if deadline <= now { fail calls.invalid("Choose a time that hasn't passed yet.") }
+  is_no_sooner = db.weeks.read((pool_id, number), saved => deadline >= saved.deadline) == true
+  if deadline < now + 1h and not is_no_sooner {
+    fail calls.invalid("Players need an hour's notice, so choose a time at least an hour away.")
+  }
+
   if deadline > now + five_years { fail calls.invalid("Choose a time in the next five years.") }
   if db.weeks.get((pool_id, number - 1)) is some(earlier) and deadline <= earlier.deadline {
     fail calls.invalid("Choose a time after week {earlier.number}'s deadline.")

@@ -1,19 +1,23 @@
 import tasks
 import test_tabs { css, in_row, open_blank_tab }
+import server/backend { fake_user }
 import server/scenarios { set_disk_fault, wait }
 import ./account { sign_in_by_form }
 import ./main { play }
+import ./state { Player, Pool }
 import ./sunday_club {
   Club, bears, bills, colts, deadline_of, jets, lions, new_club, pass_deadline, scheduled_club,
 }
 
 with scenarios
 
+const too_soon = "Players need an hour's notice, so choose a time at least an hour away."
+
 test "a deadline is in the future, and between its neighbors'" {
   play(() => {
     Club { id, ann, .. } = scheduled_club()
     expect ann.send(Server.schedule.add_week(id, 4, deadline_of(0))) fails e
-      and e.message == "Choose a time that hasn't passed yet."
+      and e.message == too_soon
     expect ann.send(Server.schedule.add_week(id, 4, deadline_of(3))) fails e
       and e.message == "Choose a time after week 3's deadline."
     expect ann.send(Server.schedule.add_week(id, 4, deadline_of(9_000))) fails e
@@ -35,6 +39,37 @@ test "the commissioner can't pick and then spring the deadline on the others" {
     wait(2m)
     expect club.season(club.bo).may_pick(1)
   })
+}
+
+// A scene's requests take a moment to arrive, so this calls the mutations with the exact time.
+test "exactly an hour's notice is enough, and a deadline that's no sooner needs none" {
+  var db = State {}
+  (ann, noon) = (fake_user("ann"), deadline_of(1) - 6h)
+  db.pools.put("club", Pool { name: "Club", commissioner_id: "ann", invitation: "", teams: [] })
+  db.players.put(("club", "ann"), Player { joined_at: noon })
+  expect add_week(ann, edit db, noon, "club", 1, noon + 1h - 1ms) fails calls.CallError(e)
+    and e.message == too_soon
+  add_week(ann, edit db, noon, "club", 1, noon + 1h)
+
+  // Each time is from noon.
+  for (now, to, is_allowed) in [
+    (0m, 6h, true),
+    (0m, 59m, false),
+    (0m, 60m, true),
+    (30m, 70m, true),
+    (30m, 65m, false),
+    (64m, 70m, true),
+  ] {
+    saved = db.weeks_of("club")[0].deadline
+    moving = Edit.of(saved, noon + to)
+    if is_allowed {
+      expect move_deadline(ann, edit db, noon + now, "club", 1, moving) == noon + to
+    } else {
+      expect move_deadline(ann, edit db, noon + now, "club", 1, moving) fails calls.CallError(e)
+        and e.message == too_soon
+      expect db.weeks_of("club")[0].deadline == saved
+    }
+  }
 }
 
 test "a pool has up to 60 weeks" {
@@ -222,6 +257,27 @@ test "the commissioner sets up weeks in their own time zone, and fills one with 
     tab.click("Remove week")
     tab.click("Remove it")
     expect tab.texts(css(".week-summary > *")) == ["Week 1", "2 games"]
+  })
+}
+
+test "both forms mention the hour's notice, and refuse less" with test_tabs {
+  play(() => {
+    club = new_club()
+    wait(deadline_of(1) - 6h - Clock.now())
+    tab = club.ann.open_tab("/pools/{club.id}/games")
+    tab.click("Add a week")
+    expect tab.has_text(css("form"), "Players need an hour's notice")
+    tab.type("Picks lock at", "2027-03-07T12:59")
+    tab.click("Add the week")
+    expect tab.is_visible(too_soon) and club.ann.send(Server.schedule.list(club.id)).is_empty()
+    tab.type("Picks lock at", "2027-03-07T13:01")
+    tab.click("Add the week")
+
+    tab.click("Move deadline")
+    expect tab.has_text(css("dialog form"), "Players need an hour's notice")
+    tab.type("Picks lock at", "2027-03-07T12:59")
+    tab.click("Save")
+    expect tab.is_visible(too_soon) and club.week(1).deadline == deadline_of(1) - 6h + 61m
   })
 }
 

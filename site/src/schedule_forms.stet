@@ -28,7 +28,10 @@ pub view NewWeekDialog(pool_id: Str, previous: Week?, on.add: Int, on.close) {
         value={a_week_after(previous)}
         required
       />
-      <p class="muted">"Choose a time before the week's first game, in your own time zone."</p>
+      <p class="muted">
+        "Choose a time before the week's first game, in your own time zone. "
+        "Players need an hour's notice, so it has to be at least an hour away."
+      </p>
       <footer>
         <button type="button" on.click={on.close()}>"Cancel"</button>
         <button class="primary">"Add the week"</button>
@@ -58,7 +61,10 @@ pub view DeadlineDialog(pool_id: Str, week: Week, on.close) {
     >
       <h2>"Move week {week.number}'s deadline"</h2>
       <Field label="Picks lock at" type="datetime-local" value={edit @draft} required/>
-      <p class="muted">"A deadline can be moved until five minutes before it."</p>
+      <p class="muted">
+        "A deadline can be moved until five minutes before it. "
+        "Players need an hour's notice, so an earlier one has to be at least an hour away."
+      </p>
       <footer>
         <button type="button" on.click={on.close()}>"Cancel"</button>
         <button class="primary">"Save"</button>
