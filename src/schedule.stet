@@ -41,7 +41,7 @@ export mutation add_week(
     deadline,
   }
 
-  check_deadline(db, pool_id, week, now)
+  check_deadline(db, pool_id, week, none, now)
   db.weeks.insert((pool_id, number), week)
 }
 
@@ -54,18 +54,19 @@ export mutation move_deadline(
   deadline: Edit<Moment>,
 ) -> Moment {
   var week = access.movable_week(db, access.commissioner(db, user, pool_id), number, now)
-  week.deadline = deadline.over(week.deadline)
-  check_deadline(db, pool_id, week, now)
+  saved = week.deadline
+  week.deadline = deadline.over(saved)
+  check_deadline(db, pool_id, week, saved, now)
   db.weeks.put((pool_id, number), week)
   week.deadline
 }
 
 const five_years = 24h * (5 * 365)
 
-fn check_deadline(db: State, pool_id: Str, week: Week, now: Moment) {
+fn check_deadline(db: State, pool_id: Str, week: Week, moved_from: Moment?, now: Moment) {
   Week { number, deadline, .. } = week
-  is_no_sooner = db.weeks.read((pool_id, number), saved => deadline >= saved.deadline) == true
-  if deadline < now + 1h and not is_no_sooner {
+  needs_notice = if moved_from is some(saved) { deadline < saved } else { true }
+  if needs_notice and deadline < now + 1h {
     fail calls.invalid("Players need an hour's notice, so choose a time at least an hour away.")
   }
 
