@@ -21,3 +21,53 @@ pub fn find_team(teams: [Text], name: Str) -> TeamId? {
 
 expect find_team(["Bears", "Lions"], " LIONS ") == 1
 expect find_team(["Bears", "Lions"], "Lion") is none
+
+// A label for each of a pool's players, given their names in the order that they joined.
+pub fn tell_apart(names: [Text]) -> List<Text> {
+  claim result.size == names.size and are_all_different(result)
+
+  // The first with each name keeps it, and no later one is given anyone's own name.
+  claim every i in 0..names.size { is_fair_label(names, i, result[i]) }
+
+  keys = names.map(name => unicode.name_key(name))
+  var taken = Set.of(keys), last_numbers = Map<Text, Int>(), labels = List<Text>()
+  for i, name in names {
+    invariant labels.size == i and are_all_different(labels)
+    invariant every j in 0..i { is_fair_label(names, j, labels[j]) }
+    invariant every key: Text { last_numbers.has(key) == keys[..i].has(key) }
+    invariant every key in keys { taken.has(key) }
+    invariant every given in labels { taken.has(unicode.name_key(given)) }
+
+    if last_numbers.get(keys[i]) is some(last) {
+      var number = last + 1
+      while taken.has(unicode.name_key(numbered(name, number))) { number += 1 }
+      label = numbered(name, number)
+      _ = taken.add(unicode.name_key(label))
+      last_numbers[keys[i]] = number
+      labels.push(label)
+    } else {
+      last_numbers[keys[i]] = 1
+      labels.push(name)
+    }
+  }
+
+  labels
+}
+
+fn numbered(name: Str, number: Int) -> Text { "{unicode.trim(name)} ({number})" }
+
+pub spec fn are_all_different(names: [Text]) -> Bool {
+  every j, name in names {
+    every i in 0..j { unicode.name_key(names[i]) != unicode.name_key(name) }
+  }
+}
+
+spec fn is_fair_label(names: [Text], player: Int, label: Str) -> Bool {
+  if any i in 0..player {
+    unicode.name_key(names[i]) == unicode.name_key(names[player])
+  } {
+    every name in names { unicode.name_key(name) != unicode.name_key(label) }
+  } else {
+    label == names[player]
+  }
+}

@@ -1,19 +1,36 @@
 // Puts together what a player sees of their pools. Every pick in it comes through access.stet.
 import server/backend { Now, User }
 import ../share/games { Week, WeekNumber, first_open }
-import ../share/naming { TeamId }
+import ../share/naming { TeamId, are_all_different }
 import ../share/seasons { Fan, Season }
 import ../share/survival { LockedWeek }
 import ./access { Member }
 import ./account
+import ./players { roster }
 import ./state { State }
 import ./true_season { is_next_week, is_true_season, saved_weeks }
 
 export query season(user: User, db: State, now: Now, pool_id: Text) -> Season {
   claim succeeds == db.has_player(pool_id, user.id)
   claim if succeeds and db.is_valid() { is_true_season(db, pool_id, user.id, now, result) }
+  claim if succeeds and db.is_valid() {
+    are_all_different(result.players.map(fan => fan.name))
+      and every player, id in db.player_ids(pool_id) {
+        roster(db, pool_id).has((id, result.players[player].name))
+      }
+  }
 
-  season_for(db, access.member(db, user, pool_id), now)
+  shown = season_for(db, access.member(db, user, pool_id), now)
+  Season { ..shown, players: with_labels(db, pool_id, shown.players) }
+}
+
+// This isn't part of `season_for`, which every pick calls while all other changes wait.
+fn with_labels(db: State, pool_id: Str, fans: [Fan]) -> List<Fan> {
+  (ids, labels) = (db.player_ids(pool_id), roster(db, pool_id))
+  List.filled_by(fans.size, player => {
+    (_, label) = labels.first_where(((id, _)) => id == ids[player]) else panic("they're a player")
+    Fan { ..fans[player], name: label }
+  })
 }
 
 // Each number is a week's.
@@ -61,8 +78,11 @@ fn status_in(shown: Season) -> Status {
 // viewer may not see it.
 pub data Sheet { id: Text, name: Text, picks: List<TeamId?>, has_next_pick: Bool }
 
+// Its players have their accounts' names, which may be the same.
 pub fn season_for(db: State, member: Member, now: Moment) -> Season {
   claim if db.is_valid() { is_true_season(db, member.pool_id, member.id, now, result) }
+  claim result.players.map(fan => fan.name)
+    == db.player_ids(member.pool_id).map(id => account.name_of(db, id))
   claim result.pool_id == member.pool_id
     and result.pool_name == member.pool.name
     and result.teams == member.pool.teams

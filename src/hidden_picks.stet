@@ -86,6 +86,7 @@ proof fn true_seasons_agree(
   require is_true_season(db, pool_id, viewer_id, now, shown)
   require is_true_season(other, pool_id, viewer_id, now, also_shown)
   require agree_on_known_picks(db, other, pool_id, shown, now)
+  require shown.players.map(fan => fan.name) == also_shown.players.map(fan => fan.name)
   claim identical(also_shown, Season {
     ..shown,
     pool_id: also_shown.pool_id,

@@ -1,6 +1,7 @@
 // Joining a pool by its invitation, and leaving it.
 import calls
 import server/backend { Now, Tx, User }
+import ../share/naming { are_all_different, tell_apart }
 import ./access
 import ./account
 import ./state { Player, State }
@@ -26,16 +27,27 @@ pub data Invitation {
 
 // In the order that they joined.
 export query list(user: User, db: State, now: Now, pool_id: Text) -> List<ListedPlayer> {
+  claim if succeeds { are_all_different(result.map(player => player.name)) }
+
   member = access.member(db, user, pool_id)
   has_started = db.has_started(pool_id, now)
-  rows = db.players.all().under(pool_id).to_list().sorted_by(((_, player)) => player.joined_at)
-  rows.map((((_, id), _)) => ListedPlayer {
+  roster(db, pool_id).map(((id, label)) => ListedPlayer {
     id,
-    name: account.name_of(db, id),
+    name: label,
     is_me: id == member.id,
     is_commissioner: id == member.pool.commissioner_id,
     may_remove: member.removal_refusal(id, has_started) is none,
   })
+}
+
+// Each player's id and the name that the pool shows for them, in the order that they joined.
+pub fn roster(db: State, pool_id: Str) -> List<(Text, Text)> {
+  claim are_all_different(result.map(((_, label)) => label))
+
+  rows = db.players.all().under(pool_id).to_list().sorted_by(((_, player)) => player.joined_at)
+  ids = rows.map((((_, id), _)) => id)
+  labels = tell_apart(ids.map(id => account.name_of(db, id)))
+  List.filled_by(ids.size, i => (ids[i], labels[i]))
 }
 
 export query invitation(user: User, db: State, now: Now, code: Text) -> Invitation {

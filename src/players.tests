@@ -1,7 +1,7 @@
 import test_tabs { css, open_tab }
 import server/scenarios { anonymous, becomes_true }
 import ./account { join_by_form, joined }
-import ./sunday_club { Club, new_club, pass_deadline, scheduled_club }
+import ./sunday_club { Club, bears, lions, new_club, pass_deadline, rename, scheduled_club }
 import ./main { play }
 import ./pools
 
@@ -74,7 +74,48 @@ test "a pool is full at 200 players" {
   expect joining_refusal(db, "club", Moment.epoch()) == "This pool is full."
 }
 
+test "namesakes are numbered by when they joined this pool, and keep their accounts' names" {
+  play(() => {
+    club = new_club()
+    for player in [club.bo, club.cy] { rename(player, "Mike") }
+    club.bo.send(Server.players.remove(club.id, club.id_of("Mike")))
+    expect names(club) == ["Ann", "Mike"]
+    _ = club.bo.send(Server.players.join(club.invitation()))
+    season = club.season(club.bo)
+    expect season.players[season.me].name == "Mike (2)"
+    expect season.players == club.season(club.cy).players
+    expect club.bo.send(Server.account.my_name()) == "Mike"
+  })
+}
+
 // ## Through the page
+
+test "two Mikes are told apart wherever the pool names them" with test_tabs {
+  set_time_limit(2m)
+  play(() => {
+    club = scheduled_club()
+    rename(club.cy, "mike")
+    rename(club.bo, "Mike")
+    tab = club.ann.open_tab("/pools/{club.id}")
+    expect tab.texts(css(".fan b")) == ["Ann (you)", "Mike", "mike (2)"]
+    tab.click("Teams left")
+    expect tab.texts(css("thead th"))[2..] == ["You", "Mike", "mike (2)"]
+    tab.click("Pool")
+    expect tab.texts(css(".player-name")) == ["Ann", "Mike", "mike (2)"]
+    expect tab.is_visible("Remove mike (2)")
+    rename(club.ann, "Mike (2)")
+    expect becomes_true(
+      15s,
+      () => tab.texts(css(".player-name")) == ["Mike (2)", "Mike", "mike (3)"],
+    )
+    tab.close()
+
+    club.play_week(1, [bears, bears, lions], winners: [lions])
+    bo = club.bo.open_tab("/pools/{club.id}")
+    expect bo.texts(css("h1")) == ["mike (3) is the last fan standing"]
+    expect bo.texts(css(".backers small")) == ["Mike (2) and Mike", "mike (3)"]
+  })
+}
 
 test "a friend with no account follows the commissioner's link and joins" with test_tabs {
   play(() => {

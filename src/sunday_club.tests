@@ -1,5 +1,5 @@
 // The pool that most scenes are played in. Ann is its commissioner, and Bo and Cy have joined.
-import calls { Seen }
+import calls { Edit, Seen }
 import time
 import server/scenarios { TestClient, wait }
 import ../share/games { Game, Matchup, Result, Week }
@@ -39,6 +39,11 @@ pub fn Club.invitation(self) -> Text {
 pub fn Club.id_of(self, name: Str) -> Text {
   everyone = @ann.send(Server.players.list(@id))
   everyone.first_where(player => player.name == name)?.id else panic("they aren't in the pool")
+}
+
+pub fn rename(player: TestClient, name: Str) {
+  was = player.send(Server.account.my_name())
+  _ = player.send(Server.account.rename(Edit.of(was, account.UserName(name))))
 }
 
 // ## The schedule

@@ -19,21 +19,16 @@ pub spec fn is_true_season(
     and is_next_week(shown.weeks, now, shown.next_week)
     and shown.players.size == ids.size
     and every player, id in ids {
-      shown.players[player] == true_fan(db, pool_id, shown, player, id)
+      shown.players[player].has_picked == has_picked(db, pool_id, shown, player, id)
     }
     and ids.get(shown.me) == viewer_id
     and shown.my_picks == shown.weeks.map(week => db.saved_pick(pool_id, viewer_id, week.number))
     and survival.are_rounds_of(ids.size, past_weeks, shown.rounds)
 }
 
-spec fn true_fan(db: State, pool_id: Str, shown: Season, player: Int, id: Str) -> Fan {
+spec fn has_picked(db: State, pool_id: Str, shown: Season, player: Int, id: Str) -> Bool {
   is_in = survival.left_after(shown.players.size, shown.rounds.last()).has(player)
-  Fan {
-    name: db.names.row(id) else "",
-    has_picked: is_in
-      and shown.next_week is some(number)
-      and db.picks.row((pool_id, id, number)) is not none,
-  }
+  is_in and shown.next_week is some(number) and db.picks.row((pool_id, id, number)) is not none
 }
 
 // The deadlines that have passed are just those before the next week's.
