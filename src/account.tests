@@ -1,10 +1,12 @@
 // Scenes get their users from `joined`, `signed_in` and `join_by_form`, and from people.tests.
 import test_tabs { BrowserTab, open_tab }
 import server/scenarios {
-  Checkpoint, Reply, TestClient, anonymous, as_user, becomes_true, checkpoint, last_as_reply,
+  Checkpoint, Reply, TestClient, anonymous, as_user, becomes_true, checkpoint, day, kill,
+  last_as_reply, start, wait,
 }
 import ./main { play }
 import ./people { invited }
+import ./sunday_club { new_club }
 
 // `Server.FILE.NAME(…)` makes the call that the page would. A client's `send` sends it and returns
 // the result, or fails as it would on the page. `post_call` returns the whole reply.
@@ -67,6 +69,43 @@ test "signing in takes the right password, which its owner can change" with scen
     tab.type("New password", "another-password")
     tab.click("Change password")
     expect tab.is_visible("Your password has been changed.")
+  })
+}
+
+test "a sign-in that's used every week lasts 365 days, through restarts" with scenarios {
+  play(() => {
+    club = new_club()
+    for week in 1..=52 {
+      wait(day * 7)
+      if week % 10 == 0 {
+        kill()
+        start([])
+      }
+
+      expect club.season(club.bo).pool_name == "Sunday Club"
+    }
+
+    wait(day - 1m)
+    expect club.season(club.bo).pool_name == "Sunday Club"
+    wait(1m)
+    expect club.season(club.bo) fails e and e.kind is :signed_out
+  })
+}
+
+test "a sign-in ends after 30 days without use" with scenarios {
+  play(() => {
+    club = new_club()
+    wait(day * 30 - 1m)
+    expect club.season(club.bo).pool_name == "Sunday Club"
+    wait(each(1m, day + 1m))
+    expect club.season(club.cy) fails e and e.kind is :signed_out
+  })
+}
+
+test "the browser is told to keep a sign-in for 365 days" with scenarios {
+  play(() => {
+    reply = anonymous().post_call(Server.account.sign_in("admin@example.com", "a-password"))
+    expect reply.header("set-cookie").contains("Max-Age={365 * 86_400};")
   })
 }
 

@@ -30,7 +30,7 @@ test "the server agrees with a pool on paper, whatever happens" (seed: u32) with
       expect (step, is_accepted(club, clients, paper, step)) == (step, is_allowed)
       if is_allowed { paper.apply(step) }
       if step is :pass_deadline {
-        clients = names.map(name => signed_in(name))  // A session only lasts 30 days.
+        clients = names.map(name => signed_in(name))  // Someone may not be drawn for 30 days.
         club.ann = clients[0]
       }
 

@@ -60,6 +60,8 @@ pub const store_options: saved_state.Options = saved_state.Options {
   members: members.Options {
     token_transport: :cookie,
     names: :confirmed_emails,
+    lifetime: 24h * 365,  // So that a sign-in lasts the season.
+    idle_timeout: 24h * 30,
     // So that an admin who leaves can be removed by another. Any admin can then demote or disable
     // the rest, so say that in your README.
     top_role: Role.admin.rank(),
