@@ -74,6 +74,8 @@ Each line says what the app does today.
   regard to case or the spaces around them. Whoever joined the pool first is shown plainly, and later
   ones, in order of joining, as "Mike (2)", "Mike (3)" and so on, skipping a number that would match
   another player's own name. Everyone sees the same labels, and accounts keep their names.
+- My own row says "(you)" and my column "You", unless a rival is called that. Then it has just my
+  label. A player's name wraps, and is never cut short.
 - A sign-in lasts 365 days, or ends sooner after 30 days without use.
 - At 390 pixels wide, with no sideways scrolling, the standings show the latest played week's picks
   and results whole, and Teams left shows the first rival's column.

@@ -1,4 +1,5 @@
 // A pool's season, as one of its players may see it.
+import unicode
 import ./games { Week, WeekNumber }
 import ./naming { TeamId }
 import ./survival { Entry, Round }
@@ -83,6 +84,12 @@ pub fn Season.entry(self, player: Int, number: Int) -> Entry? {
 // The number of the week in which a player spent a team.
 pub fn Season.used_in(self, player: Int, team: TeamId) -> Int? {
   @weeks.first_where(week => @entry(player, week.number)?.team == team)?.number
+}
+
+// What marks me out on my own screen, such as "You", unless someone else is called that.
+pub fn Season.name_me(self, wanted: Str) -> Text {
+  key = unicode.name_key(wanted)
+  if @players.any(fan => unicode.name_key(fan.name) == key) { @players[@me].name } else { wanted }
 }
 
 // The others who are still in.

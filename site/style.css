@@ -75,12 +75,27 @@ h1 { font-weight: 800; letter-spacing: -0.02em }
 .board td:has(.pick, .pick-button) { padding-inline: 0.25rem }
 .board thead th:not(:first-child) { padding-inline-start: 0.75rem }
 .fan { display: grid; line-height: 1.25 }
-.fan b { overflow: hidden; text-overflow: ellipsis }
+/* A player's name is never cut short, since its end may be all that tells them from another. */
+.fan b, .teams-left thead th:nth-child(n + 3) > *, .player-name { white-space: normal; overflow-wrap: anywhere }
 .fan small { color: var(--primary-text) }
 .fan.out > * { font-weight: 400; color: var(--muted-foreground) }
 .pick { display: flex; gap: 0.6em; align-items: center; justify-content: space-between; max-width: 9.5rem; padding: 0.3rem 0.55rem; border-radius: 0.4rem; background: var(--tint) }
 .pick.unspent { max-width: 7rem }
 .pick.sealed { outline: 1px dashed var(--muted-foreground); outline-offset: -1px }
+
+/* A phone has room for the latest played week, and for the first rival. Long names wrap to fit. */
+@media (width < 32rem) {
+  :is(.standings, .teams-left) table { width: 100%; min-width: 0; font-size: 0.8125rem }
+  :is(.standings, .teams-left) td { white-space: normal; overflow-wrap: anywhere }
+  :is(.standings, .teams-left) tr > :first-child { padding-inline-end: 0.25rem }
+  :is(.standings, .teams-left) .pick { gap: 0.25em; padding-inline: 0.4rem }
+  .standings thead th { width: 33vw }
+  .standings thead th:first-child { width: 25vw }
+  .standings .pennant { display: none }
+  .teams-left thead th { width: 21vw }
+  .teams-left thead th:first-child { width: 28vw }
+  .teams-left thead th:nth-child(n + 3) { padding-inline: 0.65rem 0 }
+}
 
 .backers { display: grid; gap: 0.75rem; padding: 0; list-style: none }
 .backers li { display: grid; grid-template-columns: 8.5rem 1fr; gap: 0.1rem 0.5rem; align-items: center; overflow-wrap: anywhere }

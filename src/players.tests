@@ -102,7 +102,7 @@ test "two Mikes are told apart wherever the pool names them" with test_tabs {
     expect tab.texts(css("thead th"))[2..] == ["You", "Mike", "mike (2)"]
     tab.click("Pool")
     expect tab.texts(css(".player-name")) == ["Ann", "Mike", "mike (2)"]
-    expect tab.is_visible("Remove mike (2)")
+    expect tab.is_visible("Remove mike (2)") and tab.texts(css(".list .avatar")) == ["A", "M", "m2"]
     rename(club.ann, "Mike (2)")
     expect becomes_true(
       15s,
@@ -114,6 +114,32 @@ test "two Mikes are told apart wherever the pool names them" with test_tabs {
     bo = club.bo.open_tab("/pools/{club.id}")
     expect bo.texts(css("h1")) == ["mike (3) is the last fan standing"]
     expect bo.texts(css(".backers small")) == ["Mike (2) and Mike", "mike (3)"]
+  })
+}
+
+test "a rival's name can't be the same as what marks me out" with test_tabs {
+  play(() => {
+    club = new_club()
+    rename(club.bo, "Ann (you)")
+    rename(club.cy, "you")
+    tab = club.ann.open_tab("/pools/{club.id}")
+    expect tab.texts(css(".fan b")) == ["Ann", "Ann (you)", "you"]
+    tab.click("Teams left")
+    expect tab.texts(css("thead th"))[2..] == ["Ann", "Ann (you)", "you"]
+  })
+}
+
+test "a long name's number isn't cut off" with test_tabs {
+  play(() => {
+    club = scheduled_club()
+    for player in [club.bo, club.cy] { rename(player, "Michael Featherstonehaugh-Cholmondeley") }
+    tab = club.ann.open_tab("/pools/{club.id}")
+    tab.resize(each(390, 1280), 844)
+    expect not tab.overflows_horizontally(css("td:has(.fan), .fan, .fan b"))
+    tab.click("Teams left")
+    expect not tab.overflows_horizontally(css("th:nth-child(n + 3), th:nth-child(n + 3) *"))
+    tab.click("Pool")
+    expect not tab.overflows_horizontally(css("html, .player-name"))
   })
 }
 

@@ -101,7 +101,8 @@ view PlayerRow(pool_id: Str, player: ListedPlayer) {
   }
 
   <li class="player-row">
-    <Avatar name={player.name}/>
+    // So that the initials of "Mike (2)" are M2.
+    <Avatar name={player.name.replace("(", "")}/>
     <div class="player-name">{player.name}</div>
     if player.is_commissioner { <span class="badge primary">"Commissioner"</span> }
     if player.may_remove and player.is_me {

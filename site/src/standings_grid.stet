@@ -38,20 +38,20 @@ pub view StandingsGrid(season: Season) {
   live columns = columns_of(season)
   live table = data_table.table(@rows, row => "{row.player}", @columns, is_paged: false)
 
-  <data_table.Table table={@table} label="Standings" class="pin-first board" cards={false}>
+  <data_table.Table table={@table} label="Standings" class="pin-first board standings" cards={false}>
     view cell(row, field) {
       match field.to_int() {
         some(number) => <PickCell season={season} row={row} number={number}/>
-        none => <NameCell row={row} is_me={row.player == season.me}/>
+        none => <NameCell season={season} row={row}/>
       }
     }
   </data_table.Table>
 }
 
-view NameCell(row: GridRow, is_me: Bool) {
+view NameCell(season: Season, row: GridRow) {
   <div class="fan" class.out={row.out_in is not none}>
     <b>
-      if is_me { "{row.name} (you)" } else { {row.name} }
+      if row.player == season.me { {season.name_me("{row.name} (you)")} } else { {row.name} }
     </b>
     <small>
       if row.out_in is some(number) { "Out in week {number}" } else { "Alive" }

@@ -25,7 +25,7 @@ fn rows_of(season: Season) -> List<TeamRow> {
 // The viewer's own column comes first, even if they're out.
 fn columns_of(season: Season) -> List<data_table.Column> {
   players = ([season.me] + season.rivals()).map(player => {
-    name = if player == season.me { "You" } else { season.players[player].name }
+    name = if player == season.me { season.name_me("You") } else { season.players[player].name }
     data_table.column("{player}", name, width: 120, has_data: false)
   })
 
@@ -44,7 +44,7 @@ view TeamsScreen(pool_id: Text) at "/pools/{pool_id}/teams" in PoolLayout {
   <p class="muted">
     "How many of your remaining rivals still have each team, and who. A pick counts once its deadline has passed."
   </p>
-  <data_table.Table table={@table} label="Teams left" class="pin-first board" cards={false}>
+  <data_table.Table table={@table} label="Teams left" class="pin-first board teams-left" cards={false}>
     view cell(row, field) {
       match field.to_int() {
         some(player) => match @season.used_in(player, row.team) {
