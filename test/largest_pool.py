@@ -1,5 +1,5 @@
 #!/usr/bin/env python3
-"""Starts the built server with no data, and fills a pool with the most teams, weeks and games."""
+"""Starts the built server with no data, and gives a pool the most teams, weeks, games and players."""
 import json
 import os
 import re
@@ -13,18 +13,24 @@ from datetime import datetime, timedelta, timezone
 from pathlib import Path
 
 URL = os.environ["URL"]
-TEAMS, WEEKS = 200, 60
+TEAMS, WEEKS, PLAYERS = 200, 60, 200
 MATCHUPS = [{"away": team, "home": team + 1} for team in range(0, TEAMS, 2)]
 
 # This letter has three accents, which makes it slow to compare.
 NAMES = [f"{i:ᾯ>30}" for i in range(TEAMS)]
-
-browser = urllib.request.build_opener(
-    urllib.request.ProxyHandler({}), urllib.request.HTTPCookieProcessor()
-)
+NAMESAKE = "ᾯ" * 100
 
 
-def call(export, **arguments):
+def new_browser():
+    return urllib.request.build_opener(
+        urllib.request.ProxyHandler({}), urllib.request.HTTPCookieProcessor()
+    )
+
+
+ann = new_browser()
+
+
+def call(export, browser=ann, **arguments):
     headers = {"Content-Type": "application/json", "Idempotency-Key": str(uuid.uuid4())}
     request = urllib.request.Request(
         f"{URL}/_calls/{export}", json.dumps(arguments).encode(), {"Origin": URL, **headers}
@@ -33,21 +39,22 @@ def call(export, **arguments):
 
 
 def wait_for(attempt):
-    for _ in range(300):
+    for _ in range(3000):
         try:
             if found := attempt():
                 return found
         except OSError:
             pass
-        time.sleep(0.1)
+        time.sleep(0.01)
     raise TimeoutError("the server didn't respond")
 
 
-def sign_up(log):
-    account = {"name": "Ann", "email": "ann@example.com", "password": "a-long-password"}
-    call("account/join", **account)
-    mail = wait_for(lambda: re.search(r"mail: +(\w{4}-\w{4}-\w{4})", log.read_text()))
-    call("account/join", code=mail[1], **account)
+def sign_up(log, browser, name, email):
+    account = {"name": name, "email": email, "password": "a-long-password"}
+    seen = len(log.read_text())
+    call("account/join", browser, **account)
+    mail = wait_for(lambda: re.search(r"mail: +(\w{4}-\w{4}-\w{4})", log.read_text()[seen:]))
+    call("account/join", browser, code=mail[1], **account)
 
 
 def fill_pool():
@@ -98,6 +105,18 @@ def check_that_no_change_stalls_the_rest(pool_id):
     assert max(best.values()) < 5 * (best["board/season"] + best["players/renew_invitation"]), best
 
 
+def check_that_namesakes_are_numbered(log, pool_id):
+    code = call("pools/about", pool_id=pool_id)["invitation"]
+    for i in range(1, PLAYERS):
+        browser = new_browser()
+        sign_up(log, browser, NAMESAKE, f"fan{i}@example.com")
+        call("players/join", browser, code=code)
+
+    labels = ["Ann", NAMESAKE] + [f"{NAMESAKE} ({i})" for i in range(2, PLAYERS)]
+    assert [player["name"] for player in call("players/list", pool_id=pool_id)] == labels
+    assert {fan["name"] for fan in call("board/season", pool_id=pool_id)["players"]} == set(labels)
+
+
 with tempfile.TemporaryDirectory() as folder:
     log = Path(folder, "log")
     with log.open("w") as output:
@@ -106,9 +125,11 @@ with tempfile.TemporaryDirectory() as folder:
             settings["PROGRAM"], cwd=folder, env=settings, stdout=output, stderr=output
         )
     try:
-        wait_for(lambda: browser.open(f"{URL}/healthz", timeout=5))
-        sign_up(log)
-        check_that_no_change_stalls_the_rest(fill_pool())
+        wait_for(lambda: ann.open(f"{URL}/healthz", timeout=5))
+        sign_up(log, ann, "Ann", "ann@example.com")
+        largest_id = fill_pool()
+        check_that_no_change_stalls_the_rest(largest_id)
+        check_that_namesakes_are_numbered(log, largest_id)
     except Exception:
         print(log.read_text()[-4000:])
         raise
