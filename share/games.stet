@@ -71,8 +71,10 @@ pub fn Game.outcome_for(self, team: TeamId) -> Outcome {
 }
 
 pub fn Week.outcome_for(self, pick: TeamId?) -> Outcome {
-  spec had_game_on = not @is_noted_as_washout
-    and any game in @games { game.result is not :called_off or game.changed_at >= @deadline }
+  spec had_game_on = not @is_noted_as_washout and any game in @games {
+    game.result is not :called_off or game.changed_at >= @deadline
+  }
+
   claim (result is :missed) == (pick is none and had_game_on)
   claim (result is :no_games) == (pick is none and not had_game_on)
   claim if pick is some(team) {

@@ -62,7 +62,7 @@ pub spec fn are_all_different(names: [Text]) -> Bool {
   }
 }
 
-spec fn is_fair_label(names: [Text], player: Int, label: Str) -> Bool {
+pub spec fn is_fair_label(names: [Text], player: Int, label: Str) -> Bool {
   if any i in 0..player {
     unicode.name_key(names[i]) == unicode.name_key(names[player])
   } {

@@ -82,7 +82,7 @@ pub data Sheet { id: Text, name: Text, picks: List<TeamId?>, has_next_pick: Bool
 pub fn season_for(db: State, member: Member, now: Moment) -> Season {
   claim if db.is_valid() { is_true_season(db, member.pool_id, member.id, now, result) }
   claim result.players.map(fan => fan.name)
-    == db.player_ids(member.pool_id).map(id => account.name_of(db, id))
+    == db.player_ids(member.pool_id).map(id => db.names.row(id) else "")
   claim result.pool_id == member.pool_id
     and result.pool_name == member.pool.name
     and result.teams == member.pool.teams

@@ -1,7 +1,7 @@
 // Joining a pool by its invitation, and leaving it.
 import calls
 import server/backend { Now, Tx, User }
-import ../share/naming { are_all_different, tell_apart }
+import ../share/naming { are_all_different, is_fair_label, tell_apart }
 import ./access
 import ./account
 import ./state { Player, State }
@@ -42,6 +42,8 @@ export query list(user: User, db: State, now: Now, pool_id: Text) -> List<Listed
 
 // Each player's id and the name that the pool shows for them, in the order that they joined.
 pub fn roster(db: State, pool_id: Str) -> List<(Text, Text)> {
+  spec own_names = result.map(((id, _)) => db.names.row(id) else "")
+  claim every i in 0..result.size { is_fair_label(own_names, i, result[i].1) }
   claim are_all_different(result.map(((_, label)) => label))
 
   rows = db.players.all().under(pool_id).to_list().sorted_by(((_, player)) => player.joined_at)

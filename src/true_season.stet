@@ -71,7 +71,9 @@ pub proof fn only_a_slip_puts_anyone_out(
     and week.deadline <= now
     and week.outcome_for(pick) is :lost | :drew | :missed
   claim if pick is none and db.weeks.row((pool_id, number)) is some(week) {
-    any game in week.games { game.result is not :called_off or game.changed_at >= week.deadline }
+    any game in week.games {
+      game.result is not :called_off or game.changed_at >= week.deadline
+    }
   }
 
   past_weeks = saved_weeks(db, pool_id, shown.weeks, shown.next_week)

@@ -38,7 +38,12 @@ pub view StandingsGrid(season: Season) {
   live columns = columns_of(season)
   live table = data_table.table(@rows, row => "{row.player}", @columns, is_paged: false)
 
-  <data_table.Table table={@table} label="Standings" class="pin-first board standings" cards={false}>
+  <data_table.Table
+    table={@table}
+    label="Standings"
+    class="pin-first board standings"
+    cards={false}
+  >
     view cell(row, field) {
       match field.to_int() {
         some(number) => <PickCell season={season} row={row} number={number}/>

@@ -44,7 +44,12 @@ view TeamsScreen(pool_id: Text) at "/pools/{pool_id}/teams" in PoolLayout {
   <p class="muted">
     "How many of your remaining rivals still have each team, and who. A pick counts once its deadline has passed."
   </p>
-  <data_table.Table table={@table} label="Teams left" class="pin-first board teams-left" cards={false}>
+  <data_table.Table
+    table={@table}
+    label="Teams left"
+    class="pin-first board teams-left"
+    cards={false}
+  >
     view cell(row, field) {
       match field.to_int() {
         some(player) => match @season.used_in(player, row.team) {
