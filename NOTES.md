@@ -6,6 +6,15 @@ Each line says what the app does today.
 - **Should a game need notice too?** It needs none. So a commissioner can leave a week with no game
   on, add one or put one back a minute before the deadline, and pick it. Those who'd been told that
   no game was on then go out for making no pick.
+- **Should a washout that an earlier release judged be judged again?** It is, since standings aren't
+  saved. Those whom it put out come back, and are judged on any weeks that have locked since, by what
+  they'd penciled in, which is then shown. That can change a pool's winner. But if that release saved
+  a result for the week after its deadline, how the game had stood is lost, and it counts as on.
+- **Should names that only look alike be numbered?** They aren't, since teams' names aren't compared
+  that way. So "Mike" with an invisible character, or "Mary Ann" with two spaces, is shown plainly.
+- **May I take back a pick whose game was removed?** The page has no button for it, only for picking
+  another team. So in a washed-out week that team is spent, though a pick whose game was called off
+  can be taken back, which saves the team.
 
 ## Rules that must always hold
 
@@ -76,7 +85,8 @@ Each line says what the app does today.
   another player's own name. Everyone sees the same labels, and accounts keep their names.
 - My own row says "(you)" and my column "You", unless a rival is called that. Then it has just my
   label. A player's name wraps, and is never cut short.
-- A sign-in lasts 365 days, or ends sooner after 30 days without use.
+- A sign-in lasts 365 days, or ends sooner after 30 days without use. One that an earlier release
+  began still ends after 30 days.
 - At 390 pixels wide, with no sideways scrolling, the standings show the latest played week's picks
   and results whole, and Teams left shows the first rival's column.
 
