@@ -8,11 +8,16 @@ pub type WeekNumber = Int where 1 <= it <= max_weeks
 
 pub type Result = undecided | away_won | home_won | draw | called_off
 
-pub data Matchup { away: TeamId, home: TeamId }
+pub data Matchup { away: TeamId, home: TeamId, kickoff: Moment? = none }
 
-// `changed_at` is when the game was added, or its result was last entered.
-pub data Game { away: TeamId, home: TeamId, result: Result = :undecided, changed_at: Moment }
-  where away != home
+// `changed_at` is when the game was added, or its kickoff or its result was last entered.
+pub data Game {
+  away: TeamId,
+  home: TeamId,
+  result: Result = :undecided,
+  changed_at: Moment,
+  kickoff: Moment? = none,
+} where away != home
 
 pub fn Game.has(self, team: TeamId) -> Bool { team == @away or team == @home }
 
@@ -32,6 +37,16 @@ pub data Week {
 pub Week is Json
 
 pub fn Week.is_locked(self, now: Moment) -> Bool { now >= @deadline }
+
+// When one of this week's games locks.
+pub fn Week.lock_of(self, game: Game) -> Moment {
+  // The rules and the exports both call this, so only this claim would notice a mistake in it.
+  claim every now: Moment {
+    (result <= now) == (@deadline <= now or (game.kickoff is some(kickoff) and kickoff <= now))
+  }
+
+  min(game.kickoff else @deadline, @deadline)
+}
 
 pub fn first_open(weeks: [Week], now: Moment) -> read Week? {
   weeks.first_where(week => not week.is_locked(now))

@@ -4,7 +4,7 @@ import calls
 import server/backend { User }
 import server/private_rows
 import server/saved_state { Tx }
-import ../share/games { Week }
+import ../share/games { Game, Week }
 import ../share/naming { TeamId }
 import ./state { Pool, State }
 
@@ -73,6 +73,10 @@ pub fn Member.removal_refusal(self, player_id: Str, has_started: Bool) -> Str? {
 
 pub fn Member.team_name(self, team: TeamId) -> Text {
   @pool.teams.get(team) else fail calls.invalid("That team isn't in this pool.")
+}
+
+pub fn Member.title_of(self, game: Game) -> Text {
+  "{@team_name(game.away)} at {@team_name(game.home)}"
 }
 
 pub fn week(db: State, caller: Member, number: Int) -> Week {

@@ -38,10 +38,14 @@ pub fn PaperPool.allows(self, step: Step) -> Bool {
       week >= @past and @weeks[week].game_of(team)?.result == :undecided and is_free and is_playing
     }
     :take_back(player, week, team) => week >= @past and @weeks[week].picks[player] == team
-    :enter(week, game, result) =>
-      not @weeks[week].games[game].is_final and (week < @past or result is :undecided | :called_off)
+    :enter(week, game, result) => {
+      was = @weeks[week].games[game]
+      is_put_back_on = was.result is :called_off and result is :undecided
+      if week < @past { return not was.is_final }
+      result is :undecided | :called_off and (not is_put_back_on or @has_notice(week))
+    }
     :call_off_all(week) => @weeks[week].games.all(game => not game.is_final)
-    :add_game(week, away, home) => week >= @past
+    :add_game(week, away, home) => @has_notice(week)
       and away != home
       and [away, home].all(team => @weeks[week].game_of(team) is none)
     :remove_game(week, _) => week >= @past
@@ -80,6 +84,8 @@ pub fn PaperPool.apply(edit self, step: Step) {
     :restart => {}
   }
 }
+
+fn PaperPool.has_notice(self, week: Int) -> Bool { @weeks[week].deadline - @now >= 1h }
 
 fn PaperPool.is_movable(self, week: Int) -> Bool { @weeks[week].deadline - @now > 5m }
 

@@ -99,6 +99,27 @@ pub fn games_are_in_time(before: State, after: State, tx: Tx) -> Bool {
   })
 }
 
+// After any change, players have an hour to pick a game, or else as long as they had before it.
+pub fn games_give_notice(before: State, after: State, tx: Tx) -> Bool {
+  after.weeks.all_changes(before.weeks, (_, old_week, new_week) => {
+    week = new_week else return true
+    week.games.all(
+      game => week.lock_of(game) >= tx.now + 1h
+        or (old_week is some(was)
+          and was.games.any(old_game => needs_no_notice(was, old_game, week, game, tx.now)))
+    )
+  })
+}
+
+// It's the same game, it locks no sooner, and it isn't put back on for picking.
+fn needs_no_notice(was: Week, old_game: Game, week: Week, game: Game, now: Moment) -> Bool {
+  (game.away, game.home) == (old_game.away, old_game.home)
+    and week.lock_of(game) >= was.lock_of(old_game)
+    and (old_game.result is :undecided
+      or game.result is not :undecided
+      or week.lock_of(game) <= now)
+}
+
 fn matchups(week: Week) -> List<(Int, Int)> { week.games.map(game => (game.away, game.home)) }
 
 pub fn teams_play_once(before: State, after: State) -> Bool {
@@ -119,6 +140,19 @@ fn is_in_order(db: State, pool_id: Str, number: Int) -> Bool {
   if week.number != number { return false }
   number == 1
     or (db.weeks.get((pool_id, number - 1)) is some(earlier) and earlier.deadline < week.deadline)
+}
+
+pub fn kickoffs_are_in_order(before: State, after: State) -> Bool {
+  after.weeks.all_changes(before.weeks, ((pool_id, number), _, _) => {
+    kicks_off_in_order(after, pool_id, number)
+      and (number >= max_weeks or kicks_off_in_order(after, pool_id, number + 1))
+  })
+}
+
+fn kicks_off_in_order(db: State, pool_id: Str, number: Int) -> Bool {
+  week = db.weeks.get((pool_id, number)) else return true
+  earlier = db.weeks.get((pool_id, number - 1)) else return true
+  not week.games.any(game => game.kickoff is some(kickoff) and kickoff <= earlier.deadline)
 }
 
 // ## Results

@@ -171,6 +171,50 @@ test "games are entered before the deadline, and played after it" {
   expect may_add == (today == 6) and may_play == (today == 7)
 }
 
+test "no game is added, put back on or made to lock sooner with less than an hour's notice" {
+  notice = each(30m - 1ms, 30m, 1h - 1ms, 1h)
+  was_away: Duration? = each(none, 30m, 24h)
+  was_off = each(true, false)
+  var before = sample_state()
+  edit_week(edit before, 1, week => {
+    week.games.clear()
+    if was_away is some(away) {
+      result: Result = if was_off { :called_off } else { :undecided }
+      week.games.push(Game { ..game(0, 1), result, kickoff: day(4) + away })
+    }
+  })
+
+  may_save = is_allowed_from(before, "ann", today: 4, db => edit_week(edit db, 1, week => {
+    week.games = [Game { ..game(0, 1, dated: 4), kickoff: day(4) + notice }]
+  }))
+
+  expect may_save == (notice == 1h or (was_away == 30m and notice >= 30m and not was_off))
+}
+
+test "a game with no kickoff needs an hour's notice of the deadline" {
+  time_left = each(1h - 1ms, 1h)
+  var before = sample_state()
+  edit_week(edit before, 1, week => { week.deadline = day(6) + time_left })
+  may_add = is_allowed_from(before, "ann", today: 6, db => {
+    edit_week(edit db, 1, week => week.games.push(game(2, 3, dated: 6)))
+  })
+
+  expect may_add == (time_left == 1h)
+}
+
+test "a kickoff is after the previous week's deadline, whichever of them is moved" {
+  to_day = each(7, 8)
+  expect is_allowed("ann", db => set_kickoff(edit db, 2, to_day)) == (to_day == 8)
+  var before = sample_state()
+  set_kickoff(edit before, 2, to_day + 1)
+  expect is_allowed_from(before, "ann", today: 1, db => move_deadline(edit db, 1, 8))
+    == (to_day == 8)
+}
+
+fn set_kickoff(edit db: State, number: Int, to_day: Int) {
+  edit_week(edit db, number, week => { week.games[0].kickoff = day(to_day) })
+}
+
 test "a result is dated when it's entered" {
   dated = each(1, 8, 99)
   expect is_allowed("ann", today: 8, db => enter(edit db, :draw, dated)) == (dated == 8)

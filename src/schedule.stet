@@ -1,5 +1,5 @@
-// The commissioner's weeks, deadlines, games and results. Nothing here reads a pick, so no answer
-// or refusal can give one away.
+// The commissioner's weeks, deadlines, games, kickoffs and results. Nothing here reads a pick, so
+// no answer or refusal can give one away.
 import calls { Edit, Seen }
 import server/backend { Now, User }
 import ../share/games { Game, Matchup, Result, Week, WeekNumber, max_weeks }
@@ -75,8 +75,13 @@ fn check_deadline(db: State, pool_id: Str, week: Week, moved_from: Moment?, now:
     fail calls.invalid("Choose a time after week {earlier.number}'s deadline.")
   }
 
-  if db.weeks.get((pool_id, number + 1)) is some(later) and deadline >= later.deadline {
+  later = db.weeks.get((pool_id, number + 1)) else return
+  if deadline >= later.deadline {
     fail calls.invalid("Choose a time before week {later.number}'s deadline.")
+  }
+
+  if later.games.any(game => game.kickoff is some(kickoff) and deadline >= kickoff) {
+    fail calls.invalid("Choose a time before week {later.number}'s first kickoff.")
   }
 }
 
@@ -116,12 +121,23 @@ export mutation add_games(
 ) {
   member = access.commissioner(db, user, pool_id)
   week = access.open_week(db, member, number, now)
-  db.weeks.put((pool_id, number), with_games(week, member, matchups, now))
+  previous_deadline = deadline_before(db, pool_id, number)
+  db.weeks.put((pool_id, number), with_games(week, member, matchups, previous_deadline, now))
 }
 
-fn with_games(take week: Week, member: Member, matchups: [Matchup], now: Moment) -> Week {
+fn deadline_before(db: State, pool_id: Str, number: Int) -> Moment? {
+  db.weeks.read((pool_id, number - 1), week => week.deadline)
+}
+
+fn with_games(
+  take week: Week,
+  member: Member,
+  matchups: [Matchup],
+  previous_deadline: Moment?,
+  now: Moment,
+) -> Week {
   spec saved_games = week.games
-  for Matchup { away, home } in matchups {
+  for Matchup { away, home, kickoff } in matchups {
     invariant every game in week.games {
       (game.result is :undecided and game.changed_at == now) or saved_games.has(game)
     }
@@ -136,10 +152,35 @@ fn with_games(take week: Week, member: Member, matchups: [Matchup], now: Moment)
       }
     }
 
-    week.games.push(Game { away, home, changed_at: now })
+    game = Game { away, home, kickoff, changed_at: now }
+    check_notice(member, week, game, now)
+    check_kickoff(member, week, game, previous_deadline, now)
+    week.games.push(game)
   }
 
   week
+}
+
+// For a game that's being added, put back on, or made to lock sooner.
+fn check_notice(member: Member, week: Week, game: Game, now: Moment) {
+  if week.lock_of(game) < now + 1h {
+    fail calls.invalid(
+      "Players need an hour's notice, and {member.title_of(game)} would lock sooner than that."
+    )
+  }
+}
+
+fn check_kickoff(member: Member, week: Week, game: Game, previous_deadline: Moment?, now: Moment) {
+  kickoff = game.kickoff else return
+  if kickoff > now + five_years {
+    fail calls.invalid("{member.title_of(game)} has to kick off in the next five years.")
+  }
+
+  if previous_deadline is some(deadline) and kickoff <= deadline {
+    fail calls.invalid(
+      "{member.title_of(game)} has to kick off after week {week.number - 1}'s deadline."
+    )
+  }
 }
 
 export mutation remove_game(
@@ -164,13 +205,16 @@ export mutation set_result(
   seen: Seen<Game>,
   result: Result,
 ) {
-  var week = access.week(db, access.commissioner(db, user, pool_id), number)
+  member = access.commissioner(db, user, pool_id)
+  var week = access.week(db, member, number)
   position = position_of(week, seen)
   game = copy week.games[position]
   if result.was_played() and not week.is_locked(now) {
     fail calls.invalid("Results can't be entered until week {number}'s deadline has passed.")
   }
 
+  is_put_back_on = result is :undecided and game.result is not :undecided
+  if is_put_back_on and now < week.lock_of(game) { check_notice(member, week, game, now) }
   if is_final(db.weeks_of(pool_id), week, game, now) {
     fail calls.invalid("That result is final, since a later week's deadline has passed.")
   }

@@ -135,6 +135,12 @@ pub State is saved_state.Stored {
     )
     proved require fixed_games
 
+    game_notice = tx.keeps_rule(
+      "no game is added, put back on or made to lock sooner with less than an hour's notice",
+      rules.games_give_notice(before, after, tx),
+    )
+    proved require game_notice
+
     results_in_time = tx.keeps_rule(
       "no game is won or drawn before its deadline",
       rules.results_are_in_time(before, after, tx),
@@ -186,6 +192,7 @@ pub State is saved_state.Stored {
     if not tx.skips_proof {
       proved require if before.is_valid() { after.is_valid() }
       proved require if before.teams_play_once() { after.teams_play_once() }
+      proved require if before.kickoffs_follow_deadlines() { after.kickoffs_follow_deadlines() }
     }
   }
 
@@ -202,6 +209,10 @@ pub State is saved_state.Stored {
       rules.weeks_are_in_order(before, after),
     )
     checks.guard_rule("no team plays twice in a week", rules.teams_play_once(before, after))
+    checks.guard_rule(
+      "a kickoff is after the previous week's deadline",
+      rules.kickoffs_are_in_order(before, after),
+    )
 
     proved require if before.is_valid() and checks.have_passed() { after.is_valid() }
   }
@@ -288,6 +299,16 @@ pub proof fn new_state_is_valid() { claim State {}.is_valid() }
 spec fn State.teams_play_once(self) -> Bool {
   every key: (Text, Int) {
     if @weeks.row(key) is some(week) { has_no_team_twice(week.games) }
+  }
+}
+
+spec fn State.kickoffs_follow_deadlines(self) -> Bool {
+  every key: (Text, Int) {
+    if @weeks.row(key) is some(week) and @weeks.row((key.0, key.1 - 1)) is some(earlier) {
+      every game in week.games {
+        if game.kickoff is some(kickoff) { earlier.deadline < kickoff }
+      }
+    }
   }
 }
 

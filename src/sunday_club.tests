@@ -1,8 +1,10 @@
 // The pool that most scenes are played in. Ann is its commissioner, and Bo and Cy have joined.
 import calls { Edit, Seen }
 import time
+import server/backend { fake_user }
 import server/scenarios { TestClient, wait }
 import ../share/games { Game, Matchup, Result, Week }
+import ../share/naming { TeamName }
 import ../share/seasons { Season }
 import ./account { joined }
 import ./board
@@ -10,6 +12,7 @@ import ./picks
 import ./players
 import ./pools
 import ./schedule
+import ./state { Player, Pool, State }
 
 pub const bears = 0
 pub const lions = 1
@@ -18,14 +21,14 @@ pub const bills = 3
 pub const rams = 4
 pub const colts = 5
 
+const team_names: List<TeamName> = ["Bears", "Lions", "Jets", "Bills", "Rams", "Colts"]
+
 pub data Club { id: Text, ann: TestClient, bo: TestClient, cy: TestClient }
 
 // It has no weeks yet.
 pub fn new_club() -> Club {
   ann = joined("Ann")
-  id = ann.send(Server.pools.start("Sunday Club", [
-    "Bears", "Lions", "Jets", "Bills", "Rams", "Colts",
-  ]))
+  id = ann.send(Server.pools.start("Sunday Club", team_names))
   club = Club { id, ann, bo: joined("Bo"), cy: joined("Cy") }
   _ = club.bo.send(Server.players.join(club.invitation()))
   _ = club.cy.send(Server.players.join(club.invitation()))
@@ -70,6 +73,52 @@ pub fn Club.add_week(self, number: Int, deadline: Moment) {
     Matchup { away: jets, home: bills },
     Matchup { away: rams, home: colts },
   ]))
+}
+
+// A time in March 2027, in UTC. The 4th is week 1's Thursday, and the 7th is its Sunday.
+pub fn march(day: Int, hour: Int, minute: Int = 0) -> Moment {
+  deadline_of(1) + 24h * (day - 7) + 1h * (hour - 18) + 1m * minute
+}
+
+pub fn wait_until(at: Moment) { wait(at - Clock.now()) }
+
+// Bears at Lions is on the Thursday before the deadline, and Rams at Colts on the Monday after.
+pub fn games_with_kickoffs(number: Int) -> List<Matchup> {
+  [
+    Matchup { away: bears, home: lions, kickoff: march(7 * number - 3, 20) },
+    Matchup { away: jets, home: bills },
+    Matchup { away: rams, home: colts, kickoff: march(7 * number + 1, 20) },
+  ]
+}
+
+// It has three weeks of those games.
+pub fn club_with_kickoffs() -> Club {
+  club = new_club()
+  for number in 1..=3 {
+    club.ann.send(Server.schedule.add_week(club.id, number, deadline_of(number)))
+    club.ann.send(Server.schedule.add_games(club.id, number, games_with_kickoffs(number)))
+  }
+
+  club
+}
+
+// The same pool's rows, under the id "club". A scene's requests take a moment to arrive, so a test
+// of an exact time calls the mutations on these.
+pub fn rows_with_kickoffs() -> State {
+  var db = State {}
+  (teams, now) = (team_names.map(name => "{name}"), march(1, 9))
+  db.pools.put("club", Pool { name: "Club", commissioner_id: "ann", invitation: "", teams })
+  for id in ["ann", "bo", "cy"] { db.players.put(("club", id), Player { joined_at: now }) }
+  for number in 1..=3 {
+    schedule.add_week(fake_user("ann"), edit db, now, "club", number, deadline_of(number))
+    schedule.add_games(fake_user("ann"), edit db, now, "club", number, games_with_kickoffs(number))
+  }
+
+  db
+}
+
+pub fn saved_game(db: State, team: Int) -> Seen<Game> {
+  Seen.of(db.weeks_of("club")[0].game_of(team) else panic("that team has no game in week 1"))
 }
 
 pub fn Club.week(self, number: Int) -> Week {

@@ -1,0 +1,82 @@
+// Entering games' kickoffs, and the notice that a game needs.
+import calls { CallError, Edit }
+import server/backend { fake_user }
+import server/scenarios
+import ../share/games { Matchup }
+import ./main { play }
+import ./schedule
+import ./sunday_club {
+  bears, club_with_kickoffs, colts, deadline_of, jets, lions, march, new_club, rams,
+  rows_with_kickoffs, saved_game,
+}
+
+with scenarios
+
+fn too_soon(title: Str) -> Text {
+  "Players need an hour's notice, and {title} would lock sooner than that."
+}
+
+test "adding a game or putting one back on takes exactly an hour's notice" {
+  var db = rows_with_kickoffs()
+  (ann, saturday) = (fake_user("ann"), march(6, 12))
+  schedule.set_result(ann, edit db, saturday, "club", 1, saved_game(db, jets), :called_off)
+  schedule.remove_game(ann, edit db, saturday, "club", 1, saved_game(db, rams))
+  off = saved_game(db, jets)
+  again = [Matchup { away: rams, home: colts, kickoff: march(8, 20) }]
+
+  late = march(7, 17) + each(1ms, 1m)
+  expect schedule.set_result(ann, edit db, late, "club", 1, off, :undecided) fails CallError(e)
+    and e.message == too_soon("Jets at Bills")
+  expect schedule.add_games(ann, edit db, late, "club", 1, again) fails CallError(e)
+    and e.message == too_soon("Rams at Colts")
+
+  schedule.set_result(ann, edit db, march(7, 17), "club", 1, off, :undecided)
+  schedule.add_games(ann, edit db, march(7, 17), "club", 1, again)
+  expect db.weeks_of("club")[0].games.map(game => game.result) == List.filled(3, :undecided)
+}
+
+test "a game goes back on an hour before its kickoff, or else once nobody can pick it" {
+  var db = rows_with_kickoffs()
+  ann = fake_user("ann")
+  schedule.set_result(ann, edit db, march(3, 12), "club", 1, saved_game(db, bears), :called_off)
+  off = saved_game(db, bears)
+  late = each(march(4, 19, 1), march(4, 19, 59))
+  expect schedule.set_result(ann, edit db, late, "club", 1, off, :undecided) fails CallError(e)
+    and e.message == too_soon("Bears at Lions")
+  schedule.set_result(ann, edit db, each(march(4, 19), march(4, 20)), "club", 1, off, :undecided)
+}
+
+test "a bad kickoff adds none of a list of games, and the refusal says whose it is" {
+  play(() => {
+    club = new_club()
+    (number, kickoff, message) = each(
+      (1, march(1, 9, 59), too_soon("Bears at Lions")),
+      (1, march(1, 8), too_soon("Bears at Lions")),
+      (2, deadline_of(1), "Bears at Lions has to kick off after week 1's deadline."),
+      (2, deadline_of(262), "Bears at Lions has to kick off in the next five years."),
+    )
+    for n in 1..=2 {
+      club.ann.send(Server.schedule.add_week(club.id, n, deadline_of(n)))
+    }
+
+    adding = Server.schedule.add_games(club.id, number, [
+      Matchup { away: rams, home: colts, kickoff: deadline_of(1) + 1m },
+      Matchup { away: bears, home: lions, kickoff },
+    ])
+    expect club.ann.send(adding) fails e and e.message == message
+    expect club.week(number).games.is_empty()
+  })
+}
+
+test "a deadline stays before the next week's first kickoff, even if that game is off" {
+  play(() => {
+    club = club_with_kickoffs()
+    club.enter(2, bears, each(:undecided, :called_off))
+    at_kickoff = Edit.of(deadline_of(1), march(11, 20))
+    expect club.ann.send(Server.schedule.move_deadline(club.id, 1, at_kickoff)) fails e
+      and e.message == "Choose a time before week 2's first kickoff."
+    just_before = Edit.of(deadline_of(1), march(11, 19, 59))
+    expect club.ann.send(Server.schedule.move_deadline(club.id, 1, just_before))
+      == march(11, 19, 59)
+  })
+}
