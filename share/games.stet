@@ -21,6 +21,10 @@ pub data Game {
 
 pub fn Game.has(self, team: TeamId) -> Bool { team == @away or team == @home }
 
+pub fn Game.has_kicked_off(self, now: Moment) -> Bool {
+  @kickoff is some(kickoff) and kickoff <= now
+}
+
 pub fn Result.was_played(self) -> Bool { self is :away_won | :home_won | :draw }
 
 pub data Week {

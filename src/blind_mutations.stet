@@ -181,6 +181,20 @@ pub fn remove_game(both: Worlds, number: WeekNumber, seen: Seen<Game>) -> ProofO
   )
 }
 
+pub fn set_kickoff(
+  both: Worlds,
+  number: WeekNumber,
+  away: TeamId,
+  home: TeamId,
+  to: Edit<Moment?>,
+) -> ProofOnly<Bool> fails nothing {
+  claim result
+
+  both.write_alike(
+    db => schedule.set_kickoff(both.user, edit db, both.now, both.pool_id, number, away, home, to)
+  )
+}
+
 pub fn set_result(
   both: Worlds,
   number: WeekNumber,

@@ -1,13 +1,14 @@
 // Entering games' kickoffs, and the notice that a game needs.
-import calls { CallError, Edit }
+import calls { CallError, Edit, Seen }
 import server/backend { fake_user }
 import server/scenarios
-import ../share/games { Matchup }
+import ../share/games { Game, Matchup }
 import ./main { play }
 import ./schedule
+import ./state { State }
 import ./sunday_club {
   bears, club_with_kickoffs, colts, deadline_of, jets, lions, march, new_club, rams,
-  rows_with_kickoffs, saved_game,
+  rows_with_kickoffs, saved_game, wait_until,
 }
 
 with scenarios
@@ -78,5 +79,86 @@ test "a deadline stays before the next week's first kickoff, even if that game i
     just_before = Edit.of(deadline_of(1), march(11, 19, 59))
     expect club.ann.send(Server.schedule.move_deadline(club.id, 1, just_before))
       == march(11, 19, 59)
+  })
+}
+
+test "a kickoff comes forward with exactly an hour's notice, and goes back until it locks" {
+  var db = rows_with_kickoffs()
+
+  // Each is the time, where the Bears' kickoff is moved to, and the refusal.
+  moves: List<(Moment, Moment?, Text?)> = [
+    (march(4, 12), march(4, 12, 59), too_soon("Bears at Lions")),
+    (march(4, 12), march(4, 13), none),
+    (march(4, 12, 30), march(4, 13), none),
+    (march(4, 12, 58), march(4, 13, 10), none),
+    (march(4, 13, 10), march(4, 20), has_kicked_off),
+    (march(4, 13, 10), none, has_kicked_off),
+  ]
+  for (now, to, refusal) in moves {
+    was = saved_game(db, bears).value.kickoff
+    expect refusal_of_move(edit db, now, bears, to) == refusal
+    expect saved_game(db, bears).value.kickoff == if refusal is none { to } else { was }
+  }
+}
+
+const has_kicked_off = "Bears at Lions has kicked off, so it's locked."
+
+fn refusal_of_move(edit db: State, now: Moment, team: Int, to: Moment?) -> Text? {
+  Game { away, home, kickoff, .. } = saved_game(db, team).value
+  moving = Edit.of(kickoff, to)
+  _ = schedule.set_kickoff(
+    fake_user("ann"),
+    edit db,
+    now,
+    "club",
+    1,
+    away,
+    home,
+    moving,
+  ) catch CallError(e) {
+    return e.message
+  }
+
+  none
+}
+
+test "in the last hour, a kickoff can be set or cleared only if its game locks no sooner" {
+  var db = rows_with_kickoffs()
+  now = march(7, 17, 30)
+  expect refusal_of_move(edit db, now, jets, march(7, 17, 59)) == too_soon("Jets at Bills")
+  expect refusal_of_move(edit db, now, jets, deadline_of(1)) is none
+  expect refusal_of_move(edit db, now, rams, each(none, march(7, 19))) is none
+  expect refusal_of_move(edit db, deadline_of(1), rams, none) == "Week 1's deadline has passed."
+}
+
+test "a locked game can't be removed, and nor can its week" {
+  play(() => {
+    club = club_with_kickoffs()
+    club.enter(1, bears, each(:undecided, :called_off))
+    wait_until(march(4, 20))
+    expect club.ann.send(Server.schedule.remove_game(club.id, 1, club.game(1, bears))) fails e
+      and e.message == has_kicked_off
+    club.ann.send(Server.schedule.remove_game(club.id, 1, club.game(1, rams)))
+    for number in [3, 2] {
+      club.ann.send(Server.schedule.remove_week(club.id, Seen.of(club.week(number))))
+    }
+
+    expect club.ann.send(Server.schedule.remove_week(club.id, Seen.of(club.week(1)))) fails e
+      and e.message == "A game has kicked off, so week 1 can't be removed."
+  })
+}
+
+test "a kickoff is only moved to after the previous deadline, and isn't overwritten unseen" {
+  play(() => {
+    club = club_with_kickoffs()
+    expect club.set_kickoff(2, bears, deadline_of(1)) fails e
+      and e.message == "Bears at Lions has to kick off after week 1's deadline."
+    club.set_kickoff(2, bears, march(7, 18, 1))
+    out_of_date: Edit<Moment?> = Edit.of(march(11, 20), none)
+    expect club.ann.send(Server.schedule.set_kickoff(club.id, 2, bears, lions, out_of_date)) fails e
+      and e.code == "changed_elsewhere"
+    expect club.ann.send(Server.schedule.set_kickoff(club.id, 2, jets, lions, out_of_date)) fails e
+      and e.message == "That game has been removed."
+    expect club.game(2, bears).value.kickoff == march(7, 18, 1)
   })
 }

@@ -99,6 +99,25 @@ pub fn games_are_in_time(before: State, after: State, tx: Tx) -> Bool {
   })
 }
 
+// Otherwise its backers' picks could be unlocked, or be saved from a loss.
+pub fn locked_games_stay(before: State, after: State, tx: Tx) -> Bool {
+  after.weeks.all_changes(before.weeks, ((pool_id, _), old_week, new_week) => {
+    was = old_week else return true
+    not after.pools.has(pool_id)
+      or was.games.all(
+        game => tx.now < was.lock_of(game) or is_still_locked(game, new_week, tx.now)
+      )
+  })
+}
+
+fn is_still_locked(old_game: Game, new_week: Week?, now: Moment) -> Bool {
+  week = new_week else return false
+  week.games.any(
+    game => (game.away, game.home, game.kickoff) == (old_game.away, old_game.home, old_game.kickoff)
+      and week.lock_of(game) <= now
+  )
+}
+
 // After any change, players have an hour to pick a game, or else as long as they had before it.
 pub fn games_give_notice(before: State, after: State, tx: Tx) -> Bool {
   after.weeks.all_changes(before.weeks, (_, old_week, new_week) => {

@@ -191,6 +191,26 @@ test "no game is added, put back on or made to lock sooner with less than an hou
   expect may_save == (notice == 1h or (was_away == 30m and notice >= 30m and not was_off))
 }
 
+test "a locked game stays locked, and keeps its teams and its kickoff" {
+  today = each(3, 4)
+  var before = sample_state()
+  for number in [3, 2] { before.weeks.remove(("club", number)) }
+  set_kickoff(edit before, 1, 4)
+  games: List<Game>? = each(
+    none,
+    [],
+    [game(0, 1, today)],
+    [Game { ..game(0, 1, today), kickoff: day(5) }],
+    [Game { ..game(0, 2, today), kickoff: day(5) }],
+  )
+  may_change = is_allowed_from(before, "ann", today, db => match games {
+    some(changed) => edit_week(edit db, 1, week => { week.games = changed })
+    none => db.weeks.remove(("club", 1))
+  })
+
+  expect may_change == (today == 3)
+}
+
 test "a game with no kickoff needs an hour's notice of the deadline" {
   time_left = each(1h - 1ms, 1h)
   var before = sample_state()

@@ -3,6 +3,7 @@
 import calls { Edit, Seen }
 import server/backend { Now, User }
 import ../share/games { Game, Matchup, Result, Week, WeekNumber, max_weeks }
+import ../share/naming { TeamId }
 import ./access { Member }
 import ./state { State, has_no_team_twice }
 
@@ -88,7 +89,12 @@ fn check_deadline(db: State, pool_id: Str, week: Week, moved_from: Moment?, now:
 // allow(mass-assignment): the week that was seen is only compared with the saved one.
 export mutation remove_week(user: User, edit db: State, now: Now, pool_id: Text, seen: Seen<Week>) {
   number = seen.value.number
-  seen.check_unchanged(access.movable_week(db, access.commissioner(db, user, pool_id), number, now))
+  week = access.movable_week(db, access.commissioner(db, user, pool_id), number, now)
+  seen.check_unchanged(week)
+  if week.games.any(game => game.has_kicked_off(now)) {
+    fail calls.invalid("A game has kicked off, so week {number} can't be removed.")
+  }
+
   if db.weeks.has((pool_id, number + 1)) {
     fail calls.invalid("Only the last week can be removed.")
   }
@@ -191,9 +197,44 @@ export mutation remove_game(
   number: WeekNumber,
   seen: Seen<Game>,
 ) {
-  var week = access.open_week(db, access.commissioner(db, user, pool_id), number, now)
-  _ = week.games.remove(position_of(week, seen))
+  member = access.commissioner(db, user, pool_id)
+  var week = access.open_week(db, member, number, now)
+  position = position_of(week, seen)
+  check_not_kicked_off(member, week.games[position], now)
+  _ = week.games.remove(position)
   db.weeks.put((pool_id, number), week)
+}
+
+// Sets, moves or clears a kickoff.
+export mutation set_kickoff(
+  user: User,
+  edit db: State,
+  now: Now,
+  pool_id: Text,
+  number: WeekNumber,
+  away: TeamId,
+  home: TeamId,
+  kickoff: Edit<Moment?>,
+) -> Moment? {
+  member = access.commissioner(db, user, pool_id)
+  var week = access.open_week(db, member, number, now)
+  position = week.games.find_where(game => game.away == away and game.home == home)
+    else fail calls.not_found("That game has been removed.")
+  saved = copy week.games[position]
+  check_not_kicked_off(member, saved, now)
+  game = Game { ..saved, kickoff: kickoff.over(saved.kickoff), changed_at: now }
+  if week.lock_of(game) < week.lock_of(saved) { check_notice(member, week, game, now) }
+  check_kickoff(member, week, game, deadline_before(db, pool_id, number), now)
+  week.games[position] = game
+  db.weeks.put((pool_id, number), week)
+  game.kickoff
+}
+
+// Its result shows that a game has kicked off, even if the clock has since been set back.
+fn check_not_kicked_off(member: Member, game: Game, now: Moment) {
+  if game.has_kicked_off(now) or game.result.was_played() {
+    fail calls.invalid("{member.title_of(game)} has kicked off, so it's locked.")
+  }
 }
 
 export mutation set_result(

@@ -216,6 +216,8 @@ test "a player can't touch the schedule" {
     expect bo.send(call) fails e and e.message == "Only the commissioner can do that."
     later = Edit.of(deadline_of(1), deadline_of(1) + 1h)
     expect bo.send(Server.schedule.move_deadline(id, 1, later)) fails e and e.kind is :forbidden
+    expect bo.send(Server.schedule.set_kickoff(id, 1, bears, lions, Edit.of(none, none))) fails e
+      and e.kind is :forbidden
   })
 }
 

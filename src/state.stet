@@ -135,6 +135,12 @@ pub State is saved_state.Stored {
     )
     proved require fixed_games
 
+    locked_games = tx.keeps_rule(
+      "a locked game stays locked, and keeps its teams and its kickoff",
+      rules.locked_games_stay(before, after, tx),
+    )
+    proved require locked_games
+
     game_notice = tx.keeps_rule(
       "no game is added, put back on or made to lock sooner with less than an hour's notice",
       rules.games_give_notice(before, after, tx),

@@ -129,6 +129,11 @@ pub fn Club.game(self, number: Int, team: Int) -> Seen<Game> {
   Seen.of(@week(number).game_of(team) else panic("that team has no game"))
 }
 
+pub fn Club.set_kickoff(self, number: Int, team: Int, to: Moment?) {
+  Game { away, home, kickoff, .. } = @game(number, team).value
+  _ = @ann.send(Server.schedule.set_kickoff(@id, number, away, home, Edit.of(kickoff, to)))
+}
+
 pub fn Club.enter(self, number: Int, team: Int, result: Result) {
   @ann.send(Server.schedule.set_result(@id, number, @game(number, team), result))
 }
