@@ -58,6 +58,10 @@ pub fn first_open(weeks: [Week], now: Moment) -> read Week? {
 
 pub fn Week.game_of(self, team: TeamId) -> Game? { @games.first_where(game => game.has(team)) }
 
+pub fn Week.kicked_off_game_of(self, team: TeamId, now: Moment) -> Game? {
+  @games.first_where(game => game.has(team) and game.has_kicked_off(now))
+}
+
 // Whether no game was on at the deadline. For an open week, that's as things stand.
 pub fn Week.is_washed_out(self) -> Bool {
   @is_noted_as_washout

@@ -44,6 +44,7 @@ export mutation choose(
   if moving_from is some(from)
       and not db.is_locked(pool_id, from, now)
       and db.picks.get((pool_id, member.id, from)) == pick {
+    check_can_let_go(db, member, from, team, now)
     db.picks.remove((pool_id, member.id, from))
   }
 
@@ -51,6 +52,7 @@ export mutation choose(
   if week_holding(db, pool_id, member.id, pick) is some(held) {
     name = member.team_name(team)
     if db.is_locked(pool_id, held, now) { fail calls.invalid("You used {name} in week {held}.") }
+    check_can_let_go(db, member, held, team, now)
     fail calls.invalid("You already have {name} down for week {held}.")
   }
 
@@ -63,8 +65,24 @@ fn check_can_back(db: State, member: Member, number: WeekNumber, team: TeamId, n
     fail calls.forbidden(reason)
   }
 
+  if access.pick(db, member, member.id, number, now) is some(replaced) {
+    check_can_let_go(db, member, number, replaced, now)
+  }
+
+  if week.kicked_off_game_of(team, now) is some(locked) {
+    fail calls.invalid("{member.title_of(locked)} has kicked off, so neither team can be picked.")
+  }
+
   game = week.game_of(team) else fail calls.invalid("Week {number} has no game for {name}.")
   if game.result is not :undecided { fail calls.invalid("That game has been called off.") }
+}
+
+// For a team that the caller has down for an open week.
+fn check_can_let_go(db: State, member: Member, number: Int, team: TeamId, now: Moment) {
+  game = db.weeks.get((member.pool_id, number))?.kicked_off_game_of(team, now) else return
+  fail calls.invalid(
+    "{member.title_of(game)} has kicked off, so your week {number} pick is locked."
+  )
 }
 
 fn week_holding(db: State, pool_id: Str, user_id: Str, pick: Private<Pick>) -> WeekNumber? {
@@ -92,7 +110,8 @@ export mutation take_back(
 ) {
   spec is_open = (old db).weeks.row((pool_id, number)) is some(week) and now < week.deadline
   spec is_held = (old db).saved_pick(pool_id, user.id, number) == team
-  claim succeeds == ((old db).has_player(pool_id, user.id) and is_open and is_held)
+  spec is_unlocked = is_open and not has_kicked_off(old db, pool_id, number, team, now)
+  claim succeeds == ((old db).has_player(pool_id, user.id) and is_unlocked and is_held)
   claim identical(db, State { ..old db, picks: db.picks })
   claim if succeeds { db.picks.row((pool_id, user.id, number)) is none }
   claim if succeeds {
@@ -105,12 +124,15 @@ export mutation take_back(
     fail calls.invalid("Your pick for week {number} has changed since you saw it.")
   }
 
+  check_can_let_go(db, member, number, team, now)
   db.picks.remove((pool_id, member.id, number))
 }
 
 // ## What's claimed
 
-// The week is open, the team's game is on, the player is still in, and the team is free to use.
+// The week is open, the team's game is on, the player is still in, and the team is free to use. No
+// game has kicked off for this team, or for the pick that it replaces, or in the week that it
+// leaves.
 spec fn is_valid_pick(
   db: State,
   user: User,
@@ -125,10 +147,21 @@ spec fn is_valid_pick(
   now < week.deadline
     and team < member.pool.teams.size
     and week.games.first_where(game => team == game.away or team == game.home)?.result == :undecided
+    and not has_kicked_off(db, pool_id, number, team, now)
+    and not (db.saved_pick(pool_id, user.id, number) is some(replaced)
+      and has_kicked_off(db, pool_id, number, replaced, now))
     and board.season_for(db, member, now).picking_refusal() is none
     and every held in 1..=max_weeks {
       if held != number and db.saved_pick(pool_id, user.id, held) == team {
-        held == moving_from and not db.is_locked(pool_id, held, now)
+        held == moving_from
+          and not db.is_locked(pool_id, held, now)
+          and not has_kicked_off(db, pool_id, held, team, now)
       }
     }
+}
+
+spec fn has_kicked_off(db: State, pool_id: Str, number: Int, team: TeamId, now: Moment) -> Bool {
+  db.weeks.row((pool_id, number)) is some(week) and any game in week.games {
+    (team == game.away or team == game.home) and game.kickoff is some(kickoff) and kickoff <= now
+  }
 }

@@ -13,6 +13,7 @@ pub data About {
   teams: List<Text>,
   is_commissioner: Bool,
   has_started: Bool,
+  has_kicked_off: Bool,
   next_deadline: Moment?,
   invitation: Text?,
 }
@@ -24,6 +25,7 @@ export query about(user: User, db: State, now: Now, pool_id: Text) -> About {
     teams: member.pool.teams,
     is_commissioner: member.is_commissioner(),
     has_started: db.has_started(pool_id, now),
+    has_kicked_off: db.has_any_kicked_off(pool_id, now),
     next_deadline: first_open(db.weeks_of(pool_id), now)?.deadline,
     invitation: member.invitation(),
   }
@@ -81,6 +83,10 @@ export mutation rename_team(
   var pool = access.commissioner(db, user, pool_id).pool
   if db.has_started(pool_id, now) {
     fail calls.invalid("The first deadline has passed, so the teams' names are fixed.")
+  }
+
+  if db.has_any_kicked_off(pool_id, now) {
+    fail calls.invalid("A game has kicked off, so the teams' names are fixed.")
   }
 
   team =

@@ -32,7 +32,8 @@ pub fn teams_stay(before: State, after: State) -> Bool {
 pub fn team_names_are_in_time(before: State, after: State, tx: Tx) -> Bool {
   after.pools.all_changes(before.pools, (pool_id, old_pool, new_pool) => {
     (some(was), some(pool)) = (old_pool, new_pool) else return true
-    not before.has_started(pool_id, tx.now) or pool.teams.first_items(was.teams.size) == was.teams
+    pool.teams.first_items(was.teams.size) == was.teams
+      or not (before.has_started(pool_id, tx.now) or before.has_any_kicked_off(pool_id, tx.now))
   })
 }
 
@@ -43,8 +44,10 @@ pub fn players_are_willing(before: State, after: State, tx: Tx) -> Bool {
 }
 
 pub fn players_are_in_time(before: State, after: State, tx: Tx) -> Bool {
-  after.players.all_changes(before.players, ((pool_id, _), _, _) => {
-    not before.has_started(pool_id, tx.now) or is_added_or_deleted(before, after, pool_id)
+  after.players.all_changes(before.players, ((pool_id, _), _, player) => {
+    if is_added_or_deleted(before, after, pool_id) { return true }
+    not before.has_started(pool_id, tx.now)
+      and (player is not none or not before.has_any_kicked_off(pool_id, tx.now))
   })
 }
 
@@ -246,6 +249,22 @@ pub fn picks_are_in_time(before: State, after: State, tx: Tx) -> Bool {
   })
 }
 
+// Not even its player's leaving, or its week's removal, takes away such a pick.
+pub fn locked_picks_stay(before: State, after: State, tx: Tx) -> Bool {
+  after.picks.all_changes(before.picks, ((pool_id, user_id, number), old_pick, new_pick) => {
+    if not after.pools.has(pool_id) { return true }
+    week = before.weeks.get((pool_id, number)) else return true
+    week.games.all(
+      game => tx.now < week.lock_of(game)
+        or not (backs(old_pick, user_id, game) or backs(new_pick, user_id, game))
+    )
+  })
+}
+
+fn backs(pick: Private<Pick>?, user_id: Str, game: Game) -> Bool {
+  [game.away, game.home].any(team => pick == Private(user_id, Pick { team }))
+}
+
 pub fn pickers_are_still_in(before: State, after: State, tx: Tx) -> Bool {
   after.picks.all_changes(before.picks, ((pool_id, _, _), _, new_pick) => {
     if new_pick is none { return true }
@@ -256,12 +275,9 @@ pub fn pickers_are_still_in(before: State, after: State, tx: Tx) -> Bool {
 
 pub fn picks_have_games(before: State, after: State) -> Bool {
   after.picks.all_changes(before.picks, ((pool_id, user_id, number), _, new_pick) => {
-    pick = new_pick else return true
+    if new_pick is none { return true }
     week = after.weeks.get((pool_id, number)) else return false
-    week.games.any(
-      game => game.result is :undecided
-        and [game.away, game.home].any(team => pick == Private(user_id, Pick { team }))
-    )
+    week.games.any(game => game.result is :undecided and backs(new_pick, user_id, game))
   })
 }
 

@@ -297,6 +297,31 @@ test "no pick changes after its deadline" {
   expect is_allowed("bo", today: 7, db => put_pick(edit db, "bo", 2, 1))
 }
 
+test "once a game locks, nobody gains or sheds a pick of either of its teams" {
+  today = each(3, 4)
+  var before = sample_state()
+  set_kickoff(edit before, 1, 4)
+  edit_week(edit before, 1, week => week.games.push(game(2, 3)))
+  may_back = is_allowed_from(before, "ann", today, db => put_pick(edit db, "ann", 1, 1))
+  may_switch = is_allowed_from(before, "bo", today, db => put_pick(edit db, "bo", 1, each(1, 2)))
+  may_drop = is_allowed_from(before, "bo", today, db => db.picks.remove(("club", "bo", 1)))
+  expect [may_back, may_switch, may_drop].all(may => may == (today == 3))
+  expect is_allowed_from(before, "ann", today, db => put_pick(edit db, "ann", 1, 2))
+}
+
+test "once a game has kicked off, people still join, but nobody leaves and no team is renamed" {
+  today = each(3, 4)
+  var before = sample_state()
+  set_kickoff(edit before, 1, 4)
+  may_leave = is_allowed_from(before, "bo", today, db => db.players.remove(("club", "bo")))
+  may_rename = is_allowed_from(before, "ann", today, db => {
+    _ = db.pools.update("club", pool => { pool.teams[0] = "Cubs" })
+  })
+
+  expect may_leave == (today == 3) and may_rename == (today == 3)
+  expect is_allowed_from(before, "cy", today, db => add_player(edit db, "cy"))
+}
+
 test "nobody picks once they're out, or once the pool has a winner" {
   (result, has_rival) = (each(Result.home_won, :undecided, :draw, :called_off), each(true, false))
   var before = state_with_result(result)

@@ -88,7 +88,7 @@ pub State is saved_state.Stored {
     proved require teams_stay
 
     fixed_names = tx.keeps_rule(
-      "no team's name changes after the first deadline",
+      "no team's name changes after the first kickoff or deadline",
       rules.team_names_are_in_time(before, after, tx),
     )
     proved require fixed_names
@@ -100,7 +100,7 @@ pub State is saved_state.Stored {
     proved require willing_players
 
     players_in_time = tx.keeps_rule(
-      "nobody joins or leaves after the first deadline",
+      "nobody joins after the first deadline, or leaves after the first kickoff or deadline",
       rules.players_are_in_time(before, after, tx),
     )
     proved require players_in_time
@@ -181,6 +181,12 @@ pub State is saved_state.Stored {
     )
     proved require picks_in_time
 
+    locked_picks = tx.keeps_rule(
+      "once a game locks, nobody gains or sheds a pick of either of its teams",
+      rules.locked_picks_stay(before, after, tx),
+    )
+    proved require locked_picks
+
     pickers_still_in = tx.keeps_rule(
       "nobody picks once they're out, or once the pool has a winner",
       rules.pickers_are_still_in(before, after, tx),
@@ -240,6 +246,17 @@ pub fn State.has_started(self, pool_id: Str, now: Moment) -> Bool {
   claim result == (@weeks.row((pool_id, 1)) is some(first) and first.deadline <= now)
 
   @is_locked(pool_id, 1, now)
+}
+
+pub fn State.has_any_kicked_off(self, pool_id: Str, now: Moment) -> Bool {
+  claim result == any number: Int {
+    @weeks.row((pool_id, number)) is some(week) and any game in week.games {
+      game.kickoff is some(kickoff) and kickoff <= now
+    }
+  }
+
+  weeks = @weeks.all().under(pool_id).values()
+  weeks.any(week => week.games.any(game => game.has_kicked_off(now)))
 }
 
 // A pool's weeks, in order.
