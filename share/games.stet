@@ -62,10 +62,14 @@ pub fn Week.kicked_off_game_of(self, team: TeamId, now: Moment) -> Game? {
   @games.first_where(game => game.has(team) and game.has_kicked_off(now))
 }
 
-// Whether no game was on at the deadline. For an open week, that's as things stand.
+// Whether one of this week's games kicks off before the deadline.
+pub fn Week.is_early(self, game: Game) -> Bool { @lock_of(game) < @deadline }
+
+// Whether no game was on at the deadline, which an early one never is. For an open week, that's as
+// things stand.
 pub fn Week.is_washed_out(self) -> Bool {
   @is_noted_as_washout
-    or @games.all(game => game.result is :called_off and game.changed_at < @deadline)
+    or @games.all(game => @is_early(game) or (game.result is :called_off and game.changed_at < @deadline))
 }
 
 // How a player's week went. With no pick, it's `no_games` or `missed`.
@@ -95,7 +99,8 @@ pub fn Game.outcome_for(self, team: TeamId) -> Outcome {
 
 pub fn Week.outcome_for(self, pick: TeamId?) -> Outcome {
   spec had_game_on = not @is_noted_as_washout and any game in @games {
-    game.result is not :called_off or game.changed_at >= @deadline
+    (game.result is not :called_off or game.changed_at >= @deadline)
+      and not (game.kickoff is some(kickoff) and kickoff < @deadline)
   }
 
   claim (result is :missed) == (pick is none and had_game_on)

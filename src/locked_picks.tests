@@ -1,4 +1,4 @@
-// What a kickoff that's before the deadline does to picks, and to who may come and go.
+// What a kickoff that's before the deadline does to picks and results, and to who may come and go.
 import calls { CallError, Edit, Seen }
 import tasks
 import test_tabs
@@ -11,8 +11,8 @@ import ./players
 import ./pools
 import ./schedule
 import ./sunday_club {
-  bears, bills, club_with_kickoffs, jets, lions, march, pass_deadline, rams, rows_with_kickoffs,
-  wait_until,
+  bears, bills, club_with_kickoffs, colts, jets, lions, march, pass_deadline, rams,
+  rows_with_kickoffs, wait_until,
 }
 
 with scenarios
@@ -88,6 +88,30 @@ test "a game that's off locks those who stayed with it, and one that's removed l
     expect club.still_in() == ["Bo", "Cy"]
     expect club.pick(club.bo, 2, bears) fails e and e.message == "You used Bears in week 1."
     club.pick(club.cy, 2, lions)
+  })
+}
+
+test "an early result shows rivals nothing, and puts nobody out until the deadline" {
+  play(() => {
+    club = club_with_kickoffs()
+    club.pick_all(1, [jets, bears, rams])
+    wait_until(march(4, 19, 59))
+    expect club.enter_winners(1, [lions]) fails e
+      and e.message == "That result can't be entered until the game has kicked off."
+    wait_until(march(5, 12))
+    club.enter_winners(1, [lions])
+    expect club.enter_winners(1, [jets]) fails e
+      and e.message == "Results can't be entered until week 1's deadline has passed."
+    club.pick(club.bo, 2, colts)
+    for season in [club.season(club.ann), club.season(club.cy)] {
+      expect season.rounds.is_empty() and season.players.all(fan => fan.has_picked)
+    }
+
+    pass_deadline(1)
+    expect club.still_in() == ["Ann", "Bo", "Cy"]
+    winner = each(jets, bills)
+    club.enter_winners(1, [winner, colts])
+    expect club.still_in().join(" ") == if winner == jets { "Ann" } else { "Ann Bo Cy" }
   })
 }
 

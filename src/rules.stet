@@ -205,7 +205,7 @@ pub fn results_are_in_time(before: State, after: State, tx: Tx) -> Bool {
   all_new_games(
     before,
     after,
-    (week, game) => week.deadline <= tx.now or game.result is :undecided | :called_off,
+    (week, game) => week.lock_of(game) <= tx.now or game.result is :undecided | :called_off,
   )
 }
 

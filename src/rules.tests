@@ -235,6 +235,18 @@ fn set_kickoff(edit db: State, number: Int, to_day: Int) {
   edit_week(edit db, number, week => { week.games[0].kickoff = day(to_day) })
 }
 
+test "a game is won or drawn only once it locks, at its kickoff or else its deadline" {
+  (kickoff_day, today) = (each(4, 8), each(3, 4, 6, 7))
+  var before = sample_state()
+  set_kickoff(edit before, 1, kickoff_day)
+  result = each(Result.home_won, :draw)
+  may_play = is_allowed_from(before, "ann", today, db => edit_week(edit db, 1, week => {
+    week.games[0] = Game { ..week.games[0], result, changed_at: day(today) }
+  }))
+
+  expect may_play == (today == 7 or today >= kickoff_day)
+}
+
 test "a result is dated when it's entered" {
   dated = each(1, 8, 99)
   expect is_allowed("ann", today: 8, db => enter(edit db, :draw, dated)) == (dated == 8)

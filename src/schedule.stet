@@ -250,12 +250,17 @@ export mutation set_result(
   var week = access.week(db, member, number)
   position = position_of(week, seen)
   game = copy week.games[position]
-  if result.was_played() and not week.is_locked(now) {
+  is_locked = now >= week.lock_of(game)
+  if result.was_played() and not is_locked {
+    if week.is_early(game) {
+      fail calls.invalid("That result can't be entered until the game has kicked off.")
+    }
+
     fail calls.invalid("Results can't be entered until week {number}'s deadline has passed.")
   }
 
   is_put_back_on = result is :undecided and game.result is not :undecided
-  if is_put_back_on and now < week.lock_of(game) { check_notice(member, week, game, now) }
+  if is_put_back_on and not is_locked { check_notice(member, week, game, now) }
   if is_final(db.weeks_of(pool_id), week, game, now) {
     fail calls.invalid("That result is final, since a later week's deadline has passed.")
   }

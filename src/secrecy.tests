@@ -6,8 +6,12 @@ import server/two_worlds
 import ./account { signed_in }
 import ./main { play }
 import ./picks
+import ./players
 import ./schedule
-import ./sunday_club { bears, bills, jets, lions, pass_deadline, rams, scheduled_club }
+import ./sunday_club {
+  bears, bills, club_with_kickoffs, jets, lions, march, pass_deadline, rams, scheduled_club,
+  wait_until,
+}
 
 with scenarios
 
@@ -26,6 +30,25 @@ test "nobody else can tell which team Bo has picked, even by taking its game awa
     club.enter(1, bears, :called_off)
     _ = club.season(club.ann)
     club.ann.send(Server.schedule.remove_game(club.id, 1, club.game(1, bears)))
+  })
+}
+
+test "nobody else can tell that Bo's pick has locked, or that it has lost" {
+  set_time_limit(5m)
+  two_worlds.run(play, worlds => {
+    club = club_with_kickoffs()
+    _ = worlds.secretly_either(
+      owner: club.bo,
+      outsiders: [club.ann, club.cy],
+      () => club.bo.post_call(Server.picks.choose(club.id, 1, bears)),
+      () => club.bo.post_call(Server.picks.choose(club.id, 1, bills)),
+    )
+    club.pick(club.cy, 1, rams)
+    wait_until(march(5, 12))
+    _ = club.season(club.ann)
+    _ = club.ann.post_call(Server.players.remove(club.id, club.id_of("Bo")))
+    club.enter_winners(1, [lions])
+    _ = club.season(club.cy)
   })
 }
 

@@ -148,7 +148,7 @@ pub State is saved_state.Stored {
     proved require game_notice
 
     results_in_time = tx.keeps_rule(
-      "no game is won or drawn before its deadline",
+      "no game is won or drawn before it locks",
       rules.results_are_in_time(before, after, tx),
     )
     proved require results_in_time

@@ -53,7 +53,7 @@ pub spec fn saved_weeks(
 }
 
 // Nobody goes out before a deadline, or with a team that won, was called off or has yet to play.
-// Nor does anyone for making no pick, if every game has been off since before the deadline.
+// Nor does anyone for making no pick, if every game was off, or had kicked off, before the deadline.
 pub proof fn only_a_slip_puts_anyone_out(
   db: State,
   pool_id: Str,
@@ -72,7 +72,8 @@ pub proof fn only_a_slip_puts_anyone_out(
     and week.outcome_for(pick) is :lost | :drew | :missed
   claim if pick is none and db.weeks.row((pool_id, number)) is some(week) {
     any game in week.games {
-      game.result is not :called_off or game.changed_at >= week.deadline
+      (game.result is not :called_off or game.changed_at >= week.deadline)
+        and (game.kickoff else week.deadline) >= week.deadline
     }
   }
 

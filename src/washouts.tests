@@ -6,7 +6,8 @@ import ./board { grid }
 import ./main { play }
 import ./schedule
 import ./sunday_club {
-  bears, deadline_of, jets, lions, new_club, pass_deadline, rams, scheduled_club,
+  bears, club_with_kickoffs, deadline_of, jets, lions, march, new_club, pass_deadline, rams,
+  scheduled_club, wait_until,
 }
 
 with scenarios, test_tabs
@@ -117,6 +118,45 @@ test "no pick is a loss even for someone who has spent both teams of the only ga
     for team in [jets, rams] { club.enter(3, team, :called_off) }
     club.play_week(3, [bears, bears], winners: [bears])
     expect club.still_in() == ["Ann", "Bo"]
+  })
+}
+
+test "someone who waited for Sunday is through if only an early game was played" {
+  play(() => {
+    club = club_with_kickoffs()
+    club.pick_all(1, [lions, bears])
+    wait_until(march(5, 12))
+    club.enter_winners(1, [lions])
+    wait_for_saturday()
+    is_monday_on = each(false, true)
+    club.enter(1, jets, :called_off)
+    if not is_monday_on { club.enter(1, rams, :called_off) }
+    pass_deadline(1)
+
+    tab = club.ann.open_tab("/pools/{club.id}")
+    if is_monday_on {
+      expect tab.is_visible("Ann is the last fan standing")
+      expect grid(tab)[2] == "Cy Out in week 1 | No pick"
+    } else {
+      expect grid(tab) == [
+        "Ann (you) Alive | Not yet | Lions",
+        "Cy Alive | Not yet | No games",
+        "Bo Out in week 1 |  | Bears",
+      ]
+    }
+  })
+}
+
+test "a game that kicks off exactly at the deadline is on, and one a minute before isn't" {
+  play(() => {
+    club = scheduled_club()
+    club.pick_all(1, [lions, lions])
+    for team in [jets, rams] { club.enter(1, team, :called_off) }
+    lead = each(0m, 1m)
+    club.set_kickoff(1, lions, deadline_of(1) - lead)
+    pass_deadline(1)
+    club.enter_winners(1, [lions])
+    expect club.still_in().has("Cy") == (lead == 1m)
   })
 }
 
