@@ -1,9 +1,10 @@
 // Plays generated seasons through the server's routes, with late and corrected results, removed
-// games, washed-out weeks, moved deadlines and moved picks. After each step, the server has to
-// agree with a pool on paper about whether that was allowed, and about what a player is shown.
+// games, washed-out weeks, early games, and moved kickoffs, deadlines and picks. After each step,
+// the server has to agree with a pool on paper about whether that was allowed, and about what a
+// player is shown.
 import calls { Edit, Seen }
 import random
-import server/scenarios { TestClient, kill, start, wait }
+import server/scenarios { TestClient, kill, start }
 import ../share/games { Matchup, Result }
 import ./account { joined, signed_in }
 import ./main { play }
@@ -11,15 +12,15 @@ import ./paper_pool { PaperGame, PaperPool, PaperWeek, Step, everyone, player_co
 import ./picks
 import ./players
 import ./schedule
-import ./sunday_club { Club, deadline_of, scheduled_club }
+import ./sunday_club { Club, club_with_kickoffs, deadline_of, games_with_kickoffs, wait_until }
 
-const step_count = 120
+const step_count = 160
 const names: List<Text> = ["Ann", "Bo", "Cy", "Di"]
 
 test "the server agrees with a pool on paper, whatever happens" (seed: u32) with scenarios {
   set_time_limit(5m)
   play(() => {
-    var club = scheduled_club()
+    var club = club_with_kickoffs()
     _ = joined("Di").send(Server.players.join(club.invitation()))
     var clients = names.map(name => signed_in(name))
     var paper = new_paper(), rng = random.new(seed), may_be_in = copy names
@@ -29,7 +30,7 @@ test "the server agrees with a pool on paper, whatever happens" (seed: u32) with
       is_allowed = paper.allows(step)
       expect (step, is_accepted(club, clients, paper, step)) == (step, is_allowed)
       if is_allowed { paper.apply(step) }
-      if step is :pass_deadline {
+      if step is :pass_deadline | :pass_kickoff(_) {
         clients = names.map(name => signed_in(name))  // Someone may not be drawn for 30 days.
         club.ann = clients[0]
       }
@@ -52,7 +53,11 @@ test "the server agrees with a pool on paper, whatever happens" (seed: u32) with
 fn new_paper() -> PaperPool {
   PaperPool {
     now: Clock.now(),
-    weeks: List.filled_by(3, i => PaperWeek { deadline: deadline_of(i + 1) }),
+    weeks: List.filled_by(3, i => PaperWeek {
+      deadline: deadline_of(i + 1),
+      games: games_with_kickoffs(i + 1)
+        .map(it => PaperGame { away: it.away, home: it.home, kickoff: it.kickoff }),
+    }),
   }
 }
 
@@ -69,14 +74,16 @@ fn draw_step(paper: PaperPool, edit rng: random.Rng) -> Step {
   is_odd = rng.below(3) == 0
   coming = if is_odd { any_week } else { paper.past }
   played = if is_odd or paper.past == 0 { any_week } else { paper.past - 1 }
-  match rng.below(100) {
+  near_deadline = paper.weeks[coming].deadline + 24h * (rng.below(11) - 8)
+  kickoff = [some(near_deadline), some(soon), none][rng.below(3)]
+  match rng.below(125) {
     0..=9 if awaited_game(paper) is some((week, game)) =>
       :enter(week, game, Result.all[1 + rng.below(4)])
     10..=24 if paper.weeks[played].games.size > 0 and (paper.past > 0 or is_odd) =>
       :enter(played, rng.below(paper.weeks[played].games.size), Result.all[rng.below(5)])
     25..=28 if paper.weeks[coming].games.size > 0 =>
       :remove_game(coming, rng.below(paper.weeks[coming].games.size))
-    29..=33 => :add_game(coming, team, if is_odd { rng.below(6) } else { team ^ 1 })
+    29..=33 => :add_game(coming, team, if is_odd { rng.below(6) } else { team ^ 1 }, kickoff)
     34..=37 => :move_deadline(coming, paper.weeks[coming].deadline + 24h * (rng.below(17) - 8))
     38..=41 => :take_back(player, coming, paper.weeks[any_week].picks[player] else team)
     42..=44 => :add_week(next_deadline)
@@ -85,6 +92,11 @@ fn draw_step(paper: PaperPool, edit rng: random.Rng) -> Step {
     48..=69 if is_picking_over(paper) and rng.below(2) == 0 => :pass_deadline
     70..=72 => :call_off_all(if is_odd and paper.past > 0 { paper.past - 1 } else { paper.past })
     73..=74 => :move_deadline(coming, soon)
+    75..=84 if paper.weeks[coming].games.size > 0 =>
+      :set_kickoff(coming, rng.below(paper.weeks[coming].games.size), kickoff)
+    85..=91 if next_kickoff(paper) is some(at) => :pass_kickoff(at)
+    92..=96 if paper.weeks[coming].games.size > 0 =>
+      :enter(coming, rng.below(paper.weeks[coming].games.size), Result.all[rng.below(5)])
     else => :pick(
       player,
       coming,
@@ -94,11 +106,17 @@ fn draw_step(paper: PaperPool, edit rng: random.Rng) -> Step {
   }
 }
 
+// The next one that comes before a deadline does.
+fn next_kickoff(paper: PaperPool) -> Moment? {
+  next = paper.weeks[paper.past]
+  next.games.filter_map(game => game.kickoff).filter(at => paper.now < at < next.deadline).min()
+}
+
 // All but one have picked for the next deadline, or there's nothing to pick.
 fn is_picking_over(paper: PaperPool) -> Bool {
   next = paper.weeks[paper.past]
   next.picks.count(pick => pick is not none) + 1 >= paper.alive().size
-    or next.games.all(game => game.result is :called_off)
+    or next.games.all(game => game.result is :called_off or paper.is_locked(paper.past, game))
 }
 
 // The first game whose result is due, and that someone has backed.
@@ -134,15 +152,18 @@ fn send(club: Club, clients: [TestClient], paper: PaperPool, step: Step) {
       clients[player].send(Server.picks.take_back(id, week + 1, team))
     :enter(week, game, result) => club.enter(week + 1, paper.weeks[week].games[game].home, result)
     :call_off_all(week) => club.call_off_all(week + 1)
-    :add_game(week, away, home) =>
-      ann.send(Server.schedule.add_games(id, week + 1, [Matchup { away, home }]))
+    :add_game(week, away, home, kickoff) =>
+      ann.send(Server.schedule.add_games(id, week + 1, [Matchup { away, home, kickoff }]))
+    :set_kickoff(week, game, to) =>
+      club.set_kickoff(week + 1, paper.weeks[week].games[game].home, to)
     :remove_game(week, game) =>
       ann.send(Server.schedule.remove_game(id, week + 1, Seen.of(club.week(week + 1).games[game])))
     :move_deadline(week, to) => _ =
       ann.send(Server.schedule.move_deadline(id, week + 1, Edit.of(paper.weeks[week].deadline, to)))
     :add_week(deadline) => club.add_week(paper.weeks.size + 1, deadline)
     :remove_week(week) => ann.send(Server.schedule.remove_week(id, Seen.of(club.week(week + 1))))
-    :pass_deadline => wait(paper.weeks[paper.past].deadline - Clock.now())
+    :pass_kickoff(at) => wait_until(at)
+    :pass_deadline => wait_until(paper.weeks[paper.past].deadline)
     :restart => {
       kill()
       start([])
@@ -178,6 +199,7 @@ fn check_schedule(club: Club, paper: PaperPool) {
     expect paper.weeks[i].games == it.week.games.map(game => PaperGame {
       away: game.away,
       home: game.home,
+      kickoff: game.kickoff,
       result: game.result,
       is_final: it.final_games.has(game),
     })
@@ -202,6 +224,13 @@ type Event =
   | washout
   | result_after_washout
   | all_off_after_deadline
+  | moved_kickoff
+  | sprung_kickoff
+  | locked_game_changed
+  | locked_game_picked
+  | locked_pick_changed
+  | early_result
+  | washout_with_early_game
 
 test "each awkward case comes up in at least one drawn season in ten" {
   var seasons_with = Event.all.map(_ => Set<Int>())
@@ -223,11 +252,29 @@ fn event_in(before: PaperPool, step: Step, after: PaperPool) -> Event? {
     :pick(player, _, _, _) if not before.alive().has(player) => :pick_when_out
     :enter(week, game, _) if before.weeks[week].games[game].is_final => :final_result
     :add_week(to) | :move_deadline(_, to) if before.now < to < before.now + 1h => :short_notice
+    :set_kickoff(week, game, _) | :remove_game(week, game)
+      if week == before.past and before.is_locked(week, before.weeks[week].games[game]) =>
+        :locked_game_changed
+    :set_kickoff(_, _, some(to)) if before.now < to < before.now + 1h => :sprung_kickoff
+    :pick(player, week, _, _) | :take_back(player, week, _)
+      if week == before.past and before.is_stuck(player, week) => :locked_pick_changed
+    :pick(_, week, team, _)
+      if week == before.past
+        and before.weeks[week].game_of(team) is some(game)
+        and before.is_locked(week, game) => :locked_game_picked
     _ if after == before => none
     _ if after.exits().has(2) and not before.exits().has(2) => :exit_in_third_week
     :pick(player, week, team, _) if (before.week_holding(player, team) else week) != week =>
       :moved_pick
-    :pass_deadline if after.weeks[before.past].had_no_game_on => :washout
+    :pass_deadline
+      if after.weeks[before.past].had_no_game_on => if after.weeks[before.past].games.all(
+        game => game.result is :called_off
+      ) {
+        :washout
+      } else {
+        :washout_with_early_game
+      }
+    :enter(week, _, :away_won | :home_won | :draw) if week == before.past => :early_result
     :enter(week, _, _) if before.weeks[week].had_no_game_on => :result_after_washout
     :call_off_all(week) if week < before.past and not before.weeks[week].had_no_game_on =>
       :all_off_after_deadline
@@ -236,7 +283,8 @@ fn event_in(before: PaperPool, step: Step, after: PaperPool) -> Event? {
       :corrected_result
     :remove_game(week, game) if before.weeks[week].picks.has(before.weeks[week].games[game].home) =>
       :backed_game_removed
-    :add_game(_, _, _) => :replaced_game
+    :add_game(_, _, _, _) => :replaced_game
+    :set_kickoff(_, _, _) => :moved_kickoff
     :move_deadline(_, _) => :moved_deadline
     :remove_week(week) if before.weeks[week].picks.any(pick => pick is not none) =>
       :penciled_week_removed

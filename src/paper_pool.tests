@@ -4,7 +4,13 @@ import ../share/naming { TeamId }
 
 pub const player_count = 4
 
-pub data PaperGame { away: Int, home: Int, result: Result = :undecided, is_final: Bool = false }
+pub data PaperGame {
+  away: Int,
+  home: Int,
+  kickoff: Moment? = none,
+  result: Result = :undecided,
+  is_final: Bool = false,
+}
 
 pub data PaperWeek {
   deadline: Moment,
@@ -21,11 +27,13 @@ pub type Step =
   | take_back(player: Int, week: Int, team: Int)
   | enter(week: Int, game: Int, result: Result)
   | call_off_all(week: Int)
-  | add_game(week: Int, away: Int, home: Int)
+  | add_game(week: Int, away: Int, home: Int, kickoff: Moment?)
+  | set_kickoff(week: Int, game: Int, to: Moment?)
   | remove_game(week: Int, game: Int)
   | move_deadline(week: Int, to: Moment)
   | add_week(deadline: Moment)
   | remove_week(week: Int)
+  | pass_kickoff(at: Moment)
   | pass_deadline
   | restart
 
@@ -33,26 +41,39 @@ pub fn PaperPool.allows(self, step: Step) -> Bool {
   match step {
     :pick(player, week, team, moving_from) => {
       held = @week_holding(player, team) else week
-      is_free = held == week or (held == moving_from and held >= @past)
+      is_free = held == week or (held == moving_from and not @is_stuck(player, held))
       is_playing = @alive().has(player) and @alive().size > 1
-      week >= @past and @weeks[week].game_of(team)?.result == :undecided and is_free and is_playing
+      game = @weeks[week].game_of(team) else return false
+      is_on_offer = game.result is :undecided and not @is_locked(week, game)
+      is_on_offer and not @is_stuck(player, week) and is_free and is_playing
     }
-    :take_back(player, week, team) => week >= @past and @weeks[week].picks[player] == team
+    :take_back(player, week, team) => not @is_stuck(player, week) and @weeks[week].picks[player] == team
     :enter(week, game, result) => {
       was = @weeks[week].games[game]
       is_put_back_on = was.result is :called_off and result is :undecided
-      if week < @past { return not was.is_final }
-      result is :undecided | :called_off and (not is_put_back_on or @has_notice(week))
+      if @is_locked(week, was) { return not was.is_final }
+      result is :undecided | :called_off and (not is_put_back_on or @has_notice(week, was.kickoff))
     }
     :call_off_all(week) => @weeks[week].games.all(game => not game.is_final)
-    :add_game(week, away, home) => @has_notice(week)
+    :add_game(week, away, home, kickoff) => @has_notice(week, kickoff)
+      and @is_after_last_week(week, kickoff)
       and away != home
       and [away, home].all(team => @weeks[week].game_of(team) is none)
-    :remove_game(week, _) => week >= @past
+    :set_kickoff(week, game, to) => {
+      was = @weeks[week].games[game]
+      is_sooner = to is some(kickoff)
+        and kickoff < @weeks[week].deadline
+        and not (was.kickoff is some(saved) and saved <= kickoff)
+      not @is_locked(week, was)
+        and (not is_sooner or @has_notice(week, to))
+        and @is_after_last_week(week, to)
+    }
+    :remove_game(week, game) => not @is_locked(week, @weeks[week].games[game])
     :move_deadline(week, to) => @is_movable(week) and @suits(week, to)
     :add_week(deadline) => @suits(@weeks.size, deadline)
     :remove_week(week) => @is_movable(week) and week == @weeks.size - 1
-    :pass_deadline | :restart => true
+      and not @weeks[week].games.any(game => @is_locked(week, game))
+    :pass_kickoff(_) | :pass_deadline | :restart => true
   }
 }
 
@@ -67,25 +88,45 @@ pub fn PaperPool.apply(edit self, step: Step) {
     :call_off_all(week) => {
       for edit game in @weeks[week].games { game.result = :called_off }
     }
-    :add_game(week, away, home) => @weeks[week].games.push(PaperGame { away, home })
+    :add_game(week, away, home, kickoff) => @weeks[week].games.push(PaperGame { away, home, kickoff })
+    :set_kickoff(week, game, to) => @weeks[week].games[game].kickoff = to
     :remove_game(week, game) => _ = @weeks[week].games.remove(game)
     :move_deadline(week, to) => @weeks[week].deadline = to
     :add_week(deadline) => @weeks.push(PaperWeek { deadline })
     :remove_week(week) => @weeks.truncate(week)
+    :pass_kickoff(at) => @now = at
     :pass_deadline => {
       for edit week in @weeks[..@past] {
         for edit game in week.games { game.is_final = game.result is not :undecided }
       }
 
-      @weeks[@past].had_no_game_on = not @weeks[@past].games.any(game => game.result is :undecided)
       @now = @weeks[@past].deadline
+      to_come = @weeks[@past].games.filter(game => (game.kickoff else @now) >= @now)
+      @weeks[@past].had_no_game_on = not to_come.any(game => game.result is :undecided)
       @past += 1
     }
     :restart => {}
   }
 }
 
-fn PaperPool.has_notice(self, week: Int) -> Bool { @weeks[week].deadline - @now >= 1h }
+pub fn PaperPool.is_locked(self, week: Int, game: PaperGame) -> Bool {
+  week < @past or (game.kickoff is some(kickoff) and kickoff <= @now)
+}
+
+// Whether a player has to keep what they have for a week.
+pub fn PaperPool.is_stuck(self, player: Int, week: Int) -> Bool {
+  if week < @past { return true }
+  team = @weeks[week].picks[player] else return false
+  @weeks[week].game_of(team) is some(game) and @is_locked(week, game)
+}
+
+fn PaperPool.has_notice(self, week: Int, kickoff: Moment?) -> Bool {
+  @weeks[week].deadline - @now >= 1h and not (kickoff is some(at) and at - @now < 1h)
+}
+
+fn PaperPool.is_after_last_week(self, week: Int, kickoff: Moment?) -> Bool {
+  not (week > 0 and kickoff is some(at) and at <= @weeks[week - 1].deadline)
+}
 
 fn PaperPool.is_movable(self, week: Int) -> Bool { @weeks[week].deadline - @now > 5m }
 
@@ -94,6 +135,7 @@ fn PaperPool.suits(self, week: Int, deadline: Moment) -> Bool {
   (is_no_sooner or deadline - @now >= 1h)
     and @weeks[..week].all(earlier => earlier.deadline < deadline)
     and not (@weeks.get(week + 1) is some(later) and later.deadline <= deadline)
+    and @weeks.get(week + 1)?.games.any(game => game.kickoff is some(at) and at <= deadline) != true
 }
 
 pub fn PaperPool.week_holding(self, player: Int, team: Int) -> Int? {
