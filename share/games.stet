@@ -62,6 +62,20 @@ pub fn Week.kicked_off_game_of(self, team: TeamId, now: Moment) -> Game? {
   @games.first_where(game => game.has(team) and game.has_kicked_off(now))
 }
 
+pub fn Week.kicked_off_teams(self, now: Moment) -> List<TeamId> {
+  @games.filter(game => game.has_kicked_off(now)).flat_map(game => [game.away, game.home])
+}
+
+// When a game next locks, or else the week does.
+pub fn Week.next_lock(self, now: Moment) -> Moment {
+  @games.map(game => @lock_of(game)).filter(lock => lock > now).min() else @deadline
+}
+
+// Those that have no kickoff come last, and ties stay as they were entered.
+pub fn Week.games_by_kickoff(self) -> List<Game> {
+  @games.sorted_by(game => (game.kickoff is none, game.kickoff else @deadline))
+}
+
 // Whether one of this week's games kicks off before the deadline.
 pub fn Week.is_early(self, game: Game) -> Bool { @lock_of(game) < @deadline }
 
@@ -69,7 +83,14 @@ pub fn Week.is_early(self, game: Game) -> Bool { @lock_of(game) < @deadline }
 // things stand.
 pub fn Week.is_washed_out(self) -> Bool {
   @is_noted_as_washout
-    or @games.all(game => @is_early(game) or (game.result is :called_off and game.changed_at < @deadline))
+    or @games.all(
+      game => @is_early(game) or (game.result is :called_off and game.changed_at < @deadline)
+    )
+}
+
+// Whether it's washed out though some games aren't off, since they're all early.
+pub fn Week.has_only_early_games(self) -> Bool {
+  @is_washed_out() and @games.any(game => game.result is not :called_off)
 }
 
 // How a player's week went. With no pick, it's `no_games` or `missed`.

@@ -43,6 +43,9 @@ h1 { font-weight: 800; letter-spacing: -0.02em }
 .team-name { overflow: hidden; text-overflow: ellipsis }
 .pennant { flex: none; width: 0.85em; height: 0.75em; clip-path: polygon(0 0, 100% 50%, 0 100%) }
 
+.kickoff { display: flex; flex-wrap: wrap; gap: 0 0.75em; color: var(--muted-foreground) }
+.kickoff .lock { display: inline-flex; align-items: center; gap: 0.3em; font-weight: 600 }
+
 .house-rules { display: grid; gap: 0.85rem; margin: 0; padding: 0; list-style: none }
 .house-rules li { display: flex; gap: 0.75rem }
 .house-rules svg { flex: none; margin-top: 0.2em; color: var(--primary-text) }
@@ -122,6 +125,7 @@ h1 { font-weight: 800; letter-spacing: -0.02em }
 .game-row .results:has(> :nth-child(2)) { grid-template-columns: repeat(2, minmax(9rem, auto)) }
 .results [aria-pressed=true] { border-color: var(--primary); color: var(--primary-foreground); background: var(--primary) }
 @media (width < 40rem) {
+  .game-row .grow { flex-basis: 100% }
   .game-row .results:has(> :nth-child(2)) { grid-auto-flow: row; grid-template-columns: 1fr 1fr; width: 100% }
 }
 

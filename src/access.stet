@@ -61,7 +61,12 @@ pub fn Member.invitation(self) -> Text? {
 }
 
 // Returns why this member may not take that player out of the pool, or none if they may.
-pub fn Member.removal_refusal(self, player_id: Str, has_started: Bool, has_kicked_off: Bool) -> Str? {
+pub fn Member.removal_refusal(
+  self,
+  player_id: Str,
+  has_started: Bool,
+  has_kicked_off: Bool,
+) -> Str? {
   if player_id != @id and not @is_commissioner() { return "Only the commissioner can do that." }
   if player_id == @pool.commissioner_id { return "The commissioner can't leave their own pool." }
   if has_started {
@@ -69,7 +74,10 @@ pub fn Member.removal_refusal(self, player_id: Str, has_started: Bool, has_kicke
   }
 
   // It's the same whoever they've picked, or else it would say whose pick is locked.
-  if has_kicked_off { return "A game has kicked off, so nobody can leave or be removed." }
+  if has_kicked_off {
+    return "A game has kicked off, so nobody can leave or be removed."
+  }
+
   none
 }
 

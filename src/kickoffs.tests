@@ -1,13 +1,14 @@
 // Entering games' kickoffs, and the notice that a game needs.
 import calls { CallError, Edit, Seen }
+import test_tabs { css, in_row }
 import server/backend { fake_user }
-import server/scenarios
+import server/scenarios { becomes_true, wait }
 import ../share/games { Game, Matchup }
 import ./main { play }
 import ./schedule
 import ./state { State }
 import ./sunday_club {
-  bears, club_with_kickoffs, colts, deadline_of, jets, lions, march, new_club, rams,
+  bears, club_with_kickoffs, colts, deadline_of, jets, lions, march, new_club, plain_texts, rams,
   rows_with_kickoffs, saved_game, wait_until,
 }
 
@@ -160,5 +161,93 @@ test "a kickoff is only moved to after the previous deadline, and isn't overwrit
     expect club.ann.send(Server.schedule.set_kickoff(club.id, 2, jets, lions, out_of_date)) fails e
       and e.message == "That game has been removed."
     expect club.game(2, bears).value.kickoff == march(7, 18, 1)
+  })
+}
+
+// ## Through the page
+
+test "the commissioner adds, moves and clears kickoffs, and the games are listed by them"
+    with test_tabs {
+  play(() => {
+    club = new_club()
+    club.ann.send(Server.schedule.add_week(club.id, 1, deadline_of(1)))
+    tab = club.tab_in("America/New_York", "Ann", "games")
+    for (away, home, kickoff) in [
+      ("Jets", "Bills", ""),
+      ("Rams", "Colts", "2027-03-08T15:00"),
+      ("Bears", "Lions", "2027-03-08T15:00"),
+    ] {
+      tab.type("Away team", away)
+      tab.type("Home team", home)
+      tab.type("Kickoff (optional)", kickoff)
+      tab.click("Add the game")
+    }
+
+    expect club.week(1).games.map(game => game.kickoff) == [none, march(8, 20), march(8, 20)]
+    expect tab.texts(css(".game-row p")) == ["Rams at Colts", "Bears at Lions", "Jets at Bills"]
+
+    tab.click("Move kickoff of Bears at Lions")
+    tab.type("Kicks off at", "2027-03-01T04:59")
+    tab.click("Save")
+    expect tab.is_visible(too_soon("Bears at Lions"))
+    tab.type("Kicks off at", "2027-03-04T15:00")
+    tab.click("Save")
+    tab.click("Set kickoff of Jets at Bills")
+    tab.type("Kicks off at", "2027-03-09T13:30")
+    tab.click("Save")
+    tab.click("Move kickoff of Rams at Colts")
+    if each(true, false) {
+      tab.click("Clear kickoff")
+    } else {
+      tab.type("Kicks off at", "")
+      tab.click("Save")
+    }
+
+    expect tab.texts(css(".game-row p")) == ["Bears at Lions", "Jets at Bills", "Rams at Colts"]
+    expect plain_texts(tab, ".kickoff") == ["Thu, Mar 4, 3:00 PM", "Tue, Mar 9, 1:30 PM"]
+  })
+}
+
+test "as a game kicks off, Games asks for its result, and offers no change to it" with test_tabs {
+  play(() => {
+    club = new_club()
+    club.add_week(1, deadline_of(1))
+    club.set_kickoff(1, bears, march(4, 20))
+    wait_until(march(4, 20) - 10s)
+    tab = club.ann.open_tab("/pools/{club.id}/games")
+    changes = ["Move kickoff of Bears at Lions", "Remove Bears at Lions", "Remove week"]
+    expect changes.all(label => tab.is_visible(label)) and not tab.is_visible("Lions won")
+    wait(13s)
+    expect not changes.any(label => tab.is_visible(label)) and not tab.is_visible("Jets won")
+    expect plain_texts(tab, ".kickoff > *") == ["Thu, Mar 4, 8:00 PM", "Locked"]
+    tab.click("Lions won")
+    expect club.game(1, bears).value.result is :home_won
+  })
+}
+
+test "the commissioner is warned while the only games that are on are early" with test_tabs {
+  play(() => {
+    club = club_with_kickoffs()
+    wait_until(march(6, 12))
+    club.enter_winners(1, [lions])
+    club.enter(1, rams, :called_off)
+    tab = club.ann.open_tab("/pools/{club.id}/games")
+    expect tab.count(css(".alert")) == 0
+    tab.click(in_row("Jets", "Call it off"))
+    expect tab.has_text(css(".alert"), "nobody will go out for making no pick in week 1")
+    expect tab.texts(css("[role=tab] span")) == ["Only early games", "3 games", "3 games"]
+    club.enter(1, rams, :undecided)
+    expect becomes_true(15s, () => tab.count(css(".alert")) == 0)
+  })
+}
+
+test "both deadline forms explain early games, and don't ask for a time before the first"
+    with test_tabs {
+  play(() => {
+    club = club_with_kickoffs()
+    tab = club.ann.open_tab("/pools/{club.id}/games")
+    tab.click(each("Add a week", "Move deadline"))
+    expect tab.has_text(css("dialog form"), "Give any earlier game a kickoff, and it locks then")
+    expect not tab.has_text(css("dialog form"), "first game")
   })
 }

@@ -47,7 +47,8 @@ pub fn PaperPool.allows(self, step: Step) -> Bool {
       is_on_offer = game.result is :undecided and not @is_locked(week, game)
       is_on_offer and not @is_stuck(player, week) and is_free and is_playing
     }
-    :take_back(player, week, team) => not @is_stuck(player, week) and @weeks[week].picks[player] == team
+    :take_back(player, week, team) =>
+      not @is_stuck(player, week) and @weeks[week].picks[player] == team
     :enter(week, game, result) => {
       was = @weeks[week].games[game]
       is_put_back_on = was.result is :called_off and result is :undecided
@@ -71,7 +72,8 @@ pub fn PaperPool.allows(self, step: Step) -> Bool {
     :remove_game(week, game) => not @is_locked(week, @weeks[week].games[game])
     :move_deadline(week, to) => @is_movable(week) and @suits(week, to)
     :add_week(deadline) => @suits(@weeks.size, deadline)
-    :remove_week(week) => @is_movable(week) and week == @weeks.size - 1
+    :remove_week(week) => @is_movable(week)
+      and week == @weeks.size - 1
       and not @weeks[week].games.any(game => @is_locked(week, game))
     :pass_kickoff(_) | :pass_deadline | :restart => true
   }
@@ -88,7 +90,8 @@ pub fn PaperPool.apply(edit self, step: Step) {
     :call_off_all(week) => {
       for edit game in @weeks[week].games { game.result = :called_off }
     }
-    :add_game(week, away, home, kickoff) => @weeks[week].games.push(PaperGame { away, home, kickoff })
+    :add_game(week, away, home, kickoff) =>
+      @weeks[week].games.push(PaperGame { away, home, kickoff })
     :set_kickoff(week, game, to) => @weeks[week].games[game].kickoff = to
     :remove_game(week, game) => _ = @weeks[week].games.remove(game)
     :move_deadline(week, to) => @weeks[week].deadline = to

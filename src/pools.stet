@@ -14,7 +14,7 @@ pub data About {
   is_commissioner: Bool,
   has_started: Bool,
   has_kicked_off: Bool,
-  next_deadline: Moment?,
+  next_lock: Moment?,  // The next kickoff or deadline at which anything locks.
   invitation: Text?,
 }
 
@@ -26,7 +26,7 @@ export query about(user: User, db: State, now: Now, pool_id: Text) -> About {
     is_commissioner: member.is_commissioner(),
     has_started: db.has_started(pool_id, now),
     has_kicked_off: db.has_any_kicked_off(pool_id, now),
-    next_deadline: first_open(db.weeks_of(pool_id), now)?.deadline,
+    next_lock: first_open(db.weeks_of(pool_id), now)?.next_lock(now),
     invitation: member.invitation(),
   }
 }

@@ -7,7 +7,12 @@ import ../share/naming { TeamId }
 import ./access { Member }
 import ./state { State, has_no_team_twice }
 
-pub data ListedWeek { week: Week, is_locked: Bool, final_games: List<Game> }
+pub data ListedWeek {
+  week: Week,
+  is_locked: Bool,
+  kicked_off_teams: List<TeamId>,
+  final_games: List<Game>,
+}
 
 export query list(user: User, db: State, now: Now, pool_id: Text) -> List<ListedWeek> {
   _ = access.commissioner(db, user, pool_id)
@@ -15,6 +20,7 @@ export query list(user: User, db: State, now: Now, pool_id: Text) -> List<Listed
   weeks.map(week => ListedWeek {
     week,
     is_locked: week.is_locked(now),
+    kicked_off_teams: week.kicked_off_teams(now),
     final_games: week.games.filter(game => is_final(weeks, week, game, now)),
   })
 }

@@ -250,9 +250,8 @@ pub fn State.has_started(self, pool_id: Str, now: Moment) -> Bool {
 
 pub fn State.has_any_kicked_off(self, pool_id: Str, now: Moment) -> Bool {
   claim result == any number: Int {
-    @weeks.row((pool_id, number)) is some(week) and any game in week.games {
-      game.kickoff is some(kickoff) and kickoff <= now
-    }
+    @weeks.row((pool_id, number)) is some(week)
+      and any game in week.games { game.kickoff is some(kickoff) and kickoff <= now }
   }
 
   weeks = @weeks.all().under(pool_id).values()

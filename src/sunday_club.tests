@@ -1,12 +1,13 @@
 // The pool that most scenes are played in. Ann is its commissioner, and Bo and Cy have joined.
 import calls { Edit, Seen }
+import test_tabs { BrowserTab, css, open_blank_tab }
 import time
 import server/backend { fake_user }
 import server/scenarios { TestClient, wait }
 import ../share/games { Game, Matchup, Result, Week }
 import ../share/naming { TeamName }
 import ../share/seasons { Season }
-import ./account { joined }
+import ./account { joined, sign_in_by_form }
 import ./board
 import ./picks
 import ./players
@@ -170,4 +171,20 @@ pub fn Club.season(self, player: TestClient) -> Season { player.send(Server.boar
 pub fn Club.still_in(self) -> List<Text> {
   season = @season(@ann)
   season.still_in().map(player => season.players[player].name)
+}
+
+// ## The page
+
+// Opens one of the pool's screens, for someone in another time zone.
+pub fn Club.tab_in(self, zone: Str, name: Str, screen: Str) -> BrowserTab {
+  tab = open_blank_tab(browser: name)
+  tab.set_time_zone(zone)
+  tab.visit("/pools/{@id}/{screen}")
+  sign_in_by_form(tab, name, "a-password")
+  tab
+}
+
+// Some browsers put a narrow space before "PM".
+pub fn plain_texts(tab: BrowserTab, selector: Str) -> List<Text> {
+  tab.texts(css(selector)).map(text => text.replace("\u{202f}", " "))
 }

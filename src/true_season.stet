@@ -53,7 +53,8 @@ pub spec fn saved_weeks(
 }
 
 // Nobody goes out before a deadline, or with a team that won, was called off or has yet to play.
-// Nor does anyone for making no pick, if every game was off, or had kicked off, before the deadline.
+// Nor does anyone for making no pick, if every game was off, or had kicked off, before the
+// deadline.
 pub proof fn only_a_slip_puts_anyone_out(
   db: State,
   pool_id: Str,

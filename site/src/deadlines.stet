@@ -1,4 +1,5 @@
-// Showing a deadline, and noticing when it passes.
+// Showing a deadline or a kickoff, and noticing when it passes.
+import icons { Icon }
 import locale
 import widgets/relative_time { RelativeTime }
 
@@ -9,6 +10,18 @@ pub fn describe(deadline: Moment) -> Text {
 }
 
 pub view Deadline(at: Moment) { "{describe(at)} (" <RelativeTime at={at}/> ")" }
+
+// The line that goes with a game, if it has a kickoff or has locked.
+pub view Kickoff(at: Moment?, is_locked: Bool) {
+  if at is not none or is_locked {
+    <small class="kickoff">
+      if at is some(kickoff) { <span>{describe(kickoff)}</span> }
+      if is_locked {
+        <span class="lock"><Icon name={icons.lock}/>"Locked"</span>
+      }
+    </small>
+  }
+}
 
 // Nothing is saved when a deadline passes, so the server has no change to announce. This asks again
 // at least once a minute, in case the device's clock is behind the server's.

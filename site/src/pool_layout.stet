@@ -34,7 +34,7 @@ pub view PoolLayout(pool_id: Text, children: view()) at "/pools/{pool_id}" in La
     }
     children()
   </Frame>
-  <RefreshAt deadline={@pool.next_deadline}/>
+  <RefreshAt deadline={@pool.next_lock}/>
 }
 
 view SectionLink(section: Str, children: view(), ...a) {

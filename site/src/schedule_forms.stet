@@ -1,8 +1,9 @@
-// The commissioner's forms for deadlines and games.
+// The commissioner's forms for deadlines, games and kickoffs.
+import calls { Edit }
 import editing { Draft }
 import locale
 import widgets/dialog { Dialog }
-import ../../share/games { Matchup, Week }
+import ../../share/games { Game, Matchup, Week, WeekNumber }
 import ../../share/naming { TeamId }
 import ../../src/schedule
 import ./layout { Field }
@@ -29,9 +30,10 @@ pub view NewWeekDialog(pool_id: Str, previous: Week?, on.add: Int, on.close) {
         required
       />
       <p class="muted">
-        "Choose a time before the week's first game, in your own time zone. "
+        "Choose a time in your own time zone. "
         "Players need an hour's notice, so it has to be at least an hour away."
       </p>
+      <AboutEarlyGames/>
       <footer>
         <button type="button" on.click={on.close()}>"Cancel"</button>
         <button class="primary">"Add the week"</button>
@@ -62,10 +64,54 @@ pub view DeadlineDialog(pool_id: Str, week: Week, on.close) {
       <h2>"Move week {week.number}'s deadline"</h2>
       <Field label="Picks lock at" type="datetime-local" value={edit @draft} required/>
       <p class="muted">
-        "A deadline can be moved until five minutes before it. "
+        "A deadline can be moved until five minutes before it, and stays before the next week's kickoffs. "
         "Players need an hour's notice, so an earlier one has to be at least an hour away."
       </p>
+      <AboutEarlyGames/>
       <footer>
+        <button type="button" on.click={on.close()}>"Cancel"</button>
+        <button class="primary">"Save"</button>
+      </footer>
+    </form>
+  </Dialog>
+}
+
+view AboutEarlyGames() {
+  <p class="muted">
+    "Give any earlier game a kickoff, and it locks then, along with its backers' picks. "
+    "The rest lock at this deadline, and all picks stay secret until it. "
+    "If only earlier games are on, nobody goes out for making no pick."
+  </p>
+}
+
+pub view KickoffDialog(pool_id: Str, number: WeekNumber, game: Game, title: Str, on.close) {
+  var draft = Draft.of(game.kickoff)
+
+  fn clear() {
+    cleared: Edit<Moment?> = Edit.of(game.kickoff, none)
+    _ = await Server.schedule.set_kickoff(pool_id, number, game.away, game.home, cleared)
+    await on.close()
+  }
+
+  <Dialog aria-label="Set the kickoff" on.close={on.close()}>
+    <form
+      edits={edit @draft}
+      key={game.home}
+      on.submit={
+        await Server.schedule.set_kickoff(pool_id, number, game.away, game.home, form)
+        await on.close()
+      }
+    >
+      <h2>{title}</h2>
+      <Field label="Kicks off at" type="datetime-local" value={edit @draft}/>
+      <p class="muted">
+        "The game locks at this time, in your own time zone, or at the deadline if that's first. "
+        "Players need an hour's notice if it's to lock sooner than it does now."
+      </p>
+      <footer>
+        if game.kickoff is not none {
+          <button type="button" class="ghost" on.click={await clear()}>"Clear kickoff"</button>
+        }
         <button type="button" on.click={on.close()}>"Cancel"</button>
         <button class="primary">"Save"</button>
       </footer>
@@ -77,8 +123,8 @@ pub view NewGameForms(pool_id: Str, teams: [Text], week: Week) {
   live free_teams =
     List.filled_by(teams.size, i => TeamId(i)).filter(team => week.game_of(team) is none)
 
-  fn add_one(away: TeamId, home: TeamId) {
-    await Server.schedule.add_games(pool_id, week.number, [Matchup { away, home }])
+  fn add_one(away: TeamId, home: TeamId, kickoff: Moment?) {
+    await Server.schedule.add_games(pool_id, week.number, [Matchup { away, home, kickoff }])
   }
 
   fn add_pasted(lines: Text) {
@@ -97,6 +143,7 @@ pub view NewGameForms(pool_id: Str, teams: [Text], week: Week) {
         <h3>"Add a game"</h3>
         <TeamSelect label="Away team" name="away" teams={teams} choices={@free_teams}/>
         <TeamSelect label="Home team" name="home" teams={teams} choices={@free_teams}/>
+        <Field label="Kickoff (optional)" name="kickoff" type="datetime-local"/>
         <footer><button>"Add the game"</button></footer>
       </form>
       <form

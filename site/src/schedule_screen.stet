@@ -1,13 +1,13 @@
-// Where the commissioner enters weeks, games and results.
+// Where the commissioner enters weeks, games, kickoffs and results.
 import calls
 import icons { Icon }
 import widgets/dialog
 import ../../share/games { Game, Result, WeekNumber }
 import ../../src/pools
 import ../../src/schedule { ListedWeek }
-import ./deadlines { Deadline }
+import ./deadlines { Deadline, Kickoff }
 import ./pool_layout { Heading, PoolLayout }
-import ./schedule_forms { DeadlineDialog, NewGameForms, NewWeekDialog }
+import ./schedule_forms { DeadlineDialog, KickoffDialog, NewGameForms, NewWeekDialog }
 import ./team_styles { TeamName }
 import ./week_tabs { WeekTabs }
 
@@ -68,6 +68,7 @@ fn results_due(listed: ListedWeek) -> Int {
 }
 
 fn progress(listed: ListedWeek) -> Text {
+  if not listed.is_locked and listed.week.has_only_early_games() { return "Only early games" }
   if not listed.is_locked and listed.week.is_washed_out() { return "No games on" }
   if not listed.is_locked { return listed.week.games.size.with_noun("game", "games") }
   due = results_due(listed)
@@ -97,26 +98,36 @@ view WeekEditor(pool_id: Str, teams: [Text], listed: ListedWeek, is_last: Bool) 
     </p>
     if not listed.is_locked {
       <button class="small" on.click={@is_moving = true}>"Move deadline"</button>
-      if is_last {
+      if is_last and listed.kicked_off_teams.is_empty() {
         <button class="ghost small" on.click={await remove()}>"Remove week"</button>
       }
     }
   </div>
+  if not listed.is_locked and @week.has_only_early_games() {
+    <p class="alert warning">
+      "The only games that are on kick off before the deadline. "
+      "As things stand, nobody will go out for making no pick in week {@week.number}."
+    </p>
+  }
   if @week.games.is_empty() {
     <p class="empty">"Week {@week.number} has no games."</p>
   } else if listed.is_locked {
     <p class="muted">
       "Press each winner, or press again to undo. Results are final once the next deadline passes."
     </p>
+  } else if not listed.kicked_off_teams.is_empty() {
+    <p class="muted">
+      "A locked game's result can go in now. It puts nobody out before the deadline."
+    </p>
   }
   <ul class="list">
-    for game in @week.games key game.home {
+    for game in @week.games_by_kickoff() key game.home {
       <GameRow
         pool_id={pool_id}
         teams={teams}
         number={@week.number}
         game={game}
-        is_locked={listed.is_locked}
+        is_locked={listed.is_locked or listed.kicked_off_teams.has(game.home)}
         is_final={listed.final_games.has(game)}
       />
     }
@@ -139,6 +150,8 @@ view GameRow(
 ) {
   live decision = calls.deciding_on(game)
   live title = "{teams[game.away]} at {teams[game.home]}"
+  var is_timing = false
+  live kickoff_action = if game.kickoff is none { "Set kickoff" } else { "Move kickoff" }
   live choices: List<Result> = if is_locked {
     [:away_won, :home_won, :draw, :called_off]
   } else {
@@ -162,11 +175,19 @@ view GameRow(
   }
 
   <li class="game-row">
-    <p class="grow">
-      <TeamName teams={teams} team={game.away}/>
-      <span class="muted">" at "</span>
-      <TeamName teams={teams} team={game.home}/>
-    </p>
+    <div class="grow">
+      <p>
+        <TeamName teams={teams} team={game.away}/>
+        <span class="muted">" at "</span>
+        <TeamName teams={teams} team={game.home}/>
+      </p>
+      <Kickoff at={game.kickoff} is_locked={is_locked}/>
+    </div>
+    if not is_locked {
+      <button class="small" aria-label="{@kickoff_action} of {@title}" on.click={@is_timing = true}>
+        {@kickoff_action}
+      </button>
+    }
     if is_final {
       <span class="badge">"Final: {result_label(teams, game, game.result)}"</span>
     } else {
@@ -190,6 +211,15 @@ view GameRow(
       <button class="ghost icon small" aria-label="Remove {@title}" on.click={await remove()}>
         <Icon name={icons.x}/>
       </button>
+    }
+    if @is_timing {
+      <KickoffDialog
+        pool_id={pool_id}
+        number={number}
+        game={game}
+        title={@title}
+        on.close={@is_timing = false}
+      />
     }
   </li>
 }
