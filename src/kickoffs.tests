@@ -208,6 +208,32 @@ test "the commissioner adds, moves and clears kickoffs, and the games are listed
   })
 }
 
+test "pasted kickoffs are in the commissioner's time zone, and a bad one adds no game"
+    with test_tabs {
+  play(() => {
+    club = club_with_kickoffs()
+    tab = club.tab_in("America/New_York", "Ann", "games")
+    for title in ["Bears at Lions", "Jets at Bills", "Rams at Colts"] {
+      tab.click("Remove {title}")
+      tab.click("Remove it")
+    }
+
+    lines = "Jets at Bills\nRams at Colts, 2027-03-08 15:00\nBears at Lions, "
+
+    // New York's clocks skip the second of these.
+    for bad in ["2027-02-30 15:00", "2027-03-14 02:30"] {
+      tab.type("One game to a line", "{lines}{bad}")
+      tab.click("Add these games")
+      expect tab.has_text(css("main"), "Bears at Lions can't kick off at “{bad}”.")
+      expect club.week(1).games.is_empty()
+    }
+
+    tab.type("One game to a line", "{lines}2027-03-04 15:00")
+    tab.click("Add these games")
+    expect club.week(1).games.map(game => game.kickoff) == [none, march(8, 20), march(4, 20)]
+  })
+}
+
 test "as a game kicks off, Games asks for its result, and offers no change to it" with test_tabs {
   play(() => {
     club = new_club()

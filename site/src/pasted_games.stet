@@ -1,5 +1,8 @@
 // Reads a list of games that the commissioner has typed or pasted, one to a line.
 import calls
+import locale
+import messages
+import time
 import unicode
 import ../../share/games { Matchup }
 import ../../share/naming { TeamId, find_team }
@@ -8,8 +11,47 @@ pub fn parse(teams: [Text], text: Str) -> List<Matchup> {
   text.lines().filter(line => not line.is_blank()).map(line => parse_line(teams, line))
 }
 
-// A team's name may have an "at" or a "v" in it too, so this tries each of them.
+// A line may end with a comma and a kickoff, but a team's name may have a comma in it too.
 fn parse_line(teams: [Text], line: Str) -> Matchup {
+  if line.cut_last(',') is (game, some(rest)) and starts_with_year(rest) {
+    matchup = parse_teams(teams, game)
+    return Matchup { ..matchup, kickoff: parse_kickoff(rest) else fail bad_time(game, rest) }
+  }
+
+  parse_teams(teams, line) catch refusal {
+    (game, some(rest)) = line.cut(',') else fail refusal
+    if is_game(teams, game) and not is_game(teams, rest) { fail bad_time(game, rest) }
+    fail refusal
+  }
+}
+
+fn starts_with_year(text: Str) -> Bool {
+  unicode.trim(text).cut('-') is (year, some(_)) and year.size == 4 and year.to_int() is not none
+}
+
+// Reads a time such as "2027-03-04 20:15", in the commissioner's own zone.
+fn parse_kickoff(text: Str) -> Moment? {
+  [date_text, time_text] = unicode.trim(text).words().list() else return none
+  (day, of_day) = (try time.Date.parse(date_text), try time.TimeOfDay.parse(time_text))
+  kickoff = try locale.moment_at(day, of_day)
+
+  // When the clocks go forward, some times never come.
+  if kickoff + (try locale.utc_offset(kickoff)) == day.at(of_day) { kickoff } else { none }
+}
+
+fn bad_time(game: Str, written: Str) -> calls.CallError {
+  calls.invalid(
+    "{game.trim()} can't kick off at “{written.trim()}”. Write a real date and time, such as 2027-03-04 20:15."
+  )
+}
+
+fn is_game(teams: [Text], text: Str) -> Bool {
+  _ = parse_teams(teams, text) catch _ { return false }
+  true
+}
+
+// A team's name may have an "at" or a "v" in it too, so this tries each of them.
+fn parse_teams(teams: [Text], line: Str) -> Matchup {
   words = line.words().list()
   var refusal: calls.CallError? = none
   for i, word in words {
@@ -71,32 +113,59 @@ test "two games on one line aren't read as a third" {
     and e.message == "This pool has no team called “Lions, Jets at Bills”."
 }
 
-// These can be mistaken for each other, or for the word between two teams.
-const awkward_teams: List<Text> = ["Lions", "Sea Lions", "Henry", "Henry V", "Men at Work"]
+test "a bad time is refused, with the game that it's for" {
+  written = each(
+    "2027-02-30 15:00",
+    "2027-03-04 24:00",
+    "2027-03-04 8:15",
+    "2027-03-04 08:15 PM",
+    "2027-03-04",
+    "2027-03-04 20",  // This isn't a city and the team called 20.
+    "Thursday, March 4 at 8pm",
+  )
+  expect parse(["Bears", "Lions", "20"], "Bears at Lions, {written}") fails e
+    and e.message.starts_with("Bears at Lions can't kick off at “{written}”.")
+}
 
-type AwkwardTeam = Int where 0 <= it < 5
+// These can be mistaken for each other, for the word between two teams, or for a kickoff.
+const awkward_teams: List<Text> = [
+  "Lions", "Sea Lions", "Henry", "Henry V", "Men at Work", "Lions, 2nd XI",
+]
+
+type AwkwardTeam = Int where 0 <= it < 6
 
 data WrittenGame {
   away: AwkwardTeam,
   home: AwkwardTeam,
   is_home_first: Bool,
   has_cities: Bool,
+  kickoff_minute: u16?,
   ends_line: Bool,
+}
+
+fn kickoff_of(game: WrittenGame) -> Moment? {
+  (time.parse("2027-02-20T00:00:00Z") else never) + 1m * Int(try game.kickoff_minute)
 }
 
 test "pasted games are read as they were meant, or refused if they share a line" (
   games: List<WrittenGame>,
-) {
+) with messages.Intl = messages.English { offset: -5h } {
   var text = ""
   for game in games {
     city = if game.has_cities { "New York " } else { "" }
     (away, home) = ("{city}{awkward_teams[game.away]}", "{city}{awkward_teams[game.home]}")
     text += if game.is_home_first { "{home} vs {away}" } else { "{away} at {home}" }
+    if kickoff_of(game) is some(kickoff) {
+      local = kickoff - 5h
+      text += ", {time.date(local)} " + "{time.time_of_day(local)}".first_bytes(5)
+    }
+
     text += if game.ends_line { "\n" } else { " " }
   }
 
   if text.lines().size == games.size {
-    expect parse(awkward_teams, text) == games.map(it => Matchup { away: it.away, home: it.home })
+    expect parse(awkward_teams, text)
+      == games.map(it => Matchup { away: it.away, home: it.home, kickoff: kickoff_of(it) })
   } else {
     expect parse(awkward_teams, text) fails e and e.kind is :invalid
   }

@@ -163,6 +163,9 @@ pub view NewGameForms(pool_id: Str, teams: [Text], week: Week) {
             placeholder="{teams[@free_teams[0]]} at {teams[@free_teams[1]]}"
           ></textarea>
         </label>
+        <small class="muted">
+          "A line may end with its kickoff, in your own time zone: Bears at Lions, 2027-03-04 20:15"
+        </small>
         <footer><button>"Add these games"</button></footer>
       </form>
     </div>
