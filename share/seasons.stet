@@ -1,6 +1,6 @@
 // A pool's season, as one of its players may see it.
 import unicode
-import ./games { Week, WeekNumber }
+import ./games { Game, Week, WeekNumber }
 import ./naming { TeamId }
 import ./survival { Entry, Round }
 
@@ -12,7 +12,8 @@ pub data Season {
   pool_name: Text,
   teams: List<Text>,
   weeks: List<Week>,
-  next_week: WeekNumber?,  // The first whose deadline hasn't passed.
+  next_week: WeekNumber?,          // The first whose deadline hasn't passed.
+  kicked_off_teams: List<TeamId>,  // In that week. No later week's game kicks off before it's over.
   players: List<Fan>,
   rounds: List<Round>,
   me: Int,
@@ -28,6 +29,36 @@ pub fn Season.my_week_for(self, team: TeamId) -> WeekNumber? {
 }
 
 pub fn Season.is_open(self, number: Int) -> Bool { @next_week is some(next) and number >= next }
+
+pub fn Season.is_locked(self, number: Int, team: TeamId) -> Bool {
+  not @is_open(number) or (number == @next_week and @kicked_off_teams.has(team))
+}
+
+pub fn Season.is_my_pick_locked(self, number: Int) -> Bool {
+  @my_pick(number) is some(team) and @is_locked(number, team)
+}
+
+pub fn Season.is_on_offer(self, number: Int, game: Game) -> Bool {
+  game.result is :undecided and not @is_locked(number, game.home)
+}
+
+// Whether none of an open week's games can be picked, or a past week was washed out.
+pub fn Season.has_no_games(self, number: Int) -> Bool {
+  week = @week(number)
+  if not @is_open(number) { return week.is_washed_out() }
+  not week.games.any(game => @is_on_offer(number, game))
+}
+
+// When my pick for an open week locks. If I have none, it's my last chance to make one.
+pub fn Season.my_lock(self, number: Int) -> Moment {
+  week = @week(number)
+  games = match @my_pick(number) {
+    some(team) => week.games.filter(game => game.has(team))
+    none => week.games.filter(game => @is_on_offer(number, game))
+  }
+
+  games.map(game => week.lock_of(game)).max() else week.deadline
+}
 
 pub fn Season.still_in(self) -> List<Int> {
   claim result == survival.left_after(@players.size, @rounds.last())

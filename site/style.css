@@ -106,7 +106,8 @@ h1 { font-weight: 800; letter-spacing: -0.02em }
 .bar { display: flex; align-items: center; justify-content: space-between; min-width: 3rem; padding: 0.2rem 0.55rem; border-radius: 0.4rem; background: var(--tint) }
 
 /* Picking */
-.matchup { display: grid; grid-template-columns: 1fr auto 1fr; gap: 0.3rem; align-items: center; padding: 0.3rem; border: 1px solid var(--border); border-radius: calc(var(--radius) + 0.3rem); background: var(--card) }
+.matchup { display: grid; grid-template-columns: 1fr auto 1fr; gap: 0.3rem; align-items: center; padding: 0.3rem; border: 1px solid var(--border); border-radius: calc(var(--radius) + 0.3rem); background: var(--card); align-content: end }
+.matchup .kickoff { grid-column: 1 / -1; justify-content: space-between; padding: 0.15rem 0.6rem 0 }
 .pick-button { display: grid; gap: 0.1rem; background: var(--muted); justify-content: start; justify-items: start; width: 100%; min-width: 0; padding: 0.5rem; border: 2px solid transparent; border-radius: var(--radius); text-align: start; overflow-wrap: anywhere; cursor: pointer }
 .pick-button small { font-size: 0.75rem; color: var(--muted-foreground) }
 .pick-button:enabled:hover { border-color: var(--primary) }

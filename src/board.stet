@@ -153,6 +153,7 @@ fn season_from(member: Member, weeks: [Week], sheets: [Sheet], now: Moment) -> S
     teams: member.pool.teams,
     weeks,
     next_week,
+    kicked_off_teams: first_open(weeks, now)?.kicked_off_teams(now) else [],
     players,
     rounds,
     me,

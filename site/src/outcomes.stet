@@ -1,6 +1,7 @@
 // How a player's week is described.
 import icons { Icon }
 import ../../share/games { Outcome, Week }
+import ../../share/seasons { Season }
 
 pub table describe(outcome: Outcome) -> Str {
   :pending    => "awaiting the result"
@@ -13,8 +14,27 @@ pub table describe(outcome: Outcome) -> Str {
 }
 
 // What's shown in place of a team, for a player who has none that week.
-pub fn describe_no_pick(week: Week) -> Str {
-  if week.is_washed_out() { "No games" } else { "No pick" }
+pub fn describe_no_pick(season: Season, number: Int) -> Str {
+  if season.has_no_games(number) { "No games" } else { "No pick" }
+}
+
+// For an open week none of whose games can be picked.
+pub fn describe_no_games(week: Week) -> Text {
+  if week.has_only_early_games() {
+    "Week {week.number} has no games left to pick"
+  } else {
+    "Week {week.number} has no games on"
+  }
+}
+
+// What has become of a pick that locked before its deadline.
+pub fn describe_locked_pick(team_name: Str, outcome: Outcome) -> Text {
+  match outcome {
+    :pending => "Their game has kicked off."
+    :called_off => "Their game is off, so you survive, but they're spent."
+    :won => "{team_name} won."
+    else => "{team_name} {describe(outcome)}, but you stay in if everyone loses."
+  }
 }
 
 pub view OutcomeIcon(outcome: Outcome) {

@@ -15,8 +15,9 @@ pub view PickButton(
 ) {
   live name = season.teams[team]
   live is_picked = season.my_pick(number) == team
-  live is_available = game.result is :undecided and season.used_in(season.me, team) is none
-  live can_change = season.may_pick(number)
+  live is_spent = season.my_week_for(team) is some(held) and season.is_locked(held, team)
+  live is_available = season.is_on_offer(number, game) and not @is_spent
+  live can_change = season.may_pick(number) and not season.is_my_pick_locked(number)
 
   fn choose() {
     held = season.my_week_for(team)

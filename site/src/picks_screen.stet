@@ -4,7 +4,7 @@ import ../../share/games { Game, Week, WeekNumber }
 import ../../share/naming { TeamId }
 import ../../share/seasons { Season }
 import ../../src/board
-import ./deadlines { Deadline }
+import ./deadlines { Deadline, Kickoff }
 import ./outcomes { OutcomeIcon }
 import ./pick_button { PickButton }
 import ./pool_layout { Heading, PoolLayout }
@@ -39,50 +39,81 @@ view WeekLabel(season: Season, week: Week) {
     "Week {week.number}"
     if season.entry(season.me, week.number) is some(entry) {
       <OutcomeIcon outcome={entry.outcome}/>
+    } else if week.number == season.next_week and season.is_my_pick_locked(week.number) {
+      <span class="outcome-icon" role="img" aria-label="locked"><Icon name={icons.lock}/></span>
     } else if week.number != season.next_week and season.my_pick(week.number) is not none {
       <Icon name={icons.pencil}/>
     }
   </small>
   match season.my_pick(week.number) {
     some(team) => <TeamName teams={season.teams} team={team}/>
-    none => <span class="muted">{outcomes.describe_no_pick(week)}</span>
+    none => <span class="muted">{outcomes.describe_no_pick(season, week.number)}</span>
   }
 }
 
-view WeekPicker(season: Season, week: Week) {
+view WeekHeading(season: Season, week: Week) {
+  live pick = season.my_pick(week.number)
+  live lock = season.my_lock(week.number)
+
   <hgroup>
     if not season.may_pick(week.number) {
       <h2>"Week {week.number}'s games"</h2>
       <p>"Deadline: " <Deadline at={week.deadline}/></p>
-    } else if week.is_washed_out() {
-      <h2>"Week {week.number} has no games on"</h2>
+    } else if @pick is some(team) and season.is_locked(week.number, team) {
+      <h2>"Your week {week.number} pick is locked"</h2>
+      <p>{outcomes.describe_locked_pick(season.teams[team], week.outcome_for(team))}</p>
+      <p>"It stays secret, and nobody goes out, until " <Deadline at={week.deadline}/> "."</p>
+    } else if season.has_no_games(week.number) {
+      <h2>{outcomes.describe_no_games(week)}</h2>
       <p>
         "If that's still so on " <Deadline at={week.deadline}/>
         ", anyone with no pick is through, and spends no team."
       </p>
-    } else if week.number == season.next_week {
-      <h2>"Who wins in week {week.number}?"</h2>
-      <p>"Your pick is secret, and yours to change, until " <Deadline at={week.deadline}/> "."</p>
+      if @pick is not none {
+        <p>"You can take your pick back until " <Deadline at={@lock}/> "."</p>
+      }
     } else {
-      <h2>"Pencil in week {week.number}"</h2>
-      <p>
-        "Only you can see it. It stands as your pick unless you change it by "
-        <Deadline at={week.deadline}/> "."
-      </p>
+      if week.number != season.next_week {
+        <h2>"Pencil in week {week.number}"</h2>
+        <p>
+          "Only you can see it. It stands as your pick unless you change it by "
+          <Deadline at={@lock}/> "."
+        </p>
+      } else if @lock == week.deadline {
+        <h2>"Who wins in week {week.number}?"</h2>
+        <p>"Your pick is secret, and yours to change, until " <Deadline at={@lock}/> "."</p>
+      } else {
+        <h2>"Who wins in week {week.number}?"</h2>
+        <p>"Your pick is yours to change until " <Deadline at={@lock}/> "."</p>
+        <p>"It stays secret until " <Deadline at={week.deadline}/> "."</p>
+      }
+      if @pick is none
+          and week.games.any(
+            game => season.is_on_offer(week.number, game) and week.lock_of(game) < @lock
+          ) {
+        <p>"If you pick a game that kicks off sooner, your pick locks then."</p>
+      }
     }
   </hgroup>
-  if season.may_pick(week.number) and week.outcome_for(season.my_pick(week.number)) is :called_off {
+}
+
+view WeekPicker(season: Season, week: Week) {
+  live can_change = season.may_pick(week.number) and not season.is_my_pick_locked(week.number)
+
+  <WeekHeading season={season} week={week}/>
+  if @can_change and week.outcome_for(season.my_pick(week.number)) is :called_off {
     <p class="alert warning">
       "Your team's game is off. Keep them and you survive, but they're spent."
-      if not week.is_washed_out() { " Or pick another team." }
+      if not season.has_no_games(week.number) { " Or pick another team." }
     </p>
   }
   if week.games.is_empty() and not season.may_pick(week.number) {
     <p class="empty">"Week {week.number} has no games."</p>
   }
   <ul class="tiles">
-    for game in week.games key game.home {
+    for game in week.games_by_kickoff() key game.home {
       <li class="matchup">
+        <Kickoff at={game.kickoff} is_locked={season.is_locked(week.number, game.home)}/>
         <Side season={season} number={week.number} game={game} team={game.away}/>
         <small class="muted">"at"</small>
         <Side season={season} number={week.number} game={game} team={game.home}/>
@@ -99,13 +130,19 @@ view Side(season: Season, number: WeekNumber, game: Game, team: TeamId) {
 }
 
 fn note_on(season: Season, number: WeekNumber, game: Game, team: TeamId) -> Text {
-  if not season.is_open(number) or game.result is :called_off {
-    return outcomes.describe(game.outcome_for(team))
+  if not season.is_on_offer(number, game) {
+    outcome = outcomes.describe(game.outcome_for(team))
+    is_locked_in = number == season.next_week
+      and season.my_pick(number) == team
+      and season.is_locked(number, team)
+    return if is_locked_in { "your locked pick, {outcome}" } else { outcome }
   }
 
   if season.used_in(season.me, team) is some(used) { return "used in week {used}" }
   if season.my_week_for(team) is some(held) {
-    return if held == season.next_week {
+    return if held == season.next_week and season.is_locked(held, team) {
+      "locked in for week {held}"
+    } else if held == season.next_week {
       "your week {held} pick"
     } else {
       "penciled for week {held}"

@@ -1,5 +1,6 @@
 // All of a player's unspent teams against all of the open weeks, for planning ahead.
 import fields
+import icons { Icon }
 import extra/data_table
 import ../../share/games { Week }
 import ../../share/naming { TeamId }
@@ -56,7 +57,10 @@ view PlannerScreen(pool_id: Text) at "/pools/{pool_id}/picks/planner" in PoolLay
 view Fixture(season: Season, week: Week, team: TeamId) {
   if week.game_of(team) is some(game) {
     <PickButton season={season} number={week.number} game={game} team={team}>
-      if game.result is :called_off {
+      if season.is_locked(week.number, team) {
+        <Icon name={icons.lock}/>
+        if season.my_pick(week.number) == team { " Locked pick" } else { " Locked" }
+      } else if game.result is :called_off {
         "Called off"
       } else if team == game.home {
         "v {season.teams[game.away]}"

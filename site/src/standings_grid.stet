@@ -70,7 +70,7 @@ view PickCell(season: Season, row: GridRow, number: Int) {
       if entry.team is some(team) {
         <TeamName teams={season.teams} team={team}/>
       } else {
-        {outcomes.describe_no_pick(season.week(number))}
+        {outcomes.describe_no_pick(season, number)}
       }
       <OutcomeIcon outcome={entry.outcome}/>
     </span>
@@ -83,7 +83,7 @@ view PickCell(season: Season, row: GridRow, number: Int) {
       <span class="pick sealed" data-tip="Hidden until the deadline">
         "Picked"<Icon name={icons.lock}/>
       </span>
-    } else if season.week(number).is_washed_out() {
+    } else if season.has_no_games(number) {
       <span class="pick muted">"No games"</span>
     } else {
       <span class="pick muted">"Not yet"</span>

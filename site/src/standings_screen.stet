@@ -67,7 +67,7 @@ view Backers(season: Season, round: Round) {
         if team is some(picked) {
           <TeamName teams={season.teams} team={picked}/>
         } else {
-          <span class="muted">{outcomes.describe_no_pick(season.week(season.rounds.size))}</span>
+          <span class="muted">{outcomes.describe_no_pick(season, season.rounds.size)}</span>
         }
         <div class="bar" style.width="{100 * camp.size / round.entries.size}%">
           <b>{camp.size}</b><OutcomeIcon outcome={outcome}/>
