@@ -34,9 +34,17 @@ fn with_labels(db: State, pool_id: Str, fans: [Fan]) -> List<Fan> {
 }
 
 // Each number is a week's.
-pub type Status = won | out(Int) | picked(Int) | to_pick(Int) | no_games(Int) | no_open_week
+pub type Status =
+  | won
+  | out(Int)
+  | locked(Int)
+  | picked(Int)
+  | to_pick(Int)
+  | no_games(Int)
+  | no_games_left(Int)  // The only ones that aren't off have kicked off.
+  | no_open_week
 
-// `deadline` is the next one that this player has to meet.
+// `deadline` is when this player's next pick locks, or its week's deadline if it already has.
 pub data Summary {
   key id: Text,
   name: Text,
@@ -58,10 +66,11 @@ fn summarize(shown: Season) -> Summary {
     player_count: shown.players.size,
     alive_count: shown.still_in().size,
     status,
-    deadline: if status is :picked(number) | :to_pick(number) | :no_games(number) {
-      shown.week(number).deadline
-    } else {
-      none
+    deadline: match status {
+      :picked(number) | :to_pick(number) | :no_games(number) | :no_games_left(number) =>
+        shown.my_lock(number)
+      :locked(number) => shown.week(number).deadline
+      :won | :out(_) | :no_open_week => none
     },
   }
 }
@@ -70,7 +79,15 @@ fn status_in(shown: Season) -> Status {
   if shown.out_in(shown.me) is some(last_week) { return :out(last_week) }
   if shown.winner() is not none { return :won }
   number = shown.next_week else return :no_open_week
-  if shown.week(number).is_washed_out() { return :no_games(number) }
+  if shown.is_my_pick_locked(number) { return :locked(number) }
+  if shown.has_no_games(number) {
+    return if shown.week(number).has_only_early_games() {
+      :no_games_left(number)
+    } else {
+      :no_games(number)
+    }
+  }
+
   if shown.my_pick(number) is none { :to_pick(number) } else { :picked(number) }
 }
 

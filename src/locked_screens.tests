@@ -107,3 +107,66 @@ test "the planner marks a locked game and my locked pick, and offers nothing tha
     expect tab.count(css(on_offer)) == 10
   })
 }
+
+test "the standings and the list of pools give my game's time, and notice it passing" {
+  set_time_limit(2m)
+  play(() => {
+    club = club_with_kickoffs()
+    club.pick(club.bo, 1, bears)
+    wait_until(march(4, 20) - 10s)
+    (home, standings) = (club.bo.open_tab("/"), club.bo.open_tab("/pools/{club.id}"))
+    expect [home, standings].all(tab => tab.has_text(css("main"), "Locks Thu, Mar 4, 8:00"))
+    expect standings.is_visible("Change your pick")
+    wait(13s)
+    expect home.is_visible("Week 1 pick is locked")
+    expect home.has_text(css("main"), "Secret until Sun, Mar 7, 6:00")
+    expect standings.is_visible("Your pick is locked. Their game has kicked off.")
+    expect not standings.is_visible("Change your pick")
+  })
+}
+
+test "only an early loser is shown that they've lost" {
+  set_time_limit(2m)
+  play(() => {
+    club = club_with_kickoffs()
+    club.pick_all(1, [jets, bears, rams])
+    wait_until(march(5, 12))
+    club.enter_winners(1, [lions])
+    expect club.bo.open_tab("/pools/{club.id}").has_text(css(".my-status"), "Bears lost")
+    tab = club.ann.open_tab("/pools/{club.id}")
+    expect tab.is_visible("3 of 3 still standing")
+    expect grid(tab) == ["Ann (you) Alive | Jets", "Bo Alive | Picked", "Cy Alive | Picked"]
+    tab.click("Teams left")
+    expect grid(tab).has("Bears | 2 of 2 | Has it | Has it | Has it")
+  })
+}
+
+test "a pick is asked for until the last game that's on kicks off, and then on no screen" {
+  set_time_limit(2m)
+  play(() => {
+    club = club_with_kickoffs()
+    for team in [jets, rams] { club.enter(1, team, :called_off) }
+    wait_until(march(4, 20) - 10s)
+    (home, tab) = (club.cy.open_tab("/"), club.cy.open_tab("/pools/{club.id}"))
+    for screen in [home, tab] {
+      expect screen.is_visible("Week 1 needs your pick")
+      expect screen.has_text(css("main"), "Locks Thu, Mar 4, 8:00")
+    }
+
+    wait(13s)
+    nothing_left = "Week 1 has no games left to pick"
+    expect [home, tab].all(it => it.is_visible(nothing_left) and it.count(css(".gold")) == 0)
+    expect grid(tab)[2] == "Cy (you) Alive | No games"
+    tab.click("My picks")
+    expect tab.texts(css("main h2")) == [nothing_left] and tab.count(css(on_offer)) == 0
+    expect tab.texts(css(".week-summary > span")) == ["No games", "No pick", "No pick"]
+  })
+}
+
+test "the house rules explain kickoffs" {
+  play(() => {
+    club = new_club()
+    expect club.bo.open_tab("/pools/{club.id}/about")
+      .has_text(css(".house-rules"), "A game locks at its kickoff")
+  })
+}

@@ -29,13 +29,17 @@ view PoolCard(pool: Summary) {
     match pool.status {
       :won => <span class="badge gold">"You won"</span>
       :out(number) => <span class="badge">"Out in week {number}"</span>
+      :locked(number) => <span class="badge">"Week {number} pick is locked"</span>
       :picked(number) => <span class="badge">"Week {number} pick is in"</span>
       :to_pick(number) => <span class="badge gold">"Week {number} needs your pick"</span>
       :no_games(number) => <span class="badge">"Week {number} has no games on"</span>
+      :no_games_left(number) => <span class="badge">"Week {number} has no games left to pick"</span>
       :no_open_week => <span class="badge">"You're in"</span>
     }
     if pool.deadline is some(deadline) {
-      <small>"Locks " <Deadline at={deadline}/></small>
+      <small>
+        if pool.status is :locked(_) { "Secret until " } else { "Locks " } <Deadline at={deadline}/>
+      </small>
     }
   </a>
   <RefreshAt deadline={pool.deadline}/>

@@ -1,8 +1,10 @@
 // The top of the standings: how many are left, and what the viewer should do next.
 import icons { Icon }
 import ../../share/games { Week }
+import ../../share/naming { TeamId }
 import ../../share/seasons { Season }
 import ./deadlines { Deadline }
+import ./outcomes
 
 pub view Scoreboard(season: Season) {
   live alive_count = season.still_in().size
@@ -32,7 +34,11 @@ view MyStatus(season: Season) {
     <h2><Icon name={icons.trophy}/>" You won!"</h2>
     <p>"You outlasted them all in {season.rounds.size.with_noun("week", "weeks")}."</p>
   } else if season.next_week is some(number) {
-    <NextPick season={season} week={season.week(number)}/>
+    if season.my_pick(number) is some(team) and season.is_locked(number, team) {
+      <LockedPick name={season.teams[team]} team={team} week={season.week(number)}/>
+    } else {
+      <NextPick season={season} week={season.week(number)}/>
+    }
   } else {
     <h2>"You're in"</h2>
     match season.rounds.last()?.verdict {
@@ -45,26 +51,35 @@ view MyStatus(season: Season) {
   }
 }
 
+view LockedPick(name: Str, team: TeamId, week: Week) {
+  <h2>"You have {name} in week {week.number}"</h2>
+  <p>
+    <b>"Your pick is locked."</b>" {outcomes.describe_locked_pick(name, week.outcome_for(team))}"
+  </p>
+  <p>"It stays secret, and nobody goes out, until " <Deadline at={week.deadline}/> "."</p>
+}
+
 view NextPick(season: Season, week: Week) {
   live pick = season.my_pick(week.number)
+  live has_no_games = season.has_no_games(week.number)
 
   match @pick {
     some(team) => <h2>"You have {season.teams[team]} in week {week.number}"</h2>
-    none if week.is_washed_out() => <h2>"Week {week.number} has no games on"</h2>
+    none if @has_no_games => <h2>{outcomes.describe_no_games(week)}</h2>
     none => <h2>"Week {week.number} needs your pick"</h2>
   }
   if week.outcome_for(@pick) is :called_off { <p><b>"Their game is off."</b></p> }
-  if week.is_washed_out() {
+  if @has_no_games {
     <p>
       if @pick is none {
         "If that's still so at the deadline, you're through."
       } else {
-        "Week {week.number} has no games on."
+        "{outcomes.describe_no_games(week)}."
       }
     </p>
   }
-  <p>"Locks " <Deadline at={week.deadline}/></p>
-  if not week.is_washed_out() {
+  <p>"Locks " <Deadline at={season.my_lock(week.number)}/></p>
+  if not @has_no_games {
     <a class="button" class.gold={@pick is none} href="/pools/{season.pool_id}/picks">
       if @pick is none { "Make your pick" } else { "Change your pick" }
     </a>
