@@ -107,6 +107,7 @@ h1 { font-weight: 800; letter-spacing: -0.02em }
 
 /* Picking */
 .matchup { display: grid; grid-template-columns: 1fr auto 1fr; gap: 0.3rem; align-items: center; padding: 0.3rem; border: 1px solid var(--border); border-radius: calc(var(--radius) + 0.3rem); background: var(--card); align-content: end }
+.matchup.removed { grid-template-columns: 1fr }
 .matchup .kickoff { grid-column: 1 / -1; justify-content: space-between; padding: 0.15rem 0.6rem 0 }
 .pick-button { display: grid; gap: 0.1rem; background: var(--muted); justify-content: start; justify-items: start; width: 100%; min-width: 0; padding: 0.5rem; border: 2px solid transparent; border-radius: var(--radius); text-align: start; overflow-wrap: anywhere; cursor: pointer }
 .pick-button small { font-size: 0.75rem; color: var(--muted-foreground) }

@@ -170,3 +170,31 @@ test "the house rules explain kickoffs" {
       .has_text(css(".house-rules"), "A game locks at its kickoff")
   })
 }
+
+test "a pick whose game was removed can be taken back on the page, until the deadline" {
+  set_time_limit(2m)
+  play(() => {
+    club = club_with_kickoffs()
+    club.pick_all(1, [rams, bears, rams])
+    wait_until(march(3, 12))
+    club.enter(1, bears, :called_off)
+    for team in [rams, jets] {
+      club.ann.send(Server.schedule.remove_game(club.id, 1, club.game(1, team)))
+    }
+
+    wait_until(march(5, 12))
+    tab = club.ann.open_tab("/pools/{club.id}/{each("picks", "picks/planner")}")
+    tab.click("Rams in week 1")
+    tab.click("Take it back")
+    expect club.season(club.ann).my_picks == [none, none, none]
+    expect not tab.is_visible("Rams in week 1")
+    tab.close()
+
+    wait_until(deadline_of(1) - 10s)
+    late = club.cy.open_tab("/pools/{club.id}/picks?week=1")
+    expect late.has_text(css("main"), "You can take your pick back until Sun, Mar 7, 6:00")
+    expect late.is_enabled("Rams in week 1")
+    wait(13s)
+    expect not late.is_visible("Rams in week 1")
+  })
+}

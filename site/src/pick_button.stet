@@ -9,14 +9,14 @@ import ../../src/picks
 pub view PickButton(
   season: Season,
   number: WeekNumber,
-  game: Game,
+  game: Game?,  // This is none for a pick whose game was removed.
   team: TeamId,
   children: view(),
 ) {
   live name = season.teams[team]
   live is_picked = season.my_pick(number) == team
   live is_spent = season.my_week_for(team) is some(held) and season.is_locked(held, team)
-  live is_available = season.is_on_offer(number, game) and not @is_spent
+  live is_available = game is some(found) and season.is_on_offer(number, found) and not @is_spent
   live can_change = season.may_pick(number) and not season.is_my_pick_locked(number)
 
   fn choose() {

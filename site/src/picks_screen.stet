@@ -119,6 +119,14 @@ view WeekPicker(season: Season, week: Week) {
         <Side season={season} number={week.number} game={game} team={game.home}/>
       </li>
     }
+    if @can_change and season.my_pick(week.number) is some(team) and week.game_of(team) is none {
+      <li class="matchup removed">
+        <PickButton season={season} number={week.number} game={none} team={team}>
+          <TeamName teams={season.teams} team={team}/>
+          <small>"game removed, press to take this pick back"</small>
+        </PickButton>
+      </li>
+    }
   </ul>
 }
 

@@ -69,7 +69,9 @@ view Fixture(season: Season, week: Week, team: TeamId) {
       }
     </PickButton>
   } else if season.my_pick(week.number) == team {
-    <span class="pick outcome-called_off">"Called off"</span>
+    <PickButton season={season} number={week.number} game={none} team={team}>
+      "Game removed"
+    </PickButton>
   } else {
     <span class="pick muted">"No game"</span>
   }
