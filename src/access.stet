@@ -65,7 +65,7 @@ pub fn Member.removal_refusal(
   self,
   player_id: Str,
   has_started: Bool,
-  has_kicked_off: Bool,
+  has_locked_game: Bool,
 ) -> Str? {
   if player_id != @id and not @is_commissioner() { return "Only the commissioner can do that." }
   if player_id == @pool.commissioner_id { return "The commissioner can't leave their own pool." }
@@ -74,7 +74,7 @@ pub fn Member.removal_refusal(
   }
 
   // It's the same whoever they've picked, or else it would say whose pick is locked.
-  if has_kicked_off {
+  if has_locked_game {
     return "A game has kicked off, so nobody can leave or be removed."
   }
 

@@ -140,6 +140,7 @@ fn season_from(member: Member, weeks: [Week], sheets: [Sheet], now: Moment) -> S
     and result.pool_name == member.pool.name
     and result.teams == member.pool.teams
   claim identical(result.weeks[..], weeks) and result.next_week == first_open(weeks, now)?.number
+  claim result.kicked_off_teams == (first_open(weeks, now)?.kicked_off_teams(now) else [])
   claim identical(
     result.rounds,
     survival.play(sheets.size, locked_weeks(weeks, sheets, result.next_week)),

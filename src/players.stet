@@ -30,14 +30,13 @@ export query list(user: User, db: State, now: Now, pool_id: Text) -> List<Listed
   claim if succeeds { are_all_different(result.map(player => player.name)) }
 
   member = access.member(db, user, pool_id)
-  (has_started, has_kicked_off) =
-    (db.has_started(pool_id, now), db.has_any_kicked_off(pool_id, now))
+  (has_started, has_locked_game) = (db.has_started(pool_id, now), db.has_locked_game(pool_id, now))
   roster(db, pool_id).map(((id, label)) => ListedPlayer {
     id,
     name: label,
     is_me: id == member.id,
     is_commissioner: id == member.pool.commissioner_id,
-    may_remove: member.removal_refusal(id, has_started, has_kicked_off) is none,
+    may_remove: member.removal_refusal(id, has_started, has_locked_game) is none,
   })
 }
 
@@ -96,8 +95,8 @@ export mutation remove(user: User, edit db: State, edit tx: Tx, pool_id: Text, p
   }
 
   member = access.member(db, user, pool_id)
-  has_kicked_off = db.has_any_kicked_off(pool_id, tx.now)
-  if member.removal_refusal(player_id, db.has_started(pool_id, tx.now), has_kicked_off)
+  has_locked_game = db.has_locked_game(pool_id, tx.now)
+  if member.removal_refusal(player_id, db.has_started(pool_id, tx.now), has_locked_game)
       is some(reason) {
     fail calls.forbidden(reason)
   }

@@ -13,7 +13,7 @@ pub data About {
   teams: List<Text>,
   is_commissioner: Bool,
   has_started: Bool,
-  has_kicked_off: Bool,
+  has_locked_game: Bool,
   next_lock: Moment?,  // The next kickoff or deadline at which anything locks.
   invitation: Text?,
 }
@@ -25,7 +25,7 @@ export query about(user: User, db: State, now: Now, pool_id: Text) -> About {
     teams: member.pool.teams,
     is_commissioner: member.is_commissioner(),
     has_started: db.has_started(pool_id, now),
-    has_kicked_off: db.has_any_kicked_off(pool_id, now),
+    has_locked_game: db.has_locked_game(pool_id, now),
     next_lock: first_open(db.weeks_of(pool_id), now)?.next_lock(now),
     invitation: member.invitation(),
   }
@@ -85,7 +85,7 @@ export mutation rename_team(
     fail calls.invalid("The first deadline has passed, so the teams' names are fixed.")
   }
 
-  if db.has_any_kicked_off(pool_id, now) {
+  if db.has_locked_game(pool_id, now) {
     fail calls.invalid("A game has kicked off, so the teams' names are fixed.")
   }
 

@@ -204,7 +204,9 @@ pub State is saved_state.Stored {
     if not tx.skips_proof {
       proved require if before.is_valid() { after.is_valid() }
       proved require if before.teams_play_once() { after.teams_play_once() }
-      proved require if before.kickoffs_follow_deadlines() { after.kickoffs_follow_deadlines() }
+      proved require if before.is_valid() and before.kickoffs_follow_deadlines() {
+        after.kickoffs_follow_deadlines()
+      }
     }
   }
 
@@ -248,14 +250,16 @@ pub fn State.has_started(self, pool_id: Str, now: Moment) -> Bool {
   @is_locked(pool_id, 1, now)
 }
 
-pub fn State.has_any_kicked_off(self, pool_id: Str, now: Moment) -> Bool {
+pub fn State.has_locked_game(self, pool_id: Str, now: Moment) -> Bool {
   claim result == any number: Int {
-    @weeks.row((pool_id, number)) is some(week)
-      and any game in week.games { game.kickoff is some(kickoff) and kickoff <= now }
+    @weeks.row((pool_id, number)) is some(week) and any game in week.games {
+      week.deadline <= now or (game.kickoff is some(kickoff) and kickoff <= now)
+    }
   }
 
-  weeks = @weeks.all().under(pool_id).values()
-  weeks.any(week => week.games.any(game => game.has_kicked_off(now)))
+  rows = @weeks.all().under(pool_id).to_list()
+  prove every row in rows { identical(@weeks.row((pool_id, row.0.1)), some(row.1)) }
+  rows.any(((_, week)) => week.games.any(game => week.lock_of(game) <= now))
 }
 
 // A pool's weeks, in order.
@@ -326,7 +330,9 @@ spec fn State.teams_play_once(self) -> Bool {
 
 spec fn State.kickoffs_follow_deadlines(self) -> Bool {
   every key: (Text, Int) {
-    if @weeks.row(key) is some(week) and @weeks.row((key.0, key.1 - 1)) is some(earlier) {
+    if key.1 > 1
+        and @weeks.row(key) is some(week)
+        and @weeks.row((key.0, key.1 - 1)) is some(earlier) {
       every game in week.games {
         if game.kickoff is some(kickoff) { earlier.deadline < kickoff }
       }

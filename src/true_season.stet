@@ -1,5 +1,5 @@
 // What's claimed of the season that a player is sent, in terms of the saved data.
-import ../share/games { Week, WeekNumber }
+import ../share/games { Week, WeekNumber, first_open }
 import ../share/seasons { Fan, Season }
 import ../share/survival { LockedWeek }
 import ./state { State }
@@ -17,6 +17,7 @@ pub spec fn is_true_season(
   past_weeks = saved_weeks(db, pool_id, shown.weeks, shown.next_week)
   db.has_just_weeks(pool_id, shown.weeks)
     and is_next_week(shown.weeks, now, shown.next_week)
+    and shown.kicked_off_teams == (first_open(shown.weeks, now)?.kicked_off_teams(now) else [])
     and shown.players.size == ids.size
     and every player, id in ids {
       shown.players[player].has_picked == has_picked(db, pool_id, shown, player, id)

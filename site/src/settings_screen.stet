@@ -19,7 +19,7 @@ view SettingsScreen(pool_id: Text) at "/pools/{pool_id}/about/settings" in PoolL
     <div class="columns">
       if @pool.has_started {
         <p class="card">"The first deadline has passed, so the teams' names are fixed."</p>
-      } else if @pool.has_kicked_off {
+      } else if @pool.has_locked_game {
         <p class="card">"A game has kicked off, so the teams' names are fixed."</p>
       } else {
         <TeamNameForm pool_id={pool_id} teams={@pool.teams}/>
