@@ -120,6 +120,7 @@ h1 { font-weight: 800; letter-spacing: -0.02em }
 .board .pick-button { display: block; padding: 0.2rem 0.45rem; overflow: hidden; text-overflow: ellipsis; white-space: nowrap }
 
 /* Entering results */
+form:has(.game-list) { align-content: start }
 .game-list { min-height: 6.5rem }
 .game-row { flex-wrap: wrap }
 .game-row .grow { flex: 1 1 10rem }
@@ -129,6 +130,7 @@ h1 { font-weight: 800; letter-spacing: -0.02em }
 @media (width < 40rem) {
   .game-row .grow { flex-basis: 100% }
   .game-row .results:has(> :nth-child(2)) { grid-auto-flow: row; grid-template-columns: 1fr 1fr; width: 100% }
+  .game-row .results button { height: auto; min-width: 0; white-space: normal; overflow-wrap: anywhere }
 }
 
 /* Signing in and joining */

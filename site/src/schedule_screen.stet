@@ -95,6 +95,7 @@ view WeekEditor(pool_id: Str, teams: [Text], listed: ListedWeek, is_last: Bool) 
   <div class="row">
     <p class="grow">
       if listed.is_locked { "Picks locked " } else { "Picks lock " } <Deadline at={@week.deadline}/>
+      if @week.games.any(game => @week.is_early(game)) { ", or at an earlier kickoff" }
     </p>
     if not listed.is_locked {
       <button class="small" on.click={@is_moving = true}>"Move deadline"</button>

@@ -81,7 +81,7 @@ view PickCell(season: Season, row: GridRow, number: Int) {
       </span>
     } else if season.players.get(row.player)?.has_picked == true {
       <span class="pick sealed" data-tip="Hidden until the deadline">
-        "Picked"<Icon name={icons.lock}/>
+        "Picked"<Icon name={icons.eye_off}/>
       </span>
     } else if season.has_no_games(number) {
       <span class="pick muted">"No games"</span>
