@@ -14,7 +14,6 @@ from pathlib import Path
 
 URL = os.environ["URL"]
 TEAMS, WEEKS, PLAYERS = 200, 60, 200
-MATCHUPS = [{"away": team, "home": team + 1} for team in range(0, TEAMS, 2)]
 
 # This letter has three accents, which makes it slow to compare.
 NAMES = [f"{i:ᾯ>30}" for i in range(TEAMS)]
@@ -57,12 +56,21 @@ def sign_up(log, browser, name, email):
     call("account/join", browser, code=mail[1], **account)
 
 
+def matchups_before(deadline):
+    """Each has a kickoff of its own, and the latest is listed first."""
+    return [
+        {"away": i, "home": i + 1, "kickoff": (deadline - timedelta(minutes=i)).isoformat()}
+        for i in range(0, TEAMS, 2)
+    ]
+
+
 def fill_pool():
     pool_id = call("pools/start", name="Largest", teams=NAMES)
     for number in range(1, WEEKS + 1):
         deadline = datetime.now(timezone.utc) + timedelta(weeks=number)
         call("schedule/add_week", pool_id=pool_id, number=number, deadline=deadline.isoformat())
-        call("schedule/add_games", pool_id=pool_id, number=number, matchups=MATCHUPS)
+        matchups = matchups_before(deadline)
+        call("schedule/add_games", pool_id=pool_id, number=number, matchups=matchups)
         call("picks/choose", pool_id=pool_id, number=number, team=number)
 
     season = call("board/season", pool_id=pool_id)
@@ -91,7 +99,8 @@ def check_that_no_change_stalls_the_rest(pool_id):
         last, deadline = {"pool_id": pool_id, "number": WEEKS}, week["deadline"]
         timed("schedule/remove_week", pool_id=pool_id, seen=week)
         timed("schedule/add_week", **last, deadline=deadline)
-        timed("schedule/add_games", **last, matchups=MATCHUPS)
+        matchups = matchups_before(datetime.fromisoformat(deadline))
+        timed("schedule/add_games", **last, matchups=matchups)
         timed("schedule/move_deadline", **last, deadline={"was": deadline, "now": deadline})
         timed("picks/choose", **last, team=TEAMS - 1)
         timed("picks/take_back", **last, team=TEAMS - 1)
@@ -99,6 +108,8 @@ def check_that_no_change_stalls_the_rest(pool_id):
         games = call("board/season", pool_id=pool_id)["weeks"][-1]["games"]
         timed("schedule/set_result", **last, seen=games[-1], result="called_off")
         timed("schedule/remove_game", **last, seen=games[0])
+        cleared = {"was": games[1]["kickoff"], "now": None}
+        timed("schedule/set_kickoff", **last, away=2, home=3, kickoff=cleared)
 
     # Comparing best times allows for a slow or busy machine, and adding a small save for its disk.
     best = {export: min(tries) for export, tries in times.items()}
