@@ -76,7 +76,8 @@ A game *locks* at its kickoff or its week's deadline, whichever is first. It nee
 - While none of an open week's games can be picked, the screens say so, and don't ask for a pick.
 - I'm told that I can change my pick until my game locks, or until the deadline if it was removed.
   With no pick, I'm told when the last game that can be picked locks.
-- A change to a locked pick is refused in words that say that its game has kicked off.
+- Before the deadline, a change to a locked pick is refused in words that say that its game has
+  kicked off.
 - If my game is decided before the deadline, I see its result, and may still pencil in later weeks.
 - My picks and the planner mark locked games and my locked pick, and don't offer what would be
   refused. An open screen notices a kickoff by itself.
