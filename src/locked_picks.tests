@@ -110,7 +110,9 @@ test "an early result shows rivals nothing, and puts nobody out until the deadli
     pass_deadline(1)
     expect club.still_in() == ["Ann", "Bo", "Cy"]
     winner = each(jets, bills)
-    club.enter_winners(1, [winner, colts])
+    club.enter_winners(1, [winner])
+    expect club.still_in().join(" ") == if winner == jets { "Ann Cy" } else { "Ann Bo Cy" }
+    club.enter_winners(1, [colts])
     expect club.still_in().join(" ") == if winner == jets { "Ann" } else { "Ann Bo Cy" }
   })
 }
