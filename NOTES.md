@@ -1,15 +1,7 @@
 # Notes
 
 ## Open questions
-Each line says what the app does today.
-
-- **Should "Picked" be hidden once a game has locked?** It's still shown, as the ticket's third case
-  asks, and looks the same for a locked pick. But a rival who sees it appear or go after Thursday's
-  kickoff can tell that this player isn't locked into Thursday's game. And if only one game was ever
-  on, "Picked" says which game it is.
-- **Should a week whose games all kick off before its deadline let people skip it?** It does, since
-  it's washed out, and the commissioner is warned. The screens still ask for a pick until its last
-  game locks, since that game would count again if its kickoff were put back or cleared.
+There are none.
 
 ## Rules that must always hold
 
@@ -63,6 +55,12 @@ A game *locks* at its kickoff or its week's deadline, whichever is first. It nee
   Nobody leaves or is removed once a game has locked.
 - No two players in a pool are shown under the same name.
 
+### Results that are due
+A result is *due* while its game shows a backer and has no result. Being called off is a result.
+
+- When a week says "Done", the standings aren't waiting for any of its results.
+- Once no result is due, entering the rest changes nobody's standing.
+
 ## Other rules
 - A loser goes out as soon as one rival is through. Until then everyone might lose, so they're
   still in.
@@ -82,6 +80,15 @@ A game *locks* at its kickoff or its week's deadline, whichever is first. It nee
 - My picks and the planner mark locked games and my locked pick, and don't offer what would be
   refused. An open screen notices a kickoff by itself.
 - My picks and Games list games by kickoff, with those that have none last, and ties as entered.
+- Games shows beside each team how many backed it that week, if any did, and keeps the count once the
+  result is in. It counts just the picks that the standings show. So there's no count before the
+  deadline, even for a game that has kicked off or the commissioner's own pick, and none for a week
+  after the pool was won. Someone who went out in an earlier week isn't counted, so a late or
+  corrected result can change a later week's counts, and what's due in it.
+- Games marks each game whose result is due. A past week's tab counts those, or says "Done". The other
+  results can still be entered. An open screen keeps up by itself.
+- Games opens on the earliest week that has a result due, or else on the week whose deadline is next,
+  or else on the last week. Entering a result doesn't turn to another week.
 - Weeks are settled in order. While a remaining player waits for a result, later weeks put nobody
   out.
 - The last one left, of two or more, wins. Later weeks don't count.
@@ -112,7 +119,7 @@ A game *locks* at its kickoff or its week's deadline, whichever is first. It nee
   began still ends after 30 days.
 - At 390 pixels wide, with no sideways scrolling, the standings show the latest played week's picks
   and results whole, and Teams left shows the first rival's column. My picks and Games show each
-  kickoff whole.
+  kickoff whole, and Games each count of backers and each "Result due".
 
 ### Settled by the owner
 - A draw is a wrong pick, since the team didn't win.
@@ -122,6 +129,12 @@ A game *locks* at its kickoff or its week's deadline, whichever is first. It nee
   deadline.
 - Others may know that I've picked only for the week whose deadline is next, so that friends can
   remind each other.
+- "Picked" is still shown once a game has locked, since friends use it to remind each other. So a
+  rival who sees it appear or go after Thursday's kickoff can tell that this player isn't locked into
+  Thursday's game. And if only one game was ever on, "Picked" says which game it is.
+- A week whose games all kick off before its deadline can be skipped, since the commissioner is
+  warned. The screens still ask for a pick until its last game locks, since that game would count
+  again if its kickoff were put back or cleared.
 - If a game is called off before the deadline, nobody new can back it. Those who already have may
   switch until it locks, or stay and survive. A game that's taken off the schedule counts as called
   off, and the page lets its backers take their picks back until the deadline.

@@ -2,7 +2,7 @@
 
 A survivor pool for friends. Each week you pick one team to win, you can never use it again, and a wrong pick puts you out. A grid shows who is alive and what they've used, another shows what your rivals have left, and a planner lets you pencil in later weeks in private.
 
-Whoever starts a pool is its commissioner. They send out its link, and enter the weeks, games and results, for any sport. A game *locks* at its kickoff, if it has one, or at its week's deadline, whichever is first. [NOTES.md](NOTES.md) has the rules in full, and the questions that the brief left open.
+Whoever starts a pool is its commissioner. They send out its link, and enter the weeks, games and results, for any sport. A game *locks* at its kickoff, if it has one, or at its week's deadline, whichever is first. [NOTES.md](NOTES.md) has the rules in full, and the owner's answers to what the brief left open.
 
     stet run --watch    # serves it at http://127.0.0.1:8081, and prints the mail with your code to join
     stet test           # checks the code and runs its tests, which need Node 22.15 and Chromium
@@ -38,7 +38,7 @@ None of that stops the commissioner from deleting the whole pool.
 
 **Names.** No two players have the same label in the season that's sent, or in the list of players, even ignoring case and the spaces around it. Both take their labels from one roster. There, the first with each name keeps it, and no later one is given anyone's own name. That the roster is in order of joining, and which number each namesake gets, are only tested.
 
-**Secrecy.** You may know a rival's pick once its deadline has passed, unless they went out in an earlier week, and whether a rival who is still in has picked for the next deadline. Nothing else about anyone else's picks makes a difference to the reply or the refusal of any query or mutation of a pool, even for the commissioner. That includes the list of pools, whether a pick is locked, has won or has lost, whether a later week is penciled in at all, and what someone had penciled in before they went out. What rivals can work out from when "Picked" appears is an open question in NOTES.md. No mutation copies a pick into another table, or a hidden pick into its caller's own.
+**Secrecy.** You may know a rival's pick once its deadline has passed, unless they went out in an earlier week, and whether a rival who is still in has picked for the next deadline. Nothing else about anyone else's picks makes a difference to the reply or the refusal of any query or mutation of a pool, even for the commissioner. That includes the list of pools, whether a pick is locked, has won or has lost, whether a later week is penciled in at all, and what someone had penciled in before they went out. It doesn't rule out what rivals can work out from when "Picked" appears, which the owner has accepted. No mutation copies a pick into another table, or a hidden pick into its caller's own.
 
 That proof names today's 6 queries and 17 mutations one by one, so a new one isn't covered until it's added there. It leaves out the routes for accounts, and how long a reply takes. Only one function can open a saved pick, and it never gives out another player's before the deadline, but any code on the server can see that a pick exists, or test a guess at it.
 
