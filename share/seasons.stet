@@ -112,6 +112,12 @@ pub fn Season.entry(self, player: Int, number: Int) -> Entry? {
   (try @rounds.get(number - 1)).entries.first_where(entry => entry.player == player)
 }
 
+// The picks that the standings show for a week. There are none until its deadline.
+pub fn Season.backed_teams(self, number: Int) -> List<TeamId> {
+  round = @rounds.get(number - 1) else return []
+  round.entries.filter_map(entry => entry.team)
+}
+
 // The number of the week in which a player spent a team.
 pub fn Season.used_in(self, player: Int, team: TeamId) -> Int? {
   @weeks.first_where(week => @entry(player, week.number)?.team == team)?.number

@@ -203,6 +203,13 @@ fn check_schedule(club: Club, paper: PaperPool) {
       result: game.result,
       is_final: it.final_games.has(game),
     })
+
+    for team in 0..6 {
+      expect it.backed_teams.count(backed => backed == team) == paper.backers(i, team)
+    }
+
+    due = paper.weeks[i].games.filter(game => paper.is_due(i, game))
+    expect it.due_games.map(game => game.home) == due.map(game => game.home)
   }
 }
 

@@ -195,3 +195,13 @@ pub fn PaperPool.public_picks(self, player: Int) -> List<TeamId?> {
   last_shown = exits[player] else won_in else (@past - 1)
   List.filled_by(@weeks.size, i => if i <= last_shown { @weeks[i].picks[player] } else { none })
 }
+
+// ## Which results matter
+
+pub fn PaperPool.backers(self, week: Int, team: Int) -> Int {
+  everyone.count(player => @public_picks(player)[week] == team)
+}
+
+pub fn PaperPool.is_due(self, week: Int, game: PaperGame) -> Bool {
+  game.result is :undecided and @backers(week, game.away) + @backers(week, game.home) > 0
+}

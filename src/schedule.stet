@@ -1,10 +1,12 @@
-// The commissioner's weeks, deadlines, games, kickoffs and results. Nothing here reads a pick, so
-// no answer or refusal can give one away.
+// The commissioner's weeks, deadlines, games, kickoffs and results. No mutation here reads a pick,
+// so no answer or refusal can give one away. The list counts only those that the standings show.
 import calls { Edit, Seen }
 import server/backend { Now, User }
 import ../share/games { Game, Matchup, Result, Week, WeekNumber, max_weeks }
 import ../share/naming { TeamId }
+import ../share/seasons { Season }
 import ./access { Member }
+import ./board
 import ./state { State, has_no_team_twice }
 
 pub data ListedWeek {
@@ -12,17 +14,27 @@ pub data ListedWeek {
   is_locked: Bool,
   kicked_off_teams: List<TeamId>,
   final_games: List<Game>,
+  backed_teams: List<TeamId>,  // A team is here once for each of its backers.
+  due_games: List<Game>,       // Those that have a backer and no result.
 }
 
 export query list(user: User, db: State, now: Now, pool_id: Text) -> List<ListedWeek> {
-  _ = access.commissioner(db, user, pool_id)
-  weeks = db.weeks_of(pool_id)
-  weeks.map(week => ListedWeek {
+  season = board.season_for(db, access.commissioner(db, user, pool_id), now)
+  season.weeks.map(week => listed_week(season, week, now))
+}
+
+fn listed_week(season: Season, week: Week, now: Moment) -> ListedWeek {
+  backed_teams = season.backed_teams(week.number)
+  ListedWeek {
     week,
     is_locked: week.is_locked(now),
     kicked_off_teams: week.kicked_off_teams(now),
-    final_games: week.games.filter(game => is_final(weeks, week, game, now)),
-  })
+    final_games: week.games.filter(game => is_final(season.weeks, week, game, now)),
+    backed_teams,
+    due_games: week.games.filter(
+      game => game.result is :undecided and backed_teams.any(team => game.has(team))
+    ),
+  }
 }
 
 // ## Weeks

@@ -46,6 +46,7 @@ test "nobody else can tell that Bo's pick has locked, or that it has lost" {
     club.pick(club.cy, 1, rams)
     wait_until(march(5, 12))
     _ = club.season(club.ann)
+    _ = club.ann.send(Server.schedule.list(club.id))
     _ = club.ann.post_call(Server.players.remove(club.id, club.id_of("Bo")))
     club.enter_winners(1, [lions])
     _ = club.season(club.cy)
@@ -77,5 +78,6 @@ test "what Bo had penciled in isn't shown once he's out" {
     club.play_week(1, [lions, bears, bills], winners: [lions, bills])
     _ = club.season(club.ann)
     pass_deadline(2)
+    _ = club.ann.send(Server.schedule.list(club.id))
   })
 }
