@@ -3,6 +3,7 @@ import calls
 import icons { Icon }
 import widgets/dialog
 import ../../share/games { Game, Result, WeekNumber }
+import ../../share/naming { TeamId }
 import ../../src/pools
 import ../../src/schedule { ListedWeek }
 import ./deadlines { Deadline, Kickoff }
@@ -128,6 +129,7 @@ view WeekEditor(pool_id: Str, teams: [Text], listed: ListedWeek, is_last: Bool) 
         teams={teams}
         number={@week.number}
         game={game}
+        backed_teams={listed.backed_teams}
         is_locked={listed.is_locked or listed.kicked_off_teams.has(game.home)}
         is_final={listed.final_games.has(game)}
       />
@@ -146,6 +148,7 @@ view GameRow(
   teams: [Text],
   number: WeekNumber,
   game: Game,
+  backed_teams: [TeamId],
   is_locked: Bool,
   is_final: Bool,
 ) {
@@ -178,9 +181,9 @@ view GameRow(
   <li class="game-row">
     <div class="grow">
       <p>
-        <TeamName teams={teams} team={game.away}/>
+        <BackedTeam teams={teams} team={game.away} backed_teams={backed_teams}/>
         <span class="muted">" at "</span>
-        <TeamName teams={teams} team={game.home}/>
+        <BackedTeam teams={teams} team={game.home} backed_teams={backed_teams}/>
       </p>
       <Kickoff at={game.kickoff} is_locked={is_locked}/>
     </div>
@@ -223,6 +226,15 @@ view GameRow(
       />
     }
   </li>
+}
+
+view BackedTeam(teams: [Text], team: TeamId, backed_teams: [TeamId]) {
+  live count = backed_teams.count(backed => backed == team)
+
+  <span class="backed-team">
+    <TeamName teams={teams} team={team}/>
+    if @count > 0 { " " <span class="badge">{@count.with_noun("backer", "backers")}</span> }
+  </span>
 }
 
 fn result_label(teams: [Text], game: Game, result: Result) -> Text {
