@@ -126,6 +126,7 @@ form:has(.game-list) { align-content: start }
 .game-row .grow { flex: 1 1 10rem }
 /* A count that doesn't fit beside its team's name goes under it. */
 .backed-team { display: inline-flex; flex-wrap: wrap; align-items: center; gap: 0 0.4em; max-width: 100% }
+.game-row .grow .badge { margin-block: 0.1rem }
 .game-row .results { display: grid; flex: none; grid-auto-flow: column; grid-auto-columns: minmax(5.5rem, auto); gap: 0.35rem }
 .game-row .results:has(> :nth-child(2)) { grid-template-columns: repeat(2, minmax(9rem, auto)) }
 .results [aria-pressed=true] { border-color: var(--primary); color: var(--primary-foreground); background: var(--primary) }

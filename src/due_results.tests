@@ -1,9 +1,11 @@
 // What Games shows of each team's backers, and of the results that are due.
 import test_tabs { BrowserTab, css }
-import server/scenarios { TestClient, wait }
+import server/scenarios { TestClient, becomes_true, wait }
+import ../share/naming { TeamName }
 import ./account { joined }
 import ./main { play }
 import ./players
+import ./pools
 import ./schedule
 import ./sunday_club {
   Club, bears, bills, club_with_kickoffs, colts, deadline_of, jets, lions, march, pass_deadline,
@@ -24,6 +26,17 @@ fn open_games(club: Club) -> BrowserTab { club.ann.open_tab("/pools/{club.id}/ga
 
 // The teams that have a count.
 fn counts(tab: BrowserTab) -> List<Text> { tab.texts(css(".backed-team:has(.badge)")) }
+
+// The home team of each game that's marked.
+fn marked(tab: BrowserTab) -> List<Text> {
+  tab.texts(css(".game-row:has(.warning) .backed-team:last-child .team"))
+}
+
+fn summaries(tab: BrowserTab) -> List<Text> { tab.texts(css("[role=tab] span")) }
+
+fn shown_week(tab: BrowserTab) -> Text { tab.texts(css("[aria-selected=true] small"))[0] }
+
+// ## Counts
 
 test "each backed team has a count, which stays once the result is in" {
   play(() => {
@@ -50,9 +63,10 @@ test "a game that has kicked off shows no backer until the deadline, and then ne
     club.pick_all(1, [bears, lions, rams])
     wait_until(deadline_of(1) - 10s)
     tab = open_games(club)
-    expect tab.is_visible("Bears won") and counts(tab) == []
+    expect tab.is_visible("Bears won") and counts(tab) == [] and marked(tab) == []
     wait(13s)
     expect counts(tab) == ["Bears 1 backer", "Lions 1 backer", "Rams 1 backer"]
+    expect marked(tab) == ["Lions", "Colts"] and summaries(tab)[0] == "2 results due"
   })
 }
 
@@ -63,6 +77,147 @@ test "what someone had penciled in before they went out isn't counted" {
     pass_deadline(1)
     club.enter_winners(1, [bears, jets])
     pass_deadline(2)
-    expect counts(open_games(club)) == ["Bills 2 backers"]
+    tab = open_games(club)
+    expect counts(tab) == ["Bills 2 backers"] and marked(tab) == ["Bills"]
+    expect summaries(tab) == ["Done", "1 result due", "3 games"]
+  })
+}
+
+// ## What's due
+
+test "a week is done once its backed games have results, and undoing one makes it due again" {
+  play(() => {
+    (club, _) = club_of_four([bears, bears, lions, jets])
+    wait_until(march(8, 12))
+    tab = open_games(club)
+    expect shown_week(tab) == "Week 1" and summaries(tab) == ["2 results due", "3 games", "3 games"]
+    expect marked(tab) == ["Lions", "Bills"]
+    expect tab.texts(css(".game-row .warning")) == ["Result due", "Result due"]
+
+    tab.click("Bears won")
+    expect summaries(tab)[0] == "1 result due" and marked(tab) == ["Bills"]
+    tab.click("Jets won")
+    expect summaries(tab)[0] == "Done" and shown_week(tab) == "Week 1" and marked(tab) == []
+    expect club.still_in().sorted() == ["Ann", "Bo", "Di"]
+    afresh = club.ann.open_tab("/pools/{club.id}")
+    expect afresh.is_visible("3 of 4 still standing") and afresh.count(css(".alert")) == 0
+    afresh.click("Games")
+    expect shown_week(afresh) == "Week 2"
+
+    standings = club.season(club.ann).rounds
+    tab.click("Colts won")
+    expect club.game(1, colts).value.result is :home_won
+    expect club.season(club.ann).rounds == standings
+    tab.click("Jets won")
+    expect summaries(tab)[0] == "1 result due" and marked(tab) == ["Bills"]
+
+    // Another screen keeps up too, and stays on its week.
+    expect becomes_true(15s, () => summaries(afresh)[0] == "1 result due")
+    expect shown_week(afresh) == "Week 2"
+  })
+}
+
+test "a game that's called off shows its backers, and isn't due" {
+  play(() => {
+    (club, _) = club_of_four([jets, jets, jets, jets])
+    wait_until(march(6, 12))
+    club.enter(1, jets, :called_off)
+    wait_until(march(8, 12))
+    tab = club.ann.open_tab("/pools/{club.id}/games?week=1")
+    expect counts(tab) == ["Jets 4 backers"] and marked(tab) == [] and summaries(tab)[0] == "Done"
+    expect club.still_in().size == 4
+  })
+}
+
+test "a week in which nobody picked is done, and Games opens on the next, or else on the last" {
+  play(() => {
+    (club, _) = club_of_four([])
+    wait_until(march(8, 12))
+    tab = open_games(club)
+    expect shown_week(tab) == "Week 2" and summaries(tab)[0] == "Done"
+    tab.click(css("#week-1"))
+    expect shown_week(tab) == "Week 1" and counts(tab) == [] and marked(tab) == []
+    expect club.still_in().size == 4
+    tab.close()
+
+    pass_deadline(3)
+    later = open_games(club)
+    expect shown_week(later) == "Week 3" and summaries(later) == ["Done", "Done", "Done"]
+  })
+}
+
+test "Games opens on the earliest week that has a result due" {
+  play(() => {
+    (club, di) = club_of_four([bears, bears, bears, bears])
+    wait_until(march(9, 12))
+    club.pick_all(2, [jets, jets, rams])
+    club.pick(di, 2, rams)
+    wait_until(march(15, 12))
+    tab = open_games(club)
+    expect summaries(tab) == ["1 result due", "2 results due", "3 games"]
+    expect shown_week(tab) == "Week 1"
+    tab.click("Bears won")
+    expect shown_week(tab) == "Week 1"
+    tab.reload()
+    expect shown_week(tab) == "Week 2" and counts(tab) == ["Jets 2 backers", "Rams 2 backers"]
+  })
+}
+
+test "no result is due for a game that was removed" {
+  play(() => {
+    (club, _) = club_of_four([bears, rams, bears, bears])
+    wait_until(march(3, 12))
+    club.ann.send(Server.schedule.remove_game(club.id, 1, club.game(1, rams)))
+    wait_until(march(8, 12))
+    tab = open_games(club)
+    expect counts(tab) == ["Bears 3 backers"] and summaries(tab)[0] == "1 result due"
+    tab.click("Lions won")
+    expect summaries(tab)[0] == "Done"
+    tab.click("Standings")
+    expect tab.is_visible("Bo is the last fan standing")
+  })
+}
+
+test "a late result, and its correction, change who is counted in the next week" {
+  play(() => {
+    (club, _) = club_of_four([bears, bears, lions, lions])
+    club.pick_all(2, [jets, jets, rams])
+    pass_deadline(2)
+    tab = club.ann.open_tab("/pools/{club.id}/games?week=2")
+    expect counts(tab) == ["Jets 2 backers", "Rams 1 backer"]
+    club.enter_winners(1, [bears])
+    expect becomes_true(15s, () => counts(tab) == ["Jets 2 backers"]) and marked(tab) == ["Bills"]
+    club.enter_winners(1, [lions])
+    expect becomes_true(15s, () => counts(tab) == ["Rams 1 backer"]) and marked(tab) == ["Colts"]
+  })
+}
+
+test "nothing is due once the pool has been won, whatever was penciled in" {
+  play(() => {
+    club = scheduled_club()
+    club.pick_all(2, [jets, rams, colts])
+    club.play_week(1, [bears, lions, lions], winners: [bears])
+    pass_deadline(2)
+    tab = club.ann.open_tab("/pools/{club.id}/games?week=2")
+    expect counts(tab) == [] and summaries(tab) == ["Done", "Done", "3 games"]
+  })
+}
+
+test "every count and mark is whole on a phone" {
+  set_time_limit(2m)
+  play(() => {
+    (club, _) = club_of_four([bears, bears, lions, jets])
+    padding = "W".repeat(each(0, 25))
+    for team in ["Bears", "Lions"] {
+      club.ann.send(Server.pools.rename_team(club.id, team, TeamName("{team}{padding}")))
+    }
+
+    club.set_kickoff(1, bears, march(4, 20))
+    wait_until(march(8, 12))
+    tab = open_games(club)
+    tab.resize(390, 844)
+    badges = tab.bounding_boxes(css(".game-row .badge"))
+    expect badges.size == 5 and badges.all(box => box.x >= 0 and box.x + box.width <= 390)
+    expect not tab.overflows_horizontally(css("html, main li, .game-row .badge, [role=tab]"))
   })
 }

@@ -6,7 +6,8 @@ import ./account { sign_in_by_form }
 import ./main { play }
 import ./state { Player, Pool }
 import ./sunday_club {
-  Club, bears, bills, colts, deadline_of, jets, lions, new_club, pass_deadline, scheduled_club,
+  Club, bears, bills, colts, deadline_of, jets, lions, new_club, pass_deadline, rams,
+  scheduled_club,
 }
 
 with scenarios
@@ -286,6 +287,7 @@ test "both forms mention the hour's notice, and refuse less" with test_tabs {
 test "the commissioner enters results and undoes one, and later they're final" with test_tabs {
   play(() => {
     club = scheduled_club()
+    club.pick_all(1, [lions, jets, rams])
     pass_deadline(1)
     tab = club.ann.open_tab("/pools/{club.id}/games")
     tab.click("Lions won")
@@ -299,6 +301,6 @@ test "the commissioner enters results and undoes one, and later they're final" w
 
     pass_deadline(2)
     later = club.ann.open_tab("/pools/{club.id}/games?week=1")
-    expect later.texts(css(".game-row .badge")) == ["Final: Lions won", "Final: Called off"]
+    expect later.texts(css(".game-row > .badge")) == ["Final: Lions won", "Final: Called off"]
   })
 }

@@ -58,21 +58,17 @@ view ScheduleScreen(
   }
 }
 
-// The latest week to lock if it needs results, and otherwise the one after it.
+// The earliest with a result due, or else the one whose deadline is next, or else the last.
 fn week_to_work_on(weeks: [ListedWeek]) -> Int {
-  latest = weeks.last_where(listed => listed.is_locked) else return 1
-  if results_due(latest) > 0 { latest.week.number } else { latest.week.number + 1 }
-}
-
-fn results_due(listed: ListedWeek) -> Int {
-  listed.week.games.count(game => game.result is :undecided)
+  found = weeks.first_where(listed => not listed.due_games.is_empty() or not listed.is_locked)
+  found?.week.number else weeks.size
 }
 
 fn progress(listed: ListedWeek) -> Text {
   if not listed.is_locked and listed.week.has_only_early_games() { return "Only early games" }
   if not listed.is_locked and listed.week.is_washed_out() { return "No games on" }
   if not listed.is_locked { return listed.week.games.size.with_noun("game", "games") }
-  due = results_due(listed)
+  due = listed.due_games.size
   if due == 0 { "Done" } else { "{due.with_noun("result", "results")} due" }
 }
 
@@ -131,6 +127,7 @@ view WeekEditor(pool_id: Str, teams: [Text], listed: ListedWeek, is_last: Bool) 
         game={game}
         backed_teams={listed.backed_teams}
         is_locked={listed.is_locked or listed.kicked_off_teams.has(game.home)}
+        is_due={listed.due_games.has(game)}
         is_final={listed.final_games.has(game)}
       />
     }
@@ -150,6 +147,7 @@ view GameRow(
   game: Game,
   backed_teams: [TeamId],
   is_locked: Bool,
+  is_due: Bool,
   is_final: Bool,
 ) {
   live decision = calls.deciding_on(game)
@@ -185,7 +183,10 @@ view GameRow(
         <span class="muted">" at "</span>
         <BackedTeam teams={teams} team={game.home} backed_teams={backed_teams}/>
       </p>
-      <Kickoff at={game.kickoff} is_locked={is_locked}/>
+      <div class="row">
+        <Kickoff at={game.kickoff} is_locked={is_locked}/>
+        if is_due { <span class="badge warning">"Result due"</span> }
+      </div>
     </div>
     if not is_locked {
       <button class="small" aria-label="{@kickoff_action} of {@title}" on.click={@is_timing = true}>
