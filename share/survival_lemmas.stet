@@ -33,7 +33,8 @@ pub proof fn nobody_comes_back(
   if count > 0 { nobody_comes_back(player_count, weeks, rounds, count - 1) }
 }
 
-// The first `count` rounds don't depend on what anyone picked for a week after they went out.
+// The first `count` rounds don't depend on what anyone picked for a week after they went out, or on
+// the result of a game that nobody who was still in had backed.
 pub proof fn later_picks_are_ignored(
   player_count: Size,
   weeks: [LockedWeek],
@@ -67,8 +68,12 @@ pub proof fn later_picks_are_ignored(
 }
 
 pub spec fn agree_for(players: [Int], locked: LockedWeek, other: LockedWeek) -> Bool {
-  identical(locked.week, other.week)
-    and every player in players { locked.picks.get(player) == other.picks.get(player) }
+  every player in players {
+    locked.picks.get(player) == other.picks.get(player)
+      and if locked.picks.get(player) is some(pick) {
+        locked.week.outcome_for(pick) == other.week.outcome_for(pick)
+      }
+  }
 }
 
 proof fn only_one_round_is_fair(

@@ -7,6 +7,7 @@ import ../share/naming { TeamId }
 import ../share/seasons { Season }
 import ./access { Member }
 import ./board
+import ./due_results { follows_standings }
 import ./state { State, has_no_team_twice }
 
 pub data ListedWeek {
@@ -24,6 +25,8 @@ export query list(user: User, db: State, now: Now, pool_id: Text) -> List<Listed
 }
 
 fn listed_week(season: Season, week: Week, now: Moment) -> ListedWeek {
+  claim identical(result.week, week) and follows_standings(season, result)
+
   backed_teams = season.backed_teams(week.number)
   ListedWeek {
     week,

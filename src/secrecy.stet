@@ -78,7 +78,10 @@ pub fn queries_hide_picks(
     :players => reads_alike(db, other, it => players.list(user, it, now, text))
     :invitation => reads_alike(db, other, it => players.invitation(user, it, now, text))
     :about => reads_alike(db, other, it => pools.about(user, it, now, text))
-    :schedule => reads_alike(db, other, it => schedule.list(user, it, now, text))
+    :schedule => {
+      proof hidden_picks.seasons_are_alike(db, other, user, now, text)
+      reads_alike(db, other, it => schedule.list(user, it, now, text))
+    }
   }
 }
 

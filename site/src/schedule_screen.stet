@@ -60,8 +60,8 @@ view ScheduleScreen(
 
 // The earliest with a result due, or else the one whose deadline is next, or else the last.
 fn week_to_work_on(weeks: [ListedWeek]) -> Int {
-  found = weeks.first_where(listed => not listed.due_games.is_empty() or not listed.is_locked)
-  found?.week.number else weeks.size
+  weeks.first_where(listed => not listed.due_games.is_empty() or not listed.is_locked)?.week.number
+    else weeks.size
 }
 
 fn progress(listed: ListedWeek) -> Text {
@@ -234,7 +234,9 @@ view BackedTeam(teams: [Text], team: TeamId, backed_teams: [TeamId]) {
 
   <span class="backed-team">
     <TeamName teams={teams} team={team}/>
-    if @count > 0 { " " <span class="badge">{@count.with_noun("backer", "backers")}</span> }
+    if @count > 0 {
+      " " <span class="badge">{@count.with_noun("backer", "backers")}</span>
+    }
   </span>
 }
 
