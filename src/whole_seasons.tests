@@ -3,6 +3,7 @@ import server/backend { fake_user }
 import server/private_rows { Private }
 import ../share/games { Game, Result, Week }
 import ./board
+import ./schedule
 import ./state { Pick, Player, Pool, State }
 
 table Fate   | result: Result {
@@ -14,7 +15,7 @@ table Fate   | result: Result {
 }
 
 // `weeks` has each player's fate in each week. They back the home team in that fate's game.
-fn weeks_out_on_server(weeks: [List<Fate>], player_count: Size) -> List<Int?> {
+fn rows_for(weeks: [List<Fate>], player_count: Size) -> State {
   var db = State {}
   ids = List.filled_by(player_count, player => player.zero_pad(3))
   db.pools.put("club", Pool { name: "Club", commissioner_id: ids[0], invitation: "", teams: [] })
@@ -39,7 +40,12 @@ fn weeks_out_on_server(weeks: [List<Fate>], player_count: Size) -> List<Int?> {
     }
   }
 
-  season = board.season(fake_user(ids[0]), db, Moment.epoch() + 100h, "club")
+  db
+}
+
+fn weeks_out_on_server(weeks: [List<Fate>], player_count: Size) -> List<Int?> {
+  db = rows_for(weeks, player_count)
+  season = board.season(fake_user("000"), db, Moment.epoch() + 100h, "club")
   List.filled_by(player_count, player => season.out_in(player))
 }
 
@@ -69,4 +75,6 @@ test "in the largest pool, one player goes out each week" {
 
   out_in = weeks_out_on_server(weeks, 200)
   expect out_in[0] == 1 and out_in[59] == 60 and out_in.count(week => week is none) == 140
+  listed = schedule.list(fake_user("000"), rows_for(weeks, 200), Moment.epoch() + 100h, "club")
+  expect listed.map(it => it.backed_teams.size) == List.filled_by(60, i => 200 - i)
 }

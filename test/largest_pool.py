@@ -76,6 +76,10 @@ def fill_pool():
     season = call("board/season", pool_id=pool_id)
     assert season["my_picks"] == list(range(1, WEEKS + 1))
     assert [len(week["games"]) for week in season["weeks"]] == [TEAMS // 2] * WEEKS
+
+    # No deadline has passed, so Games counts none of those picks.
+    listed = call("schedule/list", pool_id=pool_id)
+    assert [(week["backed_teams"], week["due_games"]) for week in listed] == [([], [])] * WEEKS
     return pool_id
 
 
