@@ -59,7 +59,8 @@ A game *locks* at its kickoff or its week's deadline, whichever is first. It nee
 A result is *due* while its game shows a backer and has no result. Being called off is a result.
 
 - When a week says "Done", the standings aren't waiting for any of its results.
-- Once no result is due, entering the rest changes nobody's standing.
+- Once no result is due, entering the rest changes nobody's standing. An open week has none due, and
+  its results count only once its deadline passes.
 
 ## Other rules
 - A loser goes out as soon as one rival is through. Until then everyone might lose, so they're

@@ -2,7 +2,7 @@
 
 A survivor pool for friends. Each week you pick one team to win, you can never use it again, and a wrong pick puts you out. A grid shows who is alive and what they've used, another shows what your rivals have left, and a planner lets you pencil in later weeks in private.
 
-Whoever starts a pool is its commissioner. They send out its link, and enter the weeks, games and results, for any sport. A game *locks* at its kickoff, if it has one, or at its week's deadline, whichever is first. [NOTES.md](NOTES.md) has the rules in full, and the owner's answers to what the brief left open.
+Whoever starts a pool is its commissioner. They send out its link, and enter the weeks, games and results, for any sport. Games shows them each team's backers, and which results the standings are waiting for. A game *locks* at its kickoff, if it has one, or at its week's deadline, whichever is first. [NOTES.md](NOTES.md) has the rules in full, and the owner's answers to what the brief left open.
 
     stet run --watch    # serves it at http://127.0.0.1:8081, and prints the mail with your code to join
     stet test           # checks the code and runs its tests, which need Node 22.15 and Chromium
@@ -36,6 +36,8 @@ None of that stops the commissioner from deleting the whole pool.
 
 **Who stays in.** The season that a player is sent has their own picks as saved. Its standings come from every player's saved picks, and the saved results, of just the weeks whose deadlines have passed, up to the one that leaves a winner. A player goes out just when they lose, draw or make no pick though a game was on at the deadline, a remaining rival is through, and no earlier week is waiting for a result. A game that kicked off before the deadline doesn't count as on. A rival is through if they win, have their game called off, or have no pick in a washed-out week. So a game that's called off puts none of its backers out, a washed-out week puts nobody out for making no pick, everyone stays in if they all lose, and someone is always left.
 
+**Results that are due.** The backers that Games is sent for a week are just the picks that any player's standings show for it, and a game is listed as due just when it has such a backer and no result. When a week has none due, the standings aren't waiting for it, or for any pick in it. Entering a result for a game that has none, and isn't due, leaves everyone's standings as they were. For an open week, that's about the standings at that moment, since its results count once its deadline passes. Turning those lists into counts, marks, "Done" and the week that Games opens on is only tested.
+
 **Names.** No two players have the same label in the season that's sent, or in the list of players, even ignoring case and the spaces around it. Both take their labels from one roster. There, the first with each name keeps it, and no later one is given anyone's own name. That the roster is in order of joining, and which number each namesake gets, are only tested.
 
 **Secrecy.** You may know a rival's pick once its deadline has passed, unless they went out in an earlier week, and whether a rival who is still in has picked for the next deadline. Nothing else about anyone else's picks makes a difference to the reply or the refusal of any query or mutation of a pool, even for the commissioner. That includes the list of pools, whether a pick is locked, has won or has lost, whether a later week is penciled in at all, and what someone had penciled in before they went out. It doesn't rule out what rivals can work out from when "Picked" appears, which the owner has accepted. No mutation copies a pick into another table, or a hidden pick into its caller's own.
@@ -44,7 +46,7 @@ That proof names today's 6 queries and 17 mutations one by one, so a new one isn
 
 ## What's only checked or tested
 - **Checked on every change:** only staff set someone else's name.
-- **Tested on generated seasons,** which go through the routes and are compared with a plain model: the commissioner's weeks, games, kickoffs, deadlines and results are accepted when they should be and saved as they were entered, a removed week's picks go with it, and no late or corrected result brings back someone who was out before a deadline that has since passed.
+- **Tested on generated seasons,** which go through the routes and are compared with a plain model: the commissioner's weeks, games, kickoffs, deadlines and results are accepted when they should be and saved as they were entered, a removed week's picks go with it, each team's backers and the results that are due are the model's, and no late or corrected result brings back someone who was out before a deadline that has since passed.
 - **Tested on every route,** including new ones: strangers and removed players see nothing of a pool, and a few sample picks stay hidden.
 - **Tested by scenes:** starting, joining and deleting a pool, how long a sign-in lasts, the five-year limit, the words of each refusal, all that the page shows, including the teams that rivals have left, what's marked as locked, when I'm told that my pick locks and what fits on a phone, and races, lost replies, screens that are out of date and crashes.
 - **Tested on generated text:** pasted games and their kickoffs are read as they were meant, and two on one line are refused. Namesakes take the free numbers in order.
@@ -54,6 +56,7 @@ That proof names today's 6 queries and 17 mutations one by one, so a new one isn
 ## Finding your way
 - src/state.stet has the saved data, src/rules.stet says how it may change, and src/access.stet says who may see and do what.
 - share/survival.stet works out who stays in, and src/true_season.stet ties that to the saved data.
+- src/due_results.stet proves that the results which Games says are due are the ones that the standings need.
 - src/hidden_picks.stet says what a user may know of each pick. src/secrecy.stet proves that the queries keep to that, and src/blind_mutations.stet that the mutations do.
 - src/messy_seasons.tests plays generated seasons against the model in src/paper_pool.tests.
 - site/src/ is the page, with a file for each screen.
