@@ -2,7 +2,7 @@
 
 A survivor pool for friends. Each week you pick one team to win, you can never use it again, and a wrong pick puts you out. A grid shows who is alive and what they've used, another shows what your rivals have left, and a planner lets you pencil in later weeks in private.
 
-Whoever starts a pool is its commissioner. They send out its link, and enter the weeks, games and results, for any sport. Games shows them each team's backers, and which results the standings are waiting for. A game *locks* at its kickoff, if it has one, or at its week's deadline, whichever is first. [NOTES.md](NOTES.md) has the rules in full, and the owner's answers to what the brief left open.
+Whoever starts a pool is its commissioner. They send out its link, and enter the weeks, games and results, for any sport. Games shows them how many backed each team, and which results the standings are waiting for. A game *locks* at its kickoff, if it has one, or at its week's deadline, whichever is first. [NOTES.md](NOTES.md) has the rules in full, and the owner's answers to what the brief left open.
 
     stet run --watch    # serves it at http://127.0.0.1:8081, and prints the mail with your code to join
     stet test           # checks the code and runs its tests, which need Node 22.15 and Chromium
