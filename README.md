@@ -13,36 +13,55 @@ Whoever starts a pool is its commissioner. They send out its link, and enter the
 The built server starts with no settings, but nobody can create an account until it can send mail. To try it without a mail relay, run `stet build` and then `SMTP=log tmp/main`.
 
 ## What's proved
-The proofs are about the server, and about calls that don't panic. They take the word of Stet's store, and of its sign-in for who is calling.
+The proofs are about the server, and about calls that don't panic. They take the word of Stet's store, and of its sign-in for who is calling. What the page shows is only tested.
+
+A game is *on* until it's called off, is removed or kicks off. A week is *washed out* if no game was on at its deadline, though one that kicks off exactly then counts as on.
 
 **No mutation can break these,** including any that's added later:
 - Nobody holds the same team in two weeks.
 - Only a player makes or changes their picks, and none changes after its deadline. The exception is that picks are deleted along with their player, or with a week that's still open.
 - Once a game locks, nobody gains or sheds a pick of either of its teams for that week, even by leaving. The game stays locked, keeps its teams and its kickoff, and isn't removed, and nor is its week.
 - Only a team whose game is on can be picked, and nobody picks once they're out or the pool has a winner.
-- Weeks count up from 1, each with a later deadline, and every kickoff is after the previous week's. A deadline that has passed never moves, and none is set in the past.
+- Weeks count up from 1, each with a later deadline, and every kickoff is after the previous week's deadline. A deadline that has passed never moves, and none is set in the past.
 - No week is added, and no deadline is brought forward, with less than an hour's notice.
 - No game is added, put back on for picking, or made to lock sooner, with less than an hour's notice.
-- A week isn't put back or removed in the last five minutes before its deadline. So once its picks have been shown it stays locked, as long as no change takes over five minutes to reach the disk.
+- In the last five minutes before a deadline, it isn't postponed and its week isn't removed. So once a week's picks have been shown it stays locked, as long as no change takes over five minutes to reach the disk.
 - No team plays twice in a week. A week's games are fixed at its deadline, and none is won or drawn before it locks.
 - A result can't change once it has stood through a later week's deadline.
-- Only how its games stood at the deadline makes a week washed out. No result that's entered later causes or undoes that.
+- No result that's entered after a week's deadline changes whether it was washed out.
 - Only the commissioner changes a pool, its teams, its weeks, its games and its results. Its list of teams never gets shorter, and each team keeps its name once a game has locked or the first deadline has passed.
-- Players join by themselves, and nobody joins or leaves after the first deadline. Nobody leaves or is removed once a game has locked.
+- Nobody is put in a pool by someone else, and nobody joins or leaves after the first deadline. Nobody leaves or is removed once a game has locked. That joining needs the invitation is only tested.
 
-None of that stops the commissioner from deleting the whole pool.
+None of that stops the commissioner from deleting the whole pool. And these rules know a team by its place in the pool's list, and not by its name. So renaming a team changes the name on its picks, and a team that's added again under another name can be picked again.
 
-**Picking.** A pick is accepted just when it's a player's, the week is open, the team is the pool's and has a game on that hasn't kicked off, any pick that it replaces isn't locked, the player is still in with no winner yet, and they don't hold that team in another week, unless that pick isn't locked and they've agreed to move it. It's then saved, and nothing else changes but the week that it moved from. Taking a pick back works just when the week is open, the player has that team down for it and its game hasn't kicked off, and it removes that pick alone.
+**Picking.** A player's pick is accepted just when all of these hold:
+- The week's deadline hasn't passed, and the team is the pool's and has a game on that week.
+- The player is still in, and the pool has no winner yet.
+- Any pick that it replaces isn't locked.
+- They don't hold that team in another week, unless that pick isn't locked and they've agreed to move it.
 
-**Who stays in.** The season that a player is sent has their own picks as saved. Its standings come from every player's saved picks, and the saved results, of just the weeks whose deadlines have passed, up to the one that leaves a winner. A player goes out just when they lose, draw or make no pick though a game was on at the deadline, a remaining rival is through, and no earlier week is waiting for a result. A game that kicked off before the deadline doesn't count as on. A rival is through if they win, have their game called off, or have no pick in a washed-out week. So a game that's called off puts none of its backers out, a washed-out week puts nobody out for making no pick, everyone stays in if they all lose, and someone is always left.
+It's then saved, and nothing else changes but the week that it moved from. Taking a pick back works just when the deadline hasn't passed, the player has that team down for the week and its game hasn't kicked off. It removes that pick alone.
 
-**Results that are due.** The backers that Games is sent for a week are just the picks that any player's standings show for it, and a game is listed as due just when it has such a backer and no result. When a week has none due, the standings aren't waiting for it, or for any pick in it. Entering a result for a game that has none, and isn't due, leaves everyone's standings as they were. For an open week, that's about the standings at that moment, since its results count once its deadline passes. Turning those lists into counts, marks, "Done" and the week that Games opens on is only tested.
+**Who stays in.** Each player is sent their own picks as saved. The standings come from the saved picks and results of the weeks whose deadlines have passed, up to the one that leaves a winner. A player goes out just when all of these hold:
+- They lose, draw, or make no pick in a week that wasn't washed out.
+- A rival who was still in is through. That rival won, had their game called off or removed, or made no pick in a washed-out week.
+- No earlier week is waiting for a result.
 
-**Names.** No two players have the same label in the season that's sent, or in the list of players, even ignoring case and the spaces around it. Both take their labels from one roster. There, the first with each name keeps it, and no later one is given anyone's own name. That the roster is in order of joining, and which number each namesake gets, are only tested.
+So a game that's called off puts none of its backers out, everyone stays in if they all lose, and someone is always left. The standings follow the results as they are now, so correcting or undoing one can bring a player back. Nothing promises that player time to make their next pick.
 
-**Secrecy.** You may know a rival's pick once its deadline has passed, unless they went out in an earlier week, and whether a rival who is still in has picked for the next deadline. Nothing else about anyone else's picks makes a difference to the reply or the refusal of any query or mutation of a pool, even for the commissioner. That includes the list of pools, whether a pick is locked, has won or has lost, whether a later week is penciled in at all, and what someone had penciled in before they went out. It doesn't rule out what rivals can work out from when "Picked" appears, which the owner has accepted. No mutation copies a pick into another table, or a hidden pick into its caller's own.
+**Results that are due.** A week's backers on Games are just the picks that the standings show for it, and a result is due just when its game has a backer and no result. When a week has none due, the standings aren't waiting for any of its results. Entering a missing result that isn't due changes nobody's standing, though one that's entered before its week's deadline counts once that passes. Turning all this into counts, marks, "Done" and the week that Games opens on is only tested.
 
-That proof names today's 6 queries and 17 mutations one by one, so a new one isn't covered until it's added there. It leaves out the routes for accounts, and how long a reply takes. Only one function can open a saved pick, and it never gives out another player's before the deadline, but any code on the server can see that a pick exists, or test a guess at it.
+**Names.** No two players go by the same name, in the standings or in the list of players, even ignoring case and the spaces around it. Names that only look alike count as different. When several accounts share a name, one keeps it in the standings, and the others get names that are nobody else's. That it's the first to join who keeps it, which numbers the others get, and that the list of players agrees with the standings are only tested.
+
+**Secrecy.** You may know just two things about a rival's picks:
+- Their pick for a week whose deadline has passed, unless the standings have them out in an earlier week.
+- Whether they've picked for the next deadline, if they're still in.
+
+Nothing else about their picks changes any reply or refusal that you get from a pool or the list of pools, even if you're the commissioner. So you can't tell whether a hidden pick is locked, has won or has lost, or whether a later week is penciled in at all. No mutation copies a pick into another table, or a hidden pick into its caller's own.
+
+What a loser had penciled in is hidden only while the standings have them out. If the result is late or has been undone when a later deadline passes, their pick for that week is shown. Rivals may also work something out from when "Picked" appears, which the owner has accepted.
+
+The secrecy proof names today's 6 queries and 17 mutations one by one, so a new one isn't covered until it's added there. It leaves out the routes for accounts, and how long a reply takes. Only one function can open a saved pick, and it never gives out another player's before the deadline, but any code on the server can see that a pick exists, or test a guess at it.
 
 ## What's only checked or tested
 - **Checked on every change:** only staff set someone else's name.
