@@ -53,3 +53,54 @@ Games can scroll sideways, though its counts and marks stay whole:
 - At 390 pixels, a team named with 30 Ws makes "Final: … won" run off the screen. Real names fit.
 - At 660 pixels, Borussia Mönchengladbach Women at Wolverhampton Wanderers Women pushes the "Called
   off" button off the screen.
+
+## 2027-01-08, of 564cbaa
+Two bugs, both in what the page shows. I found no wrong standing, lost data or panic, and no pick shown
+before its deadline. The code is the same as in the review above, so I looked where that didn't.
+
+**Tried on the built server:** an upgrade from the first version's data (6f04927), which also let real
+deadlines pass, one with screens open in Chromium; data that's cut short, damaged, missing, behind a
+link or in use by a second server; 200 players picking within 30 seconds while all follow the standings,
+in the largest pool (the slowest pick took 0.3 s); whether a rival's hidden change wakes my open page
+(it doesn't); markup in names, odd addresses, half-filled forms, Back after signing out, and real
+clubs' names.
+
+**Tried in scenes:** a player who is running out of teams, two picks in a row on a bad network, typed
+and pasted lists of teams, joining with an address that's invited or taken, someone else signing in on
+a screen whose session has ended, a week, a player or the pool removed under an open screen, and other
+languages and zones. I didn't try out/backup or a real mail relay.
+
+The people and deadlines below are as in the review above.
+
+### Bugs
+1. **A player is given until Sunday to pick, though their last chance is on Thursday.**
+   - Input: Bo wins with the Jets in week 1 and the Bills in week 2. Week 3 has just Bears at Lions,
+     which kicks off at 20:00 on Thursday, March 18, and Jets at Bills, which has no kickoff. He has no
+     pick for it, and looks on March 14, after week 2's deadline.
+   - Right answer: Thursday at 20:00. NOTES.md says "With no pick, I'm told when the last game that can
+     be picked locks", and he can't pick Jets at Bills.
+   - What it did: the standings and the list of pools say "Locks Sun, Mar 21, 6:00 PM". My picks gives
+     that time too, adding only that a pick of an earlier game would lock sooner. On Friday the
+     standings still say "Week 3 needs your pick", "in 2 days" and "Make your pick", but every team's
+     button is disabled. Ann wins with the Jets, and he goes out for making no pick. The owner has
+     settled that this is a loss, but not that he's told the wrong time.
+2. **On a laptop, the grids cut different teams down to the same name.**
+   - Input: a pool whose teams include Manchester City and Manchester United. Ann wins with City in
+     week 1 and United in week 2, and Bo the other way round. Open it in Chromium, 1366 pixels wide.
+   - Right answer: names that can be told apart, as the standings and Teams left have on a phone.
+     SPEC.md says that the grid shows "which teams each has used up", and the app is for any sport.
+   - What it did: all four picks read "Manchester…", as if each player had used one team twice, though
+     half of the grid's width is empty. Teams left and the planner each have two rows called
+     "Manchester …", so a player can pick from the wrong one. The Los Angeles Lakers and Clippers fare
+     the same. Only the pennants' colors differ. Hovering shows no name, and a column can't be widened.
+     The standings cut names at 512, 844 and 1920 pixels too, and the planner does on a phone.
+
+### For the owner to decide
+Both are allowed by NOTES.md as it stands, and both happened when I tried them.
+
+1. **Should players be told when a week is removed along with their picks?** All three have picked for
+   week 2, which is the last. Ann removes it 65 minutes before its deadline, enters it again just as it
+   was, and picks again. Bo and Cy aren't told, so they go out for making no pick, and she wins the pool.
+2. **Should a game that was off at the deadline still be able to put its backers out?** Ann calls off
+   Bo's game, and he's told "Keep them and you survive", so he does. After the deadline she enters a
+   loss for it, and he's out. Before the deadline, putting it back on would have needed an hour's notice.
