@@ -1,0 +1,102 @@
+// A game that's off when it locks stays off, and one that's called off later can be corrected.
+import calls { CallError }
+import test_tabs { css }
+import server/backend { fake_user }
+import server/scenarios { wait }
+import ../share/games { Result }
+import ./main { play }
+import ./schedule
+import ./sunday_club {
+  bears, jets, lions, march, pass_deadline, rows_with_kickoffs, saved_game, scheduled_club,
+  wait_until,
+}
+
+with scenarios
+
+const stays_off = "Bears at Lions was off when it locked, so it stays off."
+
+test "someone who kept a team whose game was off survives, whatever is entered afterwards" {
+  play(() => {
+    club = scheduled_club()
+    club.pick_all(1, [jets, bears, jets])
+    wait_until(march(6, 12))
+    club.enter(1, bears, :called_off)
+    wait_until(march(8, 12))
+    club.enter_winners(1, [jets])
+
+    // Calling it off again would date that after the lock, and so let it be corrected.
+    for result in Result.all {
+      expect club.enter(1, bears, result) fails e and e.message == stays_off
+    }
+
+    expect club.still_in() == ["Ann", "Bo", "Cy"]
+    expect club.pick(club.bo, 2, bears) fails e and e.message == "You used Bears in week 1."
+  })
+}
+
+test "a game that was called off only after it locked can still put its backer out" {
+  play(() => {
+    club = scheduled_club()
+    club.pick_all(1, [jets, bears, jets])
+    wait_until(march(8, 12))
+    club.enter(1, bears, :called_off)
+    club.enter_winners(1, [jets, lions])
+    expect club.still_in() == ["Ann", "Cy"]
+  })
+}
+
+test "an early game stays off from its kickoff, though the deadline is days away" {
+  play(() => {
+    club = scheduled_club()
+    club.set_kickoff(1, bears, march(4, 20))
+    club.pick_all(1, [jets, bears, jets])
+    wait_until(march(3, 12))
+    club.enter(1, bears, :called_off)
+    wait_until(march(4, 20))
+    for result in Result.all {
+      expect club.enter(1, bears, result) fails e and e.message == stays_off
+    }
+
+    pass_deadline(1)
+    club.enter_winners(1, [jets])
+    expect club.still_in() == ["Ann", "Bo", "Cy"]
+  })
+}
+
+test "a game stays off if it's called off a moment before its kickoff, but not exactly then" {
+  var db = rows_with_kickoffs()
+  (ann, kickoff, lead) = (fake_user("ann"), march(4, 20), each(1ms, 0ms))
+  schedule.set_result(ann, edit db, kickoff - lead, "club", 1, saved_game(db, bears), :called_off)
+  (off, result) = (saved_game(db, bears), each(Result.undecided, :home_won))
+  if lead == 0ms {
+    schedule.set_result(ann, edit db, kickoff, "club", 1, off, result)
+  } else {
+    expect schedule.set_result(ann, edit db, kickoff, "club", 1, off, result) fails CallError(e)
+      and e.message == stays_off
+  }
+}
+
+test "as a game that's off locks, Games says that it stays off, and offers no result"
+    with test_tabs {
+  play(() => {
+    club = scheduled_club()
+    club.set_kickoff(1, bears, march(4, 20))
+    club.enter(1, bears, :called_off)
+    wait_until(march(4, 20) - 10s)
+    tab = club.ann.open_tab("/pools/{club.id}/games")
+    why = "It was off when it locked, so it stays off."
+    expect tab.is_enabled("Called off") and not tab.is_visible(why)
+    wait(13s)
+    expect tab.is_visible(why) and tab.is_visible("Final: Called off")
+    expect tab.count(css(".game-row:first-child button")) == 0
+    expect not tab.has_text(css("main"), "result can go in now")
+    tab.close()
+
+    pass_deadline(1)
+    club.enter(1, jets, :called_off)
+    later = club.ann.open_tab("/pools/{club.id}/games?week=1")
+    expect later.count(css(".game-row", showing: why)) == 1 and not later.is_visible("Lions won")
+    later.click("Bills won")
+    expect club.game(1, jets).value.result is :home_won
+  })
+}
