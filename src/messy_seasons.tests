@@ -196,7 +196,8 @@ fn check_schedule(club: Club, paper: PaperPool) {
   expect listed.map(it => it.week.deadline) == paper.weeks.map(week => week.deadline)
   for i, it in listed {
     expect it.is_locked == (i < paper.past)
-    expect paper.weeks[i].games == it.week.games.map(game => PaperGame {
+    on_paper = paper.weeks[i].games.map(game => PaperGame { ..game, stays_off: false })
+    expect on_paper == it.week.games.map(game => PaperGame {
       away: game.away,
       home: game.home,
       kickoff: game.kickoff,
@@ -221,6 +222,8 @@ type Event =
   | corrected_result
   | comeback
   | final_result
+  | result_for_game_that_stays_off
+  | call_off_corrected
   | backed_game_removed
   | replaced_game
   | moved_deadline
@@ -258,6 +261,8 @@ fn event_in(before: PaperPool, step: Step, after: PaperPool) -> Event? {
   match step {
     :pick(player, _, _, _) if not before.alive().has(player) => :pick_when_out
     :enter(week, game, _) if before.weeks[week].games[game].is_final => :final_result
+    :enter(week, game, _) if before.weeks[week].games[game].stays_off =>
+      :result_for_game_that_stays_off
     :add_week(to) | :move_deadline(_, to) if before.now < to < before.now + 1h => :short_notice
     :set_kickoff(week, game, _) | :remove_game(week, game)
       if week == before.past and before.is_locked(week, before.weeks[week].games[game]) =>
@@ -281,6 +286,8 @@ fn event_in(before: PaperPool, step: Step, after: PaperPool) -> Event? {
       } else {
         :washout_with_early_game
       }
+    :enter(week, game, :away_won | :home_won | :draw)
+      if before.weeks[week].games[game].result is :called_off => :call_off_corrected
     :enter(week, _, :away_won | :home_won | :draw) if week == before.past => :early_result
     :enter(week, _, _) if before.weeks[week].had_no_game_on => :result_after_washout
     :call_off_all(week) if week < before.past and not before.weeks[week].had_no_game_on =>

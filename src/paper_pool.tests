@@ -10,6 +10,7 @@ pub data PaperGame {
   kickoff: Moment? = none,
   result: Result = :undecided,
   is_final: Bool = false,
+  stays_off: Bool = false,  // This is noted as it locks.
 }
 
 pub data PaperWeek {
@@ -52,7 +53,7 @@ pub fn PaperPool.allows(self, step: Step) -> Bool {
     :enter(week, game, result) => {
       was = @weeks[week].games[game]
       is_put_back_on = was.result is :called_off and result is :undecided
-      if @is_locked(week, was) { return not was.is_final }
+      if @is_locked(week, was) { return not was.is_final and not was.stays_off }
       result is :undecided | :called_off and (not is_put_back_on or @has_notice(week, was.kickoff))
     }
     :call_off_all(week) => @weeks[week].games.all(game => not game.is_final)
@@ -80,6 +81,7 @@ pub fn PaperPool.allows(self, step: Step) -> Bool {
 }
 
 pub fn PaperPool.apply(edit self, step: Step) {
+  before = copy self
   match step {
     :pick(player, week, team, _) => {
       if @week_holding(player, team) is some(held) { @weeks[held].picks[player] = none }
@@ -109,6 +111,15 @@ pub fn PaperPool.apply(edit self, step: Step) {
       @past += 1
     }
     :restart => {}
+  }
+
+  if step is :pass_kickoff(_) | :pass_deadline {
+    for i, week in before.weeks {
+      for j, game in week.games {
+        has_just_locked = @is_locked(i, game) and not before.is_locked(i, game)
+        if has_just_locked { @weeks[i].games[j].stays_off = game.result is :called_off }
+      }
+    }
   }
 }
 

@@ -196,6 +196,18 @@ fn has_stood(weeks: [Week], week: Week, game: Game, now: Moment) -> Bool {
   game.result is not :undecided and passed_since.any(other => other.number > week.number)
 }
 
+// Its backers were told that they'd survive, and can no longer switch. Every change to a game dates
+// it, so one that's dated before its lock is as it was when it locked.
+pub fn games_that_locked_off_stay_off(before: State, after: State, tx: Tx) -> Bool {
+  after.weeks.all_changes(before.weeks, (_, old_week, new_week) => {
+    (some(was), some(week)) = (old_week, new_week) else return true
+    was.games.all(game => {
+      locked_off = game.result is :called_off and game.changed_at < was.lock_of(game) <= tx.now
+      not locked_off or (week.games.has(game) and week.lock_of(game) == was.lock_of(game))
+    })
+  })
+}
+
 // With a false date, a result could be final at once, or never.
 pub fn results_are_dated(before: State, after: State, tx: Tx) -> Bool {
   all_new_games(before, after, (_, game) => game.changed_at == tx.now)

@@ -257,14 +257,13 @@ test "a result is final once it has stood through a later deadline" {
     (Result.home_won, 8, 13, true),
     (Result.home_won, 8, 14, false),
     (Result.draw, 13, 14, false),
-    (Result.called_off, 6, 7, true),  // Its own week's deadline doesn't count.
-    (Result.called_off, 6, 14, false),
+    (Result.called_off, 7, 13, true),
+    (Result.called_off, 7, 14, false),
     (Result.home_won, 14, 20, true),  // It came late, so it has until the deadline after.
     (Result.home_won, 14, 21, false),
     (Result.undecided, 8, 99, true),
   )
-  var before = state_with_result(result, entered_on)
-  note_washout(edit before, result is :called_off)  // That's the week's only game.
+  before = state_with_result(result, entered_on)
   correction = each(Result.away_won, :undecided)
   expect is_allowed_from(before, "ann", today, db => enter(edit db, correction, today))
     == may_change
@@ -273,9 +272,30 @@ test "a result is final once it has stood through a later deadline" {
   expect is_allowed_from(before, "ann", today, db => enter(edit db, result, today)) == may_change
 }
 
+test "a game that was off when it locked stays off, and any other result can be corrected" {
+  (kickoff_day, entered_on, was, may_change) = each(
+    (4, 3, Result.called_off, false),
+    (4, 4, Result.called_off, true),
+    (4, 4, Result.home_won, true),  // Its own week's deadline doesn't make it final.
+    (8, 6, Result.called_off, false),
+    (8, 7, Result.called_off, true),
+  )
+  var before = state_with_result(was, entered_on)
+  set_kickoff(edit before, 1, kickoff_day)
+  (today, result) = (each(min(kickoff_day, 7), 7), each(Result.undecided, :away_won, :called_off))
+  may_enter = is_allowed_from(before, "ann", today, db => edit_week(edit db, 1, week => {
+    week.games[0] = Game { ..week.games[0], result, changed_at: day(today) }
+  }))
+
+  expect may_enter == may_change
+}
+
 test "only how its games stood at the deadline makes a week washed out" {
   (was_off, is_noted) = (each(true, false), each(true, false))
-  before = state_with_result(if was_off { :called_off } else { :undecided }, entered_on: 6)
+
+  // An earlier release noted the washout, and then put the game back on.
+  var before = state_with_result(:undecided, entered_on: if was_off { 7 } else { 6 })
+  note_washout(edit before, was_off)
   result = each(Result.called_off, :home_won, :undecided)
   may_enter = is_allowed_from(before, "ann", today: 7, db => {
     enter(edit db, result, 7)
@@ -283,7 +303,7 @@ test "only how its games stood at the deadline makes a week washed out" {
   })
 
   expect may_enter == (is_noted == was_off)
-  expect not is_allowed_from(before, "ann", today: 6, db => note_washout(edit db, true))
+  expect not is_allowed("ann", today: 6, db => note_washout(edit db, true))
 }
 
 fn note_washout(edit db: State, is_noted: Bool) {

@@ -165,6 +165,12 @@ pub State is saved_state.Stored {
     )
     proved require final_results
 
+    stays_off = tx.keeps_rule(
+      "a game that was off when it locked stays off",
+      rules.games_that_locked_off_stay_off(before, after, tx),
+    )
+    proved require stays_off
+
     fixed_washouts = tx.keeps_rule(
       "only how its games stood at the deadline makes a week washed out",
       rules.washouts_are_decided_at_deadline(before, after, tx),

@@ -146,7 +146,9 @@ pub fn Club.enter_winners(self, number: Int, winners: [Int]) {
 }
 
 pub fn Club.call_off_all(self, number: Int) {
-  for game in @week(number).games { @enter(number, game.home, :called_off) }
+  for game in @week(number).games {
+    if game.result is not :called_off { @enter(number, game.home, :called_off) }
+  }
 }
 
 // ## Picks
