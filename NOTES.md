@@ -33,6 +33,7 @@ A game *locks* at its kickoff or its week's deadline, whichever is first. It nee
 - A wrong pick puts me out, and a right one never does.
 - A week puts nobody out before its deadline.
 - If my game is called off, I survive, and that team stays spent.
+- If my game is off when it locks, nothing entered later makes that pick lose.
 - Nobody goes out for making no pick in a week that had no game on at its deadline, whatever is
   entered later. A game that kicked off before the deadline doesn't count as on.
 - If everyone who is left loses in the same week, they all stay in. So someone is always left.
@@ -97,8 +98,11 @@ A result is *due* while its game shows a backer and has no result. Being called 
 - Exactly an hour's notice is enough, and both deadline forms mention it. Putting a deadline back, or
   saving it unchanged, needs no notice. A deadline that's already saved stands, however near it is.
 - A kickoff can be set, moved or cleared until its game locks, even in the last five minutes. That
-  needs notice only if the game would lock sooner, whether or not it's called off. A locked game can
-  be put back on with no notice, since nobody can pick it.
+  needs notice only if the game would lock sooner, whether or not it's called off.
+- A game that was called off before it locked, and is still off when it locks, stays off. It can't be
+  put back on or given a result, and Games says why. One that's called off only once it has locked can
+  be corrected like any result, and put back on with no notice, since nobody can pick it. A result
+  that an earlier release saved for a game that was off stands, and can be corrected like any other.
 - Only the last week can be removed, until its deadline is fixed. Its penciled picks go with it.
 - A team can be added at any time, and never removed. No two in a pool share a name.
 - Pasted games go one to a line. Any words before a team's name are taken for its city, and ignored.
@@ -139,8 +143,8 @@ A result is *due* while its game shows a backer and has no result. Being called 
 - If a game is called off before the deadline, nobody new can back it. Those who already have may
   switch until it locks, or stay and survive. A game that's taken off the schedule counts as called
   off, and the page lets its backers take their picks back until the deadline.
-- A result can be corrected until a later week's deadline passes with that result standing. After
-  that, anyone it had put out would have missed a pick.
+- A result can be corrected until a later week's deadline passes with that result standing, unless
+  its game stays off. After that, anyone it had put out would have missed a pick.
 - If a result comes in after a later deadline, those who were waiting for it were still in at that
   deadline. So their picks for that week are shown, until the result puts them out.
 - Once a pool has started, teams can be added but not renamed, even to mend a typo. A commissioner

@@ -27,6 +27,7 @@ A game is *on* until it's called off, is removed or kicks off. A week is *washed
 - No game is added, put back on for picking, or made to lock sooner, with less than an hour's notice.
 - In the last five minutes before a deadline, it isn't postponed and its week isn't removed. So once a week's picks have been shown it stays locked, as long as no change takes over five minutes to reach the disk.
 - No team plays twice in a week. A week's games are fixed at its deadline, and none is won or drawn before it locks.
+- A game that was called off before it locked, and is still off when it locks, stays off. So nothing that's entered later makes a pick of either of its teams lose.
 - A result can't change once it has stood through a later week's deadline.
 - No result that's entered after a week's deadline changes whether it was washed out.
 - Only the commissioner changes a pool, its teams, its weeks, its games and its results. Its list of teams never gets shorter, and each team keeps its name once a game has locked or the first deadline has passed.

@@ -32,8 +32,8 @@ pub data Week {
   deadline: Moment,
   games: List<Game> = [],
 
-  // A result that's entered after the deadline overwrites how its game stood, so a washout is noted
-  // here first. Until then this is false, so ask `is_washed_out`.
+  // Earlier releases let a game that was off at the deadline be given a result, and noted a washout
+  // here first. Nothing sets this now, so ask `is_washed_out`.
   is_noted_as_washout: Bool = false,
 }
 
@@ -50,6 +50,12 @@ pub fn Week.lock_of(self, game: Game) -> Moment {
   }
 
   min(game.kickoff else @deadline, @deadline)
+}
+
+// Whether one of this week's games is off, and has been since before it locks. Once it has locked,
+// that can't be changed.
+pub fn Week.is_off_before_lock(self, game: Game) -> Bool {
+  game.result is :called_off and game.changed_at < @lock_of(game)
 }
 
 pub fn first_open(weeks: [Week], now: Moment) -> read Week? {

@@ -3,11 +3,13 @@ import calls { CallError }
 import test_tabs { css }
 import server/backend { fake_user }
 import server/scenarios { wait }
-import ../share/games { Result }
+import ../share/games { Game, Result }
+import ./board
 import ./main { play }
+import ./picks
 import ./schedule
 import ./sunday_club {
-  bears, jets, lions, march, pass_deadline, rows_with_kickoffs, saved_game, scheduled_club,
+  bears, bills, jets, lions, march, pass_deadline, rows_with_kickoffs, saved_game, scheduled_club,
   wait_until,
 }
 
@@ -99,4 +101,21 @@ test "as a game that's off locks, Games says that it stays off, and offers no re
     later.click("Bills won")
     expect club.game(1, jets).value.result is :home_won
   })
+}
+
+test "a result that an earlier release saved for a game that was off stands, and so does its washout" {
+  var db = rows_with_kickoffs()
+  for (id, team) in [("ann", jets), ("bo", bills)] {
+    picks.choose(fake_user(id), edit db, march(2, 12), "club", 1, team)
+  }
+
+  expect db.weeks.update(("club", 1), week => {
+    week.games = [Game { away: jets, home: bills, result: :away_won, changed_at: march(8, 12) }]
+    week.is_noted_as_washout = true
+  })
+
+  (ann, tuesday) = (fake_user("ann"), march(9, 12))
+  expect board.season(ann, db, tuesday, "club").still_in() == [0, 2]  // Ann and Cy.
+  schedule.set_result(ann, edit db, tuesday, "club", 1, saved_game(db, jets), :home_won)
+  expect board.season(ann, db, tuesday, "club").still_in() == [1, 2]
 }

@@ -3,7 +3,7 @@ import calls { CallError, Edit, Seen }
 import test_tabs { css, in_row }
 import server/backend { fake_user }
 import server/scenarios { becomes_true, wait }
-import ../share/games { Game, Matchup }
+import ../share/games { Game, Matchup, Result }
 import ./main { play }
 import ./schedule
 import ./state { State }
@@ -37,7 +37,7 @@ test "adding a game or putting one back on takes exactly an hour's notice" {
   expect db.weeks_of("club")[0].games.map(game => game.result) == List.filled(3, :undecided)
 }
 
-test "a game goes back on an hour before its kickoff, or else once nobody can pick it" {
+test "a game goes back on an hour before its kickoff, or at any time if it was off only after it" {
   var db = rows_with_kickoffs()
   ann = fake_user("ann")
   schedule.set_result(ann, edit db, march(3, 12), "club", 1, saved_game(db, bears), :called_off)
@@ -45,7 +45,10 @@ test "a game goes back on an hour before its kickoff, or else once nobody can pi
   late = each(march(4, 19, 1), march(4, 19, 59))
   expect schedule.set_result(ann, edit db, late, "club", 1, off, :undecided) fails CallError(e)
     and e.message == too_soon("Bears at Lions")
-  schedule.set_result(ann, edit db, each(march(4, 19), march(4, 20)), "club", 1, off, :undecided)
+  schedule.set_result(ann, edit db, march(4, 19), "club", 1, off, :undecided)
+  for result in [Result.called_off, :undecided] {
+    schedule.set_result(ann, edit db, march(4, 20), "club", 1, saved_game(db, bears), result)
+  }
 }
 
 test "a bad kickoff adds none of a list of games, and the refusal says whose it is" {

@@ -280,13 +280,16 @@ export mutation set_result(
     fail calls.invalid("Results can't be entered until week {number}'s deadline has passed.")
   }
 
+  if is_locked and week.is_off_before_lock(game) {
+    fail calls.invalid("{member.title_of(game)} was off when it locked, so it stays off.")
+  }
+
   is_put_back_on = result is :undecided and game.result is not :undecided
   if is_put_back_on and not is_locked { check_notice(member, week, game, now) }
   if is_final(db.weeks_of(pool_id), week, game, now) {
     fail calls.invalid("That result is final, since a later week's deadline has passed.")
   }
 
-  if week.is_locked(now) { week.is_noted_as_washout = week.is_washed_out() }
   week.games[position] = Game { ..game, result, changed_at: now }
   db.weeks.put((pool_id, number), week)
 }

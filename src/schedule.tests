@@ -178,8 +178,8 @@ test "a game can be called off before the deadline, but not won" {
 test "a result can be corrected until it has stood through a later deadline" {
   play(() => {
     club = scheduled_club()
-    club.enter(1, colts, :called_off)
     pass_deadline(1)
+    club.enter(1, colts, :called_off)
     club.enter(1, colts, :undecided)
     club.enter_winners(1, [bears])
     club.enter_winners(1, [lions])

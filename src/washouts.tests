@@ -62,10 +62,10 @@ test "a week that never had a game isn't one that everyone lost" {
 
 test "a later result judges the picks that were made, and the week stays washed out" {
   play(() => {
-    club = scheduled_club()
+    club = club_with_kickoffs()
     club.pick_all(1, [lions, bears])
     wait_for_saturday()
-    club.call_off_all(1)
+    club.call_off_all(1)  // That's after Bears at Lions has locked, so it can be corrected.
     wait(48h)
     club.enter(1, lions, each(Result.undecided, :called_off, :away_won))
     club.enter_winners(1, [lions])

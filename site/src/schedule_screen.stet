@@ -72,6 +72,14 @@ fn progress(listed: ListedWeek) -> Text {
   if due == 0 { "Done" } else { "{due.with_noun("result", "results")} due" }
 }
 
+fn has_locked(listed: ListedWeek, game: Game) -> Bool {
+  listed.is_locked or listed.kicked_off_teams.has(game.home)
+}
+
+fn stays_off(listed: ListedWeek, game: Game) -> Bool {
+  has_locked(listed, game) and listed.week.is_off_before_lock(game)
+}
+
 view WeekEditor(pool_id: Str, teams: [Text], listed: ListedWeek, is_last: Bool) {
   live week = listed.week
   live decision = calls.deciding_on(@week)
@@ -113,7 +121,7 @@ view WeekEditor(pool_id: Str, teams: [Text], listed: ListedWeek, is_last: Bool) 
     <p class="muted">
       "Press each winner, or press again to undo. Results are final once the next deadline passes."
     </p>
-  } else if not listed.kicked_off_teams.is_empty() {
+  } else if @week.games.any(game => has_locked(listed, game) and not stays_off(listed, game)) {
     <p class="muted">
       "A locked game's result can go in now. It puts nobody out before the deadline."
     </p>
@@ -126,9 +134,10 @@ view WeekEditor(pool_id: Str, teams: [Text], listed: ListedWeek, is_last: Bool) 
         number={@week.number}
         game={game}
         backed_teams={listed.backed_teams}
-        is_locked={listed.is_locked or listed.kicked_off_teams.has(game.home)}
+        is_locked={has_locked(listed, game)}
         is_due={listed.due_games.has(game)}
         is_final={listed.final_games.has(game)}
+        stays_off={stays_off(listed, game)}
       />
     }
   </ul>
@@ -149,6 +158,7 @@ view GameRow(
   is_locked: Bool,
   is_due: Bool,
   is_final: Bool,
+  stays_off: Bool,
 ) {
   live decision = calls.deciding_on(game)
   live title = "{teams[game.away]} at {teams[game.home]}"
@@ -187,13 +197,16 @@ view GameRow(
         <Kickoff at={game.kickoff} is_locked={is_locked}/>
         if is_due { <span class="badge warning">"Result due"</span> }
       </div>
+      if stays_off {
+        <small class="muted">"It was off when it locked, so it stays off."</small>
+      }
     </div>
     if not is_locked {
       <button class="small" aria-label="{@kickoff_action} of {@title}" on.click={@is_timing = true}>
         {@kickoff_action}
       </button>
     }
-    if is_final {
+    if is_final or stays_off {
       <span class="badge">"Final: {result_label(teams, game, game.result)}"</span>
     } else {
       <div class="results" role="group" aria-label="Result of {@title}">
