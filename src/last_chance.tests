@@ -1,13 +1,18 @@
 // How long a player with no pick is given, and what they're told if they have no team left.
+import calls { Seen }
+import random
 import test_tabs { BrowserTab, css }
+import server/backend { fake_user }
 import server/scenarios { TestClient, wait }
 import ../share/games { Matchup }
 import ./board { grid }
 import ./main { play }
+import ./picks
 import ./schedule
+import ./state { State }
 import ./sunday_club {
   Club, bears, bills, colts, deadline_of, jets, lions, march, new_club, pass_deadline, plain_texts,
-  rams, wait_until,
+  rams, rows_with_kickoffs, wait_until,
 }
 
 with scenarios, test_tabs
@@ -39,15 +44,15 @@ fn open_screens(club: Club, player: TestClient) -> List<BrowserTab> {
 }
 
 fn expect_to_be_asked(club: Club, player: TestClient, until: Str) {
-  [home, standings, picks] = open_screens(club, player) else never
+  [home, standings, my_picks] = open_screens(club, player) else never
   for tab in [home, standings] {
     expect tab.is_visible("Week 3 needs your pick") and tab.has_text(css("main"), "Locks {until}")
   }
 
   expect standings.is_visible("Make your pick")
-  expect picks.texts(css("main h2")) == ["Who wins in week 3?"]
-  expect plain_texts(picks, "[role=tabpanel] hgroup p")[0].contains("until {until}")
-  for tab in [home, standings, picks] { tab.close() }
+  expect my_picks.texts(css("main h2")) == ["Who wins in week 3?"]
+  expect plain_texts(my_picks, "[role=tabpanel] hgroup p")[0].contains("until {until}")
+  for tab in [home, standings, my_picks] { tab.close() }
 }
 
 const no_team_left = "You have no team left to pick in week 3"
@@ -66,16 +71,16 @@ test "once my last chance has gone, no screen asks for a pick, or says that I'm 
   play(() => {
     club = club_in_week_3(also_spent: bills)
     wait_until(march(18, 20) - 10s)
-    [home, standings, picks] = open_screens(club, club.bo) else never
+    [home, standings, my_picks] = open_screens(club, club.bo) else never
     expect standings.is_visible("Make your pick")
     wait(13s)
     expect home.texts(css(".pool-card > *"))[2..] == [no_team_left]
     expect standings.texts(css(".my-status > *"))
       == [no_team_left, "Having no pick counts as a loss."]
     expect grid(standings)[1] == "Bo (you) Alive | No team left | Bills | Jets"
-    expect picks.texts(css("[role=tabpanel] hgroup > *"))
+    expect my_picks.texts(css("[role=tabpanel] hgroup > *"))
       == [no_team_left, "Having no pick counts as a loss."]
-    for tab in [home, standings, picks] {
+    for tab in [home, standings, my_picks] {
       expect tab.count(css(".gold, .pick-button:not([disabled])")) == 0
       tab.close()
     }
@@ -96,4 +101,80 @@ test "a team that I could still move from a later week counts" {
     wait_until(march(19, 12))
     expect_to_be_asked(club, club.bo, until: "Sun, Mar 21, 6:00")
   })
+}
+
+// ## Against what the server accepts
+
+// Thursday, Saturday, Sunday's deadline and Monday.
+fn times_of(number: Int) -> List<Moment> { [-3, -1, 0, 1].map(day => march(7 * number + day, 18)) }
+
+// Ann plays alone, so that she never wins or goes out. Few teams have games, so she runs short.
+fn draw_rows(edit rng: random.Rng) -> State {
+  var db = rows_with_kickoffs()
+  (ann, now) = (fake_user("ann"), march(1, 9))
+  for id in ["bo", "cy"] { db.players.remove(("club", id)) }
+  for number in 1..=3 {
+    var teams: List<Int> = [bears, lions, jets, bills]
+    rng.shuffle(edit teams)
+    expect db.weeks.update(("club", number), week => week.games.clear())
+    schedule.add_games(ann, edit db, now, "club", number, List.filled_by(2, i => Matchup {
+      away: teams[2 * i],
+      home: teams[2 * i + 1],
+      kickoff: times_of(number).get(rng.below(5)),
+    }))
+
+    is_held = board.season(ann, db, now, "club").my_picks.has(teams[0])
+    if not is_held and rng.below(5) > 0 {
+      picks.choose(ann, edit db, now, "club", number, teams[0])
+    }
+
+    seen = Seen.of(db.weeks_of("club")[number - 1].games[rng.below(2)])
+    match rng.below(4) {
+      0 => schedule.set_result(ann, edit db, now, "club", number, seen, :called_off)
+      1 => schedule.remove_game(ann, edit db, now, "club", number, seen)
+      else => {}
+    }
+  }
+
+  db
+}
+
+// Whether the server would take any pick for that week, even one that's moved from another.
+fn accepts_a_pick(db: State, number: Int, at: Moment) -> Bool {
+  for team in [bears, lions, jets, bills] {
+    for from in 1..=3 {
+      var tried = copy db
+      picks.choose(fake_user("ann"), edit tried, at, "club", number, team, from) catch _ {
+        continue
+      }
+
+      return true
+    }
+  }
+
+  false
+}
+
+test "I'm asked for a pick just while I can make one, and am given the time when that ends" (
+  seed: u32,
+) {
+  var rng = random.new(seed)
+  (db, ann) = (draw_rows(edit rng), fake_user("ann"))
+  for now in [march(1, 9)] + [1, 2, 3].flat_map(times_of) {
+    (season, summary) = (board.season(ann, db, now, "club"), board.my_pools(ann, db, now)[0])
+    for number in 1..=3 {
+      if not season.is_open(number) or season.my_pick(number) is not none { continue }
+      can_pick = accepts_a_pick(db, number, now)
+      until = season.my_lock(number)
+      if can_pick {
+        expect now < until and accepts_a_pick(db, number, until - 1ms)
+        expect not accepts_a_pick(db, number, until)
+      }
+
+      if number == season.next_week {
+        expect (summary.status == :to_pick(number)) == can_pick
+        expect not can_pick or summary.deadline == until
+      }
+    }
+  }
 }
