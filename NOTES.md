@@ -28,6 +28,8 @@ A game *locks* at its kickoff or its week's deadline, whichever is first. It nee
   called off, short of the pool being deleted.
 - I can only pick a team whose game is on that week.
 - I can't pick once I'm out, or once the pool has a winner.
+- Whenever I'm asked for a pick, there's a team that I can pick, and as things stand there will be
+  until the time that I'm given.
 
 ### Staying in
 - A wrong pick puts me out, and a right one never does.
@@ -75,7 +77,13 @@ A result is *due* while its game shows a backer and has no result. Being called 
   teams stay spent.
 - While none of an open week's games can be picked, the screens say so, and don't ask for a pick.
 - I'm told that I can change my pick until my game locks, or until the deadline if it was removed.
-  With no pick, I'm told when the last game that can be picked locks.
+  With no pick, I'm told when the last game locks in which I could pick a team. A team that I could
+  move from another week counts, until it locks there.
+- If games can be picked, but none by me, the standings, My picks and the list of pools say that I
+  have no team left to pick that week, and give no time to pick by. The first two add that no pick is
+  a loss, unless the week would be washed out as things stand.
+- If my game is off, I'm offered another team only while I have one, and told if that ends before my
+  pick locks. With none, the list of pools still says that my pick is in.
 - Before the deadline, a change to a locked pick is refused in words that say that its game has
   kicked off.
 - If my game is decided before the deadline, I see its result, and may still pencil in later weeks.

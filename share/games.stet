@@ -64,6 +64,11 @@ pub fn first_open(weeks: [Week], now: Moment) -> read Week? {
 
 pub fn Week.game_of(self, team: TeamId) -> Game? { @games.first_where(game => game.has(team)) }
 
+// When a pick of this team locks, which is at the deadline if its game was removed.
+pub fn Week.lock_for(self, team: TeamId) -> Moment {
+  @lock_of(@game_of(team) else return @deadline)
+}
+
 pub fn Week.kicked_off_game_of(self, team: TeamId, now: Moment) -> Game? {
   @games.first_where(game => game.has(team) and game.has_kicked_off(now))
 }

@@ -49,15 +49,38 @@ pub fn Season.has_no_games(self, number: Int) -> Bool {
   not week.games.any(game => @is_on_offer(number, game))
 }
 
+pub fn Season.have_i_spent(self, team: TeamId) -> Bool {
+  @my_week_for(team) is some(held) and @is_locked(held, team)
+}
+
+// The teams that I could pick for a week, including any that I'd have to move from another.
+pub fn Season.my_choices(self, number: Int) -> List<TeamId> {
+  games = @week(number).games.filter(game => @is_on_offer(number, game))
+  games.flat_map(game => [game.away, game.home]).filter(team => not @have_i_spent(team))
+}
+
+// Whether some of a week's games can be picked, but none by me.
+pub fn Season.have_i_run_out(self, number: Int) -> Bool {
+  @is_open(number) and not @has_no_games(number) and @my_choices(number).is_empty()
+}
+
+// When the last of those teams can no longer be picked. One that I hold in another week is spent as
+// soon as it locks there.
+pub fn Season.my_last_chance(self, number: Int) -> Moment? {
+  @my_choices(number)
+    .map(team => {
+      held = @my_week_for(team) else number
+      min(@week(number).lock_for(team), @week(held).lock_for(team))
+    })
+    .max()
+}
+
 // When my pick for an open week locks. If I have none, it's my last chance to make one.
 pub fn Season.my_lock(self, number: Int) -> Moment {
-  week = @week(number)
-  games = match @my_pick(number) {
-    some(team) => week.games.filter(game => game.has(team))
-    none => week.games.filter(game => @is_on_offer(number, game))
+  match @my_pick(number) {
+    some(team) => @week(number).lock_for(team)
+    none => @my_last_chance(number) else @week(number).deadline
   }
-
-  games.map(game => week.lock_of(game)).max() else week.deadline
 }
 
 pub fn Season.still_in(self) -> List<Int> {

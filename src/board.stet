@@ -42,9 +42,11 @@ pub type Status =
   | to_pick(Int)
   | no_games(Int)
   | no_games_left(Int)  // The only ones that aren't off have kicked off.
+  | no_team_left(Int)   // Others may still pick, but this player has no pick, and can't make one.
   | no_open_week
 
-// `deadline` is when this player's next pick locks, or its week's deadline if it already has.
+// `deadline` is when this player's next pick locks, or their last chance to make it. Once that has
+// gone, it's the week's deadline.
 pub data Summary {
   key id: Text,
   name: Text,
@@ -69,7 +71,7 @@ fn summarize(shown: Season) -> Summary {
     deadline: match status {
       :picked(number) | :to_pick(number) | :no_games(number) | :no_games_left(number) =>
         shown.my_lock(number)
-      :locked(number) => shown.week(number).deadline
+      :locked(number) | :no_team_left(number) => shown.week(number).deadline
       :won | :out(_) | :no_open_week => none
     },
   }
@@ -88,7 +90,8 @@ fn status_in(shown: Season) -> Status {
     }
   }
 
-  if shown.my_pick(number) is none { :to_pick(number) } else { :picked(number) }
+  if shown.my_pick(number) is not none { return :picked(number) }
+  if shown.have_i_run_out(number) { :no_team_left(number) } else { :to_pick(number) }
 }
 
 // One player's part of the saved data. `picks` has an item for each week, which is none if the

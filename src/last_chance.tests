@@ -103,6 +103,62 @@ test "a team that I could still move from a later week counts" {
   })
 }
 
+test "a team that's down for an earlier week can be penciled in only until it locks there" {
+  set_time_limit(2m)
+  play(() => {
+    club = club_in_week_3(also_spent: bills)
+    for team in [bears, rams] {
+      club.ann.send(Server.schedule.remove_game(club.id, 4, club.game(4, team)))
+    }
+
+    // Ann has spent the Colts.
+    club.ann.send(Server.schedule.add_games(club.id, 4, [Matchup { away: bears, home: colts }]))
+    club.pick(club.ann, 3, bears)
+    wait_until(march(18, 20) - 10s)
+    tab = club.ann.open_tab("/pools/{club.id}/picks?week=4")
+    expect tab.has_text(css("main"), "unless you change it by Sun, Mar 28, 6:00")
+    club.enter(4, jets, :called_off)
+    wait(3s)
+    expect tab.has_text(css("main"), "You can move one until Thu, Mar 18, 8:00")
+    wait(10s)
+    expect tab.texts(css("main h2")) == ["You have no team left to pick in week 4"]
+  })
+}
+
+test "with no team left, I'm told that I'd be through only if the week would be washed out" {
+  set_time_limit(2m)
+  play(() => {
+    club = club_in_week_3(also_spent: bills)
+    club.enter(3, bears, :called_off)
+    club.set_kickoff(3, jets, march(20, 20))
+    [_, standings, my_picks] = open_screens(club, club.bo) else never
+    for tab in [standings, my_picks] {
+      expect tab.is_visible(no_team_left) and tab.has_text(css("main"), "you'd be through")
+    }
+  })
+}
+
+test "if my game is off, I'm offered another team only while I have one" {
+  set_time_limit(2m)
+  play(() => {
+    club = club_in_week_3(also_spent: bills)
+    club.ann.send(Server.schedule.add_games(club.id, 3, [Matchup { away: rams, home: colts }]))
+    club.pick(club.bo, 3, rams)
+    club.enter(3, rams, :called_off)
+    wait_until(march(18, 20) - 10s)
+    [home, standings, my_picks] = open_screens(club, club.bo) else never
+    keep_them = "Your team's game is off. Keep them and you survive, but they're spent."
+    expect plain_texts(my_picks, ".alert")
+      == ["{keep_them} Or pick another team by Thu, Mar 18, 8:00 PM."]
+    expect standings.is_visible("Change your pick")
+    wait(13s)
+    expect my_picks.texts(css("main h2, .alert")) == [no_team_left, keep_them]
+    expect standings.is_visible("{no_team_left}.") and not standings.is_visible("Change your pick")
+    expect [home, standings, my_picks].all(tab => not tab.has_text(css("main"), "loss"))
+    expect home.is_visible("Week 3 pick is in")
+  })
+}
+
 // ## Against what the server accepts
 
 // Thursday, Saturday, Sunday's deadline and Monday.
@@ -166,6 +222,7 @@ test "I'm asked for a pick just while I can make one, and am given the time when
       if not season.is_open(number) or season.my_pick(number) is not none { continue }
       can_pick = accepts_a_pick(db, number, now)
       until = season.my_lock(number)
+      expect (season.has_no_games(number) or season.have_i_run_out(number)) == not can_pick
       if can_pick {
         expect now < until and accepts_a_pick(db, number, until - 1ms)
         expect not accepts_a_pick(db, number, until)

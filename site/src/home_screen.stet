@@ -3,6 +3,7 @@ import icons { Icon }
 import ../../src/board { Summary }
 import ./deadlines { Deadline, RefreshAt }
 import ./layout { HomeLayout }
+import ./outcomes
 
 view HomeScreen() at "/" in HomeLayout {
   live summaries = await Server.board.my_pools()
@@ -34,9 +35,10 @@ view PoolCard(pool: Summary) {
       :to_pick(number) => <span class="badge gold">"Week {number} needs your pick"</span>
       :no_games(number) => <span class="badge">"Week {number} has no games on"</span>
       :no_games_left(number) => <span class="badge">"Week {number} has no games left to pick"</span>
+      :no_team_left(number) => <span class="badge">{outcomes.describe_no_team_left(number)}</span>
       :no_open_week => <span class="badge">"You're in"</span>
     }
-    if pool.deadline is some(deadline) {
+    if pool.deadline is some(deadline) and pool.status is not :no_team_left(_) {
       <small>
         if pool.status is :locked(_) { "Secret until " } else { "Locks " } <Deadline at={deadline}/>
       </small>

@@ -27,6 +27,20 @@ pub fn describe_no_games(week: Week) -> Text {
   }
 }
 
+// For an open week that others may still pick for.
+pub fn describe_no_team_left(number: Int) -> Text {
+  "You have no team left to pick in week {number}"
+}
+
+// What that means for a player who has no pick.
+pub fn describe_running_out(week: Week) -> Str {
+  if week.is_washed_out() {
+    "As things stand, no game will be on at the deadline, so you'd be through without a pick."
+  } else {
+    "Having no pick counts as a loss."
+  }
+}
+
 // What has become of a pick that locked before its deadline.
 pub fn describe_locked_pick(team_name: Str, outcome: Outcome) -> Text {
   match outcome {

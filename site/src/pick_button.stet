@@ -15,7 +15,7 @@ pub view PickButton(
 ) {
   live name = season.teams[team]
   live is_picked = season.my_pick(number) == team
-  live is_spent = season.my_week_for(team) is some(held) and season.is_locked(held, team)
+  live is_spent = season.have_i_spent(team)
   live is_available = game is some(found) and season.is_on_offer(number, found) and not @is_spent
   live can_change = season.may_pick(number) and not season.is_my_pick_locked(number)
 

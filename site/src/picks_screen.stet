@@ -4,7 +4,7 @@ import ../../share/games { Game, Week, WeekNumber }
 import ../../share/naming { TeamId }
 import ../../share/seasons { Season }
 import ../../src/board
-import ./deadlines { Deadline, Kickoff }
+import ./deadlines { Deadline, Kickoff, describe }
 import ./outcomes { OutcomeIcon }
 import ./pick_button { PickButton }
 import ./pool_layout { Heading, PoolLayout }
@@ -72,8 +72,21 @@ view WeekHeading(season: Season, week: Week) {
       if @pick is not none {
         <p>"You can take your pick back until " <Deadline at={@lock}/> "."</p>
       }
+    } else if season.have_i_run_out(week.number) {
+      <h2>{outcomes.describe_no_team_left(week.number)}</h2>
+      if @pick is none {
+        <p>{outcomes.describe_running_out(week)}</p>
+      } else {
+        <p>"You can take your pick back until " <Deadline at={@lock}/> "."</p>
+      }
     } else {
-      if week.number != season.next_week {
+      if season.weeks.get(week.number - 2) is some(previous) and @lock <= previous.deadline {
+        <h2>"Pencil in week {week.number}"</h2>
+        <p>
+          "Every team that you could pick is down for an earlier week. You can move one until "
+          <Deadline at={@lock}/> "."
+        </p>
+      } else if week.number != season.next_week {
         <h2>"Pencil in week {week.number}"</h2>
         <p>
           "Only you can see it. It stands as your pick unless you change it by "
@@ -87,10 +100,7 @@ view WeekHeading(season: Season, week: Week) {
         <p>"Your pick is yours to change until " <Deadline at={@lock}/> "."</p>
         <p>"It stays secret until " <Deadline at={week.deadline}/> "."</p>
       }
-      if @pick is none
-          and week.games.any(
-            game => season.is_on_offer(week.number, game) and week.lock_of(game) < @lock
-          ) {
+      if @pick is none and season.my_choices(week.number).any(team => week.lock_for(team) < @lock) {
         <p>"If you pick a game that kicks off sooner, your pick locks then."</p>
       }
     }
@@ -104,7 +114,11 @@ view WeekPicker(season: Season, week: Week) {
   if @can_change and week.outcome_for(season.my_pick(week.number)) is :called_off {
     <p class="alert warning">
       "Your team's game is off. Keep them and you survive, but they're spent."
-      if not season.has_no_games(week.number) { " Or pick another team." }
+      match season.my_last_chance(week.number) {
+        some(at) if at < season.my_lock(week.number) => " Or pick another team by {describe(at)}."
+        some(_) => " Or pick another team."
+        none => {}
+      }
     </p>
   }
   if week.games.is_empty() and not season.may_pick(week.number) {

@@ -36,6 +36,9 @@ view MyStatus(season: Season) {
   } else if season.next_week is some(number) {
     if season.my_pick(number) is some(team) and season.is_locked(number, team) {
       <LockedPick name={season.teams[team]} team={team} week={season.week(number)}/>
+    } else if season.my_pick(number) is none and season.have_i_run_out(number) {
+      <h2>{outcomes.describe_no_team_left(number)}</h2>
+      <p>{outcomes.describe_running_out(season.week(number))}</p>
     } else {
       <NextPick season={season} week={season.week(number)}/>
     }
@@ -79,7 +82,9 @@ view NextPick(season: Season, week: Week) {
     </p>
   }
   <p>"Locks " <Deadline at={season.my_lock(week.number)}/></p>
-  if not @has_no_games {
+  if season.have_i_run_out(week.number) {
+    <p>"{outcomes.describe_no_team_left(week.number)}."</p>
+  } else if not @has_no_games {
     <a class="button" class.gold={@pick is none} href="/pools/{season.pool_id}/picks">
       if @pick is none { "Make your pick" } else { "Change your pick" }
     </a>

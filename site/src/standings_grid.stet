@@ -85,6 +85,8 @@ view PickCell(season: Season, row: GridRow, number: Int) {
       </span>
     } else if season.has_no_games(number) {
       <span class="pick muted">"No games"</span>
+    } else if row.player == season.me and season.have_i_run_out(number) {
+      <span class="pick muted">"No team left"</span>
     } else {
       <span class="pick muted">"Not yet"</span>
     }
