@@ -43,6 +43,8 @@ None of that stops the commissioner from deleting the whole pool. And these rule
 
 It's then saved, and nothing else changes but the week that it moved from. Taking a pick back works just when the deadline hasn't passed, the player has that team down for the week and its game hasn't kicked off. It removes that pick alone.
 
+**Being asked for a pick.** When the list of pools says that a week needs your pick, the server would accept some team from you at every moment until the time that it gives, as long as nothing is changed meanwhile. You may have to move that team from a later week. This takes for granted that every saved pick is for a week that exists, which is only tested. So is the rest: that you're asked whenever you could pick, that the time isn't too early, the times for later weeks, and what the standings and My picks say.
+
 **Who stays in.** Each player is sent their own picks as saved. The standings come from the saved picks and results of the weeks whose deadlines have passed, up to the one that leaves a winner. A player goes out just when all of these hold:
 - They lose, draw, or make no pick in a week that wasn't washed out.
 - A rival who was still in is through. That rival won, had their game called off or removed, or made no pick in a washed-out week.
@@ -67,6 +69,7 @@ The secrecy proof names today's 6 queries and 17 mutations one by one, so a new 
 ## What's only checked or tested
 - **Checked on every change:** only staff set someone else's name.
 - **Tested on generated seasons,** which go through the routes and are compared with a plain model: the commissioner's weeks, games, kickoffs, deadlines and results are accepted when they should be and saved as they were entered, a removed week's picks go with it, each team's backers and the results that are due are the model's, and no late or corrected result brings back someone who was out before a deadline that has since passed.
+- **Tested on generated schedules,** by trying every pick at every lock: a player with no pick is asked for one just while the server would accept one, and is given the time when that ends, in later weeks too.
 - **Tested on every route,** including new ones: strangers and removed players see nothing of a pool, and a few sample picks stay hidden.
 - **Tested by scenes:** starting, joining and deleting a pool, how long a sign-in lasts, the five-year limit, the words of each refusal, all that the page shows, including the teams that rivals have left, what's marked as locked, when I'm told that my pick locks and what fits on a phone, and races, lost replies, screens that are out of date and crashes.
 - **Tested on generated text:** pasted games and their kickoffs are read as they were meant, and two on one line are refused. Namesakes take the free numbers in order.
@@ -77,6 +80,7 @@ The secrecy proof names today's 6 queries and 17 mutations one by one, so a new 
 - src/state.stet has the saved data, src/rules.stet says how it may change, and src/access.stet says who may see and do what.
 - share/survival.stet works out who stays in, and src/true_season.stet ties that to the saved data.
 - src/due_results.stet proves that the results which Games says are due are the ones that the standings need.
+- src/last_chance.stet proves that a player who is asked for a pick can make one until the time that they're given.
 - src/hidden_picks.stet says what a user may know of each pick. src/secrecy.stet proves that the queries keep to that, and src/blind_mutations.stet that the mutations do.
 - src/messy_seasons.tests plays generated seasons against the model in src/paper_pool.tests.
 - site/src/ is the page, with a file for each screen.

@@ -74,6 +74,10 @@ pub fn Week.kicked_off_game_of(self, team: TeamId, now: Moment) -> Game? {
 }
 
 pub fn Week.kicked_off_teams(self, now: Moment) -> List<TeamId> {
+  claim every game in @games {
+    if game.has_kicked_off(now) { result.has(game.away) and result.has(game.home) }
+  }
+
   @games.filter(game => game.has_kicked_off(now)).flat_map(game => [game.away, game.home])
 }
 

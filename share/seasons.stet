@@ -55,8 +55,10 @@ pub fn Season.have_i_spent(self, team: TeamId) -> Bool {
 
 // The teams that I could pick for a week, including any that I'd have to move from another.
 pub fn Season.my_choices(self, number: Int) -> List<TeamId> {
-  games = @week(number).games.filter(game => @is_on_offer(number, game))
-  games.flat_map(game => [game.away, game.home]).filter(team => not @have_i_spent(team))
+  List.filled_by(@teams.size, i => TeamId(i)).filter(team => {
+    game = @week(number).game_of(team) else return false
+    @is_on_offer(number, game) and not @have_i_spent(team)
+  })
 }
 
 // Whether some of a week's games can be picked, but none by me.

@@ -8,7 +8,7 @@ import ./access { Member }
 import ./account
 import ./players { roster }
 import ./state { State }
-import ./true_season { is_next_week, is_true_season, saved_weeks }
+import ./true_season { is_next_week, is_true_season, saved_weeks, shows_kickoffs }
 
 export query season(user: User, db: State, now: Now, pool_id: Text) -> Season {
   claim succeeds == db.has_player(pool_id, user.id)
@@ -60,7 +60,7 @@ export query my_pools(user: User, db: State, now: Now) -> List<Summary> {
   access.memberships(db, user).map(member => summarize(season_for(db, member, now)))
 }
 
-fn summarize(shown: Season) -> Summary {
+pub fn summarize(shown: Season) -> Summary {
   status = status_in(shown)
   Summary {
     id: shown.pool_id,
@@ -101,6 +101,7 @@ pub data Sheet { id: Text, name: Text, picks: List<TeamId?>, has_next_pick: Bool
 // Its players have their accounts' names, which may be the same.
 pub fn season_for(db: State, member: Member, now: Moment) -> Season {
   claim if db.is_valid() { is_true_season(db, member.pool_id, member.id, now, result) }
+  claim shows_kickoffs(result, now)
   claim result.players.map(fan => fan.name)
     == db.player_ids(member.pool_id).map(id => db.names.row(id) else "")
   claim result.pool_id == member.pool_id
@@ -144,6 +145,7 @@ fn season_from(member: Member, weeks: [Week], sheets: [Sheet], now: Moment) -> S
     and result.teams == member.pool.teams
   claim identical(result.weeks[..], weeks) and result.next_week == first_open(weeks, now)?.number
   claim result.kicked_off_teams == (first_open(weeks, now)?.kicked_off_teams(now) else [])
+  claim shows_kickoffs(result, now)
   claim identical(
     result.rounds,
     survival.play(sheets.size, locked_weeks(weeks, sheets, result.next_week)),

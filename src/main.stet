@@ -14,6 +14,7 @@ import server/private_rows
 import server/saved_state
 import ./access
 import ./blind_mutations  // so that a release proves it
+import ./last_chance      // so that a release proves it
 import ./people
 import ./routes
 import ./secrecy  // so that a release proves it

@@ -133,7 +133,7 @@ export mutation take_back(
 // The week is open, the team's game is on, the player is still in, and the team is free to use. No
 // game has kicked off for this team, or for the pick that it replaces, or in the week that it
 // leaves.
-spec fn is_valid_pick(
+pub spec fn is_valid_pick(
   db: State,
   user: User,
   now: Moment,

@@ -328,13 +328,13 @@ pub spec fn State.is_valid(self) -> Bool {
 
 pub proof fn new_state_is_valid() { claim State {}.is_valid() }
 
-spec fn State.teams_play_once(self) -> Bool {
+pub spec fn State.teams_play_once(self) -> Bool {
   every key: (Text, Int) {
     if @weeks.row(key) is some(week) { has_no_team_twice(week.games) }
   }
 }
 
-spec fn State.kickoffs_follow_deadlines(self) -> Bool {
+pub spec fn State.kickoffs_follow_deadlines(self) -> Bool {
   every key: (Text, Int) {
     if key.1 > 1
         and @weeks.row(key) is some(week)

@@ -27,6 +27,15 @@ pub spec fn is_true_season(
     and survival.are_rounds_of(ids.size, past_weeks, shown.rounds)
 }
 
+// No game of the next week that has kicked off is shown as still open.
+pub spec fn shows_kickoffs(shown: Season, now: Moment) -> Bool {
+  if first_open(shown.weeks, now) is some(week) {
+    every game in week.games {
+      if game.has_kicked_off(now) { shown.kicked_off_teams.has(game.home) }
+    }
+  }
+}
+
 spec fn has_picked(db: State, pool_id: Str, shown: Season, player: Int, id: Str) -> Bool {
   is_in = survival.left_after(shown.players.size, shown.rounds.last()).has(player)
   is_in and shown.next_week is some(number) and db.picks.row((pool_id, id, number)) is not none
