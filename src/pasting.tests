@@ -1,0 +1,69 @@
+// What the commissioner is told of the words in a pasted line that aren't a team's name.
+import test_tabs { BrowserTab, css }
+import server/scenarios
+import ../share/naming { TeamName }
+import ./main { play }
+import ./pools
+import ./schedule
+import ./sunday_club { Club, deadline_of, march, new_club }
+
+with scenarios, test_tabs
+
+// Week 1 has no games.
+fn open_empty_week(club: Club) -> BrowserTab {
+  club.ann.send(Server.schedule.add_week(club.id, 1, deadline_of(1)))
+  club.ann.open_tab("/pools/{club.id}/games")
+}
+
+fn paste(tab: BrowserTab, lines: Str) {
+  tab.type("One game to a line", lines)
+  tab.click("Add these games")
+}
+
+test "a digit or a comma before a team's name refuses the whole paste, and that line is quoted" {
+  play(() => {
+    club = new_club()
+    tab = open_empty_week(club)
+    line = each(
+      "2027-03-04 20:15 Bears at Lions",
+      "Thu 8:15 PM Bears at Lions",
+      "Bears at Lions, Jets",
+      "1. Bears at Lions, 2027-03-04 20:15",
+    )
+    paste(tab, "Rams at Colts\n{line}")
+    expect club.week(1).games.is_empty()
+    expect tab.has_text(css("main"), "“{line}” has a digit or a comma before a team's name.")
+  })
+}
+
+test "once pasted games are added, the words that were ignored are listed" {
+  play(() => {
+    club = new_club()
+    for name in ["49ers", "Miami, Ohio", "Virginia", "Texas"] {
+      club.ann.send(Server.pools.add_team(club.id, TeamName(name)))
+    }
+
+    tab = open_empty_week(club)
+    paste(tab, "San Francisco 49ers at Miami, Ohio, 2027-03-04 20:15\nWest Virginia at North Texas")
+    expect tab.texts(css(".game-row p")) == ["49ers at Miami, Ohio", "Virginia at Texas"]
+    expect club.week(1).games.map(game => game.kickoff) == [march(4, 20, 15), none]
+    expect tab.texts(css(".ignored li"))
+      == ["“San Francisco” before 49ers", "“West” before Virginia", "“North” before Texas"]
+
+    paste(tab, "Jets at Bills")
+    expect club.week(1).games.size == 3 and tab.count(css(".ignored")) == 0
+  })
+}
+
+test "ignored words aren't listed for a paste that's refused, and are for one that fills the week" {
+  play(() => {
+    club = new_club()
+    tab = open_empty_week(club)
+    paste(tab, "Chicago Bears at Lions\nJets at Bears")
+    expect tab.is_visible("Week 1 already has a game for Bears.")
+      and tab.count(css(".ignored")) == 0
+    paste(tab, "Chicago Bears at Lions\nJets at Bills\nColts v Los Angeles Rams")
+    expect not tab.is_visible("Add these games")
+    expect tab.texts(css(".ignored li")) == ["“Chicago” before Bears", "“Los Angeles” before Rams"]
+  })
+}
