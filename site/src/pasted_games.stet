@@ -7,8 +7,14 @@ import unicode
 import ../../share/games { Matchup }
 import ../../share/naming { TeamId, find_team }
 
-pub fn parse(teams: [Text], text: Str) -> List<Matchup> {
-  text.lines().filter(line => not line.is_blank()).map(line => parse_line(teams, line))
+// Words that came before a team's name, and were taken for its city.
+pub data Ignored { words: Text, team: TeamId }
+
+pub data PastedGame { matchup: Matchup, ignored: List<Ignored> }
+
+pub fn parse(teams: [Text], text: Str) -> List<PastedGame> {
+  lines = text.lines().filter(line => not line.is_blank())
+  lines.map(line => PastedGame { matchup: parse_line(teams, line), ignored: [] })
 }
 
 // A line may end with a comma and a kickoff, but a team's name may have a comma in it too.
@@ -93,6 +99,10 @@ fn team_named(teams: [Text], words: [Str]) -> TeamId {
   fail calls.invalid("This pool has no team called “{parts.join(" ")}”.")
 }
 
+fn matchups_in(teams: [Text], text: Str) -> List<Matchup> {
+  parse(teams, text).map(game => game.matchup)
+}
+
 test "a game can be written either way round, in any case, and with cities" {
   teams: List<Text> = ["Bears", "Lions", "Sea Lions"]
   line = each(
@@ -101,8 +111,8 @@ test "a game can be written either way round, in any case, and with cities" {
     "Lions vs. Bears",
     "Chicago Bears at Detroit Lions",
   )
-  expect parse(teams, line) == [Matchup { away: 0, home: 1 }]
-  expect parse(teams, "\nSea Lions v Lions\n\n") == [Matchup { away: 1, home: 2 }]
+  expect matchups_in(teams, line) == [Matchup { away: 0, home: 1 }]
+  expect matchups_in(teams, "\nSea Lions v Lions\n\n") == [Matchup { away: 1, home: 2 }]
   expect parse(teams, "Bears at Loins") fails e
     and e.message == "This pool has no team called “Loins”."
   expect parse(teams, "Bears Lions") fails e and e.message.starts_with("“Bears Lions” needs")
@@ -164,9 +174,52 @@ test "pasted games are read as they were meant, or refused if they share a line"
   }
 
   if text.lines().size == games.size {
-    expect parse(awkward_teams, text)
+    expect matchups_in(awkward_teams, text)
       == games.map(it => Matchup { away: it.away, home: it.home, kickoff: kickoff_of(it) })
   } else {
     expect parse(awkward_teams, text) fails e and e.kind is :invalid
+  }
+}
+
+// What might come before a team's name, and whether it could be part of a city's.
+table Stray | word: Str    | is_plain: Bool {
+  direction | "West"       | true
+  saint     | "St."        | true
+  accented  | "São"        | true
+  team      | "Henry"      | true
+  date      | "2027-03-04" | false
+  hour      | "8pm"        | false
+  wide      | "８時"       | false
+  listed    | "Henry,"     | false
+  comma     | ","          | false
+}
+
+data WrittenTeam { strays: List<Stray>, team: AwkwardTeam } where strays.size <= 2
+
+fn WrittenTeam.lead(self) -> Text { @strays.map(stray => stray.word).join(" ") }
+
+test "each pasted word is read, or is listed as ignored, or has its line refused" (
+  first: WrittenTeam,
+  second: WrittenTeam,
+  is_home_first: Bool,
+  has_kickoff: Bool,
+) with messages.Intl = messages.English {} {
+  sides = [first, second]
+  names = sides.map(side => "{side.lead()} {awkward_teams[side.team]}")
+  line = names.join(if is_home_first { " vs " } else { " at " })
+    + if has_kickoff { ", 2027-03-04 20:15" } else { "" }
+  if sides.all(side => side.strays.all(stray => stray.is_plain)) {
+    (away, home) = if is_home_first { (second, first) } else { (first, second) }
+    kickoff = if has_kickoff { time.parse("2027-03-04T20:15:00Z") } else { none }
+    with_strays = sides.filter(side => not side.strays.is_empty())
+    expect parse(awkward_teams, line) == [
+      PastedGame {
+        matchup: Matchup { away: away.team, home: home.team, kickoff },
+        ignored: with_strays.map(side => Ignored { words: side.lead(), team: side.team }),
+      },
+    ]
+  } else {
+    expect parse(awkward_teams, "Lions at Henry\n{line}") fails e
+      and e.message.starts_with("“{line.trim()}”")
   }
 }

@@ -128,7 +128,8 @@ pub view NewGameForms(pool_id: Str, teams: [Text], week: Week) {
   }
 
   fn add_pasted(lines: Text) {
-    await Server.schedule.add_games(pool_id, week.number, pasted_games.parse(teams, lines))
+    pasted = pasted_games.parse(teams, lines)
+    await Server.schedule.add_games(pool_id, week.number, pasted.map(game => game.matchup))
   }
 
   if @free_teams.size >= 2 {
