@@ -113,7 +113,9 @@ A result is *due* while its game shows a backer and has no result. Being called 
   that an earlier release saved for a game that was off stands, and can be corrected like any other.
 - Only the last week can be removed, until its deadline is fixed. Its penciled picks go with it.
 - A team can be added at any time, and never removed. No two in a pool share a name.
-- Pasted games go one to a line. Any words before a team's name are taken for its city, and ignored.
+- Pasted games go one to a line. Words before a team's name are taken for its city, and ignored. If
+  they have a digit or a comma, the whole paste is refused, and the refusal quotes that line.
+  Otherwise they're listed once the games are added, until the next paste or another week is shown.
   A line may end with a kickoff, as in `Bears at Lions, 2027-03-04 20:15`. A bad time refuses the
   whole paste, and the refusal names its game. A time that the clocks skip is bad, and one that they
   repeat means the first.

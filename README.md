@@ -4,6 +4,8 @@ A survivor pool for friends. Each week you pick one team to win, you can never u
 
 Whoever starts a pool is its commissioner. They send out its link, and enter the weeks, games and results, for any sport. Games shows them how many backed each team, and which results the standings are waiting for. A game *locks* at its kickoff, if it has one, or at its week's deadline, whichever is first. [NOTES.md](NOTES.md) has the rules in full, and the owner's answers to what the brief left open.
 
+A week's games can be pasted, one to a line. **Words before a team's name are taken for its city,** unless they have a digit or a comma, which refuses the paste. Nothing tells "West" from a city, so in a pool that has Virginia but not West Virginia, "West Virginia" adds a game for Virginia. Games lists the words that it ignored, so read that list.
+
     stet run --watch    # serves it at http://127.0.0.1:8081, and prints the mail with your code to join
     stet test           # checks the code and runs its tests, which need Node 22.15 and Chromium
     stet prove          # proves the claims
@@ -72,7 +74,7 @@ The secrecy proof names today's 6 queries and 17 mutations one by one, so a new 
 - **Tested on generated schedules,** by trying every pick at every lock: a player with no pick is asked for one just while the server would accept one, and is given the time when that ends, in later weeks too.
 - **Tested on every route,** including new ones: strangers and removed players see nothing of a pool, and a few sample picks stay hidden.
 - **Tested by scenes:** starting, joining and deleting a pool, how long a sign-in lasts, the five-year limit, the words of each refusal, all that the page shows, including the teams that rivals have left, what's marked as locked, when I'm told that my pick locks and what fits on a phone, and races, lost replies, screens that are out of date and crashes.
-- **Tested on generated text:** pasted games and their kickoffs are read as they were meant, and two on one line are refused. Namesakes take the free numbers in order.
+- **Tested on generated text:** pasted games and their kickoffs are read as they were meant, and two on one line are refused. Words before a team's name are listed as ignored, or refuse their line. Namesakes take the free numbers in order.
 - **Timed on the built server:** with the most teams, weeks and games, and one player, no change to those or to a pick takes five times as long as reading the season and making a small save.
 - **Trusted:** the commissioner could enter a false result, hold one back, swap two teams' names before the first deadline, add a team again under another name, or leave a game open after it has really begun, by giving it a late kickoff or none. Staff could make a player miss a deadline by disabling their account. Whoever runs the server can read the picks on its disk, and deadlines and kickoffs go by its clock, so setting that back would reopen a week or a game.
 

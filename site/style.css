@@ -122,6 +122,8 @@ h1 { font-weight: 800; letter-spacing: -0.02em }
 /* Entering results */
 form:has(.game-list) { align-content: start }
 .game-list { min-height: 6.5rem }
+.ignored { display: block; overflow-wrap: anywhere }
+.ignored ul { margin-block: 0.4rem 0; columns: 16rem }
 .game-row { flex-wrap: wrap }
 .game-row .grow { flex: 1 1 10rem }
 /* A count that doesn't fit beside its team's name goes under it. */

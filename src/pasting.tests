@@ -28,6 +28,7 @@ test "a digit or a comma before a team's name refuses the whole paste, and that 
       "2027-03-04 20:15 Bears at Lions",
       "Thu 8:15 PM Bears at Lions",
       "Bears at Lions, Jets",
+      "Thu, 2027-03-04 20:15 Bears at Lions",
       "1. Bears at Lions, 2027-03-04 20:15",
     )
     paste(tab, "Rams at Colts\n{line}")

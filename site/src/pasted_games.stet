@@ -7,21 +7,35 @@ import unicode
 import ../../share/games { Matchup }
 import ../../share/naming { TeamId, find_team }
 
-// Words that came before a team's name, and were taken for its city.
-pub data Ignored { words: Text, team: TeamId }
+// `city` is whatever came before the team's name, and is ignored.
+pub data Mention { city: Text, team: TeamId }
 
-pub data PastedGame { matchup: Matchup, ignored: List<Ignored> }
+// `ignored` has those of its two teams that had such words.
+pub data PastedGame { matchup: Matchup, ignored: List<Mention> }
 
 pub fn parse(teams: [Text], text: Str) -> List<PastedGame> {
-  lines = text.lines().filter(line => not line.is_blank())
-  lines.map(line => PastedGame { matchup: parse_line(teams, line), ignored: [] })
+  text.lines().filter(line => not line.is_blank()).map(line => {
+    game = parse_line(teams, line)
+    if not game.ignored.all(it => could_be_city(it.city)) { fail stray_words(line) }
+    game
+  })
+}
+
+// A digit is likelier to be part of a kickoff, and a comma to follow another team.
+fn could_be_city(words: Str) -> Bool { not words.chars.any(c => c == ',' or unicode.is_digit(c)) }
+
+fn stray_words(line: Str) -> calls.CallError {
+  calls.invalid(
+    "“{line.trim()}” has a digit or a comma before a team's name. Write one game to a line, with any kickoff at its end."
+  )
 }
 
 // A line may end with a comma and a kickoff, but a team's name may have a comma in it too.
-fn parse_line(teams: [Text], line: Str) -> Matchup {
-  if line.cut_last(',') is (game, some(rest)) and starts_with_year(rest) {
-    matchup = parse_teams(teams, game)
-    return Matchup { ..matchup, kickoff: parse_kickoff(rest) else fail bad_time(game, rest) }
+fn parse_line(teams: [Text], line: Str) -> PastedGame {
+  if line.cut_last(',') is (game, some(rest)) and starts_with_year(rest) and has_two_sides(game) {
+    var pasted = parse_teams(teams, game)
+    pasted.matchup.kickoff = parse_kickoff(rest) else fail bad_time(game, rest)
+    return pasted
   }
 
   parse_teams(teams, line) catch refusal {
@@ -33,6 +47,10 @@ fn parse_line(teams: [Text], line: Str) -> Matchup {
 
 fn starts_with_year(text: Str) -> Bool {
   unicode.trim(text).cut('-') is (year, some(_)) and year.size == 4 and year.to_int() is not none
+}
+
+fn has_two_sides(text: Str) -> Bool {
+  text.words().list().any(word => side_before(word) is not none)
 }
 
 // Reads a time such as "2027-03-04 20:15", in the commissioner's own zone.
@@ -57,7 +75,7 @@ fn is_game(teams: [Text], text: Str) -> Bool {
 }
 
 // A team's name may have an "at" or a "v" in it too, so this tries each of them.
-fn parse_teams(teams: [Text], line: Str) -> Matchup {
+fn parse_teams(teams: [Text], line: Str) -> PastedGame {
   words = line.words().list()
   var refusal: calls.CallError? = none
   for i, word in words {
@@ -67,10 +85,12 @@ fn parse_teams(teams: [Text], line: Str) -> Matchup {
       continue
     }
 
-    return match side {
-      :away => Matchup { away: first, home: second }
-      :home => Matchup { home: first, away: second }
+    matchup = match side {
+      :away => Matchup { away: first.team, home: second.team }
+      :home => Matchup { home: first.team, away: second.team }
     }
+
+    return PastedGame { matchup, ignored: [first, second].filter(it => not it.city.is_empty()) }
   }
 
   fail refusal else calls.invalid("“{line.trim()}” needs “at” or “v” between its two teams.")
@@ -89,10 +109,13 @@ fn side_before(word: Str) -> Side? {
 
 // Published schedules put a city before each name, so leading words are dropped until it's known.
 // Dropping an "at" or a "v" would lose part of another game.
-fn team_named(teams: [Text], words: [Str]) -> TeamId {
+fn team_named(teams: [Text], words: [Str]) -> Mention {
   parts = words.map(word => unicode.trim(word))
   for start in 0..parts.size {
-    if find_team(teams, parts[start..].join(" ")) is some(team) { return team }
+    if find_team(teams, parts[start..].join(" ")) is some(team) {
+      return Mention { city: parts[..start].join(" ").trim(), team }
+    }
+
     if side_before(parts[start]) is not none { break }
   }
 
@@ -131,6 +154,7 @@ test "a bad time is refused, with the game that it's for" {
     "2027-03-04 08:15 PM",
     "2027-03-04",
     "2027-03-04 20",  // This isn't a city and the team called 20.
+    "2027-03-04 Lions",
     "Thursday, March 4 at 8pm",
   )
   expect parse(["Bears", "Lions", "20"], "Bears at Lions, {written}") fails e
@@ -203,7 +227,7 @@ test "each pasted word is read, or is listed as ignored, or has its line refused
   second: WrittenTeam,
   is_home_first: Bool,
   has_kickoff: Bool,
-) with messages.Intl = messages.English {} {
+) with messages.Intl = messages.English { offset: 0h } {
   sides = [first, second]
   names = sides.map(side => "{side.lead()} {awkward_teams[side.team]}")
   line = names.join(if is_home_first { " vs " } else { " at " })
@@ -215,9 +239,12 @@ test "each pasted word is read, or is listed as ignored, or has its line refused
     expect parse(awkward_teams, line) == [
       PastedGame {
         matchup: Matchup { away: away.team, home: home.team, kickoff },
-        ignored: with_strays.map(side => Ignored { words: side.lead(), team: side.team }),
+        ignored: with_strays.map(side => Mention { city: side.lead(), team: side.team }),
       },
     ]
+  } else if names[1].cut_last(',').1?.starts_with(" 2027") == true and not has_kickoff {
+    // This ends as a kickoff would begin, so it's refused for its time, or for what's before that.
+    expect parse(awkward_teams, line) fails e and e.kind is :invalid
   } else {
     expect parse(awkward_teams, "Lions at Henry\n{line}") fails e
       and e.message.starts_with("“{line.trim()}”")

@@ -7,7 +7,7 @@ import ../../share/games { Game, Matchup, Week, WeekNumber }
 import ../../share/naming { TeamId }
 import ../../src/schedule
 import ./layout { Field }
-import ./pasted_games
+import ./pasted_games { Mention }
 
 pub view NewWeekDialog(pool_id: Str, previous: Week?, on.add: Int, on.close) {
   live number = (previous?.number else 0) + 1
@@ -122,16 +122,28 @@ pub view KickoffDialog(pool_id: Str, number: WeekNumber, game: Game, title: Str,
 pub view NewGameForms(pool_id: Str, teams: [Text], week: Week) {
   live free_teams =
     List.filled_by(teams.size, i => TeamId(i)).filter(team => week.game_of(team) is none)
+  var ignored: List<Mention> = []
 
   fn add_one(away: TeamId, home: TeamId, kickoff: Moment?) {
     await Server.schedule.add_games(pool_id, week.number, [Matchup { away, home, kickoff }])
   }
 
   fn add_pasted(lines: Text) {
+    @ignored = []
     pasted = pasted_games.parse(teams, lines)
     await Server.schedule.add_games(pool_id, week.number, pasted.map(game => game.matchup))
+    @ignored = pasted.flat_map(game => game.ignored)
   }
 
+  // This is outside the forms, since they go once every team has a game.
+  if not @ignored.is_empty() {
+    <div class="alert warning ignored" role="status">
+      <p>"The games were added, but these words were taken for cities, and ignored:"</p>
+      <ul>
+        for it in @ignored key it.team { <li>"“{it.city}” before {teams[it.team]}"</li> }
+      </ul>
+    </div>
+  }
   if @free_teams.size >= 2 {
     <div class="columns">
       <form
