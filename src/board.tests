@@ -203,8 +203,9 @@ test "scrolling reaches every row, though names that wrap make some rows taller"
       i => naming.TeamName(i.zero_pad(3).pad_end(if from <= i < to { 30 } else { 3 }, fill: 'W')),
     )
     id = ann.send(Server.pools.start("Largest", teams))
-    tab = ann.open_tab("/pools/{id}/teams")
-    tab.resize(390, 844)
+    (screen, width) = each(("teams", 390), ("picks/planner", 1366))
+    tab = ann.open_tab("/pools/{id}/{screen}")
+    tab.resize(width, 844)
     names = css(".board .team-name")
     var seen = Set<Text>()
     for _ in 0..50 {

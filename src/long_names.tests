@@ -6,7 +6,9 @@ import ../share/naming { TeamName }
 import ./main { play }
 import ./pools
 import ./schedule
-import ./sunday_club { Club, bears, bills, colts, deadline_of, jets, lions, new_club, rams }
+import ./sunday_club {
+  Club, bears, bills, colts, deadline_of, jets, lions, march, new_club, rams, wait_until,
+}
 
 with scenarios, test_tabs
 
@@ -72,6 +74,94 @@ test "Games shows all four of a game's result buttons, with no sideways scrollin
       expect (width, buttons.all(box => box.x >= 0 and box.x + box.width <= F64(width)))
         == (width, true)
       expect (width, is_cut(tab, "html, .game-row, .results button")) == (width, false)
+    }
+  })
+}
+
+// ## Every screen
+
+// These are on either side of each width at which the layout changes.
+const widths = [390, 511, 512, 639, 640, 660, 768, 769, 844, 1024, 1366, 1920]
+
+// Whatever holds text. That leaves out the boxes that scroll the grids and the row of weeks.
+const holders = ":is(html, main, dialog, form, ul, li, td, th, h1, h2, p, button, select, span, small):not(.sr-only, .crowd *)"
+
+fn expect_nothing_cut(tab: BrowserTab, showing: Str) {
+  for width in widths {
+    tab.resize(width, 900)
+    expect (showing, width, is_cut(tab, holders)) == (showing, width, false)
+    if tab.count(css(".team-name")) > 0 {
+      is_too_wide = tab.bounding_boxes(css(".team-name")).any(box => box.width > F64(width - 32))
+      expect (showing, width, is_too_wide) == (showing, width, false)
+    }
+  }
+}
+
+// The longest that are allowed, in the widest letter, with and without a place to break.
+fn widest_names(gap: Str) -> List<TeamName> {
+  List.filled_by(4, i => TeamName("{"W".repeat(14)}{gap}{"W".repeat(14)}{i}"))
+}
+
+test "nothing is cut short on any of a pool's screens, at any width" {
+  set_time_limit(5m)
+  play(() => {
+    club = club_with(each(clubs, widest_names(" "), widest_names("W")))
+    club.pick(club.ann, 3, colts)
+    for number in 4..=12 { club.add_week(number, deadline_of(number)) }
+    tab = club.ann.open_tab("/pools/{club.id}")
+    weeks = ["picks", "games"].flat_map(screen => [1, 2, 3].map(n => "{screen}?week={n}"))
+    for screen in weeks + ["", "teams", "picks/planner", "about/settings"] {
+      tab.visit("/pools/{club.id}/{screen}")
+      expect_nothing_cut(tab, screen)
+    }
+  })
+}
+
+test "nor is it in a question, a notice or a refusal that names a team" {
+  set_time_limit(5m)
+  play(() => {
+    names = each(clubs, widest_names("W"))
+    club = club_with(names)
+    club.pick(club.ann, 3, colts)
+    club.ann.send(Server.schedule.add_week(club.id, 4, deadline_of(4)))
+    (away, home) = (names[2], names[3])
+    tab = club.ann.open_tab("/pools/{club.id}/games?week=4")
+    for line in ["8pm {away} at {home}", "{"W".repeat(40)} {away} at {home}"] {
+      tab.type("One game to a line", line)
+      tab.click("Add these games")
+      expect_nothing_cut(tab, line)
+    }
+
+    tab.type("Away team", names[0])
+    expect_nothing_cut(tab, "a chosen team")
+    for button in ["Set kickoff of {away} at {home}", "Remove {away} at {home}"] {
+      tab.click(button)
+      expect_nothing_cut(tab, button)
+      tab.click("Cancel")
+    }
+
+    tab.visit("/pools/{club.id}/picks?week=4")
+    tab.click("{home} in week 4")
+    expect_nothing_cut(tab, "moving a team")
+    tab.visit("/pools/{club.id}/picks?week=3")
+    tab.click("{away} in week 3")
+    expect tab.is_visible("Your week 3 pick is {away}.")
+    expect_nothing_cut(tab, "the notice of a pick")
+
+    tab.visit("/new")
+    tab.type("Teams", away)
+    tab.press("enter")
+    expect tab.has_text(css("form"), "33 teams")
+    expect_nothing_cut(tab, "a new pool's teams")
+    tab.close()
+
+    club.set_kickoff(3, rams, march(18, 20))
+    wait_until(march(19, 12))
+    club.enter_winners(3, [rams])
+    for screen in ["", "picks"] {
+      later = club.ann.open_tab("/pools/{club.id}/{screen}")
+      expect later.has_text(css("main"), "{away} won.")
+      expect_nothing_cut(later, "an early result")
     }
   })
 }
