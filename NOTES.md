@@ -58,6 +58,10 @@ A game *locks* at its kickoff or its week's deadline, whichever is first. It nee
   Nobody leaves or is removed once a game has locked.
 - No two players in a pool are shown under the same name.
 
+### The screens
+- A team's name is never cut short. It wraps, on any screen from 390 pixels wide up, and within a word
+  if it has to.
+
 ### Results that are due
 A result is *due* while its game shows a backer and has no result. Being called off is a result.
 
@@ -135,6 +139,7 @@ A result is *due* while its game shows a backer and has no result. Being called 
 - At 390 pixels wide, with no sideways scrolling, the standings show the latest played week's picks
   and results whole, and Teams left shows the first rival's column. My picks and Games show each
   kickoff whole, and Games each count of backers and each "Result due".
+- Only the grids and the row of weeks scroll sideways. Games doesn't, at any width from 390 pixels.
 
 ### Settled by the owner
 - A draw is a wrong pick, since the team didn't win.

@@ -75,6 +75,7 @@ The secrecy proof names today's 6 queries and 17 mutations one by one, so a new 
 - **Tested on every route,** including new ones: strangers and removed players see nothing of a pool, and a few sample picks stay hidden.
 - **Tested by scenes:** starting, joining and deleting a pool, how long a sign-in lasts, the five-year limit, the words of each refusal, all that the page shows, including the teams that rivals have left, what's marked as locked, when I'm told that my pick locks and what fits on a phone, and races, lost replies, screens that are out of date and crashes.
 - **Tested on generated text:** pasted games and their kickoffs are read as they were meant, and two on one line are refused. Words before a team's name are listed as ignored, or refuse their line. Namesakes take the free numbers in order.
+- **Measured in Chromium,** at twelve widths from 390 to 1920 pixels, with real clubs' names and the widest that are allowed: no team's name is cut short, and only the grids and the row of weeks scroll sideways.
 - **Timed on the built server:** with the most teams, weeks and games, and one player, no change to those or to a pick takes five times as long as reading the season and making a small save.
 - **Trusted:** the commissioner could enter a false result, hold one back, swap two teams' names before the first deadline, add a team again under another name, or leave a game open after it has really begun, by giving it a late kickoff or none. Staff could make a player miss a deadline by disabling their account. Whoever runs the server can read the picks on its disk, and deadlines and kickoffs go by its clock, so setting that back would reopen a week or a game.
 

@@ -40,7 +40,9 @@ h1 { font-weight: 800; letter-spacing: -0.02em }
 .pool-card .badge.gold { color: #1c1500; background: var(--gold) }
 
 .team { display: inline-flex; align-items: center; gap: 0.4em; min-width: 0; max-width: 100%; font-weight: 600 }
-.team-name { overflow: hidden; text-overflow: ellipsis }
+/* A team's name is never cut short, since its end may be all that tells it from another. */
+.team-name, .board td, .alert, hgroup, form, dialog, select { white-space: normal; overflow-wrap: anywhere }
+select { height: auto }
 .pennant { flex: none; width: 0.85em; height: 0.75em; clip-path: polygon(0 0, 100% 50%, 0 100%) }
 
 .kickoff { display: flex; flex-wrap: wrap; gap: 0 0.75em; color: var(--muted-foreground) }
@@ -53,9 +55,9 @@ h1 { font-weight: 800; letter-spacing: -0.02em }
 
 /* A row of weeks, which scrolls sideways. */
 .week-tabs { display: flex; gap: 0.4rem; padding: 3px 3px 0.5rem; border: 0; box-shadow: none; overflow-x: auto }
-.week-tabs [role=tab] { flex: none; justify-content: start; height: auto; min-width: 6.5rem; margin: 0; padding: 0.5rem 0.75rem; border: 1px solid var(--border); border-radius: var(--radius); color: var(--foreground); background: var(--card) }
+.week-tabs [role=tab] { flex: none; justify-content: start; height: auto; min-width: 6.5rem; max-width: 14rem; margin: 0; padding: 0.5rem 0.75rem; border: 1px solid var(--border); border-radius: var(--radius); color: var(--foreground); background: var(--card) }
 .week-tabs [aria-selected=true] { border-color: var(--primary); box-shadow: 0 0 0 1px var(--primary) }
-.week-summary { display: grid; gap: 0.1rem; justify-items: start; scroll-margin-inline: 5rem }
+.week-summary { display: grid; gap: 0.1rem; justify-items: start; text-align: start; scroll-margin-inline: 5rem }
 .week-summary small { display: flex; align-items: center; gap: 0.35em; color: var(--muted-foreground) }
 
 .outcome-icon { display: inline-flex }
@@ -89,7 +91,6 @@ h1 { font-weight: 800; letter-spacing: -0.02em }
 /* A phone has room for the latest played week, and for the first rival. Long names wrap to fit. */
 @media (width < 32rem) {
   :is(.standings, .teams-left) table { width: 100%; min-width: 0; font-size: 0.8125rem }
-  :is(.standings, .teams-left) td { white-space: normal; overflow-wrap: anywhere }
   :is(.standings, .teams-left) tr > :first-child { padding-inline-end: 0.25rem }
   :is(.standings, .teams-left) .pick { gap: 0.25em; padding-inline: 0.4rem }
   .standings thead th { width: 33vw }
@@ -117,25 +118,25 @@ h1 { font-weight: 800; letter-spacing: -0.02em }
 .pick-button[aria-pressed=true] small { color: var(--gold) }
 .pick-button.penciled[aria-pressed=true] { border-style: dashed; color: inherit; background: var(--safe-tint) }
 .pick-button.penciled[aria-pressed=true] small { color: inherit }
-.board .pick-button { display: block; padding: 0.2rem 0.45rem; overflow: hidden; text-overflow: ellipsis; white-space: nowrap }
+.board .pick-button { display: block; padding: 0.2rem 0.45rem }
 
 /* Entering results */
 form:has(.game-list) { align-content: start }
 .game-list { min-height: 6.5rem }
-.ignored { display: block; overflow-wrap: anywhere }
+.ignored { display: block }
 .ignored ul { margin-block: 0.4rem 0; columns: 16rem }
 .game-row { flex-wrap: wrap }
 .game-row .grow { flex: 1 1 10rem }
 /* A count that doesn't fit beside its team's name goes under it. */
 .backed-team { display: inline-flex; flex-wrap: wrap; align-items: center; gap: 0 0.4em; max-width: 100% }
 .game-row .grow .badge { margin-block: 0.1rem }
-.game-row .results { display: grid; flex: none; grid-auto-flow: column; grid-auto-columns: minmax(5.5rem, auto); gap: 0.35rem }
+.game-row > .badge, .game-row .results button { height: auto; min-width: 0; max-width: 100%; white-space: normal; overflow-wrap: anywhere }
+.game-row .results { display: grid; flex: 0 1 auto; grid-auto-flow: column; grid-auto-columns: minmax(5.5rem, auto); gap: 0.35rem }
 .game-row .results:has(> :nth-child(2)) { grid-template-columns: repeat(2, minmax(9rem, auto)) }
 .results [aria-pressed=true] { border-color: var(--primary); color: var(--primary-foreground); background: var(--primary) }
 @media (width < 40rem) {
   .game-row .grow { flex-basis: 100% }
   .game-row .results:has(> :nth-child(2)) { grid-auto-flow: row; grid-template-columns: 1fr 1fr; width: 100% }
-  .game-row .results button { height: auto; min-width: 0; white-space: normal; overflow-wrap: anywhere }
 }
 
 /* Signing in and joining */
