@@ -163,6 +163,29 @@ test "Games opens on the earliest week that has a result due" {
   })
 }
 
+test "pressing Games while on Games turns to the week that has results due" {
+  play(() => {
+    club = scheduled_club()
+    club.pick_all(1, [bears, bears, bears])
+    club.pick_all(2, [jets, jets, rams])
+    wait_until(march(14, 17, 55))
+    tab = open_games(club)
+    tab.click("Bears won")
+    expect shown_week(tab) == "Week 1"
+    wait_until(march(14, 18, 5))
+    expect shown_week(tab) == "Week 1" and summaries(tab) == ["Done", "2 results due", "3 games"]
+    if each(true, false) { tab.click(css("#week-2")) }
+    tab.click("Games")
+    expect shown_week(tab) == "Week 2"
+
+    tab.click("Jets won")
+    tab.click("Rams won")
+    expect shown_week(tab) == "Week 2" and summaries(tab)[1] == "Done"
+    tab.click("Games")
+    expect shown_week(tab) == "Week 3"
+  })
+}
+
 test "no result is due for a game that was removed" {
   play(() => {
     (club, _) = club_of_four([bears, rams, bears, bears])
