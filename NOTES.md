@@ -102,7 +102,8 @@ A result is *due* while its game shows a backer and has no result. Being called 
 - Games marks each game whose result is due. A past week's tab counts those, or says "Done". The other
   results can still be entered. An open screen keeps up by itself.
 - Games opens on the earliest week that has a result due, or else on the week whose deadline is next,
-  or else on the last week. Entering a result doesn't turn to another week.
+  or else on the last week. Pressing "Games" while on Games chooses again in the same way. Entering a
+  result doesn't turn to another week.
 - Weeks are settled in order. While a remaining player waits for a result, later weeks put nobody
   out.
 - The last one left, of two or more, wins. Later weeks don't count.

@@ -6,6 +6,9 @@ import ../../src/pools
 import ./deadlines { RefreshAt }
 import ./layout { Frame, Layout }
 
+// Pressing Games while on Games may leave the address as it was, so that screen watches this.
+pub var games_presses = 0
+
 pub view PoolLayout(pool_id: Text, children: view()) at "/pools/{pool_id}" in Layout {
   live name = await Server.account.my_name()
   live pool = await Server.pools.about(pool_id)
@@ -23,7 +26,7 @@ pub view PoolLayout(pool_id: Text, children: view()) at "/pools/{pool_id}" in La
           <Icon name={icons.flag_triangle_right}/>"Teams left"
         </SectionLink>
         if @pool.is_commissioner {
-          <SectionLink section="games" href="/pools/{pool_id}/games">
+          <SectionLink section="games" href="/pools/{pool_id}/games" on.click={@games_presses += 1}>
             <Icon name={icons.calendar_days}/>"Games"
           </SectionLink>
         }

@@ -24,6 +24,12 @@ view ScheduleScreen(
   var first_shown = week_to_work_on(@weeks)
   live number = max(1, min(@week else @first_shown, @weeks.size))
 
+  task choose_again {
+    restart on pool_layout.games_presses
+
+    @first_shown = week_to_work_on(@weeks)
+  }
+
   <Heading title="Games and results" pool_name={@pool.name}>
     <button class="primary" on.click={@is_adding = true}>
       <Icon name={icons.plus}/>"Add a week"
