@@ -161,8 +161,15 @@ A result is *due* while its game shows a backer and has no result. Being called 
   off, and the page lets its backers take their picks back until the deadline.
 - A result can be corrected until a later week's deadline passes with that result standing, unless
   its game stays off. After that, anyone it had put out would have missed a pick.
+- A correction that brings someone back gives them no extra time. The commissioner can put the
+  deadline back first.
 - If a result comes in after a later deadline, those who were waiting for it were still in at that
-  deadline. So their picks for that week are shown, until the result puts them out.
+  deadline. So their picks for that week are shown, until the result puts them out. An undone result
+  is like a late one, so it can show a loser's penciled pick.
+- If a removed game's team gets another game that week, its backers' picks ride on that one, with the
+  usual hour's notice.
+- A removed week's picks are gone, even if it's entered again, and the screens just ask for a pick
+  again.
 - Once a pool has started, teams can be added but not renamed, even to mend a typo. A commissioner
   could add a spent team again under a second name, in everyone's sight.
 - A washout that an earlier release judged is judged again, since standings aren't saved. Those whom
