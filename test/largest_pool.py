@@ -83,6 +83,14 @@ def fill_pool():
     return pool_id
 
 
+def check_that_a_pick_is_asked_for(pool_id):
+    """The game that kicks off last is at the deadline, and one of its teams is free."""
+    call("picks/take_back", pool_id=pool_id, number=1, team=1)
+    deadline = call("board/season", pool_id=pool_id)["weeks"][0]["deadline"]
+    [summary] = call("board/my_pools")
+    assert (summary["status"], summary["deadline"]) == ({"to_pick": 1}, deadline), summary
+
+
 def check_that_no_change_stalls_the_rest(pool_id):
     """Every pool's picks wait for a change, so none may take much longer than reading a season."""
     times = defaultdict(list)
@@ -143,6 +151,7 @@ with tempfile.TemporaryDirectory() as folder:
         wait_for(lambda: ann.open(f"{URL}/healthz", timeout=5))
         sign_up(log, ann, "Ann", "ann@example.com")
         largest_id = fill_pool()
+        check_that_a_pick_is_asked_for(largest_id)
         check_that_no_change_stalls_the_rest(largest_id)
         check_that_namesakes_are_numbered(log, largest_id)
     except Exception:
