@@ -83,11 +83,12 @@ A result is *due* while its game shows a backer and has no result. Being called 
 - I'm told that I can change my pick until my game locks, or until the deadline if it was removed.
   With no pick, I'm told when the last game locks in which I could pick a team. A team that I could
   move from another week counts, until it locks there.
-- If games can be picked, but none by me, the standings, My picks and the list of pools say that I
-  have no team left to pick that week, and give no time to pick by. The first two add that no pick is
-  a loss, unless the week would be washed out as things stand.
+- If I have no pick, and games can be picked but none by me, the standings, My picks and the list of
+  pools say that I have no team left to pick that week, and give no time to pick by. The first two add
+  that no pick is a loss, unless the week would be washed out as things stand.
 - If my game is off, I'm offered another team only while I have one, and told if that ends before my
-  pick locks. With none, the list of pools still says that my pick is in.
+  pick locks. With none, the standings and My picks say so, and the list of pools says that my pick
+  is in.
 - Before the deadline, a change to a locked pick is refused in words that say that its game has
   kicked off.
 - If my game is decided before the deadline, I see its result, and may still pencil in later weeks.
