@@ -1,4 +1,5 @@
-// A pool as someone would run it on paper, from NOTES.md alone. It calls none of the server's code.
+// A pool as someone would run it on paper, from NOTES.md and README.md alone. It calls none of the
+// server's code.
 import ../share/games { Result }
 import ../share/naming { TeamId }
 
