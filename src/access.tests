@@ -94,7 +94,7 @@ fn set_up_pool_under_way(name: Str, commissioner: TestClient, rival: TestClient)
   club = Club { id, ann: commissioner, bo: rival, cy: rival }
   _ = rival.send(Server.players.join(club.invitation()))
   for i, deadline in [Clock.now() + 61m, Clock.now() + 62m, deadline_of(1)] {
-    club.add_week(i + 1, deadline)
+    club.add_week(i + 1, deadline: deadline)
   }
 
   club.pick_all(1, [bears, bears])

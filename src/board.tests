@@ -4,24 +4,19 @@ import server/scenarios { becomes_true, wait }
 import ./account { joined }
 import ./main { play }
 import ./pools
+import ./screens { grid }
 import ./sunday_club {
-  bears, bills, colts, deadline_of, jets, lions, pass_deadline, rams, scheduled_club,
+  bears, bills, colts, deadline_of, jets, lions, rams, scheduled_club, wait_until,
 }
 
 with scenarios, test_tabs
-
-// Each row of the screen's table, with a bar between its cells.
-pub fn grid(tab: BrowserTab) -> List<Text> {
-  cells = tab.texts(css("tbody tr:not([aria-hidden]) > *"))
-  cells.chunks(tab.count(css("thead th"))).list().map(row => row.join(" | "))
-}
 
 test "the grid shows only my own pick, until the deadline passes with the page open" {
   play(() => {
     club = scheduled_club()
     club.pick_all(1, [jets, bears])
     club.pick(club.bo, 2, rams)
-    wait(deadline_of(1) - Clock.now() - 10s)
+    wait_until(deadline_of(1) - 10s)
     tab = club.ann.open_tab("/pools/{club.id}")
     expect grid(tab) == ["Ann (you) Alive | Jets", "Bo Alive | Picked", "Cy Alive | Not yet"]
     expect tab.is_visible("You have Jets in week 1")

@@ -85,7 +85,7 @@ test "as a game that's off locks, Games says that it stays off, and offers no re
     club.set_kickoff(1, bears, march(4, 20))
     club.enter(1, bears, :called_off)
     wait_until(march(4, 20) - 10s)
-    tab = club.ann.open_tab("/pools/{club.id}/games")
+    tab = club.open_games()
     why = "It was off when it locked, so it stays off."
     expect tab.is_enabled("Called off") and not tab.is_visible(why)
     wait(13s)

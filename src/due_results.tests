@@ -6,7 +6,7 @@ import ./account { joined }
 import ./main { play }
 import ./players
 import ./pools
-import ./schedule
+import ./screens { shown_week, week_summaries }
 import ./sunday_club {
   Club, bears, bills, club_with_kickoffs, colts, deadline_of, jets, lions, march, pass_deadline,
   rams, scheduled_club, wait_until,
@@ -22,8 +22,6 @@ fn club_of_four(picks: [Int]) -> (Club, TestClient) {
   (club, di)
 }
 
-fn open_games(club: Club) -> BrowserTab { club.ann.open_tab("/pools/{club.id}/games") }
-
 // The teams that have a count.
 fn counts(tab: BrowserTab) -> List<Text> { tab.texts(css(".backed-team:has(.badge)")) }
 
@@ -32,17 +30,13 @@ fn marked(tab: BrowserTab) -> List<Text> {
   tab.texts(css(".game-row:has(.warning) .backed-team:last-child .team"))
 }
 
-fn summaries(tab: BrowserTab) -> List<Text> { tab.texts(css("[role=tab] span")) }
-
-fn shown_week(tab: BrowserTab) -> Text { tab.texts(css("[aria-selected=true] small"))[0] }
-
 // ## Counts
 
 test "each backed team has a count, which stays once the result is in" {
   play(() => {
     (club, _) = club_of_four([bears, bears, lions, jets])
     wait_until(march(8, 12))
-    tab = open_games(club)
+    tab = club.open_games()
     expect tab.texts(css(".game-row p"))
       == ["Bears 2 backers at Lions 1 backer", "Jets 1 backer at Bills", "Rams at Colts"]
     tab.click("Bears won")
@@ -62,11 +56,11 @@ test "a game that has kicked off shows no backer until the deadline, and then ne
     club = club_with_kickoffs()
     club.pick_all(1, [bears, lions, rams])
     wait_until(deadline_of(1) - 10s)
-    tab = open_games(club)
+    tab = club.open_games()
     expect tab.is_visible("Bears won") and counts(tab) == [] and marked(tab) == []
     wait(13s)
     expect counts(tab) == ["Bears 1 backer", "Lions 1 backer", "Rams 1 backer"]
-    expect marked(tab) == ["Lions", "Colts"] and summaries(tab)[0] == "2 results due"
+    expect marked(tab) == ["Lions", "Colts"] and week_summaries(tab)[0] == "2 results due"
   })
 }
 
@@ -77,9 +71,9 @@ test "what someone had penciled in before they went out isn't counted" {
     pass_deadline(1)
     club.enter_winners(1, [bears, jets])
     pass_deadline(2)
-    tab = open_games(club)
+    tab = club.open_games()
     expect counts(tab) == ["Bills 2 backers"] and marked(tab) == ["Bills"]
-    expect summaries(tab) == ["Done", "1 result due", "3 games"]
+    expect week_summaries(tab) == ["Done", "1 result due", "3 games"]
   })
 }
 
@@ -89,15 +83,16 @@ test "a week is done once its backed games have results, and undoing one makes i
   play(() => {
     (club, _) = club_of_four([bears, bears, lions, jets])
     wait_until(march(8, 12))
-    tab = open_games(club)
-    expect shown_week(tab) == "Week 1" and summaries(tab) == ["2 results due", "3 games", "3 games"]
+    tab = club.open_games()
+    expect shown_week(tab) == "Week 1"
+      and week_summaries(tab) == ["2 results due", "3 games", "3 games"]
     expect marked(tab) == ["Lions", "Bills"]
     expect tab.texts(css(".game-row .warning")) == ["Result due", "Result due"]
 
     tab.click("Bears won")
-    expect summaries(tab)[0] == "1 result due" and marked(tab) == ["Bills"]
+    expect week_summaries(tab)[0] == "1 result due" and marked(tab) == ["Bills"]
     tab.click("Jets won")
-    expect summaries(tab)[0] == "Done" and shown_week(tab) == "Week 1" and marked(tab) == []
+    expect week_summaries(tab)[0] == "Done" and shown_week(tab) == "Week 1" and marked(tab) == []
     expect club.still_in().sorted() == ["Ann", "Bo", "Di"]
     afresh = club.ann.open_tab("/pools/{club.id}")
     expect afresh.is_visible("3 of 4 still standing") and afresh.count(css(".alert")) == 0
@@ -109,10 +104,10 @@ test "a week is done once its backed games have results, and undoing one makes i
     expect club.game(1, colts).value.result is :home_won
     expect club.season(club.ann).rounds == standings
     tab.click("Jets won")
-    expect summaries(tab)[0] == "1 result due" and marked(tab) == ["Bills"]
+    expect week_summaries(tab)[0] == "1 result due" and marked(tab) == ["Bills"]
 
     // Another screen keeps up too, and stays on its week.
-    expect becomes_true(15s, () => summaries(afresh)[0] == "1 result due")
+    expect becomes_true(15s, () => week_summaries(afresh)[0] == "1 result due")
     expect shown_week(afresh) == "Week 2"
   })
 }
@@ -124,7 +119,9 @@ test "a game that's called off shows its backers, and isn't due" {
     club.enter(1, jets, :called_off)
     wait_until(march(8, 12))
     tab = club.ann.open_tab("/pools/{club.id}/games?week=1")
-    expect counts(tab) == ["Jets 4 backers"] and marked(tab) == [] and summaries(tab)[0] == "Done"
+    expect counts(tab) == ["Jets 4 backers"]
+      and marked(tab) == []
+      and week_summaries(tab)[0] == "Done"
     expect club.still_in().size == 4
   })
 }
@@ -133,16 +130,16 @@ test "a week in which nobody picked is done, and Games opens on the next, or els
   play(() => {
     (club, _) = club_of_four([])
     wait_until(march(8, 12))
-    tab = open_games(club)
-    expect shown_week(tab) == "Week 2" and summaries(tab)[0] == "Done"
+    tab = club.open_games()
+    expect shown_week(tab) == "Week 2" and week_summaries(tab)[0] == "Done"
     tab.click(css("#week-1"))
     expect shown_week(tab) == "Week 1" and counts(tab) == [] and marked(tab) == []
     expect club.still_in().size == 4
     tab.close()
 
     pass_deadline(3)
-    later = open_games(club)
-    expect shown_week(later) == "Week 3" and summaries(later) == ["Done", "Done", "Done"]
+    later = club.open_games()
+    expect shown_week(later) == "Week 3" and week_summaries(later) == ["Done", "Done", "Done"]
   })
 }
 
@@ -153,8 +150,8 @@ test "Games opens on the earliest week that has a result due" {
     club.pick_all(2, [jets, jets, rams])
     club.pick(di, 2, rams)
     wait_until(march(15, 12))
-    tab = open_games(club)
-    expect summaries(tab) == ["1 result due", "2 results due", "3 games"]
+    tab = club.open_games()
+    expect week_summaries(tab) == ["1 result due", "2 results due", "3 games"]
     expect shown_week(tab) == "Week 1"
     tab.click("Bears won")
     expect shown_week(tab) == "Week 1"
@@ -169,18 +166,19 @@ test "pressing Games while on Games turns to the week that has results due" {
     club.pick_all(1, [bears, bears, bears])
     club.pick_all(2, [jets, jets, rams])
     wait_until(march(14, 17, 55))
-    tab = open_games(club)
+    tab = club.open_games()
     tab.click("Bears won")
     expect shown_week(tab) == "Week 1"
     wait_until(march(14, 18, 5))
-    expect shown_week(tab) == "Week 1" and summaries(tab) == ["Done", "2 results due", "3 games"]
+    expect shown_week(tab) == "Week 1"
+      and week_summaries(tab) == ["Done", "2 results due", "3 games"]
     if each(true, false) { tab.click(css("#week-2")) }
     tab.click("Games")
     expect shown_week(tab) == "Week 2"
 
     tab.click("Jets won")
     tab.click("Rams won")
-    expect shown_week(tab) == "Week 2" and summaries(tab)[1] == "Done"
+    expect shown_week(tab) == "Week 2" and week_summaries(tab)[1] == "Done"
     tab.click("Games")
     expect shown_week(tab) == "Week 3"
   })
@@ -190,12 +188,12 @@ test "no result is due for a game that was removed" {
   play(() => {
     (club, _) = club_of_four([bears, rams, bears, bears])
     wait_until(march(3, 12))
-    club.ann.send(Server.schedule.remove_game(club.id, 1, club.game(1, rams)))
+    club.remove_game(1, rams)
     wait_until(march(8, 12))
-    tab = open_games(club)
-    expect counts(tab) == ["Bears 3 backers"] and summaries(tab)[0] == "1 result due"
+    tab = club.open_games()
+    expect counts(tab) == ["Bears 3 backers"] and week_summaries(tab)[0] == "1 result due"
     tab.click("Lions won")
-    expect summaries(tab)[0] == "Done"
+    expect week_summaries(tab)[0] == "Done"
     tab.click("Standings")
     expect tab.is_visible("Bo is the last fan standing")
   })
@@ -222,7 +220,7 @@ test "nothing is due once the pool has been won, whatever was penciled in" {
     club.play_week(1, [bears, lions, lions], winners: [bears])
     pass_deadline(2)
     tab = club.ann.open_tab("/pools/{club.id}/games?week=2")
-    expect counts(tab) == [] and summaries(tab) == ["Done", "Done", "3 games"]
+    expect counts(tab) == [] and week_summaries(tab) == ["Done", "Done", "3 games"]
   })
 }
 
@@ -237,7 +235,7 @@ test "every count and mark is whole on a phone" {
 
     club.set_kickoff(1, bears, march(4, 20))
     wait_until(march(8, 12))
-    tab = open_games(club)
+    tab = club.open_games()
     tab.resize(390, 844)
     badges = tab.bounding_boxes(css(".game-row .badge"))
     expect badges.size == 5 and badges.all(box => box.x >= 0 and box.x + box.width <= 390)

@@ -1,14 +1,15 @@
 // Entering games' kickoffs, and the notice that a game needs.
-import calls { CallError, Edit, Seen }
+import calls { CallError, Edit }
 import test_tabs { css, in_row }
 import server/backend { fake_user }
 import server/scenarios { becomes_true, wait }
 import ../share/games { Game, Matchup, Result }
 import ./main { play }
 import ./schedule
+import ./screens { paste, plain_texts, week_summaries }
 import ./state { State }
 import ./sunday_club {
-  bears, club_with_kickoffs, colts, deadline_of, jets, lions, march, new_club, plain_texts, rams,
+  bears, club_with_kickoffs, colts, deadline_of, jets, lions, march, new_club, rams,
   rows_with_kickoffs, saved_game, wait_until,
 }
 
@@ -60,15 +61,13 @@ test "a bad kickoff adds none of a list of games, and the refusal says whose it 
       (2, deadline_of(1), "Bears at Lions has to kick off after week 1's deadline."),
       (2, deadline_of(262), "Bears at Lions has to kick off in the next five years."),
     )
-    for n in 1..=2 {
-      club.ann.send(Server.schedule.add_week(club.id, n, deadline_of(n)))
-    }
+    for n in 1..=2 { club.add_empty_week(n) }
 
-    adding = Server.schedule.add_games(club.id, number, [
+    games = [
       Matchup { away: rams, home: colts, kickoff: deadline_of(1) + 1m },
       Matchup { away: bears, home: lions, kickoff },
-    ])
-    expect club.ann.send(adding) fails e and e.message == message
+    ]
+    expect club.add_games(number, games) fails e and e.message == message
     expect club.week(number).games.is_empty()
   })
 }
@@ -77,12 +76,9 @@ test "a deadline stays before the next week's first kickoff, even if that game i
   play(() => {
     club = club_with_kickoffs()
     club.enter(2, bears, each(:undecided, :called_off))
-    at_kickoff = Edit.of(deadline_of(1), march(11, 20))
-    expect club.ann.send(Server.schedule.move_deadline(club.id, 1, at_kickoff)) fails e
+    expect club.move_deadline(1, march(11, 20)) fails e
       and e.message == "Choose a time before week 2's first kickoff."
-    just_before = Edit.of(deadline_of(1), march(11, 19, 59))
-    expect club.ann.send(Server.schedule.move_deadline(club.id, 1, just_before))
-      == march(11, 19, 59)
+    expect club.move_deadline(1, march(11, 19, 59)) == march(11, 19, 59)
   })
 }
 
@@ -140,14 +136,11 @@ test "a locked game can't be removed, and nor can its week" {
     club = club_with_kickoffs()
     club.enter(1, bears, each(:undecided, :called_off))
     wait_until(march(4, 20))
-    expect club.ann.send(Server.schedule.remove_game(club.id, 1, club.game(1, bears))) fails e
-      and e.message == has_kicked_off
-    club.ann.send(Server.schedule.remove_game(club.id, 1, club.game(1, rams)))
-    for number in [3, 2] {
-      club.ann.send(Server.schedule.remove_week(club.id, Seen.of(club.week(number))))
-    }
+    expect club.remove_game(1, bears) fails e and e.message == has_kicked_off
+    club.remove_game(1, rams)
+    for number in [3, 2] { club.remove_week(number) }
 
-    expect club.ann.send(Server.schedule.remove_week(club.id, Seen.of(club.week(1)))) fails e
+    expect club.remove_week(1) fails e
       and e.message == "A game has kicked off, so week 1 can't be removed."
   })
 }
@@ -173,7 +166,7 @@ test "the commissioner adds, moves and clears kickoffs, and the games are listed
     with test_tabs {
   play(() => {
     club = new_club()
-    club.ann.send(Server.schedule.add_week(club.id, 1, deadline_of(1)))
+    club.add_empty_week(1)
     tab = club.tab_in("America/New_York", "Ann", "games")
     for (away, home, kickoff) in [
       ("Jets", "Bills", ""),
@@ -225,14 +218,12 @@ test "pasted kickoffs are in the commissioner's time zone, and a bad one adds no
 
     // New York's clocks skip the second of these.
     for bad in ["2027-02-30 15:00", "2027-03-14 02:30"] {
-      tab.type("One game to a line", "{lines}{bad}")
-      tab.click("Add these games")
+      paste(tab, "{lines}{bad}")
       expect tab.has_text(css("main"), "Bears at Lions can't kick off at “{bad}”.")
       expect club.week(1).games.is_empty()
     }
 
-    tab.type("One game to a line", "{lines}2027-03-04 15:00")
-    tab.click("Add these games")
+    paste(tab, "{lines}2027-03-04 15:00")
     expect club.week(1).games.map(game => game.kickoff) == [none, march(8, 20), march(4, 20)]
   })
 }
@@ -240,10 +231,10 @@ test "pasted kickoffs are in the commissioner's time zone, and a bad one adds no
 test "as a game kicks off, Games asks for its result, and offers no change to it" with test_tabs {
   play(() => {
     club = new_club()
-    club.add_week(1, deadline_of(1))
+    club.add_week(1)
     club.set_kickoff(1, bears, march(4, 20))
     wait_until(march(4, 20) - 10s)
-    tab = club.ann.open_tab("/pools/{club.id}/games")
+    tab = club.open_games()
     changes = ["Move kickoff of Bears at Lions", "Remove Bears at Lions", "Remove week"]
     expect changes.all(label => tab.is_visible(label)) and not tab.is_visible("Lions won")
     wait(13s)
@@ -260,11 +251,11 @@ test "the commissioner is warned while the only games that are on are early" wit
     wait_until(march(6, 12))
     club.enter_winners(1, [lions])
     club.enter(1, rams, :called_off)
-    tab = club.ann.open_tab("/pools/{club.id}/games")
+    tab = club.open_games()
     expect tab.count(css(".alert")) == 0
     tab.click(in_row("Jets", "Call it off"))
     expect tab.has_text(css(".alert"), "nobody will go out for making no pick in week 1")
-    expect tab.texts(css("[role=tab] span")) == ["Only early games", "3 games", "3 games"]
+    expect week_summaries(tab) == ["Only early games", "3 games", "3 games"]
     club.enter(1, rams, :undecided)
     expect becomes_true(15s, () => tab.count(css(".alert")) == 0)
   })
@@ -274,7 +265,7 @@ test "both deadline forms explain early games, and don't ask for a time before t
     with test_tabs {
   play(() => {
     club = club_with_kickoffs()
-    tab = club.ann.open_tab("/pools/{club.id}/games")
+    tab = club.open_games()
     tab.click(each("Add a week", "Move deadline"))
     expect tab.has_text(css("dialog form"), "Give any earlier game a kickoff, and it locks then")
     expect not tab.has_text(css("dialog form"), "first game")

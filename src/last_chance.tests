@@ -5,14 +5,15 @@ import test_tabs { BrowserTab, css }
 import server/backend { fake_user }
 import server/scenarios { TestClient, wait }
 import ../share/games { Matchup }
-import ./board { grid }
+import ./board
 import ./main { play }
 import ./picks
 import ./schedule
+import ./screens { grid, on_offer, plain_texts }
 import ./state { State }
 import ./sunday_club {
-  Club, bears, bills, colts, deadline_of, jets, lions, march, new_club, pass_deadline, plain_texts,
-  rams, rows_with_kickoffs, wait_until,
+  Club, bears, bills, colts, jets, lions, march, new_club, pass_deadline, rams, rows_with_kickoffs,
+  wait_until,
 }
 
 with scenarios, test_tabs
@@ -21,13 +22,12 @@ with scenarios, test_tabs
 // and Bo has spent the Jets and one more team.
 fn club_in_week_3(also_spent: Int) -> Club {
   club = new_club()
-  for number in 1..=2 { club.add_week(number, deadline_of(number)) }
-  club.ann.send(Server.schedule.add_week(club.id, 3, deadline_of(3)))
-  club.ann.send(Server.schedule.add_games(club.id, 3, [
+  for number in 1..=2 { club.add_week(number) }
+  club.add_week(3, games: [
     Matchup { away: bears, home: lions, kickoff: march(18, 20) },
     Matchup { away: jets, home: bills },
-  ]))
-  club.add_week(4, deadline_of(4))
+  ])
+  club.add_week(4)
   club.play_week(1, [rams, jets, rams], winners: [rams, jets])
   club.play_week(2, [colts, also_spent, colts], winners: [colts, also_spent])
   wait_until(march(15, 12))
@@ -81,7 +81,7 @@ test "once my last chance has gone, no screen asks for a pick, or says that I'm 
     expect my_picks.texts(css("[role=tabpanel] hgroup > *"))
       == [no_team_left, "Having no pick counts as a loss."]
     for tab in [home, standings, my_picks] {
-      expect tab.count(css(".gold, .pick-button:not([disabled])")) == 0
+      expect tab.count(css(".gold, {on_offer}")) == 0
       tab.close()
     }
 
@@ -107,12 +107,10 @@ test "a team that's down for an earlier week can be penciled in only until it lo
   set_time_limit(2m)
   play(() => {
     club = club_in_week_3(also_spent: bills)
-    for team in [bears, rams] {
-      club.ann.send(Server.schedule.remove_game(club.id, 4, club.game(4, team)))
-    }
+    for team in [bears, rams] { club.remove_game(4, team) }
 
     // Ann has spent the Colts.
-    club.ann.send(Server.schedule.add_games(club.id, 4, [Matchup { away: bears, home: colts }]))
+    club.add_games(4, [Matchup { away: bears, home: colts }])
     club.pick(club.ann, 3, bears)
     wait_until(march(18, 20) - 10s)
     tab = club.ann.open_tab("/pools/{club.id}/picks?week=4")
@@ -142,7 +140,7 @@ test "if my game is off, I'm offered another team only while I have one" {
   set_time_limit(2m)
   play(() => {
     club = club_in_week_3(also_spent: bills)
-    club.ann.send(Server.schedule.add_games(club.id, 3, [Matchup { away: rams, home: colts }]))
+    club.add_games(3, [Matchup { away: rams, home: colts }])
     club.pick(club.bo, 3, rams)
     club.enter(3, rams, :called_off)
     wait_until(march(18, 20) - 10s)

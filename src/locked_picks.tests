@@ -1,5 +1,5 @@
 // What a kickoff that's before the deadline does to picks and results, and to who may come and go.
-import calls { CallError, Edit, Seen }
+import calls { CallError, Edit }
 import tasks
 import test_tabs
 import server/backend { fake_user }
@@ -75,7 +75,7 @@ test "a game that's off locks those who stayed with it, and one that's removed l
     club.pick_all(1, [rams, bears, lions])
     wait_until(march(3, 12))
     club.enter(1, bears, :called_off)
-    club.ann.send(Server.schedule.remove_game(club.id, 1, club.game(1, rams)))
+    club.remove_game(1, rams)
     club.pick(club.cy, 1, jets)
 
     wait_until(march(5, 12))

@@ -2,28 +2,24 @@
 import test_tabs { css }
 import server/scenarios { becomes_true, wait }
 import ../share/games { Matchup }
-import ./board { grid }
 import ./main { play }
-import ./schedule
+import ./screens { grid, on_offer, plain_texts, week_summaries }
 import ./sunday_club {
-  bears, bills, club_with_kickoffs, colts, deadline_of, jets, lions, march, new_club, plain_texts,
-  rams, wait_until,
+  bears, bills, club_with_kickoffs, colts, deadline_of, jets, lions, march, new_club, rams,
+  wait_until,
 }
 import ./pools
 
 with scenarios, test_tabs
 
-const on_offer = ".pick-button:not([disabled])"
-
 test "My picks lists games by kickoff, in the viewer's time zone" {
   play(() => {
     club = new_club()
-    club.ann.send(Server.schedule.add_week(club.id, 1, deadline_of(1)))
-    club.ann.send(Server.schedule.add_games(club.id, 1, [
+    club.add_week(1, games: [
       Matchup { away: jets, home: bills },
       Matchup { away: rams, home: colts, kickoff: march(8, 20) },
       Matchup { away: bears, home: lions, kickoff: march(4, 20) },
-    ]))
+    ])
     (zone, times) = each(
       ("Europe/London", ["Thu, Mar 4, 8:00 PM", "Mon, Mar 8, 8:00 PM"]),
       ("Asia/Tokyo", ["Fri, Mar 5, 5:00 AM", "Tue, Mar 9, 5:00 AM"]),
@@ -160,7 +156,7 @@ test "a pick is asked for until the last game that's on kicks off, and then on n
     expect grid(tab)[2] == "Cy (you) Alive | No games"
     tab.click("My picks")
     expect tab.texts(css("main h2")) == [nothing_left] and tab.count(css(on_offer)) == 0
-    expect tab.texts(css(".week-summary > span")) == ["No games", "No pick", "No pick"]
+    expect week_summaries(tab) == ["No games", "No pick", "No pick"]
   })
 }
 
@@ -179,9 +175,7 @@ test "a pick whose game was removed can be taken back on the page, until the dea
     club.pick_all(1, [rams, bears, rams])
     wait_until(march(3, 12))
     club.enter(1, bears, :called_off)
-    for team in [rams, jets] {
-      club.ann.send(Server.schedule.remove_game(club.id, 1, club.game(1, team)))
-    }
+    for team in [rams, jets] { club.remove_game(1, team) }
 
     wait_until(march(5, 12))
     tab = club.ann.open_tab("/pools/{club.id}/{each("picks", "picks/planner")}")

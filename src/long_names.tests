@@ -5,10 +5,8 @@ import ../share/games { Matchup }
 import ../share/naming { TeamName }
 import ./main { play }
 import ./pools
-import ./schedule
-import ./sunday_club {
-  Club, bears, bills, colts, deadline_of, jets, lions, march, new_club, rams, wait_until,
-}
+import ./screens { paste }
+import ./sunday_club { Club, bears, bills, colts, jets, lions, march, new_club, rams, wait_until }
 
 with scenarios, test_tabs
 
@@ -30,13 +28,12 @@ fn club_with(names: [TeamName]) -> Club {
   club.ann.send(Server.pools.rename_team(club.id, "Rams", names[2]))
   club.ann.send(Server.pools.rename_team(club.id, "Colts", names[3]))
   for number in 1..=3 {
-    club.ann.send(Server.schedule.add_week(club.id, number, deadline_of(number)))
-    club.ann.send(Server.schedule.add_games(club.id, number, [
+    club.add_week(number, games: [
       Matchup { away: city, home: bears },
       Matchup { away: lions, home: united },
       Matchup { away: jets, home: bills },
       Matchup { away: rams, home: colts },
-    ]))
+    ])
   }
 
   club.play_week(1, [city, united, jets], winners: [city, united, jets])
@@ -107,7 +104,7 @@ test "nothing is cut short on any of a pool's screens, at any width" {
   play(() => {
     club = club_with(each(clubs, widest_names(" "), widest_names("W")))
     club.pick(club.ann, 3, colts)
-    for number in 4..=12 { club.add_week(number, deadline_of(number)) }
+    for number in 4..=12 { club.add_week(number) }
     tab = club.ann.open_tab("/pools/{club.id}")
     weeks = ["picks", "games"].flat_map(screen => [1, 2, 3].map(n => "{screen}?week={n}"))
     for screen in weeks + ["", "teams", "picks/planner", "about/settings"] {
@@ -123,12 +120,11 @@ test "nor is it in a question, a notice or a refusal that names a team" {
     names = each(clubs, widest_names("W"))
     club = club_with(names)
     club.pick(club.ann, 3, colts)
-    club.ann.send(Server.schedule.add_week(club.id, 4, deadline_of(4)))
+    club.add_empty_week(4)
     (away, home) = (names[2], names[3])
     tab = club.ann.open_tab("/pools/{club.id}/games?week=4")
     for line in ["8pm {away} at {home}", "{"W".repeat(40)} {away} at {home}"] {
-      tab.type("One game to a line", line)
-      tab.click("Add these games")
+      paste(tab, line)
       expect_nothing_cut(tab, line)
     }
 

@@ -2,13 +2,12 @@
 // games, washed-out weeks, early games, and moved kickoffs, deadlines and picks. After each step,
 // the server has to agree with a pool on paper about whether that was allowed, and about what a
 // player is shown.
-import calls { Edit, Seen }
 import random
 import server/scenarios { TestClient, kill, start }
 import ../share/games { Matchup, Result }
 import ./account { joined, signed_in }
 import ./main { play }
-import ./paper_pool { PaperGame, PaperPool, PaperWeek, Step, everyone, player_count }
+import ./paper_pool { PaperGame, PaperPool, PaperWeek, Step, player_count }
 import ./picks
 import ./players
 import ./schedule
@@ -144,24 +143,21 @@ fn is_accepted(club: Club, clients: [TestClient], paper: PaperPool, step: Step) 
 }
 
 fn send(club: Club, clients: [TestClient], paper: PaperPool, step: Step) {
-  Club { id, ann, .. } = club
   match step {
     :pick(player, week, team, from) =>
-      clients[player].send(Server.picks.choose(id, week + 1, team, from.map(it => it + 1)))
+      clients[player].send(Server.picks.choose(club.id, week + 1, team, from.map(it => it + 1)))
     :take_back(player, week, team) =>
-      clients[player].send(Server.picks.take_back(id, week + 1, team))
+      clients[player].send(Server.picks.take_back(club.id, week + 1, team))
     :enter(week, game, result) => club.enter(week + 1, paper.weeks[week].games[game].home, result)
     :call_off_all(week) => club.call_off_all(week + 1)
     :add_game(week, away, home, kickoff) =>
-      ann.send(Server.schedule.add_games(id, week + 1, [Matchup { away, home, kickoff }]))
+      club.add_games(week + 1, [Matchup { away, home, kickoff }])
     :set_kickoff(week, game, to) =>
       club.set_kickoff(week + 1, paper.weeks[week].games[game].home, to)
-    :remove_game(week, game) =>
-      ann.send(Server.schedule.remove_game(id, week + 1, Seen.of(club.week(week + 1).games[game])))
-    :move_deadline(week, to) => _ =
-      ann.send(Server.schedule.move_deadline(id, week + 1, Edit.of(paper.weeks[week].deadline, to)))
-    :add_week(deadline) => club.add_week(paper.weeks.size + 1, deadline)
-    :remove_week(week) => ann.send(Server.schedule.remove_week(id, Seen.of(club.week(week + 1))))
+    :remove_game(week, game) => club.remove_game(week + 1, paper.weeks[week].games[game].home)
+    :move_deadline(week, to) => _ = club.move_deadline(week + 1, to)
+    :add_week(deadline) => club.add_week(paper.weeks.size + 1, deadline: deadline)
+    :remove_week(week) => club.remove_week(week + 1)
     :pass_kickoff(at) => wait_until(at)
     :pass_deadline => wait_until(paper.weeks[paper.past].deadline)
     :restart => {

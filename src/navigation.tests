@@ -1,14 +1,13 @@
 // Pressing a section's link shows the week that a reload would, whatever was done there before.
-import test_tabs { BrowserTab, css }
+import test_tabs { css }
 import server/scenarios { wait }
 import ./main { play }
+import ./screens { shown_week }
 import ./sunday_club { bears, deadline_of, jets, rams, scheduled_club, wait_until }
 
 with scenarios, test_tabs
 
 type Happening = first_tab | last_tab | result | deadline | own_link
-
-fn shown_week(tab: BrowserTab) -> List<Text> { tab.texts(css("[aria-selected=true] small")) }
 
 test "a section's own link chooses the week as a reload does, after any two things have happened" {
   set_time_limit(3m)

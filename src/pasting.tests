@@ -4,20 +4,15 @@ import server/scenarios
 import ../share/naming { TeamName }
 import ./main { play }
 import ./pools
-import ./schedule
-import ./sunday_club { Club, deadline_of, march, new_club }
+import ./screens { paste }
+import ./sunday_club { Club, march, new_club }
 
 with scenarios, test_tabs
 
 // Week 1 has no games.
 fn open_empty_week(club: Club) -> BrowserTab {
-  club.ann.send(Server.schedule.add_week(club.id, 1, deadline_of(1)))
-  club.ann.open_tab("/pools/{club.id}/games")
-}
-
-fn paste(tab: BrowserTab, lines: Str) {
-  tab.type("One game to a line", lines)
-  tab.click("Add these games")
+  club.add_empty_week(1)
+  club.open_games()
 }
 
 test "a digit or a comma before a team's name refuses the whole paste, and that line is quoted" {

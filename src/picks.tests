@@ -1,13 +1,16 @@
 import calls { Seen }
 import tasks
-import test_tabs { BrowserTab, css }
+import test_tabs { css }
 import server/scenarios { kill, start, wait }
 import ./account { joined }
 import ./main { play }
 import ./players
 import ./pools
 import ./schedule
-import ./sunday_club { bears, bills, deadline_of, jets, lions, pass_deadline, rams, scheduled_club }
+import ./screens { on_offer, shown_week, week_summaries }
+import ./sunday_club {
+  bears, bills, deadline_of, jets, lions, pass_deadline, rams, scheduled_club, wait_until,
+}
 
 with scenarios
 
@@ -15,7 +18,7 @@ test "a pick can be changed or taken back until the deadline, and not after" {
   play(() => {
     club = scheduled_club()
     club.pick(club.bo, 1, bears)
-    wait(deadline_of(1) - Clock.now() - 1s)
+    wait_until(deadline_of(1) - 1s)
     club.pick(club.bo, 1, jets)
     expect club.bo.send(Server.picks.take_back(club.id, 1, bears)) fails e
       and e.message == "Your pick for week 1 has changed since you saw it."
@@ -73,7 +76,7 @@ test "only a team whose game is on can be picked, and only by a player" {
   play(() => {
     club = scheduled_club()
     club.enter(1, bears, :called_off)
-    club.ann.send(Server.schedule.remove_game(club.id, 1, club.game(1, jets)))
+    club.remove_game(1, jets)
     expect club.pick(club.bo, 1, bears) fails e and e.message == "That game has been called off."
     expect club.pick(club.bo, 1, jets) fails e and e.message == "Week 1 has no game for Jets."
     expect club.pick(club.bo, 1, 6) fails e and e.message == "That team isn't in this pool."
@@ -98,8 +101,8 @@ test "picks go with their week, and with their player" {
   play(() => {
     club = scheduled_club()
     club.pick(club.bo, 3, bears)
-    club.ann.send(Server.schedule.remove_week(club.id, Seen.of(club.week(3))))
-    club.ann.send(Server.schedule.add_week(club.id, 3, deadline_of(3)))
+    club.remove_week(3)
+    club.add_empty_week(3)
     expect club.season(club.bo).my_picks == [none, none, none]
 
     club.pick(club.cy, 1, bears)
@@ -156,8 +159,6 @@ test "a move that's cut short by a crash leaves the team in exactly one week" {
 
 // ## Through the page
 
-fn picks_shown(tab: BrowserTab) -> List<Text> { tab.texts(css(".week-summary > span")) }
-
 test "a player picks, pencils in a later week, and moves that team forward" with test_tabs {
   play(() => {
     club = scheduled_club()
@@ -165,14 +166,14 @@ test "a player picks, pencils in a later week, and moves that team forward" with
     tab.click("Bears in week 3")
     tab.visit("/pools/{club.id}/picks")
     tab.click("Jets in week 1")
-    expect picks_shown(tab) == ["Jets", "No pick", "Bears"]
+    expect week_summaries(tab) == ["Jets", "No pick", "Bears"]
     expect tab.texts(css(".matchup button small"))[..3]
       == ["penciled for week 3", "open to 2 of 2 rivals", "your week 1 pick"]
 
     tab.click("Bears in week 1")
     expect tab.is_visible("That leaves you with no team for week 3.")
     tab.click("Move them")
-    expect picks_shown(tab) == ["Bears", "No pick", "No pick"]
+    expect week_summaries(tab) == ["Bears", "No pick", "No pick"]
     wait(1s)
     tab.click("Bears in week 1")
     tab.click("Take it back")
@@ -225,14 +226,14 @@ test "no screen asks a loser or a winner to pick, whatever became of their penci
     club.pick_all(3, [bills, bills])
     club.play_week(1, [jets, bears], winners: [jets, lions])
     club.enter(2, rams, :called_off)
-    club.ann.send(Server.schedule.remove_game(club.id, 3, club.game(3, bills)))
+    club.remove_game(3, bills)
     tab = each(club.ann, club.bo, club.cy).open_tab("/")
     expect not tab.is_visible("Week 2 needs your pick")
     tab.visit("/pools/{club.id}")
     expect tab.count(css(".my-status")) == 1 and tab.count(css(".my-status a")) == 0
     for screen in ["picks?week=1", "picks?week=2", "picks?week=3", "picks/planner"] {
       tab.visit("/pools/{club.id}/{screen}")
-      expect tab.count(css(".alert")) == 1 and tab.count(css(".pick-button:not([disabled])")) == 0
+      expect tab.count(css(".alert")) == 1 and tab.count(css(on_offer)) == 0
     }
   })
 }
@@ -244,7 +245,7 @@ test "a pick is saved once, whatever the network does" with test_tabs {
     tab.set_network(each(:lost_request(1), :lost_reply(1), :repeat(20s)))
     tab.click("Jets in week 1")
     wait(10s)
-    expect picks_shown(tab)[0] == "Jets"
+    expect week_summaries(tab)[0] == "Jets"
     tab.click("Rams in week 1")
     wait(45s)
     expect club.season(club.bo).my_picks == [rams, none, none]
@@ -255,7 +256,7 @@ test "a pick that arrives just after the deadline is refused, and the player is 
     with test_tabs {
   play(() => {
     club = scheduled_club()
-    wait(deadline_of(1) - Clock.now() - 1s)
+    wait_until(deadline_of(1) - 1s)
     tab = club.bo.open_tab("/pools/{club.id}/picks")
     tab.set_network(:late_request(1500ms))
     tab.click("Jets in week 1")
@@ -277,6 +278,6 @@ test "a past week shows how each team did, and the commissioner is taken to the 
       == ["won", "lost", "drew", "drew", "called off", "called off"]
     expect tab.is_disabled("Bears in week 1")
     tab.click("Games")
-    expect tab.texts(css("[aria-selected=true] small")) == ["Week 2"]
+    expect shown_week(tab) == "Week 2"
   })
 }

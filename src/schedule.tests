@@ -1,13 +1,13 @@
 import tasks
-import test_tabs { css, in_row, open_blank_tab }
+import test_tabs { css, in_row }
 import server/backend { fake_user }
 import server/scenarios { set_disk_fault, wait }
-import ./account { sign_in_by_form }
 import ./main { play }
+import ./screens { paste, week_summaries }
 import ./state { Player, Pool }
 import ./sunday_club {
-  Club, bears, bills, colts, deadline_of, jets, lions, new_club, pass_deadline, rams,
-  scheduled_club,
+  Club, bears, bills, colts, deadline_of, jets, lions, march, new_club, pass_deadline, rams,
+  scheduled_club, wait_until,
 }
 
 with scenarios
@@ -16,18 +16,16 @@ const too_soon = "Players need an hour's notice, so choose a time at least an ho
 
 test "a deadline is in the future, and between its neighbors'" {
   play(() => {
-    Club { id, ann, .. } = scheduled_club()
-    expect ann.send(Server.schedule.add_week(id, 4, deadline_of(0))) fails e
-      and e.message == too_soon
-    expect ann.send(Server.schedule.add_week(id, 4, deadline_of(3))) fails e
+    club = scheduled_club()
+    expect club.add_empty_week(4, deadline: deadline_of(0)) fails e and e.message == too_soon
+    expect club.add_empty_week(4, deadline: deadline_of(3)) fails e
       and e.message == "Choose a time after week 3's deadline."
-    expect ann.send(Server.schedule.add_week(id, 4, deadline_of(9_000))) fails e
+    expect club.add_empty_week(4, deadline: deadline_of(9_000)) fails e
       and e.message == "Choose a time in the next five years."
-    expect ann.send(Server.schedule.add_week(id, each(3, 5), deadline_of(4))) fails e
+    expect club.add_empty_week(each(3, 5), deadline: deadline_of(4)) fails e
       and e.message == "The weeks have changed since you saw them."
-    expect ann.send(
-      Server.schedule.move_deadline(id, 1, Edit.of(deadline_of(1), deadline_of(2)))
-    ) fails e and e.message == "Choose a time before week 2's deadline."
+    expect club.move_deadline(1, deadline_of(2)) fails e
+      and e.message == "Choose a time before week 2's deadline."
   })
 }
 
@@ -75,29 +73,22 @@ test "exactly an hour's notice is enough, and a deadline that's no sooner needs 
 
 test "a pool has up to 60 weeks" {
   play(() => {
-    Club { id, ann, .. } = new_club()
-    for number in 1..=60 {
-      ann.send(Server.schedule.add_week(id, number, deadline_of(number)))
-    }
+    club = new_club()
+    for number in 1..=60 { club.add_empty_week(number) }
 
-    expect ann.send(Server.schedule.add_week(id, 61, deadline_of(61))) fails e
-      and e.message == "A pool can have up to 60 weeks."
+    expect club.add_empty_week(61) fails e and e.message == "A pool can have up to 60 weeks."
   })
 }
 
 test "once its deadline has passed, a week can't be reopened or have its games changed" {
   play(() => {
     club = scheduled_club()
-    Club { id, ann, .. } = club
     pass_deadline(1)
     too_late = "Week 1's deadline has passed."
-    later = Edit.of(deadline_of(1), deadline_of(1) + 24h)
-    expect ann.send(Server.schedule.move_deadline(id, 1, later)) fails e and e.message == too_late
-    expect ann.send(Server.schedule.add_games(id, 1, [])) fails e and e.message == too_late
-    expect ann.send(Server.schedule.remove_game(id, 1, club.game(1, bears))) fails e
-      and e.message == too_late
-    expect ann.send(Server.schedule.remove_week(id, Seen.of(club.week(1)))) fails e
-      and e.message == too_late
+    expect club.move_deadline(1, deadline_of(1) + 24h) fails e and e.message == too_late
+    expect club.add_games(1, []) fails e and e.message == too_late
+    expect club.remove_game(1, bears) fails e and e.message == too_late
+    expect club.remove_week(1) fails e and e.message == too_late
   })
 }
 
@@ -105,13 +96,12 @@ test "a deadline is fixed for its last five minutes, while games and picks can s
   play(() => {
     club = scheduled_club()
     (first, second) = (deadline_of(1), deadline_of(1) + 1m)
-    wait(first - Clock.now() - 5m - 1s)
-    _ = club.ann.send(Server.schedule.move_deadline(club.id, 1, Edit.of(first, second)))
-    wait(second - Clock.now() - 5m)
-    moving = Server.schedule.move_deadline(club.id, 1, Edit.of(second, second + 1m))
-    expect club.ann.send(moving) fails e
+    wait_until(first - 5m - 1s)
+    _ = club.move_deadline(1, second)
+    wait_until(second - 5m)
+    expect club.move_deadline(1, second + 1m) fails e
       and e.message == "Week 1 locks within five minutes, so its deadline is fixed."
-    club.ann.send(Server.schedule.remove_game(club.id, 1, club.game(1, jets)))
+    club.remove_game(1, jets)
     club.pick(club.bo, 1, bears)
   })
 }
@@ -120,14 +110,14 @@ test "a deadline is fixed for its last five minutes, while games and picks can s
 test "a change that's being saved as the deadline passes can't reopen the week" {
   play(() => {
     club = new_club()
-    club.add_week(1, deadline_of(1))
+    club.add_week(1)
     club.pick(club.bo, 1, bears)
     later = Edit.of(deadline_of(1), deadline_of(1) + 1h)
     reopening = each(
       club.ann.new_call(Server.schedule.move_deadline(club.id, 1, later)),
       club.ann.new_call(Server.schedule.remove_week(club.id, Seen.of(club.week(1)))),
     )
-    wait(deadline_of(1) - Clock.now() - 1s)
+    wait_until(deadline_of(1) - 1s)
     set_disk_fault(:slow(3s), optional: true)
     _ = tasks.map_index(2, i => if i == 0 {
       _ = reopening.send()
@@ -144,9 +134,8 @@ test "a change that's being saved as the deadline passes can't reopen the week" 
 test "only the last week can be removed" {
   play(() => {
     club = scheduled_club()
-    expect club.ann.send(Server.schedule.remove_week(club.id, Seen.of(club.week(2)))) fails e
-      and e.message == "Only the last week can be removed."
-    club.ann.send(Server.schedule.remove_week(club.id, Seen.of(club.week(3))))
+    expect club.remove_week(2) fails e and e.message == "Only the last week can be removed."
+    club.remove_week(3)
     expect club.ann.send(Server.schedule.list(club.id)).size == 2
   })
 }
@@ -154,14 +143,14 @@ test "only the last week can be removed" {
 test "a list of games with a mistake in it adds none of them" {
   play(() => {
     club = new_club()
-    club.ann.send(Server.schedule.add_week(club.id, 1, deadline_of(1)))
+    club.add_empty_week(1)
     (mistake, message) = each(
       (Matchup { away: jets, home: jets }, "A team can't play itself."),
       (Matchup { away: jets, home: bears }, "Week 1 already has a game for Bears."),
       (Matchup { away: jets, home: 6 }, "That team isn't in this pool."),
     )
-    adding = Server.schedule.add_games(club.id, 1, [Matchup { away: bears, home: lions }, mistake])
-    expect club.ann.send(adding) fails e and e.message == message
+    expect club.add_games(1, [Matchup { away: bears, home: lions }, mistake]) fails e
+      and e.message == message
     expect club.week(1).games.is_empty()
   })
 }
@@ -228,10 +217,7 @@ test "the commissioner sets up weeks in their own time zone, and fills one with 
     with test_tabs {
   play(() => {
     club = new_club()
-    tab = open_blank_tab()
-    tab.set_time_zone("America/New_York")
-    tab.visit("/pools/{club.id}/games")
-    sign_in_by_form(tab, "Ann", "a-password")
+    tab = club.tab_in("America/New_York", "Ann", "games")
     tab.click("Add a week")
     tab.type("Picks lock at", "2027-03-07T13:00")
     tab.click("Add the week")
@@ -240,11 +226,9 @@ test "the commissioner sets up weeks in their own time zone, and fills one with 
     tab.type("Away team", "Bears")
     tab.type("Home team", "Lions")
     tab.click("Add the game")
-    tab.type("One game to a line", "Jets at Bills\nColts v Rums")
-    tab.click("Add these games")
+    paste(tab, "Jets at Bills\nColts v Rums")
     expect tab.is_visible("This pool has no team called “Rums”.")
-    tab.type("One game to a line", "Jets at Bills\nColts v Rams")
-    tab.click("Add these games")
+    paste(tab, "Jets at Bills\nColts v Rams")
     tab.click("Remove Jets at Bills")
     tab.click("Remove it")
     expect tab.texts(css(".game-row p")) == ["Bears at Lions", "Rams at Colts"]
@@ -266,8 +250,8 @@ test "the commissioner sets up weeks in their own time zone, and fills one with 
 test "both forms mention the hour's notice, and refuse less" with test_tabs {
   play(() => {
     club = new_club()
-    wait(deadline_of(1) - 6h - Clock.now())
-    tab = club.ann.open_tab("/pools/{club.id}/games")
+    wait_until(march(7, 12))
+    tab = club.open_games()
     tab.click("Add a week")
     expect tab.has_text(css("form"), "Players need an hour's notice")
     tab.type("Picks lock at", "2027-03-07T12:59")
@@ -289,12 +273,12 @@ test "the commissioner enters results and undoes one, and later they're final" w
     club = scheduled_club()
     club.pick_all(1, [lions, jets, rams])
     pass_deadline(1)
-    tab = club.ann.open_tab("/pools/{club.id}/games")
+    tab = club.open_games()
     tab.click("Lions won")
     tab.click("Jets won")
     tab.click(in_row("Rams won", "Called off"))
     expect club.week(1).games.map(game => game.result) == [:home_won, :away_won, :called_off]
-    expect tab.texts(css("[role=tab] span")) == ["Done", "3 games", "3 games"]
+    expect week_summaries(tab) == ["Done", "3 games", "3 games"]
     tab.click("Jets won")
     expect tab.is_visible("1 result due")
     tab.close()

@@ -1,6 +1,5 @@
 // Each test plays a scene twice, changing only Bo's picks, and fails if any route then sends anyone
 // else something different.
-import calls { Seen }
 import server/scenarios { anonymous }
 import server/two_worlds
 import ./account { signed_in }
@@ -29,7 +28,7 @@ test "nobody else can tell which team Bo has picked, even by taking its game awa
     _ = club.season(club.ann)
     club.enter(1, bears, :called_off)
     _ = club.season(club.ann)
-    club.ann.send(Server.schedule.remove_game(club.id, 1, club.game(1, bears)))
+    club.remove_game(1, bears)
   })
 }
 

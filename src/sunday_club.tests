@@ -1,6 +1,6 @@
 // The pool that most scenes are played in. Ann is its commissioner, and Bo and Cy have joined.
 import calls { Edit, Seen }
-import test_tabs { BrowserTab, css, open_blank_tab }
+import test_tabs { BrowserTab, open_blank_tab }
 import time
 import server/backend { fake_user }
 import server/scenarios { TestClient, wait }
@@ -50,30 +50,11 @@ pub fn rename(player: TestClient, name: Str) {
   _ = player.send(Server.account.rename(Edit.of(was, account.UserName(name))))
 }
 
-// ## The schedule
+// ## Time
 
 // Sundays at 18:00 UTC, from March 7. A scene starts on the Monday before.
 pub fn deadline_of(number: Int) -> Moment {
   (time.parse("2027-03-07T18:00:00Z") else never) + 168h * (number - 1)
-}
-
-pub fn pass_deadline(number: Int) { wait(deadline_of(number) - Clock.now()) }
-
-// It has three weeks.
-pub fn scheduled_club() -> Club {
-  club = new_club()
-  for number in 1..=3 { club.add_week(number, deadline_of(number)) }
-  club
-}
-
-// The week has Bears at Lions, Jets at Bills and Rams at Colts.
-pub fn Club.add_week(self, number: Int, deadline: Moment) {
-  @ann.send(Server.schedule.add_week(@id, number, deadline))
-  @ann.send(Server.schedule.add_games(@id, number, [
-    Matchup { away: bears, home: lions },
-    Matchup { away: jets, home: bills },
-    Matchup { away: rams, home: colts },
-  ]))
 }
 
 // A time in March 2027, in UTC. The 4th is week 1's Thursday, and the 7th is its Sunday.
@@ -82,6 +63,23 @@ pub fn march(day: Int, hour: Int, minute: Int = 0) -> Moment {
 }
 
 pub fn wait_until(at: Moment) { wait(at - Clock.now()) }
+
+pub fn pass_deadline(number: Int) { wait_until(deadline_of(number)) }
+
+// ## The schedule
+
+const usual_games: List<Matchup> = [
+  Matchup { away: bears, home: lions },
+  Matchup { away: jets, home: bills },
+  Matchup { away: rams, home: colts },
+]
+
+// It has three weeks of those games.
+pub fn scheduled_club() -> Club {
+  club = new_club()
+  for number in 1..=3 { club.add_week(number) }
+  club
+}
 
 // Bears at Lions is on the Thursday before the deadline, and Rams at Colts on the Monday after.
 pub fn games_with_kickoffs(number: Int) -> List<Matchup> {
@@ -95,10 +93,7 @@ pub fn games_with_kickoffs(number: Int) -> List<Matchup> {
 // It has three weeks of those games.
 pub fn club_with_kickoffs() -> Club {
   club = new_club()
-  for number in 1..=3 {
-    club.ann.send(Server.schedule.add_week(club.id, number, deadline_of(number)))
-    club.ann.send(Server.schedule.add_games(club.id, number, games_with_kickoffs(number)))
-  }
+  for number in 1..=3 { club.add_week(number, games: games_with_kickoffs(number)) }
 
   club
 }
@@ -128,6 +123,32 @@ pub fn Club.week(self, number: Int) -> Week {
 
 pub fn Club.game(self, number: Int, team: Int) -> Seen<Game> {
   Seen.of(@week(number).game_of(team) else panic("that team has no game"))
+}
+
+// Unless it's given another, its deadline is its Sunday's.
+pub fn Club.add_empty_week(self, number: Int, deadline: Moment? = none) {
+  @ann.send(Server.schedule.add_week(@id, number, deadline else deadline_of(number)))
+}
+
+pub fn Club.add_week(self, number: Int, deadline: Moment? = none, games: [Matchup] = usual_games) {
+  @add_empty_week(number, deadline: deadline)
+  @add_games(number, games)
+}
+
+pub fn Club.move_deadline(self, number: Int, to: Moment) -> Moment {
+  @ann.send(Server.schedule.move_deadline(@id, number, Edit.of(@week(number).deadline, to)))
+}
+
+pub fn Club.remove_week(self, number: Int) {
+  @ann.send(Server.schedule.remove_week(@id, Seen.of(@week(number))))
+}
+
+pub fn Club.add_games(self, number: Int, games: [Matchup]) {
+  @ann.send(Server.schedule.add_games(@id, number, games))
+}
+
+pub fn Club.remove_game(self, number: Int, team: Int) {
+  @ann.send(Server.schedule.remove_game(@id, number, @game(number, team)))
 }
 
 pub fn Club.set_kickoff(self, number: Int, team: Int, to: Moment?) {
@@ -177,6 +198,8 @@ pub fn Club.still_in(self) -> List<Text> {
 
 // ## The page
 
+pub fn Club.open_games(self) -> BrowserTab { @ann.open_tab("/pools/{@id}/games") }
+
 // Opens one of the pool's screens, for someone in another time zone.
 pub fn Club.tab_in(self, zone: Str, name: Str, screen: Str) -> BrowserTab {
   tab = open_blank_tab(browser: name)
@@ -184,9 +207,4 @@ pub fn Club.tab_in(self, zone: Str, name: Str, screen: Str) -> BrowserTab {
   tab.visit("/pools/{@id}/{screen}")
   sign_in_by_form(tab, name, "a-password")
   tab
-}
-
-// Some browsers put a narrow space before "PM".
-pub fn plain_texts(tab: BrowserTab, selector: Str) -> List<Text> {
-  tab.texts(css(selector)).map(text => text.replace("\u{202f}", " "))
 }

@@ -2,17 +2,14 @@
 import test_tabs { css }
 import server/scenarios { becomes_true, kill, start, wait }
 import ../share/games { Result }
-import ./board { grid }
 import ./main { play }
-import ./schedule
+import ./screens { grid, on_offer, week_summaries }
 import ./sunday_club {
   bears, club_with_kickoffs, deadline_of, jets, lions, march, new_club, pass_deadline, rams,
   scheduled_club, wait_until,
 }
 
 with scenarios, test_tabs
-
-fn wait_for_saturday() { wait(deadline_of(1) - 24h - Clock.now()) }
 
 test "nobody goes out for making no pick when every game was called off" {
   play(() => {
@@ -28,9 +25,9 @@ test "in a washed-out week, only those who had picked spend a team" {
   play(() => {
     club = scheduled_club()
     club.pick(club.bo, 1, bears)
-    wait_for_saturday()
+    wait_until(march(6, 18))
     for team in [bears, jets] { club.enter(1, team, :called_off) }
-    club.ann.send(Server.schedule.remove_game(club.id, 1, club.game(1, rams)))
+    club.remove_game(1, rams)
     pass_deadline(1)
 
     tab = club.cy.open_tab("/pools/{club.id}")
@@ -52,7 +49,7 @@ test "in a washed-out week, only those who had picked spend a team" {
 test "a week that never had a game isn't one that everyone lost" {
   play(() => {
     club = new_club()
-    club.ann.send(Server.schedule.add_week(club.id, 1, deadline_of(1)))
+    club.add_empty_week(1)
     pass_deadline(1)
     tab = club.cy.open_tab("/pools/{club.id}")
     expect tab.texts(css(".pick.outcome-no_games")) == ["No games", "No games", "No games"]
@@ -64,9 +61,9 @@ test "a later result judges the picks that were made, and the week stays washed 
   play(() => {
     club = club_with_kickoffs()
     club.pick_all(1, [lions, bears])
-    wait_for_saturday()
+    wait_until(march(6, 18))
     club.call_off_all(1)  // That's after Bears at Lions has locked, so it can be corrected.
-    wait(48h)
+    wait_until(march(8, 18))
     club.enter(1, lions, each(Result.undecided, :called_off, :away_won))
     club.enter_winners(1, [lions])
     kill()
@@ -95,7 +92,7 @@ test "if one game is put back on, a pick is asked for, and no pick is a loss aga
   play(() => {
     club = scheduled_club()
     club.pick_all(1, [lions, bears])
-    wait_for_saturday()
+    wait_until(march(6, 18))
     club.call_off_all(1)
     (home, standings) = (club.cy.open_tab("/"), club.cy.open_tab("/pools/{club.id}"))
     expect [home, standings].all(tab => tab.is_visible("Week 1 has no games on"))
@@ -127,7 +124,7 @@ test "someone who waited for Sunday is through if only an early game was played"
     club.pick_all(1, [lions, bears])
     wait_until(march(5, 12))
     club.enter_winners(1, [lions])
-    wait_for_saturday()
+    wait_until(march(6, 18))
     is_monday_on = each(false, true)
     club.enter(1, jets, :called_off)
     if not is_monday_on { club.enter(1, rams, :called_off) }
@@ -167,10 +164,10 @@ test "while a week has no game on, each screen says so, and none asks for a pick
   play(() => {
     club = scheduled_club()
     club.pick(club.bo, 1, bears)
-    wait_for_saturday()
+    wait_until(march(6, 18))
     for team in [bears, jets] { club.enter(1, team, :called_off) }
-    club.ann.send(Server.schedule.remove_game(club.id, 1, club.game(1, rams)))
-    club.ann.send(Server.schedule.add_week(club.id, 4, deadline_of(4)))
+    club.remove_game(1, rams)
+    club.add_empty_week(4)
 
     tab = club.cy.open_tab("/")
     expect tab.texts(css(".badge")) == ["Week 1 has no games on"] and tab.count(css(".gold")) == 0
@@ -181,12 +178,11 @@ test "while a week has no game on, each screen says so, and none asks for a pick
     for number in [1, 4] {
       tab.visit("/pools/{club.id}/picks?week={number}")
       expect tab.texts(css("main h2")) == ["Week {number} has no games on"]
-      expect tab.count(css(".pick-button:not([disabled])")) == 0
+      expect tab.count(css(on_offer)) == 0
     }
 
-    expect tab.texts(css(".week-summary > span")) == ["No games", "No pick", "No pick", "No games"]
-    expect club.ann.open_tab("/pools/{club.id}/games").texts(css("[role=tab] span"))
-      == ["No games on", "3 games", "3 games", "No games on"]
+    expect week_summaries(tab) == ["No games", "No pick", "No pick", "No games"]
+    expect week_summaries(club.open_games()) == ["No games on", "3 games", "3 games", "No games on"]
   })
 }
 
@@ -212,7 +208,7 @@ test "the list of pools asks for the next pick as soon as a washed-out week has 
   play(() => {
     club = scheduled_club()
     club.call_off_all(1)
-    wait(deadline_of(1) - Clock.now() - 10s)
+    wait_until(deadline_of(1) - 10s)
     tab = club.cy.open_tab("/")
     wait(13s)
     expect tab.is_visible("Week 2 needs your pick")
