@@ -1,13 +1,11 @@
 // These read back what the page shows of a season, and compare it with answers worked out by hand.
-import test_tabs { BrowserTab, css }
+import test_tabs { css }
 import server/scenarios { becomes_true, wait }
 import ./account { joined }
 import ./main { play }
 import ./pools
 import ./screens { grid }
-import ./sunday_club {
-  bears, bills, colts, deadline_of, jets, lions, rams, scheduled_club, wait_until,
-}
+import ./sunday_club { bears, bills, colts, deadline_of, jets, lions, rams, scheduled_club, wait_until }
 
 with scenarios, test_tabs
 
@@ -155,64 +153,6 @@ test "the planner lists my unspent teams' open games, and pencils one in" {
     tab.click("Jets in week 3")
     expect club.season(club.ann).my_picks == [bears, none, jets]
     expect tab.texts(css(".penciled[aria-pressed=true]")) == ["at Bills"]
-  })
-}
-
-// Whether all of the table's nth column is in view, with nothing in it cut short.
-fn shows_whole_column(tab: BrowserTab, n: Int) -> Bool {
-  cells: Text = ".board tr:not([aria-hidden]) > :nth-child({n})"
-  frame = tab.bounding_box(css(".board"))
-  tab.bounding_boxes(css(cells)).all(cell => cell.x + cell.width <= frame.x + frame.width)
-    and not tab.overflows_horizontally(css("html, {cells}, {cells} *"))
-}
-
-test "a phone shows the latest played week and the first rival, with no sideways scrolling" {
-  set_time_limit(2m)
-  play(() => {
-    club = scheduled_club()
-    name = each("Lions", "Commanders", "WWWWWWWWWWWWWWWWWWWWWWWWWWWWWW")
-    club.ann.send(Server.pools.rename_team(club.id, "Lions", name))
-    club.play_week(1, [bears, bears, jets], winners: [bears, jets])
-    club.play_week(2, [rams, lions, lions], winners: [rams, lions])
-    tab = club.ann.open_tab("/pools/{club.id}")
-    tab.resize(390, 844)
-    expect tab.texts(css("tr > :nth-child(3)")) == ["Week 2", "Rams", name, name]
-    expect tab.count(css("td:nth-child(3) [aria-label=won]")) == 3
-    expect [1, 2, 3].all(n => shows_whole_column(tab, n))
-
-    tab.click("Teams left")
-    expect tab.texts(css("tr > :nth-child(4)"))
-      == ["Bo", "Used week 2", "Used week 1", "Has it", "Has it", "Has it", "Has it"]
-    expect [1, 2, 3, 4].all(n => shows_whole_column(tab, n))
-  })
-}
-
-// The table draws only the rows that it expects to be in view.
-test "scrolling reaches every row, though names that wrap make some rows taller" {
-  set_time_limit(2m)
-  play(() => {
-    ann = joined("Ann")
-    (from, to) = each((0, 1), (0, 100), (100, 200))
-    teams = List.filled_by(
-      200,
-      i => naming.TeamName(i.zero_pad(3).pad_end(if from <= i < to { 30 } else { 3 }, fill: 'W')),
-    )
-    id = ann.send(Server.pools.start("Largest", teams))
-    (screen, width) = each(("teams", 390), ("picks/planner", 1366))
-    tab = ann.open_tab("/pools/{id}/{screen}")
-    tab.resize(width, 844)
-    names = css(".board .team-name")
-    var seen = Set<Text>()
-    for _ in 0..50 {
-      (frame, shown) = (tab.bounding_box(css(".board")), tab.texts(names))
-      for i, box in tab.bounding_boxes(names) {
-        if box.overlaps(frame) { _ = seen.add(shown[i]) }
-      }
-
-      tab.scroll_by(css(".board"), 0.0, 500.0)
-    }
-
-    expect teams.filter(team => not seen.has(team)) == []
   })
 }
 

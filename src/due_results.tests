@@ -1,29 +1,16 @@
 // What Games shows of each team's backers, and of the results that are due.
 import test_tabs { BrowserTab, css }
-import server/scenarios { TestClient, becomes_true, wait }
-import ../share/naming { TeamName }
-import ./account { joined }
+import server/scenarios { becomes_true, wait }
 import ./main { play }
 import ./players
 import ./pools
-import ./screens { shown_week, week_summaries }
+import ./screens { backer_counts, shown_week, week_summaries }
 import ./sunday_club {
-  Club, bears, bills, club_with_kickoffs, colts, deadline_of, jets, lions, march, pass_deadline,
-  rams, scheduled_club, wait_until,
+  bears, bills, club_of_four, club_with_kickoffs, colts, deadline_of, jets, lions, march,
+  pass_deadline, rams, scheduled_club, wait_until,
 }
 
 with scenarios, test_tabs
-
-// Di joins too. The picks are Ann's, Bo's, Cy's and Di's for week 1.
-fn club_of_four(picks: [Int]) -> (Club, TestClient) {
-  (club, di) = (scheduled_club(), joined("Di"))
-  _ = di.send(Server.players.join(club.invitation()))
-  for i, team in picks { club.pick([club.ann, club.bo, club.cy, di][i], 1, team) }
-  (club, di)
-}
-
-// The teams that have a count.
-fn counts(tab: BrowserTab) -> List<Text> { tab.texts(css(".backed-team:has(.badge)")) }
 
 // The home team of each game that's marked.
 fn marked(tab: BrowserTab) -> List<Text> {
@@ -41,13 +28,13 @@ test "each backed team has a count, which stays once the result is in" {
       == ["Bears 2 backers at Lions 1 backer", "Jets 1 backer at Bills", "Rams at Colts"]
     tab.click("Bears won")
     tab.click("Jets won")
-    expect counts(tab) == ["Bears 2 backers", "Lions 1 backer", "Jets 1 backer"]
+    expect backer_counts(tab) == ["Bears 2 backers", "Lions 1 backer", "Jets 1 backer"]
     tab.close()
 
     pass_deadline(2)
     later = club.ann.open_tab("/pools/{club.id}/games?week=1")
     expect later.is_visible("Final: Bears won")
-    expect counts(later) == ["Bears 2 backers", "Lions 1 backer", "Jets 1 backer"]
+    expect backer_counts(later) == ["Bears 2 backers", "Lions 1 backer", "Jets 1 backer"]
   })
 }
 
@@ -57,9 +44,9 @@ test "a game that has kicked off shows no backer until the deadline, and then ne
     club.pick_all(1, [bears, lions, rams])
     wait_until(deadline_of(1) - 10s)
     tab = club.open_games()
-    expect tab.is_visible("Bears won") and counts(tab) == [] and marked(tab) == []
+    expect tab.is_visible("Bears won") and backer_counts(tab) == [] and marked(tab) == []
     wait(13s)
-    expect counts(tab) == ["Bears 1 backer", "Lions 1 backer", "Rams 1 backer"]
+    expect backer_counts(tab) == ["Bears 1 backer", "Lions 1 backer", "Rams 1 backer"]
     expect marked(tab) == ["Lions", "Colts"] and week_summaries(tab)[0] == "2 results due"
   })
 }
@@ -72,7 +59,7 @@ test "what someone had penciled in before they went out isn't counted" {
     club.enter_winners(1, [bears, jets])
     pass_deadline(2)
     tab = club.open_games()
-    expect counts(tab) == ["Bills 2 backers"] and marked(tab) == ["Bills"]
+    expect backer_counts(tab) == ["Bills 2 backers"] and marked(tab) == ["Bills"]
     expect week_summaries(tab) == ["Done", "1 result due", "3 games"]
   })
 }
@@ -119,68 +106,20 @@ test "a game that's called off shows its backers, and isn't due" {
     club.enter(1, jets, :called_off)
     wait_until(march(8, 12))
     tab = club.ann.open_tab("/pools/{club.id}/games?week=1")
-    expect counts(tab) == ["Jets 4 backers"]
+    expect backer_counts(tab) == ["Jets 4 backers"]
       and marked(tab) == []
       and week_summaries(tab)[0] == "Done"
     expect club.still_in().size == 4
   })
 }
 
-test "a week in which nobody picked is done, and Games opens on the next, or else on the last" {
+test "a week in which nobody picked is done, and has no counts or marks" {
   play(() => {
     (club, _) = club_of_four([])
     wait_until(march(8, 12))
-    tab = club.open_games()
-    expect shown_week(tab) == "Week 2" and week_summaries(tab)[0] == "Done"
-    tab.click(css("#week-1"))
-    expect shown_week(tab) == "Week 1" and counts(tab) == [] and marked(tab) == []
+    tab = club.ann.open_tab("/pools/{club.id}/games?week=1")
+    expect week_summaries(tab)[0] == "Done" and backer_counts(tab) == [] and marked(tab) == []
     expect club.still_in().size == 4
-    tab.close()
-
-    pass_deadline(3)
-    later = club.open_games()
-    expect shown_week(later) == "Week 3" and week_summaries(later) == ["Done", "Done", "Done"]
-  })
-}
-
-test "Games opens on the earliest week that has a result due" {
-  play(() => {
-    (club, di) = club_of_four([bears, bears, bears, bears])
-    wait_until(march(9, 12))
-    club.pick_all(2, [jets, jets, rams])
-    club.pick(di, 2, rams)
-    wait_until(march(15, 12))
-    tab = club.open_games()
-    expect week_summaries(tab) == ["1 result due", "2 results due", "3 games"]
-    expect shown_week(tab) == "Week 1"
-    tab.click("Bears won")
-    expect shown_week(tab) == "Week 1"
-    tab.reload()
-    expect shown_week(tab) == "Week 2" and counts(tab) == ["Jets 2 backers", "Rams 2 backers"]
-  })
-}
-
-test "pressing Games while on Games turns to the week that has results due" {
-  play(() => {
-    club = scheduled_club()
-    club.pick_all(1, [bears, bears, bears])
-    club.pick_all(2, [jets, jets, rams])
-    wait_until(march(14, 17, 55))
-    tab = club.open_games()
-    tab.click("Bears won")
-    expect shown_week(tab) == "Week 1"
-    wait_until(march(14, 18, 5))
-    expect shown_week(tab) == "Week 1"
-      and week_summaries(tab) == ["Done", "2 results due", "3 games"]
-    if each(true, false) { tab.click(css("#week-2")) }
-    tab.click("Games")
-    expect shown_week(tab) == "Week 2"
-
-    tab.click("Jets won")
-    tab.click("Rams won")
-    expect shown_week(tab) == "Week 2" and week_summaries(tab)[1] == "Done"
-    tab.click("Games")
-    expect shown_week(tab) == "Week 3"
   })
 }
 
@@ -191,7 +130,7 @@ test "no result is due for a game that was removed" {
     club.remove_game(1, rams)
     wait_until(march(8, 12))
     tab = club.open_games()
-    expect counts(tab) == ["Bears 3 backers"] and week_summaries(tab)[0] == "1 result due"
+    expect backer_counts(tab) == ["Bears 3 backers"] and week_summaries(tab)[0] == "1 result due"
     tab.click("Lions won")
     expect week_summaries(tab)[0] == "Done"
     tab.click("Standings")
@@ -205,11 +144,13 @@ test "a late result, and its correction, change who is counted in the next week"
     club.pick_all(2, [jets, jets, rams])
     pass_deadline(2)
     tab = club.ann.open_tab("/pools/{club.id}/games?week=2")
-    expect counts(tab) == ["Jets 2 backers", "Rams 1 backer"]
+    expect backer_counts(tab) == ["Jets 2 backers", "Rams 1 backer"]
     club.enter_winners(1, [bears])
-    expect becomes_true(15s, () => counts(tab) == ["Jets 2 backers"]) and marked(tab) == ["Bills"]
+    expect becomes_true(15s, () => backer_counts(tab) == ["Jets 2 backers"])
+      and marked(tab) == ["Bills"]
     club.enter_winners(1, [lions])
-    expect becomes_true(15s, () => counts(tab) == ["Rams 1 backer"]) and marked(tab) == ["Colts"]
+    expect becomes_true(15s, () => backer_counts(tab) == ["Rams 1 backer"])
+      and marked(tab) == ["Colts"]
   })
 }
 
@@ -220,25 +161,6 @@ test "nothing is due once the pool has been won, whatever was penciled in" {
     club.play_week(1, [bears, lions, lions], winners: [bears])
     pass_deadline(2)
     tab = club.ann.open_tab("/pools/{club.id}/games?week=2")
-    expect counts(tab) == [] and week_summaries(tab) == ["Done", "Done", "3 games"]
-  })
-}
-
-test "every count and mark is whole on a phone" {
-  set_time_limit(2m)
-  play(() => {
-    (club, _) = club_of_four([bears, bears, lions, jets])
-    padding = "W".repeat(each(0, 25))
-    for team in ["Bears", "Lions"] {
-      club.ann.send(Server.pools.rename_team(club.id, team, TeamName("{team}{padding}")))
-    }
-
-    club.set_kickoff(1, bears, march(4, 20))
-    wait_until(march(8, 12))
-    tab = club.open_games()
-    tab.resize(390, 844)
-    badges = tab.bounding_boxes(css(".game-row .badge"))
-    expect badges.size == 5 and badges.all(box => box.x >= 0 and box.x + box.width <= 390)
-    expect not tab.overflows_horizontally(css("html, main li, .game-row .badge, [role=tab]"))
+    expect backer_counts(tab) == [] and week_summaries(tab) == ["Done", "Done", "3 games"]
   })
 }

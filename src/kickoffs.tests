@@ -6,12 +6,9 @@ import server/scenarios { becomes_true, wait }
 import ../share/games { Game, Matchup, Result }
 import ./main { play }
 import ./schedule
-import ./screens { paste, plain_texts, week_summaries }
+import ./screens { plain_texts, week_summaries }
 import ./state { State }
-import ./sunday_club {
-  bears, club_with_kickoffs, colts, deadline_of, jets, lions, march, new_club, rams,
-  rows_with_kickoffs, saved_game, wait_until,
-}
+import ./sunday_club { bears, club_with_kickoffs, colts, deadline_of, jets, lions, march, new_club, rams, rows_with_kickoffs, saved_game, wait_until }
 
 with scenarios
 
@@ -201,30 +198,6 @@ test "the commissioner adds, moves and clears kickoffs, and the games are listed
 
     expect tab.texts(css(".game-row p")) == ["Bears at Lions", "Jets at Bills", "Rams at Colts"]
     expect plain_texts(tab, ".kickoff") == ["Thu, Mar 4, 3:00 PM", "Tue, Mar 9, 1:30 PM"]
-  })
-}
-
-test "pasted kickoffs are in the commissioner's time zone, and a bad one adds no game"
-    with test_tabs {
-  play(() => {
-    club = club_with_kickoffs()
-    tab = club.tab_in("America/New_York", "Ann", "games")
-    for title in ["Bears at Lions", "Jets at Bills", "Rams at Colts"] {
-      tab.click("Remove {title}")
-      tab.click("Remove it")
-    }
-
-    lines = "Jets at Bills\nRams at Colts, 2027-03-08 15:00\nBears at Lions, "
-
-    // New York's clocks skip the second of these.
-    for bad in ["2027-02-30 15:00", "2027-03-14 02:30"] {
-      paste(tab, "{lines}{bad}")
-      expect tab.has_text(css("main"), "Bears at Lions can't kick off at “{bad}”.")
-      expect club.week(1).games.is_empty()
-    }
-
-    paste(tab, "{lines}2027-03-04 15:00")
-    expect club.week(1).games.map(game => game.kickoff) == [none, march(8, 20), march(4, 20)]
   })
 }
 

@@ -4,10 +4,7 @@ import server/scenarios { becomes_true, wait }
 import ../share/games { Matchup }
 import ./main { play }
 import ./screens { grid, on_offer, plain_texts, week_summaries }
-import ./sunday_club {
-  bears, bills, club_with_kickoffs, colts, deadline_of, jets, lions, march, new_club, rams,
-  wait_until,
-}
+import ./sunday_club { bears, bills, club_with_kickoffs, colts, deadline_of, jets, lions, march, new_club, rams, wait_until }
 import ./pools
 
 with scenarios, test_tabs
@@ -191,23 +188,5 @@ test "a pick whose game was removed can be taken back on the page, until the dea
     expect late.is_enabled("Rams in week 1")
     wait(13s)
     expect not late.is_visible("Rams in week 1")
-  })
-}
-
-test "My picks and Games fit a phone, before a kickoff and after it" {
-  set_time_limit(2m)
-  play(() => {
-    club = club_with_kickoffs()
-    name = each("Lions", "WWWWWWWWWWWWWWWWWWWWWWWWWWWWWW")
-    club.ann.send(Server.pools.rename_team(club.id, "Lions", name))
-    club.pick(club.ann, 1, lions)
-    wait_until(march(5, 12))
-    tab = club.ann.open_tab("/pools/{club.id}")
-    tab.resize(390, 844)
-    for screen in ["picks?week=1", "picks?week=2", "games?week=1", "games?week=2"] {
-      tab.visit("/pools/{club.id}/{screen}")
-      expect tab.count(css(".kickoff")) == 2
-      expect (screen, tab.overflows_horizontally(css("html, main li, .kickoff"))) == (screen, false)
-    }
   })
 }

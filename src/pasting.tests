@@ -1,11 +1,11 @@
-// What the commissioner is told of the words in a pasted line that aren't a team's name.
+// Pasting a week's games.
 import test_tabs { BrowserTab, css }
 import server/scenarios
 import ../share/naming { TeamName }
 import ./main { play }
 import ./pools
 import ./screens { paste }
-import ./sunday_club { Club, march, new_club }
+import ./sunday_club { Club, club_with_kickoffs, march, new_club }
 
 with scenarios, test_tabs
 
@@ -13,6 +13,39 @@ with scenarios, test_tabs
 fn open_empty_week(club: Club) -> BrowserTab {
   club.add_empty_week(1)
   club.open_games()
+}
+
+test "a team that the pool doesn't have refuses the paste, which can then be corrected" {
+  play(() => {
+    tab = open_empty_week(new_club())
+    paste(tab, "Jets at Bills\nColts v Rums")
+    expect tab.is_visible("This pool has no team called “Rums”.")
+    paste(tab, "Jets at Bills\nColts v Rams")
+    expect tab.texts(css(".game-row p")) == ["Jets at Bills", "Rams at Colts"]
+  })
+}
+
+test "pasted kickoffs are in the commissioner's time zone, and a bad one adds no game" {
+  play(() => {
+    club = club_with_kickoffs()
+    tab = club.tab_in("America/New_York", "Ann", "games")
+    for title in ["Bears at Lions", "Jets at Bills", "Rams at Colts"] {
+      tab.click("Remove {title}")
+      tab.click("Remove it")
+    }
+
+    lines = "Jets at Bills\nRams at Colts, 2027-03-08 15:00\nBears at Lions, "
+
+    // New York's clocks skip the second of these.
+    for bad in ["2027-02-30 15:00", "2027-03-14 02:30"] {
+      paste(tab, "{lines}{bad}")
+      expect tab.has_text(css("main"), "Bears at Lions can't kick off at “{bad}”.")
+      expect club.week(1).games.is_empty()
+    }
+
+    paste(tab, "{lines}2027-03-04 15:00")
+    expect club.week(1).games.map(game => game.kickoff) == [none, march(8, 20), march(4, 20)]
+  })
 }
 
 test "a digit or a comma before a team's name refuses the whole paste, and that line is quoted" {

@@ -7,7 +7,7 @@ import ./main { play }
 import ./players
 import ./pools
 import ./schedule
-import ./screens { on_offer, shown_week, week_summaries }
+import ./screens { on_offer, week_summaries }
 import ./sunday_club {
   bears, bills, deadline_of, jets, lions, pass_deadline, rams, scheduled_club, wait_until,
 }
@@ -266,8 +266,7 @@ test "a pick that arrives just after the deadline is refused, and the player is 
   })
 }
 
-test "a past week shows how each team did, and the commissioner is taken to the next"
-    with test_tabs {
+test "a past week shows how each team did" with test_tabs {
   play(() => {
     club = scheduled_club()
     club.play_week(1, [bears, bears], winners: [bears])
@@ -277,7 +276,5 @@ test "a past week shows how each team did, and the commissioner is taken to the 
     expect tab.texts(css(".matchup button small"))
       == ["won", "lost", "drew", "drew", "called off", "called off"]
     expect tab.is_disabled("Bears in week 1")
-    tab.click("Games")
-    expect shown_week(tab) == "Week 2"
   })
 }

@@ -129,20 +129,6 @@ test "a rival's name can't be the same as what marks me out" with test_tabs {
   })
 }
 
-test "a long name's number isn't cut off" with test_tabs {
-  play(() => {
-    club = scheduled_club()
-    for player in [club.bo, club.cy] { rename(player, "Michael Featherstonehaugh-Cholmondeley") }
-    tab = club.ann.open_tab("/pools/{club.id}")
-    tab.resize(each(390, 1280), 844)
-    expect not tab.overflows_horizontally(css("td:has(.fan), .fan, .fan b"))
-    tab.click("Teams left")
-    expect not tab.overflows_horizontally(css("th:nth-child(n + 3), th:nth-child(n + 3) *"))
-    tab.click("Pool")
-    expect not tab.overflows_horizontally(css("html, .player-name"))
-  })
-}
-
 test "a friend with no account follows the commissioner's link and joins" with test_tabs {
   play(() => {
     club = new_club()

@@ -23,6 +23,9 @@ pub fn shown_week(tab: BrowserTab) -> Text {
 // What each week's tab says under its number.
 pub fn week_summaries(tab: BrowserTab) -> List<Text> { tab.texts(css(".week-summary > span")) }
 
+// The teams that have a count on Games.
+pub fn backer_counts(tab: BrowserTab) -> List<Text> { tab.texts(css(".backed-team:has(.badge)")) }
+
 pub fn paste(tab: BrowserTab, lines: Str) {
   tab.type("One game to a line", lines)
   tab.click("Add these games")

@@ -81,6 +81,14 @@ pub fn scheduled_club() -> Club {
   club
 }
 
+// Di joins too. The picks are Ann's, Bo's, Cy's and Di's for week 1.
+pub fn club_of_four(picks: [Int]) -> (Club, TestClient) {
+  (club, di) = (scheduled_club(), joined("Di"))
+  _ = di.send(Server.players.join(club.invitation()))
+  for i, team in picks { club.pick([club.ann, club.bo, club.cy, di][i], 1, team) }
+  (club, di)
+}
+
 // Bears at Lions is on the Thursday before the deadline, and Rams at Colts on the Monday after.
 pub fn games_with_kickoffs(number: Int) -> List<Matchup> {
   [

@@ -1,14 +1,133 @@
-// A team's name wraps, and is never cut short.
+// What fits a screen, as measured in Chromium. A name wraps, and is never cut short.
 import test_tabs { BrowserTab, css }
 import server/scenarios
 import ../share/games { Matchup }
 import ../share/naming { TeamName }
+import ./account { joined }
 import ./main { play }
 import ./pools
 import ./screens { paste }
-import ./sunday_club { Club, bears, bills, colts, jets, lions, march, new_club, rams, wait_until }
+import ./sunday_club {
+  Club, bears, bills, club_of_four, club_with_kickoffs, colts, jets, lions, march, new_club, rams,
+  rename, scheduled_club, wait_until,
+}
 
 with scenarios, test_tabs
+
+fn is_cut(tab: BrowserTab, selector: Str) -> Bool { tab.overflows_horizontally(css(selector)) }
+
+// ## On a phone
+
+// Whether all of the table's nth column is in view, with nothing in it cut short.
+fn shows_whole_column(tab: BrowserTab, n: Int) -> Bool {
+  cells: Text = ".board tr:not([aria-hidden]) > :nth-child({n})"
+  frame = tab.bounding_box(css(".board"))
+  tab.bounding_boxes(css(cells)).all(cell => cell.x + cell.width <= frame.x + frame.width)
+    and not is_cut(tab, "html, {cells}, {cells} *")
+}
+
+test "a phone shows the latest played week and the first rival, with no sideways scrolling" {
+  set_time_limit(2m)
+  play(() => {
+    club = scheduled_club()
+    name = each("Lions", "Commanders", "WWWWWWWWWWWWWWWWWWWWWWWWWWWWWW")
+    club.ann.send(Server.pools.rename_team(club.id, "Lions", name))
+    club.play_week(1, [bears, bears, jets], winners: [bears, jets])
+    club.play_week(2, [rams, lions, lions], winners: [rams, lions])
+    tab = club.ann.open_tab("/pools/{club.id}")
+    tab.resize(390, 844)
+    expect tab.texts(css("tr > :nth-child(3)")) == ["Week 2", "Rams", name, name]
+    expect tab.count(css("td:nth-child(3) [aria-label=won]")) == 3
+    expect [1, 2, 3].all(n => shows_whole_column(tab, n))
+
+    tab.click("Teams left")
+    expect tab.texts(css("tr > :nth-child(4)"))
+      == ["Bo", "Used week 2", "Used week 1", "Has it", "Has it", "Has it", "Has it"]
+    expect [1, 2, 3, 4].all(n => shows_whole_column(tab, n))
+  })
+}
+
+test "My picks and Games fit a phone, before a kickoff and after it" {
+  set_time_limit(2m)
+  play(() => {
+    club = club_with_kickoffs()
+    name = each("Lions", "WWWWWWWWWWWWWWWWWWWWWWWWWWWWWW")
+    club.ann.send(Server.pools.rename_team(club.id, "Lions", name))
+    club.pick(club.ann, 1, lions)
+    wait_until(march(5, 12))
+    tab = club.ann.open_tab("/pools/{club.id}")
+    tab.resize(390, 844)
+    for screen in ["picks?week=1", "picks?week=2", "games?week=1", "games?week=2"] {
+      tab.visit("/pools/{club.id}/{screen}")
+      expect tab.count(css(".kickoff")) == 2
+      expect (screen, is_cut(tab, "html, main li, .kickoff")) == (screen, false)
+    }
+  })
+}
+
+test "every count and mark is whole on a phone" {
+  set_time_limit(2m)
+  play(() => {
+    (club, _) = club_of_four([bears, bears, lions, jets])
+    padding = "W".repeat(each(0, 25))
+    for team in ["Bears", "Lions"] {
+      club.ann.send(Server.pools.rename_team(club.id, team, TeamName("{team}{padding}")))
+    }
+
+    club.set_kickoff(1, bears, march(4, 20))
+    wait_until(march(8, 12))
+    tab = club.open_games()
+    tab.resize(390, 844)
+    badges = tab.bounding_boxes(css(".game-row .badge"))
+    expect badges.size == 5 and badges.all(box => box.x >= 0 and box.x + box.width <= 390)
+    expect not is_cut(tab, "html, main li, .game-row .badge, [role=tab]")
+  })
+}
+
+// ## Long names
+
+test "a long name's number isn't cut off" {
+  play(() => {
+    club = scheduled_club()
+    for player in [club.bo, club.cy] { rename(player, "Michael Featherstonehaugh-Cholmondeley") }
+    tab = club.ann.open_tab("/pools/{club.id}")
+    tab.resize(each(390, 1280), 844)
+    expect not is_cut(tab, "td:has(.fan), .fan, .fan b")
+    tab.click("Teams left")
+    expect not is_cut(tab, "th:nth-child(n + 3), th:nth-child(n + 3) *")
+    tab.click("Pool")
+    expect not is_cut(tab, "html, .player-name")
+  })
+}
+
+// The table draws only the rows that it expects to be in view.
+test "scrolling reaches every row, though names that wrap make some rows taller" {
+  set_time_limit(2m)
+  play(() => {
+    ann = joined("Ann")
+    (from, to) = each((0, 1), (0, 100), (100, 200))
+    teams = List.filled_by(
+      200,
+      i => TeamName(i.zero_pad(3).pad_end(if from <= i < to { 30 } else { 3 }, fill: 'W')),
+    )
+    id = ann.send(Server.pools.start("Largest", teams))
+    (screen, width) = each(("teams", 390), ("picks/planner", 1366))
+    tab = ann.open_tab("/pools/{id}/{screen}")
+    tab.resize(width, 844)
+    names = css(".board .team-name")
+    var seen = Set<Text>()
+    for _ in 0..50 {
+      (frame, shown) = (tab.bounding_box(css(".board")), tab.texts(names))
+      for i, box in tab.bounding_boxes(names) {
+        if box.overlaps(frame) { _ = seen.add(shown[i]) }
+      }
+
+      tab.scroll_by(css(".board"), 0.0, 500.0)
+    }
+
+    expect teams.filter(team => not seen.has(team)) == []
+  })
+}
 
 const city = 6
 const united = 7
@@ -40,8 +159,6 @@ fn club_with(names: [TeamName]) -> Club {
   club.play_week(2, [united, city, bills], winners: [city, united, bills])
   club
 }
-
-fn is_cut(tab: BrowserTab, selector: Str) -> Bool { tab.overflows_horizontally(css(selector)) }
 
 test "real clubs' names are whole in the grids and in My picks" {
   set_time_limit(2m)
