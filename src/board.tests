@@ -1,11 +1,12 @@
-// These read back what the page shows of a season, and compare it with answers worked out by hand.
+// These read back the standings and Teams left, and compare them with answers worked out by hand.
 import test_tabs { css }
 import server/scenarios { becomes_true, wait }
-import ./account { joined }
 import ./main { play }
-import ./pools
 import ./screens { grid }
-import ./sunday_club { bears, bills, colts, deadline_of, jets, lions, rams, scheduled_club, wait_until }
+import ./sunday_club {
+  bears, bills, club_with_kickoffs, colts, deadline_of, jets, lions, march, rams, scheduled_club,
+  wait_until,
+}
 
 with scenarios, test_tabs
 
@@ -101,20 +102,19 @@ test "a late result holds up the week after it, and then settles both" {
   })
 }
 
-test "the list of pools tells each player where they stand" {
+test "only an early loser is shown that they've lost" {
+  set_time_limit(2m)
   play(() => {
-    club = scheduled_club()
-    club.play_week(1, [bears, bears, lions], winners: [bears])
-    club.pick(club.bo, 2, jets)
-    (ann, bo, cy) = (club.ann.open_tab("/"), club.bo.open_tab("/"), club.cy.open_tab("/"))
-    expect ann.is_visible("Week 2 needs your pick")
-      and ann.has_text(css(".pool-card"), "Locks Sun, Mar 14, 6:00")
-    expect bo.is_visible("Week 2 pick is in")
-    expect cy.texts(css(".pool-card > *"))
-      == ["Sunday Club", "2 of 3 still standing", "Out in week 1"]
-    expect joined("Di")
-      .open_tab("/pools/{club.id}")
-      .is_visible("You aren't in that pool, or it has been deleted.")
+    club = club_with_kickoffs()
+    club.pick_all(1, [jets, bears, rams])
+    wait_until(march(5, 12))
+    club.enter_winners(1, [lions])
+    expect club.bo.open_tab("/pools/{club.id}").has_text(css(".my-status"), "Bears lost")
+    tab = club.ann.open_tab("/pools/{club.id}")
+    expect tab.is_visible("3 of 3 still standing")
+    expect grid(tab) == ["Ann (you) Alive | Jets", "Bo Alive | Picked", "Cy Alive | Picked"]
+    tab.click("Teams left")
+    expect grid(tab).has("Bears | 2 of 2 | Has it | Has it | Has it")
   })
 }
 
@@ -134,25 +134,6 @@ test "teams left counts rivals who are still in, and no pick that's still secret
       "Jets | 1 of 1 | Has it | Has it",
       "Lions | 1 of 1 | Has it | Has it",
     ]
-  })
-}
-
-test "the planner lists my unspent teams' open games, and pencils one in" {
-  play(() => {
-    club = scheduled_club()
-    club.play_week(1, [bears, bears, jets], winners: [bears, jets])
-    club.enter(3, rams, :called_off)
-    tab = club.ann.open_tab("/pools/{club.id}/picks/planner")
-    expect grid(tab) == [
-      "Bills | v Jets | v Jets",
-      "Colts | v Rams | Called off",
-      "Jets | at Bills | at Bills",
-      "Lions | v Bears | v Bears",
-      "Rams | at Colts | Called off",
-    ]
-    tab.click("Jets in week 3")
-    expect club.season(club.ann).my_picks == [bears, none, jets]
-    expect tab.texts(css(".penciled[aria-pressed=true]")) == ["at Bills"]
   })
 }
 

@@ -2,8 +2,6 @@
 import test_tabs { BrowserTab, css }
 import server/scenarios { becomes_true, wait }
 import ./main { play }
-import ./players
-import ./pools
 import ./screens { backer_counts, shown_week, week_summaries }
 import ./sunday_club {
   bears, bills, club_of_four, club_with_kickoffs, colts, deadline_of, jets, lions, march,

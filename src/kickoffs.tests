@@ -1,14 +1,17 @@
 // Entering games' kickoffs, and the notice that a game needs.
 import calls { CallError, Edit }
-import test_tabs { css, in_row }
+import test_tabs { css }
 import server/backend { fake_user }
-import server/scenarios { becomes_true, wait }
+import server/scenarios { wait }
 import ../share/games { Game, Matchup, Result }
 import ./main { play }
 import ./schedule
-import ./screens { plain_texts, week_summaries }
+import ./screens { plain_texts }
 import ./state { State }
-import ./sunday_club { bears, club_with_kickoffs, colts, deadline_of, jets, lions, march, new_club, rams, rows_with_kickoffs, saved_game, wait_until }
+import ./sunday_club {
+  bears, club_with_kickoffs, colts, deadline_of, jets, lions, march, new_club, rams,
+  rows_with_kickoffs, saved_game, wait_until,
+}
 
 with scenarios
 
@@ -218,22 +221,6 @@ test "as a game kicks off, Games asks for its result, and offers no change to it
   })
 }
 
-test "the commissioner is warned while the only games that are on are early" with test_tabs {
-  play(() => {
-    club = club_with_kickoffs()
-    wait_until(march(6, 12))
-    club.enter_winners(1, [lions])
-    club.enter(1, rams, :called_off)
-    tab = club.open_games()
-    expect tab.count(css(".alert")) == 0
-    tab.click(in_row("Jets", "Call it off"))
-    expect tab.has_text(css(".alert"), "nobody will go out for making no pick in week 1")
-    expect week_summaries(tab) == ["Only early games", "3 games", "3 games"]
-    club.enter(1, rams, :undecided)
-    expect becomes_true(15s, () => tab.count(css(".alert")) == 0)
-  })
-}
-
 test "both deadline forms explain early games, and don't ask for a time before the first"
     with test_tabs {
   play(() => {
@@ -242,5 +229,13 @@ test "both deadline forms explain early games, and don't ask for a time before t
     tab.click(each("Add a week", "Move deadline"))
     expect tab.has_text(css("dialog form"), "Give any earlier game a kickoff, and it locks then")
     expect not tab.has_text(css("dialog form"), "first game")
+  })
+}
+
+test "the house rules explain kickoffs" with test_tabs {
+  play(() => {
+    club = new_club()
+    expect club.bo.open_tab("/pools/{club.id}/about")
+      .has_text(css(".house-rules"), "A game locks at its kickoff")
   })
 }

@@ -1,15 +1,15 @@
-import calls { Seen }
+import calls { CallError, Edit, Seen }
 import tasks
-import test_tabs { css }
-import server/scenarios { kill, start, wait }
+import server/backend { fake_user }
+import server/scenarios { kill, start }
 import ./account { joined }
 import ./main { play }
 import ./players
 import ./pools
 import ./schedule
-import ./screens { on_offer, week_summaries }
 import ./sunday_club {
-  bears, bills, deadline_of, jets, lions, pass_deadline, rams, scheduled_club, wait_until,
+  bears, bills, club_with_kickoffs, deadline_of, jets, lions, march, pass_deadline, rams,
+  rows_with_kickoffs, scheduled_club, wait_until,
 }
 
 with scenarios
@@ -157,124 +157,105 @@ test "a move that's cut short by a crash leaves the team in exactly one week" {
   })
 }
 
-// ## Through the page
+// ## Once a game kicks off
 
-test "a player picks, pencils in a later week, and moves that team forward" with test_tabs {
-  play(() => {
-    club = scheduled_club()
-    tab = club.bo.open_tab("/pools/{club.id}/picks?week=3")
-    tab.click("Bears in week 3")
-    tab.visit("/pools/{club.id}/picks")
-    tab.click("Jets in week 1")
-    expect week_summaries(tab) == ["Jets", "No pick", "Bears"]
-    expect tab.texts(css(".matchup button small"))[..3]
-      == ["penciled for week 3", "open to 2 of 2 rivals", "your week 1 pick"]
+const too_late = "Bears at Lions has kicked off, so neither team can be picked."
+const stuck_with_pick = "Bears at Lions has kicked off, so your week 1 pick is locked."
 
-    tab.click("Bears in week 1")
-    expect tab.is_visible("That leaves you with no team for week 3.")
-    tab.click("Move them")
-    expect week_summaries(tab) == ["Bears", "No pick", "No pick"]
-    wait(1s)
-    tab.click("Bears in week 1")
-    tab.click("Take it back")
-    expect club.season(club.bo).my_picks == [none, none, none]
-  })
+test "a game can be picked until exactly its kickoff, and a later one until the deadline" {
+  var db = rows_with_kickoffs()
+  cy = fake_user("cy")
+  choose(cy, edit db, march(4, 19, 59), "club", 1, lions)
+  take_back(cy, edit db, march(4, 20) - 1ms, "club", 1, lions)
+  expect choose(cy, edit db, march(4, 20), "club", 1, each(lions, bears)) fails CallError(e)
+    and e.message == too_late
+  choose(cy, edit db, march(7, 17, 59), "club", 1, rams)
+  expect choose(cy, edit db, march(7, 18), "club", 1, jets) fails CallError(e)
+    and e.message == "Week 1's deadline has passed."
 }
 
-test "each team says whether it's spent, or how many remaining rivals have it" with test_tabs {
+test "a locked pick can't be changed, taken back or moved, even if its game is called off" {
   play(() => {
-    club = scheduled_club()
-    club.play_week(1, [jets, bears, lions], winners: [jets, bears])
-    club.pick(club.bo, 2, rams)
-    club.enter(2, rams, :called_off)
-    tab = club.bo.open_tab("/pools/{club.id}/picks")
-    expect tab.texts(css(".matchup button small")) == [
-      "used in week 1",
-      "open to 1 of 1 rival",
-      "open to 0 of 1 rival",
-      "open to 1 of 1 rival",
-      "called off",
-      "called off",
-    ]
-    expect tab.is_disabled("Bears in week 2") and tab.is_disabled("Colts in week 2")
-    expect not tab.is_disabled("Jets in week 2")
-      and tab.has_text(css(".alert"), "Your team's game is off.")
-
-    loser = club.cy.open_tab("/pools/{club.id}/picks")
-    expect loser.is_visible("You went out in week 1, so you can't pick any more.")
-    expect loser.is_disabled("Jets in week 2")
-  })
-}
-
-test "someone who is out isn't told that a game that's off lets them survive" with test_tabs {
-  play(() => {
-    club = scheduled_club()
-    club.pick(club.bo, 2, rams)
-    club.play_week(1, [jets, bears], winners: [jets, lions])
-    club.enter(2, rams, :called_off)
-    expect club.bo.open_tab("/pools/{club.id}/picks").texts(css(".alert"))
-      == ["You went out in week 1, so you can't pick any more."]
-  })
-}
-
-test "no screen asks a loser or a winner to pick, whatever became of their penciled games"
-    with test_tabs {
-  set_time_limit(2m)
-  play(() => {
-    club = scheduled_club()
-    club.pick_all(2, [rams, rams])
-    club.pick_all(3, [bills, bills])
-    club.play_week(1, [jets, bears], winners: [jets, lions])
-    club.enter(2, rams, :called_off)
-    club.remove_game(3, bills)
-    tab = each(club.ann, club.bo, club.cy).open_tab("/")
-    expect not tab.is_visible("Week 2 needs your pick")
-    tab.visit("/pools/{club.id}")
-    expect tab.count(css(".my-status")) == 1 and tab.count(css(".my-status a")) == 0
-    for screen in ["picks?week=1", "picks?week=2", "picks?week=3", "picks/planner"] {
-      tab.visit("/pools/{club.id}/{screen}")
-      expect tab.count(css(".alert")) == 1 and tab.count(css(on_offer)) == 0
+    club = club_with_kickoffs()
+    club.pick(club.bo, 1, bears)
+    club.pick(club.bo, 2, jets)
+    club.enter(1, bears, each(:undecided, :called_off))
+    wait_until(march(4, 20))
+    for call in [
+      Server.picks.choose(club.id, 1, rams),
+      Server.picks.choose(club.id, 1, lions),
+      Server.picks.take_back(club.id, 1, bears),
+      Server.picks.choose(club.id, 3, bears, 1),
+      Server.picks.choose(club.id, 3, bears),
+      Server.picks.choose(club.id, 1, jets, 2),
+    ] {
+      expect club.bo.send(call) fails e and e.message == stuck_with_pick
     }
+
+    expect club.season(club.bo).my_picks == [bears, jets, none]
+    club.bo.send(Server.picks.choose(club.id, 3, jets, 2))
   })
 }
 
-test "a pick is saved once, whatever the network does" with test_tabs {
+test "a penciled pick locks too, and none can be moved onto a locked game" {
   play(() => {
-    club = scheduled_club()
-    tab = club.bo.open_tab("/pools/{club.id}/picks")
-    tab.set_network(each(:lost_request(1), :lost_reply(1), :repeat(20s)))
-    tab.click("Jets in week 1")
-    wait(10s)
-    expect week_summaries(tab)[0] == "Jets"
-    tab.click("Rams in week 1")
-    wait(45s)
-    expect club.season(club.bo).my_picks == [rams, none, none]
+    club = club_with_kickoffs()
+    club.pick(club.bo, 2, bears)
+    club.pick(club.cy, 3, lions)
+    club.play_week(1, [jets, jets, jets], winners: [jets])
+    wait_until(march(11, 20))
+    expect club.pick(club.bo, 2, rams) fails e
+      and e.message == "Bears at Lions has kicked off, so your week 2 pick is locked."
+    expect club.cy.send(Server.picks.choose(club.id, 2, lions, 3)) fails e and e.message == too_late
+    expect club.season(club.cy).my_picks == [jets, none, lions]
   })
 }
 
-test "a pick that arrives just after the deadline is refused, and the player is told"
-    with test_tabs {
+test "a game that's off locks those who stayed with it, and one that's removed locks nobody" {
   play(() => {
-    club = scheduled_club()
-    wait_until(deadline_of(1) - 1s)
-    tab = club.bo.open_tab("/pools/{club.id}/picks")
-    tab.set_network(:late_request(1500ms))
-    tab.click("Jets in week 1")
-    wait(5s)
-    expect tab.has_text(css("body"), "Week 1's deadline has passed.")
-    expect club.season(club.bo).my_picks == [none, none, none]
+    club = club_with_kickoffs()
+    club.pick_all(1, [rams, bears, lions])
+    wait_until(march(3, 12))
+    club.enter(1, bears, :called_off)
+    club.remove_game(1, rams)
+    club.pick(club.cy, 1, jets)
+
+    wait_until(march(5, 12))
+    expect club.pick(club.bo, 1, jets) fails e and e.message == stuck_with_pick
+    club.ann.send(Server.picks.take_back(club.id, 1, rams))
+    club.pick(club.ann, 1, bills)
+
+    pass_deadline(1)
+    club.enter_winners(1, [jets])
+    expect club.still_in() == ["Bo", "Cy"]
+    expect club.pick(club.bo, 2, bears) fails e and e.message == "You used Bears in week 1."
+    club.pick(club.cy, 2, lions)
   })
 }
 
-test "a past week shows how each team did" with test_tabs {
+test "if a kickoff is put back just as it passes, its backer is free only if that was saved" {
   play(() => {
-    club = scheduled_club()
-    club.play_week(1, [bears, bears], winners: [bears])
-    club.enter(1, jets, :draw)
-    club.enter(1, rams, :called_off)
-    tab = club.ann.open_tab("/pools/{club.id}/picks?week=1")
-    expect tab.texts(css(".matchup button small"))
-      == ["won", "lost", "drew", "drew", "called off", "called off"]
-    expect tab.is_disabled("Bears in week 1")
+    club = club_with_kickoffs()
+    club.pick(club.bo, 1, bears)
+    later: Edit<Moment?> = Edit.of(march(4, 20), march(4, 21))
+    wait_until(march(4, 20) - 50ms)
+    is_ann_late = each(true, false)
+    simulate(only: [], () => {
+      statuses = tasks.map_index(3, i => {
+        if i > 0 or is_ann_late { wait_until(march(4, 20)) }
+        match i {
+          0 => club.ann.post_call(Server.schedule.set_kickoff(club.id, 1, bears, lions, later))
+            .status()
+          1 => club.bo.post_call(Server.picks.choose(club.id, 1, jets)).status()
+          else => club.cy.post_call(Server.picks.choose(club.id, 1, lions)).status()
+        }
+      })
+
+      is_put_back = club.game(1, bears).value.kickoff == march(4, 21)
+      expect is_put_back == (statuses[0] == 200)
+      expect is_put_back or not statuses.has(200)
+      expect club.season(club.bo).my_pick(1) == if statuses[1] == 200 { jets } else { bears }
+      expect (club.season(club.cy).my_pick(1) == lions) == (statuses[2] == 200)
+    })
   })
 }

@@ -1,7 +1,10 @@
 import test_tabs { css, open_tab }
 import server/scenarios { anonymous, becomes_true }
 import ./account { join_by_form, joined }
-import ./sunday_club { Club, bears, lions, new_club, pass_deadline, rename, scheduled_club }
+import ./sunday_club {
+  Club, bears, club_with_kickoffs, jets, lions, march, new_club, pass_deadline, rename,
+  scheduled_club, wait_until,
+}
 import ./main { play }
 import ./pools
 
@@ -61,6 +64,34 @@ test "nobody joins or leaves after the first deadline" {
       and e.message == "The first deadline has passed, so it's too late to join."
     expect each(club.ann, club.bo).send(Server.players.remove(club.id, club.id_of("Bo"))) fails e
       and e.message == "The first deadline has passed, so the players are fixed."
+  })
+}
+
+test "once a game has locked, nobody leaves and no team is renamed, but a friend can join"
+    with test_tabs {
+  play(() => {
+    club = club_with_kickoffs()
+    club.pick(club.bo, 1, bears)
+    wait_until(march(5, 12))
+    for (name, player) in [("Bo", club.bo), ("Cy", club.cy)] {
+      for caller in [player, club.ann] {
+        expect caller.send(Server.players.remove(club.id, club.id_of(name))) fails e
+          and e.message == "A game has kicked off, so nobody can leave or be removed."
+        expect not caller.send(Server.players.list(club.id)).any(it => it.may_remove)
+      }
+    }
+
+    names_are_fixed = "A game has kicked off, so the teams' names are fixed."
+    expect club.ann.send(Server.pools.rename_team(club.id, "Bears", "Cubs")) fails e
+      and e.message == names_are_fixed
+    expect club.ann.open_tab("/pools/{club.id}/about/settings").is_visible(names_are_fixed)
+
+    di = joined("Di")
+    _ = di.send(Server.players.join(club.invitation()))
+    expect club.pick(di, 1, lions) fails e
+      and e.message == "Bears at Lions has kicked off, so neither team can be picked."
+    club.pick(di, 1, jets)
+    club.ann.send(Server.pools.delete(club.id))
   })
 }
 

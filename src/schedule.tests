@@ -1,13 +1,12 @@
 import tasks
-import test_tabs { css, in_row }
+import test_tabs { css }
 import server/backend { fake_user }
 import server/scenarios { set_disk_fault, wait }
 import ./main { play }
-import ./screens { paste, week_summaries }
+import ./screens { paste }
 import ./state { Player, Pool }
 import ./sunday_club {
-  Club, bears, bills, colts, deadline_of, jets, lions, march, new_club, pass_deadline, rams,
-  scheduled_club, wait_until,
+  Club, bears, deadline_of, jets, lions, march, new_club, pass_deadline, scheduled_club, wait_until,
 }
 
 with scenarios
@@ -155,43 +154,6 @@ test "a list of games with a mistake in it adds none of them" {
   })
 }
 
-test "a game can be called off before the deadline, but not won" {
-  play(() => {
-    club = scheduled_club()
-    expect club.enter(1, bears, each(:away_won, :home_won, :draw)) fails e
-      and e.message == "Results can't be entered until week 1's deadline has passed."
-    club.enter(1, bears, :called_off)
-  })
-}
-
-test "a result can be corrected until it has stood through a later deadline" {
-  play(() => {
-    club = scheduled_club()
-    pass_deadline(1)
-    club.enter(1, colts, :called_off)
-    club.enter(1, colts, :undecided)
-    club.enter_winners(1, [bears])
-    club.enter_winners(1, [lions])
-
-    pass_deadline(2)
-    expect club.enter_winners(1, [bears]) fails e and e.message.starts_with("That result is final")
-    club.enter_winners(1, [jets])
-    wait(1h)
-    club.enter_winners(1, [bills])
-  })
-}
-
-test "a result that was entered on another device isn't overwritten unseen" {
-  play(() => {
-    club = scheduled_club()
-    pass_deadline(1)
-    as_it_was = club.game(1, bears)
-    club.enter_winners(1, [bears])
-    expect club.ann.send(Server.schedule.set_result(club.id, 1, as_it_was, :draw)) fails e
-      and e.code == "changed_elsewhere"
-  })
-}
-
 test "a player can't touch the schedule" {
   play(() => {
     club = scheduled_club()
@@ -263,26 +225,5 @@ test "both forms mention the hour's notice, and refuse less" with test_tabs {
     tab.type("Picks lock at", "2027-03-07T12:59")
     tab.click("Save")
     expect tab.is_visible(too_soon) and club.week(1).deadline == deadline_of(1) - 6h + 61m
-  })
-}
-
-test "the commissioner enters results and undoes one, and later they're final" with test_tabs {
-  play(() => {
-    club = scheduled_club()
-    club.pick_all(1, [lions, jets, rams])
-    pass_deadline(1)
-    tab = club.open_games()
-    tab.click("Lions won")
-    tab.click("Jets won")
-    tab.click(in_row("Rams won", "Called off"))
-    expect club.week(1).games.map(game => game.result) == [:home_won, :away_won, :called_off]
-    expect week_summaries(tab) == ["Done", "3 games", "3 games"]
-    tab.click("Jets won")
-    expect tab.is_visible("1 result due")
-    tab.close()
-
-    pass_deadline(2)
-    later = club.ann.open_tab("/pools/{club.id}/games?week=1")
-    expect later.texts(css(".game-row > .badge")) == ["Final: Lions won", "Final: Called off"]
   })
 }

@@ -1,9 +1,9 @@
 // Weeks that have no game on at their deadline.
-import test_tabs { css }
+import test_tabs { css, in_row }
 import server/scenarios { becomes_true, kill, start, wait }
 import ../share/games { Result }
 import ./main { play }
-import ./screens { grid, on_offer, week_summaries }
+import ./screens { grid, week_summaries }
 import ./sunday_club {
   bears, club_with_kickoffs, deadline_of, jets, lions, march, new_club, pass_deadline, rams,
   scheduled_club, wait_until,
@@ -157,60 +157,18 @@ test "a game that kicks off exactly at the deadline is on, and one a minute befo
   })
 }
 
-// ## Before the deadline
-
-test "while a week has no game on, each screen says so, and none asks for a pick" {
-  set_time_limit(2m)
+test "the commissioner is warned while the only games that are on are early" {
   play(() => {
-    club = scheduled_club()
-    club.pick(club.bo, 1, bears)
-    wait_until(march(6, 18))
-    for team in [bears, jets] { club.enter(1, team, :called_off) }
-    club.remove_game(1, rams)
-    club.add_empty_week(4)
-
-    tab = club.cy.open_tab("/")
-    expect tab.texts(css(".badge")) == ["Week 1 has no games on"] and tab.count(css(".gold")) == 0
-    tab.click("Sunday Club")
-    expect tab.texts(css(".my-status h2")) == ["Week 1 has no games on"]
-    expect tab.count(css(".my-status a")) == 0
-    expect grid(tab) == ["Ann Alive | No games", "Bo Alive | Picked", "Cy (you) Alive | No games"]
-    for number in [1, 4] {
-      tab.visit("/pools/{club.id}/picks?week={number}")
-      expect tab.texts(css("main h2")) == ["Week {number} has no games on"]
-      expect tab.count(css(on_offer)) == 0
-    }
-
-    expect week_summaries(tab) == ["No games", "No pick", "No pick", "No games"]
-    expect week_summaries(club.open_games()) == ["No games on", "3 games", "3 games", "No games on"]
-  })
-}
-
-test "someone who had picked isn't told to pick again, or that taking it back is a loss" {
-  play(() => {
-    club = scheduled_club()
-    club.pick(club.bo, 1, bears)
-    club.call_off_all(1)
-    tab = club.bo.open_tab("/pools/{club.id}")
-    expect tab.is_visible("You have Bears in week 1") and tab.is_visible("Week 1 has no games on.")
-    expect tab.count(css(".my-status a")) == 0
-    tab.click("My picks")
-    expect tab.texts(css(".alert"))
-      == ["Your team's game is off. Keep them and you survive, but they're spent."]
-    tab.click("Bears in week 1")
-    expect tab.is_visible(
-      "If there's still no game on at the deadline, you're through without a pick."
-    )
-  })
-}
-
-test "the list of pools asks for the next pick as soon as a washed-out week has passed" {
-  play(() => {
-    club = scheduled_club()
-    club.call_off_all(1)
-    wait_until(deadline_of(1) - 10s)
-    tab = club.cy.open_tab("/")
-    wait(13s)
-    expect tab.is_visible("Week 2 needs your pick")
+    club = club_with_kickoffs()
+    wait_until(march(6, 12))
+    club.enter_winners(1, [lions])
+    club.enter(1, rams, :called_off)
+    tab = club.open_games()
+    expect tab.count(css(".alert")) == 0
+    tab.click(in_row("Jets", "Call it off"))
+    expect tab.has_text(css(".alert"), "nobody will go out for making no pick in week 1")
+    expect week_summaries(tab) == ["Only early games", "3 games", "3 games"]
+    club.enter(1, rams, :undecided)
+    expect becomes_true(15s, () => tab.count(css(".alert")) == 0)
   })
 }

@@ -1,6 +1,6 @@
-// A game that's off when it locks stays off, and one that's called off later can be corrected.
+// Entering and correcting results, and when that's too early or too late.
 import calls { CallError }
-import test_tabs { css }
+import test_tabs { css, in_row }
 import server/backend { fake_user }
 import server/scenarios { wait }
 import ../share/games { Game, Result }
@@ -8,12 +8,99 @@ import ./board
 import ./main { play }
 import ./picks
 import ./schedule
+import ./screens { week_summaries }
 import ./sunday_club {
-  bears, bills, jets, lions, march, pass_deadline, rows_with_kickoffs, saved_game, scheduled_club,
-  wait_until,
+  bears, bills, club_with_kickoffs, colts, jets, lions, march, pass_deadline, rams,
+  rows_with_kickoffs, saved_game, scheduled_club, wait_until,
 }
 
 with scenarios
+
+test "a game can be called off before the deadline, but not won" {
+  play(() => {
+    club = scheduled_club()
+    expect club.enter(1, bears, each(:away_won, :home_won, :draw)) fails e
+      and e.message == "Results can't be entered until week 1's deadline has passed."
+    club.enter(1, bears, :called_off)
+  })
+}
+
+test "an early result shows rivals nothing, and puts nobody out until the deadline" {
+  play(() => {
+    club = club_with_kickoffs()
+    club.pick_all(1, [jets, bears, rams])
+    wait_until(march(4, 19, 59))
+    expect club.enter_winners(1, [lions]) fails e
+      and e.message == "That result can't be entered until the game has kicked off."
+    wait_until(march(5, 12))
+    club.enter_winners(1, [lions])
+    expect club.enter_winners(1, [jets]) fails e
+      and e.message == "Results can't be entered until week 1's deadline has passed."
+    club.pick(club.bo, 2, colts)
+    for season in [club.season(club.ann), club.season(club.cy)] {
+      expect season.rounds.is_empty() and season.players.all(fan => fan.has_picked)
+    }
+
+    pass_deadline(1)
+    expect club.still_in() == ["Ann", "Bo", "Cy"]
+    winner = each(jets, bills)
+    club.enter_winners(1, [winner])
+    expect club.still_in().join(" ") == if winner == jets { "Ann Cy" } else { "Ann Bo Cy" }
+    club.enter_winners(1, [colts])
+    expect club.still_in().join(" ") == if winner == jets { "Ann" } else { "Ann Bo Cy" }
+  })
+}
+
+test "a result can be corrected until it has stood through a later deadline" {
+  play(() => {
+    club = scheduled_club()
+    pass_deadline(1)
+    club.enter(1, colts, :called_off)
+    club.enter(1, colts, :undecided)
+    club.enter_winners(1, [bears])
+    club.enter_winners(1, [lions])
+
+    pass_deadline(2)
+    expect club.enter_winners(1, [bears]) fails e and e.message.starts_with("That result is final")
+    club.enter_winners(1, [jets])
+    wait(1h)
+    club.enter_winners(1, [bills])
+  })
+}
+
+test "a result that was entered on another device isn't overwritten unseen" {
+  play(() => {
+    club = scheduled_club()
+    pass_deadline(1)
+    as_it_was = club.game(1, bears)
+    club.enter_winners(1, [bears])
+    expect club.ann.send(Server.schedule.set_result(club.id, 1, as_it_was, :draw)) fails e
+      and e.code == "changed_elsewhere"
+  })
+}
+
+test "the commissioner enters results and undoes one, and later they're final" with test_tabs {
+  play(() => {
+    club = scheduled_club()
+    club.pick_all(1, [lions, jets, rams])
+    pass_deadline(1)
+    tab = club.open_games()
+    tab.click("Lions won")
+    tab.click("Jets won")
+    tab.click(in_row("Rams won", "Called off"))
+    expect club.week(1).games.map(game => game.result) == [:home_won, :away_won, :called_off]
+    expect week_summaries(tab) == ["Done", "3 games", "3 games"]
+    tab.click("Jets won")
+    expect tab.is_visible("1 result due")
+    tab.close()
+
+    pass_deadline(2)
+    later = club.ann.open_tab("/pools/{club.id}/games?week=1")
+    expect later.texts(css(".game-row > .badge")) == ["Final: Lions won", "Final: Called off"]
+  })
+}
+
+// ## A game that's off when it locks
 
 const stays_off = "Bears at Lions was off when it locked, so it stays off."
 

@@ -1,22 +1,211 @@
-// How long a player with no pick is given, and what they're told if they have no team left.
+// What the list of pools, the standings and My picks tell a player about their next pick.
 import calls { Seen }
 import random
 import test_tabs { BrowserTab, css }
 import server/backend { fake_user }
 import server/scenarios { TestClient, wait }
 import ../share/games { Matchup }
+import ./account { joined }
 import ./board
 import ./main { play }
 import ./picks
 import ./schedule
-import ./screens { grid, on_offer, plain_texts }
+import ./screens { grid, on_offer, plain_texts, week_summaries }
 import ./state { State }
 import ./sunday_club {
-  Club, bears, bills, colts, jets, lions, march, new_club, pass_deadline, rams, rows_with_kickoffs,
-  wait_until,
+  Club, bears, bills, club_with_kickoffs, colts, deadline_of, jets, lions, march, new_club,
+  pass_deadline, rams, rows_with_kickoffs, scheduled_club, wait_until,
 }
 
 with scenarios, test_tabs
+
+// The list of pools, the standings and My picks.
+fn open_screens(club: Club, player: TestClient) -> List<BrowserTab> {
+  [
+    player.open_tab("/"),
+    player.open_tab("/pools/{club.id}"),
+    player.open_tab("/pools/{club.id}/picks"),
+  ]
+}
+
+// ## In or out
+
+test "the list of pools tells each player where they stand" {
+  play(() => {
+    club = scheduled_club()
+    club.play_week(1, [bears, bears, lions], winners: [bears])
+    club.pick(club.bo, 2, jets)
+    (ann, bo, cy) = (club.ann.open_tab("/"), club.bo.open_tab("/"), club.cy.open_tab("/"))
+    expect ann.is_visible("Week 2 needs your pick")
+      and ann.has_text(css(".pool-card"), "Locks Sun, Mar 14, 6:00")
+    expect bo.is_visible("Week 2 pick is in")
+    expect cy.texts(css(".pool-card > *"))
+      == ["Sunday Club", "2 of 3 still standing", "Out in week 1"]
+    expect joined("Di")
+      .open_tab("/pools/{club.id}")
+      .is_visible("You aren't in that pool, or it has been deleted.")
+  })
+}
+
+test "someone who is out isn't told that a game that's off lets them survive" {
+  play(() => {
+    club = scheduled_club()
+    club.pick(club.bo, 2, rams)
+    club.play_week(1, [jets, bears], winners: [jets, lions])
+    club.enter(2, rams, :called_off)
+    expect club.bo.open_tab("/pools/{club.id}/picks").texts(css(".alert"))
+      == ["You went out in week 1, so you can't pick any more."]
+  })
+}
+
+test "no screen asks a loser or a winner to pick, whatever became of their penciled games" {
+  set_time_limit(2m)
+  play(() => {
+    club = scheduled_club()
+    club.pick_all(2, [rams, rams])
+    club.pick_all(3, [bills, bills])
+    club.play_week(1, [jets, bears], winners: [jets, lions])
+    club.enter(2, rams, :called_off)
+    club.remove_game(3, bills)
+    tab = each(club.ann, club.bo, club.cy).open_tab("/")
+    expect not tab.is_visible("Week 2 needs your pick")
+    tab.visit("/pools/{club.id}")
+    expect tab.count(css(".my-status")) == 1 and tab.count(css(".my-status a")) == 0
+    for screen in ["picks?week=1", "picks?week=2", "picks?week=3", "picks/planner"] {
+      tab.visit("/pools/{club.id}/{screen}")
+      expect tab.count(css(".alert")) == 1 and tab.count(css(on_offer)) == 0
+    }
+  })
+}
+
+// ## When my pick locks
+
+test "My picks says that a pick can be changed until its own game locks" {
+  play(() => {
+    club = club_with_kickoffs()
+    tab = club.bo.open_tab("/pools/{club.id}/picks")
+    expect tab.is_visible("If you pick a game that kicks off sooner, your pick locks then.")
+    tab.click("Rams in week 1")
+    expect tab.has_text(css("main"), "yours to change, until Sun, Mar 7, 6:00")
+    tab.click("Bears in week 1")
+    expect tab.has_text(css("main"), "yours to change until Thu, Mar 4, 8:00")
+    expect tab.has_text(css("main"), "It stays secret until Sun, Mar 7, 6:00")
+    tab.visit("/pools/{club.id}/picks?week=2")
+    tab.click("Lions in week 2")
+    expect tab.has_text(css("main"), "unless you change it by Thu, Mar 11, 8:00")
+  })
+}
+
+test "the standings and the list of pools give my game's time, and notice it passing" {
+  set_time_limit(2m)
+  play(() => {
+    club = club_with_kickoffs()
+    club.pick(club.bo, 1, bears)
+    wait_until(march(4, 20) - 10s)
+    (home, standings) = (club.bo.open_tab("/"), club.bo.open_tab("/pools/{club.id}"))
+    expect [home, standings].all(tab => tab.has_text(css("main"), "Locks Thu, Mar 4, 8:00"))
+    expect standings.is_visible("Change your pick")
+    wait(13s)
+    expect home.is_visible("Week 1 pick is locked")
+    expect home.has_text(css("main"), "Secret until Sun, Mar 7, 6:00")
+    expect standings.is_visible("Your pick is locked. Their game has kicked off.")
+    expect not standings.is_visible("Change your pick")
+  })
+}
+
+test "a locked pick whose game is off isn't offered another team" {
+  play(() => {
+    club = club_with_kickoffs()
+    club.pick(club.bo, 1, bears)
+    club.enter(1, bears, :called_off)
+    wait_until(march(5, 12))
+    tab = club.bo.open_tab("/pools/{club.id}/picks")
+    expect tab.is_visible("Their game is off, so you survive, but they're spent.")
+    expect tab.count(css(on_offer)) == 0 and tab.count(css(".alert")) == 0
+  })
+}
+
+// ## When no game can be picked
+
+test "while a week has no game on, each screen says so, and none asks for a pick" {
+  set_time_limit(2m)
+  play(() => {
+    club = scheduled_club()
+    club.pick(club.bo, 1, bears)
+    wait_until(march(6, 18))
+    for team in [bears, jets] { club.enter(1, team, :called_off) }
+    club.remove_game(1, rams)
+    club.add_empty_week(4)
+
+    tab = club.cy.open_tab("/")
+    expect tab.texts(css(".badge")) == ["Week 1 has no games on"] and tab.count(css(".gold")) == 0
+    tab.click("Sunday Club")
+    expect tab.texts(css(".my-status h2")) == ["Week 1 has no games on"]
+    expect tab.count(css(".my-status a")) == 0
+    expect grid(tab) == ["Ann Alive | No games", "Bo Alive | Picked", "Cy (you) Alive | No games"]
+    for number in [1, 4] {
+      tab.visit("/pools/{club.id}/picks?week={number}")
+      expect tab.texts(css("main h2")) == ["Week {number} has no games on"]
+      expect tab.count(css(on_offer)) == 0
+    }
+
+    expect week_summaries(tab) == ["No games", "No pick", "No pick", "No games"]
+    expect week_summaries(club.open_games()) == ["No games on", "3 games", "3 games", "No games on"]
+  })
+}
+
+test "someone who had picked isn't told to pick again, or that taking it back is a loss" {
+  play(() => {
+    club = scheduled_club()
+    club.pick(club.bo, 1, bears)
+    club.call_off_all(1)
+    tab = club.bo.open_tab("/pools/{club.id}")
+    expect tab.is_visible("You have Bears in week 1") and tab.is_visible("Week 1 has no games on.")
+    expect tab.count(css(".my-status a")) == 0
+    tab.click("My picks")
+    expect tab.texts(css(".alert"))
+      == ["Your team's game is off. Keep them and you survive, but they're spent."]
+    tab.click("Bears in week 1")
+    expect tab.is_visible(
+      "If there's still no game on at the deadline, you're through without a pick."
+    )
+  })
+}
+
+test "a pick is asked for until the last game that's on kicks off, and then on no screen" {
+  set_time_limit(2m)
+  play(() => {
+    club = club_with_kickoffs()
+    for team in [jets, rams] { club.enter(1, team, :called_off) }
+    wait_until(march(4, 20) - 10s)
+    (home, tab) = (club.cy.open_tab("/"), club.cy.open_tab("/pools/{club.id}"))
+    for screen in [home, tab] {
+      expect screen.is_visible("Week 1 needs your pick")
+      expect screen.has_text(css("main"), "Locks Thu, Mar 4, 8:00")
+    }
+
+    wait(13s)
+    nothing_left = "Week 1 has no games left to pick"
+    expect [home, tab].all(it => it.is_visible(nothing_left) and it.count(css(".gold")) == 0)
+    expect grid(tab)[2] == "Cy (you) Alive | No games"
+    tab.click("My picks")
+    expect tab.texts(css("main h2")) == [nothing_left] and tab.count(css(on_offer)) == 0
+    expect week_summaries(tab) == ["No games", "No pick", "No pick"]
+  })
+}
+
+test "the list of pools asks for the next pick as soon as a washed-out week has passed" {
+  play(() => {
+    club = scheduled_club()
+    club.call_off_all(1)
+    wait_until(deadline_of(1) - 10s)
+    tab = club.cy.open_tab("/")
+    wait(13s)
+    expect tab.is_visible("Week 2 needs your pick")
+  })
+}
+
+// ## When my teams run short
 
 // Week 3 has just Bears at Lions on Thursday the 18th, and Jets at Bills. It's the Monday before,
 // and Bo has spent the Jets and one more team.
@@ -32,15 +221,6 @@ fn club_in_week_3(also_spent: Int) -> Club {
   club.play_week(2, [colts, also_spent, colts], winners: [colts, also_spent])
   wait_until(march(15, 12))
   club
-}
-
-// The list of pools, the standings and My picks.
-fn open_screens(club: Club, player: TestClient) -> List<BrowserTab> {
-  [
-    player.open_tab("/"),
-    player.open_tab("/pools/{club.id}"),
-    player.open_tab("/pools/{club.id}/picks"),
-  ]
 }
 
 fn expect_to_be_asked(club: Club, player: TestClient, until: Str) {
