@@ -9,6 +9,15 @@ import ./sunday_club {
 
 with scenarios, test_tabs
 
+test "a screen opens on the next week, or on the nearest to the one in its address" {
+  play(() => {
+    club = scheduled_club()
+    club.play_week(1, [bears, bears, bears], winners: [bears])
+    (query, week) = each(("", "Week 2"), ("?week=99", "Week 3"), ("?week=0", "Week 1"))
+    expect shown_week(club.ann.open_tab("/pools/{club.id}/{each("picks", "games")}{query}")) == week
+  })
+}
+
 test "with no result due, Games opens on the next week, or else on the last" {
   play(() => {
     (club, _) = club_of_four([])

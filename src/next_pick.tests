@@ -9,12 +9,14 @@ import ./account { joined }
 import ./board
 import ./main { play }
 import ./picks
+import ./players
+import ./pools
 import ./schedule
 import ./screens { grid, on_offer, plain_texts, week_summaries }
 import ./state { State }
 import ./sunday_club {
   Club, bears, bills, club_with_kickoffs, colts, deadline_of, jets, lions, march, new_club,
-  pass_deadline, rams, rows_with_kickoffs, scheduled_club, wait_until,
+  pass_deadline, rams, rows_with_kickoffs, scheduled_club, team_names, wait_until,
 }
 
 with scenarios, test_tabs
@@ -44,6 +46,31 @@ test "the list of pools tells each player where they stand" {
     expect joined("Di")
       .open_tab("/pools/{club.id}")
       .is_visible("You aren't in that pool, or it has been deleted.")
+  })
+}
+
+test "each of my pools has its own status, time and spent teams, and the newest is listed first" {
+  play(() => {
+    club = scheduled_club()
+    club.pick(club.bo, 1, bears)
+    wait(1h)
+
+    // Cy is this one's commissioner.
+    office_id = club.cy.send(Server.pools.start("Office Pool", team_names))
+    office = Club { id: office_id, ann: club.cy, bo: club.bo, cy: club.cy }
+    office.add_week(1, deadline: march(6, 18))
+    office.add_week(2, deadline: march(13, 18))
+    _ = club.bo.send(Server.players.join(office.invitation()))
+
+    tab = club.bo.open_tab("/")
+    expect tab.texts(css(".pool-card :is(h2, .badge)"))
+      == ["Office Pool", "Week 1 needs your pick", "Sunday Club", "Week 1 pick is in"]
+    expect plain_texts(tab, ".pool-card small").map(text => Text(text.cut('(').0))
+      == ["Locks Sat, Mar 6, 6:00 PM ", "Locks Sun, Mar 7, 6:00 PM "]
+    tab.visit("/pools/{office.id}/picks?week=2")
+    tab.click("Bears in week 2")
+    expect office.season(club.bo).my_picks == [none, bears]
+    expect club.season(club.bo).my_picks == [bears, none, none]
   })
 }
 
@@ -125,6 +152,50 @@ test "a locked pick whose game is off isn't offered another team" {
   })
 }
 
+test "an early draw is called a draw, and leaves me standing" {
+  set_time_limit(2m)
+  play(() => {
+    club = scheduled_club()
+    club.set_kickoff(1, bears, march(4, 20))
+    club.pick(club.bo, 1, bears)
+    wait_until(march(5, 12))
+    club.enter(1, bears, :draw)
+    [home, standings, my_picks] = open_screens(club, club.bo) else never
+    for tab in [standings, my_picks] {
+      expect tab.has_text(css("main p"), "Bears drew, but you stay in if everyone loses.")
+    }
+
+    expect my_picks.texts(css("[aria-pressed=true] > *")) == ["Bears", "your locked pick, drew"]
+    expect home.is_visible("Week 1 pick is locked") and home.is_visible("3 of 3 still standing")
+  })
+}
+
+test "a game that's off locks my pick, and stays off, only from the kickoff that it was moved to" {
+  set_time_limit(2m)
+  play(() => {
+    club = scheduled_club()
+    club.set_kickoff(1, bears, march(4, 20))
+    club.pick(club.bo, 1, bears)
+    wait_until(march(3, 12))
+    club.enter(1, bears, :called_off)
+    club.set_kickoff(1, bears, march(6, 20))
+
+    wait_until(march(5, 12))
+    [home, standings, my_picks] = open_screens(club, club.bo) else never
+    expect [home, standings].all(tab => tab.has_text(css("main"), "Locks Sat, Mar 6, 8:00"))
+    expect standings.is_visible("Change your pick") and my_picks.is_enabled("Jets in week 1")
+    expect my_picks.has_text(css(".alert"), "Or pick another team.")
+    expect my_picks.has_text(css("main"), "yours to change until Sat, Mar 6, 8:00")
+    for tab in [home, standings, my_picks] { tab.close() }
+
+    wait_until(march(6, 20))
+    expect club.bo.open_tab("/pools/{club.id}/picks").is_visible("Your week 1 pick is locked")
+    expect club.enter(1, bears, :undecided) fails e
+      and e.message == "Bears at Lions was off when it locked, so it stays off."
+    expect club.open_games().is_visible("It was off when it locked, so it stays off.")
+  })
+}
+
 // ## When no game can be picked
 
 test "while a week has no game on, each screen says so, and none asks for a pick" {
@@ -191,6 +262,32 @@ test "a pick is asked for until the last game that's on kicks off, and then on n
     tab.click("My picks")
     expect tab.texts(css("main h2")) == [nothing_left] and tab.count(css(on_offer)) == 0
     expect week_summaries(tab) == ["No games", "No pick", "No pick"]
+  })
+}
+
+test "if my game is off and the rest have kicked off, I can only take my pick back" {
+  set_time_limit(2m)
+  play(() => {
+    club = scheduled_club()
+    club.set_kickoff(1, bears, march(4, 20))
+    club.pick(club.bo, 1, rams)
+    wait_until(march(3, 12))
+    for team in [jets, rams] { club.enter(1, team, :called_off) }
+    earlier = club.bo.open_tab("/")
+    expect earlier.is_visible("Week 1 pick is in")
+    earlier.close()
+
+    wait_until(march(5, 12))
+    [home, standings, my_picks] = open_screens(club, club.bo) else never
+    expect home.is_visible("Week 1 has no games left to pick")
+    expect standings.texts(css(".my-status > *"))[..3]
+      == ["You have Rams in week 1", "Their game is off.", "Week 1 has no games left to pick."]
+    expect not standings.is_visible("Change your pick")
+    expect my_picks.has_text(css("main"), "You can take your pick back until Sun, Mar 7, 6:00")
+    expect my_picks.texts(css("{on_offer} .team-name")) == ["Rams"]
+    my_picks.click("Rams in week 1")
+    my_picks.click("Take it back")
+    expect club.season(club.bo).my_picks == [none, none, none]
   })
 }
 

@@ -1,5 +1,6 @@
 // Pasting a week's games.
 import test_tabs { BrowserTab, css }
+import time
 import server/scenarios
 import ../share/naming { TeamName }
 import ./main { play }
@@ -94,5 +95,19 @@ test "ignored words aren't listed for a paste that's refused, and are for one th
     paste(tab, "Chicago Bears at Lions\nJets at Bills\nColts v Los Angeles Rams")
     expect not tab.is_visible("Add these games")
     expect tab.texts(css(".ignored li")) == ["“Chicago” before Bears", "“Los Angeles” before Rams"]
+  })
+}
+
+test "a time that the clocks repeat means the first, and ignored words go when the week is left" {
+  play(() => {
+    club = new_club()
+    club.add_week(1)
+    club.add_empty_week(2, deadline: time.parse("2027-11-07T18:00:00Z"))
+    tab = club.tab_in("America/New_York", "Ann", "games?week=2")
+    paste(tab, "Chicago Bears at Lions, 2027-11-07 01:30")
+    expect club.week(2).games.map(game => game.kickoff) == [time.parse("2027-11-07T05:30:00Z")]
+    expect tab.texts(css(".ignored li")) == ["“Chicago” before Bears"]
+    for week in ["#week-1", "#week-2"] { tab.click(css(week)) }
+    expect tab.texts(css(".game-row p")) == ["Bears at Lions"] and tab.count(css(".ignored")) == 0
   })
 }

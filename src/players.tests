@@ -177,6 +177,25 @@ test "a friend with no account follows the commissioner's link and joins" with t
   })
 }
 
+test "after the first deadline, the link turns a stranger away and leads a player to the pool"
+    with test_tabs {
+  play(() => {
+    club = scheduled_club()
+    pass_deadline(1)
+    path = "/join/{club.invitation()}"
+    di = joined("Di").open_tab(path)
+    expect di.texts(css(".turf p")) == [
+      "Run by Ann, with 3 players so far.",
+      "The first deadline has passed, so it's too late to join.",
+    ]
+    expect di.count(css(".turf :is(button, a)")) == 0
+
+    bo = club.bo.open_tab(path)
+    bo.click("You're in. Go to the pool")
+    expect bo.address() == "/pools/{club.id}"
+  })
+}
+
 test "one player leaves, and the commissioner removes another" with test_tabs {
   play(() => {
     club = new_club()

@@ -22,7 +22,7 @@ pub const bills = 3
 pub const rams = 4
 pub const colts = 5
 
-const team_names: List<TeamName> = ["Bears", "Lions", "Jets", "Bills", "Rams", "Colts"]
+pub const team_names: List<TeamName> = ["Bears", "Lions", "Jets", "Bills", "Rams", "Colts"]
 
 pub data Club { id: Text, ann: TestClient, bo: TestClient, cy: TestClient }
 
