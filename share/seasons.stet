@@ -42,28 +42,28 @@ pub fn Season.is_on_offer(self, number: Int, game: Game) -> Bool {
   game.result is :undecided and not @is_locked(number, game.home)
 }
 
-// Whether none of an open week's games can be picked, or a past week was washed out.
-pub fn Season.has_no_games(self, number: Int) -> Bool {
-  week = @week(number)
-  if not @is_open(number) { return week.is_washed_out() }
-  not week.games.any(game => @is_on_offer(number, game))
+pub fn Season.has_game_on_offer(self, number: Int) -> Bool {
+  @week(number).games.any(game => @is_on_offer(number, game))
 }
 
 pub fn Season.have_i_spent(self, team: TeamId) -> Bool {
   @my_week_for(team) is some(held) and @is_locked(held, team)
 }
 
-// The teams that I could pick for a week, including any that I'd have to move from another.
-pub fn Season.my_choices(self, number: Int) -> List<TeamId> {
-  List.filled_by(@teams.size, i => TeamId(i)).filter(team => {
-    game = @week(number).game_of(team) else return false
-    @is_on_offer(number, game) and not @have_i_spent(team)
-  })
+// Whether I could pick a team for a week, even if I'd have to move it from another.
+fn Season.could_i_pick(self, number: Int, team: TeamId) -> Bool {
+  game = @week(number).game_of(team) else return false
+  @is_on_offer(number, game) and not @have_i_spent(team)
 }
 
-// Whether some of a week's games can be picked, but none by me.
-pub fn Season.have_i_run_out(self, number: Int) -> Bool {
-  @is_open(number) and not @has_no_games(number) and @my_choices(number).is_empty()
+fn Season.team_ids(self) -> List<TeamId> { List.filled_by(@teams.size, i => TeamId(i)) }
+
+pub fn Season.have_i_a_choice(self, number: Int) -> Bool {
+  @team_ids().any(team => @could_i_pick(number, team))
+}
+
+pub fn Season.my_choices(self, number: Int) -> List<TeamId> {
+  @team_ids().filter(team => @could_i_pick(number, team))
 }
 
 // When the last of those teams can no longer be picked. One that I hold in another week is spent as
@@ -75,14 +75,6 @@ pub fn Season.my_last_chance(self, number: Int) -> Moment? {
       min(@week(number).lock_for(team), @week(held).lock_for(team))
     })
     .max()
-}
-
-// When my pick for an open week locks. If I have none, it's my last chance to make one.
-pub fn Season.my_lock(self, number: Int) -> Moment {
-  match @my_pick(number) {
-    some(team) => @week(number).lock_for(team)
-    none => @my_last_chance(number) else @week(number).deadline
-  }
 }
 
 pub fn Season.still_in(self) -> List<Int> {

@@ -2,6 +2,7 @@
 import server/backend { Now, User }
 import ../share/games { Week, WeekNumber, first_open }
 import ../share/naming { TeamId, are_all_different }
+import ../share/prospects { Status, my_status }
 import ../share/seasons { Fan, Season }
 import ../share/survival { LockedWeek }
 import ./access { Member }
@@ -33,65 +34,20 @@ fn with_labels(db: State, pool_id: Str, fans: [Fan]) -> List<Fan> {
   })
 }
 
-// Each number is a week's.
-pub type Status =
-  | won
-  | out(Int)
-  | locked(Int)
-  | picked(Int)
-  | to_pick(Int)
-  | no_games(Int)
-  | no_games_left(Int)  // The only ones that aren't off have kicked off.
-  | no_team_left(Int)   // Others may still pick, but this player has no pick, and can't make one.
-  | no_open_week
-
-// `deadline` is when this player's next pick locks, or their last chance to make it. Once that has
-// gone, it's the week's deadline.
-pub data Summary {
-  key id: Text,
-  name: Text,
-  player_count: Int,
-  alive_count: Int,
-  status: Status,
-  deadline: Moment?,
-}
+pub data Summary { key id: Text, name: Text, player_count: Int, alive_count: Int, status: Status }
 
 export query my_pools(user: User, db: State, now: Now) -> List<Summary> {
   access.memberships(db, user).map(member => summarize(season_for(db, member, now)))
 }
 
 pub fn summarize(shown: Season) -> Summary {
-  status = status_in(shown)
   Summary {
     id: shown.pool_id,
     name: shown.pool_name,
     player_count: shown.players.size,
     alive_count: shown.still_in().size,
-    status,
-    deadline: match status {
-      :picked(number) | :to_pick(number) | :no_games(number) | :no_games_left(number) =>
-        shown.my_lock(number)
-      :locked(number) | :no_team_left(number) => shown.week(number).deadline
-      :won | :out(_) | :no_open_week => none
-    },
+    status: my_status(shown),
   }
-}
-
-fn status_in(shown: Season) -> Status {
-  if shown.out_in(shown.me) is some(last_week) { return :out(last_week) }
-  if shown.winner() is not none { return :won }
-  number = shown.next_week else return :no_open_week
-  if shown.is_my_pick_locked(number) { return :locked(number) }
-  if shown.has_no_games(number) {
-    return if shown.week(number).has_only_early_games() {
-      :no_games_left(number)
-    } else {
-      :no_games(number)
-    }
-  }
-
-  if shown.my_pick(number) is not none { return :picked(number) }
-  if shown.have_i_run_out(number) { :no_team_left(number) } else { :to_pick(number) }
 }
 
 // One player's part of the saved data. `picks` has an item for each week, which is none if the

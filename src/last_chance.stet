@@ -17,9 +17,8 @@ pub proof fn asked_players_can_pick(db: State, user: User, pool_id: Text, now: M
   claim if access.member(db, user, pool_id) returns member {
     if board.season_for(db, member, now) returns shown {
       if board.summarize(shown) returns summary {
-        if summary.status is :to_pick(number) {
-          summary.deadline is some(until)
-            and now < until
+        if summary.status is :playing(number, _, :to_pick(until)) {
+          now < until
             and if now <= at < until {
               if board.season_for(db, member, at) returns _ {
                 any team in shown.my_choices(number) {
@@ -35,7 +34,7 @@ pub proof fn asked_players_can_pick(db: State, user: User, pool_id: Text, now: M
   if access.member(db, user, pool_id) returns member {
     if board.season_for(db, member, now) returns shown {
       if board.summarize(shown) returns summary {
-        if summary.status is :to_pick(number) {
+        if summary.status is :playing(number, _, :to_pick(until)) {
           prove shown.next_week == number and shown.my_pick(number) is none
           prove every team in shown.my_choices(number) {
             now < shown.week(number).lock_for(team)
@@ -46,7 +45,7 @@ pub proof fn asked_players_can_pick(db: State, user: User, pool_id: Text, now: M
             choices_are_unlocked(db, pool_id, user.id, now, shown, number, team)
           }
 
-          if now <= at < shown.my_lock(number) {
+          if now <= at < until {
             if board.season_for(db, member, at) returns then_shown {
               rounds_stay_until_deadline(db, pool_id, user.id, now, shown, at, then_shown)
               prove then_shown.picking_refusal() is none

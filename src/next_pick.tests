@@ -5,6 +5,7 @@ import test_tabs { BrowserTab, css }
 import server/backend { fake_user }
 import server/scenarios { TestClient, wait }
 import ../share/games { Matchup }
+import ../share/prospects { my_prospect }
 import ./account { joined }
 import ./board
 import ./main { play }
@@ -495,17 +496,17 @@ test "I'm asked for a pick just while I can make one, and am given the time when
     (season, summary) = (board.season(ann, db, now, "club"), board.my_pools(ann, db, now)[0])
     for number in 1..=3 {
       if not season.is_open(number) or season.my_pick(number) is not none { continue }
-      can_pick = accepts_a_pick(db, number, now)
-      until = season.my_lock(number)
-      expect (season.has_no_games(number) or season.have_i_run_out(number)) == not can_pick
-      if can_pick {
-        expect now < until and accepts_a_pick(db, number, until - 1ms)
+      prospect = my_prospect(season, number)
+      if prospect is :to_pick(until) {
+        expect now < until and [now, until - 1ms].all(at => accepts_a_pick(db, number, at))
         expect not accepts_a_pick(db, number, until)
+      } else {
+        expect prospect is :no_games(none, _) | :no_team_left(none)
+        expect not accepts_a_pick(db, number, now)
       }
 
       if number == season.next_week {
-        expect (summary.status == :to_pick(number)) == can_pick
-        expect not can_pick or summary.deadline == until
+        expect summary.status == :playing(number, deadline_of(number), prospect)
       }
     }
   }

@@ -88,7 +88,7 @@ def check_that_a_pick_is_asked_for(pool_id):
     call("picks/take_back", pool_id=pool_id, number=1, team=1)
     deadline = call("board/season", pool_id=pool_id)["weeks"][0]["deadline"]
     [summary] = call("board/my_pools")
-    assert (summary["status"], summary["deadline"]) == ({"to_pick": 1}, deadline), summary
+    assert summary["status"] == {"playing": [1, deadline, {"to_pick": deadline}]}, summary
 
 
 def check_that_no_change_stalls_the_rest(pool_id):

@@ -11,6 +11,11 @@ pub fn describe(deadline: Moment) -> Text {
 
 pub view Deadline(at: Moment) { "{describe(at)} (" <RelativeTime at={at}/> ")" }
 
+// For a pick that has locked before its deadline.
+pub view SecretUntil(deadline: Moment) {
+  <p>"It stays secret, and nobody goes out, until " <Deadline at={deadline}/> "."</p>
+}
+
 // The line that goes with a game, if it has a kickoff or has locked.
 pub view Kickoff(at: Moment?, is_locked: Bool) {
   if at is not none or is_locked {

@@ -1,5 +1,6 @@
 // The first screen, which lists a person's pools.
 import icons { Icon }
+import ../../share/prospects { Prospect }
 import ../../src/board { Summary }
 import ./deadlines { Deadline, RefreshAt }
 import ./layout { HomeLayout }
@@ -28,21 +29,46 @@ view PoolCard(pool: Summary) {
     <h2>{pool.name}</h2>
     <p>"{pool.alive_count} of {pool.player_count} still standing"</p>
     match pool.status {
+      :out(last_week) => <span class="badge">"Out in week {last_week}"</span>
       :won => <span class="badge gold">"You won"</span>
-      :out(number) => <span class="badge">"Out in week {number}"</span>
-      :locked(number) => <span class="badge">"Week {number} pick is locked"</span>
-      :picked(number) => <span class="badge">"Week {number} pick is in"</span>
-      :to_pick(number) => <span class="badge gold">"Week {number} needs your pick"</span>
-      :no_games(number) => <span class="badge">"Week {number} has no games on"</span>
-      :no_games_left(number) => <span class="badge">"Week {number} has no games left to pick"</span>
-      :no_team_left(number) => <span class="badge">{outcomes.describe_no_team_left(number)}</span>
       :no_open_week => <span class="badge">"You're in"</span>
-    }
-    if pool.deadline is some(deadline) and pool.status is not :no_team_left(_) {
-      <small>
-        if pool.status is :locked(_) { "Secret until " } else { "Locks " } <Deadline at={deadline}/>
-      </small>
+      :playing(number, deadline, prospect) => <NextWeek
+        number={number}
+        deadline={deadline}
+        prospect={prospect}
+      />
     }
   </a>
-  <RefreshAt deadline={pool.deadline}/>
+}
+
+view NextWeek(number: Int, deadline: Moment, prospect: Prospect) {
+  match prospect {
+    :to_pick(last_chance) => {
+      <span class="badge gold">"Week {number} needs your pick"</span>
+      <Countdown label="Locks" to={last_chance}/>
+    }
+    // A pick whose game is off still gets me through, so having no other team isn't news here.
+    :picked(pick) | :no_team_left(some(pick)) => {
+      <span class="badge">"Week {number} pick is in"</span>
+      <Countdown label="Locks" to={pick.locks_at}/>
+    }
+    :locked(_) => {
+      <span class="badge">"Week {number} pick is locked"</span>
+      <Countdown label="Secret until" to={deadline}/>
+    }
+    :no_games(pick, why) => {
+      <span class="badge">{outcomes.describe_no_games(number, why)}</span>
+      <Countdown label="Locks" to={pick?.locks_at else deadline}/>
+    }
+    :no_team_left(none) => {
+      <span class="badge">{outcomes.describe_no_team_left(number)}</span>
+      <RefreshAt deadline={deadline}/>
+    }
+  }
+}
+
+// A time at which the card will have something else to say.
+view Countdown(label: Str, to: Moment) {
+  <small>"{label} " <Deadline at={to}/></small>
+  <RefreshAt deadline={to}/>
 }

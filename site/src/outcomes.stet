@@ -1,6 +1,7 @@
 // How a player's week is described.
 import icons { Icon }
 import ../../share/games { Outcome, Week }
+import ../../share/prospects { NoGames }
 import ../../share/seasons { Season }
 
 pub table describe(outcome: Outcome) -> Str {
@@ -15,15 +16,20 @@ pub table describe(outcome: Outcome) -> Str {
 
 // What's shown in place of a team, for a player who has none that week.
 pub fn describe_no_pick(season: Season, number: Int) -> Str {
-  if season.has_no_games(number) { "No games" } else { "No pick" }
+  has_games = if season.is_open(number) {
+    season.has_game_on_offer(number)
+  } else {
+    not season.week(number).is_washed_out()
+  }
+
+  if has_games { "No pick" } else { "No games" }
 }
 
 // For an open week none of whose games can be picked.
-pub fn describe_no_games(week: Week) -> Text {
-  if week.has_only_early_games() {
-    "Week {week.number} has no games left to pick"
-  } else {
-    "Week {week.number} has no games on"
+pub fn describe_no_games(number: Int, why: NoGames) -> Text {
+  match why {
+    :none_on => "Week {number} has no games on"
+    :none_left => "Week {number} has no games left to pick"
   }
 }
 

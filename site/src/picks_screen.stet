@@ -2,9 +2,10 @@
 import icons { Icon }
 import ../../share/games { Game, Week, WeekNumber }
 import ../../share/naming { TeamId }
+import ../../share/prospects { my_prospect }
 import ../../share/seasons { Season }
 import ../../src/board
-import ./deadlines { Deadline, Kickoff, describe }
+import ./deadlines { Deadline, Kickoff, SecretUntil, describe }
 import ./outcomes { OutcomeIcon }
 import ./pick_button { PickButton }
 import ./pool_layout { Heading, PoolLayout }
@@ -52,70 +53,78 @@ view WeekLabel(season: Season, week: Week) {
 }
 
 view WeekHeading(season: Season, week: Week) {
-  live pick = season.my_pick(week.number)
-  live lock = season.my_lock(week.number)
+  live prospect = my_prospect(season, week.number)
 
-  <hgroup>
-    if not season.may_pick(week.number) {
-      <h2>"Week {week.number}'s games"</h2>
-      <p>"Deadline: " <Deadline at={week.deadline}/></p>
-    } else if @pick is some(team) and season.is_locked(week.number, team) {
+  match @prospect {
+    :to_pick(last_chance) => {
+      <PickPrompt season={season} week={week} until={last_chance}/>
+      if season.my_choices(week.number).any(team => week.lock_for(team) < last_chance) {
+        <p>"If you pick a game that kicks off sooner, your pick locks then."</p>
+      }
+    }
+    :picked(pick) => <PickPrompt season={season} week={week} until={pick.locks_at}/>
+    :locked(pick) => {
       <h2>"Your week {week.number} pick is locked"</h2>
-      <p>{outcomes.describe_locked_pick(season.teams[team], week.outcome_for(team))}</p>
-      <p>"It stays secret, and nobody goes out, until " <Deadline at={week.deadline}/> "."</p>
-    } else if season.has_no_games(week.number) {
-      <h2>{outcomes.describe_no_games(week)}</h2>
+      <p>{outcomes.describe_locked_pick(season.teams[pick.team], week.outcome_for(pick.team))}</p>
+      <SecretUntil deadline={week.deadline}/>
+    }
+    :no_games(_, why) => {
+      <h2>{outcomes.describe_no_games(week.number, why)}</h2>
       <p>
         "If that's still so on " <Deadline at={week.deadline}/>
         ", anyone with no pick is through, and spends no team."
       </p>
-      if @pick is not none {
-        <p>"You can take your pick back until " <Deadline at={@lock}/> "."</p>
-      }
-    } else if season.have_i_run_out(week.number) {
-      <h2>{outcomes.describe_no_team_left(week.number)}</h2>
-      if @pick is none {
-        <p>{outcomes.describe_running_out(week)}</p>
-      } else {
-        <p>"You can take your pick back until " <Deadline at={@lock}/> "."</p>
-      }
-    } else {
-      if season.weeks.get(week.number - 2) is some(previous) and @lock <= previous.deadline {
-        <h2>"Pencil in week {week.number}"</h2>
-        <p>
-          "Every team that you could pick is down for an earlier week. You can move one until "
-          <Deadline at={@lock}/> "."
-        </p>
-      } else if week.number != season.next_week {
-        <h2>"Pencil in week {week.number}"</h2>
-        <p>
-          "Only you can see it. It stands as your pick unless you change it by "
-          <Deadline at={@lock}/> "."
-        </p>
-      } else if @lock == week.deadline {
-        <h2>"Who wins in week {week.number}?"</h2>
-        <p>"Your pick is secret, and yours to change, until " <Deadline at={@lock}/> "."</p>
-      } else {
-        <h2>"Who wins in week {week.number}?"</h2>
-        <p>"Your pick is yours to change until " <Deadline at={@lock}/> "."</p>
-        <p>"It stays secret until " <Deadline at={week.deadline}/> "."</p>
-      }
-      if @pick is none and season.my_choices(week.number).any(team => week.lock_for(team) < @lock) {
-        <p>"If you pick a game that kicks off sooner, your pick locks then."</p>
-      }
     }
-  </hgroup>
+    :no_team_left(pick) => {
+      <h2>{outcomes.describe_no_team_left(week.number)}</h2>
+      if pick is none { <p>{outcomes.describe_running_out(week)}</p> }
+    }
+  }
+  if @prospect is :no_games(some(pick), _) | :no_team_left(some(pick)) {
+    <p>"You can take your pick back until " <Deadline at={pick.locks_at}/> "."</p>
+  }
+}
+
+// For a week whose pick I can make or change.
+view PickPrompt(season: Season, week: Week, until: Moment) {
+  if week.number == season.next_week {
+    <h2>"Who wins in week {week.number}?"</h2>
+    if until == week.deadline {
+      <p>"Your pick is secret, and yours to change, until " <Deadline at={until}/> "."</p>
+    } else {
+      <p>"Your pick is yours to change until " <Deadline at={until}/> "."</p>
+      <p>"It stays secret until " <Deadline at={week.deadline}/> "."</p>
+    }
+  } else {
+    <h2>"Pencil in week {week.number}"</h2>
+    <p>
+      if season.weeks.get(week.number - 2) is some(previous) and until <= previous.deadline {
+        "Every team that you could pick is down for an earlier week. You can move one until "
+      } else {
+        "Only you can see it. It stands as your pick unless you change it by "
+      }
+      <Deadline at={until}/> "."
+    </p>
+  }
 }
 
 view WeekPicker(season: Season, week: Week) {
   live can_change = season.may_pick(week.number) and not season.is_my_pick_locked(week.number)
+  live open_pick = if @can_change { season.my_pick(week.number) } else { none }
 
-  <WeekHeading season={season} week={week}/>
-  if @can_change and week.outcome_for(season.my_pick(week.number)) is :called_off {
+  <hgroup>
+    if season.may_pick(week.number) {
+      <WeekHeading season={season} week={week}/>
+    } else {
+      <h2>"Week {week.number}'s games"</h2>
+      <p>"Deadline: " <Deadline at={week.deadline}/></p>
+    }
+  </hgroup>
+  if @open_pick is some(team) and week.outcome_for(team) is :called_off {
     <p class="alert warning">
       "Your team's game is off. Keep them and you survive, but they're spent."
       match season.my_last_chance(week.number) {
-        some(at) if at < season.my_lock(week.number) => " Or pick another team by {describe(at)}."
+        some(at) if at < week.lock_for(team) => " Or pick another team by {describe(at)}."
         some(_) => " Or pick another team."
         none => {}
       }
@@ -133,7 +142,7 @@ view WeekPicker(season: Season, week: Week) {
         <Side season={season} number={week.number} game={game} team={game.home}/>
       </li>
     }
-    if @can_change and season.my_pick(week.number) is some(team) and week.game_of(team) is none {
+    if @open_pick is some(team) and week.game_of(team) is none {
       <li class="matchup removed">
         <PickButton season={season} number={week.number} game={none} team={team}>
           <TeamName teams={season.teams} team={team}/>

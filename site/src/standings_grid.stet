@@ -3,6 +3,7 @@ import fields
 import icons { Icon }
 import unicode
 import extra/data_table
+import ../../share/prospects { my_prospect }
 import ../../share/seasons { Season }
 import ./outcomes { OutcomeIcon }
 import ./team_styles { TeamName }
@@ -75,20 +76,36 @@ view PickCell(season: Season, row: GridRow, number: Int) {
       <OutcomeIcon outcome={entry.outcome}/>
     </span>
   } else if number == season.next_week and row.out_in is none {
-    if row.player == season.me and season.my_pick(number) is some(team) {
-      <span class="pick sealed" data-tip="Only you can see this">
-        <TeamName teams={season.teams} team={team}/><Icon name={icons.eye_off}/>
-      </span>
-    } else if season.players.get(row.player)?.has_picked == true {
-      <span class="pick sealed" data-tip="Hidden until the deadline">
-        "Picked"<Icon name={icons.eye_off}/>
-      </span>
-    } else if season.has_no_games(number) {
-      <span class="pick muted">"No games"</span>
-    } else if row.player == season.me and season.have_i_run_out(number) {
-      <span class="pick muted">"No team left"</span>
+    if row.player == season.me {
+      <MyNextPick season={season} number={number}/>
     } else {
-      <span class="pick muted">"Not yet"</span>
+      <RivalsNextPick season={season} player={row.player} number={number}/>
     }
+  }
+}
+
+view MyNextPick(season: Season, number: Int) {
+  match my_prospect(season, number) {
+    :picked(pick) | :locked(pick) | :no_games(some(pick), _) | :no_team_left(some(pick)) => {
+      <span class="pick sealed" data-tip="Only you can see this">
+        <TeamName teams={season.teams} team={pick.team}/><Icon name={icons.eye_off}/>
+      </span>
+    }
+    :no_games(none, _) => <span class="pick muted">"No games"</span>
+    :no_team_left(none) => <span class="pick muted">"No team left"</span>
+    :to_pick(_) => <span class="pick muted">"Not yet"</span>
+  }
+}
+
+// Of a rival, the standings tell only whether they've picked, and whether anyone could.
+view RivalsNextPick(season: Season, player: Int, number: Int) {
+  if season.players.get(player)?.has_picked == true {
+    <span class="pick sealed" data-tip="Hidden until the deadline">
+      "Picked"<Icon name={icons.eye_off}/>
+    </span>
+  } else {
+    <span class="pick muted">
+      if season.has_game_on_offer(number) { "Not yet" } else { "No games" }
+    </span>
   }
 }
