@@ -40,7 +40,7 @@ pub data Week {
 // Weeks are saved as they are, and every player in the pool may see all of one.
 pub Week is Json
 
-pub fn Week.is_locked(self, now: Moment) -> Bool { now >= @deadline }
+pub fn Week.is_past_deadline(self, now: Moment) -> Bool { now >= @deadline }
 
 // When one of this week's games locks.
 pub fn Week.lock_of(self, game: Game) -> Moment {
@@ -59,7 +59,7 @@ pub fn Week.is_off_before_lock(self, game: Game) -> Bool {
 }
 
 pub fn first_open(weeks: [Week], now: Moment) -> read Week? {
-  weeks.first_where(week => not week.is_locked(now))
+  weeks.first_where(week => not week.is_past_deadline(now))
 }
 
 pub fn Week.game_of(self, team: TeamId) -> Game? { @games.first_where(game => game.has(team)) }

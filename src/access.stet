@@ -97,7 +97,7 @@ pub fn week(db: State, caller: Member, number: Int) -> Week {
 // A week whose deadline is still to come.
 pub fn open_week(db: State, caller: Member, number: Int, now: Moment) -> Week {
   found = week(db, caller, number)
-  if found.is_locked(now) { fail calls.invalid("Week {number}'s deadline has passed.") }
+  if found.is_past_deadline(now) { fail calls.invalid("Week {number}'s deadline has passed.") }
   found
 }
 
@@ -105,7 +105,7 @@ pub fn open_week(db: State, caller: Member, number: Int, now: Moment) -> Week {
 // deadline passed meanwhile, the commissioner could read the picks of a week that then reopened.
 pub fn movable_week(db: State, caller: Member, number: Int, now: Moment) -> Week {
   found = open_week(db, caller, number, now)
-  if found.is_locked(now + 5m) {
+  if found.is_past_deadline(now + 5m) {
     fail calls.invalid("Week {number} locks within five minutes, so its deadline is fixed.")
   }
 
@@ -118,7 +118,7 @@ pub fn pick(db: State, caller: Member, player_id: Str, number: Int, now: Moment)
     or (db.weeks.row((caller.pool_id, number)) is some(saved) and saved.deadline <= now)
   claim result == if may_see { db.saved_pick(caller.pool_id, player_id, number) } else { none }
 
-  if player_id != caller.id and not db.is_locked(caller.pool_id, number, now) { return none }
+  if player_id != caller.id and not db.is_past_deadline(caller.pool_id, number, now) { return none }
   stored = try db.picks.get((caller.pool_id, player_id, number))
   stored.read(private_rows.read_as(player_id))?.team
 }

@@ -2,12 +2,13 @@
 import calls { Seen }
 import server/backend { Now, User }
 import ../share/games { Game, Result, WeekNumber }
+import ../share/listed_weeks { ListedWeek }
 import ../share/naming { TeamId }
 import ../share/seasons { Season }
 import ../share/survival
 import ./access
 import ./board
-import ./schedule { ListedWeek }
+import ./schedule
 import ./state { State }
 import ./true_season { is_true_season, saved_weeks }
 

@@ -191,14 +191,14 @@ fn check_schedule(club: Club, paper: PaperPool) {
   listed = club.ann.send(Server.schedule.list(club.id))
   expect listed.map(it => it.week.deadline) == paper.weeks.map(week => week.deadline)
   for i, it in listed {
-    expect it.is_locked == (i < paper.past)
-    on_paper = paper.weeks[i].games.map(game => PaperGame { ..game, stays_off: false })
-    expect on_paper == it.week.games.map(game => PaperGame {
+    expect it.is_past_deadline == (i < paper.past)
+    expect paper.weeks[i].games == it.week.games.map(game => PaperGame {
       away: game.away,
       home: game.home,
       kickoff: game.kickoff,
       result: game.result,
       is_final: it.final_games.has(game),
+      stays_off: it.stays_off(game),
     })
 
     for team in 0..6 {

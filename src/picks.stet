@@ -42,7 +42,7 @@ export mutation choose(
   check_can_back(db, member, number, team, now)
   pick = Private(member.id, Pick { team })
   if moving_from is some(from)
-      and not db.is_locked(pool_id, from, now)
+      and not db.is_past_deadline(pool_id, from, now)
       and db.picks.get((pool_id, member.id, from)) == pick {
     check_can_let_go(db, member, from, team, now)
     db.picks.remove((pool_id, member.id, from))
@@ -51,7 +51,10 @@ export mutation choose(
   db.picks.remove((pool_id, member.id, number))
   if week_holding(db, pool_id, member.id, pick) is some(held) {
     name = member.team_name(team)
-    if db.is_locked(pool_id, held, now) { fail calls.invalid("You used {name} in week {held}.") }
+    if db.is_past_deadline(pool_id, held, now) {
+      fail calls.invalid("You used {name} in week {held}.")
+    }
+
     check_can_let_go(db, member, held, team, now)
     fail calls.invalid("You already have {name} down for week {held}.")
   }
@@ -154,7 +157,7 @@ pub spec fn is_valid_pick(
     and every held in 1..=max_weeks {
       if held != number and db.saved_pick(pool_id, user.id, held) == team {
         held == moving_from
-          and not db.is_locked(pool_id, held, now)
+          and not db.is_past_deadline(pool_id, held, now)
           and not has_kicked_off(db, pool_id, held, team, now)
       }
     }

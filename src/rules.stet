@@ -87,7 +87,7 @@ pub fn shown_weeks_stay_locked(before: State, after: State, tx: Tx) -> Bool {
   after.weeks.all_changes(before.weeks, ((pool_id, number), old_week, _) => {
     was = old_week else return true
     tx.now + slowest_save < was.deadline
-      or after.is_locked(pool_id, number, was.deadline)
+      or after.is_past_deadline(pool_id, number, was.deadline)
       or not after.pools.has(pool_id)
   })
 }
@@ -192,7 +192,8 @@ pub fn final_results_stay(before: State, after: State, tx: Tx) -> Bool {
 
 // This doesn't call `schedule.is_final`, or a mistake there would change the rule too.
 fn has_stood(weeks: [Week], week: Week, game: Game, now: Moment) -> Bool {
-  passed_since = weeks.filter(other => game.changed_at < other.deadline and other.is_locked(now))
+  passed_since =
+    weeks.filter(other => game.changed_at < other.deadline and other.is_past_deadline(now))
   game.result is not :undecided and passed_since.any(other => other.number > week.number)
 }
 
@@ -257,7 +258,8 @@ pub fn picks_are_own(before: State, after: State, tx: Tx) -> Bool {
 // A player's picks go when they do, and `players_are_in_time` says when that may be.
 pub fn picks_are_in_time(before: State, after: State, tx: Tx) -> Bool {
   after.picks.all_changes(before.picks, ((pool_id, user_id, number), _, _) => {
-    not before.is_locked(pool_id, number, tx.now) or not after.players.has((pool_id, user_id))
+    not before.is_past_deadline(pool_id, number, tx.now)
+      or not after.players.has((pool_id, user_id))
   })
 }
 

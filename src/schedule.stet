@@ -3,21 +3,13 @@
 import calls { Edit, Seen }
 import server/backend { Now, User }
 import ../share/games { Game, Matchup, Result, Week, WeekNumber, max_weeks }
+import ../share/listed_weeks { ListedWeek }
 import ../share/naming { TeamId }
 import ../share/seasons { Season }
 import ./access { Member }
 import ./board
 import ./due_results { follows_standings }
 import ./state { State, has_no_team_twice }
-
-pub data ListedWeek {
-  week: Week,
-  is_locked: Bool,
-  kicked_off_teams: List<TeamId>,
-  final_games: List<Game>,
-  backed_teams: List<TeamId>,  // A team is here once for each of its backers.
-  due_games: List<Game>,       // Those that have a backer and no result.
-}
 
 export query list(user: User, db: State, now: Now, pool_id: Text) -> List<ListedWeek> {
   season = board.season_for(db, access.commissioner(db, user, pool_id), now)
@@ -30,7 +22,7 @@ fn listed_week(season: Season, week: Week, now: Moment) -> ListedWeek {
   backed_teams = season.backed_teams(week.number)
   ListedWeek {
     week,
-    is_locked: week.is_locked(now),
+    is_past_deadline: week.is_past_deadline(now),
     kicked_off_teams: week.kicked_off_teams(now),
     final_games: week.games.filter(game => is_final(season.weeks, week, game, now)),
     backed_teams,

@@ -126,7 +126,7 @@ test "a change that's being saved as the deadline passes can't reopen the week" 
     })
 
     // Ann has seen Bo's pick.
-    expect club.ann.send(Server.schedule.list(club.id)).map(it => it.is_locked) == [true]
+    expect club.ann.send(Server.schedule.list(club.id)).map(it => it.is_past_deadline) == [true]
   })
 }
 

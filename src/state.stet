@@ -242,18 +242,17 @@ pub fn State.is_commissioner(self, pool_id: Str, user_id: Str) -> Bool {
   @pools.get(pool_id) is some(pool) and pool.commissioner_id == user_id
 }
 
-// Whether that week's deadline has passed.
-pub fn State.is_locked(self, pool_id: Str, number: Int, now: Moment) -> Bool {
+pub fn State.is_past_deadline(self, pool_id: Str, number: Int, now: Moment) -> Bool {
   // The rules and the exports both call this, so only this claim would notice a mistake in it.
   claim result == (@weeks.row((pool_id, number)) is some(saved) and saved.deadline <= now)
 
-  @weeks.read((pool_id, number), week => week.is_locked(now)) == true
+  @weeks.read((pool_id, number), week => week.is_past_deadline(now)) == true
 }
 
 pub fn State.has_started(self, pool_id: Str, now: Moment) -> Bool {
   claim result == (@weeks.row((pool_id, 1)) is some(first) and first.deadline <= now)
 
-  @is_locked(pool_id, 1, now)
+  @is_past_deadline(pool_id, 1, now)
 }
 
 pub fn State.has_locked_game(self, pool_id: Str, now: Moment) -> Bool {

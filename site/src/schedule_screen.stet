@@ -2,10 +2,11 @@
 import calls
 import icons { Icon }
 import widgets/dialog
-import ../../share/games { Game, Result, WeekNumber }
+import ../../share/games { Game, Result }
+import ../../share/listed_weeks { ListedWeek }
 import ../../share/naming { TeamId }
 import ../../src/pools
-import ../../src/schedule { ListedWeek }
+import ../../src/schedule
 import ./deadlines { Deadline, Kickoff }
 import ./pool_layout { Heading, PoolLayout }
 import ./schedule_forms { DeadlineDialog, KickoffDialog, NewGameForms, NewWeekDialog }
@@ -66,24 +67,19 @@ view ScheduleScreen(
 
 // The earliest with a result due, or else the one whose deadline is next, or else the last.
 fn week_to_work_on(weeks: [ListedWeek]) -> Int {
-  weeks.first_where(listed => not listed.due_games.is_empty() or not listed.is_locked)?.week.number
-    else weeks.size
+  found = weeks.first_where(it => not it.due_games.is_empty() or not it.is_past_deadline)
+  found?.week.number else weeks.size
 }
 
 fn progress(listed: ListedWeek) -> Text {
-  if not listed.is_locked and listed.week.has_only_early_games() { return "Only early games" }
-  if not listed.is_locked and listed.week.is_washed_out() { return "No games on" }
-  if not listed.is_locked { return listed.week.games.size.with_noun("game", "games") }
-  due = listed.due_games.size
-  if due == 0 { "Done" } else { "{due.with_noun("result", "results")} due" }
-}
+  if listed.is_past_deadline {
+    due = listed.due_games.size
+    return if due == 0 { "Done" } else { "{due.with_noun("result", "results")} due" }
+  }
 
-fn has_locked(listed: ListedWeek, game: Game) -> Bool {
-  listed.is_locked or listed.kicked_off_teams.has(game.home)
-}
-
-fn stays_off(listed: ListedWeek, game: Game) -> Bool {
-  has_locked(listed, game) and listed.week.is_off_before_lock(game)
+  if listed.week.has_only_early_games() { return "Only early games" }
+  if listed.week.is_washed_out() { return "No games on" }
+  listed.week.games.size.with_noun("game", "games")
 }
 
 view WeekEditor(pool_id: Str, teams: [Text], listed: ListedWeek, is_last: Bool) {
@@ -105,17 +101,18 @@ view WeekEditor(pool_id: Str, teams: [Text], listed: ListedWeek, is_last: Bool) 
 
   <div class="row">
     <p class="grow">
-      if listed.is_locked { "Picks locked " } else { "Picks lock " } <Deadline at={@week.deadline}/>
+      if listed.is_past_deadline { "Picks locked " } else { "Picks lock " }
+      <Deadline at={@week.deadline}/>
       if @week.games.any(game => @week.is_early(game)) { ", or at an earlier kickoff" }
     </p>
-    if not listed.is_locked {
+    if not listed.is_past_deadline {
       <button class="small" on.click={@is_moving = true}>"Move deadline"</button>
       if is_last and listed.kicked_off_teams.is_empty() {
         <button class="ghost small" on.click={await remove()}>"Remove week"</button>
       }
     }
   </div>
-  if not listed.is_locked and @week.has_only_early_games() {
+  if not listed.is_past_deadline and @week.has_only_early_games() {
     <p class="alert warning">
       "The only games that are on kick off before the deadline. "
       "As things stand, nobody will go out for making no pick in week {@week.number}."
@@ -123,31 +120,21 @@ view WeekEditor(pool_id: Str, teams: [Text], listed: ListedWeek, is_last: Bool) 
   }
   if @week.games.is_empty() {
     <p class="empty">"Week {@week.number} has no games."</p>
-  } else if listed.is_locked {
+  } else if listed.is_past_deadline {
     <p class="muted">
       "Press each winner, or press again to undo. Results are final once the next deadline passes."
     </p>
-  } else if @week.games.any(game => has_locked(listed, game) and not stays_off(listed, game)) {
+  } else if @week.games.any(game => listed.is_locked(game) and not listed.stays_off(game)) {
     <p class="muted">
       "A locked game's result can go in now. It puts nobody out before the deadline."
     </p>
   }
   <ul class="list">
     for game in @week.games_by_kickoff() key game.home {
-      <GameRow
-        pool_id={pool_id}
-        teams={teams}
-        number={@week.number}
-        game={game}
-        backed_teams={listed.backed_teams}
-        is_locked={has_locked(listed, game)}
-        is_due={listed.due_games.has(game)}
-        is_final={listed.final_games.has(game)}
-        stays_off={stays_off(listed, game)}
-      />
+      <GameRow pool_id={pool_id} teams={teams} listed={listed} game={game}/>
     }
   </ul>
-  if not listed.is_locked {
+  if not listed.is_past_deadline {
     <NewGameForms pool_id={pool_id} teams={teams} week={@week}/>
   }
   if @is_moving {
@@ -155,22 +142,14 @@ view WeekEditor(pool_id: Str, teams: [Text], listed: ListedWeek, is_last: Bool) 
   }
 }
 
-view GameRow(
-  pool_id: Str,
-  teams: [Text],
-  number: WeekNumber,
-  game: Game,
-  backed_teams: [TeamId],
-  is_locked: Bool,
-  is_due: Bool,
-  is_final: Bool,
-  stays_off: Bool,
-) {
+view GameRow(pool_id: Str, teams: [Text], listed: ListedWeek, game: Game) {
+  live is_locked = listed.is_locked(game)
+  live stays_off = listed.stays_off(game)
   live decision = calls.deciding_on(game)
   live title = "{teams[game.away]} at {teams[game.home]}"
   var is_timing = false
   live kickoff_action = if game.kickoff is none { "Set kickoff" } else { "Move kickoff" }
-  live choices: List<Result> = if is_locked {
+  live choices: List<Result> = if @is_locked {
     [:away_won, :home_won, :draw, :called_off]
   } else {
     [:called_off]
@@ -179,7 +158,7 @@ view GameRow(
   fn toggle(result: Result) {
     await Server.schedule.set_result(
       pool_id,
-      number,
+      listed.week.number,
       @decision.seen,
       if game.result == result { :undecided } else { result },
     )
@@ -188,31 +167,31 @@ view GameRow(
   fn remove() {
     detail = "For anyone who has picked either team, it will count as called off."
     if await dialog.confirm("Remove {@title}?", detail, accept: "Remove it", is_destructive: true) {
-      await Server.schedule.remove_game(pool_id, number, @decision.seen)
+      await Server.schedule.remove_game(pool_id, listed.week.number, @decision.seen)
     }
   }
 
   <li class="game-row">
     <div class="grow">
       <p>
-        <BackedTeam teams={teams} team={game.away} backed_teams={backed_teams}/>
+        <BackedTeam teams={teams} team={game.away} backed_teams={listed.backed_teams}/>
         <span class="muted">" at "</span>
-        <BackedTeam teams={teams} team={game.home} backed_teams={backed_teams}/>
+        <BackedTeam teams={teams} team={game.home} backed_teams={listed.backed_teams}/>
       </p>
       <div class="row">
-        <Kickoff at={game.kickoff} is_locked={is_locked}/>
-        if is_due { <span class="badge warning">"Result due"</span> }
+        <Kickoff at={game.kickoff} is_locked={@is_locked}/>
+        if listed.due_games.has(game) { <span class="badge warning">"Result due"</span> }
       </div>
-      if stays_off {
+      if @stays_off {
         <small class="muted">"It was off when it locked, so it stays off."</small>
       }
     </div>
-    if not is_locked {
+    if not @is_locked {
       <button class="small" aria-label="{@kickoff_action} of {@title}" on.click={@is_timing = true}>
         {@kickoff_action}
       </button>
     }
-    if is_final or stays_off {
+    if listed.final_games.has(game) or @stays_off {
       <span class="badge">"Final: {result_label(teams, game, game.result)}"</span>
     } else {
       <div class="results" role="group" aria-label="Result of {@title}">
@@ -222,7 +201,7 @@ view GameRow(
             aria-pressed={game.result == result}
             on.click={await toggle(result)}
           >
-            if is_locked or game.result == result {
+            if @is_locked or game.result == result {
               {result_label(teams, game, result)}
             } else {
               "Call it off"
@@ -231,7 +210,7 @@ view GameRow(
         }
       </div>
     }
-    if not is_locked {
+    if not @is_locked {
       <button class="ghost icon small" aria-label="Remove {@title}" on.click={await remove()}>
         <Icon name={icons.x}/>
       </button>
@@ -239,7 +218,7 @@ view GameRow(
     if @is_timing {
       <KickoffDialog
         pool_id={pool_id}
-        number={number}
+        number={listed.week.number}
         game={game}
         title={@title}
         on.close={@is_timing = false}
