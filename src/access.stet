@@ -6,6 +6,7 @@ import server/private_rows
 import server/saved_state { Tx }
 import ../share/games { Game, Week }
 import ../share/naming { TeamId }
+import ../share/stages { Stage }
 import ./state { Pool, State }
 
 // A caller who plays in a pool. Only this module can make one, so an export can't skip the check,
@@ -61,24 +62,16 @@ pub fn Member.invitation(self) -> Text? {
 }
 
 // Returns why this member may not take that player out of the pool, or none if they may.
-pub fn Member.removal_refusal(
-  self,
-  player_id: Str,
-  has_started: Bool,
-  has_locked_game: Bool,
-) -> Str? {
+pub fn Member.removal_refusal(self, player_id: Str, stage: Stage) -> Str? {
   if player_id != @id and not @is_commissioner() { return "Only the commissioner can do that." }
   if player_id == @pool.commissioner_id { return "The commissioner can't leave their own pool." }
-  if has_started {
-    return "The first deadline has passed, so the players are fixed."
-  }
 
   // It's the same whoever they've picked, or else it would say whose pick is locked.
-  if has_locked_game {
-    return "A game has kicked off, so nobody can leave or be removed."
+  match stage {
+    :nothing_locked => none
+    :kicked_off => "A game has kicked off, so nobody can leave or be removed."
+    :past_first_deadline => "The first deadline has passed, so the players are fixed."
   }
-
-  none
 }
 
 pub fn Member.team_name(self, team: TeamId) -> Text {

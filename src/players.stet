@@ -30,13 +30,13 @@ export query list(user: User, db: State, now: Now, pool_id: Text) -> List<Listed
   claim if succeeds { are_all_different(result.map(player => player.name)) }
 
   member = access.member(db, user, pool_id)
-  (has_started, has_locked_game) = (db.has_started(pool_id, now), db.has_locked_game(pool_id, now))
+  stage = db.stage(pool_id, now)
   roster(db, pool_id).map(((id, label)) => ListedPlayer {
     id,
     name: label,
     is_me: id == member.id,
     is_commissioner: id == member.pool.commissioner_id,
-    may_remove: member.removal_refusal(id, has_started, has_locked_game) is none,
+    may_remove: member.removal_refusal(id, stage) is none,
   })
 }
 
@@ -64,7 +64,7 @@ export query invitation(user: User, db: State, now: Now, code: Text) -> Invitati
 }
 
 fn joining_refusal(db: State, pool_id: Str, now: Moment) -> Text? {
-  if db.has_started(pool_id, now) {
+  if db.is_past_first_deadline(pool_id, now) {
     return "The first deadline has passed, so it's too late to join."
   }
 
@@ -95,9 +95,7 @@ export mutation remove(user: User, edit db: State, edit tx: Tx, pool_id: Text, p
   }
 
   member = access.member(db, user, pool_id)
-  has_locked_game = db.has_locked_game(pool_id, tx.now)
-  if member.removal_refusal(player_id, db.has_started(pool_id, tx.now), has_locked_game)
-      is some(reason) {
+  if member.removal_refusal(player_id, db.stage(pool_id, tx.now)) is some(reason) {
     fail calls.forbidden(reason)
   }
 

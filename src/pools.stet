@@ -4,6 +4,7 @@ import unicode
 import server/backend { Now, Tx, User }
 import ../share/games { first_open }
 import ../share/naming { PoolName, TeamName, find_team, max_teams }
+import ../share/stages { Stage, renaming_refusal }
 import ./access
 import ./state { Player, Pool, State }
 
@@ -12,8 +13,7 @@ pub data About {
   name: PoolName,
   teams: List<Text>,
   is_commissioner: Bool,
-  has_started: Bool,
-  has_locked_game: Bool,
+  stage: Stage,
   next_lock: Moment?,  // The next kickoff or deadline at which anything locks.
   invitation: Text?,
 }
@@ -24,8 +24,7 @@ export query about(user: User, db: State, now: Now, pool_id: Text) -> About {
     name: member.pool.name,
     teams: member.pool.teams,
     is_commissioner: member.is_commissioner(),
-    has_started: db.has_started(pool_id, now),
-    has_locked_game: db.has_locked_game(pool_id, now),
+    stage: db.stage(pool_id, now),
     next_lock: first_open(db.weeks_of(pool_id), now)?.next_lock(now),
     invitation: member.invitation(),
   }
@@ -81,14 +80,7 @@ export mutation rename_team(
   new_name: TeamName,
 ) {
   var pool = access.commissioner(db, user, pool_id).pool
-  if db.has_started(pool_id, now) {
-    fail calls.invalid("The first deadline has passed, so the teams' names are fixed.")
-  }
-
-  if db.has_locked_game(pool_id, now) {
-    fail calls.invalid("A game has kicked off, so the teams' names are fixed.")
-  }
-
+  if renaming_refusal(db.stage(pool_id, now)) is some(reason) { fail calls.invalid(reason) }
   team =
     find_team(pool.teams, old_name) else fail calls.invalid("That team has already been renamed.")
   if find_team(pool.teams, new_name) is some(other) and other != team {

@@ -33,7 +33,8 @@ pub fn team_names_are_in_time(before: State, after: State, tx: Tx) -> Bool {
   after.pools.all_changes(before.pools, (pool_id, old_pool, new_pool) => {
     (some(was), some(pool)) = (old_pool, new_pool) else return true
     pool.teams.first_items(was.teams.size) == was.teams
-      or not (before.has_started(pool_id, tx.now) or before.has_locked_game(pool_id, tx.now))
+      or not (before.is_past_first_deadline(pool_id, tx.now)
+        or before.has_locked_game(pool_id, tx.now))
   })
 }
 
@@ -46,7 +47,7 @@ pub fn players_are_willing(before: State, after: State, tx: Tx) -> Bool {
 pub fn players_are_in_time(before: State, after: State, tx: Tx) -> Bool {
   after.players.all_changes(before.players, ((pool_id, _), _, player) => {
     if is_added_or_deleted(before, after, pool_id) { return true }
-    not before.has_started(pool_id, tx.now)
+    not before.is_past_first_deadline(pool_id, tx.now)
       and (player is not none or not before.has_locked_game(pool_id, tx.now))
   })
 }

@@ -6,6 +6,7 @@ import server/saved_state
 import server/store
 import ../share/games { Game, Week, WeekNumber }
 import ../share/naming { PoolName, TeamId }
+import ../share/stages { Stage }
 import ./roles { Role }
 import ./rules
 
@@ -249,7 +250,7 @@ pub fn State.is_past_deadline(self, pool_id: Str, number: Int, now: Moment) -> B
   @weeks.read((pool_id, number), week => week.is_past_deadline(now)) == true
 }
 
-pub fn State.has_started(self, pool_id: Str, now: Moment) -> Bool {
+pub fn State.is_past_first_deadline(self, pool_id: Str, now: Moment) -> Bool {
   claim result == (@weeks.row((pool_id, 1)) is some(first) and first.deadline <= now)
 
   @is_past_deadline(pool_id, 1, now)
@@ -265,6 +266,12 @@ pub fn State.has_locked_game(self, pool_id: Str, now: Moment) -> Bool {
   rows = @weeks.all().under(pool_id).to_list()
   prove every row in rows { identical(@weeks.row((pool_id, row.0.1)), some(row.1)) }
   rows.any(((_, week)) => week.games.any(game => week.lock_of(game) <= now))
+}
+
+// The rules don't call this, or a mistake here would change them too.
+pub fn State.stage(self, pool_id: Str, now: Moment) -> Stage {
+  if @is_past_first_deadline(pool_id, now) { return :past_first_deadline }
+  if @has_locked_game(pool_id, now) { :kicked_off } else { :nothing_locked }
 }
 
 // A pool's weeks, in order.

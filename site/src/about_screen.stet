@@ -21,7 +21,7 @@ view AboutScreen(pool_id: Text) at "/pools/{pool_id}/about" in PoolLayout {
       </a>
     }
   </Heading>
-  if not @pool.has_started and @pool.invitation is some(code) {
+  if @pool.stage is not :past_first_deadline and @pool.invitation is some(code) {
     <InvitationCard pool_id={pool_id} code={code}/>
   }
   <div class="columns">

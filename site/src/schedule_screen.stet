@@ -67,8 +67,8 @@ view ScheduleScreen(
 
 // The earliest with a result due, or else the one whose deadline is next, or else the last.
 fn week_to_work_on(weeks: [ListedWeek]) -> Int {
-  found = weeks.first_where(it => not it.due_games.is_empty() or not it.is_past_deadline)
-  found?.week.number else weeks.size
+  weeks.first_where(it => not it.due_games.is_empty() or not it.is_past_deadline)?.week.number
+    else weeks.size
 }
 
 fn progress(listed: ListedWeek) -> Text {

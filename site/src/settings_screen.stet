@@ -4,6 +4,7 @@ import router
 import widgets/dialog
 import widgets/toasts
 import ../../share/naming { PoolName }
+import ../../share/stages { renaming_refusal }
 import ../../src/pools
 import ./layout { Field }
 import ./pool_layout { Heading, PoolLayout }
@@ -17,10 +18,8 @@ view SettingsScreen(pool_id: Text) at "/pools/{pool_id}/about/settings" in PoolL
       <NameForm pool_id={pool_id} name={@pool.name}/><NewTeamForm pool_id={pool_id}/>
     </div>
     <div class="columns">
-      if @pool.has_started {
-        <p class="card">"The first deadline has passed, so the teams' names are fixed."</p>
-      } else if @pool.has_locked_game {
-        <p class="card">"A game has kicked off, so the teams' names are fixed."</p>
+      if renaming_refusal(@pool.stage) is some(reason) {
+        <p class="card">{reason}</p>
       } else {
         <TeamNameForm pool_id={pool_id} teams={@pool.teams}/>
       }

@@ -16,7 +16,7 @@ view StandingsScreen(pool_id: Text) at "/pools/{pool_id}" in PoolLayout {
 
   <title>{@season.pool_name}</title>
   <Scoreboard season={@season}/>
-  if @pool.is_commissioner and not @pool.has_started {
+  if @pool.is_commissioner and @pool.stage is not :past_first_deadline {
     <div class="card row">
       <p class="grow">
         <b>"You're the commissioner."</b>" Everyone has to join before the first deadline."
