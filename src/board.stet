@@ -9,12 +9,15 @@ import ./access { Member }
 import ./account
 import ./players { roster }
 import ./state { State }
-import ./true_season { is_next_week, is_true_season, saved_weeks, shows_kickoffs }
+import ./true_season { is_next_week, is_true_season, saved_weeks }
 
 export query season(user: User, db: State, now: Now, pool_id: Text) -> Season {
   claim succeeds == db.has_player(pool_id, user.id)
-  claim if succeeds and db.is_valid() { is_true_season(db, pool_id, user.id, now, result) }
-  claim if succeeds and db.is_valid() {
+  claim if succeeds and db.has_weeks_in_order() {
+    is_true_season(db, pool_id, user.id, now, result)
+  }
+
+  claim if succeeds and db.has_weeks_in_order() {
     are_all_different(result.players.map(fan => fan.name))
       and every player, id in db.player_ids(pool_id) {
         roster(db, pool_id).has((id, result.players[player].name))
@@ -56,8 +59,7 @@ pub data Sheet { id: Text, name: Text, picks: List<TeamId?>, has_next_pick: Bool
 
 // Its players have their accounts' names, which may be the same.
 pub fn season_for(db: State, member: Member, now: Moment) -> Season {
-  claim if db.is_valid() { is_true_season(db, member.pool_id, member.id, now, result) }
-  claim shows_kickoffs(result, now)
+  claim if db.has_weeks_in_order() { is_true_season(db, member.pool_id, member.id, now, result) }
   claim result.players.map(fan => fan.name)
     == db.player_ids(member.pool_id).map(id => db.names.row(id) else "")
   claim result.pool_id == member.pool_id
@@ -68,8 +70,8 @@ pub fn season_for(db: State, member: Member, now: Moment) -> Season {
   sheets = sheets_for(db, member, weeks, now)
   shown = season_from(member, weeks, sheets, now)
   spec ids = db.player_ids(member.pool_id)
-  prove if db.is_valid() { is_next_week(weeks, now, shown.next_week) }
-  prove if db.is_valid() {
+  prove if db.has_weeks_in_order() { is_next_week(weeks, now, shown.next_week) }
+  prove if db.has_weeks_in_order() {
     identical(
       locked_weeks(weeks, sheets, shown.next_week),
       saved_weeks(db, member.pool_id, weeks, shown.next_week),
@@ -101,7 +103,6 @@ fn season_from(member: Member, weeks: [Week], sheets: [Sheet], now: Moment) -> S
     and result.teams == member.pool.teams
   claim identical(result.weeks[..], weeks) and result.next_week == first_open(weeks, now)?.number
   claim result.kicked_off_teams == (first_open(weeks, now)?.kicked_off_teams(now) else [])
-  claim shows_kickoffs(result, now)
   claim identical(
     result.rounds,
     survival.play(sheets.size, locked_weeks(weeks, sheets, result.next_week)),

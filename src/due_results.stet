@@ -5,12 +5,12 @@ import ../share/games { Game, Result, WeekNumber }
 import ../share/listed_weeks { ListedWeek }
 import ../share/naming { TeamId }
 import ../share/seasons { Season }
-import ../share/survival
+import ../share/survival { Round }
 import ./access
 import ./board
 import ./schedule
 import ./state { State }
-import ./true_season { is_true_season, saved_weeks }
+import ./true_season { is_true_season, rounds_agree }
 
 // A team's backers are those whom the standings show with it that week, and a game is due just when
 // it has one and has no result.
@@ -24,35 +24,6 @@ pub spec fn follows_standings(season: Season, listed: ListedWeek) -> Bool {
   }
 }
 
-// Every player is sent the same rounds.
-proof fn rounds_are_shared(
-  db: State,
-  pool_id: Str,
-  now: Moment,
-  viewer_id: Str,
-  shown: Season,
-  other_id: Str,
-  also_shown: Season,
-) {
-  require is_true_season(db, pool_id, viewer_id, now, shown)
-  require is_true_season(db, pool_id, other_id, now, also_shown)
-  claim identical(shown.weeks, also_shown.weeks) and identical(shown.rounds, also_shown.rounds)
-
-  prove shown.weeks.size == also_shown.weeks.size
-  prove identical(shown.weeks, also_shown.weeks)
-  prove shown.next_week == also_shown.next_week
-
-  weeks = saved_weeks(db, pool_id, shown.weeks, shown.next_week)
-  survival.later_picks_are_ignored(
-    db.player_ids(pool_id).size,
-    weeks,
-    shown.rounds,
-    weeks,
-    also_shown.rounds,
-    weeks.size,
-  )
-}
-
 // Games lists each week, and agrees with the standings that any player is sent.
 pub proof fn games_follows_standings(
   db: State,
@@ -61,7 +32,7 @@ pub proof fn games_follows_standings(
   now: Now,
   pool_id: Text,
 ) {
-  require db.is_valid()
+  require db.has_weeks_in_order()
   claim if schedule.list(commissioner, db, now, pool_id) returns listed {
     if board.season(viewer, db, now, pool_id) returns shown {
       listed.size == shown.weeks.size and every i, week in shown.weeks {
@@ -73,7 +44,9 @@ pub proof fn games_follows_standings(
   if access.commissioner(db, commissioner, pool_id) returns member {
     if board.season_for(db, member, now) returns own {
       if board.season(viewer, db, now, pool_id) returns shown {
-        rounds_are_shared(db, pool_id, now, commissioner.id, own, viewer.id, shown)
+        rounds_agree(pool_id, db, commissioner.id, now, own, db, viewer.id, now, shown)
+        prove own.weeks.size == shown.weeks.size
+        prove identical(own.weeks, shown.weeks)
       }
     }
   }
@@ -87,14 +60,11 @@ pub proof fn done_weeks_are_not_awaited(
   now: Now,
   pool_id: Text,
 ) {
-  require db.is_valid()
+  require db.has_weeks_in_order()
   claim if schedule.list(commissioner, db, now, pool_id) returns listed {
     if board.season(viewer, db, now, pool_id) returns shown {
       every i, round in shown.rounds {
-        if listed[i].due_games.is_empty() {
-          round.verdict is not :waiting
-            and every entry in round.entries { entry.outcome is not :pending }
-        }
+        if listed[i].due_games.is_empty() { not awaits_a_result(round) }
       }
     }
   }
@@ -103,18 +73,20 @@ pub proof fn done_weeks_are_not_awaited(
   if schedule.list(commissioner, db, now, pool_id) returns listed {
     if board.season(viewer, db, now, pool_id) returns shown {
       prove every i, round in shown.rounds {
-        if listed[i].due_games.is_empty() {
-          round.verdict is not :waiting
-            and every entry in round.entries { entry.outcome is not :pending }
-        }
+        if listed[i].due_games.is_empty() { not awaits_a_result(round) }
       } by {
-        done_week_is_not_awaited(db, pool_id, viewer.id, now, shown, i, listed[i])
+        pending_picks_make_results_due(db, pool_id, viewer.id, now, shown, i, listed[i])
       }
     }
   }
 }
 
-proof fn done_week_is_not_awaited(
+pub spec fn awaits_a_result(round: Round) -> Bool {
+  round.verdict is :waiting or any entry in round.entries { entry.outcome is :pending }
+}
+
+// A pick is pending only while its game has no result, and it's a backer of that game.
+proof fn pending_picks_make_results_due(
   db: State,
   pool_id: Str,
   viewer_id: Str,
@@ -123,13 +95,10 @@ proof fn done_week_is_not_awaited(
   i: Int,
   listed: ListedWeek,
 ) {
-  require db.is_valid() and is_true_season(db, pool_id, viewer_id, now, shown)
+  require db.has_weeks_in_order() and is_true_season(db, pool_id, viewer_id, now, shown)
   require 0 <= i < shown.rounds.size
   require identical(listed.week, shown.weeks[i]) and follows_standings(shown, listed)
-  claim if listed.due_games.is_empty() {
-    shown.rounds[i].verdict is not :waiting
-      and every entry in shown.rounds[i].entries { entry.outcome is not :pending }
-  }
+  claim if awaits_a_result(shown.rounds[i]) { not listed.due_games.is_empty() }
 
   prove listed.week.number == i + 1
   prove every entry in shown.rounds[i].entries {
@@ -157,7 +126,7 @@ pub fn other_results_change_nothing(
   seen: Seen<Game>,
   entered: Result,
 ) -> ProofOnly<Bool> fails nothing {
-  proved require db.is_valid()
+  proved require db.has_weeks_in_order()
   claim result
 
   listed = schedule.list(commissioner, db, now, pool_id) catch _ { return proof_only(true) }
@@ -169,7 +138,7 @@ pub fn other_results_change_nothing(
     return proof_only(true)
   }
 
-  prove db.is_valid()
+  prove db.has_weeks_in_order()
   after = board.season(viewer, db, now, pool_id) catch _ { return proof_only(false) }
   prove follows_standings(before, listed[number - 1])
     and identical(listed[number - 1].week, before.weeks[number - 1])
@@ -227,7 +196,9 @@ proof fn unbacked_games_are_ignored(
   number: Int,
   game: Game,
 ) {
-  require db.is_valid() and after.is_valid() and only_enters(db, after, pool_id, number, game, now)
+  require db.has_weeks_in_order()
+    and after.has_weeks_in_order()
+    and only_enters(db, after, pool_id, number, game, now)
   require is_true_season(db, pool_id, viewer_id, now, shown)
   require is_true_season(after, pool_id, viewer_id, now, then_shown)
   require every entry in shown.rounds.get(number - 1)?.entries else [] {
@@ -236,22 +207,7 @@ proof fn unbacked_games_are_ignored(
 
   claim identical(shown.rounds, then_shown.rounds)
 
-  ids = db.player_ids(pool_id)
-  prove identical(after.player_ids(pool_id), ids)
-  prove shown.weeks.size == then_shown.weeks.size
-  prove every i in 0..shown.weeks.size { shown.weeks[i].deadline == then_shown.weeks[i].deadline }
-  prove shown.next_week == then_shown.next_week
-  weeks = saved_weeks(db, pool_id, shown.weeks, shown.next_week)
-  then_weeks = saved_weeks(after, pool_id, then_shown.weeks, shown.next_week)
-  prove every i in 0..shown.rounds.size {
-    survival.agree_for(
-      survival.left_after(ids.size, shown.rounds.get(i - 1)),
-      weeks[i],
-      then_weeks[i],
-    )
-  }
+  prove identical(after.player_ids(pool_id), db.player_ids(pool_id))
 
-  survival.later_picks_are_ignored(
-    ids.size, weeks, shown.rounds, then_weeks, then_shown.rounds, weeks.size,
-  )
+  rounds_agree(pool_id, db, viewer_id, now, shown, after, viewer_id, now, then_shown)
 }

@@ -5,7 +5,7 @@ import ../share/survival
 import ./access
 import ./board
 import ./state { State }
-import ./true_season { is_true_season, saved_weeks }
+import ./true_season { is_true_season, rounds_agree, saved_weeks }
 
 type Knowledge = which_team | whether_picked | nothing
 
@@ -23,13 +23,16 @@ pub spec fn look_alike(db: State, other: State, user: User, now: Moment) -> Bool
     key.1 != user.id or identical(db.picks.row(key), other.picks.row(key))
   }
 
-  db.is_valid() and differ_only_in_picks(db, other) and own_picks_agree and every pool_id: Text {
-    if access.member(db, user, pool_id) returns viewer {
-      if board.season_for(db, viewer, now) returns shown {
-        agree_on_known_picks(db, other, pool_id, shown, now)
+  db.has_weeks_in_order()
+    and differ_only_in_picks(db, other)
+    and own_picks_agree
+    and every pool_id: Text {
+      if access.member(db, user, pool_id) returns viewer {
+        if board.season_for(db, viewer, now) returns shown {
+          agree_on_known_picks(db, other, pool_id, shown, now)
+        }
       }
     }
-  }
 }
 
 pub spec fn differ_only_in_picks(db: State, other: State) -> Bool {
@@ -82,7 +85,7 @@ proof fn true_seasons_agree(
   shown: Season,
   also_shown: Season,
 ) {
-  require db.is_valid() and differ_only_in_picks(db, other)
+  require db.has_weeks_in_order() and differ_only_in_picks(db, other)
   require is_true_season(db, pool_id, viewer_id, now, shown)
   require is_true_season(other, pool_id, viewer_id, now, also_shown)
   require agree_on_known_picks(db, other, pool_id, shown, now)
@@ -97,29 +100,18 @@ proof fn true_seasons_agree(
   ids = db.player_ids(pool_id)
   prove shown.weeks.size == also_shown.weeks.size
   prove identical(shown.weeks, also_shown.weeks)
-  prove shown.next_week == also_shown.next_week
 
   // Whoever plays in a round hadn't gone out before it, so their pick for it is known.
   weeks = saved_weeks(db, pool_id, shown.weeks, shown.next_week)
-  other_weeks = saved_weeks(other, pool_id, shown.weeks, shown.next_week)
   prove every i in 0..shown.rounds.size {
-    survival.agree_for(
-      survival.left_after(ids.size, shown.rounds.get(i - 1)),
-      weeks[i],
-      other_weeks[i],
-    )
+    every player in survival.left_after(ids.size, shown.rounds.get(i - 1)) {
+      0 <= player < ids.size and may_know(shown, player, i + 1, now) is :which_team
+    }
   } by {
     survival.nobody_comes_back(ids.size, weeks, shown.rounds, i)
-    prove shown.weeks[i].number == i + 1
-    prove every player in survival.left_after(ids.size, shown.rounds.get(i - 1)) {
-      may_know(shown, player, i + 1, now) is :which_team
-    }
   }
 
-  survival.later_picks_are_ignored(
-    ids.size, weeks, shown.rounds, other_weeks, also_shown.rounds, weeks.size,
-  )
-  prove identical(shown.rounds, also_shown.rounds)
+  rounds_agree(pool_id, db, viewer_id, now, shown, other, viewer_id, now, also_shown)
 
   // Only those who are still in are shown as having picked.
   survival.nobody_comes_back(ids.size, weeks, shown.rounds, shown.rounds.size)

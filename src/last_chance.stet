@@ -1,103 +1,90 @@
 // Proves that a player who is asked for a pick can make one, until the time that they're given.
 import server/backend { User }
-import ../share/games { WeekNumber, max_weeks }
+import ../share/games { WeekNumber, first_open, max_weeks }
 import ../share/naming { TeamId }
 import ../share/seasons { Season }
-import ../share/survival
-import ./access { Member }
+import ./access
 import ./board
 import ./picks { is_valid_pick }
 import ./state { State, has_no_team_twice }
-import ./true_season { is_true_season, saved_weeks, shows_kickoffs }
+import ./true_season { has_passed, is_true_season, rounds_agree }
 
-// The list of pools asks for a pick with `to_pick`, and `is_valid_pick` says just when one is
-// accepted.
-pub proof fn asked_players_can_pick(db: State, user: User, pool_id: Text, now: Moment, at: Moment) {
-  require is_sound(db, pool_id, user.id)
-  claim if access.member(db, user, pool_id) returns member {
-    if board.season_for(db, member, now) returns shown {
-      if board.summarize(shown) returns summary {
-        if summary.status is :playing(number, _, :to_pick(until)) {
-          now < until
-            and if now <= at < until {
-              if board.season_for(db, member, at) returns _ {
-                any team in shown.my_choices(number) {
-                  is_valid_pick(db, user, at, pool_id, number, team, shown.my_week_for(team))
-                }
-              }
-            }
-        }
-      }
-    }
-  }
-
-  if access.member(db, user, pool_id) returns member {
-    if board.season_for(db, member, now) returns shown {
-      if board.summarize(shown) returns summary {
-        if summary.status is :playing(number, _, :to_pick(until)) {
-          prove shown.next_week == number and shown.my_pick(number) is none
-          prove every team in shown.my_choices(number) {
-            now < shown.week(number).lock_for(team)
-              and now < shown.week(shown.my_week_for(team) else number).lock_for(team)
-              and team < shown.teams.size
-              and shown.week(number).game_of(team)?.result == :undecided
-          } by {
-            choices_are_unlocked(db, pool_id, user.id, now, shown, number, team)
-          }
-
-          if now <= at < until {
-            if board.season_for(db, member, at) returns then_shown {
-              rounds_stay_until_deadline(db, pool_id, user.id, now, shown, at, then_shown)
-              prove then_shown.picking_refusal() is none
-              prove every team in shown.my_choices(number) {
-                if at < shown.week(number).lock_for(team)
-                    and at < shown.week(shown.my_week_for(team) else number).lock_for(team) {
-                  is_valid_pick(db, user, at, pool_id, number, team, shown.my_week_for(team))
-                }
-              } by {
-                unlocked_choices_are_valid(db, user, pool_id, member, now, shown, number, team, at)
-              }
-            }
-          }
-        }
-      }
-    }
-  }
-}
-
-// Nothing changes who is in until the next deadline.
-proof fn rounds_stay_until_deadline(
+// When the list of pools says that a week needs your pick, the server would accept some team from
+// you at every moment until the time that it gives. `is_valid_pick` says just when it accepts one.
+pub proof fn asked_players_can_pick(
   db: State,
-  pool_id: Str,
-  viewer_id: Str,
+  user: User,
+  pool_id: Text,
   now: Moment,
   shown: Season,
+  number: WeekNumber,
+  until: Moment,
   at: Moment,
   then_shown: Season,
 ) {
-  require db.is_valid() and is_true_season(db, pool_id, viewer_id, now, shown)
-  require is_true_season(db, pool_id, viewer_id, at, then_shown)
-  require shown.next_week is some(next) and now <= at < shown.week(next).deadline
-  claim identical(shown.rounds, then_shown.rounds) and shown.me == then_shown.me
+  require has_consistent_weeks_and_picks(db, pool_id, user.id)
+  require is_sent(db, user, pool_id, now, shown) and is_sent(db, user, pool_id, at, then_shown)
+  require asks_for_pick(shown, number, until)
+  claim now < until
+  claim if now <= at < until {
+    any team in shown.my_choices(number) {
+      is_valid_pick(db, user, at, pool_id, number, team, shown.my_week_for(team))
+    }
+  }
 
-  prove shown.weeks.size == then_shown.weeks.size
-  prove identical(shown.weeks, then_shown.weeks)
-  prove shown.next_week == then_shown.next_week
+  prove shown.next_week == number and shown.my_pick(number) is none
+  prove every team in shown.my_choices(number) { is_free_at(shown, number, team, now) } by {
+    choices_are_free(db, pool_id, user.id, now, shown, number, team)
+  }
 
-  weeks = saved_weeks(db, pool_id, shown.weeks, shown.next_week)
-  survival.later_picks_are_ignored(
-    db.player_ids(pool_id).size,
-    weeks,
-    shown.rounds,
-    weeks,
-    then_shown.rounds,
-    weeks.size,
-  )
+  if now <= at < until {
+    // No deadline passes meanwhile, so they're still playing.
+    prove at < shown.week(number).deadline
+    prove every other: Int {
+      has_passed(db, pool_id, other, now) == has_passed(db, pool_id, other, at)
+    } by {
+      if 1 <= other <= shown.weeks.size {
+        prove identical(db.weeks.row((pool_id, other)), some(shown.week(other)))
+        prove (shown.week(other).deadline <= now) == (shown.week(other).deadline <= at)
+      }
+    }
+
+    rounds_agree(pool_id, db, user.id, now, shown, db, user.id, at, then_shown)
+    prove shown.me == then_shown.me and then_shown.picking_refusal() is none
+    prove every team in shown.my_choices(number) {
+      if is_free_at(shown, number, team, at) {
+        is_valid_pick(db, user, at, pool_id, number, team, shown.my_week_for(team))
+      }
+    } by {
+      free_teams_are_accepted(db, user, pool_id, now, shown, number, team, at, then_shown)
+    }
+  }
 }
 
-// A team that's offered for the next week has a game on, and hasn't locked there or where it's
-// held.
-proof fn choices_are_unlocked(
+// Whether this is the season that the server works out for a user at that time.
+pub spec fn is_sent(db: State, user: User, pool_id: Str, now: Moment, shown: Season) -> Bool {
+  access.member(db, user, pool_id) returns member
+    and board.season_for(db, member, now) returns _
+    and identical(board.season_for(db, member, now), shown)
+}
+
+// Whether the list of pools asks for that week's pick, and gives that time.
+pub spec fn asks_for_pick(shown: Season, number: WeekNumber, until: Moment) -> Bool {
+  board.summarize(shown) returns _
+    and board.summarize(shown).status is :playing(asked, _, :to_pick(last_chance))
+    and asked == number
+    and last_chance == until
+}
+
+// Whether a team has a game on, and hasn't locked by then in that week or where it's held.
+spec fn is_free_at(shown: Season, number: WeekNumber, team: TeamId, at: Moment) -> Bool {
+  team < shown.teams.size
+    and shown.week(number).game_of(team)?.result == :undecided
+    and at < shown.week(number).lock_for(team)
+    and at < shown.week(shown.my_week_for(team) else number).lock_for(team)
+}
+
+proof fn choices_are_free(
   db: State,
   pool_id: Str,
   viewer_id: Str,
@@ -106,16 +93,18 @@ proof fn choices_are_unlocked(
   number: WeekNumber,
   team: TeamId,
 ) {
-  require is_sound(db, pool_id, viewer_id) and is_true_season(db, pool_id, viewer_id, now, shown)
-  require shows_kickoffs(shown, now)
-    and shown.next_week == number
-    and shown.my_choices(number).has(team)
-  claim team < shown.teams.size and shown.week(number).game_of(team)?.result == :undecided
-  claim now < shown.week(number).lock_for(team)
-  claim if shown.my_week_for(team) is some(held) { now < shown.week(held).lock_for(team) }
+  require has_consistent_weeks_and_picks(db, pool_id, viewer_id)
+    and is_true_season(db, pool_id, viewer_id, now, shown)
+  require shown.next_week == number and shown.my_choices(number).has(team)
+  claim is_free_at(shown, number, team, now)
 
   week = shown.week(number)
   prove identical(db.weeks.row((pool_id, number)), some(week)) and has_no_team_twice(week.games)
+  prove identical(first_open(shown.weeks, now), some(week))
+  prove every game in week.games {
+    if game.has_kicked_off(now) { shown.kicked_off_teams.has(game.home) }
+  }
+
   if shown.my_week_for(team) is some(held) {
     prove number <= held <= shown.weeks.size
     if held > number {
@@ -126,25 +115,22 @@ proof fn choices_are_unlocked(
   }
 }
 
-// The server takes such a team until it locks in either week.
-proof fn unlocked_choices_are_valid(
+proof fn free_teams_are_accepted(
   db: State,
   user: User,
   pool_id: Text,
-  member: Member,
   now: Moment,
   shown: Season,
   number: WeekNumber,
   team: TeamId,
   at: Moment,
+  then_shown: Season,
 ) {
-  require is_sound(db, pool_id, user.id) and is_true_season(db, pool_id, user.id, now, shown)
-  require access.member(db, user, pool_id) returns found and identical(found, member)
-  require board.season_for(db, member, at).picking_refusal() is none
+  require has_consistent_weeks_and_picks(db, pool_id, user.id)
+  require is_sent(db, user, pool_id, now, shown) and is_sent(db, user, pool_id, at, then_shown)
+  require then_shown.picking_refusal() is none
   require shown.next_week == number and shown.my_pick(number) is none
-  require team < member.pool.teams.size and shown.week(number).game_of(team)?.result == :undecided
-  require at < shown.week(number).lock_for(team)
-  require if shown.my_week_for(team) is some(held) { at < shown.week(held).lock_for(team) }
+  require shown.my_week_for(team) returns _ and is_free_at(shown, number, team, at)
   claim is_valid_pick(db, user, at, pool_id, number, team, shown.my_week_for(team))
 
   prove every i, week in shown.weeks {
@@ -163,8 +149,8 @@ proof fn unlocked_choices_are_valid(
 }
 
 // What the proof takes for granted of the saved data.
-spec fn is_sound(db: State, pool_id: Str, player_id: Str) -> Bool {
-  db.is_valid()
+pub spec fn has_consistent_weeks_and_picks(db: State, pool_id: Str, player_id: Str) -> Bool {
+  db.has_weeks_in_order()
     and db.teams_play_once()
     and db.kickoffs_follow_deadlines()
     and holds_teams_once(db, pool_id, player_id)

@@ -209,9 +209,9 @@ pub State is saved_state.Stored {
     tx.guard_rule("only staff can set someone else's name", rules.names_are_own(before, after, tx))
 
     if not tx.skips_proof {
-      proved require if before.is_valid() { after.is_valid() }
+      proved require if before.has_weeks_in_order() { after.has_weeks_in_order() }
       proved require if before.teams_play_once() { after.teams_play_once() }
-      proved require if before.is_valid() and before.kickoffs_follow_deadlines() {
+      proved require if before.has_weeks_in_order() and before.kickoffs_follow_deadlines() {
         after.kickoffs_follow_deadlines()
       }
     }
@@ -235,7 +235,9 @@ pub State is saved_state.Stored {
       rules.kickoffs_are_in_order(before, after),
     )
 
-    proved require if before.is_valid() and checks.have_passed() { after.is_valid() }
+    proved require if before.has_weeks_in_order() and checks.have_passed() {
+      after.has_weeks_in_order()
+    }
   }
 }
 
@@ -276,7 +278,7 @@ pub fn State.stage(self, pool_id: Str, now: Moment) -> Stage {
 
 // A pool's weeks, in order.
 pub fn State.weeks_of(self, pool_id: Str) -> List<Week> {
-  claim if @is_valid() { @has_just_weeks(pool_id, result) }
+  claim if @has_weeks_in_order() { @has_just_weeks(pool_id, result) }
 
   rows = @weeks.all().under(pool_id).to_list()
   spec numbers = rows.map(row => row.0.1)
@@ -285,7 +287,7 @@ pub fn State.weeks_of(self, pool_id: Str) -> List<Week> {
     (@weeks.row((pool_id, number)) is not none) == numbers.has(number)
   }
 
-  prove if @is_valid() {
+  prove if @has_weeks_in_order() {
     every i in 0..rows.size { rows[i].0.1 == i + 1 }
   } by {
     counts_from_one(numbers, rows.size)
@@ -322,7 +324,7 @@ pub spec fn State.saved_pick(self, pool_id: Str, player_id: Str, number: Int) ->
 }
 
 // Each week is saved under its own number, and follows one whose deadline is earlier.
-pub spec fn State.is_valid(self) -> Bool {
+pub spec fn State.has_weeks_in_order(self) -> Bool {
   every key: (Text, Int) {
     if @weeks.row(key) is some(week) {
       week.number == key.1
@@ -332,7 +334,7 @@ pub spec fn State.is_valid(self) -> Bool {
   }
 }
 
-pub proof fn new_state_is_valid() { claim State {}.is_valid() }
+pub proof fn new_state_has_weeks_in_order() { claim State {}.has_weeks_in_order() }
 
 pub spec fn State.teams_play_once(self) -> Bool {
   every key: (Text, Int) {
