@@ -100,7 +100,6 @@ proof fn pending_picks_make_results_due(
   require identical(listed.week, shown.weeks[i]) and follows_standings(shown, listed)
   claim if awaits_a_result(shown.rounds[i]) { not listed.due_games.is_empty() }
 
-  prove listed.week.number == i + 1
   prove every entry in shown.rounds[i].entries {
     entry.outcome == listed.week.outcome_for(entry.team)
   }

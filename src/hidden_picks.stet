@@ -99,7 +99,6 @@ proof fn true_seasons_agree(
 
   ids = db.player_ids(pool_id)
   prove shown.weeks.size == also_shown.weeks.size
-  prove identical(shown.weeks, also_shown.weeks)
 
   // Whoever plays in a round hadn't gone out before it, so their pick for it is known.
   weeks = saved_weeks(db, pool_id, shown.weeks, shown.next_week)

@@ -95,8 +95,6 @@ pub proof fn rounds_agree(
   prove shown.weeks.size == also_shown.weeks.size
   prove every i in 0..shown.weeks.size {
     (shown.weeks[i].deadline <= now) == (also_shown.weeks[i].deadline <= at)
-  } by {
-    prove has_passed(db, pool_id, i + 1, now) == has_passed(other, pool_id, i + 1, at)
   }
 
   prove shown.next_week == also_shown.next_week
