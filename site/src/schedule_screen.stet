@@ -172,7 +172,7 @@ view GameRow(pool_id: Str, teams: [Text], listed: ListedWeek, game: Game) {
   }
 
   <li class="game-row">
-    <div class="grow">
+    <div class="game-title">
       <p>
         <BackedTeam teams={teams} team={game.away} backed_teams={listed.backed_teams}/>
         <span class="muted">" at "</span>
@@ -192,9 +192,9 @@ view GameRow(pool_id: Str, teams: [Text], listed: ListedWeek, game: Game) {
       </button>
     }
     if listed.final_games.has(game) or @stays_off {
-      <span class="badge">"Final: {result_label(teams, game, game.result)}"</span>
+      <span class="badge final-result">"Final: {result_label(teams, game, game.result)}"</span>
     } else {
-      <div class="results" role="group" aria-label="Result of {@title}">
+      <div class="results" class.all-four={@is_locked} role="group" aria-label="Result of {@title}">
         for result in @choices {
           <button
             class="small"
