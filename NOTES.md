@@ -76,9 +76,9 @@ A game *locks* at its kickoff or its week's deadline, whichever is first. It nee
 
 ### Picking
 - A penciled team is a pick. It holds that team, and stands unless it's changed before it locks.
-- I can change my pick until its game locks, or until the deadline if that game was removed, and I'm
-  told that time. If a removed game's team gets another game that week, its backers' picks ride on
-  that one.
+- I can change or take back my pick until its game locks, or until the deadline if that game was
+  removed, and I'm told that time. If a removed game's team gets another game that week, its backers'
+  picks ride on that one.
 - With no pick, I'm told when the last game locks in which I could pick a team. A team that I could
   move from another week counts, until it locks there. I'm asked for a pick even in a week whose games
   all kick off before its deadline, since a kickoff could be put back or cleared.
