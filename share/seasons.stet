@@ -66,7 +66,7 @@ pub fn Season.my_choices(self, number: Int) -> List<TeamId> {
   @team_ids().filter(team => @could_i_pick(number, team))
 }
 
-// When the last of those teams can no longer be picked. One that I hold in another week is spent as
+// When the last of my choices can no longer be picked. One that I hold in another week is spent as
 // soon as it locks there.
 pub fn Season.my_last_chance(self, number: Int) -> Moment? {
   @my_choices(number)

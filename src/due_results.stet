@@ -44,6 +44,7 @@ pub proof fn games_follows_standings(
   if access.commissioner(db, commissioner, pool_id) returns member {
     if board.season_for(db, member, now) returns own {
       if board.season(viewer, db, now, pool_id) returns shown {
+        // Every player is sent the same rounds and weeks.
         rounds_agree(pool_id, db, commissioner.id, now, own, db, viewer.id, now, shown)
         prove own.weeks.size == shown.weeks.size
         prove identical(own.weeks, shown.weeks)
